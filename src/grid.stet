@@ -11,3 +11,42 @@ pub data Cell { x: Int, y: Int }
 pub Cell is Shown {
   fn text(self) -> Text { "{@x},{@y}" }
 }
+
+// A width and a height, written as in 8x6.
+pub data Extent { width: Side, height: Side }
+
+pub Extent is Shown {
+  fn text(self) -> Text { "{@width}x{@height}" }
+}
+
+pub Extent is FromText {
+  misfit = "must be WIDTHxHEIGHT, as in 8x6, with each side from 1 to 32,767"
+
+  fn read(text: Str) -> Extent? {
+    (width, height) = text.cut('x')
+    Extent { width: try read_side(width), height: try read_side(try height) }
+  }
+}
+
+fn read_side(digits: Str) -> Side? { Side.of(try digits.parse_digits(10)) }
+
+// A board ends at its edges. A patch is repeated in every direction, to cover an endless board.
+pub type Kind = board | patch
+
+pub data Area { kind: Kind, width: Side, height: Side }
+
+pub fn Area.of(kind: Kind, extent: Extent) -> Area {
+  Area { kind, width: extent.width, height: extent.height }
+}
+
+pub Area is Shown {
+  fn text(self) -> Text { "{@width}x{@height} {@kind.name}" }
+}
+
+pub fn Area.cell_count(self) -> Int { @width * @height }
+
+expect Extent.read("8x6") == Extent { width: 8, height: 6 }
+
+test "a bad size is refused" {
+  expect Extent.read(each("8", "8x", "x6", "0x6", "-8x6", "8x32768", "8x6x1")) is none
+}

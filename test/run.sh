@@ -21,5 +21,5 @@ expect_text() {
 expect_exit 0 --help
 expect_text usage
 
-expect_exit 2 list ...
+expect_exit 2 list ... --board 3x3
 expect_text 'at least one cell'

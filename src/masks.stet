@@ -1,0 +1,53 @@
+// Bitmasks of any width. Only the words that have a bit set are stored, so a small shape takes a
+// few words however large the board is.
+
+// Bits 64 * at to 64 * at + 63 of a mask.
+pub data Word { at: u32, bits: u64 }
+
+// A list of masks, stored end to end. Mask i is words[starts[i]..starts[i + 1]].
+pub type Masks { starts: List<Size>, words: List<Word> }
+
+pub fn Masks.new() -> Masks { Masks { starts: [0], words: [] } }
+
+pub fn Masks.size(self) -> Int { @starts.size - 1 }
+
+pub inline fn Masks.mask(self, index: Int) -> [Word] { @words[@starts[index]..@starts[index + 1]] }
+
+// Adds the mask that has these bits set. They have to be in ascending order.
+pub fn Masks.push(edit self, bits: [Size]) {
+  require bits.is_sorted()
+
+  start = @words.size
+  for bit in bits {
+    word = word_of(bit)
+    if @words.size > start and @words[@words.size - 1].at == word.at {
+      @words[@words.size - 1].bits |= word.bits
+    } else {
+      @words.push(word)
+    }
+  }
+
+  @starts.push(@words.size)
+}
+
+pub inline fn word_of(bit: Size) -> Word { Word { at: u32(bit / 64), bits: u64(1) << (bit % 64) } }
+
+// Visits the number of each bit that's set, in ascending order.
+pub inline fn Word.each_bit(self, visit: fn(Size)) {
+  var remaining = @bits
+  while remaining != 0 {
+    visit(64 * Int(@at) + remaining.trailing_zeros())
+    remaining &= remaining - 1
+  }
+}
+
+pub inline fn each_bit(mask: [Word], visit: fn(Size)) {
+  for word in mask { word.each_bit(visit) }
+}
+
+// Writes a mask in hexadecimal, with enough digits for `bit_count` bits.
+pub fn hex(mask: [Word], bit_count: Int) -> Text {
+  var digits = List.filled(bit_count.ceil_div(4), u8(0))
+  each_bit(mask, bit => { digits[digits.size - 1 - bit / 4] |= u8(1) << (bit % 4) })
+  digits.map(digit => "0123456789abcdef"[digit]).utf8_lossy()
+}
