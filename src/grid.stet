@@ -45,6 +45,15 @@ pub Area is Shown {
 
 pub fn Area.cell_count(self) -> Int { @width * @height }
 
+pub fn Area.has(self, cell: Cell) -> Bool {
+  @kind == :patch or (0 <= cell.x < @width and 0 <= cell.y < @height)
+}
+
+// Numbers the cells in reading order. On a patch, all of a cell's copies have the same number.
+pub fn Area.index_of(self, cell: Cell) -> Int {
+  cell.y.floor_mod(@height) * @width + cell.x.floor_mod(@width)
+}
+
 expect Extent.read("8x6") == Extent { width: 8, height: 6 }
 
 test "a bad size is refused" {

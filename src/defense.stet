@@ -1,0 +1,199 @@
+// A pairing, and the check that it stops the builder. The search proposes a Pairing, but only a
+// Defense is ever drawn or played, so nothing here relies on the search or its masks.
+import ./grid { Area, Cell }
+import ./shape { Shape }
+
+pub type Offset = Int where -grid.max_side <= it <= grid.max_side
+
+// The way from a cell to its partner.
+pub data Step { dx: Offset, dy: Offset }
+
+pub const unpaired = Step { dx: 0, dy: 0 }
+
+// It has a step for each cell of the area, in reading order.
+pub data Pairing { area: Area, steps: List<Step> } where steps.size == area.width * area.height
+
+pub type Defense { pub readonly shapes: List<Shape>, pub readonly pairing: Pairing }
+  // No cell belongs to two pairs.
+  claim every x: Int, y: Int { is_mutual(@pairing, x, y) }
+  // Every winning placement contains both cells of some pair. On a patch, that covers the whole of
+  // the endless board.
+  claim every shape in @shapes {
+    every x: Int, y: Int {
+      if fits(@pairing.area, shape, x, y) { is_spoiled(@pairing, shape, x, y) }
+    }
+  }
+
+pub spec fn is_inside(area: Area, x: Int, y: Int) -> Bool {
+  area.kind == :patch or (0 <= x < area.width and 0 <= y < area.height)
+}
+
+// Says whether the shape can be placed with its corner at x,y.
+pub spec fn fits(area: Area, shape: Shape, x: Int, y: Int) -> Bool {
+  is_inside(area, x, y) and is_inside(area, x + shape.width - 1, y + shape.height - 1)
+}
+
+pub spec fn step_at(pairing: Pairing, x: Int, y: Int) -> Step {
+  area = pairing.area
+  if not is_inside(area, x, y) { return unpaired }
+  pairing.steps[y.floor_mod(area.height) * area.width + x.floor_mod(area.width)]
+}
+
+// Says whether the cell is its partner's partner. An unpaired cell counts as its own.
+pub spec fn is_mutual(pairing: Pairing, x: Int, y: Int) -> Bool {
+  there = step_at(pairing, x, y)
+  back = step_at(pairing, x + there.dx, y + there.dy)
+  back.dx == -there.dx and back.dy == -there.dy
+}
+
+// Says whether the shape, placed with its corner at x,y, has two cells that are partners.
+pub spec fn is_spoiled(pairing: Pairing, shape: Shape, x: Int, y: Int) -> Bool {
+  any first in shape.cells {
+    step = step_at(pairing, x + first.x, y + first.y)
+    any second in shape.cells {
+      second != first and second.x == first.x + step.dx and second.y == first.y + step.dy
+    }
+  }
+}
+
+// Returns the pairing in which no cell has a partner.
+pub fn Pairing.new(area: Area) -> Pairing {
+  Pairing { area, steps: List.filled(area.cell_count(), unpaired) }
+}
+
+// Makes partners of two cells, and on a patch, of all their copies.
+pub fn Pairing.join(edit self, a: Cell, b: Cell) {
+  require @area.has(a), @area.has(b)
+
+  @steps[@area.index_of(a)] = Step { dx: b.x - a.x, dy: b.y - a.y }
+  @steps[@area.index_of(b)] = Step { dx: a.x - b.x, dy: a.y - b.y }
+}
+
+pub fn Pairing.step(self, cell: Cell) -> Step {
+  claim result == step_at(self, cell.x, cell.y)
+
+  if @area.has(cell) { @steps[@area.index_of(cell)] } else { unpaired }
+}
+
+pub fn Pairing.partner(self, cell: Cell) -> Cell? {
+  step = @step(cell)
+  if step == unpaired { none } else { Cell { x: cell.x + step.dx, y: cell.y + step.dy } }
+}
+
+// Returns none unless the pairs are disjoint and spoil every placement of the shapes.
+pub fn Defense.check(shapes: [Shape], take pairing: Pairing) -> Defense? {
+  claim if result is some(defense) { defense.shapes == shapes and defense.pairing == old pairing }
+
+  if not is_disjoint(pairing) { return none }
+  for shape in shapes {
+    if not spoils_everywhere(pairing, shape) { return none }
+  }
+
+  Defense { shapes: copy shapes, pairing }
+}
+
+fn is_disjoint(pairing: Pairing) -> Bool {
+  claim result == every x: Int, y: Int { is_mutual(pairing, x, y) }
+
+  for y in 0..pairing.area.height {
+    invariant every row in 0..y, column in 0..pairing.area.width { is_mutual(pairing, column, row) }
+
+    for x in 0..pairing.area.width {
+      invariant every column in 0..x { is_mutual(pairing, column, y) }
+
+      there = pairing.step(Cell { x, y })
+      back = pairing.step(Cell { x: x + there.dx, y: y + there.dy })
+      prove is_mutual(pairing, x, y) == (back.dx == -there.dx and back.dy == -there.dy)
+      if back.dx != -there.dx or back.dy != -there.dy { return false }
+    }
+  }
+
+  prove every x: Int, y: Int { is_mutual(pairing, x, y) } by { mutual_repeats(pairing, x, y) }
+  true
+}
+
+fn spoils_everywhere(pairing: Pairing, shape: Shape) -> Bool {
+  claim result == every x: Int, y: Int { is_stopped(pairing, shape, x, y) }
+
+  area = pairing.area
+  for y in 0..area.height {
+    invariant every row in 0..y, column in 0..area.width { is_stopped(pairing, shape, column, row) }
+
+    for x in 0..area.width {
+      invariant every column in 0..x { is_stopped(pairing, shape, column, y) }
+
+      if not stops(pairing, shape, Cell { x, y }) { return false }
+    }
+  }
+
+  prove every x: Int, y: Int { is_stopped(pairing, shape, x, y) } by {
+    stopped_repeats(pairing, shape, x, y)
+  }
+
+  true
+}
+
+fn stops(pairing: Pairing, shape: Shape, corner: Cell) -> Bool {
+  claim result == is_stopped(pairing, shape, corner.x, corner.y)
+
+  far_corner = Cell { x: corner.x + shape.width - 1, y: corner.y + shape.height - 1 }
+  if not pairing.area.has(corner) or not pairing.area.has(far_corner) { return true }
+  for cell in shape.cells {
+    step = pairing.step(Cell { x: corner.x + cell.x, y: corner.y + cell.y })
+    if step != unpaired and shape.cells.has(Cell { x: cell.x + step.dx, y: cell.y + step.dy }) {
+      return true
+    }
+  }
+
+  false
+}
+
+spec fn is_stopped(pairing: Pairing, shape: Shape, x: Int, y: Int) -> Bool {
+  not fits(pairing.area, shape, x, y) or is_spoiled(pairing, shape, x, y)
+}
+
+// The checks only visit one copy of a patch. These lemmas carry what they find to all the others.
+proof fn offset_repeats(at: Int, offset: Int, period: Int) {
+  require period > 0
+  claim (at.floor_mod(period) + offset).floor_mod(period) == (at + offset).floor_mod(period)
+}
+
+proof fn step_repeats(pairing: Pairing, x: Int, y: Int, dx: Int, dy: Int) {
+  require is_inside(pairing.area, x, y)
+  claim step_at(pairing, x + dx, y + dy)
+    == step_at(pairing, x.floor_mod(pairing.area.width) + dx, y.floor_mod(pairing.area.height) + dy)
+
+  offset_repeats(x, dx, pairing.area.width)
+  offset_repeats(y, dy, pairing.area.height)
+}
+
+proof fn mutual_repeats(pairing: Pairing, x: Int, y: Int) {
+  require is_mutual(pairing, x.floor_mod(pairing.area.width), y.floor_mod(pairing.area.height))
+  claim is_mutual(pairing, x, y)
+
+  if is_inside(pairing.area, x, y) {
+    there = step_at(pairing, x, y)
+    step_repeats(pairing, x, y, 0, 0)
+    step_repeats(pairing, x, y, there.dx, there.dy)
+  }
+}
+
+proof fn stopped_repeats(pairing: Pairing, shape: Shape, x: Int, y: Int) {
+  require is_stopped(
+    pairing,
+    shape,
+    x.floor_mod(pairing.area.width),
+    y.floor_mod(pairing.area.height),
+  )
+  claim is_stopped(pairing, shape, x, y)
+
+  if is_inside(pairing.area, x, y) {
+    home_x = x.floor_mod(pairing.area.width)
+    home_y = y.floor_mod(pairing.area.height)
+    prove every cell in shape.cells {
+      step_at(pairing, x + cell.x, y + cell.y) == step_at(pairing, home_x + cell.x, home_y + cell.y)
+    } by {
+      step_repeats(pairing, x, y, cell.x, cell.y)
+    }
+  }
+}

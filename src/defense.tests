@@ -1,0 +1,40 @@
+// Each pair is written as [x, y, x, y].
+fn is_accepted(drawing: Str, area: Area, pairs: [[Int; 4]]) -> Bool {
+  var pairing = Pairing.new(area)
+  for [x1, y1, x2, y2] in pairs { pairing.join(Cell { x: x1, y: y1 }, Cell { x: x2, y: y2 }) }
+  Defense.check(shape.orientations(shape.parse(drawing), :all), pairing) is not none
+}
+
+fn board(width: Int, height: Int) -> Area { Area { kind: :board, width, height } }
+
+fn patch(width: Int, height: Int) -> Area { Area { kind: :patch, width, height } }
+
+test "brickwork stops a square, and stacked bricks don't" {
+  expect is_accepted("xx/xx", patch(2, 2), [[0, 0, 1, 0], [1, 1, 2, 1]])
+  expect not is_accepted("xx/xx", patch(2, 2), [[0, 0, 1, 0], [0, 1, 1, 1]])
+}
+
+test "every placement needs a pair, up to the board's last corner" {
+  expect is_accepted("xxx", board(4, 1), [[1, 0, 2, 0]])
+  expect not is_accepted("xxx", board(5, 1), [[1, 0, 2, 0]])
+  expect not is_accepted("xxx", board(1, 5), [[0, 2, 0, 3]])
+}
+
+test "a cell can't be in two pairs" {
+  expect not is_accepted("xx", board(3, 1), [[0, 0, 1, 0], [1, 0, 2, 0]])
+}
+
+test "a cell can't be paired with its own copy, which would put it in two pairs" {
+  expect not is_accepted("xxx/xxx/xxx", patch(1, 1), [[0, 0, 1, 0]])
+}
+
+test "a placement has to hold the pair itself, and not just a copy of each cell" {
+  expect is_accepted("xxx/xxx/xxx", patch(2, 1), [[0, 0, 1, 0]])
+  expect not is_accepted("xxx/xxx/xxx", patch(2, 1), [[0, 0, 3, 0]])
+}
+
+test "a pair can't leave a board" {
+  steps: List<Step> = [Step { dx: -1, dy: 0 }, Step { dx: 1, dy: 0 }]
+  expect Defense.check([], Pairing { area: board(2, 1), steps }) is none
+  expect Defense.check([], Pairing { area: patch(2, 1), steps }) is not none
+}
