@@ -18,16 +18,34 @@ pub fn Masks.push(edit self, bits: [Size]) {
   require bits.is_sorted()
 
   start = @words.size
-  for bit in bits {
-    word = word_of(bit)
-    if @words.size > start and @words[@words.size - 1].at == word.at {
-      @words[@words.size - 1].bits |= word.bits
-    } else {
-      @words.push(word)
-    }
+  for bit in bits { add_bit(edit @words, start, bit) }
+  @starts.push(@words.size)
+}
+
+// Swaps rows with columns: mask j of the result has bit i if mask i has bit j.
+pub fn Masks.transposed(self, bit_count: Size) -> Masks {
+  var columns = List.filled(bit_count, List<Word>())
+  for index in 0..@size() {
+    each_bit(@mask(index), bit => add_bit(edit columns[bit], 0, index))
   }
 
-  @starts.push(@words.size)
+  var flipped = Masks.new()
+  for column in take columns {
+    flipped.words.extend(column)
+    flipped.starts.push(flipped.words.size)
+  }
+
+  flipped
+}
+
+// Sets a bit in the mask that runs from `start` to the end of `words`. No higher bit may be set.
+inline fn add_bit(edit words: List<Word>, start: Size, bit: Size) {
+  word = word_of(bit)
+  if words.size > start and words[words.size - 1].at == word.at {
+    words[words.size - 1].bits |= word.bits
+  } else {
+    words.push(word)
+  }
 }
 
 pub inline fn word_of(bit: Size) -> Word { Word { at: u32(bit / 64), bits: u64(1) << (bit % 64) } }

@@ -21,3 +21,11 @@ test "each mask keeps its own bits" (rows: List<List<u8>>) {
 test "hex writes the words that aren't stored as zeros" {
   expect hex(masks_of([[0, 5, 128]]).mask(0), 130) == "1" + "0".repeat(30) + "21"
 }
+
+test "transposing swaps rows with columns" (rows: List<List<u8>>) {
+  flipped = masks_of(rows).transposed(256)
+  for bit in 0..256 {
+    holders = List.filled_by(rows.size, index => Size(index)).filter(i => rows[i].has(u8(bit)))
+    expect bits_of(flipped.mask(bit)) == holders
+  }
+}
