@@ -1,0 +1,72 @@
+// A slow and obvious search, written from the spec's words. It shares no code with the program.
+
+pub type Point = (Int, Int)
+
+pub type SmallSide = Int where 1 <= it <= 4
+
+// The shape is the cells of a 3 by 3 square that aren't gaps. Generated Bools lean toward false, so
+// this makes most shapes large enough to have a pairing some of the time.
+pub data Puzzle { gaps: [[Bool; 3]; 3], width: SmallSide, height: SmallSide, repeats: Bool }
+
+pub fn Puzzle.drawing(self) -> Text {
+  @gaps.map(row => row.map(is_gap => if is_gap { "." } else { "x" }).join("")).join("/")
+}
+
+pub fn Puzzle.points(self) -> List<Point> {
+  var points = List<Point>()
+  for y, row in @gaps {
+    for x, is_gap in row {
+      if not is_gap { points.push((x, y)) }
+    }
+  }
+
+  points
+}
+
+// Lists the placements of every rotation and reflection. On a patch, it lists one copy of each.
+pub fn Puzzle.placements(self) -> List<List<Point>> {
+  var found = Set<List<Point>>()
+  for (across, down) in [(1, 1), (1, -1), (-1, 1), (-1, -1)] {
+    flipped = @points().map(((x, y)) => (across * x, down * y))
+    for turned in [flipped.sorted(), flipped.map(((x, y)) => (y, x)).sorted()] {
+      for start in 0..@width * @height {
+        (dx, dy) = (start % @width - turned[0].0, start / @width - turned[0].1)
+        placed = turned.map(((x, y)) => (x + dx, y + dy))
+        if @repeats or placed.all(((x, y)) => 0 <= x < @width and 0 <= y < @height) {
+          found.add(placed)
+        }
+      }
+    }
+  }
+
+  found.keys()
+}
+
+pub fn Puzzle.has_pairing(self) -> Bool { @can_finish(@placements(), Map()) }
+
+fn Puzzle.home(self, point: Point) -> Point {
+  (point.0.floor_mod(@width), point.1.floor_mod(@height))
+}
+
+// `steps` holds the way from each paired cell to its partner.
+fn Puzzle.can_finish(self, placements: [List<Point>], steps: Map<Point, Point>) -> Bool {
+  unspoiled = placements.filter(placement => {
+    not placement.any(
+      a => steps.get(@home(a)) is some((dx, dy)) and placement.has((a.0 + dx, a.1 + dy))
+    )
+  })
+
+  free_cells = unspoiled.map(placement => placement.filter(a => not steps.has(@home(a))))
+  free = free_cells.min_by(cells => cells.size) else return true
+  for i, a in free {
+    for b in free[..i] {
+      if @home(a) == @home(b) { continue }
+      var more = steps
+      more[@home(a)] = (b.0 - a.0, b.1 - a.1)
+      more[@home(b)] = (a.0 - b.0, a.1 - b.1)
+      if @can_finish(unspoiled, more) { return true }
+    }
+  }
+
+  false
+}

@@ -1,0 +1,91 @@
+// A complete search for disjoint pairs that spoil every placement in one area.
+//
+// It picks the placement that has the fewest pairs left, and takes one of them. If that leads
+// nowhere, it backs up and rules the pair out.
+import ./candidates { Candidates }
+import ./defense { Pairing }
+import ./undo_set { UndoSet }
+
+pub type Outcome = found(Pairing) | impossible | out_of_effort
+
+// The tests count each word of a mask that the search looked at.
+pub data Report { outcome: Outcome, tests: Int }
+
+// A pair that was taken, and the marks that undo it.
+type Choice { pair: Size, open_mark: Size, live_mark: Size }
+
+type Position = solved | dead_end | branch(placement: Size)
+
+type Search {
+  table: read Candidates,
+  open: UndoSet,  // the placements that no chosen pair spoils
+  live: UndoSet,  // the pairs that can still be chosen
+  choices: List<Choice> = [],
+  tests: Int = 0,
+}
+
+// Gives up at the first step after it has made `effort` mask tests.
+pub fn run(table: Candidates, effort: Int) -> Report {
+  var search = Search {
+    table,
+    open: UndoSet.full(table.inside.size()),
+    live: UndoSet.full(table.pairs.size),
+  }
+
+  outcome = search.run(effort)
+  Report { outcome, tests: search.tests }
+}
+
+fn Search.run(edit self, effort: Int) -> Outcome {
+  while @tests < effort {
+    match @survey() {
+      :solved => return :found(@table.pairing(@choices.map(choice => choice.pair)))
+      :dead_end => if not @back_up() { return :impossible }
+      :branch(placement) => @choose(@best_pair(placement))
+    }
+  }
+
+  :out_of_effort
+}
+
+fn Search.survey(edit self) -> Position {
+  var tightest: Size? = none, fewest = Int.max_value()
+  @open.each(placement => {
+    mask = @table.inside.mask(placement)
+    @tests += mask.size
+    count = @live.count_in(mask)
+    if count < fewest { (tightest, fewest) = (placement, count) }
+  })
+
+  placement = tightest else return :solved
+  if fewest == 0 { :dead_end } else { :branch(placement) }
+}
+
+// Returns the live pair in this placement that spoils the most open ones.
+fn Search.best_pair(edit self, placement: Size) -> Size {
+  var best: Size? = none, most = 0
+  @live.each_in(@table.inside.mask(placement), pair => {
+    mask = @table.spoiled.mask(pair)
+    @tests += mask.size
+    gain = @open.count_in(mask)
+    if gain > most { (best, most) = (pair, gain) }
+  })
+
+  best else panic("a placement to branch on has a live pair")
+}
+
+fn Search.choose(edit self, pair: Size) {
+  @choices.push(Choice { pair, open_mark: @open.mark(), live_mark: @live.mark() })
+  @open.remove_all(@table.spoiled.mask(pair))
+  @live.remove_all(@table.touching.mask(@table.pairs[pair].first))
+  @live.remove_all(@table.touching.mask(@table.pairs[pair].second))
+}
+
+// Undoes the last choice and rules its pair out. Returns false if there's none to undo.
+fn Search.back_up(edit self) -> Bool {
+  choice = @choices.pop() else return false
+  @open.restore(choice.open_mark)
+  @live.restore(choice.live_mark)
+  @live.remove(choice.pair)
+  true
+}

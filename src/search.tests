@@ -1,0 +1,54 @@
+import ./defense { Defense }
+import ./grid { Area }
+import ./model { Puzzle }
+import ./placements { Placements }
+import ./shape
+
+fn board(width: Int, height: Int) -> Area { Area { kind: :board, width, height } }
+
+fn patch(width: Int, height: Int) -> Area { Area { kind: :patch, width, height } }
+
+fn search_for(drawing: Str, area: Area, effort: Int) -> Report {
+  run(Candidates.new(Placements.new(shape.orientations(shape.parse(drawing), :all), area)), effort)
+}
+
+fn has_pairing(drawing: Str, area: Area) -> Bool {
+  match search_for(drawing, area, 100_000_000).outcome {
+    :found(pairing) => {
+      expect Defense.check(shape.orientations(shape.parse(drawing), :all), pairing) is not none
+      true
+    }
+    :impossible => false
+    :out_of_effort => panic("the search gave up")
+  }
+}
+
+test "it finds a pairing exactly when the model does" (puzzle: Puzzle) {
+  if puzzle.points().is_empty() { return }
+  area = Area {
+    ..board(puzzle.width, puzzle.height),
+    kind: if puzzle.repeats { :patch } else { :board },
+  }
+
+  expect has_pairing(puzzle.drawing(), area) == puzzle.has_pairing()
+}
+
+test "tic-tac-toe has a pairing on 5 by 5, but not on 3 by 3 or 4 by 4" {
+  expect not has_pairing("3-in-a-row", board(3, 3))
+  expect not has_pairing("4-in-a-row", board(4, 4))
+  expect has_pairing("5-in-a-row", board(5, 5))
+}
+
+test "a single cell can't be defended, and a shape that doesn't fit needs no pairs" {
+  expect not has_pairing("x", board(2, 2))
+  expect has_pairing("xxx", board(2, 2))
+}
+
+test "brickwork needs two rows" {
+  expect has_pairing("xx/xx", patch(2, 2))
+  expect not has_pairing("xx/xx", patch(2, 1))
+}
+
+test "running out of effort isn't taken to mean that there's no pairing" {
+  expect search_for("5-in-a-row", board(5, 5), each(0, 1, 20)).outcome is :out_of_effort
+}
