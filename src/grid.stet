@@ -12,6 +12,11 @@ pub Cell is Shown {
   fn text(self) -> Text { "{@x},{@y}" }
 }
 
+// Counts the moves that a chess king would need.
+pub fn Cell.distance_to(self, other: Cell) -> Int {
+  max((@x - other.x).abs(), (@y - other.y).abs())
+}
+
 // A width and a height, written as in 8x6.
 pub data Extent { width: Side, height: Side }
 
