@@ -1,4 +1,4 @@
-// pairings list SHAPE... [--board WxH | --patch WxH]
+// pairings (find | list) SHAPE... [--board WxH | --patch WxH]
 //
 // Reads the command line, and prints the answers.
 import cli
@@ -6,13 +6,30 @@ import io
 import system
 import ./grid { Area, Extent }
 import ./placements { Placements }
+import ./report
 import ./shape { Shape }
+import ./solver { Verdict }
 
 // Searches for pairs of cells that stop an opponent from ever building a shape.
+// Draw a shape with x for a cell, a period for a gap and / between rows, as in xx./.xx.
+// A name such as 5-in-a-row means a line in any direction, diagonals included.
 type Command =
-  | list(shapes: Drawings, ListOptions)  // print every winning placement as a bitmask
+  | find(shapes: Drawings, SearchOptions)  // search for a pairing, and print it
+  | list(shapes: Drawings, ListOptions)    // print every winning placement as a bitmask
 
 type Drawings = List<Text> where it.size > 0
+
+const million = 1_000_000
+
+// The upper limit keeps the count of tests within an Int.
+type Millions = Int where 1 <= it <= 1_000_000_000_000
+
+data SearchOptions {
+  board: Extent?,             // a finite board of this size
+  patch: Extent?,             // a patch of this size, repeated over an endless board
+  turns: shape.Turns = :all,  // which turned and flipped copies of a shape also win
+  effort: Millions = 10_000,  // give up after about N million mask tests
+} where (board is none) != (patch is none), "give either --board or --patch"
 
 data ListOptions {
   board: Extent?,             // a finite board of this size
@@ -22,8 +39,18 @@ data ListOptions {
 
 Command is cli.Cli
 
+SearchOptions is cli.Cli {
+  board as "--board WxH", patch as "--patch WxH", turns as "--turns"
+}
+
 ListOptions is cli.Cli {
   board as "--board WxH", patch as "--patch WxH", turns as "--turns"
+}
+
+table exit_code(verdict: Verdict) -> u8 {
+  :defended(_)   => 0
+  :no_pairing(_) => 1
+  :undecided     => 3
 }
 
 fn read_shapes(drawings: [Text], turns: shape.Turns) -> List<Shape> {
@@ -32,6 +59,17 @@ fn read_shapes(drawings: [Text], turns: shape.Turns) -> List<Shape> {
 
 fn chosen_area(board: Extent?, patch: Extent?) -> Area? {
   board.map(extent => Area.of(:board, extent)) else patch.map(extent => Area.of(:patch, extent))
+}
+
+fn print_lines(lines: [Text]) {
+  for line in lines { Console.print(line) }
+}
+
+fn find(drawings: [Text], options: SearchOptions) -> Verdict {
+  area = chosen_area(options.board, options.patch) else panic("SearchOptions requires an area")
+  answer = solver.solve(read_shapes(drawings, options.turns), area, options.effort * million)
+  print_lines(report.describe(answer, area))
+  answer.verdict
 }
 
 fn list(drawings: [Text], options: ListOptions) {
@@ -45,11 +83,17 @@ fn list(drawings: [Text], options: ListOptions) {
   }
 }
 
-fn main() -> u8 {
-  :list(drawings, options) = cli.read<Command>("pairings") catch e { return cli.report(e) }
-  list(drawings, options) catch e {
-    return io.report(2, "pairings: {system.unquoted_line(e.message)}")
+fn run(command: Command) -> u8 {
+  match command {
+    :find(drawings, options) => exit_code(find(drawings, options))
+    :list(drawings, options) => {
+      list(drawings, options)
+      0
+    }
   }
+}
 
-  0
+fn main() -> u8 {
+  command = cli.read<Command>("pairings") catch e { return cli.report(e) }
+  run(command) catch e { io.report(2, "pairings: {system.unquoted_line(e.message)}") }
 }

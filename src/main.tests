@@ -36,3 +36,61 @@ test "a bad command line exits with 2" with scenarios {
     }
   })
 }
+
+test "find prints a pairing that can be checked by eye" with scenarios {
+  with_tool(() => {
+    result = run_command("find xx/xx --patch 2x2")
+    expect result.exit_code == 0 and result.stderr == ""
+    (headline, rest) = result.stdout.cut('\n')
+    expect headline.starts_with("Found a pairing for the 2x2 patch, after ")
+    expect rest == """
+
+           0   1   2   3
+
+      0    •───•   •───•
+
+      1 ───•   •───•   •───
+
+      2    •───•   •───•
+
+      3 ───•   •───•   •───
+
+      A line joins partners that touch, and others share a label. A period has no partner.
+
+      Each 2x2 patch has 2 pairs:
+        (0,0 1,0)  (1,1 2,1)
+
+      Every winning placement contains both cells of a pair, and no cell is in two pairs.
+
+      """
+  })
+}
+
+test "a shape that doesn't fit needs no pairs" with scenarios {
+  with_tool(() => {
+    result = run_command("find xxx --board 2x2")
+    expect result.exit_code == 0
+    expect result.stdout.ends_with("The shape doesn't fit on the board, so no pairs are needed.\n")
+  })
+}
+
+const no_win =
+  "That doesn't mean that the builder wins. The defender may have another way to hold.\n"
+
+// Tic-tac-toe is a draw, although it has no pairing.
+test "having no pairing isn't presented as a win for the builder" with scenarios {
+  with_tool(() => {
+    result = run_command("find 3-in-a-row --board 3x3")
+    expect result.exit_code == 1
+    expect result.stdout.starts_with("There's no pairing for the 3x3 board.")
+    expect result.stdout.ends_with(no_win)
+  })
+}
+
+test "a search that gives up says that the question is open" with scenarios {
+  with_tool(() => {
+    result = run_command("find xxxxx./....xx --board 12x12 --effort 1")
+    expect result.exit_code == 3
+    expect result.stdout.starts_with("Undecided: ") and result.stdout.ends_with(no_win)
+  })
+}
