@@ -1,7 +1,8 @@
 // A complete search for disjoint pairs that spoil every placement in one area.
 //
 // It picks the placement that has the fewest pairs left, and takes one of them. If that leads
-// nowhere, it backs up and rules the pair out.
+// nowhere, it backs up and rules the pair out. A count of what the free cells could still spoil
+// ends most hopeless lines early.
 import ./candidates { Candidates }
 import ./defense { Pairing }
 import ./undo_set { UndoSet }
@@ -18,8 +19,10 @@ type Position = solved | dead_end | branch(placement: Size)
 
 type Search {
   table: read Candidates,
-  open: UndoSet,  // the placements that no chosen pair spoils
-  live: UndoSet,  // the pairs that can still be chosen
+  open: UndoSet,          // the placements that no chosen pair spoils
+  live: UndoSet,          // the pairs that can still be chosen
+  gains: List<u32>,       // for each live pair, how many open placements it spoils
+  best_gains: List<u32>,  // for each cell, the largest gain of a live pair that uses it
   choices: List<Choice> = [],
   tests: Int = 0,
 }
@@ -30,6 +33,8 @@ pub fn run(table: Candidates, effort: Int) -> Report {
     table,
     open: UndoSet.full(table.inside.size()),
     live: UndoSet.full(table.pairs.size),
+    gains: List.filled(table.pairs.size, u32(0)),
+    best_gains: List.filled(table.area.cell_count(), u32(0)),
   }
 
   outcome = search.run(effort)
@@ -48,7 +53,36 @@ fn Search.run(edit self, effort: Int) -> Outcome {
   :out_of_effort
 }
 
+// Chosen pairs share no cell, so together they spoil at most half the sum of the cells' best gains.
+// Returns false if that's too few. Otherwise it rules out each pair that would waste more than
+// there is to spare.
+fn Search.prune_by_counting(edit self) -> Bool {
+  @best_gains.fill(0)
+  @live.each(number => {
+    mask = @table.spoiled.mask(number)
+    @tests += mask.size
+    gain = u32(@open.count_in(mask))
+    @gains[number] = gain
+    pair = @table.pairs[number]
+    @best_gains[pair.first] = max(@best_gains[pair.first], gain)
+    @best_gains[pair.second] = max(@best_gains[pair.second], gain)
+  })
+
+  spare = @best_gains.sum(gain => Int(gain)) - 2 * @open.count()
+  if spare < 0 { return false }
+  @live.retain(number => {
+    pair = @table.pairs[number]
+    gain = Int(@gains[number])
+    waste = Int(@best_gains[pair.first]) + Int(@best_gains[pair.second]) - 2 * gain
+    gain > 0 and waste <= spare
+  })
+
+  true
+}
+
 fn Search.survey(edit self) -> Position {
+  if not @prune_by_counting() { return :dead_end }
+
   var tightest: Size? = none, fewest = Int.max_value()
   @open.each(placement => {
     mask = @table.inside.mask(placement)
@@ -62,13 +96,10 @@ fn Search.survey(edit self) -> Position {
 }
 
 // Returns the live pair in this placement that spoils the most open ones.
-fn Search.best_pair(edit self, placement: Size) -> Size {
-  var best: Size? = none, most = 0
+fn Search.best_pair(self, placement: Size) -> Size {
+  var best: Size? = none, most: u32 = 0
   @live.each_in(@table.inside.mask(placement), pair => {
-    mask = @table.spoiled.mask(pair)
-    @tests += mask.size
-    gain = @open.count_in(mask)
-    if gain > most { (best, most) = (pair, gain) }
+    if @gains[pair] > most { (best, most) = (pair, @gains[pair]) }
   })
 
   best else panic("a placement to branch on has a live pair")

@@ -52,3 +52,12 @@ test "brickwork needs two rows" {
 test "running out of effort isn't taken to mean that there's no pairing" {
   expect search_for("5-in-a-row", board(5, 5), each(0, 1, 20)).outcome is :out_of_effort
 }
+
+// Such a pairing has to use every cell, and spoil no line twice.
+test "nine in a row has a pairing on an 8 by 8 patch" {
+  expect has_pairing("9-in-a-row", patch(8, 8))
+}
+
+test "counting alone shows that eight in a row has too many lines" {
+  expect search_for("8-in-a-row", patch(8, 8), 1).outcome is :impossible
+}

@@ -11,6 +11,8 @@ pub fn UndoSet.full(count: Size) -> UndoSet {
   UndoSet { words, trail: [] }
 }
 
+pub inline fn UndoSet.count(self) -> Int { @words.sum(bits => bits.count_ones()) }
+
 pub inline fn UndoSet.each(self, visit: fn(Size)) {
   for at, bits in @words { Word { at: u32(at), bits }.each_bit(visit) }
 }
@@ -35,6 +37,17 @@ pub inline fn UndoSet.remove_all(edit self, mask: [Word]) {
     if removed == 0 { continue }
     @words[word.at] ^= removed
     @trail.push(Word { at: word.at, bits: removed })
+  }
+}
+
+pub inline fn UndoSet.retain(edit self, keep: fn(Size) -> Bool) {
+  for at in 0..@words.size {
+    var dropped: u64 = 0
+    Word { at: u32(at), bits: @words[at] }.each_bit(number => {
+      dropped |= u64(not keep(number)) << (number % 64)
+    })
+
+    @remove_all([Word { at: u32(at), bits: dropped }])
   }
 }
 
