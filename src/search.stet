@@ -23,6 +23,7 @@ type Search {
   live: UndoSet,          // the pairs that can still be chosen
   gains: List<u32>,       // for each live pair, how many open placements it spoils
   best_gains: List<u32>,  // for each cell, the largest gain of a live pair that uses it
+  blame: List<Int>,       // for each placement, one more than the dead ends that it has caused
   choices: List<Choice> = [],
   tests: Int = 0,
 }
@@ -34,6 +35,7 @@ pub fn run(table: Candidates, effort: Int) -> Report {
     open: UndoSet.full(table.inside.size()),
     live: UndoSet.full(table.pairs.size),
     gains: List.filled(table.pairs.size, u32(0)),
+    blame: List.filled(table.inside.size(), 1),
     best_gains: List.filled(table.area.cell_count(), u32(0)),
   }
 
@@ -56,7 +58,7 @@ fn Search.run(edit self, effort: Int) -> Outcome {
 // Chosen pairs share no cell, so together they spoil at most half the sum of the cells' best gains.
 // Returns false if that's too few. Otherwise it rules out each pair that would waste more than
 // there is to spare.
-fn Search.prune_by_counting(edit self) -> Bool {
+simd fn Search.prune_by_counting(edit self) -> Bool {
   @best_gains.fill(0)
   @live.each(number => {
     mask = @table.spoiled.mask(number)
@@ -80,19 +82,24 @@ fn Search.prune_by_counting(edit self) -> Bool {
   true
 }
 
-fn Search.survey(edit self) -> Position {
+simd fn Search.survey(edit self) -> Position {
   if not @prune_by_counting() { return :dead_end }
 
-  var tightest: Size? = none, fewest = Int.max_value()
+  // Dividing by the blame keeps the search in the part of a board that has given it trouble.
+  var position: Position = :solved, fewest = 1, its_blame = 0
   @open.each(placement => {
     mask = @table.inside.mask(placement)
     @tests += mask.size
-    count = @live.count_in(mask)
-    if count < fewest { (tightest, fewest) = (placement, count) }
+    alternatives = @live.count_in(mask) - 1
+    if alternatives < 0 {
+      @blame[placement] += 1
+      position = :dead_end
+    } else if alternatives * its_blame < fewest * @blame[placement] and position is not :dead_end {
+      (position, fewest, its_blame) = (:branch(placement), alternatives, @blame[placement])
+    }
   })
 
-  placement = tightest else return :solved
-  if fewest == 0 { :dead_end } else { :branch(placement) }
+  position
 }
 
 // Returns the live pair in this placement that spoils the most open ones.

@@ -61,3 +61,5 @@ test "nine in a row has a pairing on an 8 by 8 patch" {
 test "counting alone shows that eight in a row has too many lines" {
   expect search_for("8-in-a-row", patch(8, 8), 1).outcome is :impossible
 }
+
+test "the hexomino Snaky has no pairing" { expect not has_pairing("xxxx./...xx", board(6, 6)) }
