@@ -1,13 +1,11 @@
+import ./fixtures { board, patch, shapes_of }
+
 // Each pair is written as [x, y, x, y].
 fn is_accepted(drawing: Str, area: Area, pairs: [[Int; 4]]) -> Bool {
   var pairing = Pairing.new(area)
   for [x1, y1, x2, y2] in pairs { pairing.join(Cell { x: x1, y: y1 }, Cell { x: x2, y: y2 }) }
-  Defense.check(shape.orientations(shape.parse(drawing), :all), pairing) is not none
+  Defense.check(shapes_of(drawing), pairing) is not none
 }
-
-fn board(width: Int, height: Int) -> Area { Area { kind: :board, width, height } }
-
-fn patch(width: Int, height: Int) -> Area { Area { kind: :patch, width, height } }
 
 test "brickwork stops a square, and stacked bricks don't" {
   expect is_accepted("xx/xx", patch(2, 2), [[0, 0, 1, 0], [1, 1, 2, 1]])

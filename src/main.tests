@@ -89,7 +89,7 @@ test "having no pairing isn't presented as a win for the builder" with scenarios
 
 test "a search that gives up says that the question is open" with scenarios {
   with_tool(() => {
-    result = run_command("find xxxxx./....xx --board 12x12 --effort 1")
+    result = run_command("find xxxx./...xx --board 6x6 --effort 1")
     expect result.exit_code == 3
     expect result.stdout.starts_with("Undecided: ") and result.stdout.ends_with(no_win)
   })

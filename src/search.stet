@@ -4,13 +4,8 @@
 // nowhere, it backs up and rules the pair out. A count of what the free cells could still spoil
 // ends most hopeless lines early.
 import ./candidates { Candidates }
-import ./defense { Pairing }
+import ./outcome { Outcome, Report }
 import ./undo_set { UndoSet }
-
-pub type Outcome = found(Pairing) | impossible | out_of_effort
-
-// The tests count each word of a mask that the search looked at.
-pub data Report { outcome: Outcome, tests: Int }
 
 // A pair that was taken, and the marks that undo it.
 type Choice { pair: Size, open_mark: Size, live_mark: Size }

@@ -1,21 +1,16 @@
 import ./defense { Defense }
+import ./fixtures { board, patch, shapes_of, table_for }
 import ./grid { Area }
 import ./model { Puzzle }
-import ./placements { Placements }
-import ./shape
-
-fn board(width: Int, height: Int) -> Area { Area { kind: :board, width, height } }
-
-fn patch(width: Int, height: Int) -> Area { Area { kind: :patch, width, height } }
 
 fn search_for(drawing: Str, area: Area, effort: Int) -> Report {
-  run(Candidates.new(Placements.new(shape.orientations(shape.parse(drawing), :all), area)), effort)
+  run(table_for(drawing, area), effort)
 }
 
 fn has_pairing(drawing: Str, area: Area) -> Bool {
   match search_for(drawing, area, 100_000_000).outcome {
     :found(pairing) => {
-      expect Defense.check(shape.orientations(shape.parse(drawing), :all), pairing) is not none
+      expect Defense.check(shapes_of(drawing), pairing) is not none
       true
     }
     :impossible => false
@@ -25,12 +20,7 @@ fn has_pairing(drawing: Str, area: Area) -> Bool {
 
 test "it finds a pairing exactly when the model does" (puzzle: Puzzle) {
   if puzzle.points().is_empty() { return }
-  area = Area {
-    ..board(puzzle.width, puzzle.height),
-    kind: if puzzle.repeats { :patch } else { :board },
-  }
-
-  expect has_pairing(puzzle.drawing(), area) == puzzle.has_pairing()
+  expect has_pairing(puzzle.drawing(), fixtures.area_of(puzzle)) == puzzle.has_pairing()
 }
 
 test "tic-tac-toe has a pairing on 5 by 5, but not on 3 by 3 or 4 by 4" {

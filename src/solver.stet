@@ -1,9 +1,7 @@
 // Answers the inventor's question: does the defender have a pairing here?
-import ./candidates { Candidates }
+import ./attempt
 import ./defense { Defense }
 import ./grid { Area }
-import ./placements { Placements }
-import ./search
 import ./shape { Shape }
 
 // None of these says that the builder wins, since a defender can hold without a pairing.
@@ -13,7 +11,7 @@ pub data Answer { verdict: Verdict, tests: Int }
 
 // Stops once it has made about `effort` mask tests.
 pub fn solve(shapes: [Shape], area: Area, effort: Int) -> Answer {
-  report = search.run(Candidates.new(Placements.new(shapes, area)), effort)
+  report = attempt.run(shapes, area, effort)
   verdict: Verdict = match report.outcome {
     :found(pairing) =>
       :defended(Defense.check(shapes, pairing) else panic("the search's pairing failed its check"))

@@ -1,0 +1,32 @@
+// Tries each method on one area, until one of them settles it.
+import ./candidates { Candidates }
+import ./grid { Area }
+import ./outcome { Report }
+import ./placements { Placements }
+import ./repair
+import ./search
+import ./shape { Shape }
+
+// The complete search goes first, because its pairs tend to be shorter and easier to check.
+table Method | percent_of_effort: Int {
+  search     | 60
+  repair     | 40
+}
+
+pub fn run(shapes: [Shape], area: Area, effort: Int) -> Report {
+  table = Candidates.new(Placements.new(shapes, area))
+  var tests = 0
+  for method in Method.all {
+    share = effort / 100 * method.percent_of_effort
+    report = match method {
+      :search => search.run(table, share)
+      // An attempt that's repeated with more effort takes a different path.
+      :repair => repair.run(table, share, seed: u64(effort))
+    }
+
+    tests += report.tests
+    if report.outcome is not :out_of_effort { return Report { ..report, tests } }
+  }
+
+  Report { outcome: :out_of_effort, tests }
+}

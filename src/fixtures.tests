@@ -1,0 +1,24 @@
+// Short ways for tests to set up a problem.
+import ./candidates { Candidates }
+import ./grid { Area }
+import ./model { Puzzle }
+import ./placements { Placements }
+import ./shape { Shape }
+
+pub fn board(width: Int, height: Int) -> Area { Area { kind: :board, width, height } }
+
+pub fn patch(width: Int, height: Int) -> Area { Area { kind: :patch, width, height } }
+
+pub fn area_of(puzzle: Puzzle) -> Area {
+  if puzzle.repeats {
+    patch(puzzle.width, puzzle.height)
+  } else {
+    board(puzzle.width, puzzle.height)
+  }
+}
+
+pub fn shapes_of(drawing: Str) -> List<Shape> { shape.orientations(shape.parse(drawing), :all) }
+
+pub fn table_for(drawing: Str, area: Area) -> Candidates {
+  Candidates.new(Placements.new(shapes_of(drawing), area))
+}
