@@ -3,14 +3,16 @@ import ./candidates { Candidates }
 import ./grid { Area }
 import ./outcome { Report }
 import ./placements { Placements }
+import ./pricing
 import ./repair
 import ./search
 import ./shape { Shape }
 
 // The complete search goes first, because its pairs tend to be shorter and easier to check.
 table Method | percent_of_effort: Int {
-  search     | 60
-  repair     | 40
+  search     | 50
+  pricing    | 20
+  repair     | 30
 }
 
 pub fn run(shapes: [Shape], area: Area, effort: Int) -> Report {
@@ -20,6 +22,7 @@ pub fn run(shapes: [Shape], area: Area, effort: Int) -> Report {
     share = effort / 100 * method.percent_of_effort
     report = match method {
       :search => search.run(table, share)
+      :pricing => pricing.run(table, share)
       // An attempt that's repeated with more effort takes a different path.
       :repair => repair.run(table, share, seed: u64(effort))
     }

@@ -3,5 +3,5 @@ import ./defense { Pairing }
 
 pub type Outcome = found(Pairing) | impossible | out_of_effort
 
-// The tests count each word of a mask that a search looked at.
+// A test is one look at a word or a bit of a mask.
 pub data Report { outcome: Outcome, tests: Int }
