@@ -1,0 +1,67 @@
+import random
+import ./fixtures { board, patch, shapes_of }
+import ./grid { Area }
+import ./model { Puzzle }
+import ./attempt
+
+fn at(x: Int, y: Int) -> Cell { Cell { x, y } }
+
+// Each pair is written as [x, y, x, y].
+fn duel_with(drawing: Str, area: Area, pairs: [[Int; 4]]) -> Duel {
+  var pairing = Pairing.new(area)
+  for [x1, y1, x2, y2] in pairs { pairing.join(at(x1, y1), at(x2, y2)) }
+  Duel.new(Defense.check(shapes_of(drawing), pairing) else panic("it isn't a defense"))
+}
+
+test "the defender takes the partner, in any copy of a patch" {
+  var duel = duel_with("xx/xx", patch(2, 2), [[0, 0, 1, 0], [1, 1, 2, 1]])
+  expect duel.play(at(0, 0)) == :partner(at(1, 0))
+  expect duel.play(at(0, 1)) == :partner(at(-1, 1))
+  expect duel.play(at(-1001, -999)) == :partner(at(-1000, -999))
+  expect not duel.is_drawn()
+}
+
+test "with no free partner, it takes the nearest free cell until the board is full" {
+  var duel = duel_with("xxxx", board(5, 1), [[1, 0, 3, 0]])
+  expect not duel.is_drawn()
+  expect duel.play(at(0, 0)) == :spare(at(1, 0))
+  expect duel.is_drawn()
+  expect duel.play(at(3, 0)) == :spare(at(2, 0))
+  expect duel.play(at(4, 0)) == :board_full
+}
+
+test "a cell that's taken or off the board is refused" {
+  var duel = duel_with("xxx", board(4, 1), [[1, 0, 2, 0]])
+  _ = duel.play(at(1, 0))
+  expect duel.play(each(at(1, 0), at(2, 0))) fails :taken
+  expect duel.play(each(at(4, 0), at(-1, 0), at(0, 1))) fails :off_board
+}
+
+test "progress only counts placements that aren't blocked" {
+  var duel = duel_with("xxxx", board(7, 1), [[2, 0, 3, 0], [4, 0, 5, 0]])
+  _ = duel.play(at(3, 0))
+  expect duel.fewest_missing(at(3, 0)) == 3
+  expect duel.fewest_missing(at(1, 0)) is none
+}
+
+test "a builder who plays at random never fills one of the model's placements" (
+  puzzle: Puzzle,
+  seed: u64,
+) {
+  if puzzle.points().is_empty() { return }
+  shapes = shapes_of(puzzle.drawing())
+  :found(pairing) = attempt.run(shapes, fixtures.area_of(puzzle), 1_000_000).outcome else return
+  var duel = Duel.new(Defense.check(shapes, pairing) else panic("it isn't a defense"))
+  var moves = List.filled_by(100, i => at(i % 10 - 3, i / 10 - 3)), rng = random.new(seed)
+  rng.shuffle(edit moves)
+  for move in moves {
+    if duel.is_free(move) { _ = duel.play(move) }
+  }
+
+  for placement in puzzle.placements() {
+    expect placement.any(((x, y)) => duel.defender.has(at(x, y)))
+    expect not placement.all(((x, y)) => duel.builder.has(at(x, y)))
+  }
+
+  expect duel.is_drawn() == not puzzle.repeats
+}
