@@ -1,9 +1,11 @@
-// pairings (find | list) SHAPE... [--board WxH | --patch WxH]
+// pairings (find | play | list) SHAPE... [--board WxH | --patch WxH]
 //
 // Reads the command line, and prints the answers.
 import cli
 import io
 import system
+import ./defense { Defense }
+import ./game { Game }
 import ./grid { Area, Extent }
 import ./placements { Placements }
 import ./report
@@ -15,6 +17,7 @@ import ./solver { Verdict }
 // A name such as 5-in-a-row means a line in any direction, diagonals included.
 type Command =
   | find(shapes: Drawings, SearchOptions)  // search for a pairing, and print it
+  | play(shapes: Drawings, SearchOptions)  // do the same, and then try to beat the pairing
   | list(shapes: Drawings, ListOptions)    // print every winning placement as a bitmask
 
 type Drawings = List<Text> where it.size > 0
@@ -72,6 +75,20 @@ fn find(drawings: [Text], options: SearchOptions) -> Verdict {
   answer.verdict
 }
 
+fn play(take defense: Defense) {
+  var session = Game.new(defense), input = io.stdin()
+  if not session.is_over() { print_lines(["", game.invitation]) }
+  while not session.is_over() {
+    if Terminal.is_terminal(:input) { io.write_stdout("> ") }
+    bytes = input.read_line() else break
+    line = bytes.utf8_lossy()
+    if line.trim().lower_ascii() is "quit" | "q" { break }
+    if not line.is_blank() { print_lines(session.respond(line)) }
+  }
+
+  Console.print(session.farewell())
+}
+
 fn list(drawings: [Text], options: ListOptions) {
   area = chosen_area(options.board, options.patch) else panic("ListOptions requires an area")
   winning = Placements.new(read_shapes(drawings, options.turns), area)
@@ -86,6 +103,11 @@ fn list(drawings: [Text], options: ListOptions) {
 fn run(command: Command) -> u8 {
   match command {
     :find(drawings, options) => exit_code(find(drawings, options))
+    :play(drawings, options) => {
+      verdict = find(drawings, options)
+      if verdict is :defended(defense) { play(defense) }
+      exit_code(verdict)
+    }
     :list(drawings, options) => {
       list(drawings, options)
       0
@@ -95,5 +117,10 @@ fn run(command: Command) -> u8 {
 
 fn main() -> u8 {
   command = cli.read<Command>("pairings") catch e { return cli.report(e) }
-  run(command) catch e { io.report(2, "pairings: {system.unquoted_line(e.message)}") }
+  run(command) catch e {
+    match e {
+      shape.ShapeError(error) => io.report(2, "pairings: {system.unquoted_line(error.message)}")
+      io.Error(error) => io.report(2, "pairings: {error}")
+    }
+  }
 }

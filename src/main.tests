@@ -1,5 +1,5 @@
 // These tests run the real main on a simulated machine.
-import server/scenarios { CommandResult, run_command }
+import server/scenarios { CommandResult, becomes_true, run_command, start_command }
 
 fn with_tool(scene: fn()) { scenarios.run(main, autostart: false, scene) }
 
@@ -92,5 +92,77 @@ test "a search that gives up says that the question is open" with scenarios {
     result = run_command("find xxxx./...xx --board 6x6 --effort 1")
     expect result.exit_code == 3
     expect result.stdout.starts_with("Undecided: ") and result.stdout.ends_with(no_win)
+  })
+}
+
+// Returns what's printed after the pairing.
+fn transcript(arguments: Str, input: Str) -> Text {
+  result = run_command("play {arguments}", input: input)
+  expect result.exit_code == 0 and result.stderr == ""
+  (_, played) = result.stdout.cut_text("{game.invitation}\n")
+  played else panic("there was no game")
+}
+
+test "a game on a board ends in a draw, and a bad move costs nothing" with scenarios {
+  with_tool(() => {
+    expect transcript("xxx --board 4x1", "what\n\n4,0\n0,0\n1 0\n2,0\n") == """
+      Type a cell as COLUMN,ROW, such as 2,0, or type quit.
+      4,0 is off the board.
+
+           0   1   2   3
+
+      0    X   O───•   .
+
+      You take 0,0, which has no partner. The defender takes 1,0.
+      No placement through that cell is open to you.
+      It's a draw: the defender has a cell in every winning placement.
+
+      """
+  })
+}
+
+test "a game on a patch follows the builder anywhere, until quit" with scenarios {
+  with_tool(() => {
+    expect transcript("xx/xx --patch 2x2", "-10, 21\n-11 21\nquit\n0,0\n") == """
+
+            -12 -11 -10 -9
+
+      19 ───•   •───•   •───
+
+      20    •───•   •───•
+
+      21 ───•   O───X   •───
+
+      22    •───•   •───•
+
+      You take -10,21, and the defender takes its partner, -11,21.
+      Your best placement through that cell needs 3 more cells.
+      -11,21 is taken.
+      The pairing held for 1 move.
+
+      """
+  })
+}
+
+test "the end of the input ends a game" with scenarios {
+  with_tool(() => {
+    expect transcript("xx/xx --patch 2x2", "") == "The pairing held for 0 moves.\n"
+  })
+}
+
+test "there's no game without a pairing" with scenarios {
+  with_tool(() => {
+    expect run_command("play 3-in-a-row --board 3x3", input: "1,1\n")
+      == run_command("find 3-in-a-row --board 3x3")
+  })
+}
+
+test "each move is answered before the next is typed" with scenarios {
+  with_tool(() => {
+    process = start_command("play xx/xx --patch 2x2")
+    process.type_text("0,0\n")
+    expect becomes_true(1s, () => process.stdout().contains("takes its partner, 1,0."))
+    process.close_input()
+    expect process.wait_for_exit(1s) == 0
   })
 }

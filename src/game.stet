@@ -1,0 +1,80 @@
+// Turns the lines that the inventor types into moves, and the defender's replies into text.
+import ./defense { Defense }
+import ./duel { Duel, Reply }
+import ./grid { Cell }
+import ./picture { View }
+import ./report
+
+pub const invitation =
+  "Try to beat it. You're X, and the defender is O. Type a cell as COLUMN,ROW, or quit."
+
+const bad_move = "Type a cell as COLUMN,ROW, such as 2,0, or type quit."
+
+const draw = "It's a draw: the defender has a cell in every winning placement."
+
+pub type Game { duel: Duel, view: View }
+
+pub fn Game.new(take defense: Defense) -> Game {
+  view = report.full_view(defense)
+  Game { duel: Duel.new(defense), view }
+}
+
+pub fn Game.is_over(self) -> Bool { @duel.is_drawn() }
+
+// Returns the last line to print, whether the game is over or the inventor has left it.
+pub fn Game.farewell(self) -> Text {
+  if @is_over() { return draw }
+  "The pairing held for {@duel.builder.size.with_noun("move", "moves")}."
+}
+
+// Plays the move on this line, and returns what to print. A bad move changes nothing.
+pub fn Game.respond(edit self, line: Str) -> List<Text> {
+  move = parse_move(line) else return [bad_move]
+  reply = @duel.play(move) catch refusal {
+    return match refusal {
+      :off_board => ["{move} is off the board."]
+      :taken => ["{move} is taken."]
+    }
+  }
+
+  @follow(move)
+  var lines: List<Text> = [""]
+  lines.append(picture.draw(@duel.defense.pairing, @view, cell => @stone(cell)))
+  lines.append([@describe(move, reply), describe_progress(@duel.fewest_missing(move))])
+  lines
+}
+
+// The column and the row are separated by a comma or by spaces.
+fn parse_move(line: Str) -> Cell? {
+  spaced = line.replace(",", " ")
+  [column, row] = spaced.words().list() else return none
+  Cell { x: try parse_coordinate(column), y: try parse_coordinate(row) }
+}
+
+fn parse_coordinate(text: Str) -> Int? { Int(try i32.of(try text.to_int())) }
+
+// An endless board can be played anywhere, so the view moves to a cell that's outside it.
+fn Game.follow(edit self, move: Cell) {
+  if @view.has(move) { return }
+  @view.left = move.x - @view.width / 2
+  @view.top = move.y - @view.height / 2
+}
+
+fn Game.stone(self, cell: Cell) -> Text? {
+  if @duel.builder.has(cell) { "X" } else if @duel.defender.has(cell) { "O" } else { none }
+}
+
+fn Game.describe(self, move: Cell, reply: Reply) -> Text {
+  match reply {
+    :partner(cell) => "You take {move}, and the defender takes its partner, {cell}."
+    :spare(cell) if @duel.defense.pairing.partner(move) is none =>
+      "You take {move}, which has no partner. The defender takes {cell}."
+    :spare(cell) => "You take {move}. The defender already has its partner, and takes {cell}."
+    :board_full => "You take {move}, which fills the board."
+  }
+}
+
+fn describe_progress(fewest_missing: Int?) -> Text {
+  missing = fewest_missing else return "No placement through that cell is open to you."
+  "Your best placement through that cell needs {missing.with_noun("more cell", "more cells")}."
+}
