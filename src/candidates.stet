@@ -59,7 +59,7 @@ pub fn Candidates.pairing(self, chosen: [Size]) -> Pairing {
   var pairing = Pairing.new(@area)
   for number in chosen {
     pair = @pairs[number]
-    first = Cell { x: Int(pair.first) % @area.width, y: Int(pair.first) / @area.width }
+    first = @area.cell_at(pair.first)
     pairing.join(first, Cell { x: first.x + pair.step.dx, y: first.y + pair.step.dy })
   }
 

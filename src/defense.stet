@@ -80,6 +80,18 @@ pub fn Pairing.partner(self, cell: Cell) -> Cell? {
   if step == unpaired { none } else { Cell { x: cell.x + step.dx, y: cell.y + step.dy } }
 }
 
+// Lays the pairing over another area, and leaves out the pairs that would cross a board's edge.
+pub fn Pairing.spread_over(self, area: Area) -> Pairing {
+  claim result.area == area
+
+  steps = List.filled_by(area.cell_count(), index => {
+    cell = area.cell_at(index)
+    if @partner(cell) is some(partner) and area.has(partner) { @step(cell) } else { unpaired }
+  })
+
+  Pairing { area, steps }
+}
+
 // Returns none unless the pairs are disjoint and spoil every placement of the shapes.
 pub fn Defense.check(shapes: [Shape], take pairing: Pairing) -> Defense? {
   claim if result is some(defense) { defense.shapes == shapes and defense.pairing == old pairing }

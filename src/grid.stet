@@ -59,6 +59,8 @@ pub fn Area.index_of(self, cell: Cell) -> Int {
   cell.y.floor_mod(@height) * @width + cell.x.floor_mod(@width)
 }
 
+pub fn Area.cell_at(self, index: Int) -> Cell { Cell { x: index % @width, y: index / @width } }
+
 expect Extent.read("8x6") == Extent { width: 8, height: 6 }
 
 test "a bad size is refused" {

@@ -16,6 +16,10 @@ pub fn describe(answer: Answer, asked: Area) -> List<Text> {
   tests = "{answer.tests.with_commas()} mask tests"
   match answer.verdict {
     :defended(defense) => ["Found a pairing for the {asked}, after {tests}."] + show(defense)
+    :no_pairing(searched) if searched != asked => [
+      "There's no pairing for the {asked}, as {tests} show that the {searched} within it has none.",
+      caveat,
+    ]
     :no_pairing(_) => [
       "There's no pairing for the {asked}. It took {tests} to rule them all out.",
       caveat,

@@ -1,0 +1,42 @@
+import ./fixtures { area_of, board, patch, shapes_of }
+import ./model { Puzzle }
+
+fn verdict_on(drawing: Str, area: Area) -> Verdict {
+  solve(shapes_of(drawing), area, 1_000_000_000).verdict
+}
+
+test "the verdict is the model's" (puzzle: Puzzle) {
+  if puzzle.points().is_empty() { return }
+  match verdict_on(puzzle.drawing(), area_of(puzzle)) {
+    :defended(_) => expect puzzle.has_pairing()
+    :no_pairing(_) => expect not puzzle.has_pairing()
+    :undecided => panic("the solver gave up")
+  }
+}
+
+test "a large board or patch is covered with copies of a small patch" {
+  area = each(board(101, 99), patch(100, 100))
+  answer = solve(shapes_of("xx/xx"), area, 1_000_000_000)
+  expect answer.verdict is :defended(defense) and defense.pairing.area == area
+  expect answer.tests < 1_000_000
+}
+
+test "a large board or patch is ruled out by a small board" {
+  area = each(board(1000, 1000), patch(1000, 1000))
+  expect verdict_on("4-in-a-row", area) == :no_pairing(board(4, 4))
+}
+
+test "a pairing for a smaller board settles nothing, and nor does a patch that has none" {
+  expect verdict_on("5-in-a-row", board(6, 6)) == :no_pairing(board(6, 6))
+  expect verdict_on("5-in-a-row", board(5, 5)) is :defended(_)
+}
+
+test "a patch isn't covered by one that doesn't divide it" {
+  expect verdict_on("xx/xx", patch(3, 3)) == :no_pairing(patch(3, 3))
+}
+
+test "it keeps to its effort, and then says that it's undecided" {
+  effort = each(1_000_000, 3_000_000)
+  answer = solve(shapes_of("xxxx./...xx"), board(7, 7), effort)
+  expect answer.verdict == :undecided and effort / 2 < answer.tests < effort * 5 / 4
+}
