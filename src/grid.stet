@@ -61,6 +61,20 @@ pub fn Area.index_of(self, cell: Cell) -> Int {
 
 pub fn Area.cell_at(self, index: Int) -> Cell { Cell { x: index % @width, y: index / @width } }
 
+// Where a pairing is wanted. On the endless board, a patch of any size will do.
+pub type Field = exactly(Area) | endless
+
+pub Field is Shown {
+  fn text(self) -> Text {
+    if self is :exactly(area) { area.text() } else { "endless board" }
+  }
+}
+
+// Returns none if the field has no edges.
+pub fn Field.board(self) -> Area? {
+  if self is :exactly(area) and area.kind == :board { area } else { none }
+}
+
 expect Extent.read("8x6") == Extent { width: 8, height: 6 }
 
 test "a bad size is refused" {

@@ -6,7 +6,7 @@ import io
 import system
 import ./defense { Defense }
 import ./game { Game }
-import ./grid { Area, Extent }
+import ./grid { Area, Extent, Field }
 import ./placements { Placements }
 import ./report
 import ./shape { Shape }
@@ -15,6 +15,7 @@ import ./solver { Verdict }
 // Searches for pairs of cells that stop an opponent from ever building a shape.
 // Draw a shape with x for a cell, a period for a gap and / between rows, as in xx./.xx.
 // A name such as 5-in-a-row means a line in any direction, diagonals included.
+// With neither --board nor --patch, find and play look for any patch that covers an endless board.
 type Command =
   | find(shapes: Drawings, SearchOptions)  // search for a pairing, and print it
   | play(shapes: Drawings, SearchOptions)  // do the same, and then try to beat the pairing
@@ -32,7 +33,7 @@ data SearchOptions {
   patch: Extent?,             // a patch of this size, repeated over an endless board
   turns: shape.Turns = :all,  // which turned and flipped copies of a shape also win
   effort: Millions = 10_000,  // give up after about N million mask tests
-} where (board is none) != (patch is none), "give either --board or --patch"
+} where board is none or patch is none, "give --board or --patch, but not both"
 
 data ListOptions {
   board: Extent?,             // a finite board of this size
@@ -69,9 +70,14 @@ fn print_lines(lines: [Text]) {
 }
 
 fn find(drawings: [Text], options: SearchOptions) -> Verdict {
-  area = chosen_area(options.board, options.patch) else panic("SearchOptions requires an area")
-  answer = solver.solve(read_shapes(drawings, options.turns), area, options.effort * million)
-  print_lines(report.describe(answer, area))
+  field: Field = if chosen_area(options.board, options.patch) is some(area) {
+    :exactly(area)
+  } else {
+    :endless
+  }
+
+  answer = solver.solve(read_shapes(drawings, options.turns), field, options.effort * million)
+  print_lines(report.describe(answer, field))
   answer.verdict
 }
 

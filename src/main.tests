@@ -166,3 +166,25 @@ test "each move is answered before the next is typed" with scenarios {
     expect process.wait_for_exit(1s) == 0
   })
 }
+
+test "with no size, find answers for the endless board" with scenarios {
+  with_tool(() => {
+    found = run_command("find xx/xx")
+    expect found.exit_code == 0
+      and found.stdout.starts_with("Found a pairing for the endless board")
+    expect found.stdout.contains("Each 2x2 patch has 2 pairs:")
+
+    refuted = run_command("find xxx")
+    expect refuted.exit_code == 1
+    expect refuted.stdout.starts_with("There's no pairing for the endless board, as ")
+    expect refuted.stdout.ends_with("show that the 3x3 board within it has none.\n{no_win}")
+  })
+}
+
+test "several shapes are defended at once, and --turns chooses their copies" with scenarios {
+  with_tool(() => {
+    expect run_command("find xxx --turns fixed").exit_code == 0
+    expect run_command("find xxx x/x/x --turns fixed").exit_code == 1
+    expect run_command("find xx --board 2x2 --patch 2x2").exit_code == 2
+  })
+}

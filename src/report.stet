@@ -1,6 +1,6 @@
 // Puts an answer into words.
 import ./defense { Defense, Pairing }
-import ./grid { Area, Cell }
+import ./grid { Cell, Field }
 import ./picture { View }
 import ./placements
 import ./solver { Answer }
@@ -9,14 +9,14 @@ const line_width = 80
 
 const caveat = "That doesn't mean that the builder wins. The defender may have another way to hold."
 
-pub fn describe(answer: Answer, asked: Area) -> List<Text> {
+pub fn describe(answer: Answer, asked: Field) -> List<Text> {
   // An answer that has no pairing always ends by saying that it's no win for the builder.
   claim if answer.verdict is not :defended(_) { result.size == 2 and result[1] == caveat }
 
   tests = "{answer.tests.with_commas()} mask tests"
   match answer.verdict {
     :defended(defense) => ["Found a pairing for the {asked}, after {tests}."] + show(defense)
-    :no_pairing(searched) if searched != asked => [
+    :no_pairing(searched) if asked != :exactly(searched) => [
       "There's no pairing for the {asked}, as {tests} show that the {searched} within it has none.",
       caveat,
     ]

@@ -5,7 +5,7 @@
 // side. Effort is counted and not timed, so the answer is the same on every run.
 import ./attempt
 import ./defense { Defense, Pairing }
-import ./grid { Area }
+import ./grid { Area, Field }
 import ./plan
 import ./shape { Shape }
 
@@ -31,20 +31,23 @@ type Finding = pairing(Pairing) | none_on(Area)
 type Lane { role: Role, areas: List<Area>, finding: Finding? = none, tests: Int = 0 }
 
 // Gives up before it has made much more than `effort` mask tests.
-pub fn solve(shapes: [Shape], asked: Area, effort: Int) -> Answer {
+pub fn solve(shapes: [Shape], asked: Field, effort: Int) -> Answer {
   claim if result.verdict is :defended(defense) {
-    defense.shapes == shapes and defense.pairing.area == asked
+    area = defense.pairing.area
+    defense.shapes == shapes
+      and (asked == :exactly(area) or (asked == :endless and area.kind == :patch))
   }
 
   var lanes: List<Lane> = [
-    Lane { role: :asked, areas: [asked] },
+    Lane { role: :asked, areas: if asked is :exactly(area) { [area] } else { [] } },
     Lane { role: :helper_patches, areas: plan.helper_patches(shapes, asked) },
     Lane { role: :helper_boards, areas: plan.helper_boards(asked) },
   ]
   finding = run_rounds(edit lanes, shapes, effort)
   verdict: Verdict = match finding {
     some(:pairing(found)) => {
-      checked = Defense.check(shapes, found.spread_over(asked))
+      area = if asked is :exactly(wanted) { wanted } else { Area { ..found.area, kind: :patch } }
+      checked = Defense.check(shapes, found.spread_over(area))
       :defended(checked else panic("the search's pairing failed its check"))
     }
     some(:none_on(area)) => :no_pairing(area)

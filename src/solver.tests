@@ -2,7 +2,7 @@ import ./fixtures { area_of, board, patch, shapes_of }
 import ./model { Puzzle }
 
 fn verdict_on(drawing: Str, area: Area) -> Verdict {
-  solve(shapes_of(drawing), area, 1_000_000_000).verdict
+  solve(shapes_of(drawing), :exactly(area), 1_000_000_000).verdict
 }
 
 test "the verdict is the model's" (puzzle: Puzzle) {
@@ -16,7 +16,7 @@ test "the verdict is the model's" (puzzle: Puzzle) {
 
 test "a large board or patch is covered with copies of a small patch" {
   area = each(board(101, 99), patch(100, 100))
-  answer = solve(shapes_of("xx/xx"), area, 1_000_000_000)
+  answer = solve(shapes_of("xx/xx"), :exactly(area), 1_000_000_000)
   expect answer.verdict is :defended(defense) and defense.pairing.area == area
   expect answer.tests < 1_000_000
 }
@@ -37,6 +37,45 @@ test "a patch isn't covered by one that doesn't divide it" {
 
 test "it keeps to its effort, and then says that it's undecided" {
   effort = each(1_000_000, 3_000_000)
-  answer = solve(shapes_of("xxxx./...xx"), board(7, 7), effort)
+  answer = solve(shapes_of("xxxx./...xx"), :exactly(board(7, 7)), effort)
   expect answer.verdict == :undecided and effort / 2 < answer.tests < effort * 5 / 4
+}
+
+fn endless_verdict(drawing: Str) -> Verdict {
+  solve(shapes_of(drawing), :endless, 1_000_000_000).verdict
+}
+
+// Harary's game is known to be a win for the builder with these shapes, so they can have no
+// pairing.
+test "on the endless board, no winning polyomino has a pairing" {
+  winner = each(
+    "x",
+    "xx",
+    "xxx",
+    "xx/x.",
+    "xxxx",
+    "xxx/x..",
+    "xxx/.x.",
+    "xx./.xx",
+    "xxxx/x...",
+    "xxxx/.x..",
+    "xxx./..xx",
+  )
+  expect endless_verdict(winner) is :no_pairing(searched) and searched.kind == :board
+}
+
+test "on the endless board, the square and the nine losing pentominoes each have one" {
+  loser = each(
+    "xx/xx",
+    ".xx/xx./.x.",
+    "xxxxx",
+    "xxx/xx.",
+    "xxx/.x./.x.",
+    "x.x/xxx",
+    "xxx/x../x..",
+    "xx./.xx/..x",
+    ".x./xxx/.x.",
+    "xx./.x./.xx",
+  )
+  expect endless_verdict(loser) is :defended(defense) and defense.pairing.area.kind == :patch
 }
