@@ -15,14 +15,15 @@ table Method | percent_of_effort: Int {
   repair     | 30
 }
 
-// Recording that a placement contains a pair takes about as long as this many mask tests.
+// Recording a cell, or a pair that a placement contains, takes about as long as this many mask
+// tests.
 const tests_per_record = 32
 
 // Estimates the effort of building an area's masks, so that a huge area can wait until the small
 // ones have had their turn. It can be too large for an Int.
 pub fn setup_cost(shapes: [Shape], area: Area) -> i128 {
   (width, height) = placements.size_with_margin(shapes, area)
-  var records = i128(0)
+  var records = i128(area.cell_count())
   for shape in shapes {
     columns = (width - shape.width + 1).clamp(0, area.width)
     rows = (height - shape.height + 1).clamp(0, area.height)

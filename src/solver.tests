@@ -79,3 +79,8 @@ test "on the endless board, the square and the nine losing pentominoes each have
   )
   expect endless_verdict(loser) is :defended(defense) and defense.pairing.area.kind == :patch
 }
+
+// Each of the helper boards is too small for this shape, and the largest has a billion cells.
+test "a huge board isn't set up just because nothing fits on it" {
+  expect solve(shapes_of("32767-in-a-row"), :endless, 1_000_000).verdict == :undecided
+}
