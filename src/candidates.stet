@@ -48,7 +48,7 @@ fn each_pair(area: Area, cells: [Cell], visit: fn(Candidate)) {
     for j in i + 1..cells.size {
       // A cell that was paired with its own copy would be in two pairs, one on each side.
       if indexes[i] == indexes[j] { continue }
-      step = Step { dx: cells[j].x - a.x, dy: cells[j].y - a.y }
+      step = Step.between(a, cells[j])
       visit(Candidate { first: indexes[i], second: indexes[j], step })
     }
   }

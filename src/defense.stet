@@ -3,10 +3,12 @@
 import ./grid { Area, Cell }
 import ./shape { Shape }
 
-pub type Offset = Int where -grid.max_side <= it <= grid.max_side
-
 // The way from a cell to its partner.
-pub data Step { dx: Offset, dy: Offset }
+pub data Step { dx: i16, dy: i16 }
+
+pub fn Step.between(from: Cell, to: Cell) -> Step {
+  Step { dx: i16(to.x - from.x), dy: i16(to.y - from.y) }
+}
 
 pub const unpaired = Step { dx: 0, dy: 0 }
 
@@ -65,8 +67,8 @@ pub fn Pairing.new(area: Area) -> Pairing {
 pub fn Pairing.join(edit self, a: Cell, b: Cell) {
   require @area.has(a), @area.has(b)
 
-  @steps[@area.index_of(a)] = Step { dx: b.x - a.x, dy: b.y - a.y }
-  @steps[@area.index_of(b)] = Step { dx: a.x - b.x, dy: a.y - b.y }
+  @steps[@area.index_of(a)] = Step.between(a, b)
+  @steps[@area.index_of(b)] = Step.between(b, a)
 }
 
 pub fn Pairing.step(self, cell: Cell) -> Step {
@@ -116,7 +118,7 @@ fn is_disjoint(pairing: Pairing) -> Bool {
       there = pairing.step(Cell { x, y })
       back = pairing.step(Cell { x: x + there.dx, y: y + there.dy })
       prove is_mutual(pairing, x, y) == (back.dx == -there.dx and back.dy == -there.dy)
-      if back.dx != -there.dx or back.dy != -there.dy { return false }
+      if back.dx != -Int(there.dx) or back.dy != -Int(there.dy) { return false }
     }
   }
 

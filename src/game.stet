@@ -15,7 +15,7 @@ const draw = "It's a draw: the defender has a cell in every winning placement."
 pub type Game { duel: Duel, view: View }
 
 pub fn Game.new(take defense: Defense) -> Game {
-  view = report.full_view(defense)
+  view = report.first_view(defense)
   Game { duel: Duel.new(defense), view }
 }
 
@@ -37,7 +37,7 @@ pub fn Game.respond(edit self, line: Str) -> List<Text> {
     }
   }
 
-  @follow(move)
+  if not @view.has(move) { @view = @view.centered_on(move, @duel.defense.pairing.area) }
   var lines: List<Text> = [""]
   lines.append(picture.draw(@duel.defense.pairing, @view, cell => @stone(cell)))
   lines.append([@describe(move, reply), describe_progress(@duel.fewest_missing(move))])
@@ -52,13 +52,6 @@ fn parse_move(line: Str) -> Cell? {
 }
 
 fn parse_coordinate(text: Str) -> Int? { Int(try i32.of(try text.to_int())) }
-
-// An endless board can be played anywhere, so the view moves to a cell that's outside it.
-fn Game.follow(edit self, move: Cell) {
-  if @view.has(move) { return }
-  @view.left = move.x - @view.width / 2
-  @view.top = move.y - @view.height / 2
-}
 
 fn Game.stone(self, cell: Cell) -> Text? {
   if @duel.builder.has(cell) { "X" } else if @duel.defender.has(cell) { "O" } else { none }

@@ -77,7 +77,8 @@ fn find(drawings: [Text], options: SearchOptions) -> Verdict {
   }
 
   answer = solver.solve(read_shapes(drawings, options.turns), field, options.effort * million)
-  print_lines(report.describe(answer, field))
+  print_lines(report.summarize(answer, field))
+  if answer.verdict is :defended(defense) { report.show(defense, line => Console.print(line)) }
   answer.verdict
 }
 
@@ -111,8 +112,9 @@ fn run(command: Command) -> u8 {
     :find(drawings, options) => exit_code(find(drawings, options))
     :play(drawings, options) => {
       verdict = find(drawings, options)
+      code = exit_code(verdict)
       if verdict is :defended(defense) { play(defense) }
-      exit_code(verdict)
+      code
     }
     :list(drawings, options) => {
       list(drawings, options)

@@ -188,3 +188,15 @@ test "several shapes are defended at once, and --turns chooses their copies" wit
     expect run_command("find xx --board 2x2 --patch 2x2").exit_code == 2
   })
 }
+
+test "a large board is drawn in part, and the picture follows the game to its far corner"
+    with scenarios {
+  with_tool(() => {
+    found = run_command("find xx/xx --board 60x60").stdout
+    expect found.contains("Only the top left corner is drawn") and found.contains(" 49\n")
+    expect found.count("(") == 1770 and found.contains("It has 1,770 pairs:")
+
+    columns = transcript("xx/xx --board 60x60", "59,59\n").lines()[1]
+    expect columns.trim().starts_with("10 ") and columns.ends_with(" 59")
+  })
+}

@@ -1,6 +1,6 @@
 // Draws a pairing, so that it can be checked by eye.
 import ./defense { Pairing, Step }
-import ./grid { Cell }
+import ./grid { Area, Cell }
 
 pub const legend =
   "A line joins partners that touch, and others share a label. A period has no partner."
@@ -13,6 +13,17 @@ pub data View { left: Int, top: Int, width: Int, height: Int }
 
 pub fn View.has(self, cell: Cell) -> Bool {
   @left <= cell.x < @left + @width and @top <= cell.y < @top + @height
+}
+
+// Returns a view of the same size around the cell, which stays within a board's edges.
+pub fn View.centered_on(self, cell: Cell, area: Area) -> View {
+  (left, top) = (cell.x - @width / 2, cell.y - @height / 2)
+  if area.kind == :patch { return View { ..self, left, top } }
+  View {
+    ..self,
+    left: left.clamp(0, area.width - @width),
+    top: top.clamp(0, area.height - @height),
+  }
 }
 
 // A pairing, with what's needed to lay it out. The pitch is the distance between columns.
@@ -62,7 +73,7 @@ fn label(number: Int) -> Text {
   if number < letters.size { last } else { label(number / letters.size - 1) + last }
 }
 
-fn Sheet.is_linked(self, x: Int, y: Int, dx: Int, dy: Int) -> Bool {
+fn Sheet.is_linked(self, x: Int, y: Int, dx: i16, dy: i16) -> Bool {
   cell = Cell { x, y }
   is_visible = @view.has(cell) or @view.has(Cell { x: x + dx, y: y + dy })
   is_visible and @pairing.step(cell) == Step { dx, dy }

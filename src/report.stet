@@ -1,5 +1,5 @@
 // Puts an answer into words.
-import ./defense { Defense, Pairing }
+import ./defense { Defense, Pairing, unpaired }
 import ./grid { Cell, Field }
 import ./picture { View }
 import ./placements
@@ -7,15 +7,18 @@ import ./solver { Answer }
 
 const line_width = 80
 
+// A picture that's any larger wouldn't fit on a screen.
+const max_view_side = 50
+
 const caveat = "That doesn't mean that the builder wins. The defender may have another way to hold."
 
-pub fn describe(answer: Answer, asked: Field) -> List<Text> {
+pub fn summarize(answer: Answer, asked: Field) -> List<Text> {
   // An answer that has no pairing always ends by saying that it's no win for the builder.
   claim if answer.verdict is not :defended(_) { result.size == 2 and result[1] == caveat }
 
   tests = "{answer.tests.with_commas()} mask tests"
   match answer.verdict {
-    :defended(defense) => ["Found a pairing for the {asked}, after {tests}."] + show(defense)
+    :defended(_) => ["Found a pairing for the {asked}, after {tests}."]
     :no_pairing(searched) if asked != :exactly(searched) => [
       "There's no pairing for the {asked}, as {tests} show that the {searched} within it has none.",
       caveat,
@@ -31,32 +34,38 @@ pub fn describe(answer: Answer, asked: Field) -> List<Text> {
   }
 }
 
-fn show(defense: Defense) -> List<Text> {
-  pairs = list_pairs(defense.pairing)
-  if pairs.is_empty() {
-    return ["The shape doesn't fit on the board, so no pairs are needed."]
-  }
-
+// Draws the pairing and lists its pairs. A huge board's list is printed as it's made.
+pub fn show(defense: Defense, print: fn(Str)) {
   area = defense.pairing.area
-  count = pairs.size.with_noun("pair", "pairs")
-  heading = match area.kind {
-    :board => "It has {count}:"
-    :patch => "Each {area} has {count}:"
+  pair_count = defense.pairing.steps.count(step => step != unpaired) / 2
+  if pair_count == 0 {
+    print("The shape doesn't fit on the board, so no pairs are needed.")
+    return
   }
 
-  var lines: List<Text> = [""]
-  lines.append(picture.draw(defense.pairing, full_view(defense), _ => none))
-  lines.append([picture.legend, "", heading])
-  lines.append(wrap(pairs))
-  lines.append([
-    "",
-    "Every winning placement contains both cells of a pair, and no cell is in two pairs.",
-  ])
-  lines
+  view = first_view(defense)
+  print("")
+  for line in picture.draw(defense.pairing, view, _ => none) { print(line) }
+  print(picture.legend)
+  if view != full_view(defense) {
+    print("Only the top left corner is drawn, but every pair is listed.")
+  }
+
+  print("")
+  pairs = pair_count.with_noun("pair", "pairs")
+  print(if area.kind == :board { "It has {pairs}:" } else { "Each {area} has {pairs}:" })
+  list_pairs(defense.pairing, print)
+  print("")
+  print("Every winning placement contains both cells of a pair, and no cell is in two pairs.")
+}
+
+pub fn first_view(defense: Defense) -> View {
+  full = full_view(defense)
+  View { ..full, width: min(full.width, max_view_side), height: min(full.height, max_view_side) }
 }
 
 // Returns a view that holds a copy of every placement. It shows a patch at least twice each way.
-pub fn full_view(defense: Defense) -> View {
+fn full_view(defense: Defense) -> View {
   area = defense.pairing.area
   (width, height) = placements.size_with_margin(defense.shapes, area)
   copies = if area.kind == :patch { 2 } else { 1 }
@@ -69,26 +78,18 @@ pub fn full_view(defense: Defense) -> View {
 }
 
 // Lists each pair once, under whichever of its cells comes first in reading order.
-fn list_pairs(pairing: Pairing) -> List<Text> {
-  var pairs = List<Text>()
+fn list_pairs(pairing: Pairing, print: fn(Str)) {
+  var line = ""
   for y in 0..pairing.area.height {
     for x in 0..pairing.area.width {
       cell = Cell { x, y }
       partner = pairing.partner(cell) else continue
-      if (y, x) < (partner.y, partner.x) { pairs.push("({cell} {partner})") }
+      if (partner.y, partner.x) < (y, x) { continue }
+      pair = "  ({cell} {partner})"
+      if line.size + pair.size > line_width { print(replace(edit line, "")) }
+      line.add(pair)
     }
   }
 
-  pairs
-}
-
-fn wrap(items: [Text]) -> List<Text> {
-  var lines = List<Text>(), line = ""
-  for item in items {
-    if line.size + 2 + item.size > line_width { lines.push(replace(edit line, "")) }
-    line.add("  {item}")
-  }
-
-  lines.push(line)
-  lines
+  print(line)
 }
