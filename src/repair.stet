@@ -87,6 +87,7 @@ inline fn Repair.gain(edit self, pair: Size) -> Int {
     @tests += 1
     masks.Word { at: word.at, bits: word.bits & @open_bits[word.at] }.each_bit(placement => {
       gain += @covers[placement].weight
+      @tests += 1
     })
   }
 
@@ -105,6 +106,7 @@ fn Repair.choose(edit self, number: u32) {
   }
 
   masks.each_bit(@table.spoiled.mask(number), placement => {
+    @tests += 1
     cover = @covers[placement]
     @covers[placement].spoiler_count += 1
     @covers[placement].spoilers ^= number
@@ -121,6 +123,7 @@ fn Repair.drop(edit self, number: u32) {
   for cell in [pair.first, pair.second] { @holders[cell] = none }
   @losses[number] = 0
   masks.each_bit(@table.spoiled.mask(number), placement => {
+    @tests += 1
     @covers[placement].spoiler_count -= 1
     @covers[placement].spoilers ^= number
     cover = @covers[placement]

@@ -10,7 +10,7 @@ import ./undo_set { UndoSet }
 // A pair that was taken, and the marks that undo it.
 type Choice { pair: Size, open_mark: Size, live_mark: Size }
 
-type Position = solved | dead_end | branch(placement: Size)
+type Position = solved | dead_end | forced(placement: Size) | branch(placement: Size)
 
 type Search {
   table: read Candidates,
@@ -40,14 +40,21 @@ pub fn run(table: Candidates, effort: Int) -> Report {
 
 fn Search.run(edit self, effort: Int) -> Outcome {
   while @tests < effort {
-    match @survey() {
+    match @assess() {
       :solved => return :found(@table.pairing(@choices.map(choice => choice.pair)))
       :dead_end => if not @back_up() { return :impossible }
-      :branch(placement) => @choose(@best_pair(placement))
+      :forced(placement) | :branch(placement) => @choose(@best_pair(placement))
     }
   }
 
   :out_of_effort
+}
+
+// Counting costs the most, so it's only done before a real choice.
+fn Search.assess(edit self) -> Position {
+  position = @survey()
+  if position is not :branch(_) { return position }
+  if @prune_by_counting() { @survey() } else { :dead_end }
 }
 
 // Chosen pairs share no cell, so together they spoil at most half the sum of the cells' best gains.
@@ -78,8 +85,6 @@ simd fn Search.prune_by_counting(edit self) -> Bool {
 }
 
 simd fn Search.survey(edit self) -> Position {
-  if not @prune_by_counting() { return :dead_end }
-
   // Dividing by the blame keeps the search in the part of a board that has given it trouble.
   var position: Position = :solved, fewest = 1, its_blame = 0
   @open.each(placement => {
@@ -94,14 +99,15 @@ simd fn Search.survey(edit self) -> Position {
     }
   })
 
-  position
+  if position is :branch(placement) and fewest == 0 { :forced(placement) } else { position }
 }
 
-// Returns the live pair in this placement that spoils the most open ones.
+// Returns the live pair in this placement that spoils the most open ones. The gains are out of date
+// at a forced move, but then there's only one pair.
 fn Search.best_pair(self, placement: Size) -> Size {
   var best: Size? = none, most: u32 = 0
   @live.each_in(@table.inside.mask(placement), pair => {
-    if @gains[pair] > most { (best, most) = (pair, @gains[pair]) }
+    if best is none or @gains[pair] > most { (best, most) = (pair, @gains[pair]) }
   })
 
   best else panic("a placement to branch on has a live pair")
