@@ -96,6 +96,11 @@ pub fn Pairing.spread_over(self, area: Area) -> Pairing {
 
 // Returns none unless the pairs are disjoint and spoil every placement of the shapes.
 pub fn Defense.check(shapes: [Shape], take pairing: Pairing) -> Defense? {
+  claim (result is not none)
+    == (every x: Int, y: Int { is_mutual(old pairing, x, y) } and every shape in shapes {
+      every x: Int, y: Int { is_stopped(old pairing, shape, x, y) }
+    })
+
   claim if result is some(defense) { defense.shapes == shapes and defense.pairing == old pairing }
 
   if not is_disjoint(pairing) { return none }

@@ -23,3 +23,25 @@ expect_text usage
 
 expect_exit 2 list ... --board 3x3
 expect_text 'at least one cell'
+
+expect_exit 1 find xxxx./...xx
+expect_text '6x6 board within it has none'
+expect_text "doesn't mean that the builder wins"
+
+expect_exit 3 find 8-in-a-row --board 14x14 --effort 50
+expect_text Undecided
+
+# The lanes run on threads, but the answer doesn't depend on which is quickest.
+expect_exit 0 find 9-in-a-row --board 19x19
+mv out first
+expect_exit 0 find 9-in-a-row --board 19x19
+cmp first out
+
+# These are the largest sizes. A pairing for the largest board runs to gigabytes, so that's smaller.
+expect_exit 1 find 8-in-a-row --board 32767x32767
+expect_exit 3 find 32767-in-a-row
+expect_exit 0 find xxx --board 32767x1
+expect_exit 0 find 9-in-a-row --board 1000x1000
+expect_text 'Found a pairing for the 1000x1000 board'
+expect_exit 0 list 5-in-a-row --board 50x50
+expect_text '8,832 winning placements'

@@ -1,0 +1,22 @@
+import random
+import ./defense { Defense }
+import ./fixtures { board, patch, shapes_of, table_for }
+
+// The model is too slow for these sizes, where masks take several words. A pairing that passes its
+// check is certain to exist, so the two methods that can deny one are tested against that.
+test "no method rules out a pairing that another finds" (seed: u64) {
+  var rng = random.new(seed), cells = copy "xxxxx.......".bytes
+  rng.shuffle(edit cells)
+  drawing = cells.chunks(4).map(row => row.utf8_lossy()).join("/")
+  (width, height) = (3 + rng.below(6), 3 + rng.below(6))
+  table =
+    table_for(drawing, if rng.below(2) == 0 { board(width, height) } else { patch(width, height) })
+
+  effort = 100_000
+  reports = [search.run(table, effort), pricing.run(table, effort), repair.run(table, effort, seed)]
+  for report in reports {
+    :found(pairing) = report.outcome else continue
+    expect Defense.check(shapes_of(drawing), pairing) is not none
+    expect reports.all(other => other.outcome is not :impossible)
+  }
+}

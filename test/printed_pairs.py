@@ -1,0 +1,73 @@
+#!/usr/bin/env python3
+"""Checks the pairs that the built program prints, as a reader would, and then plays against them."""
+import os
+import random
+import re
+import subprocess
+
+
+def run(arguments, moves=""):
+    command = [os.environ["PROGRAM"], *arguments.split()]
+    return subprocess.run(command, input=moves, capture_output=True, encoding="utf-8", check=True).stdout
+
+
+def orientations(drawing):
+    if drawing.endswith("-in-a-row"):
+        length = int(drawing.split("-")[0])
+        shapes = [[(i, i * slope) for i in range(length)] for slope in (0, 1)]
+    else:
+        rows = drawing.split("/")
+        shapes = [[(x, y) for y, row in enumerate(rows) for x, c in enumerate(row) if c == "x"]]
+    flips = [[(a * x, b * y) for x, y in shape] for shape in shapes for a in (1, -1) for b in (1, -1)]
+    return flips + [[(y, x) for x, y in shape] for shape in flips]
+
+
+def read_partners(output):
+    """Lays out the printed pairs. A patch is repeated well beyond the cells that are checked."""
+    patch = re.search(r"Each (\d+)x(\d+) patch", output)
+    shifts = [(0, 0)]
+    if patch:
+        width, height = map(int, patch.groups())
+        shifts = [(x, y) for x in range(-20 * width, 60, width) for y in range(-20 * height, 60, height)]
+    partners = {}
+    for pair in re.findall(r"\((-?\d+),(-?\d+) (-?\d+),(-?\d+)\)", output):
+        x1, y1, x2, y2 = map(int, pair)
+        for dx, dy in shifts:
+            a, b = (x1 + dx, y1 + dy), (x2 + dx, y2 + dy)
+            assert a != b and a not in partners and b not in partners, f"{a} or {b} is in two pairs"
+            partners[a], partners[b] = b, a
+    return partners
+
+
+def check(drawing, options, width, height):
+    """Checks every placement within a rectangle, which is the whole board if there is one."""
+    cells = [(x, y) for x in range(width) for y in range(height)]
+    inside = set(cells)
+    placed = ({(x + dx, y + dy) for dx, dy in shape}
+              for shape in orientations(drawing) for x in range(-9, width + 9) for y in range(-9, height + 9))
+    placements = [placement for placement in placed if placement <= inside]
+    partners = read_partners(run(f"find {drawing} {options}"))
+    assert placements and ("--board" not in options or set(partners) <= inside)
+    for placement in placements:
+        assert any(partners.get(cell) in placement for cell in placement), f"{placement} has no pair"
+
+    random.Random(1).shuffle(cells)
+    game = run(f"play {drawing} {options}", "".join(f"{x},{y}\n" for x, y in cells))
+    builder, defender = set(), set()
+    for turn in re.findall(r"^You take .*", game, re.MULTILINE):
+        move, *reply = [(int(x), int(y)) for x, y in re.findall(r"(-?\d+),(-?\d+)", turn)]
+        if move in partners and partners[move] not in defender:
+            assert reply == [partners[move]], turn
+        builder.add(move)
+        defender.update(reply)
+    assert builder and not builder & defender
+    assert not any(placement <= builder for placement in placements)
+
+
+check("5-in-a-row", "--board 5x5", 5, 5)
+check("8-in-a-row", "--board 13x13", 13, 13)
+check("9-in-a-row", "--board 19x21", 19, 21)
+check("9-in-a-row", "--patch 8x8", 20, 20)
+check("x.x.x.x.x", "", 20, 20)
+check("xxxxx./....xx", "", 20, 20)
+check(".x./xxx/.x.", "--patch 6x4", 20, 20)
