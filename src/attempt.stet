@@ -22,12 +22,10 @@ const tests_per_record = 32
 // Estimates the effort of building an area's masks, so that a huge area can wait until the small
 // ones have had their turn. It can be too large for an Int.
 pub fn setup_cost(shapes: [Shape], area: Area) -> i128 {
-  (width, height) = placements.size_with_margin(shapes, area)
+  winning = Placements.new(shapes, area)
   var records = i128(area.cell_count())
   for shape in shapes {
-    columns = (width - shape.width + 1).clamp(0, area.width)
-    rows = (height - shape.height + 1).clamp(0, area.height)
-    records += i128(columns * rows) * i128(shape.cells.size * (shape.cells.size + 1) / 2)
+    records += i128(winning.count_of(shape)) * i128(shape.cells.size * (shape.cells.size + 1) / 2)
   }
 
   records * tests_per_record

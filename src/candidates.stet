@@ -20,7 +20,7 @@ pub type Candidates {
 pub fn Candidates.new(winning: Placements) -> Candidates {
   area = winning.area
   var numbers = Map<Candidate, Size>(), inside = Masks.new(), contained = List<Size>()
-  for placement in 0..winning.size() {
+  winning.each(placement => {
     contained.clear()
     each_pair(area, winning.cells(placement), pair => {
       next_number = numbers.size
@@ -29,7 +29,7 @@ pub fn Candidates.new(winning: Placements) -> Candidates {
 
     contained.sort()
     inside.push(contained)
-  }
+  })
 
   pairs = numbers.keys()
   var ends = Masks.new()

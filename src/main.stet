@@ -98,13 +98,14 @@ fn play(take defense: Defense) {
 
 fn list(drawings: [Text], options: ListOptions) {
   area = chosen_area(options.board, options.patch) else panic("ListOptions requires an area")
-  winning = Placements.new(read_shapes(drawings, options.turns), area)
-  count = winning.size().with_noun("winning placement", "winning placements")
+  shapes = read_shapes(drawings, options.turns)
+  winning = Placements.new(shapes, area)
+  count = winning.count().with_noun("winning placement", "winning placements")
   Console.print("The {area} has {count}. The cell x,y is bit {winning.width}y + x.")
-  for index in 0..winning.size() {
-    cells = winning.cells(index).map(cell => cell.text()).join(" ")
-    Console.print("0x{winning.hex(index)}  {cells}")
-  }
+  winning.each(mask => {
+    cells = winning.cells(mask).map(cell => cell.text()).join(" ")
+    Console.print("0x{winning.hex(mask)}  {cells}")
+  })
 }
 
 fn run(command: Command) -> u8 {

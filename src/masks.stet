@@ -39,7 +39,7 @@ pub fn Masks.transposed(self, bit_count: Size) -> Masks {
 }
 
 // Sets a bit in the mask that runs from `start` to the end of `words`. No higher bit may be set.
-inline fn add_bit(edit words: List<Word>, start: Size, bit: Size) {
+pub inline fn add_bit(edit words: List<Word>, start: Size, bit: Size) {
   word = word_of(bit)
   if words.size > start and words[words.size - 1].at == word.at {
     words[words.size - 1].bits |= word.bits

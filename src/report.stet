@@ -2,7 +2,7 @@
 import ./defense { Defense, Pairing, unpaired }
 import ./grid { Cell, Field }
 import ./picture { View }
-import ./placements
+import ./placements { Placements }
 import ./solver { Answer }
 
 const line_width = 80
@@ -67,13 +67,13 @@ pub fn first_view(defense: Defense) -> View {
 // Returns a view that holds a copy of every placement. It shows a patch at least twice each way.
 fn full_view(defense: Defense) -> View {
   area = defense.pairing.area
-  (width, height) = placements.size_with_margin(defense.shapes, area)
+  winning = Placements.new(defense.shapes, area)
   copies = if area.kind == :patch { 2 } else { 1 }
   View {
     left: 0,
     top: 0,
-    width: max(width, copies * area.width),
-    height: max(height, copies * area.height),
+    width: max(winning.width, copies * area.width),
+    height: max(winning.height, copies * area.height),
   }
 }
 
