@@ -13,3 +13,14 @@
 4. However I play against a pairing, I never complete the shape.
 5. I'm told that there's no pairing only if there is none. A search that ran out of effort says so.
 6. Failure to find a pairing is never presented as a win for the builder.
+
+## Other rules that a user would notice
+- A board, a patch or a shape can be from 1 to 32,767 cells each way. A shape needn't be connected, and `X` or `#` also draws a cell.
+- A shape that doesn't fit on the board counts as defended, with no pairs.
+- When the search chooses a patch itself, it tries those of up to 256 cells. `--patch` can ask for a larger one.
+- An area isn't searched if building its masks would take more than its share of the effort, so a search can be undecided before the effort is used up.
+- The same command always prints the same answer.
+- A picture shows at most 50 cells each way, but the list of pairs is always complete. A label that appears once has its partner outside the picture.
+- `list` needs `--board` or `--patch`. On a patch it lists one copy of each placement, and its masks have a margin on the right and below.
+- In a game, the builder moves first, and a move that's refused costs no turn. A column or a row may be negative on an endless board, and has to fit in 32 bits. The picture follows a move that's outside it.
+- A game on a board ends in a draw once the defender has a cell in every placement. Any game ends at `quit`, `q` or the end of the input.
