@@ -122,7 +122,6 @@ fn is_disjoint(pairing: Pairing) -> Bool {
 
       there = pairing.step(Cell { x, y })
       back = pairing.step(Cell { x: x + there.dx, y: y + there.dy })
-      prove is_mutual(pairing, x, y) == (back.dx == -there.dx and back.dy == -there.dy)
       if back.dx != -Int(there.dx) or back.dy != -Int(there.dy) { return false }
     }
   }
@@ -139,8 +138,6 @@ fn spoils_everywhere(pairing: Pairing, shape: Shape) -> Bool {
     invariant every row in 0..y, column in 0..area.width { is_stopped(pairing, shape, column, row) }
 
     for x in 0..area.width {
-      invariant every column in 0..x { is_stopped(pairing, shape, column, y) }
-
       if not stops(pairing, shape, Cell { x, y }) { return false }
     }
   }

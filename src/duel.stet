@@ -84,6 +84,10 @@ pub fn Duel.play(edit self, cell: Cell) -> Reply {
 
   @builder.add(cell)
   if reply is :partner(taken) | :spare(taken) { @defender.add(taken) }
+
+  // The builder can't have had the partner already, or the defender would have had this cell.
+  prove is_answered(@defense.pairing, @defender, cell)
+  prove every earlier in old @builder { is_answered(@defense.pairing, @defender, earlier) }
   reply
 }
 
