@@ -1,0 +1,127 @@
+// When every shape is a straight run of cells, a pair can only spoil placements on its own row,
+// column or diagonal. So each of those lines can be defended by itself, and the cheapest way to do
+// that can be worked out exactly.
+import ./defense { Pairing }
+import ./grid { Area }
+import ./shape { Shape }
+
+// A line's cells have to fit in a 32-bit mask. A larger board is left to the other methods.
+const max_length = 32
+
+type Length = Int where 2 <= it <= max_length
+
+pub type Cost = Int where 0 <= it <= 1 << 24
+
+// Its cells are numbered first, first + stride and so on, and any `run` of them in a row win.
+pub data Line { first: Size, stride: Size, length: Length, run: Length }
+
+pub inline fn Line.cell(self, position: Size) -> Size { @first + position * @stride }
+
+// Visits the cells that a mask selects. Bit i stands for the line's cell i.
+pub inline fn Line.each_cell(self, mask: u32, visit: fn(Size)) {
+  var remaining = mask
+  while remaining != 0 {
+    visit(@cell(remaining.trailing_zeros()))
+    remaining &= remaining - 1
+  }
+}
+
+// Pairs the mask's first cell with its second, its third with its fourth, and so on.
+pub fn Line.join(self, mask: u32, edit pairing: Pairing) {
+  area = pairing.area
+  var waiting: Size? = none
+  @each_cell(mask, cell => {
+    if waiting.take() is some(other) {
+      pairing.join(area.cell_at(other), area.cell_at(cell))
+    } else {
+      waiting = cell
+    }
+  })
+}
+
+// Returns none unless the area is a small board, and the shapes are runs in different directions.
+pub fn find(shapes: [Shape], area: Area) -> List<Line>? {
+  if area.kind == :patch or max(area.width, area.height) > max_length { return none }
+  var directions = List<(Int, Int)>(), found = List<Line>()
+  for shape in shapes {
+    (dx, dy) = try direction(shape)
+    if directions.has((dx, dy)) { return none }
+    directions.push((dx, dy))
+    add_lines(edit found, area, dx, dy, shape.cells.size)
+  }
+
+  found
+}
+
+// Returns the way from each cell to the next, if it's always the same king's move.
+fn direction(shape: Shape) -> (Int, Int)? {
+  [first, second, ..] = shape.cells else return none
+  (dx, dy) = (second.x - first.x, second.y - first.y)
+  if first.distance_to(second) != 1 { return none }
+  for i, cell in shape.cells {
+    if cell.x != first.x + i * dx or cell.y != first.y + i * dy { return none }
+  }
+
+  (dx, dy)
+}
+
+fn add_lines(edit found: List<Line>, area: Area, dx: Int, dy: Int, run: Int) {
+  for y in 0..area.height {
+    for x in 0..area.width {
+      // A line starts where there's no cell before it.
+      if 0 <= x - dx < area.width and y - dy >= 0 { continue }
+      across = if dx > 0 { area.width - x } else if dx < 0 { x + 1 } else { max_length }
+      length = min(across, if dy > 0 { area.height - y } else { max_length })
+      if length < run { continue }
+      found.push(Line { first: y * area.width + x, stride: dy * area.width + dx, length, run })
+    }
+  }
+}
+
+// The cells of the pairs that spoil a line's placements, and what they cost together.
+pub data Cover { mask: u32, cost: Int }
+
+// A set of cells is held in one number, with its cost above its mask. Adding two such numbers
+// joins the sets, and the smaller of two is the cheaper.
+type Priced = Int where 0 <= it <= no_cover
+
+const no_cover = 1 << 62
+
+// best[end][from] is the cheapest set of pairs among the cells before `end` that spoils every
+// placement that starts at `from` or earlier. A line only reads the entries that it has written,
+// and those with no room for a pair, which nothing writes.
+pub type Planner { best: List<[Priced; max_length]> }
+
+pub fn Planner.new() -> Planner {
+  Planner { best: List.filled(max_length + 1, [no_cover; max_length]) }
+}
+
+// Returns none if the line can't be defended at all.
+//
+// Pairs that overlap spoil no more than the same cells would if each were paired with the next. So
+// it's enough to add pairs from left to right. A pair a,b spoils the placements that start from
+// b - run + 1 to a, and leaves the earlier ones to the cells before a.
+pub inline fn Planner.cheapest(edit self, line: Line, cost_of: fn(Size) -> Cost) -> Cover? {
+  var cells = [0; max_length]
+  for i in 0..line.length { cells[i] = (cost_of(line.cell(i)) << 32) | (1 << i) }
+
+  edit best = @best[..max_length + 1]
+  for b in 1..line.run {
+    var first = no_cover
+    for a in reverse 0..b {
+      first = min(first, cells[a])
+      best[b + 1][a] = min(best[b][a], first + cells[b])
+    }
+  }
+
+  for b in line.run..line.length {
+    var earlier = no_cover
+    for a in reverse b - line.run + 1..b {
+      earlier = min(earlier, best[a][b - line.run] + cells[a])
+      best[b + 1][a] = min(best[b][a], earlier + cells[b])
+    }
+  }
+
+  whole = best[line.length][line.length - line.run]
+  if whole == no_cover { none } else { Cover { mask: u32.wrap(whole), cost: whole >> 32 } }
+}
