@@ -1,6 +1,8 @@
 // Tries each method on one area, until one of them settles it.
 import ./candidates { Candidates }
 import ./grid { Area }
+import ./lines
+import ./negotiation
 import ./outcome { Report }
 import ./placements { Placements }
 import ./pricing
@@ -32,10 +34,17 @@ pub fn setup_cost(shapes: [Shape], area: Area) -> i128 {
 }
 
 pub fn run(shapes: [Shape], area: Area, effort: Int) -> Report {
-  table = Candidates.new(Placements.new(shapes, area))
   var tests = 0
+  if lines.find(shapes, area) is some(found) {
+    report = negotiation.run(found, area, effort / 2, seed: u64(effort))
+    if report.outcome is not :out_of_effort { return report }
+    tests = report.tests
+  }
+
+  table = Candidates.new(Placements.new(shapes, area))
+  left = effort - tests
   for method in Method.all {
-    share = effort / 100 * method.percent_of_effort
+    share = left / 100 * method.percent_of_effort
     report = match method {
       :search => search.run(table, share)
       :pricing => pricing.run(table, share)

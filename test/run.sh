@@ -28,7 +28,7 @@ expect_exit 1 find xxxx./...xx
 expect_text '6x6 board within it has none'
 expect_text "doesn't mean that the builder wins"
 
-expect_exit 3 find 8-in-a-row --board 14x14 --effort 50
+expect_exit 3 find 8-in-a-row --board 12x18 --effort 1
 expect_text Undecided
 
 # The lanes run on threads, but the answer doesn't depend on which is quickest.

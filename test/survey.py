@@ -4,13 +4,12 @@ import os
 import subprocess
 import time
 
-FOUND, NO_PAIRING, UNDECIDED = 0, 1, 3
+FOUND, NO_PAIRING = 0, 1
 
 # The widest square board on which a line of each length has a pairing.
 WIDEST_DEFENDED = {5: 5, 6: 7, 7: 10, 8: 14, 9: 19}
 OBLONGS = {"13x14": FOUND, "13x15": FOUND, "12x16": FOUND, "11x19": FOUND,
            "12x19": NO_PAIRING, "14x15": NO_PAIRING}
-STILL_OPEN = {f"8-in-a-row --board {size}" for size in ("14x14", "13x15", "11x19")}
 
 # The pentominoes L, Y and N, and the hexomino Snaky.
 UNDEFENDED = {"xx/x./x./x.", "x./xx/x./x.", "x./x./xx/.x", "x./x./x./xx/.x"}
@@ -64,5 +63,5 @@ survey = list(questions())
 assert len(survey) == 539
 start = time.monotonic()
 for question, verdict in survey:
-    assert ask(question) == (UNDECIDED if question in STILL_OPEN else verdict), question
+    assert ask(question) == verdict, question
 print(f"{len(survey)} questions took {time.monotonic() - start:.3f} s")

@@ -1,0 +1,174 @@
+// Settles a board whose shapes are straight runs, by letting its lines compete for the cells.
+//
+// Each line takes its cheapest cover, and a cell gets dearer while more than one line wants it. If
+// the lines come to want different cells, that's a pairing. And if their cheapest covers together
+// cost more than all the cells do, there is none, since a pairing would buy no cell twice.
+import ./defense { Pairing }
+import ./grid { Area }
+import ./lines { Cost, Line, Planner }
+import ./outcome { Outcome, Report }
+
+// The average price of a cell. While they bargain, lines also pay it for each rival in a cell.
+const unit = 4096
+
+// Each turn adjusts the prices, and then bargains afresh from them, since bargaining can get stuck.
+// The first is short, as most boards are easy. The limit on sweeps keeps every price within a Cost.
+table plan_for(turn: Int) -> (Int, Int) {
+  0    => (6, 12)
+  1    => (36, 1000)
+  else => (20, 1500)
+}
+
+// After a sweep, a cell's price rises for each line too many, or falls if no line wants it.
+const price_rise = unit * 3 / 10
+const price_fall = unit * 3 / 20
+
+// A little noise in the costs breaks ties, and makes each turn different.
+const noise_bits = 9
+
+// What the search for a bound knows about a cell. The trend is a running average of how many lines
+// too many want it.
+type Quote { price: F64 = 1.0, trend: F64 = 0.0 }
+
+type Negotiation {
+  lines: [Line],
+  area: Area,
+  planner: Planner,
+  quotes: List<Quote>,
+  prices: List<u32>,  // for each cell, in whole numbers
+  demands: List<u8>,  // for each cell, how many lines want it
+  price_steps: Int = 0,
+  noise: u64,
+  tests: Int = 0,
+}
+
+// Gives up at the first sweep after it has made `effort` mask tests.
+pub fn run(all_lines: [Line], area: Area, effort: Int, seed: u64) -> Report {
+  var negotiation = Negotiation {
+    lines: all_lines,
+    area,
+    planner: Planner.new(),
+    quotes: List.filled(area.cell_count(), Quote {}),
+    prices: List.filled(area.cell_count(), u32(0)),
+    demands: List.filled(area.cell_count(), u8(0)),
+    noise: seed,
+  }
+
+  outcome = negotiation.run(effort)
+  Report { outcome, tests: negotiation.tests }
+}
+
+fn Negotiation.run(edit self, effort: Int) -> Outcome {
+  var turn = 0
+  while @tests < effort {
+    (price_steps, sweeps) = plan_for(turn)
+    for _ in 0..price_steps {
+      if @is_overdrawn() { return :impossible }
+      @adjust_quotes()
+    }
+
+    if @bargain(sweeps, effort) is some(pairing) { return :found(pairing) }
+    turn += 1
+  }
+
+  :out_of_effort
+}
+
+// Sets the prices from the quotes, and clears the demands.
+fn Negotiation.open_market(edit self) {
+  scale = F64(unit * @quotes.size) / @quotes.sum(quote => quote.price)
+  for cell, edit quote in @quotes {
+    quote.price *= scale
+    @prices[cell] = u32(quote.price.to_int() else panic("it's at most the sum of the prices"))
+  }
+
+  @demands.fill(0)
+  @tests += @quotes.size
+}
+
+// Says whether the lines need more than the cells are worth. It's exact, and sound at any prices.
+fn Negotiation.is_overdrawn(edit self) -> Bool {
+  @open_market()
+  var spent = 0
+  for line in @lines {
+    @tests += line.length * line.run
+    cover = @planner.cheapest(line, cell => Cost(@prices[cell])) else return true
+    spent += cover.cost
+    line.each_cell(cover.mask, cell => { @demands[cell] += 1 })
+  }
+
+  spent > @prices.sum(price => Int(price))
+}
+
+// The steps shrink, so that the prices settle. Each is less than the average price, so some price
+// stays above zero. Averaging a cell with its mirror images settles them sooner.
+fn Negotiation.adjust_quotes(edit self) {
+  step = F64(unit) * 0.5 / (1.0 + 0.15 * F64(@price_steps))
+  (width, height) = (@area.width, @area.height)
+  for y in 0..height {
+    (row, opposite) = (@demands.chunk(y, width), @demands.chunk(height - 1 - y, width))
+    for x, edit quote in @quotes.chunk(y, width) {
+      demand = row[x] + row[width - 1 - x] + opposite[x] + opposite[width - 1 - x]
+      quote.trend = 0.8 * quote.trend + 0.2 * (F64(demand) / 4.0 - 1.0)
+      quote.price = max(0.0, quote.price + step * quote.trend)
+    }
+  }
+
+  @price_steps += 1
+}
+
+// In each sweep, the lines that share a cell choose again.
+fn Negotiation.bargain(edit self, sweeps: Int, effort: Int) -> Pairing? {
+  @open_market()
+  var covers = List.filled(@lines.size, u32(0))
+  for _ in 0..sweeps {
+    for number, line in @lines {
+      var is_contested = covers[number] == 0
+      line.each_cell(covers[number], cell => { is_contested |= @demands[cell] > 1 })
+      if is_contested { covers[number] = @choose_again(line, covers[number]) }
+    }
+
+    if not @reprice() { return @pairing(covers) }
+    if @tests >= effort { break }
+  }
+
+  none
+}
+
+fn Negotiation.choose_again(edit self, line: Line, held: u32) -> u32 {
+  @tests += line.length * line.run
+  line.each_cell(held, cell => { @demands[cell] -= 1 })
+  var noise = @noise
+  cover = @planner.cheapest(line, cell => {
+    noise = noise *% 6_364_136_223_846_793_005 +% 1_442_695_040_888_963_407
+    Int(@prices[cell]) + unit * Int(@demands[cell]) + Int(noise >> (64 - noise_bits))
+  }) else panic("a line with no cover was ruled out before the bargaining")
+
+  @noise = noise
+  line.each_cell(cover.mask, cell => { @demands[cell] += 1 })
+  cover.mask
+}
+
+// Returns false if no cell is contested.
+simd fn Negotiation.reprice(edit self) -> Bool {
+  @tests += @prices.size
+  var highest: u8 = 0
+  demands = @demands[..@prices.size]
+  for cell, edit price in @prices {
+    demand = demands[cell]
+    highest = max(highest, demand)
+    price = if demand == 0 {
+      price - min(price, price_fall)
+    } else {
+      price + price_rise * (u32(demand) - 1)
+    }
+  }
+
+  highest > 1
+}
+
+fn Negotiation.pairing(self, covers: [u32]) -> Pairing {
+  var pairing = Pairing.new(@area)
+  for number, line in @lines { line.join(covers[number], edit pairing) }
+  pairing
+}
