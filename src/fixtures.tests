@@ -1,4 +1,5 @@
 // Short ways for tests to set up a problem.
+import random
 import ./candidates { Candidates }
 import ./grid { Area }
 import ./model { Puzzle }
@@ -21,4 +22,11 @@ pub fn shapes_of(drawing: Str) -> List<Shape> { shape.orientations(shape.parse(d
 
 pub fn table_for(drawing: Str, area: Area) -> Candidates {
   Candidates.new(Placements.new(shapes_of(drawing), area))
+}
+
+// Scatters the cells over a rectangle that's 4 wide and 3 high.
+pub fn random_drawing(edit rng: random.Rng, cell_count: Size) -> Text {
+  var cells = List.filled_by(12, i => if i < cell_count { u8('x') } else { u8('.') })
+  rng.shuffle(edit cells)
+  cells.chunks(4).map(row => row.utf8_lossy()).join("/")
 }

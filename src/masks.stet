@@ -5,7 +5,7 @@
 pub data Word { at: u32, bits: u64 }
 
 // A list of masks, stored end to end. Mask i is words[starts[i]..starts[i + 1]].
-pub type Masks { starts: List<Size>, words: List<Word> }
+pub type Masks { starts: List<Size>, pub readonly words: List<Word> }
 
 pub fn Masks.new() -> Masks { Masks { starts: [0], words: [] } }
 
@@ -19,6 +19,12 @@ pub fn Masks.push(edit self, bits: [Size]) {
 
   start = @words.size
   for bit in bits { add_bit(edit @words, start, bit) }
+  @starts.push(@words.size)
+}
+
+// Adds a mask that has a word for each item. They may be in any order, but have to be different.
+pub inline fn Masks.push_words<T>(edit self, items: [T], word_for: fn(T) -> Word) {
+  for item in items { @words.push(word_for(item)) }
   @starts.push(@words.size)
 }
 
