@@ -9,11 +9,15 @@ test "no method rules out a pairing that another finds" (seed: u64) {
   rng.shuffle(edit cells)
   drawing = cells.chunks(4).map(row => row.utf8_lossy()).join("/")
   (width, height) = (3 + rng.below(6), 3 + rng.below(6))
-  table =
-    table_for(drawing, if rng.below(2) == 0 { board(width, height) } else { patch(width, height) })
+  area = if rng.below(2) == 0 { board(width, height) } else { patch(width, height) }
+  table = table_for(drawing, area)
 
   effort = 100_000
-  reports = [search.run(table, effort), pricing.run(table, effort), repair.run(table, effort, seed)]
+  reports = [
+    search.run(fixtures.masks_for(shapes_of(drawing), area), effort),
+    pricing.run(table, effort),
+    repair.run(table, effort, seed),
+  ]
   for report in reports {
     :found(pairing) = report.outcome else continue
     expect Defense.check(shapes_of(drawing), pairing) is not none

@@ -3,6 +3,7 @@ import random
 import ./candidates { Candidates }
 import ./grid { Area }
 import ./model { Puzzle }
+import ./pair_masks { PairMasks, Steps }
 import ./placements { Placements }
 import ./shape { Shape }
 
@@ -22,6 +23,10 @@ pub fn shapes_of(drawing: Str) -> List<Shape> { shape.orientations(shape.parse(d
 
 pub fn table_for(drawing: Str, area: Area) -> Candidates {
   Candidates.new(Placements.new(shapes_of(drawing), area))
+}
+
+pub fn masks_for(shapes: [Shape], area: Area) -> PairMasks {
+  PairMasks.new(shapes, area, Steps.new(shapes, area))
 }
 
 // Scatters the cells over a rectangle that's 4 wide and 3 high.

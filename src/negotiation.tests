@@ -1,6 +1,6 @@
 import ./defense { Defense }
 import ./fixtures { board, shapes_of, table_for }
-import ./search
+import ./plain_search
 
 fn outcome_for(drawing: Str, area: Area, effort: Int, seed: u64) -> Outcome {
   shapes = shapes_of(drawing)
@@ -20,7 +20,7 @@ test "it never contradicts the complete search" (
   seed: u64,
 ) {
   drawing = if has_diagonals { "{length}-in-a-row" } else { "x".repeat(length) }
-  complete = search.run(table_for(drawing, board(width, height)), 100_000_000).outcome
+  complete = plain_search.run(table_for(drawing, board(width, height)), 100_000_000).outcome
   match outcome_for(drawing, board(width, height), 100_000, seed) {
     :found(_) => expect complete is :found(_)
     :impossible | :out_of_effort => expect complete is :impossible

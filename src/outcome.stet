@@ -5,3 +5,10 @@ pub type Outcome = found(Pairing) | impossible | out_of_effort
 
 // A test is one look at a word or a bit of a mask.
 pub data Report { outcome: Outcome, tests: Int }
+
+pub fn Report.is_settled(self) -> Bool { @outcome is not :out_of_effort }
+
+// Takes a later method's outcome, and adds its tests.
+pub fn Report.add(edit self, take later: Report) {
+  self = Report { outcome: take later.outcome, tests: @tests + later.tests }
+}

@@ -8,6 +8,9 @@ import ./grid { Area, Cell }
 import ./masks { Masks, Word }
 import ./shape { Shape }
 
+// This keeps the number of every word, and of every placement's options, within 32 bits.
+pub const max_entries = 1 << 31
+
 // The numbers of a cell and a step. On a patch, it stands for all of the pair's copies.
 pub data Pair { first: u32, step: u32 }
 

@@ -1,37 +1,58 @@
 // A complete search for disjoint pairs that spoil every placement in one area.
 //
-// It picks the placement that has the fewest pairs left, and takes one of them. If that leads
-// nowhere, it backs up and rules the pair out. A count of what the free cells could still spoil
-// ends most hopeless lines early.
-import ./candidates { Candidates }
+// It takes the pair that does the most for the placements that have the fewest pairs left. If that
+// leads nowhere, it backs up and rules the pair out. A bound on what the free cells could still
+// spoil ends most hopeless lines early.
+import ./masks { Word }
 import ./outcome { Outcome, Report }
+import ./pair_masks { Pair, PairMasks }
 import ./undo_set { UndoSet }
 
-// A pair that was taken, and the marks that undo it.
-type Choice { pair: Size, open_mark: Size, live_mark: Size }
+// A placement's weight is this, divided by the square of its number of live pairs.
+const weight_scale = 1 << 20
 
-type Position = solved | dead_end | forced(placement: Size) | branch(placement: Size)
+// A pair that was taken by choice, and the marks that undo it and all that followed.
+type Choice { pair: Pair, taken_count: Size, open_count: Size, live_mark: Size }
+
+// A placement, and how many live pairs it had at the last survey.
+data Open { placement: u32, options: u32 }
+
+// A live pair, and twice the weight of the open placements that it spoils.
+data Offer { pair: Pair, second: u32, worth: Int }
+
+// The two cells of every live pair cost at least its worth. `floor` is what that asks of a cell
+// while the prices are lowered, and its offers end at `offers_end`.
+data Lot { price: Int = 0, floor: Int = 0, offers_end: Size = 0 }
 
 type Search {
-  table: read Candidates,
-  open: UndoSet,          // the placements that no chosen pair spoils
-  live: UndoSet,          // the pairs that can still be chosen
-  gains: List<u32>,       // for each live pair, how many open placements it spoils
-  best_gains: List<u32>,  // for each cell, the largest gain of a live pair that uses it
-  blame: List<Int>,       // for each placement, one more than the dead ends that it has caused
+  table: read PairMasks,
+  placements: List<Open>,  // the first `open_count` are those that no taken pair spoils
+  open_count: Size,
+  live: UndoSet,  // the pairs that can still be taken
+  taken: List<Pair> = [],
+  taken_bits: List<u64>,  // the same, as a mask
   choices: List<Choice> = [],
+  gains: List<Int>,  // for each pair's slot, the weight of the open placements that it spoils
+  offers: List<Offer> = [],
+  lots: List<Lot>,  // for each cell
+
+  // An area is tight if a plain count shows that some cell can't be left out. Placements then keep
+  // equal weights, as others would loosen that count.
+  is_tight: Bool? = none,
   tests: Int = 0,
 }
 
 // Gives up at the first step after it has made `effort` mask tests.
-pub fn run(table: Candidates, effort: Int) -> Report {
+pub fn run(table: PairMasks, effort: Int) -> Report {
+  count = table.inside.size()
   var search = Search {
     table,
-    open: UndoSet.full(table.inside.size()),
-    live: UndoSet.full(table.pairs.size),
-    gains: List.filled(table.pairs.size, u32(0)),
-    blame: List.filled(table.inside.size(), 1),
-    best_gains: List.filled(table.area.cell_count(), u32(0)),
+    placements: List.filled_by(count, placement => Open { placement: u32(placement), options: 0 }),
+    open_count: count,
+    live: UndoSet.of(table.useful),
+    taken_bits: List.filled(table.useful.size, u64(0)),
+    gains: List.filled(table.seconds.size, 0),
+    lots: List.filled(table.area.cell_count(), Lot {}),
   }
 
   outcome = search.run(effort)
@@ -40,91 +61,261 @@ pub fn run(table: Candidates, effort: Int) -> Report {
 
 fn Search.run(edit self, effort: Int) -> Outcome {
   while @tests < effort {
-    match @assess() {
-      :solved => return :found(@table.pairing(@choices.map(choice => choice.pair)))
-      :dead_end => if not @back_up() { return :impossible }
-      :forced(placement) | :branch(placement) => @choose(@best_pair(placement))
+    if @make_forced_moves() {
+      if @open_count == 0 { return :found(@table.pairing(@taken)) }
+      if @prune_and_choose() { continue }
     }
+
+    if not @back_up() { return :impossible }
   }
 
   :out_of_effort
 }
 
-// Counting costs the most, so it's only done before a real choice.
-fn Search.assess(edit self) -> Position {
-  position = @survey()
-  if position is not :branch(_) { return position }
-  if @prune_by_counting() { @survey() } else { :dead_end }
+// Takes each pair that's the last one in an open placement. Returns false at a dead end.
+fn Search.make_forced_moves(edit self) -> Bool {
+  loop {
+    before = @taken.size
+    if not @survey() { return false }
+    if @taken.size == before { return true }
+  }
 }
 
-// Chosen pairs share no cell, so together they spoil at most half the sum of the cells' best gains.
-// Returns false if that's too few. Otherwise it rules out each pair that would waste more than
-// there is to spare.
-simd fn Search.prune_by_counting(edit self) -> Bool {
-  @best_gains.fill(0)
-  @live.each(number => {
-    mask = @table.spoiled.mask(number)
+// Closes the placements that have been spoiled, and counts the others' live pairs.
+simd fn Search.survey(edit self) -> Bool {
+  var at = 0
+  while at < @open_count {
+    mask = @table.inside.mask(@placements[at].placement)
     @tests += mask.size
-    gain = u32(@open.count_in(mask))
-    @gains[number] = gain
-    pair = @table.pairs[number]
-    @best_gains[pair.first] = max(@best_gains[pair.first], gain)
-    @best_gains[pair.second] = max(@best_gains[pair.second], gain)
-  })
+    var options = 0, spoilers: u64 = 0
+    for word in mask {
+      options += @live.within(word).count_ones()
+      spoilers |= word.bits & @taken_bits[word.at]
+    }
 
-  spare = @best_gains.sum(gain => Int(gain)) - 2 * @open.count()
-  if spare < 0 { return false }
-  @live.retain(number => {
-    pair = @table.pairs[number]
-    gain = Int(@gains[number])
-    waste = Int(@best_gains[pair.first]) + Int(@best_gains[pair.second]) - 2 * gain
-    gain > 0 and waste <= spare
-  })
+    if spoilers == 0 and options > 1 {
+      @placements[at].options = u32(options)
+      at += 1
+      continue
+    }
+
+    if spoilers == 0 { @take_pair(@first_live_pair(mask) else return false) }
+
+    @open_count -= 1
+    @placements.swap(at, @open_count)
+  }
 
   true
 }
 
-simd fn Search.survey(edit self) -> Position {
-  // Dividing by the blame keeps the search in the part of a board that has given it trouble.
-  var position: Position = :solved, fewest = 1, its_blame = 0
-  @open.each(placement => {
-    mask = @table.inside.mask(placement)
-    @tests += mask.size
-    alternatives = @live.count_in(mask) - 1
-    if alternatives < 0 {
-      @blame[placement] += 1
-      position = :dead_end
-    } else if alternatives * its_blame < fewest * @blame[placement] and position is not :dead_end {
-      (position, fewest, its_blame) = (:branch(placement), alternatives, @blame[placement])
+fn Search.first_live_pair(self, mask: [Word]) -> Pair? {
+  for word in mask {
+    bits = @live.within(word)
+    if bits != 0 { return @table.lowest_in(Word { at: word.at, bits }) }
+  }
+
+  none
+}
+
+// Taken pairs share no cell, so together they're worth at most the sum of the cells' prices.
+// Returns false if that's too little. Otherwise it rules out each pair that would waste more than
+// there is to spare, and then takes a pair.
+fn Search.prune_and_choose(edit self) -> Bool {
+  needed = @weigh_placements()
+  @collect_offers()
+  spare = @lower_prices() - 2 * needed
+  if spare < 0 { return false }
+  if @is_tight is none { @is_tight = @lots.any(lot => lot.price > spare) }
+
+  if @drop_wasteful_offers(spare) {
+    before = @taken.size
+    if not @survey() { return false }
+    if @taken.size != before { return true }
+  }
+
+  pair = if @is_tight == true {
+    @scarcest_pair(spare) else return false
+  } else {
+    @best_pair(_ => true)
+  }
+
+  @choices.push(Choice {
+    pair,
+    taken_count: @taken.size,
+    open_count: @open_count,
+    live_mark: @live.mark(),
+  })
+
+  @take_pair(pair)
+  true
+}
+
+// Returns the total weight. Dead pairs get gains too, which is quicker than skipping them.
+simd fn Search.weigh_placements(edit self) -> Int {
+  edit gains = @gains[..]
+  gains.fill(0)
+  (per_word, is_even) = (@table.steps.per_word, @is_tight != false)
+  var total = 0, tests = gains.size / 8
+  for open in @placements[..@open_count] {
+    weight = if is_even { 1 } else { 1 + Int(weight_scale / open.options / open.options) }
+    total += weight
+    for word in @table.inside.mask(open.placement) {
+      var remaining = word.bits
+      start = Int(word.at) * per_word
+      tests += remaining.count_ones()
+      while remaining != 0 {
+        gains[start + remaining.trailing_zeros()] += weight
+        remaining &= remaining - 1
+      }
     }
-  })
+  }
 
-  if position is :branch(placement) and fewest == 0 { :forced(placement) } else { position }
+  @tests += tests
+  total
 }
 
-// Returns the live pair in this placement that spoils the most open ones. The gains are out of date
-// at a forced move, but then there's only one pair.
-fn Search.best_pair(self, placement: Size) -> Size {
-  var best: Size? = none, most: u32 = 0
-  @live.each_in(@table.inside.mask(placement), pair => {
-    if best is none or @gains[pair] > most { (best, most) = (pair, @gains[pair]) }
-  })
+// Lists the live pairs that spoil something, and prices each cell at its best pair's gain.
+simd fn Search.collect_offers(edit self) {
+  @offers.clear()
+  @lots.fill(Lot {})
+  steps = @table.steps
+  for first in 0..@lots.size {
+    var price = @lots[first].price
+    for part in 0..steps.words_per_cell {
+      at = u32(first * steps.words_per_cell + part)
+      var remaining = @live.within(Word { at, bits: u64.max_value() }), useless: u64 = 0
+      while remaining != 0 {
+        bit = remaining.trailing_zeros()
+        remaining &= remaining - 1
+        slot = Int(at) * steps.per_word + bit
+        (gain, second) = (@gains[slot], @table.seconds[slot])
+        if gain == 0 {
+          useless |= u64(1) << bit
+          continue
+        }
 
-  best else panic("a placement to branch on has a live pair")
+        price = max(price, gain)
+        @lots[second].price = max(@lots[second].price, gain)
+        pair = Pair { first: u32(first), step: u32(64 * part + bit) }
+        @offers.push(Offer { pair, second, worth: 2 * gain })
+      }
+
+      @live.remove_word(Word { at, bits: useless })
+    }
+
+    @lots[first].price = price
+    @lots[first].offers_end = @offers.size
+  }
+
+  @tests += @offers.size + @lots.size
 }
 
-fn Search.choose(edit self, pair: Size) {
-  @choices.push(Choice { pair, open_mark: @open.mark(), live_mark: @live.mark() })
-  @open.remove_all(@table.spoiled.mask(pair))
-  @live.remove_all(@table.touching.mask(@table.pairs[pair].first))
-  @live.remove_all(@table.touching.mask(@table.pairs[pair].second))
+// Lowers each price in turn, as far as its pairs allow, and returns their sum.
+fn Search.lower_prices(edit self) -> Int {
+  edit lots = @lots[..]
+  if @table.area.kind == :patch {
+    // A pair that wraps around has its second cell's turn first.
+    for offer in @offers {
+      if offer.second > offer.pair.first { continue }
+      asked = offer.worth - lots[offer.pair.first].price
+      lots[offer.second].floor = max(lots[offer.second].floor, asked)
+    }
+  }
+
+  var total = 0, start = 0
+  for cell in 0..lots.size {
+    offers = @offers[start..lots[cell].offers_end]
+    start = lots[cell].offers_end
+    var price = lots[cell].floor
+    for offer in offers { price = max(price, offer.worth - lots[offer.second].price) }
+    for offer in offers {
+      lots[offer.second].floor = max(lots[offer.second].floor, offer.worth - price)
+    }
+
+    lots[cell].price = price
+    total += price
+  }
+
+  @tests += @offers.size
+  total
+}
+
+// Returns false if there were none.
+fn Search.drop_wasteful_offers(edit self, spare: Int) -> Bool {
+  var kept = 0
+  for at in 0..@offers.size {
+    offer = @offers[at]
+    if @lots[offer.pair.first].price + @lots[offer.second].price - offer.worth > spare {
+      @live.remove_word(@table.bit_of(offer.pair))
+    } else {
+      @offers[kept] = offer
+      kept += 1
+    }
+  }
+
+  has_dropped = kept < @offers.size
+  @offers.truncate(kept)
+  has_dropped
+}
+
+// Returns the best pair for the placement that has the fewest, or for a cell that has fewer still
+// and costs too much to leave out. Returns none if such a cell has no pair.
+fn Search.scarcest_pair(self, spare: Int) -> Pair? {
+  var counts = List.filled(@lots.size, u32(0))
+  for offer in @offers {
+    counts[offer.pair.first] += 1
+    counts[offer.second] += 1
+  }
+
+  open = @placements[..@open_count].min_by(open => open.options) else panic("one is open")
+  var scarcest: Size? = none, fewest = open.options
+  for cell, count in counts {
+    if count < fewest and @lots[cell].price > spare { (scarcest, fewest) = (cell, count) }
+  }
+
+  if fewest == 0 { return none }
+  if scarcest is some(cell) {
+    return @best_pair(offer => offer.pair.first == cell or offer.second == cell)
+  }
+
+  mask = @table.inside.mask(open.placement)
+  @best_pair(offer => {
+    bit = @table.bit_of(offer.pair)
+    mask.any(word => word.at == bit.at and word.bits & bit.bits != 0)
+  })
+}
+
+inline fn Search.best_pair(self, is_wanted: fn(Offer) -> Bool) -> Pair {
+  var best: Pair? = none, most = 0
+  for offer in @offers {
+    if offer.worth > most and is_wanted(offer) { (best, most) = (offer.pair, offer.worth) }
+  }
+
+  best else panic("what's branched on has a live pair")
+}
+
+fn Search.take_pair(edit self, pair: Pair) {
+  @taken.push(pair)
+  bit = @table.bit_of(pair)
+  @taken_bits[bit.at] |= bit.bits
+  for cell in [pair.first, @table.seconds[@table.slot(pair)]] {
+    @table.each_touching(cell, word => @live.remove_word(word))
+  }
+
+  @tests += 2 * @table.steps.all.size
 }
 
 // Undoes the last choice and rules its pair out. Returns false if there's none to undo.
 fn Search.back_up(edit self) -> Bool {
   choice = @choices.pop() else return false
-  @open.restore(choice.open_mark)
+  for pair in @taken[choice.taken_count..] {
+    bit = @table.bit_of(pair)
+    @taken_bits[bit.at] &= ~bit.bits
+  }
+
+  @taken.truncate(choice.taken_count)
+  @open_count = choice.open_count
   @live.restore(choice.live_mark)
-  @live.remove(choice.pair)
+  @live.remove_word(@table.bit_of(choice.pair))
   true
 }

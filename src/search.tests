@@ -1,10 +1,15 @@
+import random
 import ./defense { Defense }
-import ./fixtures { board, patch, shapes_of, table_for }
+import ./fixtures { board, masks_for, patch, shapes_of }
 import ./grid { Area }
 import ./model { Puzzle }
+import ./plain_search
+import ./shape
+import ./candidates
+import ./placements
 
 fn search_for(drawing: Str, area: Area, effort: Int) -> Report {
-  run(table_for(drawing, area), effort)
+  run(masks_for(shapes_of(drawing), area), effort)
 }
 
 fn has_pairing(drawing: Str, area: Area) -> Bool {
@@ -53,3 +58,23 @@ test "counting alone shows that eight in a row has too many lines" {
 }
 
 test "the hexomino Snaky has no pairing" { expect not has_pairing("xxxx./...xx", board(6, 6)) }
+
+// One or two shapes, turned in any of the ways, on areas that are too large for the model.
+test "it finds a pairing exactly when the plain search does" (seed: u64) {
+  var rng = random.new(seed)
+  drawings =
+    List.filled_by(1 + rng.below(2), _ => fixtures.random_drawing(edit rng, 3 + rng.below(4)))
+  turns = [shape.Turns.all, :rotations, :fixed][rng.below(3)]
+  shapes = shape.orientations(drawings.flat_map(drawing => shape.parse(drawing)), turns)
+  (width, height) = (1 + rng.below(4), 1 + rng.below(4))
+  area = if rng.below(2) == 0 { board(width + 2, height + 2) } else { patch(width, height) }
+
+  table = candidates.Candidates.new(placements.Placements.new(shapes, area))
+  plain = plain_search.run(table, 1_000_000).outcome
+  match run(masks_for(shapes, area), 100_000_000).outcome {
+    :found(pairing) =>
+      expect Defense.check(shapes, pairing) is not none and plain is not :impossible
+    :impossible => expect plain is not :found(_)
+    :out_of_effort => panic("the search gave up")
+  }
+}

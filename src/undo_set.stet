@@ -4,51 +4,16 @@ import ./masks { Word }
 // The trail holds the bits that have been removed, oldest first.
 pub type UndoSet { words: List<u64>, trail: List<Word> }
 
-// Returns the set of all the numbers below `count`.
-pub fn UndoSet.full(count: Size) -> UndoSet {
-  var words = List.filled(count / 64, u64.max_value())
-  if count % 64 != 0 { words.push((u64(1) << (count % 64)) - 1) }
-  UndoSet { words, trail: [] }
-}
+pub fn UndoSet.of(words: [u64]) -> UndoSet { UndoSet { words: copy words, trail: [] } }
 
-pub inline fn UndoSet.count(self) -> Int { @words.sum(bits => bits.count_ones()) }
+// Returns those of the word's bits that are in the set.
+pub inline fn UndoSet.within(self, word: Word) -> u64 { word.bits & @words[word.at] }
 
-pub inline fn UndoSet.each(self, visit: fn(Size)) {
-  for at, bits in @words { Word { at: u32(at), bits }.each_bit(visit) }
-}
-
-pub inline fn UndoSet.each_in(self, mask: [Word], visit: fn(Size)) {
-  for word in mask {
-    Word { at: word.at, bits: word.bits & @words[word.at] }.each_bit(visit)
-  }
-}
-
-pub inline fn UndoSet.count_in(self, mask: [Word]) -> Int {
-  var count = 0
-  for word in mask { count += (word.bits & @words[word.at]).count_ones() }
-  count
-}
-
-pub inline fn UndoSet.remove(edit self, number: Size) { @remove_all([masks.word_of(number)]) }
-
-pub inline fn UndoSet.remove_all(edit self, mask: [Word]) {
-  for word in mask {
-    removed = word.bits & @words[word.at]
-    if removed == 0 { continue }
-    @words[word.at] ^= removed
-    @trail.push(Word { at: word.at, bits: removed })
-  }
-}
-
-pub inline fn UndoSet.retain(edit self, keep: fn(Size) -> Bool) {
-  for at in 0..@words.size {
-    var dropped: u64 = 0
-    Word { at: u32(at), bits: @words[at] }.each_bit(number => {
-      dropped |= u64(not keep(number)) << (number % 64)
-    })
-
-    @remove_all([Word { at: u32(at), bits: dropped }])
-  }
+// It's quicker to record a word that removes nothing than to test for one.
+pub inline fn UndoSet.remove_word(edit self, word: Word) {
+  removed = @within(word)
+  @words[word.at] ^= removed
+  @trail.push(Word { at: word.at, bits: removed })
 }
 
 pub fn UndoSet.mark(self) -> Size { @trail.size }

@@ -1,25 +1,20 @@
 fn UndoSet.list(self) -> List<Size> {
   var numbers = List<Size>()
-  @each(number => numbers.push(number))
+  for at, bits in @words {
+    Word { at: u32(at), bits }.each_bit(number => numbers.push(number))
+  }
+
   numbers
 }
 
 test "restoring undoes just the removals since the mark" (before: List<u8>, after: List<u8>) {
-  var set = UndoSet.full(300)
-  for number in before { set.remove(number) }
+  var set = UndoSet.of([u64.max_value(); 5])
+  for number in before { set.remove_word(masks.word_of(number)) }
   mark = set.mark()
-  for number in after { set.remove(number) }
+  for number in after { set.remove_word(masks.word_of(number)) }
   expect after.all(number => not set.list().has(number))
 
   set.restore(mark)
   expect set.list()
-    == List.filled_by(300, i => Size(i)).filter(i => not before.any(number => number == i))
-}
-
-test "retain drops the other numbers, until they're restored" {
-  var set = UndoSet.full(130)
-  set.retain(number => number % 64 == 1)
-  expect set.list() == [1, 65, 129] and set.count() == 3
-  set.restore(0)
-  expect set.count() == 130
+    == List.filled_by(320, i => Size(i)).filter(i => not before.any(number => number == i))
 }
