@@ -7,6 +7,7 @@ import ./defense { Pairing, Step }
 import ./grid { Area, Cell }
 import ./masks { Masks, Word }
 import ./shape { Shape }
+import ./symmetry { Symmetry }
 
 // This keeps the number of every word, and of every placement's options, within 32 bits.
 pub const max_entries = 1 << 31
@@ -82,6 +83,7 @@ fn pieces_of(shape: Shape, steps: Steps, area: Area) -> List<Piece> {
 }
 
 pub type PairMasks {
+  pub readonly shapes: [Shape],
   pub readonly area: Area,
   pub readonly steps: Steps,
   pub readonly inside: Masks,       // for each placement, the pairs that it contains
@@ -109,7 +111,7 @@ pub fn PairMasks.new(shapes: [Shape], area: Area, take steps: Steps) -> PairMask
     }
   }
 
-  PairMasks { area, steps, inside, useful, seconds, firsts }
+  PairMasks { shapes, area, steps, inside, useful, seconds, firsts }
 }
 
 // This is Area.index_of without its divisions, for a cell in the area or in the next copy of it.
@@ -165,9 +167,18 @@ pub inline fn PairMasks.each_touching(self, cell: u32, visit: fn(Word)) {
 }
 
 // Returns the pair's two cells, with the first in the area itself.
-pub fn PairMasks.cells_of(self, pair: Pair) -> (Cell, Cell) {
+fn PairMasks.cells_of(self, pair: Pair) -> (Cell, Cell) {
   (first, step) = (@area.cell_at(pair.first), @steps.all[pair.step])
   (first, Cell { x: first.x + step.dx, y: first.y + step.dy })
+}
+
+// Returns the pair that one of the area's symmetries carries this one to.
+pub fn PairMasks.image(self, pair: Pair, symmetry: Symmetry) -> Pair {
+  (a, b) = @cells_of(pair)
+  var first = symmetry.move(a, @area.width, @area.height)
+  var second = symmetry.move(b, @area.width, @area.height)
+  if (second.y, second.x) < (first.y, first.x) { swap(edit first, edit second) }
+  Pair { first: u32(@area.index_of(first)), step: @steps.number_of(Step.between(first, second)) }
 }
 
 pub fn PairMasks.pairing(self, chosen: [Pair]) -> Pairing {

@@ -1,15 +1,18 @@
 // A complete search for disjoint pairs that spoil every placement in one area.
 //
 // It takes the pair that does the most for the placements that have the fewest pairs left. If that
-// leads nowhere, it backs up and rules the pair out. A bound on what the free cells could still
-// spoil ends most hopeless lines early.
+// leads nowhere, it backs up and rules the pair out, along with its mirror images. A bound on what
+// the free cells could still spoil ends most hopeless lines early.
 import ./masks { Word }
 import ./outcome { Outcome, Report }
 import ./pair_masks { Pair, PairMasks }
+import ./symmetry { Symmetry }
 import ./undo_set { UndoSet }
 
 // A placement's weight is this, divided by the square of its number of live pairs.
 const weight_scale = 1 << 20
+
+const tests_per_image = 16
 
 // A pair that was taken by choice, and the marks that undo it and all that followed.
 type Choice { pair: Pair, taken_count: Size, open_count: Size, live_mark: Size }
@@ -35,6 +38,11 @@ type Search {
   gains: List<Int>,  // for each pair's slot, the weight of the open placements that it spoils
   offers: List<Offer> = [],
   lots: List<Lot>,  // for each cell
+
+  // The first symmetry_counts[n] of these leave each of the first n choices where it is. Both lists
+  // are only filled in as the search backs up.
+  symmetries: List<Symmetry> = [],
+  symmetry_counts: List<Size> = [],
 
   // An area is tight if a plain count shows that some cell can't be left out. Placements then keep
   // equal weights, as others would loosen that count.
@@ -317,5 +325,42 @@ fn Search.back_up(edit self) -> Bool {
   @open_count = choice.open_count
   @live.restore(choice.live_mark)
   @live.remove_word(@table.bit_of(choice.pair))
+
+  // These symmetries keep the choices, and so also the pairs that earlier failures ruled out. If an
+  // image of the pair led to a pairing, the pair itself would have.
+  count = @count_symmetries()
+  if count > 1 {
+    for symmetry in @symmetries[..count] {
+      @live.remove_word(@table.bit_of(@table.image(choice.pair, symmetry)))
+    }
+
+    @tests += count * tests_per_image
+  }
+
   true
+}
+
+// Moves the symmetries that keep every choice to the front, and returns how many there are.
+fn Search.count_symmetries(edit self) -> Size {
+  if @symmetry_counts.is_empty() {
+    @symmetries = symmetry.all(@table.shapes, @table.area)
+    @symmetry_counts.push(@symmetries.size)
+  }
+
+  @symmetry_counts.truncate(@choices.size + 1)
+  for depth in @symmetry_counts.size - 1..@choices.size {
+    (pair, before) = (@choices[depth].pair, @symmetry_counts[depth])
+    if before == 1 { return 1 }
+    var count = 0
+    for at in 0..before {
+      if @table.image(pair, @symmetries[at]) != pair { continue }
+      @symmetries.swap(count, at)
+      count += 1
+    }
+
+    @symmetry_counts.push(count)
+    @tests += before * tests_per_image
+  }
+
+  @symmetry_counts[@choices.size]
 }

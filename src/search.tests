@@ -78,3 +78,7 @@ test "it finds a pairing exactly when the plain search does" (seed: u64) {
     :out_of_effort => panic("the search gave up")
   }
 }
+
+test "a pair's mirror images are ruled out with it" {
+  expect search_for("xxxx./...xx", board(6, 6), 2_000_000).outcome is :impossible
+}
