@@ -15,19 +15,20 @@ import ./shape { Shape }
 // tests.
 const tests_per_record = 32
 
-// The same, for a pair in the complete search's tables.
+// The complete search's tables are quicker to build, and smaller.
+const search_tests_per_record = 4
 const tests_per_entry = 4
 
-// Estimates the effort of building an area's masks, so that a huge area can wait until the small
-// ones have had their turn. It can be too large for an Int.
-pub fn setup_cost(shapes: [Shape], area: Area) -> i128 {
+// Measures the work of building an area's masks, so that a huge area can wait until the small ones
+// have had their turn. It can be too large for an Int.
+pub fn count_records(shapes: [Shape], area: Area) -> i128 {
   winning = Placements.new(shapes, area)
   var records = i128(area.cell_count())
   for shape in shapes {
     records += i128(winning.count_of(shape)) * i128(shape.cells.size * (shape.cells.size + 1) / 2)
   }
 
-  records * tests_per_record
+  records
 }
 
 // Each method gets a share of the effort that the earlier ones have left. The complete search goes
@@ -40,8 +41,9 @@ pub fn run(shapes: [Shape], area: Area, effort: Int) -> Report {
     if report.is_settled() { return report }
   }
 
-  report.add(search_completely(shapes, area, (effort - report.tests) / 2))
-  if report.is_settled() { return report }
+  records = count_records(shapes, area)
+  report.add(search_completely(shapes, area, records, (effort - report.tests) / 2))
+  if report.is_settled() or records * tests_per_record > effort { return report }
 
   table = Candidates.new(Placements.new(shapes, area))
   report.add(pricing.run(table, (effort - report.tests) / 5 * 2))
@@ -51,16 +53,17 @@ pub fn run(shapes: [Shape], area: Area, effort: Int) -> Report {
   report
 }
 
-// The search's tables have an entry for every cell and step, which a huge, sparse shape can't
-// afford.
-fn search_completely(shapes: [Shape], area: Area, effort: Int) -> Report {
+fn search_completely(shapes: [Shape], area: Area, records: i128, effort: Int) -> Report {
+  var report = Report { outcome: :out_of_effort, tests: 0 }
+  if records * search_tests_per_record > effort { return report }
+
+  // There's an entry for every cell and step, which a huge, sparse shape may not be able to afford.
   steps = Steps.new(shapes, area)
   entries = i128(area.cell_count()) * i128(steps.per_cell())
-  if entries > min(effort / tests_per_entry, pair_masks.max_entries) {
-    return Report { outcome: :out_of_effort, tests: 0 }
-  }
+  report.tests += Int(records)
+  if entries > min(effort / tests_per_entry, pair_masks.max_entries) { return report }
 
-  var report = Report { outcome: :out_of_effort, tests: Int(entries) * tests_per_entry }
+  report.tests += Int(entries)
   report.add(search.run(PairMasks.new(shapes, area, steps), effort - report.tests))
   report
 }

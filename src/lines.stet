@@ -39,14 +39,21 @@ pub fn Line.join(self, mask: u32, edit pairing: Pairing) {
   })
 }
 
-// Returns none unless the area is a small board, and the shapes are runs in different directions.
+// Says whether the area is a small board, and the shapes are runs in different directions.
+pub fn applies(shapes: [Shape], area: Area) -> Bool {
+  if area.kind == :patch or max(area.width, area.height) > max_length { return false }
+  shapes.all(shape => {
+    way = direction(shape)
+    way is not none and shapes.count(other => direction(other) == way) == 1
+  })
+}
+
+// Returns the lines that are long enough to win on, or none if this module doesn't apply.
 pub fn find(shapes: [Shape], area: Area) -> List<Line>? {
-  if area.kind == :patch or max(area.width, area.height) > max_length { return none }
-  var directions = List<(Int, Int)>(), found = List<Line>()
+  if not applies(shapes, area) { return none }
+  var found = List<Line>()
   for shape in shapes {
     (dx, dy) = try direction(shape)
-    if directions.has((dx, dy)) { return none }
-    directions.push((dx, dy))
     add_lines(edit found, area, dx, dy, shape.cells.size)
   }
 

@@ -1,19 +1,20 @@
 // Chooses smaller areas whose answers would settle the question, since they're often far quicker.
-import ./grid { Area, Field }
+import ./grid { Area, Field, Side }
 import ./shape { Shape }
+import ./symmetry
 
 // Larger patches are only searched when they're asked for.
 const max_helper_patch_cells = 256
 
 // Returns patches whose pairings would also serve for the field, smallest first.
-pub fn helper_patches(shapes: [Shape], asked: Field) -> List<Area> {
+pub fn helper_patches(shapes: [Shape], asked: Field, longest: Side = grid.max_side) -> List<Area> {
   // If the shapes are the same with rows and columns swapped, a tall patch is no better than a wide
   // one.
   is_patch = asked is :exactly(area) and area.kind == :patch
-  skips_tall = not is_patch and shapes.all(shape => shapes.has(shape.transposed()))
+  skips_tall = not is_patch and symmetry.transposition.keeps(shapes)
   var patches = List<Area>()
-  for width in 1..=max_helper_patch_cells {
-    for height in 1..=max_helper_patch_cells / width {
+  for width in 1..=min(longest, max_helper_patch_cells) {
+    for height in 1..=min(longest, max_helper_patch_cells / width) {
       patch = Area { kind: :patch, width, height }
       if can_cover(patch, asked) and not (skips_tall and height > width) { patches.push(patch) }
     }
@@ -30,7 +31,7 @@ fn can_cover(patch: Area, asked: Field) -> Bool {
 
 // Returns boards that lie within the field, smallest first. A pairing for the field would serve for
 // each of them, so if one has none, neither does the field.
-pub fn helper_boards(asked: Field) -> List<Area> {
+pub fn helper_boards(asked: Field, longest: Side = grid.max_side) -> List<Area> {
   claim every board in result { board.kind == :board }
   claim if asked.board() is some(outer) {
     every board in result { board.width <= outer.width and board.height <= outer.height }
@@ -38,7 +39,7 @@ pub fn helper_boards(asked: Field) -> List<Area> {
 
   largest = asked.board() else Area { kind: :board, width: grid.max_side, height: grid.max_side }
   var boards = List<Area>(), side = 1
-  while side < max(largest.width, largest.height) {
+  while side < max(largest.width, largest.height) and side <= longest {
     boards.push(Area {
       kind: :board,
       width: min(side, largest.width),

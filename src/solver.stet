@@ -1,15 +1,27 @@
 // Answers the inventor's question: does the defender have a pairing here?
 //
-// There's no telling which area will settle it soonest. So the solver works in rounds of growing
-// effort, and each round tries the area itself, some small patches and some small boards, side by
-// side. Effort is counted and not timed, so the answer is the same on every run.
+// Most questions are settled by a tiny patch or board, so the solver opens with those. After that,
+// there's no telling which area will settle it soonest. So it works in rounds of growing effort,
+// and each round tries the area itself, some patches and some boards. Effort is counted and not
+// timed, so the answer is the same on every run.
+//
+// It uses one core. Just linking in threads would double the time that most questions take.
 import ./attempt
 import ./defense { Defense, Pairing }
 import ./grid { Area, Field }
+import ./lines
 import ./plan
 import ./shape { Shape }
 
-const first_round_effort = 300_000
+// The opening takes the asked area if it's quick to set up, and helpers with sides up to these.
+const opening_records = 1000
+const opening_patch_side = 4
+const opening_board_side = 7
+
+// This is for each lane.
+const opening_effort = 4_000_000
+
+const first_round_effort = 12_000_000
 const growth = 3
 
 // None of these says that the builder wins, since a defender can hold without a pairing.
@@ -27,8 +39,10 @@ table Role       | parts: Int | can_defend: Bool | can_rule_out: Bool {
 
 type Finding = pairing(Pairing) | none_on(Area)
 
-// One thread's work. An area leaves the list once its own answer is known.
-type Lane { role: Role, areas: List<Area>, finding: Finding? = none, tests: Int = 0 }
+type Lane { role: Role, areas: List<Area> }
+
+// A settled area is one whose own answer is known. It leaves its lane before the next round.
+type Solver { shapes: [Shape], asked: Field, effort: Int, settled: List<Area> = [], tests: Int = 0 }
 
 // Gives up before it has made much more than `effort` mask tests.
 pub fn solve(shapes: [Shape], asked: Field, effort: Int) -> Answer {
@@ -38,12 +52,8 @@ pub fn solve(shapes: [Shape], asked: Field, effort: Int) -> Answer {
       and (asked == :exactly(area) or (asked == :endless and area.kind == :patch))
   }
 
-  var lanes: List<Lane> = [
-    Lane { role: :asked, areas: if asked is :exactly(area) { [area] } else { [] } },
-    Lane { role: :helper_patches, areas: plan.helper_patches(shapes, asked) },
-    Lane { role: :helper_boards, areas: plan.helper_boards(asked) },
-  ]
-  finding = run_rounds(edit lanes, shapes, effort)
+  var solver = Solver { shapes, asked, effort }
+  finding = solver.open() else solver.run_rounds()
   verdict: Verdict = match finding {
     some(:pairing(found)) => {
       area = if asked is :exactly(wanted) { wanted } else { Area { ..found.area, kind: :patch } }
@@ -54,22 +64,51 @@ pub fn solve(shapes: [Shape], asked: Field, effort: Int) -> Answer {
     none => :undecided
   }
 
-  Answer { verdict, tests: lanes.sum(lane => lane.tests) }
+  Answer { verdict, tests: solver.tests }
 }
 
-fn run_rounds(edit lanes: List<Lane>, shapes: [Shape], effort: Int) -> Finding? {
+fn Solver.open(edit self) -> Finding? {
+  // A small --effort leaves most of itself for the rounds.
+  share = min(opening_effort, @effort / 8)
+  for role in Role.all {
+    areas: List<Area> = match role {
+      :asked => if @asked is :exactly(area) and @is_quick(area) { [area] } else { [] }
+      :helper_patches => plan.helper_patches(@shapes, @asked, opening_patch_side)
+      :helper_boards => plan.helper_boards(@asked, opening_board_side)
+    }
+
+    if @advance(Lane { role, areas }, share) is some(finding) { return finding }
+  }
+
+  none
+}
+
+// A board on which nothing fits counts as quick, since a patch would give it needless pairs.
+fn Solver.is_quick(self, area: Area) -> Bool {
+  attempt.count_records(@shapes, area) <= max(opening_records, area.cell_count())
+    or lines.applies(@shapes, area)
+}
+
+fn Solver.run_rounds(edit self) -> Finding? {
+  var lanes: List<Lane> = [
+    Lane { role: :asked, areas: if @asked is :exactly(area) { [area] } else { [] } },
+    Lane { role: :helper_patches, areas: plan.helper_patches(@shapes, @asked) },
+    Lane { role: :helper_boards, areas: plan.helper_boards(@asked) },
+  ]
   var round_effort = first_round_effort
   loop {
+    for edit lane in lanes { lane.areas.retain(area => not @settled.has(area)) }
+    @settled.clear()
+
     // A round starts each search afresh, so a last one that was smaller would be wasted.
-    left = effort - lanes.sum(lane => lane.tests)
+    left = @effort - @tests
     is_last = left / (growth + 1) < round_effort
     busy_lanes = lanes.count(lane => not lane.areas.is_empty())
     if left <= 0 or busy_lanes == 0 { return none }
 
     share = (if is_last { left } else { round_effort }) / busy_lanes
-    lanes.parallel_each((_, edit lane) => lane.advance(shapes, share))
     for lane in lanes {
-      if lane.finding is not none { return lane.finding }
+      if @advance(lane, share) is some(finding) { return finding }
     }
 
     if is_last { return none }
@@ -77,25 +116,19 @@ fn run_rounds(edit lanes: List<Lane>, shapes: [Shape], effort: Int) -> Finding? 
   }
 }
 
-fn Lane.advance(edit self, shapes: [Shape], effort: Int) {
-  var left = effort
-  for area in replace(edit @areas, []) {
-    share = left / @role.parts
-    setup = attempt.setup_cost(shapes, area)
-    if setup > share {
-      @areas.push(area)
-      continue
-    }
-
-    report = attempt.run(shapes, area, share)
+fn Solver.advance(edit self, lane: Lane, effort: Int) -> Finding? {
+  end = @tests + effort
+  for area in lane.areas {
+    report = attempt.run(@shapes, area, (end - @tests) / lane.role.parts)
     @tests += report.tests
-    left -= max(report.tests, Int(setup))
     match take report.outcome {
-      :found(pairing) => if @role.can_defend { @finding = :pairing(pairing) }
-      :impossible => if @role.can_rule_out { @finding = :none_on(area) }
-      :out_of_effort => @areas.push(area)
+      :found(pairing) => if lane.role.can_defend { return :pairing(pairing) }
+      :impossible => if lane.role.can_rule_out { return :none_on(area) }
+      :out_of_effort => continue
     }
 
-    if @finding is not none { return }
+    @settled.push(area)
   }
+
+  none
 }

@@ -6,6 +6,8 @@ import ./shape { Shape }
 // It flips the columns and the rows, then swaps them, and then shifts.
 pub data Symmetry { flips_x: Bool, flips_y: Bool, swaps: Bool, shift: Cell = Cell { x: 0, y: 0 } }
 
+pub const transposition = Symmetry { flips_x: false, flips_y: false, swaps: true }
+
 // Moves a cell, by flipping it within a rectangle of this size.
 pub inline fn Symmetry.move(self, cell: Cell, width: Int, height: Int) -> Cell {
   x = if @flips_x { width - 1 - cell.x } else { cell.x }
@@ -14,7 +16,8 @@ pub inline fn Symmetry.move(self, cell: Cell, width: Int, height: Int) -> Cell {
   Cell { x: column + @shift.x, y: row + @shift.y }
 }
 
-fn Symmetry.keeps(self, shapes: [Shape]) -> Bool {
+// Says whether it carries each of the shapes to one of them. It mustn't have a shift.
+pub fn Symmetry.keeps(self, shapes: [Shape]) -> Bool {
   shapes.all(shape => shapes.any(other => {
     other.cells.size == shape.cells.size
       and shape.cells.all(cell => other.cells.has(@move(cell, shape.width, shape.height)))
