@@ -12,8 +12,10 @@ pub fn Step.between(from: Cell, to: Cell) -> Step {
 
 pub const unpaired = Step { dx: 0, dy: 0 }
 
-// It has a step for each cell of the area, in reading order.
-pub data Pairing { area: Area, steps: List<Step> } where steps.size == area.width * area.height
+// It has a step for each cell of the tile, in reading order. The tile is either the area itself, or
+// a patch that's repeated over it, without the pairs that would cross a board's edge.
+pub data Pairing { area: Area, tile: Area, steps: List<Step> }
+  where steps.size == tile.width * tile.height
 
 pub type Defense { pub readonly shapes: List<Shape>, pub readonly pairing: Pairing }
   // No cell belongs to two pairs.
@@ -36,9 +38,10 @@ pub spec fn fits(area: Area, shape: Shape, x: Int, y: Int) -> Bool {
 }
 
 pub spec fn step_at(pairing: Pairing, x: Int, y: Int) -> Step {
-  area = pairing.area
+  (area, tile) = (pairing.area, pairing.tile)
   if not is_inside(area, x, y) { return unpaired }
-  pairing.steps[y.floor_mod(area.height) * area.width + x.floor_mod(area.width)]
+  step = pairing.steps[y.floor_mod(tile.height) * tile.width + x.floor_mod(tile.width)]
+  if tile.kind == :board or is_inside(area, x + step.dx, y + step.dy) { step } else { unpaired }
 }
 
 // Says whether the cell is its partner's partner. An unpaired cell counts as its own.
@@ -60,21 +63,24 @@ pub spec fn is_spoiled(pairing: Pairing, shape: Shape, x: Int, y: Int) -> Bool {
 
 // Returns the pairing in which no cell has a partner.
 pub fn Pairing.new(area: Area) -> Pairing {
-  Pairing { area, steps: List.filled(area.cell_count(), unpaired) }
+  Pairing { area, tile: area, steps: List.filled(area.cell_count(), unpaired) }
 }
 
 // Makes partners of two cells, and on a patch, of all their copies.
 pub fn Pairing.join(edit self, a: Cell, b: Cell) {
   require @area.has(a), @area.has(b)
 
-  @steps[@area.index_of(a)] = Step.between(a, b)
-  @steps[@area.index_of(b)] = Step.between(b, a)
+  @steps[@tile.index_of(a)] = Step.between(a, b)
+  @steps[@tile.index_of(b)] = Step.between(b, a)
 }
 
 pub fn Pairing.step(self, cell: Cell) -> Step {
   claim result == step_at(self, cell.x, cell.y)
 
-  if @area.has(cell) { @steps[@area.index_of(cell)] } else { unpaired }
+  if not @area.has(cell) { return unpaired }
+  step = @steps[@tile.index_of(cell)]
+  partner = Cell { x: cell.x + step.dx, y: cell.y + step.dy }
+  if @tile.kind == :board or @area.has(partner) { step } else { unpaired }
 }
 
 pub fn Pairing.partner(self, cell: Cell) -> Cell? {
@@ -82,20 +88,19 @@ pub fn Pairing.partner(self, cell: Cell) -> Cell? {
   if step == unpaired { none } else { Cell { x: cell.x + step.dx, y: cell.y + step.dy } }
 }
 
-// Lays the pairing over another area, and leaves out the pairs that would cross a board's edge.
-pub fn Pairing.spread_over(self, area: Area) -> Pairing {
-  claim result.area == area
+// Lays a patch's pairing over another area. That needs no new check, however large the area is,
+// since each placement there is also one on the endless board.
+pub fn Defense.spread_over(take self, area: Area) -> Defense {
+  require @pairing.area.kind == :patch, @pairing.tile.kind == :patch
+  require area.kind == :board or area.is_multiple_of(@pairing.tile)
+  claim result.shapes == old @shapes, result.pairing.area == area
 
-  steps = List.filled_by(area.cell_count(), index => {
-    cell = area.cell_at(index)
-    if @partner(cell) is some(partner) and area.has(partner) { @step(cell) } else { unpaired }
-  })
-
-  Pairing { area, steps }
+  Defense { shapes: @shapes, pairing: Pairing { ..@pairing, area } }
 }
 
 // Returns none unless the pairs are disjoint and spoil every placement of the shapes.
 pub fn Defense.check(shapes: [Shape], take pairing: Pairing) -> Defense? {
+  require pairing.tile == pairing.area
   claim (result is not none)
     == (every x: Int, y: Int { is_mutual(old pairing, x, y) } and every shape in shapes {
       every x: Int, y: Int { is_stopped(old pairing, shape, x, y) }
@@ -112,6 +117,7 @@ pub fn Defense.check(shapes: [Shape], take pairing: Pairing) -> Defense? {
 }
 
 fn is_disjoint(pairing: Pairing) -> Bool {
+  require pairing.tile == pairing.area
   claim result == every x: Int, y: Int { is_mutual(pairing, x, y) }
 
   for y in 0..pairing.area.height {
@@ -131,6 +137,7 @@ fn is_disjoint(pairing: Pairing) -> Bool {
 }
 
 fn spoils_everywhere(pairing: Pairing, shape: Shape) -> Bool {
+  require pairing.tile == pairing.area
   claim result == every x: Int, y: Int { is_stopped(pairing, shape, x, y) }
 
   area = pairing.area
@@ -175,7 +182,7 @@ proof fn offset_repeats(at: Int, offset: Int, period: Int) {
 }
 
 proof fn step_repeats(pairing: Pairing, x: Int, y: Int, dx: Int, dy: Int) {
-  require is_inside(pairing.area, x, y)
+  require pairing.tile == pairing.area, is_inside(pairing.area, x, y)
   claim step_at(pairing, x + dx, y + dy)
     == step_at(pairing, x.floor_mod(pairing.area.width) + dx, y.floor_mod(pairing.area.height) + dy)
 
@@ -184,6 +191,7 @@ proof fn step_repeats(pairing: Pairing, x: Int, y: Int, dx: Int, dy: Int) {
 }
 
 proof fn mutual_repeats(pairing: Pairing, x: Int, y: Int) {
+  require pairing.tile == pairing.area
   require is_mutual(pairing, x.floor_mod(pairing.area.width), y.floor_mod(pairing.area.height))
   claim is_mutual(pairing, x, y)
 
@@ -195,6 +203,7 @@ proof fn mutual_repeats(pairing: Pairing, x: Int, y: Int) {
 }
 
 proof fn stopped_repeats(pairing: Pairing, shape: Shape, x: Int, y: Int) {
+  require pairing.tile == pairing.area
   require is_stopped(
     pairing,
     shape,

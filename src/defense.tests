@@ -33,6 +33,17 @@ test "a placement has to hold the pair itself, and not just a copy of each cell"
 
 test "a pair can't leave a board" {
   steps: List<Step> = [Step { dx: -1, dy: 0 }, Step { dx: 1, dy: 0 }]
-  expect Defense.check([], Pairing { area: board(2, 1), steps }) is none
-  expect Defense.check([], Pairing { area: patch(2, 1), steps }) is not none
+  expect Defense.check([], Pairing { area: board(2, 1), tile: board(2, 1), steps }) is none
+  expect Defense.check([], Pairing { area: patch(2, 1), tile: patch(2, 1), steps }) is not none
+}
+
+test "a patch that's spread over a board passes the check when it's written out cell by cell" {
+  var bricks = Pairing.new(patch(2, 2))
+  bricks.join(Cell { x: 0, y: 0 }, Cell { x: 1, y: 0 })
+  bricks.join(Cell { x: 1, y: 1 }, Cell { x: 2, y: 1 })
+  area = board(each(1..6), each(1..6))
+  checked = Defense.check(shapes_of("xx/xx"), bricks) else panic("brickwork stops a square")
+  spread = checked.spread_over(area).pairing
+  steps = List.filled_by(area.cell_count(), index => spread.step(area.cell_at(index)))
+  expect Defense.check(shapes_of("xx/xx"), Pairing { area, tile: area, steps }) is not none
 }

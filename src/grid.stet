@@ -54,6 +54,10 @@ pub fn Area.has(self, cell: Cell) -> Bool {
   @kind == :patch or (0 <= cell.x < @width and 0 <= cell.y < @height)
 }
 
+pub fn Area.is_multiple_of(self, tile: Area) -> Bool {
+  @width % tile.width == 0 and @height % tile.height == 0
+}
+
 // Numbers the cells in reading order. On a patch, all of a cell's copies have the same number.
 pub fn Area.index_of(self, cell: Cell) -> Int {
   cell.y.floor_mod(@height) * @width + cell.x.floor_mod(@width)

@@ -25,8 +25,7 @@ pub fn helper_patches(shapes: [Shape], asked: Field, longest: Side = grid.max_si
 
 fn can_cover(patch: Area, asked: Field) -> Bool {
   :exactly(area) = asked else return true
-  divides = area.width % patch.width == 0 and area.height % patch.height == 0
-  patch.cell_count() < area.cell_count() and (area.kind == :board or divides)
+  patch.cell_count() < area.cell_count() and (area.kind == :board or area.is_multiple_of(patch))
 }
 
 // Returns boards that lie within the field, smallest first. A pairing for the field would serve for

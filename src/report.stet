@@ -37,7 +37,7 @@ pub fn summarize(answer: Answer, asked: Field) -> List<Text> {
 // Draws the pairing and lists its pairs. A huge board's list is printed as it's made.
 pub fn show(defense: Defense, print: fn(Str)) {
   area = defense.pairing.area
-  pair_count = defense.pairing.steps.count(step => step != unpaired) / 2
+  pair_count = count_pairs(defense.pairing)
   if pair_count == 0 {
     print("The shape doesn't fit on the board, so no pairs are needed.")
     return
@@ -75,6 +75,28 @@ fn full_view(defense: Defense) -> View {
     width: max(winning.width, copies * area.width),
     height: max(winning.height, copies * area.height),
   }
+}
+
+// Counts each pair at both of its cells, by the number of copies of those that the area holds.
+fn count_pairs(pairing: Pairing) -> Int {
+  (area, tile) = (pairing.area, pairing.tile)
+  var ends = 0
+  for y in 0..tile.height {
+    for x, step in pairing.steps.chunk(y, tile.width) {
+      if step == unpaired { continue }
+      (dx, dy) = if area.kind == :board { (Int(step.dx), Int(step.dy)) } else { (0, 0) }
+      ends += count_copies(x, dx, tile.width, area.width)
+        * count_copies(y, dy, tile.height, area.height)
+    }
+  }
+
+  ends / 2
+}
+
+// Counts the copies of `at` that lie within 0..size, and still do when they're moved by `offset`.
+fn count_copies(at: Int, offset: Int, period: Int, size: Int) -> Int {
+  (start, end) = (max(0, -offset), min(size, size - offset))
+  max(0, (end - at).ceil_div(period) - (start - at).ceil_div(period))
 }
 
 // Lists each pair once, under whichever of its cells comes first in reading order.

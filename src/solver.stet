@@ -57,8 +57,8 @@ pub fn solve(shapes: [Shape], asked: Field, effort: Int) -> Answer {
   verdict: Verdict = match finding {
     some(:pairing(found)) => {
       area = if asked is :exactly(wanted) { wanted } else { Area { ..found.area, kind: :patch } }
-      checked = Defense.check(shapes, found.spread_over(area))
-      :defended(checked else panic("the search's pairing failed its check"))
+      checked = Defense.check(shapes, found) else panic("the search's pairing failed its check")
+      :defended(if checked.pairing.area == area { checked } else { checked.spread_over(area) })
     }
     some(:none_on(area)) => :no_pairing(area)
     none => :undecided
