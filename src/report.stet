@@ -1,11 +1,10 @@
 // Puts an answer into words.
-import ./defense { Defense, Pairing, unpaired }
-import ./grid { Cell, Field }
+import ./defense { Defense }
+import ./grid { Field }
+import ./pair_list
 import ./picture { View }
 import ./placements { Placements }
 import ./solver { Answer }
-
-const line_width = 80
 
 // A picture that's any larger wouldn't fit on a screen.
 const max_view_side = 50
@@ -34,29 +33,27 @@ pub fn summarize(answer: Answer, asked: Field) -> List<Text> {
   }
 }
 
-// Draws the pairing and lists its pairs. A huge board's list is printed as it's made.
-pub fn show(defense: Defense, print: fn(Str)) {
+// Draws the pairing and lists its pairs. A huge board's list is written as it's made.
+pub fn show(defense: Defense, write: fn([u8])) {
   area = defense.pairing.area
-  pair_count = count_pairs(defense.pairing)
+  pair_count = pair_list.count(defense.pairing)
   if pair_count == 0 {
-    print("The shape doesn't fit on the board, so no pairs are needed.")
+    write("The shape doesn't fit on the board, so no pairs are needed.\n")
     return
   }
 
   view = first_view(defense)
-  print("")
-  for line in picture.draw(defense.pairing, view, _ => none) { print(line) }
-  print(picture.legend)
+  write("\n")
+  for line in picture.draw(defense.pairing, view, _ => none) { write("{line}\n") }
+  write("{picture.legend}\n")
   if view != full_view(defense) {
-    print("Only the top left corner is drawn, but every pair is listed.")
+    write("Only the top left corner is drawn, but every pair is listed.\n")
   }
 
-  print("")
   pairs = pair_count.with_noun("pair", "pairs")
-  print(if area.kind == :board { "It has {pairs}:" } else { "Each {area} has {pairs}:" })
-  list_pairs(defense.pairing, print)
-  print("")
-  print("Every winning placement contains both cells of a pair, and no cell is in two pairs.")
+  write(if area.kind == :board { "\nIt has {pairs}:\n" } else { "\nEach {area} has {pairs}:\n" })
+  pair_list.write_all(defense.pairing, write)
+  write("\nEvery winning placement contains both cells of a pair, and no cell is in two pairs.\n")
 }
 
 pub fn first_view(defense: Defense) -> View {
@@ -75,43 +72,4 @@ fn full_view(defense: Defense) -> View {
     width: max(winning.width, copies * area.width),
     height: max(winning.height, copies * area.height),
   }
-}
-
-// Counts each pair at both of its cells, by the number of copies of those that the area holds.
-fn count_pairs(pairing: Pairing) -> Int {
-  (area, tile) = (pairing.area, pairing.tile)
-  var ends = 0
-  for y in 0..tile.height {
-    for x, step in pairing.steps.chunk(y, tile.width) {
-      if step == unpaired { continue }
-      (dx, dy) = if area.kind == :board { (Int(step.dx), Int(step.dy)) } else { (0, 0) }
-      ends += count_copies(x, dx, tile.width, area.width)
-        * count_copies(y, dy, tile.height, area.height)
-    }
-  }
-
-  ends / 2
-}
-
-// Counts the copies of `at` that lie within 0..size, and still do when they're moved by `offset`.
-fn count_copies(at: Int, offset: Int, period: Int, size: Int) -> Int {
-  (start, end) = (max(0, -offset), min(size, size - offset))
-  max(0, (end - at).ceil_div(period) - (start - at).ceil_div(period))
-}
-
-// Lists each pair once, under whichever of its cells comes first in reading order.
-fn list_pairs(pairing: Pairing, print: fn(Str)) {
-  var line = ""
-  for y in 0..pairing.area.height {
-    for x in 0..pairing.area.width {
-      cell = Cell { x, y }
-      partner = pairing.partner(cell) else continue
-      if (partner.y, partner.x) < (y, x) { continue }
-      pair = "  ({cell} {partner})"
-      if line.size + pair.size > line_width { print(replace(edit line, "")) }
-      line.add(pair)
-    }
-  }
-
-  print(line)
 }
