@@ -1,13 +1,15 @@
 // Lists a pairing's pairs. A large board has millions, so each is put together from four words.
+import hint
 import ./defense { Pairing, unpaired }
+import ./grid { Side }
 
 const line_width = 80
 
-// The list is handed over in pieces of this size.
-const piece_size = 1 << 15
+// The list is handed over at the end of a row, once there's this much of it.
+const piece_size = 1 << 14
 
 // A pair takes at most this much room, with a newline and the unused bytes of its last word.
-const max_pair_size = 40
+const max_pair_size = 33
 
 // Counts each pair at both of its cells, by the number of copies of those that the area holds.
 pub fn count(pairing: Pairing) -> Int {
@@ -31,18 +33,18 @@ fn count_copies(at: Int, offset: Int, period: Int, size: Int) -> Int {
   max(0, (end - at).ceil_div(period) - (start - at).ceil_div(period))
 }
 
-// Up to seven bytes of text, with their number in the top byte.
+// Up to seven bytes of text, with their number in the top three bits.
 data Snippet { word: u64 }
 
-inline fn Snippet.size(self) -> Int { Int(@word >> 56) }
+inline fn Snippet.size(self) -> Int { Int(@word >> 61) }
 
 inline fn Snippet.after(self, first: u8) -> Snippet {
-  Snippet { word: ((@word >> 56) + 1) << 56 | (@word & 0xffff_ffff_ffff) << 8 | u64(first) }
+  Snippet { word: ((@word >> 61) + 1) << 61 | (@word & 0xffff_ffff_ffff) << 8 | u64(first) }
 }
 
 const empty = Snippet { word: 0 }
 
-// Puts a column or a row, which has at most five digits, in front of the text.
+// Puts a column or a row, which has at most five digits and a sign, in front of the text.
 fn Snippet.after_number(self, number: Int) -> Snippet {
   var snippet = self, rest = number.abs()
   loop {
@@ -54,77 +56,83 @@ fn Snippet.after_number(self, number: Int) -> Snippet {
   }
 }
 
-// A pair that starts in one row of the tile, and the text that ends it in the current row.
-data Entry { x: Int, dx: Int, ending: Snippet }
+// A pair in the row's first copy of the tile: its two places in the table of columns, and its end.
+data Entry { first: u32, second: u32, ending: Snippet }
+
+// How much of the buffer is filled, and how much of that is the last line.
+data Cursor { at: Size = 0, line_size: Size = 0 }
 
 // Lists each pair once, under whichever of its cells comes first in reading order.
 pub fn write_all(pairing: Pairing, write: fn([u8])) {
   (area, tile) = (pairing.area, pairing.tile)
   var reach = 0
-  if area.kind == :patch {
-    for step in pairing.steps { reach = max(reach, Int(step.dx).abs()) }
-  }
+  for step in pairing.steps { reach = max(reach, Int(step.dx).abs()) }
 
-  columns = List.filled_by(area.width + 2 * reach, at => empty.after_number(at - reach))
-  room = min(piece_size, area.cell_count() * max_pair_size / 2) + max_pair_size
-  var buffer = List.filled(room, u8(0)), at = 0, line_size = 0, entries = List<Entry>()
+  // It starts at the column -reach, and is empty beyond a board's edges.
+  columns = List.filled_by(area.width + tile.width + 2 * reach, at => {
+    x = at - reach
+    if area.kind == :board and not 0 <= x < area.width { empty } else { empty.after_number(x) }
+  })
+
+  var buffer = List<u8>(), cursor = Cursor {}, entries = List<Entry>()
+  copies = area.width.ceil_div(tile.width)
   for y in 0..area.height {
-    find_entries(pairing, y, edit entries)
+    find_entries(pairing, y, reach, edit entries)
+    buffer.grow_to(cursor.at + copies * entries.size * max_pair_size + 1, 0)
     middle = empty.after(' ').after_number(y).after(',')
-    for left in 0..area.width by tile.width {
-      for entry in entries {
-        x = left + entry.x
-        if x >= area.width { break }
-        second = columns.get(reach + x + entry.dx) else continue  // It's over a board's edge.
-        first = columns[reach + x]
-        size = 3 + first.size() + middle.size() + second.size() + entry.ending.size()
-        is_full = line_size + size > line_width
-        line_size = if is_full { size } else { line_size + size }
-
-        edit out = buffer[at..at + max_pair_size]
-        out[0] = '\n'
-        put_pair(edit out, Int(is_full), first, middle, second, entry.ending)
-        at += Int(is_full) + size
-        if at >= piece_size {
-          write(buffer[..piece_size])
-          at -= piece_size
-          buffer.copy_items(piece_size, 0, at)
-        }
-      }
-    }
+    cursor = put_row(edit buffer, cursor, entries, middle, columns, tile.width, copies)
+    if cursor.at >= piece_size { write(buffer[..replace(edit cursor.at, 0)]) }
   }
 
-  buffer[at] = '\n'
-  write(buffer[..at + 1])
+  buffer[cursor.at] = '\n'
+  write(buffer[..cursor.at + 1])
 }
 
-fn find_entries(pairing: Pairing, y: Int, edit entries: List<Entry>) {
+fn find_entries(pairing: Pairing, y: Int, reach: Int, edit entries: List<Entry>) {
   (area, tile) = (pairing.area, pairing.tile)
   entries.clear()
   for x, step in pairing.steps.chunk(y % tile.height, tile.width) {
     is_first = step.dy > 0 or (step.dy == 0 and step.dx > 0)
     if not is_first or (area.kind == :board and y + step.dy >= area.height) { continue }
-    entries.push(Entry {
-      x,
-      dx: step.dx,
-      ending: empty.after(')').after_number(y + step.dy).after(','),
-    })
+    ending = empty.after(')').after_number(y + step.dy).after(',')
+    entries.push(Entry { first: u32(reach + x), second: u32(reach + x + step.dx), ending })
   }
 }
 
 // Each word overwrites the unused bytes of the one before.
-inline fn put_pair(
-  edit out: [u8],
-  start: Int,
-  first: Snippet,
+fn put_row(
+  edit buffer: [u8],
+  start: Cursor,
+  entries: [Entry],
   middle: Snippet,
-  second: Snippet,
-  ending: Snippet,
-) {
-  out.store_le64(start, first.word <<% 24 | 0x28_20_20)  // two spaces and a parenthesis
-  var at = start + 3 + first.size()
-  for snippet in [middle, second, ending] {
-    out.store_le64(at, snippet.word)
-    at += snippet.size()
+  columns: [Snippet],
+  period: Side,
+  copies: Side,
+) -> Cursor {
+  hint.no_inline()
+  var at = start.at, line_size = start.line_size
+  for number in 0..copies {
+    shifted = columns[number * period..]
+    for entry in entries {
+      (first, second) = (shifted[entry.first], shifted[entry.second])
+      if first == empty or second == empty { continue }
+      to_middle = 3 + first.size()
+      to_second = to_middle + middle.size()
+      to_ending = to_second + second.size()
+      size = to_ending + entry.ending.size()
+      if line_size + size > line_width {
+        buffer[at] = '\n'
+        (at, line_size) = (at + 1, 0)
+      }
+
+      edit out = buffer[at..at + max_pair_size - 1]
+      out.store_le64(0, first.word <<% 24 | 0x28_20_20)  // after two spaces and a parenthesis
+      out.store_le64(to_middle, middle.word)
+      out.store_le64(to_second, second.word)
+      out.store_le64(to_ending, entry.ending.word)
+      (at, line_size) = (at + size, line_size + size)
+    }
   }
+
+  Cursor { at, line_size }
 }
