@@ -1,7 +1,8 @@
 // Short ways for tests to set up a problem.
 import random
 import ./candidates { Candidates }
-import ./grid { Area }
+import ./defense { Pairing }
+import ./grid { Area, Cell }
 import ./model { Puzzle }
 import ./pair_masks { PairMasks, Steps }
 import ./placements { Placements }
@@ -34,4 +35,17 @@ pub fn random_drawing(edit rng: random.Rng, cell_count: Size) -> Text {
   var cells = List.filled_by(12, i => if i < cell_count { u8('x') } else { u8('.') })
   rng.shuffle(edit cells)
   cells.chunks(4).map(row => row.utf8_lossy()).join("/")
+}
+
+// Joins free cells that are at most `reach` apart each way.
+pub fn random_pairing(edit rng: random.Rng, tile: Area, reach: Int) -> Pairing {
+  var pairing = Pairing.new(tile)
+  for _ in 0..tile.cell_count() {
+    a = tile.cell_at(rng.below(tile.cell_count()))
+    b = Cell { x: a.x + rng.below(2 * reach + 1) - reach, y: a.y + rng.below(reach + 1) }
+    is_free = pairing.partner(a) is none and pairing.partner(b) is none
+    if tile.has(b) and tile.index_of(a) != tile.index_of(b) and is_free { pairing.join(a, b) }
+  }
+
+  pairing
 }

@@ -38,8 +38,9 @@ pub fn Game.respond(edit self, line: Str) -> List<Text> {
   }
 
   if not @view.has(move) { @view = @view.centered_on(move, @duel.defense.pairing.area) }
-  var lines: List<Text> = [""]
-  lines.append(picture.draw(@duel.defense.pairing, @view, cell => @stone(cell)))
+  var drawn = List<u8>(), lines: List<Text> = [""]
+  picture.draw(@duel.defense.pairing, @view, edit drawn, cell => @stone(cell))
+  for row in drawn.utf8_lossy().lines() { lines.push(row) }
   lines.append([@describe(move, reply), describe_progress(@duel.fewest_missing(move))])
   lines
 }
@@ -53,8 +54,8 @@ fn parse_move(line: Str) -> Cell? {
 
 fn parse_coordinate(text: Str) -> Int? { Int(try i32.of(try text.to_int())) }
 
-fn Game.stone(self, cell: Cell) -> Text? {
-  if @duel.builder.has(cell) { "X" } else if @duel.defender.has(cell) { "O" } else { none }
+fn Game.stone(self, cell: Cell) -> u8? {
+  if @duel.builder.has(cell) { 'X' } else if @duel.defender.has(cell) { 'O' } else { none }
 }
 
 fn Game.describe(self, move: Cell, reply: Reply) -> Text {

@@ -77,8 +77,7 @@ fn find(drawings: [Text], options: SearchOptions) -> Verdict {
   }
 
   answer = solver.solve(read_shapes(drawings, options.turns), field, options.effort * million)
-  print_lines(report.summarize(answer, field))
-  if answer.verdict is :defended(defense) { report.show(defense, bytes => Stdout.write(bytes)) }
+  report.show(answer, field, bytes => Stdout.write(bytes))
   answer.verdict
 }
 

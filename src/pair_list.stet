@@ -5,7 +5,7 @@ import ./grid { Side }
 
 const line_width = 80
 
-// The list is handed over at the end of a row, once there's this much of it.
+// The buffer is written at the end of a row, once it holds this much.
 const piece_size = 1 << 14
 
 // A pair takes at most this much room, with a newline and the unused bytes of its last word.
@@ -60,10 +60,11 @@ fn Snippet.after_number(self, number: Int) -> Snippet {
 data Entry { first: u32, second: u32, ending: Snippet }
 
 // How much of the buffer is filled, and how much of that is the last line.
-data Cursor { at: Size = 0, line_size: Size = 0 }
+data Cursor { at: Size, line_size: Size = 0 }
 
-// Lists each pair once, under whichever of its cells comes first in reading order.
-pub fn write_all(pairing: Pairing, write: fn([u8])) {
+// Lists each pair once, under whichever of its cells comes first in reading order. The list is
+// added to the buffer, which is written and emptied whenever it has grown large.
+pub fn add_all(pairing: Pairing, edit buffer: List<u8>, write: fn([u8])) {
   (area, tile) = (pairing.area, pairing.tile)
   var reach = 0
   for step in pairing.steps { reach = max(reach, Int(step.dx).abs()) }
@@ -74,7 +75,7 @@ pub fn write_all(pairing: Pairing, write: fn([u8])) {
     if area.kind == :board and not 0 <= x < area.width { empty } else { empty.after_number(x) }
   })
 
-  var buffer = List<u8>(), cursor = Cursor {}, entries = List<Entry>()
+  var cursor = Cursor { at: buffer.size }, entries = List<Entry>()
   copies = area.width.ceil_div(tile.width)
   for y in 0..area.height {
     find_entries(pairing, y, reach, edit entries)
@@ -85,7 +86,7 @@ pub fn write_all(pairing: Pairing, write: fn([u8])) {
   }
 
   buffer[cursor.at] = '\n'
-  write(buffer[..cursor.at + 1])
+  buffer.truncate(cursor.at + 1)
 }
 
 fn find_entries(pairing: Pairing, y: Int, reach: Int, edit entries: List<Entry>) {

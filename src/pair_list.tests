@@ -1,6 +1,6 @@
 import random
-import ./fixtures { board, patch }
-import ./grid { Area, Cell }
+import ./fixtures { board, patch, random_pairing }
+import ./grid { Cell }
 
 fn plain_list(pairing: Pairing, print: fn(Str)) {
   var line = ""
@@ -21,22 +21,11 @@ fn plain_list(pairing: Pairing, print: fn(Str)) {
 fn expect_plain_list(pairing: Pairing) {
   var expected = "", written = List<u8>()
   plain_list(pairing, line => expected.add("{line}\n"))
-  write_all(pairing, piece => written.extend(piece))
+  var out = List<u8>()
+  add_all(pairing, edit out, piece => written.extend(piece))
+  written.extend(out)
   expect written.utf8() == expected
   expect count(pairing) == expected.count("(")
-}
-
-// Joins free cells that are at most `reach` apart each way.
-fn random_pairing(edit rng: random.Rng, tile: Area, reach: Int) -> Pairing {
-  var pairing = Pairing.new(tile)
-  for _ in 0..tile.cell_count() {
-    a = tile.cell_at(rng.below(tile.cell_count()))
-    b = Cell { x: a.x + rng.below(2 * reach + 1) - reach, y: a.y + rng.below(reach + 1) }
-    is_free = pairing.partner(a) is none and pairing.partner(b) is none
-    if tile.has(b) and tile.index_of(a) != tile.index_of(b) and is_free { pairing.join(a, b) }
-  }
-
-  pairing
 }
 
 test "the list and its count are the plain ones" (seed: u64) {

@@ -1,5 +1,5 @@
 // Draws a pairing, so that it can be checked by eye.
-import ./defense { Pairing, Step }
+import ./defense { Pairing, Step, unpaired }
 import ./grid { Area, Cell }
 
 pub const legend =
@@ -26,91 +26,186 @@ pub fn View.centered_on(self, cell: Cell, area: Area) -> View {
   }
 }
 
-// A pairing, with what's needed to lay it out. The pitch is the distance between columns.
-type Sheet { pairing: read Pairing, view: View, labels: Map<Cell, Text>, pitch: Int }
+// A character that takes three bytes, and then a space.
+const dot = glyph("• ")
+const across = glyph("─ ")
+const upright = glyph("│ ")
+const falling = glyph("\u{2572} ")
+const rising = glyph("\u{2571} ")
+const crossing = glyph("╳ ")
 
-// Returns the picture's lines. `stone` gives the symbol for a cell that a player has taken.
-pub fn draw(pairing: Pairing, view: View, stone: fn(Cell) -> Text?) -> List<Text> {
-  labels = label_distant_pairs(pairing, view)
-  widest_label = labels.map((_, label) => label.size).max() else 0
-  pitch = max(4, max(widest_label, widest_number(view.left, view.width)) + 1)
-  sheet = Sheet { pairing, view, labels, pitch }
-  gutter = widest_number(view.top, view.height)
+fn glyph(text: Str) -> u32 { text.bytes.le32(0) else panic("it has four bytes") }
 
-  var heading = " ".repeat(gutter + pitch)
-  for x in view.left..view.left + view.width { heading.add("{x}".pad_end(pitch)) }
-  var lines: List<Text> = [heading, " ".repeat(gutter) + sheet.links_below(view.top - 1)]
-  for y in view.top..view.top + view.height {
-    lines.push("{y}".pad_start(gutter) + sheet.row(y, stone))
-    lines.push(" ".repeat(gutter) + sheet.links_below(y))
-  }
+// Writes over a line that's already full of spaces, so that a gap costs nothing. The line's text
+// ends at `end`.
+type Pen { out: List<u8>, at: Size, end: Size }
 
-  lines.map(line => Text(line.trim_end()))
+fn Pen.start_line(edit self, room: Size) { @out.grow_to(@at + room, ' ') }
+
+fn Pen.end_line(edit self) {
+  @out[@end] = '\n'
+  @end += 1
+  @at = @end
 }
 
-fn widest_number(first: Int, count: Int) -> Int { max("{first}".size, "{first + count - 1}".size) }
+inline fn Pen.skip(edit self, spaces: Size) { @at += spaces }
 
-// Each copy of a patch's pair gets its own label, so a label never appears more than twice.
-fn label_distant_pairs(pairing: Pairing, view: View) -> Map<Cell, Text> {
-  var labels = Map<Cell, Text>(), count = 0
-  for y in view.top..view.top + view.height {
-    for x in view.left..view.left + view.width {
-      cell = Cell { x, y }
-      partner = pairing.partner(cell) else continue
-      if cell.distance_to(partner) == 1 or labels.has(cell) { continue }
-      labels[cell] = label(count)
-      labels[partner] = label(count)
-      count += 1
-    }
+inline fn Pen.put(edit self, byte: u8) {
+  @out[@at] = byte
+  @at += 1
+  @end = @at
+}
+
+inline fn Pen.put_glyph(edit self, word: u32) {
+  @out.store_le32(@at, word)
+  @at += 3
+  @end = @at
+}
+
+fn Pen.put_number(edit self, number: Int) {
+  if number < 0 { @put('-') }
+  if number.abs() >= 10 { @put_number(number.abs() / 10) }
+  @put('0' + u8(number.abs() % 10))
+}
+
+fn number_size(number: Int) -> Int {
+  if number < 0 {
+    1 + number_size(-number)
+  } else if number < 10 {
+    1
+  } else {
+    1 + number_size(number / 10)
   }
-
-  labels
 }
 
 // Counts a, b and so on to z, and then aa, ab and so on.
-fn label(number: Int) -> Text {
-  last = "{Char(letters[number % letters.size])}"
-  if number < letters.size { last } else { label(number / letters.size - 1) + last }
+fn Pen.put_label(edit self, number: Int) {
+  if number >= letters.size { @put_label(number / letters.size - 1) }
+  @put(letters[number % letters.size])
 }
 
-fn Sheet.is_linked(self, x: Int, y: Int, dx: i16, dy: i16) -> Bool {
-  cell = Cell { x, y }
-  is_visible = @view.has(cell) or @view.has(Cell { x: x + dx, y: y + dy })
-  is_visible and @pairing.step(cell) == Step { dx, dy }
+fn label_size(number: Int) -> Int {
+  if number < letters.size { 1 } else { 1 + label_size(number / letters.size - 1) }
 }
 
-// This starts a column early, to show a pair that comes in from the left.
-fn Sheet.row(self, y: Int, stone: fn(Cell) -> Text?) -> Text {
-  var line = ""
-  for x in @view.left - 1..@view.left + @view.width {
-    cell = Cell { x, y }
-    symbol = if @view.has(cell) { stone(cell) else @symbol(cell) } else { " " }
-    filler = if @is_linked(x, y, 1, 0) { "─" } else { " " }
-    line.add(symbol + filler.repeat(@pitch - symbol.char_count()))
+// What's drawn for a cell. Labels count from 1, and a cell with none has 0.
+data Mark { step: Step = unpaired, label: u32 = 0 }
+
+// The marks cover the view and one more cell on each side. The pitch is the distance between
+// columns.
+type Sheet { view: View, marks: List<Mark>, pitch: Size }
+
+// Adds the picture's lines to `out`. `stone` gives the letter for a cell that a player has taken.
+pub fn draw(pairing: Pairing, view: View, edit out: List<u8>, stone: fn(Cell) -> u8?) {
+  sheet = Sheet.new(pairing, view)
+  gutter = widest_number(view.top, view.height)
+  room = gutter + 3 * sheet.pitch * (view.width + 1) + 1
+  var pen = Pen { at: out.size, end: out.size, out: out.take() }
+
+  pen.start_line(room)
+  pen.skip(gutter + sheet.pitch)
+  for x in view.left..view.left + view.width {
+    pen.put_number(x)
+    pen.skip(sheet.pitch - number_size(x))
   }
 
-  line
+  pen.end_line()
+  for y in view.top - 1..view.top + view.height {
+    if y >= view.top {
+      pen.start_line(room)
+      pen.skip(gutter - number_size(y))
+      pen.put_number(y)
+      sheet.draw_row(y, edit pen, stone)
+      pen.end_line()
+    }
+
+    pen.start_line(room)
+    pen.skip(gutter)
+    sheet.draw_links_below(y, edit pen)
+    pen.end_line()
+  }
+
+  pen.out.truncate(pen.end)
+  out = take pen.out
 }
 
-fn Sheet.symbol(self, cell: Cell) -> Text {
-  if @pairing.partner(cell) is none { "." } else { @labels.get(cell) else "•" }
+fn widest_number(first: Int, count: Int) -> Int {
+  max(number_size(first), number_size(first + count - 1))
+}
+
+fn View.place_of(self, cell: Cell) -> Int {
+  (cell.y - @top + 1) * (@width + 2) + cell.x - @left + 1
+}
+
+// Each copy of a patch's pair gets its own label, so a label never appears more than twice.
+fn Sheet.new(pairing: Pairing, view: View) -> Sheet {
+  var marks = List.filled((view.width + 2) * (view.height + 2), Mark {}), labels: u32 = 0
+  for y in view.top - 1..view.top + view.height {
+    for x in view.left - 1..=view.left + view.width {
+      (cell, step) = (Cell { x, y }, pairing.step(Cell { x, y }))
+      partner = Cell { x: x + step.dx, y: y + step.dy }
+
+      // A pair is only drawn if one of its cells is in view.
+      if not view.has(cell) and not view.has(partner) { continue }
+      place = view.place_of(cell)
+      marks[place].step = step
+      if cell.distance_to(partner) <= 1 or not view.has(cell) or marks[place].label != 0 {
+        continue
+      }
+
+      labels += 1
+      marks[place].label = labels
+      if view.has(partner) { marks[view.place_of(partner)].label = labels }
+    }
+  }
+
+  widest = max(label_size(Int(labels) - 1), widest_number(view.left, view.width))
+  Sheet { view, marks, pitch: max(4, widest + 1) }
+}
+
+fn Sheet.marks_in_row(self, y: Int) -> [Mark] { @marks.chunk(y - @view.top + 1, @view.width + 2) }
+
+// This starts a column early, to show a pair that comes in from the left.
+fn Sheet.draw_row(self, y: Int, edit pen: Pen, stone: fn(Cell) -> u8?) {
+  for column, mark in @marks_in_row(y)[..@view.width + 1] {
+    var gap = @pitch - 1
+    if column == 0 {
+      pen.skip(1)
+    } else if stone(Cell { x: @view.left + column - 1, y }) is some(letter) {
+      pen.put(letter)
+    } else if mark.step == unpaired {
+      pen.put('.')
+    } else if mark.label == 0 {
+      pen.put_glyph(dot)
+    } else {
+      pen.put_label(mark.label - 1)
+      gap = @pitch - label_size(mark.label - 1)
+    }
+
+    if mark.step == Step { dx: 1, dy: 0 } {
+      for _ in 0..gap { pen.put_glyph(across) }
+    } else {
+      pen.skip(gap)
+    }
+  }
 }
 
 // Draws the links between row y and the next.
-fn Sheet.links_below(self, y: Int) -> Text {
-  var line = ""
-  for x in @view.left - 1..@view.left + @view.width {
-    upright = if @is_linked(x, y, 0, 1) { "│" } else { " " }
-    slanted = diagonal(@is_linked(x, y, 1, 1), @is_linked(x + 1, y, -1, 1))
-    line.add("{upright}{" ".repeat(@pitch / 2 - 1)}{slanted}{" ".repeat((@pitch - 1) / 2)}")
+fn Sheet.draw_links_below(self, y: Int, edit pen: Pen) {
+  marks = @marks_in_row(y)
+  for column in 0..marks.size - 1 {
+    (step, next) = (marks[column].step, marks[column + 1].step)
+    if step == Step { dx: 0, dy: 1 } { pen.put_glyph(upright) } else { pen.skip(1) }
+    pen.skip(@pitch / 2 - 1)
+    slant = diagonal(step == Step { dx: 1, dy: 1 }, next == Step { dx: -1, dy: 1 })
+    if slant is some(word) { pen.put_glyph(word) } else { pen.skip(1) }
+    pen.skip((@pitch - 1) / 2)
   }
-
-  line
 }
 
-table diagonal(falls: Bool, rises: Bool) -> Str {
-  true  | true  => "╳"
-  true  | false => "\u{2572}"
-  false | true  => "\u{2571}"
-  false | false => " "
+table diagonal(falls: Bool, rises: Bool) -> u32? {
+  true  | true  => crossing
+  true  | false => falling
+  false | true  => rising
+  false | false => none
 }

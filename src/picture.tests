@@ -1,10 +1,22 @@
+import random
+import ./fixtures { board, patch, random_pairing }
 import ./grid { Area }
+import ./plain_picture
 
 // Each pair is written as [x, y, x, y].
 fn drawn(area: Area, pairs: [[Int; 4]], view: View) -> Text {
   var pairing = Pairing.new(area)
   for [x1, y1, x2, y2] in pairs { pairing.join(Cell { x: x1, y: y1 }, Cell { x: x2, y: y2 }) }
-  draw(pairing, view, cell => if cell == Cell { x: 4, y: 2 } { "X" } else { none }).join("\n")
+  var out = List<u8>()
+  draw(pairing, view, edit out, cell => if cell == Cell { x: 4, y: 2 } { u8('X') } else { none })
+  expect out.pop() == '\n'
+  out.utf8_lossy()
+}
+
+fn label(number: Int) -> Text {
+  var pen = Pen { out: List.filled(label_size(number), u8(' ')), at: 0, end: 0 }
+  pen.put_label(number)
+  pen.out.utf8_lossy()
 }
 
 test "each kind of pair is drawn, and so is a stone" {
@@ -44,4 +56,30 @@ test "each copy of a distant pair has its own label" {
 test "labels never repeat" {
   expect [0, 23, 24, 599, 600].map(number => label(number)) == ["a", "z", "aa", "zz", "aaa"]
   expect Set.of(List.filled_by(1000, number => label(number))).size == 1000
+}
+
+fn expect_plain_picture(pairing: Pairing, view: View) {
+  var out = copy "before\n".bytes
+  has_stone = Set.of([Cell { x: view.left, y: view.top }, Cell { x: 2, y: 1 }])
+  draw(pairing, view, edit out, cell => if has_stone.has(cell) { u8('O') } else { none })
+  lines = plain_picture.draw(pairing, view, cell => if has_stone.has(cell) { "O" } else { none })
+  expect out.utf8() == "before\n{lines.join("\n")}\n"
+}
+
+test "the picture is the plain one" (seed: u64, left: i32, top: i32) {
+  var rng = random.new(seed)
+  (width, height, reach) = (1 + rng.below(9), 1 + rng.below(9), 1 + rng.below(3))
+  view = View { left, top, width: 1 + rng.below(12), height: 1 + rng.below(12) }
+  tiled = random_pairing(edit rng, patch(width, height), reach)
+  expect_plain_picture(tiled, view)
+
+  corner = View { ..view, left: rng.below(3), top: rng.below(3) }
+  expect_plain_picture(Pairing { ..tiled, area: board(11, 10) }, corner)
+  expect_plain_picture(random_pairing(edit rng, board(width, height), reach), corner)
+}
+
+test "the largest picture, with labels of three letters, is the plain one" {
+  var rng = random.new(1)
+  view = View { left: -20, top: 980, width: 50, height: 50 }
+  expect_plain_picture(random_pairing(edit rng, patch(7, 7), 9), view)
 }

@@ -9,6 +9,8 @@ import ./solver { Answer }
 // A picture that's any larger wouldn't fit on a screen.
 const max_view_side = 50
 
+const typical_answer_size = 8192
+
 const caveat = "That doesn't mean that the builder wins. The defender may have another way to hold."
 
 pub fn summarize(answer: Answer, asked: Field) -> List<Text> {
@@ -33,27 +35,49 @@ pub fn summarize(answer: Answer, asked: Field) -> List<Text> {
   }
 }
 
-// Draws the pairing and lists its pairs. A huge board's list is written as it's made.
-pub fn show(defense: Defense, write: fn([u8])) {
+// Writes the summary, and any pairing. Most answers go in one piece, but a huge board's list is
+// written as it's made.
+pub fn show(answer: Answer, asked: Field, write: fn([u8])) {
+  var out = List<u8>()
+  out.reserve(typical_answer_size)
+  for line in summarize(answer, asked) { add_line(edit out, line) }
+  if answer.verdict is :defended(defense) { add_pairing(defense, edit out, write) }
+  write(out)
+}
+
+fn add_line(edit out: List<u8>, line: Str) {
+  out.extend(line)
+  out.push('\n')
+}
+
+fn add_pairing(defense: Defense, edit out: List<u8>, write: fn([u8])) {
   area = defense.pairing.area
   pair_count = pair_list.count(defense.pairing)
   if pair_count == 0 {
-    write("The shape doesn't fit on the board, so no pairs are needed.\n")
+    add_line(edit out, "The shape doesn't fit on the board, so no pairs are needed.")
     return
   }
 
   view = first_view(defense)
-  write("\n")
-  for line in picture.draw(defense.pairing, view, _ => none) { write("{line}\n") }
-  write("{picture.legend}\n")
+  add_line(edit out, "")
+  picture.draw(defense.pairing, view, edit out, _ => none)
+  add_line(edit out, picture.legend)
   if view != full_view(defense) {
-    write("Only the top left corner is drawn, but every pair is listed.\n")
+    add_line(edit out, "Only the top left corner is drawn, but every pair is listed.")
   }
 
+  add_line(edit out, "")
   pairs = pair_count.with_noun("pair", "pairs")
-  write(if area.kind == :board { "\nIt has {pairs}:\n" } else { "\nEach {area} has {pairs}:\n" })
-  pair_list.write_all(defense.pairing, write)
-  write("\nEvery winning placement contains both cells of a pair, and no cell is in two pairs.\n")
+  add_line(
+    edit out,
+    if area.kind == :board { "It has {pairs}:" } else { "Each {area} has {pairs}:" },
+  )
+  pair_list.add_all(defense.pairing, edit out, write)
+  add_line(edit out, "")
+  add_line(
+    edit out,
+    "Every winning placement contains both cells of a pair, and no cell is in two pairs.",
+  )
 }
 
 pub fn first_view(defense: Defense) -> View {
