@@ -6,8 +6,28 @@ pub type Shape {
   pub readonly cells: List<Cell>,
   pub readonly width: Side,
   pub readonly height: Side,
+  pub readonly outline: u64,
 }
   claim every cell in @cells { 0 <= cell.x < @width and 0 <= cell.y < @height }
+
+// Folds the moved cells into a mask of 8 by 8, so that shapes are quick to compare.
+pub inline fn outline_of(cells: [Cell], move: fn(Cell) -> Cell) -> u64 {
+  var outline: u64 = 0
+  for cell in cells {
+    moved = move(cell)
+    outline |= u64(1) << (8 * moved.y.floor_mod(8) + moved.x.floor_mod(8))
+  }
+
+  outline
+}
+
+// Two small shapes are the same if their outlines are.
+pub fn Shape.is_small(self) -> Bool { @width <= 8 and @height <= 8 }
+
+pub fn Shape.has(self, wanted: Cell) -> Bool {
+  at = @cells.partition_point(cell => (cell.y, cell.x) < (wanted.y, wanted.x))
+  @cells.get(at) == wanted
+}
 
 pub type Turns = all | rotations | fixed
 
@@ -62,7 +82,7 @@ fn Shape.of(cells: [Cell]) -> Shape {
     height = max(height, y + 1)
   }
 
-  Shape { cells: moved, width, height }
+  Shape { outline: outline_of(moved, cell => cell), cells: moved, width, height }
 }
 
 // Returns each different copy of the shapes that counts as a win.
@@ -82,24 +102,30 @@ pub fn orientations(shapes: [Shape], turns: Turns) -> List<Shape> {
   found
 }
 
-fn add_rotations(edit found: List<Shape>, shape: Shape) {
+// The rotations are always added together, so the first that's there already ends them.
+fn add_rotations(edit found: List<Shape>, take shape: Shape) {
   var turned = shape
-  for _ in 0..4 {
-    found.push_unique(turned)
-    turned = turned.transposed().mirrored()
+  while not found.any(other => other.outline == turned.outline and other == turned) {
+    next = turned.rotated()
+    found.push(replace(edit turned, next))
   }
 }
 
 // Swaps the rows with the columns.
-pub fn Shape.transposed(self) -> Shape {
-  cells = @cells.map(cell => Cell { x: cell.y, y: cell.x })
-  Shape { cells: cells.sorted_by(cell => (cell.y, cell.x)), width: @height, height: @width }
+fn Shape.transposed(self) -> Shape {
+  Shape.arrange(@cells.map(cell => Cell { x: cell.y, y: cell.x }), @height, @width)
 }
 
-// Swaps left with right.
-fn Shape.mirrored(self) -> Shape {
-  cells = @cells.map(cell => Cell { x: @width - 1 - cell.x, y: cell.y })
-  Shape { ..self, cells: cells.sorted_by(cell => (cell.y, cell.x)) }
+// Makes a quarter turn clockwise.
+fn Shape.rotated(self) -> Shape {
+  Shape.arrange(@cells.map(cell => Cell { x: @height - 1 - cell.y, y: cell.x }), @height, @width)
+}
+
+fn Shape.arrange(take cells: List<Cell>, width: Side, height: Side) -> Shape {
+  proved require every cell in cells { 0 <= cell.x < width and 0 <= cell.y < height }
+
+  cells.sort_by(cell => cell.y * width + cell.x)
+  Shape { outline: outline_of(cells, cell => cell), cells, width, height }
 }
 
 // Returns the shape as `parse` reads it.

@@ -1,7 +1,7 @@
 // The ways to turn, flip and shift an area that leave its placements as they were. Each one carries
 // a pairing to another, so a search only has to try one of the pairs that they carry to each other.
 import ./grid { Area, Cell }
-import ./shape { Shape }
+import ./shape { Shape, outline_of }
 
 // It flips the columns and the rows, then swaps them, and then shifts.
 pub data Symmetry { flips_x: Bool, flips_y: Bool, swaps: Bool, shift: Cell = Cell { x: 0, y: 0 } }
@@ -18,10 +18,17 @@ pub inline fn Symmetry.move(self, cell: Cell, width: Int, height: Int) -> Cell {
 
 // Says whether it carries each of the shapes to one of them. It mustn't have a shift.
 pub fn Symmetry.keeps(self, shapes: [Shape]) -> Bool {
-  shapes.all(shape => shapes.any(other => {
-    other.cells.size == shape.cells.size
-      and shape.cells.all(cell => other.cells.has(@move(cell, shape.width, shape.height)))
-  }))
+  shapes.all(shape => {
+    outline = outline_of(shape.cells, cell => @move(cell, shape.width, shape.height))
+    shapes.any(other => other.outline == outline and @confirms(shape, other))
+  })
+}
+
+// Says whether it carries a shape to another, which is known to have the right outline.
+fn Symmetry.confirms(self, shape: Shape, other: Shape) -> Bool {
+  if shape.is_small() and other.is_small() { return true }
+  other.cells.size == shape.cells.size
+    and shape.cells.all(cell => other.has(@move(cell, shape.width, shape.height)))
 }
 
 // Returns them all, including the one that moves nothing. Only a patch can be shifted.
