@@ -15,10 +15,27 @@ pub const max_entries = 1 << 31
 // The numbers of a cell and a step. On a patch, it stands for all of the pair's copies.
 pub data Pair { first: u32, step: u32 }
 
+// A map from steps to their numbers. Most steps are short, and are kept in a table that needs no
+// hashing. An entry there is one more than the number, or 0 if there's none.
+type StepNumbers { short: [u32; 128] = [0; 128], long: Map<Step, u32> = Map() }
+
+inline fn short_place(step: Step) -> Size? {
+  if -8 <= step.dx < 8 and 0 <= step.dy < 8 { 16 * Int(step.dy) + Int(step.dx) + 8 } else { none }
+}
+
+inline fn StepNumbers.get(self, step: Step) -> u32? {
+  place = short_place(step) else return @long.get(step)
+  if @short[place] == 0 { none } else { @short[place] - 1 }
+}
+
+fn StepNumbers.put(edit self, step: Step, number: u32) {
+  if short_place(step) is some(place) { @short[place] = number + 1 } else { @long[step] = number }
+}
+
 // The steps that join two cells of a shape, numbered from 0. The words hold `per_word` of them.
 pub type Steps {
   pub readonly all: List<Step>,
-  numbers: Map<Step, u32>,
+  numbers: StepNumbers,
   pub readonly per_word: Size,
   pub readonly words_per_cell: Size,
 }
@@ -33,14 +50,15 @@ fn joins_copies(step: Step, area: Area) -> Bool {
 }
 
 pub fn Steps.new(shapes: [Shape], area: Area) -> Steps {
-  var all = List<Step>(), numbers = Map<Step, u32>()
+  var all = List<Step>(), numbers = StepNumbers {}
   for shape in shapes {
     if not fits(shape, area) { continue }
     for i, a in shape.cells {
       for b in shape.cells[i + 1..] {
         step = Step.between(a, b)
-        if joins_copies(step, area) { continue }
-        if numbers.get_or_insert(step, u32(all.size)) == all.size { all.push(step) }
+        if numbers.get(step) is not none or joins_copies(step, area) { continue }
+        numbers.put(step, u32(all.size))
+        all.push(step)
       }
     }
   }
@@ -71,9 +89,7 @@ fn pieces_of(shape: Shape, steps: Steps, area: Area) -> List<Piece> {
     }
 
     for b in shape.cells[i + 1..] {
-      step = Step.between(a, b)
-      if joins_copies(step, area) { continue }
-      number = steps.number_of(step)
+      number = steps.numbers.get(Step.between(a, b)) else continue
       pieces[row * steps.words_per_cell + number / 64].bits |= u64(1) << (number % 64)
     }
   }

@@ -23,14 +23,16 @@ pub fn helper_patches(shapes: [Shape], asked: Field, longest: Side = grid.max_si
   patches.sorted_by(patch => (max(patch.width, patch.height), patch.cell_count()))
 }
 
+// A patch of one cell has no pairs, so it's never of use.
 fn can_cover(patch: Area, asked: Field) -> Bool {
+  if patch.cell_count() == 1 { return false }
   :exactly(area) = asked else return true
   patch.cell_count() < area.cell_count() and (area.kind == :board or area.is_multiple_of(patch))
 }
 
 // Returns boards that lie within the field, smallest first. A pairing for the field would serve for
-// each of them, so if one has none, neither does the field.
-pub fn helper_boards(asked: Field, longest: Side = grid.max_side) -> List<Area> {
+// each of them, so if one has none, neither does the field. Those that no shape fits are left out.
+pub fn helper_boards(shapes: [Shape], asked: Field, longest: Side = grid.max_side) -> List<Area> {
   claim every board in result { board.kind == :board }
   claim if asked.board() is some(outer) {
     every board in result { board.width <= outer.width and board.height <= outer.height }
@@ -39,11 +41,10 @@ pub fn helper_boards(asked: Field, longest: Side = grid.max_side) -> List<Area> 
   largest = asked.board() else Area { kind: :board, width: grid.max_side, height: grid.max_side }
   var boards = List<Area>(), side = 1
   while side < max(largest.width, largest.height) and side <= longest {
-    boards.push(Area {
-      kind: :board,
-      width: min(side, largest.width),
-      height: min(side, largest.height),
-    })
+    (width, height) = (min(side, largest.width), min(side, largest.height))
+    if shapes.any(shape => shape.width <= width and shape.height <= height) {
+      boards.push(Area { kind: :board, width, height })
+    }
 
     side += 1 + side / 8
   }

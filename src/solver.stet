@@ -74,7 +74,7 @@ fn Solver.open(edit self) -> Finding? {
     areas: List<Area> = match role {
       :asked => if @asked is :exactly(area) and @is_quick(area) { [area] } else { [] }
       :helper_patches => plan.helper_patches(@shapes, @asked, opening_patch_side)
-      :helper_boards => plan.helper_boards(@asked, opening_board_side)
+      :helper_boards => plan.helper_boards(@shapes, @asked, opening_board_side)
     }
 
     if @advance(Lane { role, areas }, share) is some(finding) { return finding }
@@ -93,7 +93,7 @@ fn Solver.run_rounds(edit self) -> Finding? {
   var lanes: List<Lane> = [
     Lane { role: :asked, areas: if @asked is :exactly(area) { [area] } else { [] } },
     Lane { role: :helper_patches, areas: plan.helper_patches(@shapes, @asked) },
-    Lane { role: :helper_boards, areas: plan.helper_boards(@asked) },
+    Lane { role: :helper_boards, areas: plan.helper_boards(@shapes, @asked) },
   ]
   var round_effort = first_round_effort
   loop {

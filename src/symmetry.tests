@@ -11,14 +11,17 @@ test "an area has the symmetries that it shares with the shapes" {
 }
 
 // Stretching a shape by 8 folds its cells onto each other, so that its outline says nothing.
-test "a symmetry keeps the shapes exactly when it moves each one's cells onto another's" (seed: u64) {
+test "a symmetry keeps the shapes exactly when it moves each one's cells onto another's" (
+  seed: u64,
+) {
   var rng = random.new(seed)
   gap = ".".repeat([0, 1, 7][rng.below(3)])
   drawings = List.filled_by(1 + rng.below(2), _ => {
     drawing = fixtures.random_drawing(edit rng, 1 + rng.below(4))
     drawing.replace(".", ".{gap}").replace("x", "x{gap}")
   })
-  turns = shape.Turns.all[rng.below(3)]
+
+  turns = [shape.Turns.all, :rotations, :fixed][rng.below(3)]
   shapes = shape.orientations(drawings.flat_map(drawing => shape.parse(drawing)), turns)
   cell_sets = shapes.map(one => Set.of(one.cells))
   for turn in all([], board(1, 1)) {
