@@ -6,6 +6,7 @@ import ./negotiation
 import ./outcome { Report }
 import ./pair_masks { PairMasks, Steps }
 import ./placements { Placements }
+import ./plain_search
 import ./pricing
 import ./repair
 import ./search
@@ -17,7 +18,11 @@ const tests_per_record = 32
 
 // The complete search's tables are quicker to build, and smaller.
 const search_tests_per_record = 4
-const tests_per_entry = 4
+const tests_per_entry = 16
+
+// Tables with more entries than this are only built if enough of the entries would be used.
+const few_entries = 1 << 16
+const max_entries_per_record = 16
 
 // Measures the work of building an area's masks, so that a huge area can wait until the small ones
 // have had their turn. It can be too large for an Int.
@@ -42,10 +47,18 @@ pub fn run(shapes: [Shape], area: Area, effort: Int) -> Report {
   }
 
   records = count_records(shapes, area)
-  report.add(search_completely(shapes, area, records, (effort - report.tests) / 2))
+  fast = search_fast(shapes, area, records, (effort - report.tests) / 2)
+  has_searched = fast is not none
+  if take fast is some(searched) { report.add(searched) }
   if report.is_settled() or records * tests_per_record > effort { return report }
 
   table = Candidates.new(Placements.new(shapes, area))
+  if not has_searched {
+    report.add(plain_search.run(table, (effort - report.tests) / 2))
+  }
+
+  if report.is_settled() { return report }
+
   report.add(pricing.run(table, (effort - report.tests) / 5 * 2))
   if report.is_settled() { return report }
 
@@ -53,17 +66,17 @@ pub fn run(shapes: [Shape], area: Area, effort: Int) -> Report {
   report
 }
 
-fn search_completely(shapes: [Shape], area: Area, records: i128, effort: Int) -> Report {
-  var report = Report { outcome: :out_of_effort, tests: 0 }
-  if records * search_tests_per_record > effort { return report }
+// Returns none if the tables would cost too much. They have an entry for every cell and step, and
+// nearly all of those are wasted on a wide shape that only just fits its board.
+fn search_fast(shapes: [Shape], area: Area, records: i128, effort: Int) -> Report? {
+  if records * search_tests_per_record > effort { return none }
 
-  // There's an entry for every cell and step, which a huge, sparse shape may not be able to afford.
   steps = Steps.new(shapes, area)
   entries = i128(area.cell_count()) * i128(steps.per_cell())
-  report.tests += Int(records)
-  if entries > min(effort / tests_per_entry, pair_masks.max_entries) { return report }
+  is_wasteful = entries > max(few_entries, (records - area.cell_count()) * max_entries_per_record)
+  if is_wasteful or entries > min(effort / tests_per_entry, pair_masks.max_entries) { return none }
 
-  report.tests += Int(entries)
+  var report = Report { outcome: :out_of_effort, tests: Int(records + entries) }
   report.add(search.run(PairMasks.new(shapes, area, steps), effort - report.tests))
   report
 }

@@ -24,3 +24,11 @@ test "no method rules out a pairing that another finds" (seed: u64) {
     expect reports.all(other => other.outcome is not :impossible)
   }
 }
+
+test "a wide shape that only just fits is settled without an entry for every cell and step" {
+  gap = ".".repeat(99)
+  (shapes, area) = (shapes_of("x{gap}x{gap}x{"/".repeat(100)}x"), board(201, 201))
+  report = run(shapes, area, 1_000_000_000)
+  expect report.outcome is :impossible
+  expect report.tests < area.cell_count() * Steps.new(shapes, area).per_cell()
+}
