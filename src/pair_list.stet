@@ -1,5 +1,4 @@
 // Lists a pairing's pairs. A large board has millions, so each is put together from four words.
-import hint
 import ./defense { Pairing, unpaired }
 import ./grid { Side }
 
@@ -110,7 +109,6 @@ fn put_row(
   period: Side,
   copies: Side,
 ) -> Cursor {
-  hint.no_inline()
   var at = start.at, line_size = start.line_size
   for number in 0..copies {
     shifted = columns[number * period..]
