@@ -10,6 +10,7 @@ import ./attempt
 import ./defense { Defense, Pairing }
 import ./grid { Area, Field }
 import ./lines
+import ./placements { Placements }
 import ./plan
 import ./shape { Shape }
 
@@ -68,6 +69,11 @@ pub fn solve(shapes: [Shape], asked: Field, effort: Int) -> Answer {
 }
 
 fn Solver.open(edit self) -> Finding? {
+  // If nothing fits on a board, a patch would give it needless pairs.
+  if @asked.board() is some(board) and Placements.new(@shapes, board).count() == 0 {
+    return :pairing(Pairing.new(board))
+  }
+
   // A small --effort leaves most of itself for the rounds.
   share = min(opening_effort, @effort / 8)
   for role in Role.all {
@@ -83,10 +89,8 @@ fn Solver.open(edit self) -> Finding? {
   none
 }
 
-// A board on which nothing fits counts as quick, since a patch would give it needless pairs.
 fn Solver.is_quick(self, area: Area) -> Bool {
-  attempt.count_records(@shapes, area) <= max(opening_records, area.cell_count())
-    or lines.applies(@shapes, area)
+  attempt.count_records(@shapes, area) <= opening_records or lines.applies(@shapes, area)
 }
 
 fn Solver.run_rounds(edit self) -> Finding? {

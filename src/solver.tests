@@ -84,3 +84,9 @@ test "on the endless board, the square and the nine losing pentominoes each have
 test "a huge board isn't set up just because nothing fits on it" {
   expect solve(shapes_of("32767-in-a-row"), :endless, 1_000_000).verdict == :undecided
 }
+
+test "a large board that the shape doesn't fit needs no search and no pairs" {
+  answer = solve(shapes_of("xx/xx"), :exactly(board(1, 20_000)), 1_000_000)
+  expect answer.verdict is :defended(defense) and defense.pairing == Pairing.new(board(1, 20_000))
+  expect answer.tests == 0
+}
