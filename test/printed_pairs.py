@@ -66,6 +66,10 @@ def check(drawing, options, width, height):
 
 check("5-in-a-row", "--board 5x5", 5, 5)
 check("8-in-a-row", "--board 13x13", 13, 13)
+check("8-in-a-row", "--board 14x14", 14, 14)
+check("8-in-a-row", "--board 13x15", 13, 15)
+check("8-in-a-row", "--board 11x19", 11, 19)
+check("9-in-a-row", "--board 35x41", 35, 41)
 check("9-in-a-row", "--board 19x21", 19, 21)
 check("9-in-a-row", "--patch 8x8", 20, 20)
 check("x.x.x.x.x", "", 20, 20)

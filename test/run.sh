@@ -31,7 +31,7 @@ expect_text "doesn't mean that the builder wins"
 expect_exit 3 find 8-in-a-row --board 12x18 --effort 1
 expect_text Undecided
 
-# The lanes run on threads, but the answer doesn't depend on which is quickest.
+# The searches use random numbers, but the answer is the same on every run.
 expect_exit 0 find 9-in-a-row --board 19x19
 mv out first
 expect_exit 0 find 9-in-a-row --board 19x19
