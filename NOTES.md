@@ -19,7 +19,7 @@
 - A shape that doesn't fit on the board counts as defended, with no pairs.
 - When the search chooses a patch itself, it tries those of up to 256 cells. `--patch` can ask for a larger one.
 - An area isn't searched if building its masks would take more than its share of the effort, so a search can be undecided before the effort is used up.
-- The same command always prints the same answer.
+- The same command always prints the same answer. Which pairing that is, and the count of mask tests, can change from one version to the next.
 - A picture shows at most 50 cells each way, but the list of pairs is always complete. A label that appears once has its partner outside the picture.
 - `list` needs `--board` or `--patch`. On a patch it lists one copy of each placement, and its masks have a margin on the right and below.
 - In a game, the builder moves first, and a move that's refused costs no turn. A column or a row may be negative on an endless board, and has to fit in 32 bits. The picture follows a move that's outside it.

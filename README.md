@@ -35,23 +35,41 @@ type one on each line, or `quit`.
 | 0 | A pairing was found |
 | 1 | There is no pairing. The defender may still have another way to hold, as in tic-tac-toe |
 | 2 | The command line is wrong, or the moves couldn't be read |
-| 3 | Undecided. `--effort N` allows N million mask tests. The default is 10,000, or up to half a minute |
+| 3 | Undecided. `--effort N` allows N million mask tests. The default is 10,000, or about half a minute |
 
 ## How it searches
-Three methods take turns: a complete search (src/search.stet), a bound on how many placements the
-cells can serve (src/pricing.stet) and a local search (src/repair.stet). They also try small patches,
-whose pairings can be copied over a large area, and small boards, which can rule one out
-(src/solver.stet). Each example above takes under a second, and so does ruling out any pairing for the
-hexomino `xxxx./...xx`. Some questions stay open, such as `8-in-a-row --board 14x14`. The largest
-board, 32767x32767, takes a minute and 4 GB to check and print.
+It starts with small patches, whose pairings can be copied over a large area, and small boards, which
+can rule one out. Then it tries larger ones and the area itself, in rounds of growing effort
+(src/solver.stet). On each area, these methods take turns:
+
+- If the shapes are straight runs and the board is at most 32 cells each way, its rows, columns and
+  diagonals compete for the cells (src/negotiation.stet).
+- A complete search (src/search.stet, or src/plain_search.stet where its tables would be too large).
+- A bound on how many placements the cells can serve (src/pricing.stet).
+- A local search (src/repair.stet).
+
+It uses one core. These times include reading the whole answer through a pipe:
+
+| Question | Time | Memory |
+|-|-|-|
+| The 539 questions of test/survey.py, together | 0.11 s, over half of it to start the processes | 1 MB |
+| `8-in-a-row --board 14x14`, which has a pairing | 0.4 ms | 1 MB |
+| `xxxx./...xx`, a hexomino that has none | 2 ms | 1 MB |
+| `9-in-a-row --board 3000x3000`, which prints 98 MB | 25 ms | 1 MB |
+| `9-in-a-row --board 32767x32767`, which prints 14 GB | 5 s | 2 MB |
+| `10-in-a-row --patch 11x11`, which stays undecided | 20 s | 45 MB |
+
+A shape that has thousands of cells, or is thousands of cells wide, can take gigabytes.
 
 ## What's proved, and what isn't
 **Checked on every run.** A pairing is only printed or played after it passes a check that uses
-neither the search nor its masks (src/defense.stet).
+neither the search nor its masks (src/defense.stet). If it's made of copies of a patch, that patch is
+what's checked.
 
 **Proved:**
 - That check accepts a pairing exactly when no cell belongs to two pairs and every placement contains
   both cells of some pair. For a patch, that holds across the whole endless board.
+- Both rules still hold when a checked patch is copied over a board or a larger patch.
 - In a game, any free cell can be played, and no other can. The defender takes the partner whenever
   it's free, and never takes more than one cell or a cell of the builder's.
 - However the builder plays, it never holds all the cells of a placement.
@@ -63,3 +81,4 @@ neither the search nor its masks (src/defense.stet).
   other on larger ones, and with known results for lines and polyominoes.
 - A shape is read and turned correctly. The proofs start from the list of turned shapes.
 - The picture, the list of pairs, the listed masks and the game's messages match what's behind them.
+  The first two are compared with plain versions, on generated pairings.
