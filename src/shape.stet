@@ -1,14 +1,30 @@
 // The shapes that the builder tries to make, and their turned and flipped copies.
 import ./grid { Cell, Side }
 
-// The cells are in reading order, and touch all four sides of a rectangle whose corner is 0,0.
 pub type Shape {
   pub readonly cells: List<Cell>,
   pub readonly width: Side,
   pub readonly height: Side,
   pub readonly outline: u64,
 }
+  // The cells lie in a rectangle whose corner is 0,0, and touch all four of its sides.
   claim every cell in @cells { 0 <= cell.x < @width and 0 <= cell.y < @height }
+  claim touches_every_side(@cells, @width, @height)
+  // They're in reading order, and none is there twice.
+  claim every j in 0..@cells.size {
+    every i in 0..j { (@cells[i].y, @cells[i].x) < (@cells[j].y, @cells[j].x) }
+  }
+
+spec fn touches_every_side(cells: [Cell], width: Int, height: Int) -> Bool {
+  cells.any(cell => cell.x == 0)
+    and cells.any(cell => cell.x == width - 1)
+    and cells.any(cell => cell.y == 0)
+    and cells.any(cell => cell.y == height - 1)
+}
+
+pub spec fn has_cell(cells: [Cell], x: Int, y: Int) -> Bool {
+  any cell in cells { cell.x == x and cell.y == y }
+}
 
 // Folds the moved cells into a mask of 8 by 8, so that shapes are quick to compare.
 pub inline fn outline_of(cells: [Cell], move: fn(Cell) -> Cell) -> u64 {
@@ -25,6 +41,8 @@ pub inline fn outline_of(cells: [Cell], move: fn(Cell) -> Cell) -> u64 {
 pub fn Shape.is_small(self) -> Bool { @width <= 8 and @height <= 8 }
 
 pub fn Shape.has(self, wanted: Cell) -> Bool {
+  claim result == @cells.has(wanted)
+
   at = @cells.partition_point(cell => (cell.y, cell.x) < (wanted.y, wanted.x))
   @cells.get(at) == wanted
 }
@@ -37,14 +55,65 @@ pub table ShapeError | message: Str {
   too_large          | "a shape can be at most 32,767 cells across"
 }
 
+spec fn is_marked(rows: [List<u8>], x: Int, y: Int) -> Bool {
+  0 <= y < rows.size and 0 <= x < rows[y].size and rows[y][x] != '.'
+}
+
+spec fn is_drawn_at(shape: Shape, rows: [List<u8>], left: Int, top: Int) -> Bool {
+  every x: Int, y: Int {
+    has_cell(shape.cells, x, y) == is_marked(rows, left + x, top + y)
+  }
+}
+
+// Says whether the shape is `length` cells, each one column right and `slope` rows down.
+spec fn is_line(shape: Shape, length: Int, slope: Int) -> Bool {
+  every x: Int, y: Int {
+    has_cell(shape.cells, x, y) == (0 <= x < length and y == slope * x)
+  }
+}
+
 // Reads a drawing such as xx./.xx, or a name such as 5-in-a-row. That name stands for two shapes,
 // the straight line and the diagonal one.
 pub fn parse(text: Str) -> List<Shape> {
+  // A drawing gives one shape, which has just the cells that are drawn.
+  claim if succeeds and not text.ends_with("-in-a-row") {
+    result.size == 1
+      and any left: Int, top: Int { is_drawn_at(result[0], text.parts('/'), left, top) }
+  }
+
+  claim if succeeds and text.strip_suffix("-in-a-row") is some(digits) {
+    result.size == 2
+      and digits.to_int() is some(length)
+      and is_line(result[0], length, 0)
+      and is_line(result[1], length, 1)
+  }
+
   if text.strip_suffix("-in-a-row") is some(digits) { return parse_line(digits) }
 
   var cells = List<Cell>()
   for y, row in text.split('/').list() {
+    invariant cells.all_distinct(cell => cell)
+    invariant every cell in cells { cell.y < y and is_marked(text.parts('/'), cell.x, cell.y) }
+    invariant every column: Int, above: Int {
+      if above < y and is_marked(text.parts('/'), column, above) { has_cell(cells, column, above) }
+    }
+
     for x, symbol in row.bytes {
+      invariant cells.all_distinct(cell => cell)
+      invariant every cell in cells {
+        (cell.y, cell.x) < (y, x) and is_marked(text.parts('/'), cell.x, cell.y)
+      }
+
+      invariant every column: Int, above: Int {
+        if above < y and is_marked(text.parts('/'), column, above) {
+          has_cell(cells, column, above)
+        }
+      }
+
+      invariant every column in 0..x {
+        if is_marked(text.parts('/'), column, y) { has_cell(cells, column, y) }
+      }
+
       match symbol {
         'x' | 'X' | '#' => cells.push(Cell { x, y })
         '.' => {}
@@ -53,10 +122,22 @@ pub fn parse(text: Str) -> List<Shape> {
     }
   }
 
-  [Shape.of(cells)]
+  shape = Shape.of(cells)
+  prove every x: Int, y: Int { has_cell(cells, x, y) == is_marked(text.parts('/'), x, y) }
+  spec left = cells.map(cell => cell.x).min() else 0
+  spec top = cells.map(cell => cell.y).min() else 0
+  prove is_drawn_at(shape, text.parts('/'), left, top)
+  [shape]
 }
 
 fn parse_line(digits: Str) -> List<Shape> {
+  claim if succeeds {
+    result.size == 2
+      and digits.to_int() is some(length)
+      and is_line(result[0], length, 0)
+      and is_line(result[1], length, 1)
+  }
+
   if digits.is_empty() or not digits.bytes.all(byte => byte.is_digit()) {
     fail ShapeError.unknown_symbol
   }
@@ -68,13 +149,31 @@ fn parse_line(digits: Str) -> List<Shape> {
   [Shape.of(straight), Shape.of(diagonal)]
 }
 
-// Moves the cells, which have to be different, up against the top and the left.
+// Moves the cells up against the top and the left.
 fn Shape.of(cells: [Cell]) -> Shape {
+  proved require cells.all_distinct(cell => cell)
+  claim if succeeds {
+    cells.map(cell => cell.x).min() is some(left)
+      and cells.map(cell => cell.y).min() is some(top)
+      and every x: Int, y: Int {
+        has_cell(result.cells, x, y) == has_cell(cells, left + x, top + y)
+      }
+  }
+
   left = cells.map(cell => cell.x).min() else fail ShapeError.empty
   top = cells.map(cell => cell.y).min() else fail ShapeError.empty
 
   var moved = List<Cell>(), width: Side = 1, height: Side = 1
-  for cell in cells.sorted_by(cell => (cell.y, cell.x)) {
+  sorted = cells.sorted_by(cell => (cell.y, cell.x))
+  for at, cell in sorted {
+    invariant moved.size == at
+    invariant every i in 0..at {
+      moved[i].x == sorted[i].x - left and moved[i].y == sorted[i].y - top
+    }
+
+    invariant width == 1 or moved.any(other => other.x == width - 1)
+    invariant height == 1 or moved.any(other => other.y == height - 1)
+
     (x, y) = (cell.x - left, cell.y - top)
     if x >= grid.max_side or y >= grid.max_side { fail ShapeError.too_large }
     moved.push(Cell { x, y })
@@ -123,6 +222,7 @@ fn Shape.rotated(self) -> Shape {
 
 fn Shape.arrange(take cells: List<Cell>, width: Side, height: Side) -> Shape {
   proved require every cell in cells { 0 <= cell.x < width and 0 <= cell.y < height }
+  proved require touches_every_side(cells, width, height), cells.all_distinct(cell => cell)
 
   cells.sort_by(cell => cell.y * width + cell.x)
   Shape { outline: outline_of(cells, cell => cell), cells, width, height }
