@@ -1,6 +1,8 @@
 // The shapes that the builder tries to make, and their turned and flipped copies.
 import ./grid { Cell, Side }
 
+part proofs/shape
+
 pub type Shape {
   pub readonly cells: List<Cell>,
   pub readonly width: Side,
@@ -184,10 +186,64 @@ fn Shape.of(cells: [Cell]) -> Shape {
   Shape { outline: outline_of(moved, cell => cell), cells: moved, width, height }
 }
 
+// One of the eight ways to turn or flip a shape. It flips the columns and the rows, and then swaps
+// them.
+pub spec data Turn { flips_x: Bool, flips_y: Bool, swaps: Bool }
+
+// Each of the three reverses a shape's handedness, so an even number of them is a rotation.
+pub spec fn allows(turns: Turns, turn: Turn) -> Bool {
+  match turns {
+    :all => true
+    :rotations => (turn.flips_x != turn.flips_y) == turn.swaps
+    :fixed => not (turn.flips_x or turn.flips_y or turn.swaps)
+  }
+}
+
+// Says whether the turn carries the first shape's cells to just those of the second.
+pub spec fn is_turned(shape: Shape, turn: Turn, other: Shape) -> Bool {
+  (other.width, other.height)
+      == (if turn.swaps { (shape.height, shape.width) } else { (shape.width, shape.height) })
+    and every x in 0..shape.width, y in 0..shape.height {
+      column = if turn.flips_x { shape.width - 1 - x } else { x }
+      row = if turn.flips_y { shape.height - 1 - y } else { y }
+      has_cell(shape.cells, x, y)
+        == if turn.swaps {
+          has_cell(other.cells, row, column)
+        } else {
+          has_cell(other.cells, column, row)
+        }
+    }
+}
+
+spec fn is_copy(shape: Shape, turns: Turns, other: Shape) -> Bool {
+  any turn: Turn { allows(turns, turn) and is_turned(shape, turn, other) }
+}
+
+spec fn has_copies(found: [Shape], shape: Shape, turns: Turns) -> Bool {
+  every turn: Turn {
+    if allows(turns, turn) {
+      any other in found { is_turned(shape, turn, other) }
+    }
+  }
+}
+
 // Returns each different copy of the shapes that counts as a win.
 pub fn orientations(shapes: [Shape], turns: Turns) -> List<Shape> {
+  // No copy that wins is left out, and nothing else is listed.
+  claim every shape in shapes { has_copies(result, shape, turns) }
+  claim every other in result {
+    any shape in shapes { is_copy(shape, turns, other) }
+  }
+
   var found = List<Shape>()
-  for shape in shapes {
+  for at, shape in shapes {
+    invariant turns == :fixed or is_closed(found)
+    invariant every earlier in shapes[..at] { has_copies(found, earlier, turns) }
+    invariant every other in found {
+      any given in shapes { is_copy(given, turns, other) }
+    }
+
+    spec before = found
     match turns {
       :fixed => found.push_unique(shape)
       :rotations => add_rotations(edit found, shape)
@@ -196,6 +252,25 @@ pub fn orientations(shapes: [Shape], turns: Turns) -> List<Shape> {
         add_rotations(edit found, shape.transposed())
       }
     }
+
+    prove has_copies(found, shape, turns) by {
+      if turns == :fixed {
+        prove is_turned(shape, no_turn(), shape)
+      } else {
+        closed_has_rotations(found, shape)
+      }
+
+      if turns == :all { closed_has_reflections(found, shape, shape.transposed()) }
+    }
+
+    prove every other in found { before.has(other) or is_copy(shape, turns, other) } by {
+      prove is_turned(shape, no_turn(), shape)
+      if turns == :all and is_copy(shape.transposed(), :rotations, other) {
+        copy_of_copy(shape, swap_turn(), shape.transposed(), :all, other)
+      }
+    }
+
+    prove every earlier in shapes[..at] { has_copies(found, earlier, turns) }
   }
 
   found
@@ -203,26 +278,52 @@ pub fn orientations(shapes: [Shape], turns: Turns) -> List<Shape> {
 
 // The rotations are always added together, so the first that's there already ends them.
 fn add_rotations(edit found: List<Shape>, take shape: Shape) {
+  proved require is_closed(found)
+  claim is_closed(found), found.has(old shape)
+  claim every other in old found { found.has(other) }
+  claim every other in found {
+    (old found).has(other) or is_copy(old shape, :rotations, other)
+  }
+
+  prove is_turned(shape, no_turn(), shape)
   var turned = shape
   while not found.any(other => other.outline == turned.outline and other == turned) {
+    invariant every other in found {
+      has_rotation(found, other) or is_turned(other, quarter_turn(), turned)
+    }
+
+    invariant found.has(old shape) or turned == old shape
+    invariant every other in old found { found.has(other) }
+    invariant is_copy(old shape, :rotations, turned)
+    invariant every other in found {
+      (old found).has(other) or is_copy(old shape, :rotations, other)
+    }
+
     next = turned.rotated()
+    proof rotation_of_copy(old shape, turned, next)
     found.push(replace(edit turned, next))
   }
 }
 
 // Swaps the rows with the columns.
 fn Shape.transposed(self) -> Shape {
+  claim is_turned(self, swap_turn(), result)
+
   Shape.arrange(@cells.map(cell => Cell { x: cell.y, y: cell.x }), @height, @width)
 }
 
 // Makes a quarter turn clockwise.
 fn Shape.rotated(self) -> Shape {
+  claim is_turned(self, quarter_turn(), result)
+
   Shape.arrange(@cells.map(cell => Cell { x: @height - 1 - cell.y, y: cell.x }), @height, @width)
 }
 
 fn Shape.arrange(take cells: List<Cell>, width: Side, height: Side) -> Shape {
   proved require every cell in cells { 0 <= cell.x < width and 0 <= cell.y < height }
   proved require touches_every_side(cells, width, height), cells.all_distinct(cell => cell)
+  claim result.width == width, result.height == height
+  claim every x: Int, y: Int { has_cell(result.cells, x, y) == has_cell(old cells, x, y) }
 
   cells.sort_by(cell => cell.y * width + cell.x)
   Shape { outline: outline_of(cells, cell => cell), cells, width, height }

@@ -47,3 +47,9 @@ test "a bad shape is refused" {
   expect parse(each("32768-in-a-row", "99999999999999999999-in-a-row")) fails :too_large
   expect parse("x" + "/".repeat(32_767) + "x") fails :too_large
 }
+
+// These have the same outline, since their cells differ by multiples of 8.
+test "wide shapes that only share an outline are all kept" {
+  expect drawings("x.......x...............x", :all).size == 4
+  expect orientations(parse("x.......x") + parse("x...............x"), :fixed).size == 2
+}
