@@ -4,6 +4,15 @@
 // Bits 64 * at to 64 * at + 63 of a mask.
 pub data Word { at: u32, bits: u64 }
 
+pub spec fn has_bit(bits: u64, bit: Int) -> Bool { 0 <= bit < 64 and (bits >> bit) & 1 == 1 }
+
+pub proof fn setting_a_bit(bits: u64, set: Int) {
+  require 0 <= set < 64
+  claim every bit in 0..64 {
+    has_bit(bits | u64(1) << set, bit) == (bit == set or has_bit(bits, bit))
+  }
+}
+
 // A list of masks, stored end to end. Mask i is words[starts[i]..starts[i + 1]].
 pub type Masks { starts: List<Size>, pub readonly words: List<Word> }
 

@@ -1,5 +1,6 @@
 // The shapes that the builder tries to make, and their turned and flipped copies.
 import ./grid { Cell, Side }
+import ./masks { has_bit }
 
 part proofs/shape
 
@@ -16,6 +17,12 @@ pub type Shape {
   claim every j in 0..@cells.size {
     every i in 0..j { (@cells[i].y, @cells[i].x) < (@cells[j].y, @cells[j].x) }
   }
+  // The outline has a bit for just the places that they're folded onto.
+  claim every bit in 0..64 {
+    has_bit(@outline, bit) == @cells.any(cell => folded(cell) == bit)
+  }
+
+pub spec fn folded(cell: Cell) -> Int { 8 * cell.y.floor_mod(8) + cell.x.floor_mod(8) }
 
 spec fn touches_every_side(cells: [Cell], width: Int, height: Int) -> Bool {
   cells.any(cell => cell.x == 0)
@@ -30,9 +37,18 @@ pub spec fn has_cell(cells: [Cell], x: Int, y: Int) -> Bool {
 
 // Folds the moved cells into a mask of 8 by 8, so that shapes are quick to compare.
 pub inline fn outline_of(cells: [Cell], move: fn(Cell) -> Cell) -> u64 {
+  claim every bit in 0..64 {
+    has_bit(result, bit) == cells.any(cell => folded(move(cell)) == bit)
+  }
+
   var outline: u64 = 0
-  for cell in cells {
+  for at, cell in cells {
+    invariant every bit in 0..64 {
+      has_bit(outline, bit) == cells[..at].any(done => folded(move(done)) == bit)
+    }
+
     moved = move(cell)
+    proof masks.setting_a_bit(outline, folded(moved))
     outline |= u64(1) << (8 * moved.y.floor_mod(8) + moved.x.floor_mod(8))
   }
 

@@ -1,7 +1,8 @@
 // The ways to turn, flip and shift an area that leave its placements as they were. Each one carries
 // a pairing to another, so a search only has to try one of the pairs that they carry to each other.
 import ./grid { Area, Cell }
-import ./shape { Shape, outline_of }
+import ./masks
+import ./shape { Shape, Turn, folded, is_turned, outline_of }
 
 // It flips the columns and the rows, then swaps them, and then shifts.
 pub data Symmetry { flips_x: Bool, flips_y: Bool, swaps: Bool, shift: Cell = Cell { x: 0, y: 0 } }
@@ -16,23 +17,88 @@ pub inline fn Symmetry.move(self, cell: Cell, width: Int, height: Int) -> Cell {
   Cell { x: column + @shift.x, y: row + @shift.y }
 }
 
-// Says whether it carries each of the shapes to one of them. It mustn't have a shift.
+pub spec fn Symmetry.turn(self) -> Turn {
+  Turn { flips_x: @flips_x, flips_y: @flips_y, swaps: @swaps }
+}
+
+pub spec fn is_kept(shapes: [Shape], turn: Turn) -> Bool {
+  every shape in shapes {
+    any other in shapes { is_turned(shape, turn, other) }
+  }
+}
+
+// Says whether it carries each of the shapes to one of them.
 pub fn Symmetry.keeps(self, shapes: [Shape]) -> Bool {
+  proved require @shift == Cell { x: 0, y: 0 }
+  claim if result { is_kept(shapes, @turn()) }
+
   shapes.all(shape => {
     outline = outline_of(shape.cells, cell => @move(cell, shape.width, shape.height))
     shapes.any(other => other.outline == outline and @confirms(shape, other))
   })
 }
 
+spec fn Symmetry.moved(self, shape: Shape) -> [Cell] {
+  shape.cells.map(cell => @move(cell, shape.width, shape.height))
+}
+
 // Says whether it carries a shape to another, which is known to have the right outline.
 fn Symmetry.confirms(self, shape: Shape, other: Shape) -> Bool {
-  if shape.is_small() and other.is_small() { return true }
+  proved require @shift == Cell { x: 0, y: 0 }
+  proved require every bit in 0..64 {
+    masks.has_bit(other.outline, bit)
+      == shape.cells.any(cell => folded(@move(cell, shape.width, shape.height)) == bit)
+  }
+
+  claim if result { is_turned(shape, @turn(), other) }
+
+  if shape.is_small() and other.is_small() {
+    prove every cell in shape.cells { other.cells.has(@move(cell, shape.width, shape.height)) } by {
+      prove masks.has_bit(other.outline, folded(@move(cell, shape.width, shape.height)))
+    }
+
+    prove every cell in other.cells { @moved(shape).has(cell) } by {
+      prove masks.has_bit(other.outline, folded(cell))
+    }
+
+    proof same_cells(self, shape, other)
+    return true
+  }
+
+  prove if other.cells.size == shape.cells.size
+      and every cell in shape.cells { other.cells.has(@move(cell, shape.width, shape.height)) } {
+    is_turned(shape, @turn(), other)
+  } by {
+    pigeonhole(@moved(shape), cell => cell, other.cells)
+    same_cells(self, shape, other)
+  }
+
   other.cells.size == shape.cells.size
     and shape.cells.all(cell => other.has(@move(cell, shape.width, shape.height)))
 }
 
+proof fn same_cells(symmetry: Symmetry, shape: Shape, other: Shape) {
+  require symmetry.shift == Cell { x: 0, y: 0 }
+  require every cell in shape.cells {
+    other.cells.has(symmetry.move(cell, shape.width, shape.height))
+  }
+
+  require every cell in other.cells { symmetry.moved(shape).has(cell) }
+  claim is_turned(shape, symmetry.turn(), other)
+}
+
+pub spec fn is_symmetry(shapes: [Shape], area: Area, symmetry: Symmetry) -> Bool {
+  is_kept(shapes, symmetry.turn())
+    and (area.width == area.height or not symmetry.swaps)
+    and 0 <= symmetry.shift.x < area.width
+    and 0 <= symmetry.shift.y < area.height
+    and (area.kind == :patch or symmetry.shift == Cell { x: 0, y: 0 })
+}
+
 // Returns them all, including the one that moves nothing. Only a patch can be shifted.
 pub fn all(shapes: [Shape], area: Area) -> List<Symmetry> {
+  claim every symmetry in result { is_symmetry(shapes, area, symmetry) }
+
   shifts = if area.kind == :patch { area.cell_count() } else { 1 }
   var found = List<Symmetry>()
   for number in 0..8 {
