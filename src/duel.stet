@@ -1,6 +1,6 @@
 // A game against a defender who follows a pairing.
-import ./defense { Defense, Pairing, fits, is_mutual, is_spoiled, step_at, unpaired }
-import ./grid { Cell }
+import ./defense { Defense, Pairing, fits, is_inside, is_mutual, is_spoiled, step_at, unpaired }
+import ./grid { Area, Cell }
 import ./shape { Shape }
 
 // It's always the builder's turn, since the defender answers at once.
@@ -11,6 +11,8 @@ pub type Duel {
 }
   claim every cell in @builder { not @defender.has(cell) }
   claim every cell in @builder { is_answered(@defense.pairing, @defender, cell) }
+  claim every cell in @builder { is_inside(@defense.pairing.area, cell.x, cell.y) }
+  claim every cell in @defender { is_inside(@defense.pairing.area, cell.x, cell.y) }
 
 pub type Reply = partner(Cell) | spare(Cell) | board_full
 
@@ -30,6 +32,26 @@ spec fn is_answered(pairing: Pairing, defender: Set<Cell>, cell: Cell) -> Bool {
   step == unpaired or holds(defender, cell.x + step.dx, cell.y + step.dy)
 }
 
+// Counts the moves that a chess king would need.
+pub spec fn distance(a: Cell, b: Cell) -> Int {
+  max(max(a.x - b.x, b.x - a.x), max(a.y - b.y, b.y - a.y))
+}
+
+// Says whether the defender has a cell in the shape, placed with its corner at x,y.
+pub spec fn is_blocked(duel: Duel, shape: Shape, x: Int, y: Int) -> Bool {
+  any cell in shape.cells { holds(duel.defender, x + cell.x, y + cell.y) }
+}
+
+spec fn is_open(duel: Duel, shape: Shape, x: Int, y: Int) -> Bool {
+  fits(duel.defense.pairing.area, shape, x, y) and not is_blocked(duel, shape, x, y)
+}
+
+pub spec fn is_draw(duel: Duel) -> Bool {
+  duel.defense.pairing.area.kind == :board and every shape in duel.defense.shapes {
+    every x: Int, y: Int { not is_open(duel, shape, x, y) }
+  }
+}
+
 // However the builder plays, and wherever a shape is placed, the builder lacks one of its cells.
 pub proof fn builder_never_wins(duel: Duel, shape: Shape, x: Int, y: Int) {
   require duel.defense.shapes.has(shape), fits(duel.defense.pairing.area, shape, x, y)
@@ -41,6 +63,11 @@ pub proof fn builder_never_wins(duel: Duel, shape: Shape, x: Int, y: Int) {
 pub fn Duel.new(take defense: Defense) -> Duel { Duel { defense, builder: Set(), defender: Set() } }
 
 pub fn Duel.is_free(self, cell: Cell) -> Bool {
+  claim result
+    == (is_inside(@defense.pairing.area, cell.x, cell.y)
+      and not @builder.has(cell)
+      and not @defender.has(cell))
+
   @defense.pairing.area.has(cell) and not @builder.has(cell) and not @defender.has(cell)
 }
 
@@ -70,6 +97,12 @@ pub fn Duel.play(edit self, cell: Cell) -> Reply {
     }
   }
 
+  // Otherwise it takes the nearest free cell, and it only passes if none is left.
+  claim if succeeds and result is :spare(spare) { is_nearest_free(old self, cell, spare) }
+  claim if succeeds and result == :board_full {
+    every other: Cell { other == cell or not (old self).is_free(other) }
+  }
+
   if not @defense.pairing.area.has(cell) { fail Refusal.off_board }
   if not @is_free(cell) { fail Refusal.taken }
 
@@ -91,22 +124,48 @@ pub fn Duel.play(edit self, cell: Cell) -> Reply {
   reply
 }
 
+spec fn is_nearest_free(duel: Duel, move: Cell, cell: Cell) -> Bool {
+  cell != move and duel.is_free(cell) and every other: Cell {
+    if other != move and duel.is_free(other) { distance(move, cell) <= distance(move, other) }
+  }
+}
+
 // Looks in wider and wider squares around the builder's move.
 fn Duel.nearest_free(self, move: Cell) -> Cell? {
-  claim if result is some(cell) { cell != move and @is_free(cell) }
+  proved require @is_free(move)
+  claim if result is some(cell) { is_nearest_free(self, move, cell) }
+  claim if result is none {
+    every other: Cell { other == move or not @is_free(other) }
+  }
 
   area = @defense.pairing.area
-  if area.kind == :board and @builder.size + @defender.size + 1 == area.cell_count() { return none }
-  var distance = 0
+  if area.kind == :board and @builder.size + @defender.size + 1 == area.cell_count() {
+    prove every other: Cell { other == move or not @is_free(other) } by {
+      if other != move and @is_free(other) {
+        cells_fit(area, @builder.keys() + @defender.keys() + [move, other])
+      }
+    }
+
+    return none
+  }
+
+  var reach = 0
   loop {
-    distance += 1
-    for along in -distance..=distance {
-      for (dx, dy) in [
-        (along, -distance),
-        (-distance, along),
-        (distance, along),
-        (along, distance),
-      ] {
+    invariant reach >= 0
+    invariant every other: Cell {
+      if other != move and @is_free(other) { distance(move, other) > reach }
+    }
+
+    reach += 1
+    for along in -reach..reach + 1 {
+      invariant every other: Cell {
+        if @is_free(other) and distance(move, other) == reach {
+          (if (other.x - move.x).abs() == reach { other.y - move.y } else { other.x - move.x })
+            >= along
+        }
+      }
+
+      for (dx, dy) in [(along, -reach), (-reach, along), (reach, along), (along, reach)] {
         cell = Cell { x: move.x + dx, y: move.y + dy }
         if cell != move and @is_free(cell) { return cell }
       }
@@ -114,9 +173,22 @@ fn Duel.nearest_free(self, move: Cell) -> Cell? {
   }
 }
 
+proof fn cells_fit(board: Area, cells: [Cell]) {
+  require board.kind == :board, cells.all_distinct(cell => cell)
+  require every cell in cells { is_inside(board, cell.x, cell.y) }
+  claim cells.size <= board.width * board.height
+
+  pigeonhole_in_range(cells, cell => cell.y * board.width + cell.x, 0, board.width * board.height)
+}
+
 // Counts the cells that the builder lacks in a placement. Returns none if it doesn't fit, or the
 // defender has a cell in it.
 fn Duel.missing(self, shape: Shape, corner: Cell) -> Int? {
+  claim (result is not none) == is_open(self, shape, corner.x, corner.y)
+  claim if result is some(count) {
+    count == shape.cells.count(cell => not holds(@builder, corner.x + cell.x, corner.y + cell.y))
+  }
+
   var missing = 0
   for offset in shape.cells {
     cell = Cell { x: corner.x + offset.x, y: corner.y + offset.y }
@@ -140,10 +212,20 @@ pub fn Duel.fewest_missing(self, cell: Cell) -> Int? {
 
 // Says whether the defender has a cell in every placement, which an endless board never comes to.
 pub fn Duel.is_drawn(self) -> Bool {
+  claim result == is_draw(self)
+
   area = @defense.pairing.area
   if area.kind == :patch { return false }
   for y in 0..area.height {
+    invariant every shape in @defense.shapes {
+      every row in 0..y, column in 0..area.width { not is_open(self, shape, column, row) }
+    }
+
     for x in 0..area.width {
+      invariant every shape in @defense.shapes {
+        every column in 0..x { not is_open(self, shape, column, y) }
+      }
+
       if @defense.shapes.any(shape => @missing(shape, Cell { x, y }) is not none) { return false }
     }
   }

@@ -65,3 +65,10 @@ test "a builder who plays at random never fills one of the model's placements" (
 
   expect duel.is_drawn() == not puzzle.repeats
 }
+
+test "a spare move passes over the cells that are taken, to one that's two away" {
+  var duel = duel_with("xxxxx", board(3, 3), [[0, 1, 1, 1]])
+  expect duel.play(at(0, 1)) == :partner(at(1, 1))
+  expect duel.play(at(2, 0)) == :spare(at(1, 0))
+  expect duel.play(at(0, 0)) is :spare(cell) and cell.distance_to(at(0, 0)) == 2
+}

@@ -1,6 +1,6 @@
 // Turns the lines that the inventor types into moves, and the defender's replies into text.
 import ./defense { Defense }
-import ./duel { Duel, Reply }
+import ./duel { Duel, Reply, is_draw }
 import ./grid { Cell }
 import ./picture { View }
 import ./report
@@ -19,10 +19,17 @@ pub fn Game.new(take defense: Defense) -> Game {
   Game { duel: Duel.new(defense), view }
 }
 
-pub fn Game.is_over(self) -> Bool { @duel.is_drawn() }
+pub fn Game.is_over(self) -> Bool {
+  claim result == is_draw(@duel)
+
+  @duel.is_drawn()
+}
 
 // Returns the last line to print, whether the game is over or the inventor has left it.
 pub fn Game.farewell(self) -> Text {
+  // A draw is announced exactly when the defender has a cell in every placement on a board.
+  claim (result == draw) == is_draw(@duel)
+
   if @is_over() { return draw }
   "The pairing held for {@duel.builder.size.with_noun("move", "moves")}."
 }
