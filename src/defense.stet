@@ -171,17 +171,17 @@ fn stops(pairing: Pairing, shape: Shape, corner: Cell) -> Bool {
   false
 }
 
-spec fn is_stopped(pairing: Pairing, shape: Shape, x: Int, y: Int) -> Bool {
+pub spec fn is_stopped(pairing: Pairing, shape: Shape, x: Int, y: Int) -> Bool {
   not fits(pairing.area, shape, x, y) or is_spoiled(pairing, shape, x, y)
 }
 
 // The checks only visit one copy of a patch. These lemmas carry what they find to all the others.
-proof fn offset_repeats(at: Int, offset: Int, period: Int) {
+pub proof fn offset_repeats(at: Int, offset: Int, period: Int) {
   require period > 0
   claim (at.floor_mod(period) + offset).floor_mod(period) == (at + offset).floor_mod(period)
 }
 
-proof fn step_repeats(pairing: Pairing, x: Int, y: Int, dx: Int, dy: Int) {
+pub proof fn step_repeats(pairing: Pairing, x: Int, y: Int, dx: Int, dy: Int) {
   require pairing.tile == pairing.area, is_inside(pairing.area, x, y)
   claim step_at(pairing, x + dx, y + dy)
     == step_at(pairing, x.floor_mod(pairing.area.width) + dx, y.floor_mod(pairing.area.height) + dy)
@@ -190,7 +190,7 @@ proof fn step_repeats(pairing: Pairing, x: Int, y: Int, dx: Int, dy: Int) {
   offset_repeats(y, dy, pairing.area.height)
 }
 
-proof fn mutual_repeats(pairing: Pairing, x: Int, y: Int) {
+pub proof fn mutual_repeats(pairing: Pairing, x: Int, y: Int) {
   require pairing.tile == pairing.area
   require is_mutual(pairing, x.floor_mod(pairing.area.width), y.floor_mod(pairing.area.height))
   claim is_mutual(pairing, x, y)
@@ -202,7 +202,7 @@ proof fn mutual_repeats(pairing: Pairing, x: Int, y: Int) {
   }
 }
 
-proof fn stopped_repeats(pairing: Pairing, shape: Shape, x: Int, y: Int) {
+pub proof fn stopped_repeats(pairing: Pairing, shape: Shape, x: Int, y: Int) {
   require pairing.tile == pairing.area
   require is_stopped(
     pairing,

@@ -8,6 +8,7 @@
 // It uses one core. Just linking in threads would double the time that most questions take.
 import ./attempt
 import ./defense { Defense, Pairing }
+import ./denial { has_no_pairing, is_board_within, is_ruled_out }
 import ./grid { Area, Field }
 import ./lines
 import ./placements { Placements }
@@ -45,12 +46,28 @@ type Lane { role: Role, areas: List<Area> }
 // A settled area is one whose own answer is known. It leaves its lane before the next round.
 type Solver { shapes: [Shape], asked: Field, effort: Int, settled: List<Area> = [], tests: Int = 0 }
 
+spec fn settles(area: Area, asked: Field) -> Bool {
+  asked == :exactly(area) or is_board_within(area, asked)
+}
+
+spec fn is_fair(lane: Lane, asked: Field) -> Bool {
+  if lane.role.can_rule_out {
+    every area in lane.areas { settles(area, asked) }
+  }
+}
+
 // Gives up before it has made much more than `effort` mask tests.
 pub fn solve(shapes: [Shape], asked: Field, effort: Int) -> Answer {
   claim if result.verdict is :defended(defense) {
     area = defense.pairing.area
     defense.shapes == shapes
       and (asked == :exactly(area) or (asked == :endless and area.kind == :patch))
+  }
+
+  // It only denies a pairing because of the asked area itself, or a board within it.
+  claim if result.verdict is :no_pairing(searched) { settles(searched, asked) }
+  claim if result.verdict is :no_pairing(searched) and has_no_pairing(shapes, searched) {
+    is_ruled_out(shapes, asked)
   }
 
   var solver = Solver { shapes, asked, effort }
@@ -61,7 +78,13 @@ pub fn solve(shapes: [Shape], asked: Field, effort: Int) -> Answer {
       checked = Defense.check(shapes, found) else panic("the search's pairing failed its check")
       :defended(if checked.pairing.area == area { checked } else { checked.spread_over(area) })
     }
-    some(:none_on(area)) => :no_pairing(area)
+    some(:none_on(area)) => {
+      prove if has_no_pairing(shapes, area) { is_ruled_out(shapes, asked) } by {
+        if asked != :exactly(area) { denial.board_rules_out(shapes, area, asked) }
+      }
+
+      :no_pairing(area)
+    }
     none => :undecided
   }
 
@@ -69,6 +92,8 @@ pub fn solve(shapes: [Shape], asked: Field, effort: Int) -> Answer {
 }
 
 fn Solver.open(edit self) -> Finding? {
+  claim if result is some(:none_on(area)) { settles(area, @asked) }
+
   // If nothing fits on a board, a patch would give it needless pairs.
   if @asked.board() is some(board) and Placements.new(@shapes, board).count() == 0 {
     return :pairing(Pairing.new(board))
@@ -94,6 +119,8 @@ fn Solver.is_quick(self, area: Area) -> Bool {
 }
 
 fn Solver.run_rounds(edit self) -> Finding? {
+  claim if result is some(:none_on(area)) { settles(area, @asked) }
+
   var lanes: List<Lane> = [
     Lane { role: :asked, areas: if @asked is :exactly(area) { [area] } else { [] } },
     Lane { role: :helper_patches, areas: plan.helper_patches(@shapes, @asked) },
@@ -101,6 +128,8 @@ fn Solver.run_rounds(edit self) -> Finding? {
   ]
   var round_effort = first_round_effort
   loop {
+    invariant every lane in lanes { is_fair(lane, @asked) }
+
     for edit lane in lanes { lane.areas.retain(area => not @settled.has(area)) }
     @settled.clear()
 
@@ -121,6 +150,9 @@ fn Solver.run_rounds(edit self) -> Finding? {
 }
 
 fn Solver.advance(edit self, lane: Lane, effort: Int) -> Finding? {
+  proved require is_fair(lane, @asked)
+  claim if result is some(:none_on(area)) { settles(area, @asked) }
+
   end = @tests + effort
   for area in lane.areas {
     report = attempt.run(@shapes, area, (end - @tests) / lane.role.parts)

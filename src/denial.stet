@@ -1,0 +1,113 @@
+// What "there's no pairing" means. Each method that can say so is proved to mean just this.
+import ./defense {
+  Pairing, Step, fits, is_inside, is_mutual, is_spoiled, is_stopped, step_at, unpaired,
+}
+import ./grid { Area, Cell, Field }
+import ./shape { Shape }
+
+// Says whether the pairing is one for this area, and Defense.check would accept it.
+pub spec fn defends(pairing: Pairing, shapes: [Shape], area: Area) -> Bool {
+  pairing.area == area
+    and pairing.tile == area
+    and (every x: Int, y: Int { is_mutual(pairing, x, y) })
+    and every shape in shapes {
+      every x: Int, y: Int { is_stopped(pairing, shape, x, y) }
+    }
+}
+
+pub spec fn has_no_pairing(shapes: [Shape], area: Area) -> Bool {
+  every pairing: Pairing { not defends(pairing, shapes, area) }
+}
+
+// The endless board has none if no patch of any size has one.
+pub spec fn is_ruled_out(shapes: [Shape], field: Field) -> Bool {
+  match field {
+    :exactly(area) => has_no_pairing(shapes, area)
+    :endless => every patch: Area {
+      if patch.kind == :patch { has_no_pairing(shapes, patch) }
+    }
+  }
+}
+
+pub spec fn is_board_within(board: Area, field: Field) -> Bool {
+  board.kind == :board and match field {
+    :exactly(area) =>
+      area.kind == :patch or (board.width <= area.width and board.height <= area.height)
+    :endless => true
+  }
+}
+
+// A board that has no pairing rules out each larger board, each patch and the endless board.
+pub proof fn board_rules_out(shapes: [Shape], board: Area, field: Field) {
+  require has_no_pairing(shapes, board), is_board_within(board, field)
+  claim is_ruled_out(shapes, field)
+
+  prove every area: Area, pairing: Pairing {
+    if is_board_within(board, :exactly(area)) { not defends(pairing, shapes, area) }
+  } by {
+    if defends(pairing, shapes, area) { cropping_defends(pairing, shapes, board) }
+  }
+}
+
+// Says whether two of a shape's cells are partners, when its corner is at x,y.
+pub spec fn joins(pairing: Pairing, x: Int, y: Int, a: Cell, b: Cell) -> Bool {
+  step = step_at(pairing, x + a.x, y + a.y)
+  a != b and step.dx == b.x - a.x and step.dy == b.y - a.y
+}
+
+// Returns two of a shape's cells that spoil it at x,y, in reading order.
+pub spec fn pair_in(
+  pairing: Pairing,
+  shapes: [Shape],
+  shape: Shape,
+  x: Int,
+  y: Int,
+) -> (Cell, Cell) {
+  require defends(pairing, shapes, pairing.area), shapes.has(shape), fits(pairing.area, shape, x, y)
+  claim shape.cells.has(result.0), shape.cells.has(result.1)
+  claim (result.0.y, result.0.x) < (result.1.y, result.1.x)
+  claim joins(pairing, x, y, result.0, result.1), joins(pairing, x, y, result.1, result.0)
+
+  proof defense.stopped_repeats(pairing, shape, x, y)
+
+  a = shape.cells.first_where(a => shape.cells.any(b => joins(pairing, x, y, a, b))) else never
+  b = shape.cells.first_where(b => joins(pairing, x, y, a, b)) else never
+  proof defense.mutual_repeats(pairing, x + a.x, y + a.y)
+  if (a.y, a.x) < (b.y, b.x) { (a, b) } else { (b, a) }
+}
+
+// Returns the pairing that has these steps in the area itself.
+pub spec fn tabulated(area: Area, step_for: fn(Int, Int) -> Step) -> Pairing {
+  claim result.area == area, result.tile == area
+  claim every x in 0..area.width, y in 0..area.height { step_at(result, x, y) == step_for(x, y) }
+
+  indexes = range_list(0, area.width * area.height)
+  Pairing { area, tile: area, steps: indexes.map(i => step_for(i % area.width, i / area.width)) }
+}
+
+// Drops the pairs that leave the board.
+spec fn cropped_step(pairing: Pairing, board: Area, x: Int, y: Int) -> Step {
+  step = step_at(pairing, x, y)
+  if is_inside(board, x, y) and is_inside(board, x + step.dx, y + step.dy) {
+    step
+  } else {
+    unpaired
+  }
+}
+
+proof fn cropping_defends(pairing: Pairing, shapes: [Shape], board: Area) {
+  require defends(pairing, shapes, pairing.area), is_board_within(board, :exactly(pairing.area))
+  claim not has_no_pairing(shapes, board)
+
+  cropped = tabulated(board, (x, y) => cropped_step(pairing, board, x, y))
+  prove every x: Int, y: Int { step_at(cropped, x, y) == cropped_step(pairing, board, x, y) }
+  prove every x: Int, y: Int { is_mutual(cropped, x, y) } by { prove is_mutual(pairing, x, y) }
+  prove every shape: Shape, x: Int, y: Int {
+    if shapes.has(shape) and fits(board, shape, x, y) { is_spoiled(cropped, shape, x, y) }
+  } by {
+    (a, b) = pair_in(pairing, shapes, shape, x, y)
+    prove step_at(cropped, x + a.x, y + a.y) == step_at(pairing, x + a.x, y + a.y)
+  }
+
+  prove defends(cropped, shapes, board)
+}
