@@ -5,6 +5,8 @@ import ./defense { Pairing }
 import ./grid { Area }
 import ./shape { Shape }
 
+part proofs/planner
+
 // A line's cells have to fit in a 32-bit mask. A larger board is left to the other methods.
 const max_length = 32
 
@@ -13,7 +15,7 @@ type Length = Int where 2 <= it <= max_length
 pub type Cost = Int where 0 <= it <= 1 << 24
 
 // Its cells are numbered first, first + stride and so on, and any `run` of them in a row win.
-pub data Line { first: Size, stride: Size, length: Length, run: Length }
+pub data Line { first: Size, stride: Size, length: Length, run: Length } where run <= length
 
 pub inline fn Line.cell(self, position: Size) -> Size { @first + position * @stride }
 
@@ -103,32 +105,113 @@ pub fn Planner.new() -> Planner {
   Planner { best: List.filled(max_length + 1, [no_cover; max_length]) }
 }
 
+// Says whether these are disjoint pairs that spoil each of the line's placements. `mates` has the
+// position of each cell's partner, or the cell's own if it has none on this line.
+pub spec fn covers(mates: [Int], line: Line) -> Bool {
+  mates.size == line.length
+    and (every i, mate in mates { 0 <= mate < mates.size and mates[mate] == i })
+    and every start in 0..=line.length - line.run { has_pair(mates, start, start + line.run) }
+}
+
+spec fn has_pair(mates: [Int], start: Int, end: Int) -> Bool {
+  any a, mate in mates { start <= a < mate < end }
+}
+
+// Adds up the costs of the paired cells before `end`.
+pub spec fn paid(mates: [Int], costs: [Int], end: Int) -> Int {
+  range_list(0, end).sum(i => if mates.get(i) == i { 0 } else { costs.get(i) else 0 })
+}
+
+// No way to defend the line costs less than this cover. If that's none, there's no way at all.
+pub spec fn is_least(cover: Cover?, line: Line, costs: [Int]) -> Bool {
+  every mates: List<Int> {
+    if covers(mates, line) {
+      cover is some(found) and found.cost <= paid(mates, costs, line.length)
+    }
+  }
+}
+
 // Returns none if the line can't be defended at all.
-//
-// Pairs that overlap spoil no more than the same cells would if each were paired with the next. So
-// it's enough to add pairs from left to right. A pair a,b spoils the placements that start from
-// b - run + 1 to a, and leaves the earlier ones to the cells before a.
 pub inline fn Planner.cheapest(edit self, line: Line, cost_of: fn(Size) -> Cost) -> Cover? {
+  claim is_least(
+    result,
+    line,
+    range_list(0, line.length).map(i => Int(cost_of(line.first + i * line.stride))),
+  )
+
   var cells = [0; max_length]
-  for i in 0..line.length { cells[i] = (cost_of(line.cell(i)) << 32) | (1 << i) }
+  spec var costs = List<Int>()
+  for i in 0..line.length {
+    invariant costs == range_list(0, i).map(j => Int(cost_of(line.first + j * line.stride)))
+    invariant every j in 0..i { 0 <= costs[j] <= 1 << 24 and cells[j] == packed(costs[j], j) }
+
+    cost = cost_of(line.cell(i))
+    cells[i] = (cost << 32) | (1 << i)
+    proof packing(cost, i)
+    spec costs = costs + [Int(cost)]
+  }
+
+  whole = @plan(line, cells)
+  prove every mates: List<Int> {
+    if covers(mates, line) {
+      whole < no_cover and whole >> 32 <= paid(mates, costs, line.length)
+    }
+  } by {
+    unpacking(mates, costs, cells, line.length)
+  }
+
+  if whole == no_cover { none } else { Cover { mask: u32.wrap(whole), cost: whole >> 32 } }
+}
+
+// Pairs that overlap spoil no more than some of their cells would if each were paired with the
+// next. So it's enough to add pairs from left to right. A pair a,b spoils the placements that start
+// from b - run + 1 to a, and leaves the earlier ones to the cells before a.
+inline fn Planner.plan(edit self, line: Line, cells: [Int; max_length]) -> Priced {
+  proved require every i in 0..line.length { cells[i] >= 0 }
+  claim every mates: List<Int> {
+    if covers(mates, line) { result <= paid(mates, cells, line.length) }
+  }
 
   edit best = @best[..max_length + 1]
   for b in 1..line.run {
+    invariant is_planned(best, cells, line.run, b)
+
     var first = no_cover
     for a in reverse 0..b {
+      invariant is_planned(best, cells, line.run, b)
+      invariant every from in a..b {
+        first <= cells[from] and has_tried(best, cells, line.run, b, from)
+      }
+
       first = min(first, cells[a])
       best[b + 1][a] = min(best[b][a], first + cells[b])
     }
   }
 
   for b in line.run..line.length {
+    invariant is_planned(best, cells, line.run, b)
+
     var earlier = no_cover
     for a in reverse b - line.run + 1..b {
+      invariant is_planned(best, cells, line.run, b)
+      invariant every from in a..b {
+        earlier <= best[from][b - line.run] + cells[from]
+          and has_tried(best, cells, line.run, b, from)
+      }
+
       earlier = min(earlier, best[a][b - line.run] + cells[a])
       best[b + 1][a] = min(best[b][a], earlier + cells[b])
     }
   }
 
-  whole = best[line.length][line.length - line.run]
-  if whole == no_cover { none } else { Cover { mask: u32.wrap(whole), cost: whole >> 32 } }
+  prove every mates: List<Int> {
+    if covers(mates, line) {
+      best[line.length][line.length - line.run] <= paid(mates, cells, line.length)
+    }
+  } by {
+    a = pair_from(mates, line, line.length - line.run)
+    plan_is_no_dearer(best, cells, line, mates, line.length - line.run, a, mates[a], line.length)
+  }
+
+  best[line.length][line.length - line.run]
 }
