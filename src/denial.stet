@@ -76,6 +76,48 @@ pub spec fn pair_in(
   if (a.y, a.x) < (b.y, b.x) { (a, b) } else { (b, a) }
 }
 
+// Numbers the cells as Area.index_of does.
+pub spec fn index_at(area: Area, x: Int, y: Int) -> Int {
+  claim 0 <= result < area.width * area.height
+  claim result % area.width == x.floor_mod(area.width),
+    result / area.width == y.floor_mod(area.height)
+
+  y.floor_mod(area.height) * area.width + x.floor_mod(area.width)
+}
+
+// Returns the number of a cell's partner, or its own if it has none.
+pub spec fn partner_of(pairing: Pairing, index: Int) -> Int {
+  opaque
+
+  claim 0 <= result < pairing.area.width * pairing.area.height
+
+  (x, y) = (index % pairing.area.width, index / pairing.area.width)
+  step = step_at(pairing, x, y)
+  index_at(pairing.area, x + step.dx, y + step.dy)
+}
+
+pub proof fn partner_at(pairing: Pairing, x: Int, y: Int) {
+  require pairing.tile == pairing.area, is_inside(pairing.area, x, y)
+  claim partner_of(pairing, index_at(pairing.area, x, y))
+    == index_at(pairing.area, x + step_at(pairing, x, y).dx, y + step_at(pairing, x, y).dy)
+
+  defense.step_repeats(pairing, x, y, 0, 0)
+  defense.offset_repeats(x, step_at(pairing, x, y).dx, pairing.area.width)
+  defense.offset_repeats(y, step_at(pairing, x, y).dy, pairing.area.height)
+}
+
+pub proof fn partners_are_mutual(pairing: Pairing, shapes: [Shape], index: Int) {
+  require defends(pairing, shapes, pairing.area),
+    0 <= index < pairing.area.width * pairing.area.height
+  claim partner_of(pairing, partner_of(pairing, index)) == index
+
+  (x, y) = (index % pairing.area.width, index / pairing.area.width)
+  step = step_at(pairing, x, y)
+  prove index_at(pairing.area, x, y) == index and is_mutual(pairing, x, y)
+  partner_at(pairing, x, y)
+  partner_at(pairing, x + step.dx, y + step.dy)
+}
+
 // Returns the pairing that has these steps in the area itself.
 pub spec fn tabulated(area: Area, step_for: fn(Int, Int) -> Step) -> Pairing {
   claim result.area == area, result.tile == area

@@ -2,10 +2,11 @@
 // column or diagonal. So each of those lines can be defended by itself, and the cheapest way to do
 // that can be worked out exactly.
 import ./defense { Pairing }
+import ./denial { defends, index_at, partner_of }
 import ./grid { Area }
 import ./shape { Shape }
 
-part proofs/planner
+part proofs/lines, proofs/planner
 
 // A line's cells have to fit in a 32-bit mask. A larger board is left to the other methods.
 const max_length = 32
@@ -43,6 +44,14 @@ pub fn Line.join(self, mask: u32, edit pairing: Pairing) {
 
 // Says whether the area is a small board, and the shapes are runs in different directions.
 pub fn applies(shapes: [Shape], area: Area) -> Bool {
+  claim if result {
+    area.kind == :board and area.width <= max_length and area.height <= max_length
+  }
+
+  claim if result {
+    every j in 0..shapes.size, i in 0..j { way_of(shapes[i]) != way_of(shapes[j]) }
+  }
+
   if area.kind == :patch or max(area.width, area.height) > max_length { return false }
   shapes.all(shape => {
     way = direction(shape)
@@ -50,13 +59,68 @@ pub fn applies(shapes: [Shape], area: Area) -> Bool {
   })
 }
 
+pub spec fn Line.place(self, position: Int) -> Int { @first + position * @stride }
+
+pub spec fn Line.has(self, cell: Int) -> Bool {
+  any i in 0..@length { @place(i) == cell }
+}
+
+pub spec fn Line.has_partners(self, pairing: Pairing, start: Int) -> Bool {
+  any a in start..start + @run, b in a + 1..start + @run {
+    partner_of(pairing, @place(a)) == @place(b)
+  }
+}
+
+// The line is on the board, and any pairing has a pair in each of its runs.
+pub spec fn Line.needs_pairs(self, shapes: [Shape], area: Area) -> Bool {
+  @stride > 0 and @place(@length - 1) < area.width * area.height and every pairing: Pairing {
+    if defends(pairing, shapes, area) {
+      every start in 0..=@length - @run { @has_partners(pairing, start) }
+    }
+  }
+}
+
+pub spec fn Line.overlaps(self, other: Line) -> Bool {
+  any a in 0..@length, b in 0..a { other.has(@place(a)) and other.has(@place(b)) }
+}
+
+// Each line needs pairs, and no pair can serve two of them.
+pub spec fn compete(lines: [Line], shapes: [Shape], area: Area) -> Bool {
+  (every line in lines { line.needs_pairs(shapes, area) })
+    and every j in 0..lines.size, i in 0..j { not lines[i].overlaps(lines[j]) }
+}
+
 // Returns the lines that are long enough to win on, or none if this module doesn't apply.
 pub fn find(shapes: [Shape], area: Area) -> List<Line>? {
+  claim if result is some(lines) { compete(lines, shapes, area) }
+
   if not applies(shapes, area) { return none }
   var found = List<Line>()
-  for shape in shapes {
+  for at, shape in shapes {
+    invariant every line in found {
+      any earlier in shapes[..at] { is_line_for(line, earlier, area) }
+    }
+
+    invariant every j in 0..found.size, i in 0..j { differ(found[i], found[j], area) }
+
     (dx, dy) = try direction(shape)
+    spec before = found
     add_lines(edit found, area, dx, dy, shape.cells.size)
+    prove every i in before.size..found.size {
+      is_line_for(found[i], shape, area) and way_along(found[i], area) == way_of(shape)
+    }
+
+    prove every line in before { way_along(line, area) != way_of(shape) }
+  }
+
+  prove every line in found { line.needs_pairs(shapes, area) } by {
+    if shapes.first_where(shape => is_line_for(line, shape, area)) is some(shape) {
+      runs_need_pairs(line, shapes, shape, area)
+    }
+  }
+
+  prove every j in 0..found.size, i in 0..j { not found[i].overlaps(found[j]) } by {
+    lines_cross_once(found[i], found[j], area)
   }
 
   found
@@ -64,6 +128,8 @@ pub fn find(shapes: [Shape], area: Area) -> List<Line>? {
 
 // Returns the way from each cell to the next, if it's always the same king's move.
 fn direction(shape: Shape) -> (Int, Int)? {
+  claim if result is some(way) { is_run(shape) and way == way_of(shape) }
+
   [first, second, ..] = shape.cells else return none
   (dx, dy) = (second.x - first.x, second.y - first.y)
   if first.distance_to(second) != 1 { return none }
@@ -75,14 +141,26 @@ fn direction(shape: Shape) -> (Int, Int)? {
 }
 
 fn add_lines(edit found: List<Line>, area: Area, dx: Int, dy: Int, run: Int) {
+  proved require is_way(dx, dy), run >= 2
+  claim (old found).is_prefix_of(found)
+  claim are_parallel(found[old found.size..], area, dx, dy, run, area.width * area.height)
+
   for y in 0..area.height {
+    invariant (old found).is_prefix_of(found)
+    invariant are_parallel(found[old found.size..], area, dx, dy, run, y * area.width)
+
     for x in 0..area.width {
+      invariant (old found).is_prefix_of(found)
+      invariant are_parallel(found[old found.size..], area, dx, dy, run, y * area.width + x)
+
       // A line starts where there's no cell before it.
       if 0 <= x - dx < area.width and y - dy >= 0 { continue }
       across = if dx > 0 { area.width - x } else if dx < 0 { x + 1 } else { max_length }
       length = min(across, if dy > 0 { area.height - y } else { max_length })
       if length < run { continue }
-      found.push(Line { first: y * area.width + x, stride: dy * area.width + dx, length, run })
+      line = Line { first: y * area.width + x, stride: dy * area.width + dx, length, run }
+      proof starting_a_line(line, area, x, y, dx, dy)
+      found.push(line)
     }
   }
 }
