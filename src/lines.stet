@@ -191,7 +191,7 @@ pub spec fn covers(mates: [Int], line: Line) -> Bool {
     and every start in 0..=line.length - line.run { has_pair(mates, start, start + line.run) }
 }
 
-spec fn has_pair(mates: [Int], start: Int, end: Int) -> Bool {
+pub spec fn has_pair(mates: [Int], start: Int, end: Int) -> Bool {
   any a, mate in mates { start <= a < mate < end }
 }
 

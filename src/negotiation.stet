@@ -3,10 +3,15 @@
 // Each line takes its cheapest cover, and a cell gets dearer while more than one line wants it. If
 // the lines come to want different cells, that's a pairing. And if their cheapest covers together
 // cost more than all the cells do, there is none, since a pairing would buy no cell twice.
+import ./counting
 import ./defense { Pairing }
+import ./denial { defends, has_no_pairing, partner_of }
 import ./grid { Area }
-import ./lines { Cost, Line, Planner }
+import ./lines { Cost, Line, Planner, compete }
 import ./outcome { Outcome, Report }
+import ./shape { Shape }
+
+part proofs/negotiation
 
 // The average price of a cell. While they bargain, lines also pay it for each rival in a cell.
 const unit = 4096
@@ -42,8 +47,17 @@ type Negotiation {
   tests: Int = 0,
 }
 
+// Any shapes for which these lines compete have no pairing on the board.
+spec fn rule_out(all_lines: [Line], area: Area) -> Bool {
+  every shapes: List<Shape> {
+    if compete(all_lines, shapes, area) { has_no_pairing(shapes, area) }
+  }
+}
+
 // Gives up at the first sweep after it has made `effort` mask tests.
 pub fn run(all_lines: [Line], area: Area, effort: Int, seed: u64) -> Report {
+  claim if result.outcome is :impossible { rule_out(all_lines, area) }
+
   var negotiation = Negotiation {
     lines: all_lines,
     area,
@@ -59,6 +73,9 @@ pub fn run(all_lines: [Line], area: Area, effort: Int, seed: u64) -> Report {
 }
 
 fn Negotiation.run(edit self, effort: Int) -> Outcome {
+  proved require @prices.size == @area.width * @area.height
+  claim if result is :impossible { rule_out(@lines, @area) }
+
   var turn = 0
   while @tests < effort {
     (price_steps, sweeps) = plan_for(turn)
@@ -88,15 +105,24 @@ fn Negotiation.open_market(edit self) {
 
 // Says whether the lines need more than the cells are worth. It's exact, and sound at any prices.
 fn Negotiation.is_overdrawn(edit self) -> Bool {
+  proved require @prices.size == @area.width * @area.height
+  claim if result { rule_out(@lines, @area) }
+
   @open_market()
+  spec prices = @prices.map(price => Int(price))
   var spent = 0
-  for line in @lines {
+  for at, line in @lines {
+    invariant costs_at_least(@lines, at, @area, prices, spent)
+
     @tests += line.length * line.run
-    cover = @planner.cheapest(line, cell => Cost(@prices[cell])) else return true
+    cheapest = @planner.cheapest(line, cell => Cost(@prices[cell]))
+    proof one_more_line(@lines, at, @area, prices, spent, cheapest)
+    cover = cheapest else return true
     spent += cover.cost
     line.each_cell(cover.mask, cell => { @demands[cell] += 1 })
   }
 
+  proof spending_too_much(@lines, @area, prices, spent)
   spent > @prices.sum(price => Int(price))
 }
 
