@@ -85,6 +85,64 @@ pub spec fn index_at(area: Area, x: Int, y: Int) -> Int {
   y.floor_mod(area.height) * area.width + x.floor_mod(area.width)
 }
 
+// Returns the number of the cell that's this far from another. The edges wrap around.
+pub spec fn shifted(area: Area, index: Int, dx: Int, dy: Int) -> Int {
+  opaque
+
+  claim 0 <= result < area.width * area.height
+
+  index_at(area, index % area.width + dx, index / area.width + dy)
+}
+
+pub proof fn shifting(area: Area, x: Int, y: Int, dx: Int, dy: Int) {
+  claim shifted(area, index_at(area, x, y), dx, dy) == index_at(area, x + dx, y + dy)
+
+  defense.offset_repeats(x, dx, area.width)
+  defense.offset_repeats(y, dy, area.height)
+}
+
+pub proof fn shifting_back(area: Area, index: Int, dx: Int, dy: Int) {
+  require 0 <= index < area.width * area.height
+  claim shifted(area, shifted(area, index, dx, dy), -dx, -dy) == index
+
+  (x, y) = (index % area.width, index / area.width)
+  prove index_at(area, x, y) == index
+  shifting(area, x, y, dx, dy)
+  shifting(area, x + dx, y + dy, -dx, -dy)
+}
+
+// Returns the way from the cell with this number to its partner.
+pub spec fn step_of(pairing: Pairing, index: Int) -> Step {
+  opaque
+
+  step_at(pairing, index % pairing.area.width, index / pairing.area.width)
+}
+
+pub proof fn step_of_cell(pairing: Pairing, x: Int, y: Int) {
+  require pairing.tile == pairing.area, is_inside(pairing.area, x, y)
+  claim step_of(pairing, index_at(pairing.area, x, y)) == step_at(pairing, x, y)
+
+  defense.step_repeats(pairing, x, y, 0, 0)
+}
+
+// Says whether the step leads to a later cell in reading order.
+pub spec fn is_forward(step: Step) -> Bool { step.dy > 0 or (step.dy == 0 and step.dx > 0) }
+
+// The way back is the opposite of the way there, so a cell's partner is never a copy of it.
+pub proof fn step_back(pairing: Pairing, shapes: [Shape], index: Int) {
+  require defends(pairing, shapes, pairing.area),
+    0 <= index < pairing.area.width * pairing.area.height
+  claim partner_of(pairing, index)
+    == shifted(pairing.area, index, step_of(pairing, index).dx, step_of(pairing, index).dy)
+  claim step_of(pairing, partner_of(pairing, index)).dx == -step_of(pairing, index).dx
+  claim step_of(pairing, partner_of(pairing, index)).dy == -step_of(pairing, index).dy
+
+  (x, y) = (index % pairing.area.width, index / pairing.area.width)
+  step = step_at(pairing, x, y)
+  prove is_mutual(pairing, x, y)
+  step_of_cell(pairing, x + step.dx, y + step.dy)
+}
+
 // Returns the number of a cell's partner, or its own if it has none.
 pub spec fn partner_of(pairing: Pairing, index: Int) -> Int {
   opaque

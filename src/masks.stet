@@ -13,14 +13,47 @@ pub proof fn setting_a_bit(bits: u64, set: Int) {
   }
 }
 
+pub spec fn Word.has(self, bit: Int) -> Bool {
+  bit >= 0 and @at == bit / 64 and has_bit(@bits, bit % 64)
+}
+
+pub spec fn is_in(mask: [Word], bit: Int) -> Bool {
+  any word in mask { word.has(bit) }
+}
+
+// This is for a mask that stores all of its words.
+pub spec fn is_set(words: [u64], bit: Int) -> Bool {
+  0 <= bit < 64 * words.size and has_bit(words[bit / 64], bit % 64)
+}
+
 // A list of masks, stored end to end. Mask i is words[starts[i]..starts[i + 1]].
 pub type Masks { starts: List<Size>, pub readonly words: List<Word> }
+  claim @starts.size > 0 and @starts[@starts.size - 1] == @words.size
+  claim every j in 0..@starts.size, i in 0..=j { @starts[i] <= @starts[j] }
 
-pub fn Masks.new() -> Masks { Masks { starts: [0], words: [] } }
+// Lists the masks.
+pub spec fn Masks.rows(self) -> List<List<Word>> {
+  opaque
+
+  claim result.size == @size()
+  claim every row in result, word in row { @words.has(word) }
+
+  range_list(0, @starts.size - 1).map(i => @words[@starts[i]..@starts[i + 1]])
+}
+
+pub fn Masks.new() -> Masks {
+  claim result.rows().is_empty()
+
+  Masks { starts: [0], words: [] }
+}
 
 pub fn Masks.size(self) -> Int { @starts.size - 1 }
 
-pub inline fn Masks.mask(self, index: Int) -> [Word] { @words[@starts[index]..@starts[index + 1]] }
+pub inline fn Masks.mask(self, index: Int) -> [Word] {
+  claim 0 <= index < @rows().size and result == @rows()[index]
+
+  @words[@starts[index]..@starts[index + 1]]
+}
 
 // Adds the mask that has these bits set. They have to be in ascending order.
 pub fn Masks.push(edit self, bits: [Size]) {
@@ -33,7 +66,17 @@ pub fn Masks.push(edit self, bits: [Size]) {
 
 // Adds a mask that has a word for each item. They may be in any order, but have to be different.
 pub inline fn Masks.push_words<T>(edit self, items: [T], word_for: fn(T) -> Word) {
-  for item in items { @words.push(word_for(item)) }
+  claim @rows() == (old self).rows() + [@words[old @words.size..]]
+  claim @words.size == old @words.size + items.size
+  claim every i, item in items { @words[old @words.size + i] == word_for(item) }
+
+  for at, item in items {
+    invariant (old @words).is_prefix_of(@words), @words.size == old @words.size + at
+    invariant every i in 0..at { @words[old @words.size + i] == word_for(items[i]) }
+
+    @words.push(word_for(item))
+  }
+
   @starts.push(@words.size)
 }
 

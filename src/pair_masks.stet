@@ -4,10 +4,13 @@
 // for each step, or several words if there are more than 64 steps. So all the placements of a shape
 // have the same few words, at different cells, and nothing has to be looked up to list them.
 import ./defense { Pairing, Step }
+import ./denial { defends, index_at, is_forward, shifted, step_of }
 import ./grid { Area, Cell }
-import ./masks { Masks, Word }
+import ./masks { Masks, Word, has_bit, is_in, is_set }
 import ./shape { Shape }
 import ./symmetry { Symmetry }
+
+part proofs/pair_masks
 
 // This keeps the number of every word, and of every placement's options, within 32 bits.
 pub const max_entries = 1 << 31
@@ -29,6 +32,10 @@ inline fn StepNumbers.get(self, step: Step) -> u32? {
 }
 
 fn StepNumbers.put(edit self, step: Step, number: u32) {
+  claim every other: Step {
+    @get(other) == if other == step { some(number) } else { (old self).get(other) }
+  }
+
   if short_place(step) is some(place) { @short[place] = number + 1 } else { @long[step] = number }
 }
 
@@ -38,6 +45,57 @@ pub type Steps {
   numbers: StepNumbers,
   pub readonly per_word: Size,
   pub readonly words_per_cell: Size,
+}
+  claim are_numbered(@all, @numbers)
+  claim @per_word == min(@all.size, 64) and @words_per_cell == @all.size.ceil_div(64)
+
+spec fn are_numbered(all: [Step], numbers: StepNumbers) -> Bool {
+  (every number, step in all {
+    is_forward(step) and numbers.get(step) is some(found) and found == number
+  })
+    and every step: Step {
+      if numbers.get(step) is some(number) { all.get(number) == step }
+    }
+}
+
+// Says whether the list has the way from a to b, or has no use for it.
+spec fn has_step(all: [Step], area: Area, a: Cell, b: Cell) -> Bool {
+  ((b.x - a.x) % area.width == 0 and (b.y - a.y) % area.height == 0)
+    or any step in all { step.dx == b.x - a.x and step.dy == b.y - a.y }
+}
+
+spec fn has_steps(all: [Step], area: Area, shape: Shape, count: Int) -> Bool {
+  every i in 0..min(count, shape.cells.size), j in i + 1..shape.cells.size {
+    has_step(all, area, shape.cells[i], shape.cells[j])
+  }
+}
+
+pub spec fn Steps.serve(self, shapes: [Shape], area: Area) -> Bool {
+  every shape in shapes {
+    if fits(shape, area) { has_steps(@all, area, shape, shape.cells.size) }
+  }
+}
+
+// Returns the number of the pair's bit.
+pub spec fn Steps.bit(self, pair: Pair) -> Int { 64 * (pair.first * @words_per_cell) + pair.step }
+
+pub spec fn Steps.is_pair(self, pair: Pair, area: Area) -> Bool {
+  pair.first < area.width * area.height and pair.step < @all.size
+}
+
+pub spec fn Steps.is_used(self, pair: Pair, pairing: Pairing) -> Bool {
+  @is_pair(pair, pairing.area) and step_of(pairing, pair.first) == @all[pair.step]
+}
+
+// Every pairing that defends the shapes uses one of the mask's pairs.
+pub spec fn Steps.is_needed(self, mask: [Word], shapes: [Shape], area: Area) -> Bool {
+  opaque
+
+  every pairing: Pairing {
+    if defends(pairing, shapes, area) {
+      any pair: Pair { @is_used(pair, pairing) and is_in(mask, @bit(pair)) }
+    }
+  }
 }
 
 fn fits(shape: Shape, area: Area) -> Bool {
@@ -50,11 +108,25 @@ fn joins_copies(step: Step, area: Area) -> Bool {
 }
 
 pub fn Steps.new(shapes: [Shape], area: Area) -> Steps {
+  claim result.serve(shapes, area)
+
   var all = List<Step>(), numbers = StepNumbers {}
-  for shape in shapes {
+  for at, shape in shapes {
+    invariant are_numbered(all, numbers)
+    invariant every done in shapes[..at] {
+      if fits(done, area) { has_steps(all, area, done, done.cells.size) }
+    }
+
     if not fits(shape, area) { continue }
+    spec before = all
     for i, a in shape.cells {
-      for b in shape.cells[i + 1..] {
+      invariant are_numbered(all, numbers), before.is_prefix_of(all), has_steps(all, area, shape, i)
+
+      spec earlier = all
+      for j, b in shape.cells[i + 1..] {
+        invariant are_numbered(all, numbers), earlier.is_prefix_of(all)
+        invariant every done in i + 1..i + 1 + j { has_step(all, area, a, shape.cells[done]) }
+
         step = Step.between(a, b)
         if numbers.get(step) is not none or joins_copies(step, area) { continue }
         numbers.put(step, u32(all.size))
@@ -70,6 +142,8 @@ pub fn Steps.new(shapes: [Shape], area: Area) -> Steps {
 pub inline fn Steps.per_cell(self) -> Size { @per_word * @words_per_cell }
 
 pub fn Steps.number_of(self, step: Step) -> u32 {
+  claim @all.get(result) == step
+
   @numbers.get(step) else panic("the step joins two cells of a shape")
 }
 
@@ -78,19 +152,51 @@ data Piece { offset: Cell, part: Size, bits: u64 }
 
 // On a patch, the cells of a shape that are copies of each other share their pieces.
 fn pieces_of(shape: Shape, steps: Steps, area: Area) -> List<Piece> {
+  claim if fits(shape, area) { has_pieces(result, steps, area, shape, shape.cells.size) }
+
   var offsets = List<Cell>(), pieces = List<Piece>()
   if not fits(shape, area) { return pieces }
   for i, a in shape.cells {
+    invariant are_in_rows(pieces, offsets, steps.words_per_cell),
+      has_pieces(pieces, steps, area, shape, i)
+
+    spec before = pieces
     offset = Cell { x: a.x % area.width, y: a.y % area.height }
     row = offsets.find(offset) else offsets.size
     if row == offsets.size {
       offsets.push(offset)
-      for part in 0..steps.words_per_cell { pieces.push(Piece { offset, part, bits: 0 }) }
+      for part in 0..steps.words_per_cell {
+        invariant pieces
+          == before + range_list(0, part).map(done => Piece { offset, part: done, bits: 0 })
+
+        pieces.push(Piece { offset, part, bits: 0 })
+      }
     }
 
-    for b in shape.cells[i + 1..] {
+    prove offsets[row] == offset
+    for j, b in shape.cells[i + 1..] {
+      invariant are_in_rows(pieces, offsets, steps.words_per_cell), only_grow(before, pieces)
+      invariant every done in i + 1..i + 1 + j {
+        has_piece(pieces, steps, area, a, shape.cells[done])
+      }
+
       number = steps.numbers.get(Step.between(a, b)) else continue
+      spec earlier = pieces
+      proof masks.setting_a_bit(pieces[row * steps.words_per_cell + number / 64].bits, number % 64)
       pieces[row * steps.words_per_cell + number / 64].bits |= u64(1) << (number % 64)
+      prove only_grow(earlier, pieces)
+      prove pieces[row * steps.words_per_cell + number / 64].has(area, a, number)
+      prove every done in i + 1..i + 1 + j {
+        has_piece(pieces, steps, area, a, shape.cells[done])
+      } by {
+        piece_stays(earlier, pieces, steps, area, a, shape.cells[done])
+      }
+    }
+
+    prove every first in 0..i, second in first + 1..shape.cells.size {
+      has_piece(pieces, steps, area, shape.cells[first], shape.cells[second])
+    } by {
+      piece_stays(before, pieces, steps, area, shape.cells[first], shape.cells[second])
     }
   }
 
@@ -107,20 +213,44 @@ pub type PairMasks {
   pub readonly seconds: List<u32>,  // for each useful pair's slot, its second cell
   firsts: List<u32>,                // for each cell and step, the cell from which it leads there
 }
+  claim every mask in @inside.rows() { @steps.is_needed(mask, @shapes, @area) }
+  claim every word in @inside.words {
+    every bit in 0..64 {
+      if has_bit(word.bits, bit) { is_set(@useful, 64 * word.at + bit) }
+    }
+  }
+  claim are_linked(@seconds, @firsts, @steps, @area, @steps.all.size, 0)
 
 pub fn PairMasks.new(shapes: [Shape], area: Area, take steps: Steps) -> PairMasks {
+  proved require steps.serve(shapes, area)
+  claim result.shapes == shapes, result.area == area
+
   inside = list_placements(shapes, area, steps)
   var useful = List.filled(area.cell_count() * steps.words_per_cell, u64(0))
-  for word in inside.words { useful[word.at] |= word.bits }
+  for at, word in inside.words {
+    invariant every done in inside.words[..at] {
+      done.at < useful.size and useful[done.at] & done.bits == done.bits
+    }
+
+    useful[word.at] |= word.bits
+  }
 
   per_cell = steps.per_cell()
   var seconds = List.filled(area.cell_count() * per_cell, u32(0)), firsts = copy seconds
   for number, step in steps.all {
+    invariant are_linked(seconds, firsts, steps, area, number, 0)
+
     // The edges wrap around on a board too. That only makes up pairs that aren't useful.
     (dx, dy) = (Int(step.dx).floor_mod(area.width), Int(step.dy).floor_mod(area.height))
     for y in 0..area.height {
+      invariant are_linked(seconds, firsts, steps, area, number, y * area.width)
+
       for x in 0..area.width {
+        invariant are_linked(seconds, firsts, steps, area, number, y * area.width + x)
+
         (first, second) = (y * area.width + x, wrapped_index(area, x + dx, y + dy))
+        proof wrapping(area, x, y, step.dx, step.dy)
+        proof linking(seconds, firsts, steps, area, number, first, second)
         seconds[first * per_cell + number] = u32(second)
         firsts[second * per_cell + number] = u32(first)
       }
@@ -132,22 +262,41 @@ pub fn PairMasks.new(shapes: [Shape], area: Area, take steps: Steps) -> PairMask
 
 // This is Area.index_of without its divisions, for a cell in the area or in the next copy of it.
 inline fn wrapped_index(area: Area, x: Int, y: Int) -> Int {
+  claim if 0 <= x < 2 * area.width and 0 <= y < 2 * area.height { result == index_at(area, x, y) }
+
   column = if x < area.width { x } else { x - area.width }
   row = if y < area.height { y } else { y - area.height }
   row * area.width + column
 }
 
+inline fn Piece.placed(self, x: Int, y: Int, area: Area, steps: Steps) -> Word {
+  cell = wrapped_index(area, x + @offset.x, y + @offset.y)
+  Word { at: u32(cell * steps.words_per_cell + @part), bits: @bits }
+}
+
 fn list_placements(shapes: [Shape], area: Area, steps: Steps) -> Masks {
+  proved require steps.serve(shapes, area)
+  claim every mask in result.rows() { steps.is_needed(mask, shapes, area) }
+
   pieces = shapes.map(shape => pieces_of(shape, steps, area))
   var inside = Masks.new()
   for y in 0..area.height {
+    invariant every mask in inside.rows() { steps.is_needed(mask, shapes, area) }
+
     for x in 0..area.width {
+      invariant every mask in inside.rows() { steps.is_needed(mask, shapes, area) }
+
       for number, shape in shapes {
+        invariant every mask in inside.rows() { steps.is_needed(mask, shapes, area) }
+
         if not area.has(Cell { x: x + shape.width - 1, y: y + shape.height - 1 }) { continue }
-        inside.push_words(pieces[number], piece => {
-          cell = wrapped_index(area, x + piece.offset.x, y + piece.offset.y)
-          Word { at: u32(cell * steps.words_per_cell + piece.part), bits: piece.bits }
-        })
+        spec start = inside.words.size
+        inside.push_words(pieces[number], piece => piece.placed(x, y, area, steps))
+        prove every i, piece in pieces[number] {
+          inside.words[start..][i] == piece.placed(x, y, area, steps)
+        }
+
+        proof placing(inside.words[start..], pieces[number], steps, shapes, area, shape, x, y)
       }
     }
   }
