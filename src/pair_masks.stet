@@ -8,7 +8,7 @@ import ./denial { defends, index_at, is_forward, shifted, step_of }
 import ./grid { Area, Cell }
 import ./masks { Masks, Word, has_bit, is_in, is_set }
 import ./shape { Shape }
-import ./symmetry { Symmetry }
+import ./symmetry { Symmetry, is_symmetry, mirror_step }
 
 part proofs/pair_masks
 
@@ -337,13 +337,42 @@ fn PairMasks.cells_of(self, pair: Pair) -> (Cell, Cell) {
   (first, Cell { x: first.x + step.dx, y: first.y + step.dy })
 }
 
+// If a pairing uses the image, then its own mirror image uses the pair.
+pub spec fn PairMasks.is_image(self, pair: Pair, symmetry: Symmetry, image: Pair) -> Bool {
+  opaque
+
+  every pairing: Pairing {
+    if defends(pairing, @shapes, @area) and @steps.is_used(image, pairing) {
+      @steps.is_used(pair, symmetry.mirror(pairing))
+    }
+  }
+}
+
 // Returns the pair that one of the area's symmetries carries this one to.
 pub fn PairMasks.image(self, pair: Pair, symmetry: Symmetry) -> Pair {
+  require pair.first < @area.cell_count()
+  claim if is_symmetry(@shapes, @area, symmetry) { @is_image(pair, symmetry, result) }
+
   (a, b) = @cells_of(pair)
   var first = symmetry.move(a, @area.width, @area.height)
   var second = symmetry.move(b, @area.width, @area.height)
   if (second.y, second.x) < (first.y, first.x) { swap(edit first, edit second) }
-  Pair { first: u32(@area.index_of(first)), step: @steps.number_of(Step.between(first, second)) }
+  step = @steps.number_of(Step.between(first, second))
+  image = Pair { first: u32(@area.index_of(first)), step }
+  prove every pairing: Pairing {
+    if is_symmetry(@shapes, @area, symmetry)
+        and defends(pairing, @shapes, @area)
+        and @steps.is_used(image, pairing) {
+      @steps.is_used(pair, symmetry.mirror(pairing))
+    }
+  } by {
+    either_end(pairing, @shapes, first.x, first.y, second.x, second.y)
+    mirror_step(pairing, @shapes, symmetry, a.x, a.y)
+    prove step_of(symmetry.mirror(pairing), pair.first)
+      == defense.step_at(symmetry.mirror(pairing), a.x, a.y)
+  }
+
+  image
 }
 
 pub fn PairMasks.pairing(self, chosen: [Pair]) -> Pairing {

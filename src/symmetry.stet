@@ -1,8 +1,12 @@
 // The ways to turn, flip and shift an area that leave its placements as they were. Each one carries
 // a pairing to another, so a search only has to try one of the pairs that they carry to each other.
+import ./defense { Pairing, Step, fits, is_mutual, is_spoiled, step_at }
+import ./denial { defends, joins }
 import ./grid { Area, Cell }
 import ./masks
-import ./shape { Shape, Turn, folded, is_turned, outline_of }
+import ./shape { Shape, Turn, folded, has_cell, is_turned, outline_of }
+
+part proofs/symmetry
 
 // It flips the columns and the rows, then swaps them, and then shifts.
 pub data Symmetry { flips_x: Bool, flips_y: Bool, swaps: Bool, shift: Cell = Cell { x: 0, y: 0 } }
@@ -75,16 +79,6 @@ fn Symmetry.confirms(self, shape: Shape, other: Shape) -> Bool {
 
   other.cells.size == shape.cells.size
     and shape.cells.all(cell => other.has(@move(cell, shape.width, shape.height)))
-}
-
-proof fn same_cells(symmetry: Symmetry, shape: Shape, other: Shape) {
-  require symmetry.shift == Cell { x: 0, y: 0 }
-  require every cell in shape.cells {
-    other.cells.has(symmetry.move(cell, shape.width, shape.height))
-  }
-
-  require every cell in other.cells { symmetry.moved(shape).has(cell) }
-  claim is_turned(shape, symmetry.turn(), other)
 }
 
 pub spec fn is_symmetry(shapes: [Shape], area: Area, symmetry: Symmetry) -> Bool {

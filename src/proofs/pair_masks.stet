@@ -224,3 +224,25 @@ proof fn linking(
     }
   }
 }
+
+// A pair is known by the number of its first cell, but on a board that can't have wrapped around.
+proof fn either_end(pairing: Pairing, shapes: [Shape], x1: Int, y1: Int, x2: Int, y2: Int) {
+  require defends(pairing, shapes, pairing.area)
+  require defense.is_inside(pairing.area, x1, y1) or defense.is_inside(pairing.area, x2, y2)
+  require step_of(pairing, index_at(pairing.area, x1, y1)).dx == x2 - x1
+  require step_of(pairing, index_at(pairing.area, x1, y1)).dy == y2 - y1
+  claim defense.step_at(pairing, x1, y1).dx == x2 - x1,
+    defense.step_at(pairing, x1, y1).dy == y2 - y1
+  claim defense.step_at(pairing, x2, y2).dx == x1 - x2,
+    defense.step_at(pairing, x2, y2).dy == y1 - y2
+
+  area = pairing.area
+  (x, y) = (x1.floor_mod(area.width), y1.floor_mod(area.height))
+  prove step_of(pairing, index_at(area, x1, y1)) == defense.step_at(pairing, x, y)
+  defense.mutual_repeats(pairing, x, y)
+  defense.offset_repeats(x1, x2 - x1, area.width)
+  defense.offset_repeats(y1, y2 - y1, area.height)
+  prove defense.is_inside(area, x1, y1)
+  denial.step_of_cell(pairing, x1, y1)
+  defense.mutual_repeats(pairing, x1, y1)
+}
