@@ -13,6 +13,26 @@ pub proof fn setting_a_bit(bits: u64, set: Int) {
   }
 }
 
+// This is how each loop over a word's bits gets to the next.
+pub proof fn lowest_bit(bits: u64) {
+  require bits != 0
+  claim has_bit(bits, bits.trailing_zeros()),
+    bits.count_ones() == (bits & (bits - 1)).count_ones() + 1
+  claim every bit in 0..64 {
+    if has_bit(bits, bit) { bit >= bits.trailing_zeros() }
+  }
+
+  claim every bit in 0..64 {
+    has_bit(bits & (bits - 1), bit) == (has_bit(bits, bit) and bit != bits.trailing_zeros())
+  }
+}
+
+pub proof fn combining(a: u64, b: u64) {
+  claim every bit in 0..64 { has_bit(a & b, bit) == (has_bit(a, bit) and has_bit(b, bit)) }
+  claim every bit in 0..64 { has_bit(a | b, bit) == (has_bit(a, bit) or has_bit(b, bit)) }
+  claim every bit in 0..64 { has_bit(a ^ b, bit) == (has_bit(a, bit) != has_bit(b, bit)) }
+}
+
 pub spec fn Word.has(self, bit: Int) -> Bool {
   bit >= 0 and @at == bit / 64 and has_bit(@bits, bit % 64)
 }

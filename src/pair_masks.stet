@@ -83,6 +83,11 @@ pub spec fn Steps.is_pair(self, pair: Pair, area: Area) -> Bool {
   pair.first < area.width * area.height and pair.step < @all.size
 }
 
+pub spec fn Steps.second_of(self, pair: Pair, area: Area) -> Int {
+  step = @all.get(pair.step) else defense.unpaired
+  shifted(area, pair.first, step.dx, step.dy)
+}
+
 pub spec fn Steps.is_used(self, pair: Pair, pairing: Pairing) -> Bool {
   @is_pair(pair, pairing.area) and step_of(pairing, pair.first) == @all[pair.step]
 }
@@ -306,28 +311,60 @@ fn list_placements(shapes: [Shape], area: Area, steps: Steps) -> Masks {
 
 // Returns the pair's place in a table that has an entry for each.
 pub inline fn PairMasks.slot(self, pair: Pair) -> Size {
+  claim if @steps.is_pair(pair, @area) {
+    (@seconds.get(result) else 0) == @steps.second_of(pair, @area)
+  }
+
+  prove if @steps.is_pair(pair, @area) {
+    entry(@seconds, @steps, pair.first, pair.step) == @steps.second_of(pair, @area)
+  }
+
   Int(pair.first) * @steps.per_cell() + Int(pair.step)
 }
 
 pub inline fn PairMasks.bit_of(self, pair: Pair) -> Word {
+  claim every bit: Int { result.has(bit) == (bit == @steps.bit(pair)) }
+
+  proof masks.setting_a_bit(0, pair.step % 64)
   at = Int(pair.first) * @steps.words_per_cell + Int(pair.step / 64)
   Word { at: u32(at), bits: u64(1) << (pair.step % 64) }
 }
 
 // Returns the pair that the word's lowest bit stands for.
 pub fn PairMasks.lowest_in(self, word: Word) -> Pair {
+  claim @steps.bit(result) == 64 * word.at + word.bits.trailing_zeros()
+  claim if word.bits != 0 { result.step < 64 * @steps.words_per_cell }
+
   (first, part) = (Int(word.at) / @steps.words_per_cell, Int(word.at) % @steps.words_per_cell)
   Pair { first: u32(first), step: u32(64 * part + word.bits.trailing_zeros()) }
 }
 
+// Each pair in the word has this cell.
+pub spec fn PairMasks.all_touch(self, word: Word, cell: Int) -> Bool {
+  opaque
+
+  every pair: Pair {
+    if @steps.is_pair(pair, @area) and word.has(@steps.bit(pair)) {
+      pair.first == cell or @steps.second_of(pair, @area) == cell
+    }
+  }
+}
+
 // Visits the words of a mask that has every pair that uses the cell, and no other useful one.
 pub inline fn PairMasks.each_touching(self, cell: u32, visit: fn(Word)) {
+  require cell < @area.cell_count()
+
   for part in 0..@steps.words_per_cell {
-    visit(Word { at: u32(Int(cell) * @steps.words_per_cell + part), bits: u64.max_value() })
+    word = Word { at: u32(Int(cell) * @steps.words_per_cell + part), bits: u64.max_value() }
+    proof all_start_at(self, word, cell, part)
+    visit(word)
   }
 
   for step, first in @firsts.chunk(cell, @steps.per_cell())[..@steps.all.size] {
-    visit(@bit_of(Pair { first, step: u32(step) }))
+    word = @bit_of(Pair { first, step: u32(step) })
+    prove first == entry(@firsts, @steps, cell, step)
+    proof all_end_at(self, word, cell, Pair { first, step: u32(step) })
+    visit(word)
   }
 }
 

@@ -3,11 +3,15 @@
 // It takes the pair that does the most for the placements that have the fewest pairs left. If that
 // leads nowhere, it backs up and rules the pair out, along with its mirror images. A bound on what
 // the free cells could still spoil ends most hopeless lines early.
-import ./masks { Word }
+import ./defense { Pairing }
+import ./denial { defends }
+import ./masks { Word, is_in, is_set }
 import ./outcome { Outcome, Report }
 import ./pair_masks { Pair, PairMasks }
 import ./symmetry { Symmetry }
 import ./undo_set { UndoSet }
+
+part proofs/search
 
 // A placement's weight is this, divided by the square of its number of live pairs.
 const weight_scale = 1 << 20
@@ -82,7 +86,13 @@ fn Search.run(edit self, effort: Int) -> Outcome {
 
 // Takes each pair that's the last one in an open placement. Returns false at a dead end.
 fn Search.make_forced_moves(edit self) -> Bool {
+  require @open_count <= @placements.size
+  claim @continues(old self)
+  claim if result { @loses_nothing(old self) and @is_surveyed() } else { (old self).is_hopeless() }
+
   loop {
+    invariant @continues(old self), @loses_nothing(old self)
+
     before = @taken.size
     if not @survey() { return false }
     if @taken.size == before { return true }
@@ -91,34 +101,96 @@ fn Search.make_forced_moves(edit self) -> Bool {
 
 // Closes the placements that have been spoiled, and counts the others' live pairs.
 simd fn Search.survey(edit self) -> Bool {
+  require @open_count <= @placements.size
+  claim @continues(old self)
+  claim if result { @loses_nothing(old self) } else { (old self).is_hopeless() }
+  claim if result and @taken.size == old @taken.size { @is_surveyed() }
+
   var at = 0
   while at < @open_count {
-    mask = @table.inside.mask(@placements[at].placement)
-    @tests += mask.size
-    var options = 0, spoilers: u64 = 0
-    for word in mask {
-      options += @live.within(word).count_ones()
-      spoilers |= word.bits & @taken_bits[word.at]
+    invariant @continues(old self), @loses_nothing(old self), @taken.size >= old @taken.size
+    invariant if @taken.size == old @taken.size {
+      every i in 0..at { @is_unspoiled(@placements[i]) }
     }
 
+    spec before = self
+    mask = @table.inside.mask(@placements[at].placement)
+    @tests += mask.size
+    (options, spoilers) = @count_options(mask)
     if spoilers == 0 and options > 1 {
       @placements[at].options = u32(options)
+      proof reordering(old self, before, self, at, at)
       at += 1
       continue
     }
 
-    if spoilers == 0 { @take_pair(@first_live_pair(mask) else return false) }
+    if spoilers == 0 {
+      proof needing_a_pair(self, at)
+      pair = @first_live_pair(mask) else return false
+      proof forcing(self, mask, pair)
+      @take_pair(pair)
+    }
 
+    spec unswapped = self
     @open_count -= 1
     @placements.swap(at, @open_count)
+    proof reordering(old self, unswapped, self, at, @open_count)
   }
 
   true
 }
 
-fn Search.first_live_pair(self, mask: [Word]) -> Pair? {
-  for word in mask {
+// Returns the number of live pairs in the mask, and a word that's 0 if it has no taken pair.
+inline fn Search.count_options(self, mask: [Word]) -> (Int, u64) {
+  claim if result.0 <= 1 { has_one_at_most(@live, mask) }
+  claim if result.1 == 0 {
+    every bit: Int { not (is_in(mask, bit) and is_set(@taken_bits, bit)) }
+  }
+
+  var options = 0, spoilers: u64 = 0
+  for at, word in mask {
+    invariant options >= 0, if options <= 1 { has_one_at_most(@live, mask[..at]) }
+    invariant if options == 0 {
+      every bit: Int { not (is_in(mask[..at], bit) and @live.has(bit)) }
+    }
+
+    invariant if spoilers == 0 {
+      every bit: Int { not (is_in(mask[..at], bit) and is_set(@taken_bits, bit)) }
+    }
+
     bits = @live.within(word)
+    options += bits.count_ones()
+    spoilers |= word.bits & @taken_bits[word.at]
+    proof masks.combining(word.bits, @taken_bits[word.at])
+    prove if bits != 0 { bits.count_ones() > 0 }
+    prove if bits.count_ones() == 1 {
+      every bit in 0..64 {
+        if masks.has_bit(bits, bit) { bit == bits.trailing_zeros() }
+      }
+    }
+  }
+
+  (options, spoilers)
+}
+
+fn Search.first_live_pair(self, mask: [Word]) -> Pair? {
+  claim if result is some(pair) {
+    bit = @table.steps.bit(pair)
+    is_in(mask, bit) and @live.has(bit) and pair.step < 64 * @table.steps.words_per_cell
+  } else {
+    every bit: Int { not (is_in(mask, bit) and @live.has(bit)) }
+  }
+
+  for at, word in mask {
+    invariant every bit: Int { not (is_in(mask[..at], bit) and @live.has(bit)) }
+
+    bits = @live.within(word)
+    prove if bits != 0 {
+      Word { at: word.at, bits }.has(64 * word.at + bits.trailing_zeros())
+    } by {
+      masks.lowest_bit(bits)
+    }
+
     if bits != 0 { return @table.lowest_in(Word { at: word.at, bits }) }
   }
 
@@ -303,14 +375,44 @@ inline fn Search.best_pair(self, is_wanted: fn(Offer) -> Bool) -> Pair {
 }
 
 fn Search.take_pair(edit self, pair: Pair) {
-  @taken.push(pair)
-  bit = @table.bit_of(pair)
-  @taken_bits[bit.at] |= bit.bits
-  for cell in [pair.first, @table.seconds[@table.slot(pair)]] {
-    @table.each_touching(cell, word => @live.remove_word(word))
+  claim @live.remembers(old @live), @taken.size == old @taken.size + 1
+  claim every pairing: Pairing {
+    if (old self).admits(pairing) and @table.steps.is_used(pair, pairing) { @admits(pairing) }
   }
 
+  @taken.push(pair)
+  bit = @table.bit_of(pair)
+  proof masks.combining(@taken_bits.get(bit.at) else 0, bit.bits)
+  @taken_bits[bit.at] |= bit.bits
+  prove every number: Int {
+    if bit.has(number) or is_set(old @taken_bits, number) { is_set(@taken_bits, number) }
+  }
+
+  second = @table.seconds[@table.slot(pair)]
+  remove_touching(edit @live, @table, pair.first)
+  remove_touching(edit @live, @table, second)
   @tests += 2 * @table.steps.all.size
+  prove every pairing: Pairing, other: Pair {
+    if defends(pairing, @table.shapes, @table.area)
+        and @table.steps.is_used(pair, pairing)
+        and @table.steps.is_used(other, pairing)
+        and (old self).can_use(other) {
+      @can_use(other)
+    }
+  } by {
+    pair_masks.used_pairs_are_apart(@table.steps, pairing, @table.shapes, pair, other)
+  }
+}
+
+inline fn remove_touching(edit live: UndoSet, table: PairMasks, cell: u32) {
+  claim live.remembers(old live), only_lost_touching(old live, live, table, cell)
+
+  table.each_touching(cell, word => {
+    invariant live.remembers(old live), only_lost_touching(old live, live, table, cell)
+
+    prove table.all_touch(word, cell)
+    live.remove_word(word)
+  })
 }
 
 // Undoes the last choice and rules its pair out. Returns false if there's none to undo.

@@ -1,17 +1,49 @@
 // A set of numbers that only shrinks as the search goes deeper, and is restored as it backs up.
-import ./masks { Word }
+import ./masks { Word, is_set }
 
 // The trail holds the bits that have been removed, oldest first.
 pub type UndoSet { words: List<u64>, trail: List<Word> }
 
-pub fn UndoSet.of(words: [u64]) -> UndoSet { UndoSet { words: copy words, trail: [] } }
+pub spec fn UndoSet.has(self, number: Int) -> Bool { is_set(@words, number) }
+
+// Says whether the number was in the set when the mark was taken.
+pub spec fn UndoSet.had(self, mark: Int, number: Int) -> Bool {
+  @has(number) or any at, word in @trail { at >= mark and word.has(number) }
+}
+
+// Restoring one of the earlier set's marks would give the same numbers as it would have then.
+pub spec fn UndoSet.remembers(self, earlier: UndoSet) -> Bool {
+  earlier.mark() <= @mark() and every mark: Size, number: Int {
+    if mark <= earlier.mark() { @had(mark, number) == earlier.had(mark, number) }
+  }
+}
+
+pub fn UndoSet.of(words: [u64]) -> UndoSet {
+  claim every number: Int { result.has(number) == is_set(words, number) }
+
+  UndoSet { words: copy words, trail: [] }
+}
 
 // Returns those of the word's bits that are in the set.
-pub inline fn UndoSet.within(self, word: Word) -> u64 { word.bits & @words[word.at] }
+pub inline fn UndoSet.within(self, word: Word) -> u64 {
+  claim every number: Int {
+    Word { at: word.at, bits: result }.has(number) == (word.has(number) and @has(number))
+  }
+
+  proof masks.combining(word.bits, @words.get(word.at) else 0)
+  word.bits & @words[word.at]
+}
 
 // It's quicker to record a word that removes nothing than to test for one.
 pub inline fn UndoSet.remove_word(edit self, word: Word) {
+  claim every number: Int {
+    @has(number) == ((old self).has(number) and not word.has(number))
+  }
+
+  claim @remembers(old self)
+
   removed = @within(word)
+  proof masks.combining(@words[word.at], removed)
   @words[word.at] ^= removed
   @trail.push(Word { at: word.at, bits: removed })
 }
@@ -20,6 +52,21 @@ pub fn UndoSet.mark(self) -> Size { @trail.size }
 
 // Puts back all that has been removed since the mark was taken.
 pub fn UndoSet.restore(edit self, mark: Size) {
-  for word in @trail[mark..] { @words[word.at] |= word.bits }
+  claim @mark() == mark
+  claim every number: Int { @has(number) == (old self).had(mark, number) }
+  claim every earlier: Size, number: Int {
+    if earlier <= mark { @had(earlier, number) == (old self).had(earlier, number) }
+  }
+
+  for done, word in @trail[mark..] {
+    invariant every number: Int {
+      @has(number)
+        == ((old self).has(number) or any at in mark..mark + done { @trail[at].has(number) })
+    }
+
+    proof masks.combining(@words.get(word.at) else 0, word.bits)
+    @words[word.at] |= word.bits
+  }
+
   @trail.truncate(mark)
 }

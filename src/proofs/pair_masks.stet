@@ -246,3 +246,70 @@ proof fn either_end(pairing: Pairing, shapes: [Shape], x1: Int, y1: Int, x2: Int
   denial.step_of_cell(pairing, x1, y1)
   defense.mutual_repeats(pairing, x1, y1)
 }
+
+pub proof fn bits_differ(steps: Steps, a: Pair, b: Pair) {
+  require a.step < 64 * steps.words_per_cell, b.step < 64 * steps.words_per_cell
+  claim if steps.bit(a) == steps.bit(b) { a == b }
+}
+
+pub proof fn word_of_pair(steps: Steps, pair: Pair, first: Int, part: Int) {
+  require pair.step < 64 * steps.words_per_cell, 0 <= part < steps.words_per_cell
+  claim (steps.bit(pair) / 64 == first * steps.words_per_cell + part)
+    == (pair.first == first and pair.step / 64 == part)
+}
+
+proof fn all_start_at(table: PairMasks, word: Word, cell: Int, part: Int) {
+  require 0 <= part < table.steps.words_per_cell,
+    word.at == cell * table.steps.words_per_cell + part
+  claim table.all_touch(word, cell)
+
+  prove every pair: Pair {
+    if table.steps.is_pair(pair, table.area) and word.has(table.steps.bit(pair)) {
+      pair.first == cell
+    }
+  } by {
+    word_of_pair(table.steps, pair, cell, part)
+  }
+}
+
+proof fn all_end_at(table: PairMasks, word: Word, cell: Int, only: Pair) {
+  require 0 <= cell < table.area.width * table.area.height, only.step < table.steps.all.size
+  require only.first == entry(table.firsts, table.steps, cell, only.step)
+  require every bit: Int {
+    if word.has(bit) { bit == table.steps.bit(only) }
+  }
+
+  claim table.all_touch(word, cell)
+
+  step = table.steps.all[only.step]
+  denial.shifting_back(table.area, cell, -step.dx, -step.dy)
+  prove table.steps.second_of(only, table.area) == cell
+  prove every pair: Pair {
+    if table.steps.is_pair(pair, table.area) and word.has(table.steps.bit(pair)) { pair == only }
+  } by {
+    bits_differ(table.steps, pair, only)
+  }
+}
+
+// Two different pairs that a pairing uses have four different cells.
+pub proof fn used_pairs_are_apart(
+  steps: Steps,
+  pairing: Pairing,
+  shapes: [Shape],
+  a: Pair,
+  b: Pair,
+) {
+  require defends(pairing, shapes, pairing.area),
+    steps.is_used(a, pairing),
+    steps.is_used(b, pairing)
+  claim a.first != steps.second_of(b, pairing.area), b.first != steps.second_of(a, pairing.area)
+  claim if a != b {
+    a.first != b.first and steps.second_of(a, pairing.area) != steps.second_of(b, pairing.area)
+  }
+
+  denial.step_back(pairing, shapes, a.first)
+  denial.step_back(pairing, shapes, b.first)
+  denial.partners_are_mutual(pairing, shapes, a.first)
+  denial.partners_are_mutual(pairing, shapes, b.first)
+  prove is_forward(steps.all[a.step]) and is_forward(steps.all[b.step])
+}
