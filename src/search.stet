@@ -3,6 +3,7 @@
 // It takes the pair that does the most for the placements that have the fewest pairs left. If that
 // leads nowhere, it backs up and rules the pair out, along with its mirror images. A bound on what
 // the free cells could still spoil ends most hopeless lines early.
+import ./counting
 import ./defense { Pairing }
 import ./denial { defends }
 import ./masks { Word, is_in, is_set }
@@ -11,7 +12,7 @@ import ./pair_masks { Pair, PairMasks }
 import ./symmetry { Symmetry }
 import ./undo_set { UndoSet }
 
-part proofs/search
+part proofs/search, proofs/search_prices
 
 // A placement's weight is this, divided by the square of its number of live pairs.
 const weight_scale = 1 << 20
@@ -72,6 +73,8 @@ pub fn run(table: PairMasks, effort: Int) -> Report {
 }
 
 fn Search.run(edit self, effort: Int) -> Outcome {
+  require @lots.size == @table.area.cell_count()
+
   while @tests < effort {
     if @make_forced_moves() {
       if @open_count == 0 { return :found(@table.pairing(@taken)) }
@@ -201,9 +204,9 @@ fn Search.first_live_pair(self, mask: [Word]) -> Pair? {
 // Returns false if that's too little. Otherwise it rules out each pair that would waste more than
 // there is to spare, and then takes a pair.
 fn Search.prune_and_choose(edit self) -> Bool {
-  needed = @weigh_placements()
-  @collect_offers()
-  spare = @lower_prices() - 2 * needed
+  proved require @is_surveyed(), @lots.size == @table.area.cell_count()
+
+  spare = @price_cells()
   if spare < 0 { return false }
   if @is_tight is none { @is_tight = @lots.any(lot => lot.price > spare) }
 
@@ -230,46 +233,122 @@ fn Search.prune_and_choose(edit self) -> Bool {
   true
 }
 
+// Returns how far the prices come to more than the open placements need.
+inline fn Search.price_cells(edit self) -> Int {
+  proved require @is_surveyed(), @lots.size == @table.area.cell_count()
+  claim @continues(old self), @loses_nothing(old self), @lots.size == old @lots.size
+  claim every pairing: Pairing {
+    if (old self).admits(pairing) { @is_bounded(pairing, result) }
+  }
+
+  needed = @weigh_placements()
+  @collect_offers()
+  spare = @lower_prices() - 2 * needed
+  prove every pairing: Pairing {
+    if (old self).admits(pairing) { @admits(pairing) and @is_bounded(pairing, spare) }
+  } by {
+    pricing(old self, self, pairing, needed)
+  }
+
+  spare
+}
+
 // Returns the total weight. Dead pairs get gains too, which is quicker than skipping them.
 simd fn Search.weigh_placements(edit self) -> Int {
+  require @open_count <= @placements.size
+  claim result == @placements[..@open_count].sum(open => weight_of(open, @is_tight != false))
+  claim are_weighed(@gains, @table, @placements[..@open_count], @is_tight != false)
+
   edit gains = @gains[..]
   gains.fill(0)
   (per_word, is_even) = (@table.steps.per_word, @is_tight != false)
   var total = 0, tests = gains.size / 8
-  for open in @placements[..@open_count] {
+  spec opens = @placements[..@open_count]
+  for at, open in @placements[..@open_count] {
+    invariant total == opens[..at].sum(done => weight_of(done, is_even))
+    invariant are_weighed(gains, @table, opens[..at], is_even)
+
     weight = if is_even { 1 } else { 1 + Int(weight_scale / open.options / open.options) }
     total += weight
-    for word in @table.inside.mask(open.placement) {
-      var remaining = word.bits
-      start = Int(word.at) * per_word
-      tests += remaining.count_ones()
-      while remaining != 0 {
-        gains[start + remaining.trailing_zeros()] += weight
-        remaining &= remaining - 1
-      }
-    }
+    spec before = gains
+    tests += add_weight(edit gains, @table.inside.mask(open.placement), per_word, weight)
+    proof weighing(before, gains, @table, opens[..at], open, is_even)
+    prove opens[..at + 1] == opens[..at] + [open]
   }
 
   @tests += tests
   total
 }
 
+// Adds to the gain of each pair in the mask, and returns how many there are.
+inline fn add_weight(edit gains: [Int], mask: [Word], per_word: Size, weight: Int) -> Int {
+  proved require weight >= 0
+  claim have_gained(old gains, gains, mask, per_word, weight)
+
+  var count = 0
+  for at, word in mask {
+    invariant have_gained(old gains, gains, mask[..at], per_word, weight)
+
+    spec before = gains
+    var remaining = word.bits
+    start = Int(word.at) * per_word
+    count += remaining.count_ones()
+    while remaining != 0 {
+      invariant every slot, gain in gains { gain >= before[slot] }
+      invariant every bit in 0..64 {
+        if masks.has_bit(word.bits, bit) and not masks.has_bit(remaining, bit) {
+          start + bit < gains.size and gains[start + bit] >= before[start + bit] + weight
+        }
+      }
+
+      proof masks.lowest_bit(remaining)
+      gains[start + remaining.trailing_zeros()] += weight
+      remaining &= remaining - 1
+    }
+  }
+
+  count
+}
+
 // Lists the live pairs that spoil something, and prices each cell at its best pair's gain.
 simd fn Search.collect_offers(edit self) {
+  claim @has_collected(old self, @lots.size)
+  claim @has_offered(old @live, 64 * (@lots.size * @table.steps.words_per_cell))
+  claim every offer in @offers { offer.pair.first < @lots.size }
+
   @offers.clear()
   @lots.fill(Lot {})
   steps = @table.steps
   for first in 0..@lots.size {
+    invariant @has_collected(old self, first), @offers.size == start_of(@lots, first)
+    invariant @has_offered(old @live, 64 * (first * steps.words_per_cell))
+
     var price = @lots[first].price
     for part in 0..steps.words_per_cell {
+      invariant @has_collected(old self, first)
+      invariant @has_offered(old @live, 64 * (first * steps.words_per_cell + part))
+
       at = u32(first * steps.words_per_cell + part)
       var remaining = @live.within(Word { at, bits: u64.max_value() }), useless: u64 = 0
+      spec var next = 0
+      prove @is_live_from(at, 0, remaining) by {
+        prove every bit in 0..64 { Word { at, bits: u64.max_value() }.has(64 * at + bit) }
+      }
+
       while remaining != 0 {
+        invariant @has_collected(old self, first), @has_offered(old @live, 64 * at + next)
+        invariant @is_live_from(at, next, remaining), @are_useless(at, useless)
+
+        proof masks.lowest_bit(remaining)
         bit = remaining.trailing_zeros()
         remaining &= remaining - 1
         slot = Int(at) * steps.per_word + bit
         (gain, second) = (@gains[slot], @table.seconds[slot])
+        prove gain == gain_at(@gains, steps.per_word, 64 * at + bit)
+        prove @has_offered(old @live, 64 * at + bit)
+        spec next = bit + 1
         if gain == 0 {
+          proof masks.setting_a_bit(useless, bit)
           useless |= u64(1) << bit
           continue
         }
@@ -277,9 +356,12 @@ simd fn Search.collect_offers(edit self) {
         price = max(price, gain)
         @lots[second].price = max(@lots[second].price, gain)
         pair = Pair { first: u32(first), step: u32(64 * part + bit) }
+        prove steps.bit(pair) == 64 * at + bit
+        proof pair_masks.second_at(@table, pair, slot)
         @offers.push(Offer { pair, second, worth: 2 * gain })
       }
 
+      prove @has_offered(old @live, 64 * at + 64)
       @live.remove_word(Word { at, bits: useless })
     }
 
@@ -292,10 +374,22 @@ simd fn Search.collect_offers(edit self) {
 
 // Lowers each price in turn, as far as its pairs allow, and returns their sum.
 fn Search.lower_prices(edit self) -> Int {
+  proved require are_grouped(@offers, @lots, @lots.size), every lot in @lots { lot.floor == 0 }
+  proved require every offer in @offers { offer.pair.first < @lots.size }
+  claim result == @lots.sum(lot => lot.price), every lot in @lots { lot.price >= 0 }
+  claim @lots.size == old @lots.size
+
+  // No pair is worth more than its two cells cost.
+  claim every offer in @offers {
+    offer.second == offer.pair.first or (offer.second < @lots.size and waste(@lots, offer) >= 0)
+  }
+
   edit lots = @lots[..]
   if @table.area.kind == :patch {
     // A pair that wraps around has its second cell's turn first.
     for offer in @offers {
+      invariant only_floors_rose(old @lots, lots)
+
       if offer.second > offer.pair.first { continue }
       asked = offer.worth - lots[offer.pair.first].price
       lots[offer.second].floor = max(lots[offer.second].floor, asked)
@@ -304,15 +398,42 @@ fn Search.lower_prices(edit self) -> Int {
 
   var total = 0, start = 0
   for cell in 0..lots.size {
+    invariant every i, lot in lots {
+      lot.offers_end == (old @lots)[i].offers_end and lot.floor >= 0
+    }
+
+    invariant start == start_of(old @lots, cell), total == lots[..cell].sum(lot => lot.price)
+    invariant every i in 0..cell { lots[i].price >= 0 }
+    invariant every offer in @offers {
+      if offer.pair.first < cell { is_paid_for(lots, offer, cell) }
+    }
+
     offers = @offers[start..lots[cell].offers_end]
+    prove every offer in @offers {
+      if offer.pair.first == cell { offers.has(offer) }
+    }
+
     start = lots[cell].offers_end
     var price = lots[cell].floor
-    for offer in offers { price = max(price, offer.worth - lots[offer.second].price) }
-    for offer in offers {
+    for at, offer in offers {
+      invariant price >= lots[cell].floor
+      invariant every done in offers[..at] {
+        done.second < lots.size and price >= done.worth - lots[done.second].price
+      }
+
+      price = max(price, offer.worth - lots[offer.second].price)
+    }
+
+    spec before = lots
+    for at, offer in offers {
+      invariant only_floors_rose(before, lots)
+      invariant every done in offers[..at] { lots[done.second].floor >= done.worth - price }
+
       lots[offer.second].floor = max(lots[offer.second].floor, offer.worth - price)
     }
 
     lots[cell].price = price
+    prove lots[..cell].sum(lot => lot.price) == before[..cell].sum(lot => lot.price)
     total += price
   }
 
@@ -322,8 +443,19 @@ fn Search.lower_prices(edit self) -> Int {
 
 // Returns false if there were none.
 fn Search.drop_wasteful_offers(edit self, spare: Int) -> Bool {
+  claim @live.remembers(old @live), @keeps_thrifty(old @live, old @offers, spare)
+  claim every offer in old @offers { waste(@lots, offer) > spare or @offers.has(offer) }
+
   var kept = 0
   for at in 0..@offers.size {
+    invariant @live.remembers(old @live), @keeps_thrifty(old @live, old @offers, spare)
+    invariant kept <= at,
+      @offers.size == old @offers.size,
+      every i in at..@offers.size { @offers[i] == (old @offers)[i] }
+    invariant every offer in (old @offers)[..at] {
+      waste(@lots, offer) > spare or any i in 0..kept { @offers[i] == offer }
+    }
+
     offer = @offers[at]
     if @lots[offer.pair.first].price + @lots[offer.second].price - offer.worth > spare {
       @live.remove_word(@table.bit_of(offer.pair))
@@ -341,8 +473,19 @@ fn Search.drop_wasteful_offers(edit self, spare: Int) -> Bool {
 // Returns the best pair for the placement that has the fewest, or for a cell that has fewer still
 // and costs too much to leave out. Returns none if such a cell has no pair.
 fn Search.scarcest_pair(self, spare: Int) -> Pair? {
+  proved require @is_surveyed()
+  claim if result is none {
+    any cell, lot in @lots {
+      lot.price > spare and not @offers.any(offer => offer.touches(cell))
+    }
+  }
+
   var counts = List.filled(@lots.size, u32(0))
-  for offer in @offers {
+  for at, offer in @offers {
+    invariant every cell, count in counts {
+      count > 0 or not @offers[..at].any(done => done.touches(cell))
+    }
+
     counts[offer.pair.first] += 1
     counts[offer.second] += 1
   }
@@ -350,6 +493,12 @@ fn Search.scarcest_pair(self, spare: Int) -> Pair? {
   open = @placements[..@open_count].min_by(open => open.options) else panic("one is open")
   var scarcest: Size? = none, fewest = open.options
   for cell, count in counts {
+    invariant fewest > 0
+      or (scarcest is some(found)
+        and found < counts.size
+        and counts[found] == 0
+        and @lots[found].price > spare)
+
     if count < fewest and @lots[cell].price > spare { (scarcest, fewest) = (cell, count) }
   }
 

@@ -313,3 +313,18 @@ pub proof fn used_pairs_are_apart(
   denial.partners_are_mutual(pairing, shapes, b.first)
   prove is_forward(steps.all[a.step]) and is_forward(steps.all[b.step])
 }
+
+pub proof fn second_at(table: PairMasks, pair: Pair, slot: Int) {
+  require slot == table.steps.bit(pair) / 64 * table.steps.per_word + pair.step % 64
+  claim if table.steps.is_pair(pair, table.area) {
+    (table.seconds.get(slot) else 0) == table.steps.second_of(pair, table.area)
+  }
+
+  if table.steps.is_pair(pair, table.area) {
+    prove entry(table.seconds, table.steps, pair.first, pair.step)
+      == table.steps.second_of(pair, table.area)
+    prove slot == pair.first * (table.steps.per_word * table.steps.words_per_cell) + pair.step by {
+      cases table.steps.all.size <= 64
+    }
+  }
+}

@@ -1,0 +1,279 @@
+// Why the complete search's prices only end lines that are hopeless, and only drop pairs that no
+// pairing uses.
+part of search
+
+spec fn weight_of(open: Open, is_even: Bool) -> Int {
+  claim result > 0
+
+  if is_even or open.options == 0 { 1 } else { 1 + weight_scale / open.options / open.options }
+}
+
+spec fn gain_at(gains: [Int], per_word: Int, bit: Int) -> Int {
+  gains.get(bit / 64 * per_word + bit % 64) else 0
+}
+
+// Each pair's gain is at least the weight of the placements that contain it.
+spec fn are_weighed(gains: [Int], table: PairMasks, opens: [Open], is_even: Bool) -> Bool {
+  every bit: Int {
+    gain_at(gains, table.steps.per_word, bit)
+      >= opens.sum(open => if is_in(row(table, open), bit) { weight_of(open, is_even) } else { 0 })
+  }
+}
+
+spec fn have_gained(before: [Int], after: [Int], mask: [Word], per_word: Int, weight: Int) -> Bool {
+  every bit: Int {
+    gain_at(after, per_word, bit)
+      >= gain_at(before, per_word, bit) + if is_in(mask, bit) { weight } else { 0 }
+  }
+}
+
+proof fn weighing(
+  before: [Int],
+  after: [Int],
+  table: PairMasks,
+  opens: [Open],
+  open: Open,
+  is_even: Bool,
+) {
+  require are_weighed(before, table, opens, is_even)
+  require have_gained(
+    before,
+    after,
+    row(table, open),
+    table.steps.per_word,
+    weight_of(open, is_even),
+  )
+  claim are_weighed(after, table, opens + [open], is_even)
+}
+
+spec fn Search.keeps_useful(self, before: UndoSet) -> Bool {
+  every bit: Int {
+    @live.has(bit) or not before.has(bit) or gain_at(@gains, @table.steps.per_word, bit) == 0
+  }
+}
+
+spec fn is_offer(table: PairMasks, gains: [Int], offer: Offer) -> Bool {
+  offer.pair.step < 64 * table.steps.words_per_cell
+    and offer.worth == 2 * gain_at(gains, table.steps.per_word, table.steps.bit(offer.pair))
+    and if table.steps.is_pair(offer.pair, table.area) {
+      offer.second == table.steps.second_of(offer.pair, table.area)
+    }
+}
+
+// There's one offer for each pair before `end` that was live, and has a gain.
+spec fn Search.has_offered(self, before: UndoSet, end: Int) -> Bool {
+  steps = @table.steps
+  (every offer in @offers {
+    is_offer(@table, @gains, offer) and steps.bit(offer.pair) < end
+  })
+    and @offers.all_distinct(offer => offer.pair)
+    and every bit: Int {
+      if bit < end and before.has(bit) and gain_at(@gains, steps.per_word, bit) != 0 {
+        any offer in @offers { steps.bit(offer.pair) == bit }
+      }
+    }
+}
+
+spec fn start_of(lots: [Lot], cell: Int) -> Int {
+  if lots.get(cell - 1) is some(lot) { lot.offers_end } else { 0 }
+}
+
+// The offers of each of the first `count` cells are where its lot says.
+spec fn are_grouped(offers: [Offer], lots: [Lot], count: Int) -> Bool {
+  every i, offer in offers {
+    if offer.pair.first < count {
+      start_of(lots, offer.pair.first) <= i < start_of(lots, offer.pair.first + 1)
+    }
+  }
+}
+
+// The offers of the cells before `first` are in place, and any others are its own.
+spec fn Search.has_collected(self, start: Search, first: Int) -> Bool {
+  @live.remembers(start.live)
+    and @keeps_useful(start.live)
+    and @lots.size == start.lots.size
+    and (every lot in @lots { lot.floor == 0 })
+    and are_grouped(@offers, @lots, first)
+    and @offers.size >= start_of(@lots, first)
+    and every i, offer in @offers {
+      offer.pair.first < first or (offer.pair.first == first and i >= start_of(@lots, first))
+    }
+}
+
+// These are the live bits of one word, from `next` on.
+spec fn Search.is_live_from(self, at: Int, next: Int, bits: u64) -> Bool {
+  0 <= next <= 64 and every bit in 0..64 {
+    masks.has_bit(bits, bit) == (bit >= next and @live.has(64 * at + bit))
+  }
+}
+
+spec fn Search.are_useless(self, at: Int, bits: u64) -> Bool {
+  every bit in 0..64 {
+    if masks.has_bit(bits, bit) { gain_at(@gains, @table.steps.per_word, 64 * at + bit) == 0 }
+  }
+}
+
+spec fn price_of(lots: [Lot], cell: Int) -> Int {
+  if lots.get(cell) is some(lot) { lot.price } else { 0 }
+}
+
+spec fn waste(lots: [Lot], offer: Offer) -> Int {
+  price_of(lots, offer.pair.first) + price_of(lots, offer.second) - offer.worth
+}
+
+spec fn only_floors_rose(before: [Lot], after: [Lot]) -> Bool {
+  after.size == before.size and every i, lot in after {
+    lot.floor >= before[i].floor
+      and lot.price == before[i].price
+      and lot.offers_end == before[i].offers_end
+  }
+}
+
+// The cells before `next` have their final prices, and the others will cost at least their floors.
+spec fn is_paid_for(lots: [Lot], offer: Offer, next: Int) -> Bool {
+  offer.second == offer.pair.first
+    or (lots.get(offer.second) is some(lot)
+      and offer.worth
+        <= price_of(lots, offer.pair.first)
+          + if offer.second < next { lot.price } else { lot.floor })
+}
+
+spec fn Offer.touches(self, cell: Int) -> Bool { @pair.first == cell or @second == cell }
+
+spec fn Search.keeps_thrifty(self, before: UndoSet, offers: [Offer], spare: Int) -> Bool {
+  every bit: Int {
+    @live.has(bit) or not before.has(bit) or any offer in offers {
+      @table.steps.bit(offer.pair) == bit and waste(@lots, offer) > spare
+    }
+  }
+}
+
+// None of the pairing's pairs wastes more than there is to spare, and nor does a cell that's left
+// out.
+spec fn Search.is_bounded(self, pairing: Pairing, spare: Int) -> Bool {
+  steps = @table.steps
+  spare >= 0
+    and (every offer in @offers {
+      waste(@lots, offer) <= spare or not any pair: Pair {
+        steps.is_used(pair, pairing) and steps.bit(pair) == steps.bit(offer.pair)
+      }
+    })
+    and every cell, lot in @lots {
+      lot.price <= spare
+        or any offer in @offers { offer.touches(cell) and waste(@lots, offer) <= spare }
+    }
+}
+
+// Each pair that the pairing has in an open placement has a gain, so it's still live, and on offer.
+proof fn offering(before: Search, after: Search, pairing: Pairing, open: Open, pair: Pair) {
+  require is_priced(before, after),
+    before.admits(pairing),
+    before.placements[..before.open_count].has(open)
+  require before.table.steps.is_used(pair, pairing),
+    is_in(row(before.table, open), before.table.steps.bit(pair))
+  claim after.can_use(pair), any offer in after.offers { offer.pair == pair }
+
+  (table, bit, is_even) = (before.table, before.table.steps.bit(pair), before.is_tight != false)
+  prove is_wanted(table, before.placements, before.open_count, pair)
+  prove before.live.has(bit)
+  prove before.placements[..before.open_count].sum(other => if is_in(row(table, other), bit) {
+    weight_of(other, is_even)
+  } else {
+    0
+  }) > 0
+
+  prove bit < 64 * (after.lots.size * table.steps.words_per_cell)
+  offer = after.offers.first_where(offer => table.steps.bit(offer.pair) == bit) else never
+  pair_masks.bits_differ(table.steps, offer.pair, pair)
+}
+
+spec fn is_priced(before: Search, after: Search) -> Bool {
+  table = before.table
+  identical(after, Search {
+    ..before,
+    live: after.live,
+    gains: after.gains,
+    offers: after.offers,
+    lots: after.lots,
+    tests: after.tests,
+  })
+    and before.open_count <= before.placements.size
+    and before.is_surveyed()
+    and after.lots.size == table.area.width * table.area.height
+    and are_weighed(
+      after.gains,
+      table,
+      before.placements[..before.open_count],
+      before.is_tight != false,
+    )
+    and after.keeps_useful(before.live)
+    and after.has_offered(before.live, 64 * (after.lots.size * table.steps.words_per_cell))
+}
+
+proof fn pricing(before: Search, after: Search, pairing: Pairing, needed: Int) {
+  require is_priced(before, after), before.admits(pairing)
+  require needed
+    == before.placements[..before.open_count].sum(open => weight_of(open, before.is_tight != false))
+  require every lot in after.lots { lot.price >= 0 }
+  require every offer in after.offers {
+    offer.second == offer.pair.first or waste(after.lots, offer) >= 0
+  }
+
+  claim after.admits(pairing),
+    after.is_bounded(pairing, after.lots.sum(lot => lot.price) - 2 * needed)
+
+  (table, steps, opens) = (before.table, before.table.steps, before.placements[..before.open_count])
+  prove every open: Open, pair: Pair {
+    if opens.has(open)
+        and steps.is_used(pair, pairing)
+        and is_in(row(table, open), steps.bit(pair)) {
+      after.can_use(pair) and any offer in after.offers { offer.pair == pair }
+    }
+  } by {
+    offering(before, after, pairing, open, pair)
+  }
+
+  prove after.admits(pairing)
+
+  used = after.offers.filter(offer => steps.is_used(offer.pair, pairing))
+  prove every open in opens {
+    used.any(offer => is_in(row(table, open), steps.bit(offer.pair)))
+  } by {
+    prove steps.is_needed(row(table, open), table.shapes, table.area)
+  }
+
+  counting.covering_gain(
+    used,
+    opens,
+    (open, offer) => is_in(row(table, open), steps.bit(offer.pair)),
+    open => weight_of(open, before.is_tight != false),
+    offer => gain_at(after.gains, steps.per_word, steps.bit(offer.pair)),
+  )
+  prove used.sum(offer => offer.worth)
+    == 2 * used.sum(offer => gain_at(after.gains, steps.per_word, steps.bit(offer.pair)))
+  prove used.all_distinct(offer => offer.pair)
+  prove every a in used, b in used {
+    a.pair.first != b.second
+      and (a.pair == b.pair or (a.pair.first != b.pair.first and a.second != b.second))
+  } by {
+    pair_masks.used_pairs_are_apart(steps, pairing, table.shapes, a.pair, b.pair)
+  }
+
+  counting.slack(
+    used,
+    offer => offer.pair.first,
+    offer => offer.second,
+    offer => offer.worth,
+    after.lots.map(lot => lot.price),
+    2 * needed,
+  )
+  prove every offer: Offer, pair: Pair {
+    if after.offers.has(offer)
+        and steps.is_used(pair, pairing)
+        and steps.bit(pair) == steps.bit(offer.pair) {
+      used.has(offer)
+    }
+  } by {
+    pair_masks.bits_differ(steps, pair, offer.pair)
+  }
+}
