@@ -5,14 +5,14 @@
 // the free cells could still spoil ends most hopeless lines early.
 import ./counting
 import ./defense { Pairing }
-import ./denial { defends }
+import ./denial { defends, has_no_pairing }
 import ./masks { Word, is_in, is_set }
 import ./outcome { Outcome, Report }
 import ./pair_masks { Pair, PairMasks }
-import ./symmetry { Symmetry }
+import ./symmetry { Symmetry, is_symmetry, mirror_defends }
 import ./undo_set { UndoSet }
 
-part proofs/search, proofs/search_prices
+part proofs/search, proofs/search_choices, proofs/search_prices
 
 // A placement's weight is this, divided by the square of its number of live pairs.
 const weight_scale = 1 << 20
@@ -57,6 +57,8 @@ type Search {
 
 // Gives up at the first step after it has made `effort` mask tests.
 pub fn run(table: PairMasks, effort: Int) -> Report {
+  claim if result.outcome is :impossible { has_no_pairing(table.shapes, table.area) }
+
   count = table.inside.size()
   var search = Search {
     table,
@@ -68,15 +70,22 @@ pub fn run(table: PairMasks, effort: Int) -> Report {
     lots: List.filled(table.area.cell_count(), Lot {}),
   }
 
+  proof starting(search)
   outcome = search.run(effort)
   Report { outcome, tests: search.tests }
 }
 
 fn Search.run(edit self, effort: Int) -> Outcome {
-  require @lots.size == @table.area.cell_count()
+  proved require @is_sound()
+  claim if result is :impossible { has_no_pairing(@table.shapes, @table.area) }
 
   while @tests < effort {
-    if @make_forced_moves() {
+    invariant @is_sound()
+
+    spec start = self
+    is_alive = @make_forced_moves()
+    proof continuing(start, self)
+    if is_alive {
       if @open_count == 0 { return :found(@table.pairing(@taken)) }
       if @prune_and_choose() { continue }
     }
@@ -204,15 +213,27 @@ fn Search.first_live_pair(self, mask: [Word]) -> Pair? {
 // Returns false if that's too little. Otherwise it rules out each pair that would waste more than
 // there is to spare, and then takes a pair.
 fn Search.prune_and_choose(edit self) -> Bool {
-  proved require @is_surveyed(), @lots.size == @table.area.cell_count()
+  proved require @is_sound(), @is_surveyed()
+  claim if result { @is_sound() } else { @can_back_up() and is_refuted(@table, @choices) }
 
   spare = @price_cells()
+  proof continuing(old self, self)
   if spare < 0 { return false }
   if @is_tight is none { @is_tight = @lots.any(lot => lot.price > spare) }
 
-  if @drop_wasteful_offers(spare) {
+  spec priced = self
+  prove every pairing: Pairing {
+    if follows(pairing, @table, @choices) { @admits(pairing) and @is_bounded(pairing, spare) }
+  }
+
+  has_dropped = @drop_wasteful_offers(spare)
+  proof dropping(priced, self, spare)
+  if has_dropped {
+    spec dropped = self
     before = @taken.size
-    if not @survey() { return false }
+    is_alive = @survey()
+    proof continuing(dropped, self)
+    if not is_alive { return false }
     if @taken.size != before { return true }
   }
 
@@ -222,6 +243,14 @@ fn Search.prune_and_choose(edit self) -> Bool {
     @best_pair(_ => true)
   }
 
+  @choose(pair)
+  true
+}
+
+inline fn Search.choose(edit self, pair: Pair) {
+  proved require @is_sound(), @is_surveyed()
+  claim @is_sound()
+
   @choices.push(Choice {
     pair,
     taken_count: @taken.size,
@@ -229,8 +258,10 @@ fn Search.prune_and_choose(edit self) -> Bool {
     live_mark: @live.mark(),
   })
 
+  proof choosing(old self, self)
+  spec chosen = self
   @take_pair(pair)
-  true
+  proof continuing(chosen, self)
 }
 
 // Returns how far the prices come to more than the open placements need.
@@ -566,6 +597,9 @@ inline fn remove_touching(edit live: UndoSet, table: PairMasks, cell: u32) {
 
 // Undoes the last choice and rules its pair out. Returns false if there's none to undo.
 fn Search.back_up(edit self) -> Bool {
+  proved require @can_back_up(), is_refuted(@table, @choices)
+  claim if result { @is_sound() } else { has_no_pairing(@table.shapes, @table.area) }
+
   choice = @choices.pop() else return false
   for pair in @taken[choice.taken_count..] {
     bit = @table.bit_of(pair)
@@ -575,14 +609,19 @@ fn Search.back_up(edit self) -> Bool {
   @taken.truncate(choice.taken_count)
   @open_count = choice.open_count
   @live.restore(choice.live_mark)
-  @live.remove_word(@table.bit_of(choice.pair))
+  proof restoring(old self, self)
+  @rule_out(choice.pair)
 
   // These symmetries keep the choices, and so also the pairs that earlier failures ruled out. If an
   // image of the pair led to a pairing, the pair itself would have.
   count = @count_symmetries()
   if count > 1 {
-    for symmetry in @symmetries[..count] {
-      @live.remove_word(@table.bit_of(@table.image(choice.pair, symmetry)))
+    for at in 0..count {
+      invariant @has_marks(), @admits_followers()
+
+      image = @table.image(choice.pair, @symmetries[at])
+      proof mirroring(@table, @choices, @symmetries[at], choice.pair, image)
+      @rule_out(image)
     }
 
     @tests += count * tests_per_image
@@ -591,8 +630,24 @@ fn Search.back_up(edit self) -> Bool {
   true
 }
 
+inline fn Search.rule_out(edit self, pair: Pair) {
+  require pair.step < 64 * @table.steps.words_per_cell
+  proved require @has_marks(), @admits_followers(), is_excluded(@table, @choices, pair)
+  claim @has_marks(), @admits_followers()
+
+  @live.remove_word(@table.bit_of(pair))
+  proof excluding(old self, self, pair)
+}
+
 // Moves the symmetries that keep every choice to the front, and returns how many there are.
 fn Search.count_symmetries(edit self) -> Size {
+  proved require are_sorted_out(@table, @symmetries, @symmetry_counts, @choices)
+  claim @has_symmetries()
+  claim if result > 1 {
+    result <= @symmetries.size
+      and every i in 0..result { fixes(@table, @symmetries[i], @choices, @choices.size) }
+  }
+
   if @symmetry_counts.is_empty() {
     @symmetries = symmetry.all(@table.shapes, @table.area)
     @symmetry_counts.push(@symmetries.size)
@@ -600,10 +655,15 @@ fn Search.count_symmetries(edit self) -> Size {
 
   @symmetry_counts.truncate(@choices.size + 1)
   for depth in @symmetry_counts.size - 1..@choices.size {
+    invariant @has_symmetries(), @symmetry_counts.size == depth + 1
+
     (pair, before) = (@choices[depth].pair, @symmetry_counts[depth])
     if before == 1 { return 1 }
     var count = 0
     for at in 0..before {
+      invariant @has_symmetries(), count <= at
+      invariant every i in 0..count { fixes(@table, @symmetries[i], @choices, depth + 1) }
+
       if @table.image(pair, @symmetries[at]) != pair { continue }
       @symmetries.swap(count, at)
       count += 1

@@ -1,0 +1,241 @@
+// Why the complete search, once it has backed out of every choice, has shown that there's no
+// pairing.
+part of search
+
+// The pairing is a defense, and has each of the chosen pairs.
+spec fn follows(pairing: Pairing, table: PairMasks, choices: [Choice]) -> Bool {
+  defends(pairing, table.shapes, table.area)
+    and every choice in choices { table.steps.is_used(choice.pair, pairing) }
+}
+
+spec fn is_refuted(table: PairMasks, choices: [Choice]) -> Bool {
+  every pairing: Pairing { not follows(pairing, table, choices) }
+}
+
+spec fn is_excluded(table: PairMasks, choices: [Choice], pair: Pair) -> Bool {
+  every pairing: Pairing {
+    not (follows(pairing, table, choices) and table.steps.is_used(pair, pairing))
+  }
+}
+
+spec fn Search.admits_followers(self) -> Bool {
+  every pairing: Pairing {
+    if follows(pairing, @table, @choices) { @admits(pairing) }
+  }
+}
+
+// Undoing the choice at this depth would admit each pairing that follows the earlier ones.
+spec fn can_undo(
+  table: PairMasks,
+  choices: [Choice],
+  placements: [Open],
+  live: UndoSet,
+  depth: Int,
+) -> Bool {
+  opaque
+
+  require 0 <= depth < choices.size
+
+  choice = choices[depth]
+  every pairing: Pairing, pair: Pair {
+    if follows(pairing, table, choices[..depth])
+        and table.steps.is_used(pair, pairing)
+        and is_wanted(table, placements, choice.open_count, pair) {
+      live.had(choice.live_mark, table.steps.bit(pair))
+    }
+  }
+}
+
+spec fn Search.has_marks(self) -> Bool {
+  @open_count <= @placements.size
+    and @lots.size == @table.area.width * @table.area.height
+    and (every j in 0..@choices.size, i in 0..j {
+      @choices[i].live_mark <= @choices[j].live_mark
+        and @choices[i].open_count >= @choices[j].open_count
+    })
+    and every depth, choice in @choices {
+      choice.live_mark <= @live.mark()
+        and @open_count <= choice.open_count
+        and choice.open_count <= @placements.size
+        and can_undo(@table, @choices, @placements, @live, depth)
+    }
+}
+
+// The symmetry leaves each of the first `depth` choices where it is.
+spec fn fixes(table: PairMasks, symmetry: Symmetry, choices: [Choice], depth: Int) -> Bool {
+  is_symmetry(table.shapes, table.area, symmetry) and every i, choice in choices {
+    if i < depth { table.is_image(choice.pair, symmetry, choice.pair) }
+  }
+}
+
+spec fn are_sorted_out(
+  table: PairMasks,
+  symmetries: [Symmetry],
+  counts: [Size],
+  choices: [Choice],
+) -> Bool {
+  (every j in 0..counts.size, i in 0..j { counts[i] >= counts[j] })
+    and every depth, count in counts {
+      count <= symmetries.size
+        and every i in 0..count { fixes(table, symmetries[i], choices, depth) }
+    }
+}
+
+spec fn Search.has_symmetries(self) -> Bool {
+  @symmetry_counts.size <= @choices.size + 1
+    and are_sorted_out(@table, @symmetries, @symmetry_counts, @choices)
+}
+
+spec fn Search.can_back_up(self) -> Bool { @has_marks() and @has_symmetries() }
+
+// This holds before each step of the search.
+spec fn Search.is_sound(self) -> Bool { @can_back_up() and @admits_followers() }
+
+proof fn starting(search: Search) {
+  require every bit: Int { search.live.has(bit) == is_set(search.table.useful, bit) }
+  claim search.admits_followers()
+
+  prove every open: Open, bit: Int {
+    if is_in(row(search.table, open), bit) { is_set(search.table.useful, bit) }
+  } by {
+    word = row(search.table, open).first_where(word => word.has(bit)) else never
+    prove search.table.inside.words.has(word) and bit == 64 * word.at + bit % 64
+  }
+}
+
+proof fn continuing(before: Search, after: Search) {
+  require before.has_marks(), after.continues(before), identical(after.table, before.table)
+  require after.choices == before.choices, after.lots.size == before.lots.size
+  claim after.has_marks()
+
+  prove every depth, choice in after.choices {
+    can_undo(after.table, after.choices, after.placements, after.live, depth)
+  } by {
+    prove can_undo(before.table, before.choices, before.placements, before.live, depth)
+    prove every pair: Pair {
+      if is_wanted(after.table, after.placements, choice.open_count, pair) {
+        is_wanted(before.table, before.placements, choice.open_count, pair)
+      }
+    }
+  }
+}
+
+// If any pairing is left, each cell that costs more than there is to spare still has an offer.
+proof fn dropping(before: Search, after: Search, spare: Int) {
+  require before.has_marks(),
+    after.live.remembers(before.live),
+    after.keeps_thrifty(before.live, before.offers, spare)
+  require identical(after, Search { ..before, live: after.live, offers: after.offers })
+  require every offer in before.offers {
+    waste(before.lots, offer) > spare or after.offers.has(offer)
+  }
+
+  require every pairing: Pairing {
+    if follows(pairing, before.table, before.choices) {
+      before.admits(pairing) and before.is_bounded(pairing, spare)
+    }
+  }
+
+  claim after.has_marks(), after.admits_followers()
+  claim is_refuted(after.table, after.choices) or every cell, lot in after.lots {
+    lot.price <= spare or after.offers.any(offer => offer.touches(cell))
+  }
+
+  continuing(before, after)
+}
+
+proof fn choosing(before: Search, after: Search) {
+  require before.is_sound(),
+    before.is_surveyed(),
+    identical(after, Search { ..before, choices: after.choices })
+  require after.choices.last() is some(choice)
+    and after.choices == before.choices + [choice]
+    and choice.open_count == before.open_count
+    and choice.live_mark == before.live.mark()
+  claim after.is_sound()
+
+  prove every depth in 0..before.choices.size {
+    can_undo(after.table, after.choices, after.placements, after.live, depth)
+  } by {
+    prove can_undo(before.table, before.choices, before.placements, before.live, depth)
+    prove after.choices[..depth] == before.choices[..depth]
+  }
+
+  prove after.choices[..before.choices.size] == before.choices
+  prove can_undo(after.table, after.choices, after.placements, after.live, before.choices.size)
+}
+
+proof fn restoring(before: Search, after: Search) {
+  require before.can_back_up(), is_refuted(before.table, before.choices), before.choices.size > 0
+  require identical(after.table, before.table),
+    after.placements == before.placements,
+    after.lots == before.lots
+  require after.choices == before.choices[..before.choices.size - 1]
+  require after.open_count == before.choices[after.choices.size].open_count
+  require after.live.mark() == before.choices[after.choices.size].live_mark
+  require every bit: Int {
+    after.live.has(bit) == before.live.had(after.live.mark(), bit)
+  }
+
+  require every mark: Size, bit: Int {
+    if mark <= after.live.mark() { after.live.had(mark, bit) == before.live.had(mark, bit) }
+  }
+
+  claim after.has_marks(), after.admits_followers()
+  claim is_excluded(after.table, after.choices, before.choices[after.choices.size].pair)
+  claim are_sorted_out(after.table, before.symmetries, before.symmetry_counts, after.choices)
+
+  prove every depth in 0..after.choices.size {
+    can_undo(after.table, after.choices, after.placements, after.live, depth)
+  } by {
+    prove can_undo(before.table, before.choices, before.placements, before.live, depth)
+    prove after.choices[..depth] == before.choices[..depth]
+  }
+
+  prove can_undo(before.table, before.choices, before.placements, before.live, after.choices.size)
+}
+
+proof fn excluding(before: Search, after: Search, pair: Pair) {
+  require before.has_marks(),
+    before.admits_followers(),
+    is_excluded(before.table, before.choices, pair)
+  require identical(after, Search { ..before, live: after.live }), after.live.remembers(before.live)
+  require pair.step < 64 * before.table.steps.words_per_cell
+  require every bit: Int {
+    after.live.has(bit) == (before.live.has(bit) and bit != before.table.steps.bit(pair))
+  }
+
+  claim after.has_marks(), after.admits_followers()
+
+  continuing(before, after)
+  prove every other: Pair {
+    if before.table.steps.is_pair(other, before.table.area)
+        and before.table.steps.bit(other) == before.table.steps.bit(pair) {
+      other == pair
+    }
+  } by {
+    pair_masks.bits_differ(before.table.steps, other, pair)
+  }
+}
+
+proof fn mirroring(
+  table: PairMasks,
+  choices: [Choice],
+  symmetry: Symmetry,
+  pair: Pair,
+  image: Pair,
+) {
+  require is_excluded(table, choices, pair),
+    fixes(table, symmetry, choices, choices.size),
+    table.is_image(pair, symmetry, image)
+  claim is_excluded(table, choices, image)
+
+  prove every pairing: Pairing {
+    not (follows(pairing, table, choices) and table.steps.is_used(image, pairing))
+  } by {
+    if follows(pairing, table, choices) {
+      mirror_defends(pairing, table.shapes, symmetry)
+      prove follows(symmetry.mirror(pairing), table, choices)
+    }
+  }
+}
