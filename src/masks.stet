@@ -1,37 +1,12 @@
 // Bitmasks of any width. Only the words that have a bit set are stored, so a small shape takes a
 // few words however large the board is.
 
+part proofs/masks
+
 // Bits 64 * at to 64 * at + 63 of a mask.
 pub data Word { at: u32, bits: u64 }
 
 pub spec fn has_bit(bits: u64, bit: Int) -> Bool { 0 <= bit < 64 and (bits >> bit) & 1 == 1 }
-
-pub proof fn setting_a_bit(bits: u64, set: Int) {
-  require 0 <= set < 64
-  claim every bit in 0..64 {
-    has_bit(bits | u64(1) << set, bit) == (bit == set or has_bit(bits, bit))
-  }
-}
-
-// This is how each loop over a word's bits gets to the next.
-pub proof fn lowest_bit(bits: u64) {
-  require bits != 0
-  claim has_bit(bits, bits.trailing_zeros()),
-    bits.count_ones() == (bits & (bits - 1)).count_ones() + 1
-  claim every bit in 0..64 {
-    if has_bit(bits, bit) { bit >= bits.trailing_zeros() }
-  }
-
-  claim every bit in 0..64 {
-    has_bit(bits & (bits - 1), bit) == (has_bit(bits, bit) and bit != bits.trailing_zeros())
-  }
-}
-
-pub proof fn combining(a: u64, b: u64) {
-  claim every bit in 0..64 { has_bit(a & b, bit) == (has_bit(a, bit) and has_bit(b, bit)) }
-  claim every bit in 0..64 { has_bit(a | b, bit) == (has_bit(a, bit) or has_bit(b, bit)) }
-  claim every bit in 0..64 { has_bit(a ^ b, bit) == (has_bit(a, bit) != has_bit(b, bit)) }
-}
 
 pub spec fn Word.has(self, bit: Int) -> Bool {
   bit >= 0 and @at == bit / 64 and has_bit(@bits, bit % 64)
@@ -78,9 +53,21 @@ pub inline fn Masks.mask(self, index: Int) -> [Word] {
 // Adds the mask that has these bits set. They have to be in ascending order.
 pub fn Masks.push(edit self, bits: [Size]) {
   require bits.is_sorted()
+  claim @rows() == (old self).rows() + [@words[old @words.size..]]
+  claim every bit: Int {
+    is_in(@words[old @words.size..], bit) == bits.any(set => set == bit)
+  }
 
   start = @words.size
-  for bit in bits { add_bit(edit @words, start, bit) }
+  for at, bit in bits {
+    invariant (old @words).is_prefix_of(@words)
+    invariant every other: Int {
+      is_in(@words[start..], other) == bits[..at].any(set => set == other)
+    }
+
+    add_bit(edit @words, start, bit)
+  }
+
   @starts.push(@words.size)
 }
 
@@ -100,41 +87,113 @@ pub inline fn Masks.push_words<T>(edit self, items: [T], word_for: fn(T) -> Word
   @starts.push(@words.size)
 }
 
+pub spec fn are_transposed(rows: [List<Word>], columns: [List<Word>]) -> Bool {
+  every bit, column in columns {
+    every index: Int {
+      is_in(column, index) == (0 <= index < rows.size and is_in(rows[index], bit))
+    }
+  }
+}
+
 // Swaps rows with columns: mask j of the result has bit i if mask i has bit j.
 pub fn Masks.transposed(self, bit_count: Size) -> Masks {
+  claim result.rows().size == bit_count, are_transposed(@rows(), result.rows())
+
   var columns = List.filled(bit_count, List<Word>())
   for index in 0..@size() {
-    each_bit(@mask(index), bit => add_bit(edit columns[bit], 0, index))
+    invariant columns.size == bit_count, are_transposed(@rows()[..index], columns)
+
+    add_row(edit columns, @mask(index), index)
   }
 
   var flipped = Masks.new()
-  for column in take columns {
-    flipped.words.extend(column)
-    flipped.starts.push(flipped.words.size)
+  spec all = columns
+  for at, column in take columns {
+    invariant flipped.rows() == all[..at]
+
+    flipped.push_words(column, word => word)
   }
 
   flipped
 }
 
-// Sets a bit in the mask that runs from `start` to the end of `words`. No higher bit may be set.
-pub inline fn add_bit(edit words: List<Word>, start: Size, bit: Size) {
-  word = word_of(bit)
-  if words.size > start and words[words.size - 1].at == word.at {
-    words[words.size - 1].bits |= word.bits
-  } else {
-    words.push(word)
+// Sets one bit in each of the columns that the row selects.
+fn add_row(edit columns: [List<Word>], row: [Word], index: Size) {
+  claim have_added(old columns, columns, bit_list(row), index)
+
+  for at, word in row {
+    invariant have_added(old columns, columns, bit_list(row[..at]), index)
+
+    spec var done = bit_list(row[..at])
+    for bit in word.ones() {
+      invariant done + _rest.remaining() == bit_list(row[..at + 1])
+      invariant have_added(old columns, columns, done, index)
+
+      add_bit(edit columns[bit], 0, index)
+      spec done = done + [Int(bit)]
+    }
   }
 }
 
-pub inline fn word_of(bit: Size) -> Word { Word { at: u32(bit / 64), bits: u64(1) << (bit % 64) } }
-
-// Visits the number of each bit that's set, in ascending order.
-pub inline fn Word.each_bit(self, visit: fn(Size)) {
-  var remaining = @bits
-  while remaining != 0 {
-    visit(64 * Int(@at) + remaining.trailing_zeros())
-    remaining &= remaining - 1
+// Sets a bit in the mask that runs from `start` to the end of `words`. No higher bit may be set.
+pub inline fn add_bit(edit words: List<Word>, start: Size, bit: Size) {
+  require start <= words.size
+  claim old words.size <= words.size, words[..start] == (old words)[..start]
+  claim every other: Int {
+    is_in(words[start..], other) == (other == bit or is_in((old words)[start..], other))
   }
+
+  claim if bit_list((old words)[start..]).all(other => other < bit) {
+    bit_list(words[start..]) == bit_list((old words)[start..]) + [Int(bit)]
+  }
+
+  word = word_of(bit)
+  if words.size > start and words[words.size - 1].at == word.at {
+    proof adding_a_bit(words[words.size - 1], bit)
+    words[words.size - 1].bits |= word.bits
+    prove words[start..] == (old words)[start..words.size - 1] + [words[words.size - 1]]
+  } else {
+    proof adding_a_bit(Word { at: word.at, bits: 0 }, bit)
+    words.push(word)
+    prove words[start..] == (old words)[start..] + [word]
+  }
+}
+
+pub inline fn word_of(bit: Size) -> Word {
+  claim every other: Int { result.has(other) == (other == bit) }
+
+  proof setting_a_bit(0, bit % 64)
+  Word { at: u32(bit / 64), bits: u64(1) << (bit % 64) }
+}
+
+// The number of each bit that's set in a word, in ascending order.
+pub type Ones { word: Word }
+
+pub spec fn Ones.remaining(self) -> List<Int> { ones_of(@word.at, @word.bits) }
+
+pub Ones is Iterator {
+  inline fn next(edit self) -> Size? {
+    claim if result is some(bit) {
+      (old self).remaining() == [Int(bit)] + @remaining()
+    } else {
+      (old self).remaining().is_empty()
+    }
+
+    if @word.bits == 0 { return none }
+    bit = 64 * Int(@word.at) + @word.bits.trailing_zeros()
+    @word.bits &= @word.bits - 1
+    bit
+  }
+}
+
+pub inline fn Word.ones(self) -> Ones {
+  claim result.remaining() == ones_of(@at, @bits)
+
+  Ones { word: self }
+}
+
+pub inline fn Word.each_bit(self, visit: fn(Size)) {
+  for bit in @ones() { visit(bit) }
 }
 
 pub inline fn each_bit(mask: [Word], visit: fn(Size)) {
