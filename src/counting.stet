@@ -104,3 +104,24 @@ pub proof fn slack<P: Exact>(
     disjoint_cost(pairs, first, second, prices.with_item_at(cell, 0))
   }
 }
+
+// A list that may repeat itself adds up to at least what its different items do.
+pub proof fn listed_cost(items: [Int], count: Int, cost: fn(Int) -> Int) {
+  require every item in items { cost(item) >= 0 }
+  claim range_list(0, count).sum(item => if items.has(item) { cost(item) } else { 0 })
+    <= items.sum(cost)
+  decreases items.size
+
+  if items.last() is some(last) {
+    rest = items[..items.size - 1]
+    listed_cost(rest, count, cost)
+    if 0 <= last < count {
+      sum_differs_at(
+        range_list(0, count),
+        last,
+        item => if items.has(item) { cost(item) } else { 0 },
+        item => if rest.has(item) { cost(item) } else { 0 },
+      )
+    }
+  }
+}

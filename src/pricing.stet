@@ -6,7 +6,10 @@
 // than the prices, there is none. Floats look for such numbers, and exact integers have the last
 // word.
 import ./candidates { Candidates }
-import ./masks { Masks }
+import ./counting
+import ./defense { Pairing }
+import ./denial { defends, has_no_pairing }
+import ./masks { Masks, Word, bit_list }
 import ./outcome { Report }
 
 const steps_per_check = 8
@@ -28,6 +31,7 @@ type Market {
 // Gives up at the first check after it has made `effort` mask tests.
 pub fn run(table: Candidates, effort: Int) -> Report {
   claim result.outcome is not :found(_)
+  claim if result.outcome is :impossible { has_no_pairing(table.shapes, table.area) }
 
   var market = Market {
     table,
@@ -82,6 +86,8 @@ inline fn total(rows: Masks, index: Int, values: [F64]) -> (F64, Int) {
 }
 
 fn Market.is_refuted(self) -> Bool {
+  claim if result { has_no_pairing(@table.shapes, @table.area) }
+
   var largest = 1.0
   for reward in @rewards { largest = max(largest, reward) }
   for price in @prices { largest = max(largest, price) }
@@ -97,14 +103,82 @@ fn rounded(values: [F64], largest: F64) -> List<u32> {
 // Raises the prices until no pair makes a profit, and then compares the totals. It's sound whatever
 // numbers it's given.
 fn refutes(table: Candidates, rewards: [u32], starting_prices: [u32]) -> Bool {
+  require rewards.size == table.inside.size(), starting_prices.size == table.area.cell_count()
+  claim if result { has_no_pairing(table.shapes, table.area) }
+
   var prices = starting_prices.map(price => Int(price))
   for number, pair in table.pairs {
-    var profit = -prices[pair.first] - prices[pair.second]
-    masks.each_bit(table.spoiled.mask(number), placement => { profit += rewards[placement] })
+    invariant prices.size == starting_prices.size, every price in prices { price >= 0 }
+    invariant every done in 0..number { income(table, rewards, done) <= table.cost(prices, done) }
+
+    earned = sum_of(table.spoiled.mask(number), rewards)
+    profit = earned - prices[pair.first] - prices[pair.second]
     if profit <= 0 { continue }
     prices[pair.first] += profit / 2
     prices[pair.second] += profit - profit / 2
   }
 
+  prove every pairing: Pairing {
+    if defends(pairing, table.shapes, table.area) { rewards.sum() <= prices.sum() }
+  } by {
+    earning_every_reward(table, pairing, rewards, prices)
+  }
+
   rewards.sum(reward => Int(reward)) > prices.sum()
+}
+
+inline fn sum_of(mask: [Word], rewards: [u32]) -> Int {
+  claim result == bit_list(mask).sum(placement => reward_at(rewards, placement))
+
+  var sum = 0
+  for at, word in mask {
+    invariant sum == bit_list(mask[..at]).sum(placement => reward_at(rewards, placement))
+
+    for placement in word.ones() {
+      invariant sum + _rest.remaining().sum(later => reward_at(rewards, later))
+        == bit_list(mask[..at + 1]).sum(any_one => reward_at(rewards, any_one))
+
+      sum += rewards[placement]
+    }
+  }
+
+  sum
+}
+
+spec fn reward_at(rewards: [u32], placement: Int) -> Int { rewards.get(placement) else 0 }
+
+spec fn income(table: Candidates, rewards: [u32], number: Int) -> Int {
+  bit_list(table.spoiled.rows().get(number) else []).sum(placement => reward_at(rewards, placement))
+}
+
+proof fn earning_every_reward(table: Candidates, pairing: Pairing, rewards: [u32], prices: [Int]) {
+  require defends(pairing, table.shapes, table.area), rewards.size == table.inside.rows().size
+  require prices.size == table.area.width * table.area.height, every price in prices { price >= 0 }
+  require every number in 0..table.pairs.size {
+    income(table, rewards, number) <= table.cost(prices, number)
+  }
+
+  claim rewards.sum() <= prices.sum()
+
+  all = range_list(0, rewards.size)
+  prove every number in 0..table.pairs.size {
+    income(table, rewards, number) >= all.sum(placement => if table.holds(placement, number) {
+      reward_at(rewards, placement)
+    } else {
+      0
+    })
+  } by {
+    spoiled = bit_list(table.spoiled.rows()[number])
+    counting.listed_cost(spoiled, rewards.size, placement => reward_at(rewards, placement))
+    prove every placement in all { table.holds(placement, number) == spoiled.has(placement) }
+  }
+
+  candidates.affording(
+    table,
+    pairing,
+    all,
+    placement => reward_at(rewards, placement),
+    number => income(table, rewards, number),
+    prices,
+  )
 }

@@ -95,3 +95,99 @@ pub proof fn used_pairs_are_apart(table: Candidates, pairing: Pairing, a: Int, b
   denial.partners_are_mutual(pairing, table.shapes, table.pairs[a].first)
   denial.partners_are_mutual(pairing, table.shapes, table.pairs[b].first)
 }
+
+// Says whether the pairing has this pair in one of these placements.
+pub spec fn Candidates.is_serving(self, pairing: Pairing, placements: [Int], number: Int) -> Bool {
+  is_used(@pairs, number, pairing) and any placement in placements { @holds(placement, number) }
+}
+
+pub spec fn Candidates.holds(self, placement: Int, number: Int) -> Bool {
+  is_in(@inside.rows().get(placement) else [], number)
+}
+
+pub spec fn Candidates.cost(self, prices: [Int], number: Int) -> Int {
+  pair = @pairs.get(number) else return 0
+  (prices.get(pair.first) else 0) + (prices.get(pair.second) else 0)
+}
+
+// If no pair earns more than its cells cost, a pairing can afford the placements' rewards, and none
+// of its pairs wastes more than is left over.
+pub proof fn affording(
+  table: Candidates,
+  pairing: Pairing,
+  placements: [Int],
+  reward: fn(Int) -> Int,
+  income: fn(Int) -> Int,
+  prices: [Int],
+) {
+  require defends(pairing, table.shapes, table.area)
+  require prices.size == table.area.width * table.area.height, every price in prices { price >= 0 }
+  require every placement in placements {
+    0 <= placement < table.inside.rows().size and reward(placement) >= 0
+  }
+
+  require every number in 0..table.pairs.size {
+    if table.is_serving(pairing, placements, number) {
+      income(number) >= placements.sum(placement => if table.holds(placement, number) {
+        reward(placement)
+      } else {
+        0
+      }) and income(number) <= table.cost(prices, number)
+    }
+  }
+
+  claim prices.sum() >= placements.sum(reward)
+  claim every number in 0..table.pairs.size {
+    if table.is_serving(pairing, placements, number) {
+      table.cost(prices, number) - income(number) <= prices.sum() - placements.sum(reward)
+    }
+  }
+
+  all = range_list(0, table.pairs.size)
+  prove every number in 0..table.pairs.size { all[number] == number }
+  used = all.filter(number => table.is_serving(pairing, placements, number))
+  prove every number in 0..table.pairs.size {
+    if table.is_serving(pairing, placements, number) { used.has(number) }
+  } by {
+    prove all[number] == number
+  }
+
+  prove every placement in placements { used.any(number => table.holds(placement, number)) } by {
+    prove is_needed(table.inside.rows()[placement], table.pairs, table.shapes, table.area)
+    prove any number: Int {
+      is_used(table.pairs, number, pairing) and table.holds(placement, number)
+    }
+
+    prove every number in 0..table.pairs.size {
+      if is_used(table.pairs, number, pairing) and table.holds(placement, number) {
+        used.has(number)
+      }
+    }
+  }
+
+  counting.covering_gain(
+    used,
+    placements,
+    (placement, number) => table.holds(placement, number),
+    reward,
+    income,
+  )
+  prove used.all_distinct(number => number)
+  prove every a in used, b in used {
+    table.pairs[a].first != table.pairs[b].second
+      and (a == b
+        or (table.pairs[a].first != table.pairs[b].first
+          and table.pairs[a].second != table.pairs[b].second))
+  } by {
+    used_pairs_are_apart(table, pairing, a, b)
+  }
+
+  counting.slack(
+    used,
+    number => table.pairs.get(number)?.first else 0,
+    number => table.pairs.get(number)?.second else 0,
+    income,
+    prices,
+    placements.sum(reward),
+  )
+}
