@@ -4,9 +4,14 @@
 // It picks the placement that has the fewest pairs left, and takes one of them. If that leads
 // nowhere, it backs up and rules the pair out. A count of what the free cells could still spoil
 // ends most hopeless lines early.
-import ./candidates { Candidates }
+import ./candidates { Candidates, is_used }
+import ./defense { Pairing }
+import ./denial { defends, has_no_pairing }
+import ./masks { is_in }
 import ./outcome { Outcome, Report }
 import ./plain_set { UndoSet }
+
+part proofs/plain_search
 
 // A pair that was taken, and the marks that undo it.
 type Choice { pair: Size, open_mark: Size, live_mark: Size }
@@ -26,6 +31,8 @@ type Search {
 
 // Gives up at the first step after it has made `effort` mask tests.
 pub fn run(table: Candidates, effort: Int) -> Report {
+  claim if result.outcome is :impossible { has_no_pairing(table.shapes, table.area) }
+
   var search = Search {
     table,
     open: UndoSet.full(table.inside.size()),
@@ -40,7 +47,12 @@ pub fn run(table: Candidates, effort: Int) -> Report {
 }
 
 fn Search.run(edit self, effort: Int) -> Outcome {
+  proved require @is_sound()
+  claim if result is :impossible { has_no_pairing(@table.shapes, @table.area) }
+
   while @tests < effort {
+    invariant @is_sound()
+
     match @assess() {
       :solved => return :found(@table.pairing(@choices.map(choice => choice.pair)))
       :dead_end => if not @back_up() { return :impossible }
@@ -53,28 +65,35 @@ fn Search.run(edit self, effort: Int) -> Outcome {
 
 // Counting costs the most, so it's only done before a real choice.
 fn Search.assess(edit self) -> Position {
-  position = @survey()
-  if position is not :branch(_) { return position }
-  if @prune_by_counting() { @survey() } else { :dead_end }
+  proved require @is_sound()
+  claim @is_sound(), if result is :dead_end { is_refuted(@table, @choices) }
+
+  var position = @survey()
+  if position is :branch(_) {
+    position = if @prune_by_counting() { @survey() } else { :dead_end }
+  }
+
+  proof getting_stuck(self)
+  position
 }
 
 // Chosen pairs share no cell, so together they spoil at most half the sum of the cells' best gains.
 // Returns false if that's too few. Otherwise it rules out each pair that would waste more than
 // there is to spare.
 simd fn Search.prune_by_counting(edit self) -> Bool {
-  @best_gains.fill(0)
-  @live.each(number => {
-    mask = @table.spoiled.mask(number)
-    @tests += mask.size
-    gain = u32(@open.count_in(mask))
-    @gains[number] = gain
-    pair = @table.pairs[number]
-    @best_gains[pair.first] = max(@best_gains[pair.first], gain)
-    @best_gains[pair.second] = max(@best_gains[pair.second], gain)
-  })
+  proved require @is_sound()
+  claim @is_sound(), result or is_refuted(@table, @choices)
 
+  @count_gains()
   spare = @best_gains.sum(gain => Int(gain)) - 2 * @open.count()
+  prove every pairing: Pairing {
+    if follows(pairing, @table, @choices) { @is_bounded(pairing, spare) }
+  } by {
+    bounding(self, pairing)
+  }
+
   if spare < 0 { return false }
+  spec before = self
   @live.retain(number => {
     pair = @table.pairs[number]
     gain = Int(@gains[number])
@@ -82,17 +101,60 @@ simd fn Search.prune_by_counting(edit self) -> Bool {
     gain > 0 and waste <= spare
   })
 
+  prove every number: Size {
+    if before.live.has(number) and @is_thrifty(number, spare) { @live.has(number) }
+  }
+
+  proof continuing(before, self)
   true
 }
 
+inline fn Search.count_gains(edit self) {
+  claim @best_gains.size == old @best_gains.size
+  claim every number: Int {
+    if @live.has(number) { @is_counted(number) }
+  }
+
+  @best_gains.fill(0)
+  for at in 0..@live.word_count() {
+    invariant @best_gains.size == old @best_gains.size
+    invariant every number: Int {
+      if @live.has(number) and number / 64 < at { @is_counted(number) }
+    }
+
+    for number in @live.word(at).ones() {
+      invariant @best_gains.size == old @best_gains.size
+      invariant every other: Int {
+        if @live.has(other) and other / 64 <= at {
+          @is_counted(other) or _rest.remaining().has(other)
+        }
+      }
+
+      mask = @table.spoiled.mask(number)
+      @tests += mask.size
+      gain = u32(@open.count_in(mask))
+      @gains[number] = gain
+      pair = @table.pairs[number]
+      @best_gains[pair.first] = max(@best_gains[pair.first], gain)
+      @best_gains[pair.second] = max(@best_gains[pair.second], gain)
+    }
+  }
+}
+
 simd fn Search.survey(edit self) -> Position {
+  claim if result is :dead_end { @is_stuck() }
+
   // Dividing by the blame keeps the search in the part of a board that has given it trouble.
   var position: Position = :solved, fewest = 1, its_blame = 0
   @open.each(placement => {
+    invariant if position is :dead_end { @is_stuck() }
+
     mask = @table.inside.mask(placement)
     @tests += mask.size
     alternatives = @live.count_in(mask) - 1
     if alternatives < 0 {
+      prove @open.has(placement)
+        and @live.members().count(number => @table.holds(placement, number)) == 0
       @blame[placement] += 1
       position = :dead_end
     } else if alternatives * its_blame < fewest * @blame[placement] and position is not :dead_end {
@@ -115,17 +177,30 @@ fn Search.best_pair(self, placement: Size) -> Size {
 }
 
 fn Search.choose(edit self, pair: Size) {
+  proved require @is_sound()
+  claim @is_sound()
+
   @choices.push(Choice { pair, open_mark: @open.mark(), live_mark: @live.mark() })
+  proof choosing(old self, self)
+  spec chosen = self
   @open.remove_all(@table.spoiled.mask(pair))
   @live.remove_all(@table.touching.mask(@table.pairs[pair].first))
   @live.remove_all(@table.touching.mask(@table.pairs[pair].second))
+  proof continuing(chosen, self)
+  proof taking(chosen, self, pair)
 }
 
 // Undoes the last choice and rules its pair out. Returns false if there's none to undo.
 fn Search.back_up(edit self) -> Bool {
+  proved require @is_sound(), is_refuted(@table, @choices)
+  claim if result { @is_sound() } else { has_no_pairing(@table.shapes, @table.area) }
+
   choice = @choices.pop() else return false
   @open.restore(choice.open_mark)
   @live.restore(choice.live_mark)
+  proof restoring(old self, self)
+  spec restored = self
   @live.remove(choice.pair)
+  proof continuing(restored, self)
   true
 }
