@@ -1,5 +1,6 @@
 // Tries each method on one area, until one of them settles it.
 import ./candidates { Candidates }
+import ./denial { has_no_pairing }
 import ./grid { Area }
 import ./lines
 import ./negotiation
@@ -40,6 +41,8 @@ pub fn count_records(shapes: [Shape], area: Area) -> i128 {
 // before the local one, because its pairs tend to be shorter and easier to check. An attempt that's
 // repeated with more effort has another seed, and so takes a different path.
 pub fn run(shapes: [Shape], area: Area, effort: Int) -> Report {
+  claim if result.outcome is :impossible { has_no_pairing(shapes, area) }
+
   var report = Report { outcome: :out_of_effort, tests: 0 }
   if lines.find(shapes, area) is some(found) {
     report.add(negotiation.run(found, area, effort / 2, seed: u64(effort)))
@@ -69,6 +72,8 @@ pub fn run(shapes: [Shape], area: Area, effort: Int) -> Report {
 // Returns none if the tables would cost too much. They have an entry for every cell and step, and
 // nearly all of those are wasted on a wide shape that only just fits its board.
 fn search_fast(shapes: [Shape], area: Area, records: i128, effort: Int) -> Report? {
+  claim if result is some(report) and report.outcome is :impossible { has_no_pairing(shapes, area) }
+
   if records * search_tests_per_record > effort { return none }
 
   steps = Steps.new(shapes, area)

@@ -17,6 +17,13 @@ pub fn summarize(answer: Answer, asked: Field) -> List<Text> {
   // An answer that has no pairing always ends by saying that it's no win for the builder.
   claim if answer.verdict is not :defended(_) { result.size == 2 and result[1] == caveat }
 
+  // Each verdict has its own opening words, so a search that gave up never reads as a denial.
+  claim result.size > 0 and match answer.verdict {
+    :defended(_) => result[0].starts_with("Found a pairing")
+    :no_pairing(_) => result[0].starts_with("There's no pairing")
+    :undecided => result[0].starts_with("Undecided")
+  }
+
   tests = "{answer.tests.with_commas()} mask tests"
   match answer.verdict {
     :defended(_) => ["Found a pairing for the {asked}, after {tests}."]

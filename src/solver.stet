@@ -64,10 +64,10 @@ pub fn solve(shapes: [Shape], asked: Field, effort: Int) -> Answer {
       and (asked == :exactly(area) or (asked == :endless and area.kind == :patch))
   }
 
-  // It only denies a pairing because of the asked area itself, or a board within it.
-  claim if result.verdict is :no_pairing(searched) { settles(searched, asked) }
-  claim if result.verdict is :no_pairing(searched) and has_no_pairing(shapes, searched) {
-    is_ruled_out(shapes, asked)
+  // It only says that there's no pairing if there is none. The area that it names as the reason has
+  // none either, and is the asked one or a board within it.
+  claim if result.verdict is :no_pairing(searched) {
+    is_ruled_out(shapes, asked) and has_no_pairing(shapes, searched) and settles(searched, asked)
   }
 
   var solver = Solver { shapes, asked, effort }
@@ -79,7 +79,7 @@ pub fn solve(shapes: [Shape], asked: Field, effort: Int) -> Answer {
       :defended(if checked.pairing.area == area { checked } else { checked.spread_over(area) })
     }
     some(:none_on(area)) => {
-      prove if has_no_pairing(shapes, area) { is_ruled_out(shapes, asked) } by {
+      prove is_ruled_out(shapes, asked) by {
         if asked != :exactly(area) { denial.board_rules_out(shapes, area, asked) }
       }
 
@@ -92,7 +92,9 @@ pub fn solve(shapes: [Shape], asked: Field, effort: Int) -> Answer {
 }
 
 fn Solver.open(edit self) -> Finding? {
-  claim if result is some(:none_on(area)) { settles(area, @asked) }
+  claim if result is some(:none_on(area)) {
+    settles(area, @asked) and has_no_pairing(@shapes, area)
+  }
 
   // If nothing fits on a board, a patch would give it needless pairs.
   if @asked.board() is some(board) and Placements.new(@shapes, board).count() == 0 {
@@ -119,7 +121,9 @@ fn Solver.is_quick(self, area: Area) -> Bool {
 }
 
 fn Solver.run_rounds(edit self) -> Finding? {
-  claim if result is some(:none_on(area)) { settles(area, @asked) }
+  claim if result is some(:none_on(area)) {
+    settles(area, @asked) and has_no_pairing(@shapes, area)
+  }
 
   var lanes: List<Lane> = [
     Lane { role: :asked, areas: if @asked is :exactly(area) { [area] } else { [] } },
@@ -151,7 +155,9 @@ fn Solver.run_rounds(edit self) -> Finding? {
 
 fn Solver.advance(edit self, lane: Lane, effort: Int) -> Finding? {
   proved require is_fair(lane, @asked)
-  claim if result is some(:none_on(area)) { settles(area, @asked) }
+  claim if result is some(:none_on(area)) {
+    settles(area, @asked) and has_no_pairing(@shapes, area)
+  }
 
   end = @tests + effort
   for area in lane.areas {
