@@ -1,6 +1,9 @@
 // Lists a pairing's pairs. A large board has millions, so each is put together from four words.
-import ./defense { Pairing, unpaired }
+import ./defense { Pairing, Step, is_inside, step_at }
+import ./denial { is_forward }
 import ./grid { Side }
+
+part proofs/pair_count
 
 const line_width = 80
 
@@ -10,25 +13,54 @@ const piece_size = 1 << 14
 // A pair takes at most this much room, with a newline and the unused bytes of its last word.
 const max_pair_size = 33
 
-// Counts each pair at both of its cells, by the number of copies of those that the area holds.
+// Says whether the cell has a partner that comes after it in reading order.
+spec fn starts_pair(pairing: Pairing, x: Int, y: Int) -> Bool {
+  step = step_at(pairing, x, y)
+  is_forward(step) and is_inside(pairing.area, x + step.dx, y + step.dy)
+}
+
+inline fn is_first(step: Step) -> Bool { step.dy > 0 or (step.dy == 0 and step.dx > 0) }
+
+// Counts each of the tile's pairs by the number of copies of it that the area holds.
 pub fn count(pairing: Pairing) -> Int {
+  claim result == range_list(0, pairing.area.height).sum(y => {
+    range_list(0, pairing.area.width).count(x => starts_pair(pairing, x, y))
+  })
+
   (area, tile) = (pairing.area, pairing.tile)
-  var ends = 0
+  var pairs = 0
   for y in 0..tile.height {
+    invariant pairs == range_list(0, y).sum(row => copies_in_row(pairing, row, tile.width))
+
     for x, step in pairing.steps.chunk(y, tile.width) {
-      if step == unpaired { continue }
+      invariant pairs
+        == range_list(0, y).sum(row => copies_in_row(pairing, row, tile.width))
+          + copies_in_row(pairing, y, x)
+
+      prove step == tile_step(pairing, x, y)
+      if not is_first(step) { continue }
       (dx, dy) = if area.kind == :board { (Int(step.dx), Int(step.dy)) } else { (0, 0) }
-      ends += count_copies(x, dx, tile.width, area.width)
+      pairs += count_copies(x, dx, tile.width, area.width)
         * count_copies(y, dy, tile.height, area.height)
     }
   }
 
-  ends / 2
+  proof counting_by_tile(pairing)
+  pairs
 }
 
 // Counts the copies of `at` that lie within 0..size, and still do when they're moved by `offset`.
 fn count_copies(at: Int, offset: Int, period: Int, size: Int) -> Int {
+  claim if 0 <= at < period and size >= 0 { result == copies_of(at, offset, period, size) }
+
   (start, end) = (max(0, -offset), min(size, size - offset))
+  prove if 0 <= at < period and size >= 0 {
+    copies_of(at, offset, period, size)
+      == max(0, (end - at).ceil_div(period) - (start - at).ceil_div(period))
+  } by {
+    counting_copies(at, period, start, end, size)
+  }
+
   max(0, (end - at).ceil_div(period) - (start - at).ceil_div(period))
 }
 
@@ -92,8 +124,7 @@ fn find_entries(pairing: Pairing, y: Int, reach: Int, edit entries: List<Entry>)
   (area, tile) = (pairing.area, pairing.tile)
   entries.clear()
   for x, step in pairing.steps.chunk(y % tile.height, tile.width) {
-    is_first = step.dy > 0 or (step.dy == 0 and step.dx > 0)
-    if not is_first or (area.kind == :board and y + step.dy >= area.height) { continue }
+    if not is_first(step) or (area.kind == :board and y + step.dy >= area.height) { continue }
     ending = empty.after(')').after_number(y + step.dy).after(',')
     entries.push(Entry { first: u32(reach + x), second: u32(reach + x + step.dx), ending })
   }
