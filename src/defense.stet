@@ -18,6 +18,7 @@ pub data Pairing { area: Area, tile: Area, steps: List<Step> }
   where steps.size == tile.width * tile.height
 
 pub type Defense { pub readonly shapes: List<Shape>, pub readonly pairing: Pairing }
+  claim is_tiled(@pairing)
   // No cell belongs to two pairs.
   claim every x: Int, y: Int { is_mutual(@pairing, x, y) }
   // Every winning placement contains both cells of some pair. On a patch, that covers the whole of
@@ -27,6 +28,11 @@ pub type Defense { pub readonly shapes: List<Shape>, pub readonly pairing: Pairi
       if fits(@pairing.area, shape, x, y) { is_spoiled(@pairing, shape, x, y) }
     }
   }
+
+pub spec fn is_tiled(pairing: Pairing) -> Bool {
+  (area, tile) = (pairing.area, pairing.tile)
+  area.kind == :board or (area.width % tile.width == 0 and area.height % tile.height == 0)
+}
 
 pub spec fn is_inside(area: Area, x: Int, y: Int) -> Bool {
   area.kind == :patch or (0 <= x < area.width and 0 <= y < area.height)

@@ -1,9 +1,9 @@
 // Lists a pairing's pairs. A large board has millions, so each is put together from four words.
-import ./defense { Pairing, Step, is_inside, step_at }
+import ./defense { Pairing, Step, is_inside, is_tiled, step_at }
 import ./denial { is_forward }
-import ./grid { Side }
+import ./grid { Area, Side }
 
-part proofs/pair_count
+part proofs/pair_count, proofs/pair_list
 
 const line_width = 80
 
@@ -17,6 +17,45 @@ const max_pair_size = 33
 spec fn starts_pair(pairing: Pairing, x: Int, y: Int) -> Bool {
   step = step_at(pairing, x, y)
   is_forward(step) and is_inside(pairing.area, x + step.dx, y + step.dy)
+}
+
+// Lists the text of the pair that starts at the cell, if there is one.
+spec fn pairs_at(pairing: Pairing, x: Int, y: Int) -> List<List<u8>> {
+  if not starts_pair(pairing, x, y) { return [] }
+  step = step_at(pairing, x, y)
+  [
+    "  ("
+      + signed_decimal(x)
+      + ","
+      + signed_decimal(y)
+      + " "
+      + signed_decimal(x + step.dx)
+      + ","
+      + signed_decimal(y + step.dy)
+      + ")",
+  ]
+}
+
+spec fn row_of_pairs(pairing: Pairing, y: Int) -> List<List<u8>> {
+  range_list(0, pairing.area.width).flat_map(x => pairs_at(pairing, x, y))
+}
+
+spec fn all_pairs(pairing: Pairing, end: Int) -> List<List<u8>> {
+  range_list(0, end).flat_map(y => row_of_pairs(pairing, y))
+}
+
+// Some text, and the size of its last line.
+spec data Page { text: List<u8>, line_size: Int }
+
+// Joins the pairs into lines, of which the first is already `used` bytes long.
+spec fn wrapped(pairs: [List<u8>], used: Int) -> Page {
+  last = pairs.last() else return Page { text: [], line_size: used }
+  page = wrapped(pairs[..pairs.size - 1], used)
+  if page.line_size + last.size > line_width {
+    Page { text: page.text + "\n" + last, line_size: last.size }
+  } else {
+    Page { text: page.text + last, line_size: page.line_size + last.size }
+  }
 }
 
 inline fn is_first(step: Step) -> Bool { step.dy > 0 or (step.dy == 0 and step.dx > 0) }
@@ -70,6 +109,9 @@ data Snippet { word: u64 }
 inline fn Snippet.size(self) -> Int { Int(@word >> 61) }
 
 inline fn Snippet.after(self, first: u8) -> Snippet {
+  claim if @size() < 7 { result.text() == [first] + @text() }
+
+  proof prepending(self, first)
   Snippet { word: ((@word >> 61) + 1) << 61 | (@word & 0xffff_ffff_ffff) << 8 | u64(first) }
 }
 
@@ -77,8 +119,18 @@ const empty = Snippet { word: 0 }
 
 // Puts a column or a row, which has at most five digits and a sign, in front of the text.
 fn Snippet.after_number(self, number: Int) -> Snippet {
+  claim if @size() + signed_decimal(number).size <= 7 {
+    result.text() == signed_decimal(number) + @text()
+  }
+
   var snippet = self, rest = number.abs()
   loop {
+    invariant if @size() + signed_decimal(number).size <= 7 {
+      decimal(rest) + snippet.text() == decimal(number.abs()) + @text()
+    }
+
+    invariant rest >= 0
+
     snippet = snippet.after('0' + u8(rest % 10))
     rest /= 10
     if rest == 0 {
@@ -94,36 +146,66 @@ data Entry { first: u32, second: u32, ending: Snippet }
 data Cursor { at: Size, line_size: Size = 0 }
 
 // Lists each pair once, under whichever of its cells comes first in reading order. The list is
-// added to the buffer, which is written and emptied whenever it has grown large.
-pub fn add_all(pairing: Pairing, edit buffer: List<u8>, write: fn([u8])) {
+// added to the buffer, which is written and emptied whenever it has grown large. Returns what was
+// written, for the claim's sake.
+pub fn add_all(pairing: Pairing, edit buffer: List<u8>, write: fn([u8])) -> ProofOnly<List<u8>> {
+  proved require is_tiled(pairing)
+  claim result + buffer
+    == old buffer + wrapped(all_pairs(pairing, pairing.area.height), 0).text + "\n"
+
   (area, tile) = (pairing.area, pairing.tile)
   var reach = 0
   for step in pairing.steps { reach = max(reach, Int(step.dx).abs()) }
+  prove reach <= 32_768 and every step in pairing.steps { -reach <= step.dx <= reach }
 
-  // It starts at the column -reach, and is empty beyond a board's edges.
-  columns = List.filled_by(area.width + tile.width + 2 * reach, at => {
-    x = at - reach
-    if area.kind == :board and not 0 <= x < area.width { empty } else { empty.after_number(x) }
-  })
-
+  columns = List.filled_by(area.width + tile.width + 2 * reach, at => column_for(area, at - reach))
+  prove are_columns(columns, pairing, reach)
   var cursor = Cursor { at: buffer.size }, entries = List<Entry>()
+  var written: ProofOnly<List<u8>> = proof_only([])
   copies = area.width.ceil_div(tile.width)
   for y in 0..area.height {
+    invariant cursor.at <= buffer.size,
+      cursor.line_size == wrapped(all_pairs(pairing, y), 0).line_size
+    invariant written + buffer[..cursor.at] == old buffer + wrapped(all_pairs(pairing, y), 0).text
+
     find_entries(pairing, y, reach, edit entries)
     buffer.grow_to(cursor.at + copies * entries.size * max_pair_size + 1, 0)
     middle = empty.after(' ').after_number(y).after(',')
+    proof few_digits(y)
+    proof listing_a_row(pairing, y, reach, entries, middle, columns, copies)
+    proof wrapping_more(all_pairs(pairing, y), row_of_pairs(pairing, y), 0)
     cursor = put_row(edit buffer, cursor, entries, middle, columns, tile.width, copies)
-    if cursor.at >= piece_size { write(buffer[..replace(edit cursor.at, 0)]) }
+    if cursor.at >= piece_size {
+      write(buffer[..cursor.at])
+      written = proof_only(written + buffer[..cursor.at])
+      cursor.at = 0
+    }
   }
 
   buffer[cursor.at] = '\n'
   buffer.truncate(cursor.at + 1)
+  written
+}
+
+// A column beyond a board's edges is empty.
+inline fn column_for(area: Area, x: Int) -> Snippet {
+  claim if -99_999 <= x <= 99_999 { is_column(result, area, x) }
+
+  proof few_digits(x)
+  if area.kind == :board and not 0 <= x < area.width { empty } else { empty.after_number(x) }
 }
 
 fn find_entries(pairing: Pairing, y: Int, reach: Int, edit entries: List<Entry>) {
+  proved require 0 <= y < pairing.area.height
+  claim are_entries(entries, pairing, y, reach, pairing.tile.width)
+
   (area, tile) = (pairing.area, pairing.tile)
   entries.clear()
   for x, step in pairing.steps.chunk(y % tile.height, tile.width) {
+    invariant are_entries(entries, pairing, y, reach, x)
+
+    prove step == tile_step(pairing, x, y % tile.height)
+    proof few_digits(y + step.dy)
     if not is_first(step) or (area.kind == :board and y + step.dy >= area.height) { continue }
     ending = empty.after(')').after_number(y + step.dy).after(',')
     entries.push(Entry { first: u32(reach + x), second: u32(reach + x + step.dx), ending })
@@ -140,29 +222,79 @@ fn put_row(
   period: Side,
   copies: Side,
 ) -> Cursor {
-  var at = start.at, line_size = start.line_size
+  proved require start.at <= buffer.size, are_short(entries, columns)
+  claim has_put(old buffer, start, buffer, result, copied(entries, middle, columns, period, copies))
+
+  var cursor = start
   for number in 0..copies {
+    invariant has_put(
+      old buffer,
+      start,
+      buffer,
+      cursor,
+      copied(entries, middle, columns, period, number),
+    )
+
     shifted = columns[number * period..]
-    for entry in entries {
+    spec var done = copied(entries, middle, columns, period, number)
+    for i, entry in entries {
+      invariant has_put(old buffer, start, buffer, cursor, done)
+      invariant done
+        == copied(entries, middle, columns, period, number)
+          + entries[..i].flat_map(one => spelled(one.parts(), middle, columns, number * period))
+
       (first, second) = (shifted[entry.first], shifted[entry.second])
       if first == empty or second == empty { continue }
-      to_middle = 3 + first.size()
-      to_second = to_middle + middle.size()
-      to_ending = to_second + second.size()
-      size = to_ending + entry.ending.size()
-      if line_size + size > line_width {
-        buffer[at] = '\n'
-        (at, line_size) = (at + 1, 0)
-      }
-
-      edit out = buffer[at..at + max_pair_size - 1]
-      out.store_le64(0, first.word <<% 24 | 0x28_20_20)  // after two spaces and a parenthesis
-      out.store_le64(to_middle, middle.word)
-      out.store_le64(to_second, second.word)
-      out.store_le64(to_ending, entry.ending.word)
-      (at, line_size) = (at + size, line_size + size)
+      cursor = put_pair(edit buffer, cursor, first, middle, second, entry.ending)
+      proof wrapping_more(
+        done,
+        [joined(first, middle, second, entry.ending.text())],
+        start.line_size,
+      )
+      spec done = done + [joined(first, middle, second, entry.ending.text())]
     }
   }
 
-  Cursor { at, line_size }
+  cursor
+}
+
+inline fn put_pair(
+  edit buffer: [u8],
+  start: Cursor,
+  first: Snippet,
+  middle: Snippet,
+  second: Snippet,
+  ending: Snippet,
+) -> Cursor {
+  proved require first.size() <= 5
+  claim has_put(old buffer, start, buffer, result, [joined(first, middle, second, ending.text())])
+
+  to_middle = 3 + first.size()
+  to_second = to_middle + middle.size()
+  to_ending = to_second + second.size()
+  size = to_ending + ending.size()
+  var at = start.at, line_size = start.line_size
+  if line_size + size > line_width {
+    buffer[at] = '\n'
+    (at, line_size) = (at + 1, 0)
+  }
+
+  edit out = buffer[at..at + max_pair_size - 1]
+  opening = first.word <<% 24 | 0x28_20_20  // after two spaces and a parenthesis
+  proof opening_a_pair(first)
+  store(edit out, 0, opening)
+  prove out[..to_middle] == "  (" + first.text()
+  store(edit out, to_middle, middle.word)
+  prove out[..to_second] == "  (" + first.text() + middle.text()
+  store(edit out, to_second, second.word)
+  prove out[..to_ending] == "  (" + first.text() + middle.text() + second.text()
+  store(edit out, to_ending, ending.word)
+  prove out[..size] == joined(first, middle, second, ending.text())
+  Cursor { at: at + size, line_size: line_size + size }
+}
+
+inline fn store(edit out: [u8], at: Int, word: u64) {
+  claim 0 <= at <= out.size - 8, out[..at] == (old out)[..at], out[at..at + 8] == bytes_of(word)
+
+  out.store_le64(at, word)
 }

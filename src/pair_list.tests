@@ -22,7 +22,7 @@ fn expect_plain_list(pairing: Pairing) {
   var expected = "", written = List<u8>()
   plain_list(pairing, line => expected.add("{line}\n"))
   var out = List<u8>()
-  add_all(pairing, edit out, piece => written.extend(piece))
+  _ = add_all(pairing, edit out, piece => written.extend(piece))
   written.extend(out)
   expect written.utf8() == expected
   expect count(pairing) == expected.count("(")

@@ -79,7 +79,7 @@ fn add_pairing(defense: Defense, edit out: List<u8>, write: fn([u8])) {
     edit out,
     if area.kind == :board { "It has {pairs}:" } else { "Each {area} has {pairs}:" },
   )
-  pair_list.add_all(defense.pairing, edit out, write)
+  _ = pair_list.add_all(defense.pairing, edit out, write)
   add_line(edit out, "")
   add_line(
     edit out,
