@@ -1,5 +1,7 @@
 // These tests run the real main on a simulated machine.
 import server/scenarios { CommandResult, becomes_true, run_command, start_command }
+import ./model { Puzzle }
+import ./reader { Listing, Picture }
 
 fn with_tool(scene: fn()) { scenarios.run(main, autostart: false, scene) }
 
@@ -63,6 +65,46 @@ test "find prints a pairing that can be checked by eye" with scenarios {
       Every winning placement contains both cells of a pair, and no cell is in two pairs.
 
       """
+  })
+}
+
+test "the answer is the model's, and the picture and the list both show a defense" (puzzle: Puzzle)
+    with scenarios {
+  if puzzle.points().is_empty() { return }
+  with_tool(() => {
+    kind = if puzzle.repeats { "patch" } else { "board" }
+    result = run_command("find {puzzle.drawing()} --{kind} {puzzle.width}x{puzzle.height}")
+    expect result.exit_code == if puzzle.has_pairing() { 0 } else { 1 }
+    if result.exit_code != 0 or puzzle.placements().is_empty() { return }
+
+    (listing, picture) = (Listing.read(result.stdout), Picture.read(result.stdout))
+    picture.expect_listing(listing)
+    copies = if puzzle.repeats { 4 } else { 1 }
+    expect picture.symbols.size >= copies * puzzle.width * puzzle.height
+    for placement in puzzle.placements() {
+      expect placement.any(
+        cell => listing.partner(cell) is some(partner) and placement.has(partner)
+      )
+    }
+  })
+}
+
+// Between them, these have diagonals, long labels, copies of a patch and a picture that's cut off.
+test "the picture of a found pairing reads back as its list" with scenarios {
+  (question, cell_count) = each(
+    ("5-in-a-row --board 5x5", 5 * 5),
+    ("8-in-a-row --board 14x14", 14 * 14),
+    ("9-in-a-row --patch 8x8", 16 * 16),
+    (".x./xxx/.x. --patch 12x4", 24 * 8),
+    ("x.x.x.x.x --board 53x51", 50 * 50),
+    ("x.x/.../x.x --board 11x7", 11 * 7),
+    ("x......x......x --turns fixed --patch 2x1", 16 * 2),
+  )
+  with_tool(() => {
+    output = run_command("find {question}").stdout
+    picture = Picture.read(output)
+    expect picture.symbols.size == cell_count
+    picture.expect_listing(Listing.read(output))
   })
 }
 
