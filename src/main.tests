@@ -1,6 +1,6 @@
 // These tests run the real main on a simulated machine.
 import server/scenarios { CommandResult, becomes_true, run_command, start_command }
-import ./model { Puzzle }
+import ./model { Copies, Puzzle }
 import ./reader { Listing, Picture }
 
 fn with_tool(scene: fn()) { scenarios.run(main, autostart: false, scene) }
@@ -85,6 +85,29 @@ test "the answer is the model's, and the picture and the list both show a defens
       expect placement.any(
         cell => listing.partner(cell) is some(partner) and placement.has(partner)
       )
+    }
+  })
+}
+
+test "the answer is the model's for two shapes, however they may be turned" (
+  puzzle: Puzzle,
+  gaps: [[Bool; 3]; 3],
+  copies: Copies,
+) with scenarios {
+  other = Puzzle { ..puzzle, gaps }
+  if puzzle.points().is_empty() or other.points().is_empty() { return }
+  with_tool(() => {
+    area = "--{if puzzle.repeats { "patch" } else { "board" }} {puzzle.width}x{puzzle.height}"
+    result = run_command("find {puzzle.drawing()} {other.drawing()} {area} --turns {copies.name}")
+    has_pairing = puzzle.can_spoil(puzzle.placements(copies) + other.placements(copies))
+    expect result.exit_code == if has_pairing { 0 } else { 1 }
+  })
+}
+
+test "a reflection only wins with every turn, and a quarter turn doesn't with none" with scenarios {
+  with_tool(() => {
+    for (turns, count) in [("all", 16), ("rotations", 8), ("fixed", 2)] {
+      expect run_command("list xxx/x.. --board 3x3 --turns {turns}").stdout.count("0x") == count
     }
   })
 }

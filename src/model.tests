@@ -23,12 +23,19 @@ pub fn Puzzle.points(self) -> List<Point> {
   points
 }
 
-// Lists the placements of every rotation and reflection. On a patch, it lists one copy of each.
-pub fn Puzzle.placements(self) -> List<List<Point>> {
-  var found = Set<List<Point>>()
-  for (across, down) in [(1, 1), (1, -1), (-1, 1), (-1, -1)] {
-    flipped = @points().map(((x, y)) => (across * x, down * y))
-    for turned in [flipped.sorted(), flipped.map(((x, y)) => (y, x)).sorted()] {
+// Which copies of the shape win, and whether those may also be flipped over.
+pub table Copies | quarter_turns: Int | flips: Int {
+  all            | 4                  | 2
+  rotations      | 4                  | 1
+  fixed          | 1                  | 1
+}
+
+// Lists the placements of each copy that wins. On a patch, it lists one of those that repeat.
+pub fn Puzzle.placements(self, copies: Copies = :all) -> List<List<Point>> {
+  var found = Set<List<Point>>(), turned = @points()
+  for _ in 0..copies.flips {
+    for _ in 0..copies.quarter_turns {
+      turned.sort()
       for start in 0..@width * @height {
         (dx, dy) = (start % @width - turned[0].0, start / @width - turned[0].1)
         placed = turned.map(((x, y)) => (x + dx, y + dy))
@@ -36,13 +43,19 @@ pub fn Puzzle.placements(self) -> List<List<Point>> {
           found.add(placed)
         }
       }
+
+      turned = turned.map(((x, y)) => (-y, x))
     }
+
+    turned = turned.map(((x, y)) => (-x, y))
   }
 
   found.keys()
 }
 
-pub fn Puzzle.has_pairing(self) -> Bool { @can_finish(@placements(), Map()) }
+pub fn Puzzle.has_pairing(self) -> Bool { @can_spoil(@placements()) }
+
+pub fn Puzzle.can_spoil(self, placements: [List<Point>]) -> Bool { @can_finish(placements, Map()) }
 
 fn Puzzle.home(self, point: Point) -> Point {
   (point.0.floor_mod(@width), point.1.floor_mod(@height))

@@ -1,6 +1,9 @@
+import random
 import ./defense { Defense }
 import ./fixtures { board, shapes_of, table_for }
 import ./plain_search
+import ./search
+import ./shape { Shape }
 
 fn outcome_for(drawing: Str, area: Area, effort: Int, seed: u64) -> Outcome {
   shapes = shapes_of(drawing)
@@ -25,6 +28,50 @@ test "it never contradicts the complete search" (
     :found(_) => expect complete is :found(_)
     :impossible | :out_of_effort => expect complete is :impossible
   }
+}
+
+// Returns runs in some of the four directions, each with a length of its own.
+fn random_runs(edit rng: random.Rng, shortest: Int, spread: Int) -> List<Shape> {
+  var runs = List<Shape>()
+  directions = 1 + rng.below(15)
+  for direction in 0..4 {
+    if directions >> direction & 1 == 0 { continue }
+    runs.push(shapes_of("{shortest + rng.below(spread)}-in-a-row")[direction])
+  }
+
+  runs
+}
+
+// A wrong pairing fails its check, and a wrong denial meets the other's pairing.
+test "it agrees with the complete search on runs of any lengths, on boards of any size" (
+  seed: u64,
+) {
+  var rng = random.new(seed)
+  runs = if rng.below(3) == 0 { random_runs(edit rng, 2, 31) } else { random_runs(edit rng, 3, 6) }
+  longest = [8, 16, 32][rng.below(3)]
+  area = board(1 + rng.below(longest), 1 + rng.below(longest))
+  outcomes = [
+    run(lines.find(runs, area) else panic("they're runs"), area, 300_000, seed).outcome,
+    search.run(fixtures.masks_for(runs, area), 300_000).outcome,
+  ]
+  for outcome in outcomes {
+    :found(pairing) = outcome else continue
+    expect Defense.check(runs, pairing) is not none
+    expect not outcomes.has(:impossible)
+  }
+}
+
+fn outcome_on_largest(across: Int, down: Int) -> Outcome {
+  runs: List<Shape> = [shapes_of("{across}-in-a-row")[0], shapes_of("{down}-in-a-row")[1]]
+  area = board(32, 32)
+  outcome = run(lines.find(runs, area) else panic("they're runs"), area, 1_000_000, 1).outcome
+  if outcome is :found(pairing) { expect Defense.check(runs, pairing) is not none }
+  outcome
+}
+
+test "on the largest board, rows and columns of different lengths are settled either way" {
+  expect outcome_on_largest(5, 5) is :found(_) and outcome_on_largest(4, 7) is :found(_)
+  expect outcome_on_largest(5, 4) is :impossible and outcome_on_largest(3, 32) is :impossible
 }
 
 test "it finds pairings on the most crowded boards that have one" {

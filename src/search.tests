@@ -2,7 +2,8 @@ import random
 import ./defense { Defense }
 import ./fixtures { board, masks_for, patch, shapes_of }
 import ./grid { Area }
-import ./model { Puzzle }
+import ./model { Copies, Puzzle }
+import ./pair_masks
 import ./plain_search
 import ./shape
 import ./candidates
@@ -77,6 +78,84 @@ test "it finds a pairing exactly when the plain search does" (seed: u64) {
     :impossible => expect plain is not :found(_)
     :out_of_effort => panic("the search gave up")
   }
+}
+
+// Returns none if the search finds no pairing, and expects that it doesn't give up.
+fn defense_for(shapes: [shape.Shape], area: Area) -> Defense? {
+  match run(masks_for(shapes, area), 100_000_000).outcome {
+    :found(pairing) => Defense.check(shapes, pairing) else panic("it isn't a defense")
+    :impossible => none
+    :out_of_effort => panic("the search gave up")
+  }
+}
+
+// A factor that's prime to a patch's sides only renumbers its cells, so the answer stays the same.
+// 17 also leaves each outline as it was.
+test "stretching a shape until it's wide doesn't change the model's answer on a patch" (
+  puzzle: Puzzle,
+  copies: Copies,
+) {
+  if puzzle.points().is_empty() { return }
+  factor = each(5, 17)
+  rows = puzzle.drawing()
+    .split('/')
+    .map(row => row.char_list().map(symbol => "{symbol}").join(".".repeat(factor - 1)))
+  turns = shape.Turns.from_name(copies.name) else panic("they have the same names")
+  shapes = shape.orientations(shape.parse(rows.join("/".repeat(factor))), turns)
+  repeating = Puzzle { ..puzzle, repeats: true }
+  expect (defense_for(shapes, fixtures.area_of(repeating)) is not none)
+    == repeating.can_spoil(repeating.placements(copies))
+}
+
+// No two of these columns are the same distance apart as two others, so they make 120 steps.
+const ruler = [0, 1, 4, 11, 26, 32, 56, 68, 76, 115, 117, 134, 150, 163, 168, 177]
+
+// Whatever stops a shape also stops a larger one that contains it.
+test "a larger shape with more than 64 steps doesn't change the model's answer on a patch" (
+  puzzle: Puzzle,
+  copies: Copies,
+) {
+  if puzzle.points().is_empty() { return }
+  top = List.filled_by(178, x => if ruler.has(x) { "x" } else { "." }).join("")
+  turns = shape.Turns.from_name(copies.name) else panic("they have the same names")
+  larger = shape.parse("{top}/{puzzle.drawing()}")
+  shapes = shape.orientations(larger + shape.parse(puzzle.drawing()), turns)
+  repeating = Puzzle { ..puzzle, repeats: true }
+  area = fixtures.area_of(repeating)
+
+  // A narrow patch has fewer, since it has no use for a step from a cell to its copy.
+  if area.width > 2 { expect pair_masks.Steps.new(shapes, area).all.size > 64 }
+  expect (defense_for(shapes, area) is not none)
+    == repeating.can_spoil(repeating.placements(copies))
+}
+
+// Some of these are too hard for both searches, so it counts those that are settled.
+test "it agrees with the plain search on boards, for wide shapes with more than 64 steps" {
+  var rng = random.new(1), found = 0, denied = 0
+  for round in 0..24 {
+    area = board(11 + rng.below(2), 11)
+    var shapes = List<shape.Shape>()
+    while pair_masks.Steps.new(shapes, area).words_per_cell < 2 {
+      var cells = List.filled_by(121, i => if i < 4 + round % 6 { u8('x') } else { u8('.') })
+      rng.shuffle(edit cells)
+      shapes += shapes_of(cells.chunks(11).map(row => row.utf8_lossy()).join("/"))
+    }
+
+    table = candidates.Candidates.new(placements.Placements.new(shapes, area))
+    outcomes = [
+      run(masks_for(shapes, area), 500_000).outcome,
+      plain_search.run(table, 500_000).outcome,
+    ]
+    for outcome in outcomes {
+      :found(pairing) = outcome else continue
+      expect Defense.check(shapes, pairing) is not none and not outcomes.has(:impossible)
+    }
+
+    found += Int(outcomes.all(outcome => outcome is :found(_)))
+    denied += Int(outcomes.all(outcome => outcome is :impossible))
+  }
+
+  expect found >= 5 and denied >= 5
 }
 
 test "a pair's mirror images are ruled out with it" {
