@@ -1,6 +1,6 @@
 // What "there's no pairing" means. Each method that can say so is proved to mean just this.
 import ./defense {
-  Pairing, Step, fits, is_inside, is_mutual, is_spoiled, is_stopped, step_at, unpaired,
+  Defense, Pairing, Step, fits, is_inside, is_mutual, is_spoiled, is_stopped, step_at, unpaired,
 }
 import ./grid { Area, Cell, Field }
 import ./shape { Shape }
@@ -47,6 +47,54 @@ pub proof fn board_rules_out(shapes: [Shape], board: Area, field: Field) {
   } by {
     if defends(pairing, shapes, area) { cropping_defends(pairing, shapes, board) }
   }
+}
+
+// Nothing that could be printed as a pairing is ever denied, even if it's made of copies of a
+// patch.
+pub proof fn defense_is_never_denied(found: Defense) {
+  claim not has_no_pairing(found.shapes, found.pairing.area)
+
+  (pairing, area) = (found.pairing, found.pairing.area)
+  whole = tabulated(area, (x, y) => step_at(pairing, x, y))
+  prove every x: Int, y: Int { is_mutual(whole, x, y) } by {
+    step = step_at(pairing, x, y)
+    writing_out(pairing, whole, x, y)
+    writing_out(pairing, whole, x + step.dx, y + step.dy)
+    prove is_mutual(pairing, x, y)
+  }
+
+  prove every shape: Shape, x: Int, y: Int {
+    if found.shapes.has(shape) and fits(area, shape, x, y) { is_spoiled(whole, shape, x, y) }
+  } by {
+    prove is_spoiled(pairing, shape, x, y)
+    prove every cell in shape.cells {
+      step_at(whole, x + cell.x, y + cell.y) == step_at(pairing, x + cell.x, y + cell.y)
+    } by {
+      writing_out(pairing, whole, x + cell.x, y + cell.y)
+    }
+  }
+
+  prove defends(whole, found.shapes, area)
+}
+
+proof fn writing_out(pairing: Pairing, whole: Pairing, x: Int, y: Int) {
+  require defense.is_tiled(pairing), whole.area == pairing.area, whole.tile == pairing.area
+  require every column in 0..whole.area.width, row in 0..whole.area.height {
+    step_at(whole, column, row) == step_at(pairing, column, row)
+  }
+
+  claim step_at(whole, x, y) == step_at(pairing, x, y)
+
+  if pairing.area.kind == :patch {
+    defense.step_repeats(whole, x, y, 0, 0)
+    multiple_repeats(x, pairing.area.width, pairing.tile.width)
+    multiple_repeats(y, pairing.area.height, pairing.tile.height)
+  }
+}
+
+proof fn multiple_repeats(at: Int, multiple: Int, period: Int) {
+  require period > 0, multiple > 0, multiple % period == 0
+  claim at.floor_mod(multiple).floor_mod(period) == at.floor_mod(period)
 }
 
 // Says whether two of a shape's cells are partners, when its corner is at x,y.
