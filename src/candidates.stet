@@ -128,7 +128,6 @@ fn number_pairs(
   indexes = cells.map(cell => u32(area.index_of(cell)))
   for i, a in cells {
     invariant are_numbered(numbers, area), listed(old numbers).is_prefix_of(listed(numbers))
-    invariant has_pairs(contained, listed(numbers), area, cells, i, 0)
 
     for j in i + 1..cells.size {
       invariant are_numbered(numbers, area), listed(old numbers).is_prefix_of(listed(numbers))

@@ -90,11 +90,6 @@ pub proof fn slack<P: Exact>(
   }
 
   disjoint_cost(pairs, first, second, prices)
-  prove pairs.sum(worth) <= pairs.sum(pair => prices[first(pair)] + prices[second(pair)])
-  prove every pair in pairs {
-    prices[first(pair)] + prices[second(pair)] - worth(pair)
-      <= pairs.sum(other => prices[first(other)] + prices[second(other)] - worth(other))
-  }
 
   prove every cell, price in prices {
     if not pairs.any(pair => first(pair) == cell or second(pair) == cell) {

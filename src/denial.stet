@@ -60,7 +60,6 @@ pub proof fn defense_is_never_denied(found: Defense) {
     step = step_at(pairing, x, y)
     writing_out(pairing, whole, x, y)
     writing_out(pairing, whole, x + step.dx, y + step.dy)
-    prove is_mutual(pairing, x, y)
   }
 
   prove every shape: Shape, x: Int, y: Int {
@@ -73,8 +72,6 @@ pub proof fn defense_is_never_denied(found: Defense) {
       writing_out(pairing, whole, x + cell.x, y + cell.y)
     }
   }
-
-  prove defends(whole, found.shapes, area)
 }
 
 proof fn writing_out(pairing: Pairing, whole: Pairing, x: Int, y: Int) {
@@ -88,6 +85,8 @@ proof fn writing_out(pairing: Pairing, whole: Pairing, x: Int, y: Int) {
   if pairing.area.kind == :patch {
     defense.step_repeats(whole, x, y, 0, 0)
     multiple_repeats(x, pairing.area.width, pairing.tile.width)
+
+    // The rows repeat as the columns do.
     multiple_repeats(y, pairing.area.height, pairing.tile.height)
   }
 }
@@ -155,7 +154,6 @@ pub proof fn shifting_back(area: Area, index: Int, dx: Int, dy: Int) {
 
   (x, y) = (index % area.width, index / area.width)
   prove index_at(area, x, y) == index
-  shifting(area, x, y, dx, dy)
   shifting(area, x + dx, y + dy, -dx, -dy)
 }
 
@@ -220,7 +218,6 @@ pub proof fn partners_are_mutual(pairing: Pairing, shapes: [Shape], index: Int) 
   (x, y) = (index % pairing.area.width, index / pairing.area.width)
   step = step_at(pairing, x, y)
   prove index_at(pairing.area, x, y) == index and is_mutual(pairing, x, y)
-  partner_at(pairing, x, y)
   partner_at(pairing, x + step.dx, y + step.dy)
 }
 

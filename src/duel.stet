@@ -106,7 +106,6 @@ pub fn Duel.play(edit self, cell: Cell) -> Reply {
   if not @defense.pairing.area.has(cell) { fail Refusal.off_board }
   if not @is_free(cell) { fail Refusal.taken }
 
-  prove is_mutual(@defense.pairing, cell.x, cell.y)
   reply: Reply = if @defense.pairing.partner(cell) is some(partner) and @is_free(partner) {
     :partner(partner)
   } else if @nearest_free(cell) is some(spare) {
@@ -151,7 +150,6 @@ fn Duel.nearest_free(self, move: Cell) -> Cell? {
 
   var reach = 0
   loop {
-    invariant reach >= 0
     invariant every other: Cell {
       if other != move and @is_free(other) { distance(move, other) > reach }
     }

@@ -104,13 +104,7 @@ pub fn find(shapes: [Shape], area: Area) -> List<Line>? {
     invariant every j in 0..found.size, i in 0..j { differ(found[i], found[j], area) }
 
     (dx, dy) = try direction(shape)
-    spec before = found
     add_lines(edit found, area, dx, dy, shape.cells.size)
-    prove every i in before.size..found.size {
-      is_line_for(found[i], shape, area) and way_along(found[i], area) == way_of(shape)
-    }
-
-    prove every line in before { way_along(line, area) != way_of(shape) }
   }
 
   prove every line in found { line.needs_pairs(shapes, area) } by {
@@ -146,11 +140,9 @@ fn add_lines(edit found: List<Line>, area: Area, dx: Int, dy: Int, run: Int) {
   claim are_parallel(found[old found.size..], area, dx, dy, run, area.width * area.height)
 
   for y in 0..area.height {
-    invariant (old found).is_prefix_of(found)
     invariant are_parallel(found[old found.size..], area, dx, dy, run, y * area.width)
 
     for x in 0..area.width {
-      invariant (old found).is_prefix_of(found)
       invariant are_parallel(found[old found.size..], area, dx, dy, run, y * area.width + x)
 
       // A line starts where there's no cell before it.
@@ -159,7 +151,6 @@ fn add_lines(edit found: List<Line>, area: Area, dx: Int, dy: Int, run: Int) {
       length = min(across, if dy > 0 { area.height - y } else { max_length })
       if length < run { continue }
       line = Line { first: y * area.width + x, stride: dy * area.width + dx, length, run }
-      proof starting_a_line(line, area, x, y, dx, dy)
       found.push(line)
     }
   }
@@ -252,8 +243,6 @@ inline fn Planner.plan(edit self, line: Line, cells: [Int; max_length]) -> Price
 
   edit best = @best[..max_length + 1]
   for b in 1..line.run {
-    invariant is_planned(best, cells, line.run, b)
-
     var first = no_cover
     for a in reverse 0..b {
       invariant is_planned(best, cells, line.run, b)
@@ -271,7 +260,6 @@ inline fn Planner.plan(edit self, line: Line, cells: [Int; max_length]) -> Price
 
     var earlier = no_cover
     for a in reverse b - line.run + 1..b {
-      invariant is_planned(best, cells, line.run, b)
       invariant every from in a..b {
         earlier <= best[from][b - line.run] + cells[from]
           and has_tried(best, cells, line.run, b, from)

@@ -59,11 +59,8 @@ pub fn Masks.push(edit self, bits: [Size]) {
   }
 
   start = @words.size
-  for at, bit in bits {
+  for bit in bits {
     invariant (old @words).is_prefix_of(@words)
-    invariant every other: Int {
-      is_in(@words[start..], other) == bits[..at].any(set => set == other)
-    }
 
     add_bit(edit @words, start, bit)
   }
@@ -122,8 +119,6 @@ fn add_row(edit columns: [List<Word>], row: [Word], index: Size) {
   claim have_added(old columns, columns, bit_list(row), index)
 
   for at, word in row {
-    invariant have_added(old columns, columns, bit_list(row[..at]), index)
-
     spec var done = bit_list(row[..at])
     for bit in word.ones() {
       invariant done + _rest.remaining() == bit_list(row[..at + 1])
@@ -162,7 +157,6 @@ pub inline fn add_bit(edit words: List<Word>, start: Size, bit: Size) {
 pub inline fn word_of(bit: Size) -> Word {
   claim every other: Int { result.has(other) == (other == bit) }
 
-  proof setting_a_bit(0, bit % 64)
   Word { at: u32(bit / 64), bits: u64(1) << (bit % 64) }
 }
 

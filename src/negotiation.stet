@@ -122,7 +122,8 @@ fn Negotiation.is_overdrawn(edit self) -> Bool {
     line.each_cell(cover.mask, cell => { @demands[cell] += 1 })
   }
 
-  proof spending_too_much(@lines, @area, prices, spent)
+  // No pairing's bill is more than all the cells cost.
+  prove every pairing: Pairing { bill(pairing, @lines, prices) <= prices.sum() }
   spent > @prices.sum(price => Int(price))
 }
 

@@ -129,8 +129,6 @@ fn Snippet.after_number(self, number: Int) -> Snippet {
       decimal(rest) + snippet.text() == decimal(number.abs()) + @text()
     }
 
-    invariant rest >= 0
-
     snippet = snippet.after('0' + u8(rest % 10))
     rest /= 10
     if rest == 0 {
@@ -191,7 +189,6 @@ pub fn add_all(pairing: Pairing, edit buffer: List<u8>, write: fn([u8])) -> Proo
 inline fn column_for(area: Area, x: Int) -> Snippet {
   claim if -99_999 <= x <= 99_999 { is_column(result, area, x) }
 
-  proof few_digits(x)
   if area.kind == :board and not 0 <= x < area.width { empty } else { empty.after_number(x) }
 }
 
@@ -204,7 +201,6 @@ fn find_entries(pairing: Pairing, y: Int, reach: Int, edit entries: List<Entry>)
   for x, step in pairing.steps.chunk(y % tile.height, tile.width) {
     invariant are_entries(entries, pairing, y, reach, x)
 
-    prove step == tile_step(pairing, x, y % tile.height)
     proof few_digits(y + step.dy)
     if not is_first(step) or (area.kind == :board and y + step.dy >= area.height) { continue }
     ending = empty.after(')').after_number(y + step.dy).after(',')
@@ -227,14 +223,6 @@ fn put_row(
 
   var cursor = start
   for number in 0..copies {
-    invariant has_put(
-      old buffer,
-      start,
-      buffer,
-      cursor,
-      copied(entries, middle, columns, period, number),
-    )
-
     shifted = columns[number * period..]
     spec var done = copied(entries, middle, columns, period, number)
     for i, entry in entries {
@@ -246,11 +234,6 @@ fn put_row(
       (first, second) = (shifted[entry.first], shifted[entry.second])
       if first == empty or second == empty { continue }
       cursor = put_pair(edit buffer, cursor, first, middle, second, entry.ending)
-      proof wrapping_more(
-        done,
-        [joined(first, middle, second, entry.ending.text())],
-        start.line_size,
-      )
       spec done = done + [joined(first, middle, second, entry.ending.text())]
     }
   }
@@ -281,13 +264,9 @@ inline fn put_pair(
 
   edit out = buffer[at..at + max_pair_size - 1]
   opening = first.word <<% 24 | 0x28_20_20  // after two spaces and a parenthesis
-  proof opening_a_pair(first)
   store(edit out, 0, opening)
-  prove out[..to_middle] == "  (" + first.text()
   store(edit out, to_middle, middle.word)
-  prove out[..to_second] == "  (" + first.text() + middle.text()
   store(edit out, to_second, second.word)
-  prove out[..to_ending] == "  (" + first.text() + middle.text() + second.text()
   store(edit out, to_ending, ending.word)
   prove out[..size] == joined(first, middle, second, ending.text())
   Cursor { at: at + size, line_size: line_size + size }

@@ -117,7 +117,6 @@ pub fn Steps.new(shapes: [Shape], area: Area) -> Steps {
 
   var all = List<Step>(), numbers = StepNumbers {}
   for at, shape in shapes {
-    invariant are_numbered(all, numbers)
     invariant every done in shapes[..at] {
       if fits(done, area) { has_steps(all, area, done, done.cells.size) }
     }
@@ -186,22 +185,8 @@ fn pieces_of(shape: Shape, steps: Steps, area: Area) -> List<Piece> {
       }
 
       number = steps.numbers.get(Step.between(a, b)) else continue
-      spec earlier = pieces
-      proof masks.setting_a_bit(pieces[row * steps.words_per_cell + number / 64].bits, number % 64)
       pieces[row * steps.words_per_cell + number / 64].bits |= u64(1) << (number % 64)
-      prove only_grow(earlier, pieces)
       prove pieces[row * steps.words_per_cell + number / 64].has(area, a, number)
-      prove every done in i + 1..i + 1 + j {
-        has_piece(pieces, steps, area, a, shape.cells[done])
-      } by {
-        piece_stays(earlier, pieces, steps, area, a, shape.cells[done])
-      }
-    }
-
-    prove every first in 0..i, second in first + 1..shape.cells.size {
-      has_piece(pieces, steps, area, shape.cells[first], shape.cells[second])
-    } by {
-      piece_stays(before, pieces, steps, area, shape.cells[first], shape.cells[second])
     }
   }
 
@@ -232,25 +217,16 @@ pub fn PairMasks.new(shapes: [Shape], area: Area, take steps: Steps) -> PairMask
 
   inside = list_placements(shapes, area, steps)
   var useful = List.filled(area.cell_count() * steps.words_per_cell, u64(0))
-  for at, word in inside.words {
-    invariant every done in inside.words[..at] {
-      done.at < useful.size and useful[done.at] & done.bits == done.bits
-    }
-
-    useful[word.at] |= word.bits
-  }
+  for word in inside.words { useful[word.at] |= word.bits }
 
   per_cell = steps.per_cell()
   var seconds = List.filled(area.cell_count() * per_cell, u32(0)), firsts = copy seconds
   for number, step in steps.all {
-    invariant are_linked(seconds, firsts, steps, area, number, 0)
-
     // The edges wrap around on a board too. That only makes up pairs that aren't useful.
     (dx, dy) = (Int(step.dx).floor_mod(area.width), Int(step.dy).floor_mod(area.height))
     for y in 0..area.height {
-      invariant are_linked(seconds, firsts, steps, area, number, y * area.width)
-
       for x in 0..area.width {
+        // The entries so far lead to the right cells, in both directions.
         invariant are_linked(seconds, firsts, steps, area, number, y * area.width + x)
 
         (first, second) = (y * area.width + x, wrapped_index(area, x + dx, y + dy))
@@ -286,20 +262,11 @@ fn list_placements(shapes: [Shape], area: Area, steps: Steps) -> Masks {
   pieces = shapes.map(shape => pieces_of(shape, steps, area))
   var inside = Masks.new()
   for y in 0..area.height {
-    invariant every mask in inside.rows() { steps.is_needed(mask, shapes, area) }
-
     for x in 0..area.width {
-      invariant every mask in inside.rows() { steps.is_needed(mask, shapes, area) }
-
       for number, shape in shapes {
-        invariant every mask in inside.rows() { steps.is_needed(mask, shapes, area) }
-
         if not area.has(Cell { x: x + shape.width - 1, y: y + shape.height - 1 }) { continue }
         spec start = inside.words.size
         inside.push_words(pieces[number], piece => piece.placed(x, y, area, steps))
-        prove every i, piece in pieces[number] {
-          inside.words[start..][i] == piece.placed(x, y, area, steps)
-        }
 
         proof placing(inside.words[start..], pieces[number], steps, shapes, area, shape, x, y)
       }
@@ -315,17 +282,12 @@ pub inline fn PairMasks.slot(self, pair: Pair) -> Size {
     (@seconds.get(result) else 0) == @steps.second_of(pair, @area)
   }
 
-  prove if @steps.is_pair(pair, @area) {
-    entry(@seconds, @steps, pair.first, pair.step) == @steps.second_of(pair, @area)
-  }
-
   Int(pair.first) * @steps.per_cell() + Int(pair.step)
 }
 
 pub inline fn PairMasks.bit_of(self, pair: Pair) -> Word {
   claim every bit: Int { result.has(bit) == (bit == @steps.bit(pair)) }
 
-  proof masks.setting_a_bit(0, pair.step % 64)
   at = Int(pair.first) * @steps.words_per_cell + Int(pair.step / 64)
   Word { at: u32(at), bits: u64(1) << (pair.step % 64) }
 }

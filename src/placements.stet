@@ -111,8 +111,6 @@ pub fn Placements.cells(self, mask: [Word]) -> List<Cell> {
 
   var cells = List<Cell>()
   for at, word in mask {
-    invariant are_cells(cells, bit_list(mask[..at]), @width)
-
     spec var done = bit_list(mask[..at])
     for bit in word.ones() {
       invariant done + _rest.remaining() == bit_list(mask[..at + 1]), are_cells(cells, done, @width)

@@ -51,6 +51,7 @@ fn Search.run(edit self, effort: Int) -> Outcome {
   claim if result is :impossible { has_no_pairing(@table.shapes, @table.area) }
 
   while @tests < effort {
+    // Any pairing that has the chosen pairs is still within reach, and each choice can be undone.
     invariant @is_sound()
 
     match @assess() {
@@ -117,13 +118,11 @@ inline fn Search.count_gains(edit self) {
 
   @best_gains.fill(0)
   for at in 0..@live.word_count() {
-    invariant @best_gains.size == old @best_gains.size
     invariant every number: Int {
       if @live.has(number) and number / 64 < at { @is_counted(number) }
     }
 
     for number in @live.word(at).ones() {
-      invariant @best_gains.size == old @best_gains.size
       invariant every other: Int {
         if @live.has(other) and other / 64 <= at {
           @is_counted(other) or _rest.remaining().has(other)

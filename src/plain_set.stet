@@ -42,11 +42,6 @@ spec fn members_of(words: [u64]) -> List<Int> {
 pub fn UndoSet.full(count: Size) -> UndoSet {
   claim every number: Int { result.has(number) == (0 <= number < count) }
 
-  prove every bit in 0..64 {
-    has_bit(u64.max_value(), bit)
-      and has_bit((u64(1) << (count % 64)) - 1, bit) == (bit < count % 64)
-  }
-
   var words = List.filled(count / 64, u64.max_value())
   if count % 64 != 0 { words.push((u64(1) << (count % 64)) - 1) }
   UndoSet { words, trail: [] }
@@ -99,7 +94,6 @@ proof fn counting_a_word(set: UndoSet, word: Word) {
   claim set.members().count(number => word.has(number))
     <= (word.bits & set.words[word.at]).count_ones()
 
-  masks.combining(word.bits, set.words[word.at])
   shared = word.bits & set.words[word.at]
   counted = set.members().filter(number => word.has(number))
   prove every number in counted {
@@ -118,16 +112,10 @@ pub inline fn UndoSet.remove_all(edit self, mask: [Word]) {
 
   claim @remembers(old self), @word_count() == (old self).word_count()
 
-  for at, word in mask {
-    invariant every number: Int {
-      @has(number) == ((old self).has(number) and not is_in(mask[..at], number))
-    }
-
+  for word in mask {
     invariant @remembers(old self)
 
     removed = word.bits & @words[word.at]
-    proof masks.combining(word.bits, @words[word.at])
-    proof masks.combining(@words[word.at], removed)
     if removed == 0 { continue }
     @words[word.at] ^= removed
     @trail.push(Word { at: word.at, bits: removed })
@@ -180,7 +168,6 @@ pub fn UndoSet.restore(edit self, mark: Size) {
         == ((old self).has(number) or any at in mark..mark + done { @trail[at].has(number) })
     }
 
-    proof masks.combining(@words.get(word.at) else 0, word.bits)
     @words[word.at] |= word.bits
   }
 

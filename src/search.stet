@@ -80,6 +80,7 @@ fn Search.run(edit self, effort: Int) -> Outcome {
   claim if result is :impossible { has_no_pairing(@table.shapes, @table.area) }
 
   while @tests < effort {
+    // Any pairing that has the chosen pairs is still within reach, and each choice can be undone.
     invariant @is_sound()
 
     spec start = self
@@ -121,17 +122,12 @@ simd fn Search.survey(edit self) -> Bool {
   var at = 0
   while at < @open_count {
     invariant @continues(old self), @loses_nothing(old self), @taken.size >= old @taken.size
-    invariant if @taken.size == old @taken.size {
-      every i in 0..at { @is_unspoiled(@placements[i]) }
-    }
 
-    spec before = self
     mask = @table.inside.mask(@placements[at].placement)
     @tests += mask.size
     (options, spoilers) = @count_options(mask)
     if spoilers == 0 and options > 1 {
       @placements[at].options = u32(options)
-      proof reordering(old self, before, self, at, at)
       at += 1
       continue
     }
@@ -193,16 +189,8 @@ fn Search.first_live_pair(self, mask: [Word]) -> Pair? {
     every bit: Int { not (is_in(mask, bit) and @live.has(bit)) }
   }
 
-  for at, word in mask {
-    invariant every bit: Int { not (is_in(mask[..at], bit) and @live.has(bit)) }
-
+  for word in mask {
     bits = @live.within(word)
-    prove if bits != 0 {
-      Word { at: word.at, bits }.has(64 * word.at + bits.trailing_zeros())
-    } by {
-      masks.lowest_bit(bits)
-    }
-
     if bits != 0 { return @table.lowest_in(Word { at: word.at, bits }) }
   }
 
@@ -222,17 +210,11 @@ fn Search.prune_and_choose(edit self) -> Bool {
   if @is_tight is none { @is_tight = @lots.any(lot => lot.price > spare) }
 
   spec priced = self
-  prove every pairing: Pairing {
-    if follows(pairing, @table, @choices) { @admits(pairing) and @is_bounded(pairing, spare) }
-  }
-
   has_dropped = @drop_wasteful_offers(spare)
   proof dropping(priced, self, spare)
   if has_dropped {
-    spec dropped = self
     before = @taken.size
     is_alive = @survey()
-    proof continuing(dropped, self)
     if not is_alive { return false }
     if @taken.size != before { return true }
   }
@@ -296,15 +278,11 @@ simd fn Search.weigh_placements(edit self) -> Int {
   var total = 0, tests = gains.size / 8
   spec opens = @placements[..@open_count]
   for at, open in @placements[..@open_count] {
-    invariant total == opens[..at].sum(done => weight_of(done, is_even))
     invariant are_weighed(gains, @table, opens[..at], is_even)
 
     weight = if is_even { 1 } else { 1 + Int(weight_scale / open.options / open.options) }
     total += weight
-    spec before = gains
     tests += add_weight(edit gains, @table.inside.mask(open.placement), per_word, weight)
-    proof weighing(before, gains, @table, opens[..at], open, is_even)
-    prove opens[..at + 1] == opens[..at] + [open]
   }
 
   @tests += tests
@@ -351,20 +329,13 @@ simd fn Search.collect_offers(edit self) {
   @lots.fill(Lot {})
   steps = @table.steps
   for first in 0..@lots.size {
-    invariant @has_collected(old self, first), @offers.size == start_of(@lots, first)
-    invariant @has_offered(old @live, 64 * (first * steps.words_per_cell))
-
     var price = @lots[first].price
     for part in 0..steps.words_per_cell {
-      invariant @has_collected(old self, first)
       invariant @has_offered(old @live, 64 * (first * steps.words_per_cell + part))
 
       at = u32(first * steps.words_per_cell + part)
       var remaining = @live.within(Word { at, bits: u64.max_value() }), useless: u64 = 0
       spec var next = 0
-      prove @is_live_from(at, 0, remaining) by {
-        prove every bit in 0..64 { Word { at, bits: u64.max_value() }.has(64 * at + bit) }
-      }
 
       while remaining != 0 {
         invariant @has_collected(old self, first), @has_offered(old @live, 64 * at + next)
@@ -379,7 +350,6 @@ simd fn Search.collect_offers(edit self) {
         prove @has_offered(old @live, 64 * at + bit)
         spec next = bit + 1
         if gain == 0 {
-          proof masks.setting_a_bit(useless, bit)
           useless |= u64(1) << bit
           continue
         }
@@ -392,7 +362,6 @@ simd fn Search.collect_offers(edit self) {
         @offers.push(Offer { pair, second, worth: 2 * gain })
       }
 
-      prove @has_offered(old @live, 64 * at + 64)
       @live.remove_word(Word { at, bits: useless })
     }
 
@@ -419,8 +388,6 @@ fn Search.lower_prices(edit self) -> Int {
   if @table.area.kind == :patch {
     // A pair that wraps around has its second cell's turn first.
     for offer in @offers {
-      invariant only_floors_rose(old @lots, lots)
-
       if offer.second > offer.pair.first { continue }
       asked = offer.worth - lots[offer.pair.first].price
       lots[offer.second].floor = max(lots[offer.second].floor, asked)
@@ -440,9 +407,6 @@ fn Search.lower_prices(edit self) -> Int {
     }
 
     offers = @offers[start..lots[cell].offers_end]
-    prove every offer in @offers {
-      if offer.pair.first == cell { offers.has(offer) }
-    }
 
     start = lots[cell].offers_end
     var price = lots[cell].floor
@@ -483,9 +447,6 @@ fn Search.drop_wasteful_offers(edit self, spare: Int) -> Bool {
     invariant kept <= at,
       @offers.size == old @offers.size,
       every i in at..@offers.size { @offers[i] == (old @offers)[i] }
-    invariant every offer in (old @offers)[..at] {
-      waste(@lots, offer) > spare or any i in 0..kept { @offers[i] == offer }
-    }
 
     offer = @offers[at]
     if @lots[offer.pair.first].price + @lots[offer.second].price - offer.worth > spare {
@@ -524,12 +485,6 @@ fn Search.scarcest_pair(self, spare: Int) -> Pair? {
   open = @placements[..@open_count].min_by(open => open.options) else panic("one is open")
   var scarcest: Size? = none, fewest = open.options
   for cell, count in counts {
-    invariant fewest > 0
-      or (scarcest is some(found)
-        and found < counts.size
-        and counts[found] == 0
-        and @lots[found].price > spare)
-
     if count < fewest and @lots[cell].price > spare { (scarcest, fewest) = (cell, count) }
   }
 
@@ -564,9 +519,6 @@ fn Search.take_pair(edit self, pair: Pair) {
   bit = @table.bit_of(pair)
   proof masks.combining(@taken_bits.get(bit.at) else 0, bit.bits)
   @taken_bits[bit.at] |= bit.bits
-  prove every number: Int {
-    if bit.has(number) or is_set(old @taken_bits, number) { is_set(@taken_bits, number) }
-  }
 
   second = @table.seconds[@table.slot(pair)]
   remove_touching(edit @live, @table, pair.first)
@@ -587,12 +539,7 @@ fn Search.take_pair(edit self, pair: Pair) {
 inline fn remove_touching(edit live: UndoSet, table: PairMasks, cell: u32) {
   claim live.remembers(old live), only_lost_touching(old live, live, table, cell)
 
-  table.each_touching(cell, word => {
-    invariant live.remembers(old live), only_lost_touching(old live, live, table, cell)
-
-    prove table.all_touch(word, cell)
-    live.remove_word(word)
-  })
+  table.each_touching(cell, word => { live.remove_word(word) })
 }
 
 // Undoes the last choice and rules its pair out. Returns false if there's none to undo.
@@ -617,8 +564,6 @@ fn Search.back_up(edit self) -> Bool {
   count = @count_symmetries()
   if count > 1 {
     for at in 0..count {
-      invariant @has_marks(), @admits_followers()
-
       image = @table.image(choice.pair, @symmetries[at])
       proof mirroring(@table, @choices, @symmetries[at], choice.pair, image)
       @rule_out(image)

@@ -110,14 +110,9 @@ pub fn parse(text: Str) -> List<Shape> {
 
   var cells = List<Cell>()
   for y, row in text.split('/').list() {
-    invariant cells.all_distinct(cell => cell)
     invariant every cell in cells { cell.y < y and is_marked(text.parts('/'), cell.x, cell.y) }
-    invariant every column: Int, above: Int {
-      if above < y and is_marked(text.parts('/'), column, above) { has_cell(cells, column, above) }
-    }
 
     for x, symbol in row.bytes {
-      invariant cells.all_distinct(cell => cell)
       invariant every cell in cells {
         (cell.y, cell.x) < (y, x) and is_marked(text.parts('/'), cell.x, cell.y)
       }
@@ -185,9 +180,6 @@ fn Shape.of(cells: [Cell]) -> Shape {
   sorted = cells.sorted_by(cell => (cell.y, cell.x))
   for at, cell in sorted {
     invariant moved.size == at
-    invariant every i in 0..at {
-      moved[i].x == sorted[i].x - left and moved[i].y == sorted[i].y - top
-    }
 
     invariant width == 1 or moved.any(other => other.x == width - 1)
     invariant height == 1 or moved.any(other => other.y == height - 1)
@@ -252,14 +244,7 @@ pub fn orientations(shapes: [Shape], turns: Turns) -> List<Shape> {
   }
 
   var found = List<Shape>()
-  for at, shape in shapes {
-    invariant turns == :fixed or is_closed(found)
-    invariant every earlier in shapes[..at] { has_copies(found, earlier, turns) }
-    invariant every other in found {
-      any given in shapes { is_copy(given, turns, other) }
-    }
-
-    spec before = found
+  for shape in shapes {
     match turns {
       :fixed => found.push_unique(shape)
       :rotations => add_rotations(edit found, shape)
@@ -278,15 +263,6 @@ pub fn orientations(shapes: [Shape], turns: Turns) -> List<Shape> {
 
       if turns == :all { closed_has_reflections(found, shape, shape.transposed()) }
     }
-
-    prove every other in found { before.has(other) or is_copy(shape, turns, other) } by {
-      prove is_turned(shape, no_turn(), shape)
-      if turns == :all and is_copy(shape.transposed(), :rotations, other) {
-        copy_of_copy(shape, swap_turn(), shape.transposed(), :all, other)
-      }
-    }
-
-    prove every earlier in shapes[..at] { has_copies(found, earlier, turns) }
   }
 
   found
@@ -301,7 +277,6 @@ fn add_rotations(edit found: List<Shape>, take shape: Shape) {
     (old found).has(other) or is_copy(old shape, :rotations, other)
   }
 
-  prove is_turned(shape, no_turn(), shape)
   var turned = shape
   while not found.any(other => other.outline == turned.outline and other == turned) {
     invariant every other in found {
@@ -309,11 +284,7 @@ fn add_rotations(edit found: List<Shape>, take shape: Shape) {
     }
 
     invariant found.has(old shape) or turned == old shape
-    invariant every other in old found { found.has(other) }
     invariant is_copy(old shape, :rotations, turned)
-    invariant every other in found {
-      (old found).has(other) or is_copy(old shape, :rotations, other)
-    }
 
     next = turned.rotated()
     proof rotation_of_copy(old shape, turned, next)

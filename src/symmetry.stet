@@ -65,7 +65,6 @@ fn Symmetry.confirms(self, shape: Shape, other: Shape) -> Bool {
       prove masks.has_bit(other.outline, folded(cell))
     }
 
-    proof same_cells(self, shape, other)
     return true
   }
 

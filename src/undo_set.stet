@@ -30,7 +30,6 @@ pub inline fn UndoSet.within(self, word: Word) -> u64 {
     Word { at: word.at, bits: result }.has(number) == (word.has(number) and @has(number))
   }
 
-  proof masks.combining(word.bits, @words.get(word.at) else 0)
   word.bits & @words[word.at]
 }
 
@@ -43,7 +42,6 @@ pub inline fn UndoSet.remove_word(edit self, word: Word) {
   claim @remembers(old self)
 
   removed = @within(word)
-  proof masks.combining(@words[word.at], removed)
   @words[word.at] ^= removed
   @trail.push(Word { at: word.at, bits: removed })
 }
@@ -64,7 +62,6 @@ pub fn UndoSet.restore(edit self, mark: Size) {
         == ((old self).has(number) or any at in mark..mark + done { @trail[at].has(number) })
     }
 
-    proof masks.combining(@words.get(word.at) else 0, word.bits)
     @words[word.at] |= word.bits
   }
 

@@ -73,7 +73,6 @@ proof fn placing(
     (i, j) = (shape.cells.find(a) else never, shape.cells.find(b) else never)
     prove i < j and has_pair(contained, pairs, area, cells[i], cells[j])
     denial.step_of_cell(pairing, x + a.x, y + a.y)
-    denial.step_of_cell(pairing, x + b.x, y + b.y)
     prove index_at(area, cells[i].x, cells[i].y) != index_at(area, cells[j].x, cells[j].y)
   }
 }
@@ -87,8 +86,6 @@ pub proof fn used_pairs_are_apart(table: Candidates, pairing: Pairing, a: Int, b
   claim if a != b {
     table.pairs[a].first != table.pairs[b].first and table.pairs[a].second != table.pairs[b].second
   }
-
-  prove is_pair(table.pairs[a], table.area) and is_pair(table.pairs[b], table.area)
 
   denial.step_back(pairing, table.shapes, table.pairs[a].first)
   denial.step_back(pairing, table.shapes, table.pairs[b].first)

@@ -39,14 +39,6 @@ spec fn is_straight(line: Line, area: Area) -> Bool {
   runs_from(line, area, line.first % area.width, line.first / area.width, dx, dy)
 }
 
-proof fn starting_a_line(line: Line, area: Area, x: Int, y: Int, dx: Int, dy: Int) {
-  require runs_from(line, area, x, y, dx, dy)
-  claim is_straight(line, area), way_along(line, area) == (dx, dy)
-
-  prove line.first == index_at(area, x, y)
-    and line.first + line.stride == index_at(area, x + dx, y + dy)
-}
-
 // The lines all go the same way, and start at different cells before `end`.
 spec fn are_parallel(lines: [Line], area: Area, dx: Int, dy: Int, run: Int, end: Int) -> Bool {
   (every j in 0..lines.size, i in 0..j { lines[i].first < lines[j].first })
@@ -104,7 +96,6 @@ proof fn run_has_partners(pairing: Pairing, line: Line, shapes: [Shape], shape: 
     point_on(line, area, start).1 - shape.cells[0].y,
   )
   prove every i, cell in shape.cells { point_on(line, area, start + i) == (x + cell.x, y + cell.y) }
-  prove every cell in shape.cells { is_on(area, x + cell.x, y + cell.y) }
   (a, b) = denial.pair_in(pairing, shapes, shape, x, y)
   (i, j) = (shape.cells.find(a) else never, shape.cells.find(b) else never)
   denial.partner_at(pairing, x + a.x, y + a.y)

@@ -72,7 +72,6 @@ proof fn adding_a_bit(word: Word, bit: Int) {
     ones_of(word.at, word.bits | u64(1) << (bit % 64)) == ones_of(word.at, word.bits) + [bit]
   }
 
-  setting_a_bit(word.bits, bit % 64)
   if ones_of(word.at, word.bits).all(other => other < bit) {
     adding_the_highest(word.at, word.bits, bit % 64)
   }

@@ -63,7 +63,6 @@ proof fn pairing_covers(pairing: Pairing, shapes: [Shape], line: Line) {
     lines.has_pair(mates, start, start + line.run)
   } by {
     prove line.has_partners(pairing, start)
-    prove every a in 0..line.length { mates[a] == mate_on(pairing, line, a) }
   }
 }
 
@@ -124,14 +123,5 @@ proof fn one_more_line(
     pairing_covers(pairing, shapes, line)
     line_is_billed(pairing, line, prices)
     bills_add_up(pairing, all_lines[..at], line, prices)
-    prove all_lines[..at + 1] == all_lines[..at] + [line]
   }
-}
-
-proof fn spending_too_much(all_lines: [Line], area: Area, prices: [Int], spent: Int) {
-  require costs_at_least(all_lines, all_lines.size, area, prices, spent),
-    every price in prices { price >= 0 }
-  claim if spent > prices.sum() { rule_out(all_lines, area) }
-
-  prove every pairing: Pairing { bill(pairing, all_lines, prices) <= prices.sum() }
 }

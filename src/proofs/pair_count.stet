@@ -67,10 +67,6 @@ proof fn summing_by_remainder(terms: [Int], period: Int) {
   if terms.last() is some(last) {
     rest = terms[..terms.size - 1]
     summing_by_remainder(rest, period)
-    prove every at in 0..period {
-      sum_at(terms, period, at)
-        == sum_at(rest, period, at) + if rest.size % period == at { last } else { 0 }
-    }
 
     sum_differs_at(
       range_list(0, period),

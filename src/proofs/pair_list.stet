@@ -32,12 +32,7 @@ proof fn prepending(snippet: Snippet, first: u8) {
   if snippet.size() < 7 {
     word = ((snippet.word >> 61) + 1) << 61 | (snippet.word & 0xffff_ffff_ffff) << 8 | u64(first)
     prove word >> 61 == (snippet.word >> 61) + 1
-    prove bytes_of(word)[..7] == [first] + bytes_of(snippet.word)[..6]
   }
-}
-
-proof fn opening_a_pair(first: Snippet) {
-  claim bytes_of(first.word <<% 24 | 0x28_20_20) == "  (" + bytes_of(first.word)[..5]
 }
 
 proof fn few_digits(number: Int) {
@@ -52,10 +47,7 @@ proof fn wrapping_more(pairs: [List<u8>], more: [List<u8>], used: Int) {
     == wrapped(pairs, used).text + wrapped(more, wrapped(pairs, used).line_size).text
   decreases more.size
 
-  if more.size > 0 {
-    wrapping_more(pairs, more[..more.size - 1], used)
-    prove (pairs + more)[..pairs.size + more.size - 1] == pairs + more[..more.size - 1]
-  }
+  if more.size > 0 { wrapping_more(pairs, more[..more.size - 1], used) }
 }
 
 spec fn has_put(before: [u8], start: Cursor, after: [u8], end: Cursor, pairs: [List<u8>]) -> Bool {
@@ -188,7 +180,6 @@ proof fn listing_a_cell(
     == parts_at(pairing, x, y, reach).flat_map(parts => spelled(parts, middle, columns, shift))
 
   step = tile_step(pairing, x, y % pairing.tile.height)
-  prove pairing.steps.has(step)
   prove is_column(columns[shift + reach + x], pairing.area, shift + x)
   prove is_column(columns[shift + reach + x + step.dx], pairing.area, shift + x + step.dx)
 }

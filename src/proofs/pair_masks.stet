@@ -40,11 +40,6 @@ spec fn only_grow(before: [Piece], after: [Piece]) -> Bool {
   }
 }
 
-proof fn piece_stays(before: [Piece], after: [Piece], steps: Steps, area: Area, a: Cell, b: Cell) {
-  require only_grow(before, after), has_piece(before, steps, area, a, b)
-  claim has_piece(after, steps, area, a, b)
-}
-
 // The mask is the shape's pieces, moved to x,y.
 proof fn placing(
   mask: [Word],
@@ -165,8 +160,6 @@ proof fn setting_an_entry(
     } else {
       entry(entries, steps, other_cell, other_number)
     }
-
-  prove steps.all.size <= steps.per_word * steps.words_per_cell
 }
 
 proof fn linking(
@@ -199,11 +192,6 @@ proof fn linking(
     new_seconds = seconds.with_item_at(first * per_cell + number, u32(second))
     new_firsts = firsts.with_item_at(second * per_cell + number, u32(first))
     denial.shifting_back(area, first, step.dx, step.dy)
-    prove every cell in 0..area.width * area.height {
-      (shifted(area, cell, -step.dx, -step.dy) == first) == (cell == second)
-    } by {
-      denial.shifting_back(area, cell, -step.dx, -step.dy)
-    }
 
     prove every other in 0..steps.all.size, cell in 0..area.width * area.height {
       entry(new_seconds, steps, cell, other)
@@ -238,11 +226,7 @@ proof fn either_end(pairing: Pairing, shapes: [Shape], x1: Int, y1: Int, x2: Int
 
   area = pairing.area
   (x, y) = (x1.floor_mod(area.width), y1.floor_mod(area.height))
-  prove step_of(pairing, index_at(area, x1, y1)) == defense.step_at(pairing, x, y)
   defense.mutual_repeats(pairing, x, y)
-  defense.offset_repeats(x1, x2 - x1, area.width)
-  defense.offset_repeats(y1, y2 - y1, area.height)
-  prove defense.is_inside(area, x1, y1)
   denial.step_of_cell(pairing, x1, y1)
   defense.mutual_repeats(pairing, x1, y1)
 }
@@ -252,24 +236,10 @@ pub proof fn bits_differ(steps: Steps, a: Pair, b: Pair) {
   claim if steps.bit(a) == steps.bit(b) { a == b }
 }
 
-pub proof fn word_of_pair(steps: Steps, pair: Pair, first: Int, part: Int) {
-  require pair.step < 64 * steps.words_per_cell, 0 <= part < steps.words_per_cell
-  claim (steps.bit(pair) / 64 == first * steps.words_per_cell + part)
-    == (pair.first == first and pair.step / 64 == part)
-}
-
 proof fn all_start_at(table: PairMasks, word: Word, cell: Int, part: Int) {
   require 0 <= part < table.steps.words_per_cell,
     word.at == cell * table.steps.words_per_cell + part
   claim table.all_touch(word, cell)
-
-  prove every pair: Pair {
-    if table.steps.is_pair(pair, table.area) and word.has(table.steps.bit(pair)) {
-      pair.first == cell
-    }
-  } by {
-    word_of_pair(table.steps, pair, cell, part)
-  }
 }
 
 proof fn all_end_at(table: PairMasks, word: Word, cell: Int, only: Pair) {
@@ -283,11 +253,8 @@ proof fn all_end_at(table: PairMasks, word: Word, cell: Int, only: Pair) {
 
   step = table.steps.all[only.step]
   denial.shifting_back(table.area, cell, -step.dx, -step.dy)
-  prove table.steps.second_of(only, table.area) == cell
   prove every pair: Pair {
     if table.steps.is_pair(pair, table.area) and word.has(table.steps.bit(pair)) { pair == only }
-  } by {
-    bits_differ(table.steps, pair, only)
   }
 }
 
@@ -311,20 +278,11 @@ pub proof fn used_pairs_are_apart(
   denial.step_back(pairing, shapes, b.first)
   denial.partners_are_mutual(pairing, shapes, a.first)
   denial.partners_are_mutual(pairing, shapes, b.first)
-  prove is_forward(steps.all[a.step]) and is_forward(steps.all[b.step])
 }
 
 pub proof fn second_at(table: PairMasks, pair: Pair, slot: Int) {
   require slot == table.steps.bit(pair) / 64 * table.steps.per_word + pair.step % 64
   claim if table.steps.is_pair(pair, table.area) {
     (table.seconds.get(slot) else 0) == table.steps.second_of(pair, table.area)
-  }
-
-  if table.steps.is_pair(pair, table.area) {
-    prove entry(table.seconds, table.steps, pair.first, pair.step)
-      == table.steps.second_of(pair, table.area)
-    prove slot == pair.first * (table.steps.per_word * table.steps.words_per_cell) + pair.step by {
-      cases table.steps.all.size <= 64
-    }
   }
 }

@@ -18,11 +18,6 @@ proof fn listing(winning: Placements, mask: [Word], shape: Shape, x: Int, y: Int
   require bit_list(mask) == shape.cells.map(cell => winning.bit_for(cell, x, y))
   claim winning.is_listed(mask)
 
-  prove every cell in shape.cells {
-    winning.bit_for(cell, x, y) % winning.width == x + cell.x
-      and winning.bit_for(cell, x, y) / winning.width == y + cell.y
-  }
-
   prove every cells: List<Cell> {
     if winning.are_cells_of(cells, mask) {
       fits(winning.area, shape, x, y) and is_placed(cells, shape, x, y)

@@ -74,32 +74,12 @@ spec fn Search.is_stuck(self) -> Bool {
 proof fn getting_stuck(search: Search) {
   require search.admits_followers()
   claim if search.is_stuck() { is_refuted(search.table, search.choices) }
-
-  table = search.table
-  prove every pairing: Pairing, placement: Int {
-    if follows(pairing, table, search.choices) and search.open.has(placement) {
-      any number: Int { table.holds(placement, number) and search.live.has(number) }
-    }
-  } by {
-    prove candidates.is_needed(
-      table.inside.rows()[placement],
-      table.pairs,
-      table.shapes,
-      table.area,
-    )
-  }
 }
 
 proof fn continuing(before: Search, after: Search) {
   require before.has_marks(), after.live.remembers(before.live), after.open.remembers(before.open)
   require identical(after, Search { ..before, live: after.live, open: after.open })
   claim after.has_marks()
-
-  prove every depth, _ in after.choices {
-    can_undo(after.table, after.choices, after.open, after.live, depth)
-  } by {
-    prove can_undo(before.table, before.choices, before.open, before.live, depth)
-  }
 }
 
 proof fn choosing(before: Search, after: Search) {
@@ -114,11 +94,7 @@ proof fn choosing(before: Search, after: Search) {
     can_undo(after.table, after.choices, after.open, after.live, depth)
   } by {
     prove can_undo(before.table, before.choices, before.open, before.live, depth)
-    prove after.choices[..depth] == before.choices[..depth]
   }
-
-  prove after.choices[..before.choices.size] == before.choices
-  prove can_undo(after.table, after.choices, after.open, after.live, before.choices.size)
 }
 
 proof fn taking(before: Search, after: Search, taken: Int) {
@@ -173,13 +149,9 @@ proof fn restoring(before: Search, after: Search) {
     can_undo(after.table, after.choices, after.open, after.live, depth)
   } by {
     prove can_undo(before.table, before.choices, before.open, before.live, depth)
-    prove after.choices[..depth] == before.choices[..depth]
   }
 
   prove can_undo(before.table, before.choices, before.open, before.live, after.choices.size)
-  prove every number: Int {
-    after.open.has(number) == after.open.had(after.open.mark(), number)
-  }
 
   prove every number: Int {
     after.live.has(number) == after.live.had(after.live.mark(), number)

@@ -79,10 +79,8 @@ proof fn plan_is_no_dearer(
   decreases end
 
   prove has_tried(best, cells, line.run, end - 1, start)
-  prove paid(mates, cells, end - 1) <= paid(mates, cells, end)
 
   paying_more(mates, cells, a, b)
-  paying_more(mates, cells, b, end)
   if b < end - 1 {
     plan_is_no_dearer(best, cells, line, mates, start, a, b, end - 1)
   } else if b >= line.run {
@@ -94,7 +92,6 @@ proof fn plan_is_no_dearer(
       plan_is_no_dearer(best, cells, line, mates, start, c, d, b)
     } else {
       plan_is_no_dearer(best, cells, line, mates, b - line.run, c, a, d)
-      paying_more(mates, cells, d, b)
     }
   }
 }

@@ -144,7 +144,5 @@ proof fn forcing(search: Search, mask: [Word], last: Pair) {
         and search.live.has(steps.bit(pair)) {
       pair == last
     }
-  } by {
-    pair_masks.bits_differ(steps, pair, last)
   }
 }

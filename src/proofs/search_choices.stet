@@ -97,9 +97,6 @@ proof fn starting(search: Search) {
 
   prove every open: Open, bit: Int {
     if is_in(row(search.table, open), bit) { is_set(search.table.useful, bit) }
-  } by {
-    word = row(search.table, open).first_where(word => word.has(bit)) else never
-    prove search.table.inside.words.has(word) and bit == 64 * word.at + bit % 64
   }
 }
 
@@ -111,7 +108,6 @@ proof fn continuing(before: Search, after: Search) {
   prove every depth, choice in after.choices {
     can_undo(after.table, after.choices, after.placements, after.live, depth)
   } by {
-    prove can_undo(before.table, before.choices, before.placements, before.live, depth)
     prove every pair: Pair {
       if is_wanted(after.table, after.placements, choice.open_count, pair) {
         is_wanted(before.table, before.placements, choice.open_count, pair)
@@ -158,7 +154,6 @@ proof fn choosing(before: Search, after: Search) {
     can_undo(after.table, after.choices, after.placements, after.live, depth)
   } by {
     prove can_undo(before.table, before.choices, before.placements, before.live, depth)
-    prove after.choices[..depth] == before.choices[..depth]
   }
 
   prove after.choices[..before.choices.size] == before.choices
@@ -189,7 +184,6 @@ proof fn restoring(before: Search, after: Search) {
     can_undo(after.table, after.choices, after.placements, after.live, depth)
   } by {
     prove can_undo(before.table, before.choices, before.placements, before.live, depth)
-    prove after.choices[..depth] == before.choices[..depth]
   }
 
   prove can_undo(before.table, before.choices, before.placements, before.live, after.choices.size)
@@ -213,8 +207,6 @@ proof fn excluding(before: Search, after: Search, pair: Pair) {
         and before.table.steps.bit(other) == before.table.steps.bit(pair) {
       other == pair
     }
-  } by {
-    pair_masks.bits_differ(before.table.steps, other, pair)
   }
 }
 
@@ -233,9 +225,6 @@ proof fn mirroring(
   prove every pairing: Pairing {
     not (follows(pairing, table, choices) and table.steps.is_used(image, pairing))
   } by {
-    if follows(pairing, table, choices) {
-      mirror_defends(pairing, table.shapes, symmetry)
-      prove follows(symmetry.mirror(pairing), table, choices)
-    }
+    if follows(pairing, table, choices) { mirror_defends(pairing, table.shapes, symmetry) }
   }
 }

@@ -27,25 +27,6 @@ spec fn have_gained(before: [Int], after: [Int], mask: [Word], per_word: Int, we
   }
 }
 
-proof fn weighing(
-  before: [Int],
-  after: [Int],
-  table: PairMasks,
-  opens: [Open],
-  open: Open,
-  is_even: Bool,
-) {
-  require are_weighed(before, table, opens, is_even)
-  require have_gained(
-    before,
-    after,
-    row(table, open),
-    table.steps.per_word,
-    weight_of(open, is_even),
-  )
-  claim are_weighed(after, table, opens + [open], is_even)
-}
-
 spec fn Search.keeps_useful(self, before: UndoSet) -> Bool {
   every bit: Int {
     @live.has(bit) or not before.has(bit) or gain_at(@gains, @table.steps.per_word, bit) == 0
@@ -174,7 +155,6 @@ proof fn offering(before: Search, after: Search, pairing: Pairing, open: Open, p
   claim after.can_use(pair), any offer in after.offers { offer.pair == pair }
 
   (table, bit, is_even) = (before.table, before.table.steps.bit(pair), before.is_tight != false)
-  prove is_wanted(table, before.placements, before.open_count, pair)
   prove before.live.has(bit)
   prove before.placements[..before.open_count].sum(other => if is_in(row(table, other), bit) {
     weight_of(other, is_even)
@@ -182,7 +162,6 @@ proof fn offering(before: Search, after: Search, pairing: Pairing, open: Open, p
     0
   }) > 0
 
-  prove bit < 64 * (after.lots.size * table.steps.words_per_cell)
   offer = after.offers.first_where(offer => table.steps.bit(offer.pair) == bit) else never
   pair_masks.bits_differ(table.steps, offer.pair, pair)
 }

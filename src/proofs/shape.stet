@@ -42,17 +42,6 @@ proof fn rotation_of_copy(shape: Shape, turned: Shape, next: Shape) {
   }
 }
 
-proof fn copy_of_copy(shape: Shape, first: Turn, turned: Shape, turns: Turns, other: Shape) {
-  require is_turned(shape, first, turned), is_copy(turned, turns, other)
-  claim is_copy(shape, :all, other)
-
-  prove every turn: Turn {
-    if is_turned(turned, turn, other) { is_copy(shape, :all, other) }
-  } by {
-    turns_combine(shape, first, turned, turn, other)
-  }
-}
-
 // A list that's closed under quarter turns has the next turn of any copy that it has.
 proof fn closed_has_next(found: [Shape], shape: Shape, turn: Turn) {
   require is_closed(found), any other in found { is_turned(shape, turn, other) }
@@ -68,10 +57,13 @@ proof fn closed_has_rotations(found: [Shape], shape: Shape) {
   require is_closed(found), found.has(shape)
   claim has_copies(found, shape, :rotations)
 
-  prove is_turned(shape, no_turn(), shape)
-
+  // This gives the first quarter turn.
   closed_has_next(found, shape, no_turn())
+
+  // This gives the half turn.
   closed_has_next(found, shape, quarter_turn())
+
+  // And this gives the last.
   closed_has_next(found, shape, combined(quarter_turn(), quarter_turn()))
 }
 
@@ -83,5 +75,7 @@ proof fn closed_has_reflections(found: [Shape], shape: Shape, swapped: Shape) {
   second = combined(swap_turn(), quarter_turn())
   closed_has_next(found, shape, swap_turn())
   closed_has_next(found, shape, second)
+
+  // The swapped shape and its three rotations are the four reflections.
   closed_has_next(found, shape, combined(second, quarter_turn()))
 }

@@ -82,9 +82,6 @@ proof fn mirror_is_mutual(pairing: Pairing, shapes: [Shape], symmetry: Symmetry,
   defense.mutual_repeats(pairing, column, row)
   mirror_step(pairing, shapes, symmetry, x, y)
   mirror_step(pairing, shapes, symmetry, x + step.dx, y + step.dy)
-  there = step_at(pairing, column, row)
-  prove symmetry.carry(pairing.area, x + step.dx, y + step.dy)
-    == (column + there.dx, row + there.dy)
 }
 
 // Returns the shape's cell that the turn carries to this one of the other's.
@@ -122,8 +119,6 @@ proof fn mirror_spoils(
   (a, b) =
     (cell_behind(shape, symmetry.turn(), other, c), cell_behind(shape, symmetry.turn(), other, d))
   mirror_step(pairing, shapes, symmetry, x + a.x, y + a.y)
-  prove symmetry.carry(pairing.area, x + a.x, y + a.y) == (left + c.x, top + c.y)
-  prove joins(symmetry.mirror(pairing), x, y, a, b)
 }
 
 pub proof fn mirror_defends(pairing: Pairing, shapes: [Shape], symmetry: Symmetry) {
