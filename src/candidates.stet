@@ -1,5 +1,5 @@
 // The pairs that could be of use, and the masks that tie them to placements and cells.
-import ./counting
+import ./proofs/counting
 import ./defense { Pairing, Step }
 import ./denial { defends, index_at, is_forward, shifted, step_of }
 import ./grid { Area, Cell }

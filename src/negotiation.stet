@@ -3,7 +3,7 @@
 // Each line takes its cheapest cover, and a cell gets dearer while more than one line wants it. If
 // the lines come to want different cells, that's a pairing. And if their cheapest covers together
 // cost more than all the cells do, there is none, since a pairing would buy no cell twice.
-import ./counting
+import ./proofs/counting
 import ./defense { Pairing }
 import ./denial { defends, has_no_pairing, partner_of }
 import ./grid { Area }

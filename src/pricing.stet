@@ -6,7 +6,7 @@
 // than the prices, there is none. Floats look for such numbers, and exact integers have the last
 // word.
 import ./candidates { Candidates }
-import ./counting
+import ./proofs/counting
 import ./defense { Pairing }
 import ./denial { defends, has_no_pairing }
 import ./masks { Masks, Word, bit_list }

@@ -3,7 +3,7 @@
 // It takes the pair that does the most for the placements that have the fewest pairs left. If that
 // leads nowhere, it backs up and rules the pair out, along with its mirror images. A bound on what
 // the free cells could still spoil ends most hopeless lines early.
-import ./counting
+import ./proofs/counting
 import ./defense { Pairing }
 import ./denial { defends, has_no_pairing }
 import ./masks { Word, is_in, is_set }
