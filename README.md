@@ -70,15 +70,34 @@ what's checked.
 - That check accepts a pairing exactly when no cell belongs to two pairs and every placement contains
   both cells of some pair. For a patch, that holds across the whole endless board.
 - Both rules still hold when a checked patch is copied over a board or a larger patch.
+- If the verdict is that there's no pairing, there is none: nothing for that board or patch would pass
+  the check. On the endless board, that goes for every patch up to 32,767 cells each way. It holds
+  for all four methods that can say so, whatever the shapes, the size and the effort
+  (src/denial.stet says what it means, and src/proofs/ why).
+- The area that's named as the reason has no pairing, and is the asked one or a board within it.
+- The summary opens with "There's no pairing" for that verdict alone. When no pairing is found, it
+  ends by saying that this doesn't mean that the builder wins.
+- A drawing or a name that's accepted gives just the cells that it shows, and a shape's width and
+  height fit them tightly. The list of turned shapes has every copy that `--turns` allows, and no other.
+- The text of the list of pairs is, byte for byte, each pair under its first cell in reading order.
+  The count of pairs is the number of those.
 - In a game, any free cell can be played, and no other can. The defender takes the partner whenever
-  it's free, and never takes more than one cell or a cell of the builder's.
+  it's free, and otherwise the nearest free cell, if there is one. It never takes more than one cell or
+  a cell of the builder's.
 - However the builder plays, it never holds all the cells of a placement.
-- When no pairing is found, the two-line summary ends by saying that this doesn't mean that the
-  builder wins.
+- A game's last line announces a draw exactly when it's on a board, and the defender has a cell in
+  every placement.
+
+The proofs are about calls that return. They don't rule out a panic, or running out of time or memory.
 
 **Only tested:**
-- "There's no pairing" is right. The searches are compared with a plain model on small areas, with each
-  other on larger ones, and with known results for lines and polyominoes.
-- A shape is read and turned correctly. The proofs start from the list of turned shapes.
-- The picture, the list of pairs, the listed masks and the game's messages match what's behind them.
-  The first two are compared with plain versions, on generated pairings.
+- A question gets settled. A search that always said "undecided" would meet every claim. The verdicts
+  are compared with a plain model on areas up to 4x4, also for two shapes, each `--turns`, wide shapes
+  and shapes with many steps. On larger areas the methods are compared with each other, and with known
+  results for lines and polyominoes.
+- The command line leads to the right question, a bad one is refused, and each verdict has its exit code.
+- The picture shows the pairing. It's compared with a plain version, and read back against the list.
+- The list and its heading are written out in order, and name the right area.
+- `list` prints each placement once, with the right mask.
+- A typed move is read correctly, the messages describe the move and its reply, and a game stops at
+  its draw.
