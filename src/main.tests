@@ -160,6 +160,15 @@ test "a search that gives up says that the question is open" with scenarios {
   })
 }
 
+test "a line is answered even if one small board uses up the effort for all of them"
+    with scenarios {
+  with_tool(() => {
+    result = run_command("find 8-in-a-row --effort 1")
+    expect result.stderr == "" and result.exit_code == 3
+    expect result.stdout.starts_with("Undecided: ")
+  })
+}
+
 // Returns what's printed after the pairing.
 fn transcript(arguments: Str, input: Str) -> Text {
   result = run_command("play {arguments}", input: input)
