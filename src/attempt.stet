@@ -41,6 +41,7 @@ pub fn count_records(shapes: [Shape], area: Area) -> i128 {
 // before the local one, because its pairs tend to be shorter and easier to check. An attempt that's
 // repeated with more effort has another seed, and so takes a different path.
 pub fn run(shapes: [Shape], area: Area, effort: Int) -> Report {
+  proved require effort >= 0
   claim if result.outcome is :impossible { has_no_pairing(shapes, area) }
 
   var report = Report { outcome: :out_of_effort, tests: 0 }

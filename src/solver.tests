@@ -1,3 +1,4 @@
+import random
 import ./fixtures { area_of, board, patch, shapes_of }
 import ./model { Puzzle }
 
@@ -39,6 +40,20 @@ test "it keeps to its effort, and then says that it's undecided" {
   effort = each(1_000_000, 3_000_000)
   answer = solve(shapes_of("xxxx./...xx"), :exactly(board(7, 7)), effort)
   expect answer.verdict == :undecided and effort / 2 < answer.tests < effort * 5 / 4
+}
+
+// A method only looks at its effort between steps, so with this little it often overspends. On
+// boards this large, the shortest line that has a pairing is nine.
+test "with little effort, a line is undecided or has its known verdict" (seed: u64) {
+  var rng = random.new(seed)
+  shapes = shapes_of("{5 + rng.below(5)}-in-a-row")
+  (width, height) = (24 + rng.below(20), 24 + rng.below(20))
+  asked = [Field.endless, :exactly(board(width, height))][rng.below(2)]
+  match solve(shapes, asked, 100_000 + rng.below(2_000_000)).verdict {
+    :defended(_) => expect shapes[0].cells.size == 9
+    :no_pairing(_) => expect shapes[0].cells.size < 9
+    :undecided => {}
+  }
 }
 
 fn endless_verdict(drawing: Str) -> Verdict {
