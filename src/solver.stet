@@ -161,6 +161,8 @@ fn Solver.advance(edit self, lane: Lane, effort: Int) -> Finding? {
 
   end = @tests + effort
   for area in lane.areas {
+    // An attempt can overspend, and leave nothing for the rest of its lane.
+    if @tests >= end { break }
     report = attempt.run(@shapes, area, (end - @tests) / lane.role.parts)
     @tests += report.tests
     match take report.outcome {
