@@ -112,6 +112,14 @@ test "a reflection only wins with every turn, and a quarter turn doesn't with no
   })
 }
 
+test "a named line wins in every direction, whatever --turns says" with scenarios {
+  turns = each("all", "rotations", "fixed")
+  with_tool(() => {
+    expect run_command("list 3-in-a-row --board 3x3 --turns {turns}").stdout.count("0x") == 8
+    expect run_command("find 3-in-a-row --board 3x3 --turns {turns}").exit_code == 1
+  })
+}
+
 // Between them, these have diagonals, long labels, copies of a patch and a picture that's cut off.
 test "the picture of a found pairing reads back as its list" with scenarios {
   (question, cell_count) = each(
