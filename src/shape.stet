@@ -83,11 +83,27 @@ spec fn is_drawn_at(shape: Shape, rows: [List<u8>], left: Int, top: Int) -> Bool
   }
 }
 
-// Says whether the shape is `length` cells, each one column right and `slope` rows down.
-spec fn is_line(shape: Shape, length: Int, slope: Int) -> Bool {
+spec type Direction = across | down | falling | rising
+
+spec fn is_line(shape: Shape, length: Int, direction: Direction) -> Bool {
   every x: Int, y: Int {
-    has_cell(shape.cells, x, y) == (0 <= x < length and y == slope * x)
+    has_cell(shape.cells, x, y)
+      == (0 <= x < length and 0 <= y < length and match direction {
+        :across => y == 0
+        :down => x == 0
+        :falling => x == y
+        :rising => x + y == length - 1
+      })
   }
+}
+
+// Says whether the shapes are the line of this length in each direction, and nothing else.
+spec fn are_all_lines(shapes: [Shape], length: Int) -> Bool {
+  shapes.size == 4
+    and is_line(shapes[0], length, :across)
+    and is_line(shapes[1], length, :down)
+    and is_line(shapes[2], length, :falling)
+    and is_line(shapes[3], length, :rising)
 }
 
 // Reads a drawing such as xx./.xx, or a name such as 5-in-a-row. That name stands for two shapes,
@@ -99,11 +115,9 @@ pub fn parse(text: Str) -> List<Shape> {
       and any left: Int, top: Int { is_drawn_at(result[0], text.parts('/'), left, top) }
   }
 
+  // A name gives every direction itself, so none depends on how shapes may be turned.
   claim if succeeds and text.strip_suffix("-in-a-row") is some(digits) {
-    result.size == 2
-      and digits.to_int() is some(length)
-      and is_line(result[0], length, 0)
-      and is_line(result[1], length, 1)
+    digits.to_int() is some(length) and are_all_lines(result, length)
   }
 
   if text.strip_suffix("-in-a-row") is some(digits) { return parse_line(digits) }
@@ -145,10 +159,7 @@ pub fn parse(text: Str) -> List<Shape> {
 
 fn parse_line(digits: Str) -> List<Shape> {
   claim if succeeds {
-    result.size == 2
-      and digits.to_int() is some(length)
-      and is_line(result[0], length, 0)
-      and is_line(result[1], length, 1)
+    digits.to_int() is some(length) and are_all_lines(result, length)
   }
 
   if digits.is_empty() or not digits.bytes.all(byte => byte.is_digit()) {
