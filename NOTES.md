@@ -1,7 +1,7 @@
 # Notes
 
 ## Open questions about the spec
-- **Which copies of the shape win?** The spec doesn't say. Every rotation and reflection does, unless `--turns` says otherwise.
+- **Which copies of the shape win?** The spec doesn't say. Every rotation and reflection does, unless `--turns` says otherwise. That only affects drawings: a name such as `5-in-a-row` wins in all four directions even with `--turns fixed`.
 - **What is a repeating patch?** It's taken to be a rectangle of pairs that tiles an endless board, and not a board whose edges wrap around. So a pair may reach into the next copy of the patch, and a placement has to hold the pair itself, and not just a copy of each of its cells.
 - **What does the defender do if a cell has no partner, or the partner is taken?** The spec doesn't say. It takes the nearest free cell, counting the moves that a chess king would need.
 - **How long should a search run?** A complete one can take longer than anyone would wait. It stops after the number of mask tests that `--effort` gives, and says that the question is undecided.

@@ -25,10 +25,10 @@ list of the pairs:
 
     3    •───•   •   •   •───•   •   •
 
-Draw a shape with `x` for a cell, `.` for a gap and `/` between rows, as in `xx./.xx`. A name such as
-`5-in-a-row` includes the diagonals. Rotations and reflections win too, unless you pass
-`--turns rotations` or `--turns fixed`. A cell is written `COLUMN,ROW`, counting from 0. In a game,
-type one on each line, or `quit`.
+Draw a shape with `x` for a cell, `.` for a gap and `/` between rows, as in `xx./.xx`. Its rotations
+and reflections win too, unless you pass `--turns rotations` or `--turns fixed`. A name such as
+`5-in-a-row` always means a row, a column or either diagonal. A cell is written `COLUMN,ROW`, counting
+from 0. In a game, type one on each line, or `quit`.
 
 | Exit code | Meaning |
 |-|-|
@@ -77,8 +77,9 @@ what's checked.
 - The area that's named as the reason has no pairing, and is the asked one or a board within it.
 - The summary opens with "There's no pairing" for that verdict alone. When no pairing is found, it
   ends by saying that this doesn't mean that the builder wins.
-- A drawing or a name that's accepted gives just the cells that it shows, and a shape's width and
-  height fit them tightly. The list of turned shapes has every copy that `--turns` allows, and no other.
+- A drawing that's accepted gives just the cells that it shows, and a name gives the line in all four
+  directions. A shape's width and height fit its cells tightly. The list of turned shapes has every
+  copy that `--turns` allows, and no other.
 - The text of the list of pairs is, byte for byte, each pair under its first cell in reading order.
   The count of pairs is the number of those.
 - In a game, any free cell can be played, and no other can. The defender takes the partner whenever

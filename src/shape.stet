@@ -83,17 +83,20 @@ spec fn is_drawn_at(shape: Shape, rows: [List<u8>], left: Int, top: Int) -> Bool
   }
 }
 
-spec type Direction = across | down | falling | rising
+type Direction = across | down | falling | rising
+
+spec fn is_on_line(x: Int, y: Int, length: Int, direction: Direction) -> Bool {
+  0 <= x < length and 0 <= y < length and match direction {
+    :across => y == 0
+    :down => x == 0
+    :falling => x == y
+    :rising => x + y == length - 1
+  }
+}
 
 spec fn is_line(shape: Shape, length: Int, direction: Direction) -> Bool {
   every x: Int, y: Int {
-    has_cell(shape.cells, x, y)
-      == (0 <= x < length and 0 <= y < length and match direction {
-        :across => y == 0
-        :down => x == 0
-        :falling => x == y
-        :rising => x + y == length - 1
-      })
+    has_cell(shape.cells, x, y) == is_on_line(x, y, length, direction)
   }
 }
 
@@ -106,8 +109,8 @@ spec fn are_all_lines(shapes: [Shape], length: Int) -> Bool {
     and is_line(shapes[3], length, :rising)
 }
 
-// Reads a drawing such as xx./.xx, or a name such as 5-in-a-row. That name stands for two shapes,
-// the straight line and the diagonal one.
+// Reads a drawing such as xx./.xx, or a name such as 5-in-a-row. That name stands for four shapes:
+// a row, a column and both diagonals.
 pub fn parse(text: Str) -> List<Shape> {
   // A drawing gives one shape, which has just the cells that are drawn.
   claim if succeeds and not text.ends_with("-in-a-row") {
@@ -168,9 +171,25 @@ fn parse_line(digits: Str) -> List<Shape> {
 
   length = digits.to_int() else fail ShapeError.too_large
   if length > grid.max_side { fail ShapeError.too_large }
-  straight = List.filled_by(length, i => Cell { x: i, y: 0 })
-  diagonal = List.filled_by(length, i => Cell { x: i, y: i })
-  [Shape.of(straight), Shape.of(diagonal)]
+  [line(length, :across), line(length, :down), line(length, :falling), line(length, :rising)]
+}
+
+fn line(length: Size, direction: Direction) -> Shape {
+  claim if succeeds { is_line(result, length, direction) }
+
+  cells = List.filled_by(length, i => match direction {
+    :across => Cell { x: i, y: 0 }
+    :down => Cell { x: 0, y: i }
+    :falling => Cell { x: i, y: i }
+    :rising => Cell { x: length - 1 - i, y: i }
+  })
+
+  prove if length > 0 {
+    cells.map(cell => cell.x).min() == 0 and cells.map(cell => cell.y).min() == 0
+  }
+
+  prove every x: Int, y: Int { has_cell(cells, x, y) == is_on_line(x, y, length, direction) }
+  Shape.of(cells)
 }
 
 // Moves the cells up against the top and the left.
