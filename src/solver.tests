@@ -42,6 +42,11 @@ test "it keeps to its effort, and then says that it's undecided" {
   expect answer.verdict == :undecided and effort / 2 < answer.tests < effort * 5 / 4
 }
 
+test "it keeps to its effort when one choice forces moves right across a large patch" {
+  answer = solve(shapes_of("xx/xx"), :exactly(patch(80, 215)), 10_000_000)
+  expect answer.verdict == :undecided and answer.tests < 12_500_000
+}
+
 // A method only looks at its effort between steps, so with this little it often overspends. On
 // boards this large, the shortest line that has a pairing is nine.
 test "with little effort, a line is undecided or has its known verdict" (seed: u64) {
