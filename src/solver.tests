@@ -47,6 +47,19 @@ test "it keeps to its effort when one choice forces moves right across a large p
   expect answer.verdict == :undecided and answer.tests < 12_500_000
 }
 
+// The effort is about enough to search the area itself, so a step that costs more than a few passes
+// over its masks will show. Shapes this small have few pairs to choose from, and force many moves.
+test "it keeps to its effort on a large board or patch" (seed: u64) {
+  var rng = random.new(seed)
+  drawing = each("xx/xx", "x../.x./..x", "xxx/xx.", "xxxxx")
+  turns = [shape.Turns.all, :fixed][rng.below(2)]
+  (width, height) = (41 + 2 * rng.below(25), 101 + 2 * rng.below(50))
+  area = if rng.below(4) == 0 { board(width, height) } else { patch(width, height) }
+  effort = area.cell_count() * (300 + rng.below(700))
+  answer = solve(shape.orientations(shape.parse(drawing), turns), :exactly(area), effort)
+  expect answer.tests < effort * 5 / 4
+}
+
 // A method only looks at its effort between steps, so with this little it often overspends. On
 // boards this large, the shortest line that has a pairing is nine.
 test "with little effort, a line is undecided or has its known verdict" (seed: u64) {
