@@ -84,9 +84,13 @@ fn Search.run(edit self, effort: Int) -> Outcome {
     invariant @is_sound()
 
     spec start = self
-    is_alive = @make_forced_moves()
+    before = @taken.size
+    is_alive = @survey()
     proof continuing(start, self)
     if is_alive {
+      // Forced moves can force others right across a large area, so each survey is a step of its
+      // own.
+      if @taken.size != before { continue }
       if @open_count == 0 { return :found(@table.pairing(@taken)) }
       if @prune_and_choose() { continue }
     }
@@ -97,22 +101,8 @@ fn Search.run(edit self, effort: Int) -> Outcome {
   :out_of_effort
 }
 
-// Takes each pair that's the last one in an open placement. Returns false at a dead end.
-fn Search.make_forced_moves(edit self) -> Bool {
-  require @open_count <= @placements.size
-  claim @continues(old self)
-  claim if result { @loses_nothing(old self) and @is_surveyed() } else { (old self).is_hopeless() }
-
-  loop {
-    invariant @continues(old self), @loses_nothing(old self)
-
-    before = @taken.size
-    if not @survey() { return false }
-    if @taken.size == before { return true }
-  }
-}
-
-// Closes the placements that have been spoiled, and counts the others' live pairs.
+// Closes the placements that have been spoiled, takes each pair that's the last one in an open
+// placement, and counts the others' live pairs. Returns false at a dead end.
 simd fn Search.survey(edit self) -> Bool {
   require @open_count <= @placements.size
   claim @continues(old self)
