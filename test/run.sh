@@ -45,3 +45,8 @@ expect_exit 0 find 9-in-a-row --board 1000x1000
 expect_text 'Found a pairing for the 1000x1000 board'
 expect_exit 0 list 5-in-a-row --board 50x50
 expect_text '8,832 winning placements'
+
+# A line that's one cell too long for the board has no placements, so the game is drawn at once.
+timeout 30 "$PROGRAM" play 4000-in-a-row --board 3999x3999 < /dev/null > out \
+  || { echo "a game with no placements failed, or took too long"; exit 1; }
+expect_text "It's a draw"
