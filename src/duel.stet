@@ -179,9 +179,10 @@ proof fn cells_fit(board: Area, cells: [Cell]) {
   pigeonhole_in_range(cells, cell => cell.y * board.width + cell.x, 0, board.width * board.height)
 }
 
-// Counts the cells that the builder lacks in a placement. Returns none if it doesn't fit, or the
-// defender has a cell in it.
+// Counts the cells that the builder lacks in a placement. Returns none if the defender has a cell
+// in it. A shape can have thousands of cells, so they're only visited where it fits.
 fn Duel.missing(self, shape: Shape, corner: Cell) -> Int? {
+  proved require fits(@defense.pairing.area, shape, corner.x, corner.y)
   claim (result is not none) == is_open(self, shape, corner.x, corner.y)
   claim if result is some(count) {
     count == shape.cells.count(cell => not holds(@builder, corner.x + cell.x, corner.y + cell.y))
