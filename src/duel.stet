@@ -191,7 +191,7 @@ fn Duel.missing(self, shape: Shape, corner: Cell) -> Int? {
   var missing = 0
   for offset in shape.cells {
     cell = Cell { x: corner.x + offset.x, y: corner.y + offset.y }
-    if not @defense.pairing.area.has(cell) or @defender.has(cell) { return none }
+    if @defender.has(cell) { return none }
     missing += Int(not @builder.has(cell))
   }
 
@@ -200,10 +200,13 @@ fn Duel.missing(self, shape: Shape, corner: Cell) -> Int? {
 
 // Returns the fewest cells that the builder lacks in any unblocked placement through this cell.
 pub fn Duel.fewest_missing(self, cell: Cell) -> Int? {
+  area = @defense.pairing.area
   @defense.shapes
     .flat_map(shape => {
       shape.cells.filter_map(offset => {
-        @missing(shape, Cell { x: cell.x - offset.x, y: cell.y - offset.y })
+        corner = Cell { x: cell.x - offset.x, y: cell.y - offset.y }
+        far_corner = Cell { x: corner.x + shape.width - 1, y: corner.y + shape.height - 1 }
+        if area.has(corner) and area.has(far_corner) { @missing(shape, corner) } else { none }
       })
     })
     .min()
@@ -213,19 +216,27 @@ pub fn Duel.fewest_missing(self, cell: Cell) -> Int? {
 pub fn Duel.is_drawn(self) -> Bool {
   claim result == is_draw(self)
 
-  area = @defense.pairing.area
-  if area.kind == :patch { return false }
-  for y in 0..area.height {
-    invariant every shape in @defense.shapes {
-      every row in 0..y, column in 0..area.width { not is_open(self, shape, column, row) }
-    }
+  if @defense.pairing.area.kind == :patch { return false }
+  for shape in @defense.shapes {
+    if not @is_blocked_everywhere(shape) { return false }
+  }
 
-    for x in 0..area.width {
-      invariant every shape in @defense.shapes {
-        every column in 0..x { not is_open(self, shape, column, y) }
-      }
+  true
+}
 
-      if @defense.shapes.any(shape => @missing(shape, Cell { x, y }) is not none) { return false }
+fn Duel.is_blocked_everywhere(self, shape: Shape) -> Bool {
+  proved require @defense.pairing.area.kind == :board
+  claim result == every x: Int, y: Int { not is_open(self, shape, x, y) }
+
+  board = @defense.pairing.area
+  (columns, rows) = (board.width - shape.width + 1, board.height - shape.height + 1)
+  for y in 0..rows {
+    invariant every row in 0..y, column in 0..columns { not is_open(self, shape, column, row) }
+
+    for x in 0..columns {
+      invariant every column in 0..x { not is_open(self, shape, column, y) }
+
+      if @missing(shape, Cell { x, y }) is not none { return false }
     }
   }
 
