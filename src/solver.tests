@@ -67,10 +67,11 @@ test "with little effort, a line is undecided or has its known verdict" (seed: u
   shapes = shapes_of("{5 + rng.below(5)}-in-a-row")
   (width, height) = (24 + rng.below(20), 24 + rng.below(20))
   asked = [Field.endless, :exactly(board(width, height))][rng.below(2)]
-  match solve(shapes, asked, 100_000 + rng.below(2_000_000)).verdict {
-    :defended(_) => expect shapes[0].cells.size == 9
-    :no_pairing(_) => expect shapes[0].cells.size < 9
-    :undecided => {}
+  verdict = solve(shapes, asked, 100_000 + rng.below(2_000_000)).verdict
+  expect if shapes[0].cells.size < 9 {
+    verdict is not :defended(_)
+  } else {
+    verdict is not :no_pairing(_)
   }
 }
 
