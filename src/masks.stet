@@ -59,11 +59,7 @@ pub fn Masks.push(edit self, bits: [Size]) {
   }
 
   start = @words.size
-  for bit in bits {
-    invariant (old @words).is_prefix_of(@words)
-
-    add_bit(edit @words, start, bit)
-  }
+  for bit in bits { add_bit(edit @words, start, bit) }
 
   @starts.push(@words.size)
 }

@@ -177,7 +177,6 @@ fn pieces_of(shape: Shape, steps: Steps, area: Area) -> List<Piece> {
       }
     }
 
-    prove offsets[row] == offset
     for j, b in shape.cells[i + 1..] {
       invariant are_in_rows(pieces, offsets, steps.words_per_cell), only_grow(before, pieces)
       invariant every done in i + 1..i + 1 + j {
@@ -186,7 +185,6 @@ fn pieces_of(shape: Shape, steps: Steps, area: Area) -> List<Piece> {
 
       number = steps.numbers.get(Step.between(a, b)) else continue
       pieces[row * steps.words_per_cell + number / 64].bits |= u64(1) << (number % 64)
-      prove pieces[row * steps.words_per_cell + number / 64].has(area, a, number)
     }
   }
 
@@ -318,7 +316,6 @@ pub inline fn PairMasks.each_touching(self, cell: u32, visit: fn(Word)) {
 
   for part in 0..@steps.words_per_cell {
     word = Word { at: u32(Int(cell) * @steps.words_per_cell + part), bits: u64.max_value() }
-    proof all_start_at(self, word, cell, part)
     visit(word)
   }
 

@@ -113,8 +113,6 @@ pub inline fn UndoSet.remove_all(edit self, mask: [Word]) {
   claim @remembers(old self), @word_count() == (old self).word_count()
 
   for word in mask {
-    invariant @remembers(old self)
-
     removed = word.bits & @words[word.at]
     if removed == 0 { continue }
     @words[word.at] ^= removed

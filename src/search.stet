@@ -433,7 +433,6 @@ fn Search.drop_wasteful_offers(edit self, spare: Int) -> Bool {
 
   var kept = 0
   for at in 0..@offers.size {
-    invariant @live.remembers(old @live), @keeps_thrifty(old @live, old @offers, spare)
     invariant kept <= at,
       @offers.size == old @offers.size,
       every i in at..@offers.size { @offers[i] == (old @offers)[i] }

@@ -127,8 +127,6 @@ pub fn parse(text: Str) -> List<Shape> {
 
   var cells = List<Cell>()
   for y, row in text.split('/').list() {
-    invariant every cell in cells { cell.y < y and is_marked(text.parts('/'), cell.x, cell.y) }
-
     for x, symbol in row.bytes {
       invariant every cell in cells {
         (cell.y, cell.x) < (y, x) and is_marked(text.parts('/'), cell.x, cell.y)

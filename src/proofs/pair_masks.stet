@@ -236,12 +236,6 @@ pub proof fn bits_differ(steps: Steps, a: Pair, b: Pair) {
   claim if steps.bit(a) == steps.bit(b) { a == b }
 }
 
-proof fn all_start_at(table: PairMasks, word: Word, cell: Int, part: Int) {
-  require 0 <= part < table.steps.words_per_cell,
-    word.at == cell * table.steps.words_per_cell + part
-  claim table.all_touch(word, cell)
-}
-
 proof fn all_end_at(table: PairMasks, word: Word, cell: Int, only: Pair) {
   require 0 <= cell < table.area.width * table.area.height, only.step < table.steps.all.size
   require only.first == entry(table.firsts, table.steps, cell, only.step)

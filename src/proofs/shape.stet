@@ -74,6 +74,8 @@ proof fn closed_has_reflections(found: [Shape], shape: Shape, swapped: Shape) {
 
   second = combined(swap_turn(), quarter_turn())
   closed_has_next(found, shape, swap_turn())
+
+  // This gives the swapped shape's half turn.
   closed_has_next(found, shape, second)
 
   // The swapped shape and its three rotations are the four reflections.
