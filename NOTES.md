@@ -5,6 +5,8 @@
 - **What is a repeating patch?** It's taken to be a rectangle of pairs that tiles an endless board, and not a board whose edges wrap around. So a pair may reach into the next copy of the patch, and a placement has to hold the pair itself, and not just a copy of each of its cells.
 - **What does the defender do if a cell has no partner, or the partner is taken?** The spec doesn't say. It takes the nearest free cell, counting the moves that a chess king would need.
 - **How long should a search run?** A complete one can take longer than anyone would wait. It stops after the number of mask tests that `--effort` gives, and says that the question is undecided.
+- **How much memory may a search take?** Only `--effort` limits it, so a huge area can take gigabytes. A limit on memory would leave more questions undecided.
+- **Should a huge shape be searched even if setting it up exceeds the effort?** It isn't. So `1000-in-a-row` and a solid block of 100x100 are undecided by default, within seconds, though `--effort 100000` finds a pairing for each.
 
 ## Rules that must always hold
 1. Every winning placement contains both cells of some pair in the pairing that I'm shown.

@@ -37,6 +37,8 @@ from 0. In a game, type one on each line, or `quit`.
 | 2 | The command line is wrong, or the moves couldn't be read |
 | 3 | Undecided. `--effort N` allows N million mask tests. The default is 10,000, or about half a minute |
 
+If the answer can't be written, as on a full disk, exit code 0 becomes 101. The others stay as they are.
+
 ## How it searches
 It starts with small patches, whose pairings can be copied over a large area, and small boards, which
 can rule one out. Then it tries larger ones and the area itself, in rounds of growing effort
@@ -59,7 +61,10 @@ It uses one core. These times include reading the whole answer through a pipe:
 | `9-in-a-row --board 32767x32767`, which prints 14 GB | 5 s | 2 MB |
 | `10-in-a-row --patch 11x11`, which stays undecided | 20 s | 45 MB |
 
-A shape that has thousands of cells, or is thousands of cells wide, can take gigabytes.
+A shape that has thousands of cells, or is thousands of cells wide, can take gigabytes. So can an area
+of a million cells that no small patch or board settles, and there the default effort takes up to two
+minutes. For example, `xx/xx --patch 3001x3001` stays undecided after 90 s and 4.4 GB. More effort can
+take more memory.
 
 ## What's proved, and what isn't
 **Checked on every run.** A pairing is only printed or played after it passes a check that uses
@@ -96,6 +101,7 @@ The proofs are about calls that return. They don't rule out a panic, or running 
   are compared with a plain model on areas up to 4x4, also for two shapes, each `--turns`, wide shapes
   and shapes with many steps. On larger areas the methods are compared with each other, and with known
   results for lines and polyominoes.
+- A search stops at about its `--effort`. It looks between steps, so it can go a little over.
 - The command line leads to the right question, a bad one is refused, and each verdict has its exit code.
 - The picture shows the pairing. It's compared with a plain version, and read back against the list.
 - The list and its heading are written out in order, and name the right area.
