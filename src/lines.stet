@@ -281,3 +281,21 @@ inline fn Planner.plan(edit self, line: Line, cells: [Int; max_length]) -> Price
 
   best[line.length][line.length - line.run]
 }
+
+// Returns the mask of the cheapest cover in which all partners touch, or none if there's no such
+// cover.
+pub inline fn Line.cheapest_touching(self, cost_of: fn(Size) -> Cost) -> u32? {
+  // best[b] is the cheapest set of pairs whose last ends at b, and that spoils every placement that
+  // starts before b.
+  var best = [no_cover; max_length], whole = no_cover, previous = (cost_of(@cell(0)) << 32) | 1
+  for b in 1..@length {
+    var earlier = 0
+    if b >= @run { earlier = best[b - @run + 1..b - 1].min() else return none }
+    cell = (cost_of(@cell(b)) << 32) | (1 << b)
+    best[b] = min(no_cover, earlier + previous + cell)
+    if b > @length - @run { whole = min(whole, best[b]) }
+    previous = cell
+  }
+
+  if whole == no_cover { none } else { u32.wrap(whole) }
+}

@@ -24,6 +24,11 @@ table plan_for(turn: Int) -> (Int, Int) {
   else => (20, 1500)
 }
 
+const touching_sweeps = 24
+
+// Where a cell's partner may be on its line.
+type Reach = touching | anywhere
+
 // After a sweep, a cell's price rises for each line too many, or falls if no line wants it.
 const price_rise = unit * 3 / 10
 const price_fall = unit * 3 / 20
@@ -84,7 +89,12 @@ fn Negotiation.run(edit self, effort: Int) -> Outcome {
       @adjust_quotes()
     }
 
-    if @bargain(sweeps, effort) is some(pairing) { return :found(pairing) }
+    if @bargain(:anywhere, sweeps, effort) is some(pairing) {
+      // Partners that touch are easier to check by eye, and most boards have room for them. Trying
+      // for them last takes no effort from the verdict.
+      return :found(@bargain(:touching, touching_sweeps, effort) else pairing)
+    }
+
     turn += 1
   }
 
@@ -145,14 +155,14 @@ fn Negotiation.adjust_quotes(edit self) {
 }
 
 // In each sweep, the lines that share a cell choose again.
-fn Negotiation.bargain(edit self, sweeps: Int, effort: Int) -> Pairing? {
+fn Negotiation.bargain(edit self, reach: Reach, sweeps: Int, effort: Int) -> Pairing? {
   @open_market()
   var covers = List.filled(@lines.size, u32(0))
   for _ in 0..sweeps {
     for number, line in @lines {
       var is_contested = covers[number] == 0
       line.each_cell(covers[number], cell => { is_contested |= @demands[cell] > 1 })
-      if is_contested { covers[number] = @choose_again(line, covers[number]) }
+      if is_contested { covers[number] = @choose_again(line, reach, covers[number]) }
     }
 
     if not @reprice() { return @pairing(covers) }
@@ -162,18 +172,27 @@ fn Negotiation.bargain(edit self, sweeps: Int, effort: Int) -> Pairing? {
   none
 }
 
-fn Negotiation.choose_again(edit self, line: Line, held: u32) -> u32 {
+fn Negotiation.choose_again(edit self, line: Line, reach: Reach, held: u32) -> u32 {
   @tests += line.length * line.run
   line.each_cell(held, cell => { @demands[cell] -= 1 })
   var noise = @noise
-  cover = @planner.cheapest(line, cell => {
-    noise = noise *% 6_364_136_223_846_793_005 +% 1_442_695_040_888_963_407
-    Int(@prices[cell]) + unit * Int(@demands[cell]) + Int(noise >> (64 - noise_bits))
-  }) else panic("a line with no cover was ruled out before the bargaining")
+  cover = match reach {
+    :touching => line.cheapest_touching(cell => bid(@prices[cell], @demands[cell], edit noise))
+    :anywhere =>
+      @planner.cheapest(line, cell => bid(@prices[cell], @demands[cell], edit noise))?.mask
+  }
 
+  // A line that has any cover has one in which all partners touch.
+  mask = cover else panic("a line with no cover was ruled out before the bargaining")
   @noise = noise
-  line.each_cell(cover.mask, cell => { @demands[cell] += 1 })
-  cover.mask
+  line.each_cell(mask, cell => { @demands[cell] += 1 })
+  mask
+}
+
+// Returns what a cell costs a line while they bargain.
+inline fn bid(price: u32, rivals: u8, edit noise: u64) -> Cost {
+  noise = noise *% 6_364_136_223_846_793_005 +% 1_442_695_040_888_963_407
+  Int(price) + unit * Int(rivals) + Int(noise >> (64 - noise_bits))
 }
 
 // Returns false if no cell is contested.

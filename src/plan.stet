@@ -1,10 +1,25 @@
 // Chooses smaller areas whose answers would settle the question, since they're often far quicker.
 import ./grid { Area, Field, Side }
+import ./lines
 import ./shape { Shape }
 import ./symmetry
 
 // Larger patches are only searched when they're asked for.
 const max_helper_patch_cells = 256
+
+// On a board that's at least this wide and high, nine in a row leaves few cells to spare.
+const crowded_side = 17
+
+// Returns a patch to try before the area itself. Hales and Jewett showed that 8x8 stops nine in a
+// row. On a crowded board, that's quicker to find than the board's own pairing, and its partners
+// all touch.
+pub fn known_patch(shapes: [Shape], asked: Field) -> Area? {
+  board = try asked.board()
+  is_crowded = min(board.width, board.height) >= crowded_side
+  is_nine = shapes.size == 4 and shapes.all(shape => shape.cells.size == 9)
+  if not (is_crowded and is_nine and lines.applies(shapes, board)) { return none }
+  Area { kind: :patch, width: 8, height: 8 }
+}
 
 // Returns patches whose pairings would also serve for the field, smallest first.
 pub fn helper_patches(shapes: [Shape], asked: Field, longest: Side = grid.max_side) -> List<Area> {

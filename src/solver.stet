@@ -26,6 +26,9 @@ const opening_effort = 4_000_000
 const first_round_effort = 12_000_000
 const growth = 3
 
+// A number of mask tests.
+pub type Effort = Int where it >= 0
+
 // None of these says that the builder wins, since a defender can hold without a pairing.
 pub type Verdict = defended(Defense) | no_pairing(searched: Area) | undecided
 
@@ -44,7 +47,13 @@ type Finding = pairing(Pairing) | none_on(Area)
 type Lane { role: Role, areas: List<Area> }
 
 // A settled area is one whose own answer is known. It leaves its lane before the next round.
-type Solver { shapes: [Shape], asked: Field, effort: Int, settled: List<Area> = [], tests: Int = 0 }
+type Solver {
+  shapes: [Shape],
+  asked: Field,
+  effort: Effort,
+  settled: List<Area> = [],
+  tests: Int = 0,
+}
 
 spec fn settles(area: Area, asked: Field) -> Bool {
   asked == :exactly(area) or is_board_within(area, asked)
@@ -57,7 +66,7 @@ spec fn is_fair(lane: Lane, asked: Field) -> Bool {
 }
 
 // Gives up before it has made much more than `effort` mask tests.
-pub fn solve(shapes: [Shape], asked: Field, effort: Int) -> Answer {
+pub fn solve(shapes: [Shape], asked: Field, effort: Effort) -> Answer {
   claim if result.verdict is :defended(defense) {
     area = defense.pairing.area
     defense.shapes == shapes
@@ -99,6 +108,12 @@ fn Solver.open(edit self) -> Finding? {
   // If nothing fits on a board, a patch would give it needless pairs.
   if @asked.board() is some(board) and Placements.new(@shapes, board).count() == 0 {
     return :pairing(Pairing.new(board))
+  }
+
+  if plan.known_patch(@shapes, @asked) is some(patch) {
+    report = attempt.run(@shapes, patch, min(opening_effort, @effort))
+    @tests += report.tests
+    if take report.outcome is :found(pairing) { return :pairing(pairing) }
   }
 
   // A small --effort leaves most of itself for the rounds.

@@ -124,3 +124,26 @@ test "a large board that the shape doesn't fit needs no search and no pairs" {
   expect answer.verdict is :defended(defense) and defense.pairing == Pairing.new(board(1, 20_000))
   expect answer.tests == 0
 }
+
+fn count_distant_pairs(length: Int, side: Int, effort: Int) -> Int {
+  area = board(side, side)
+  :defended(defense) =
+    solve(shapes_of("{length}-in-a-row"), :exactly(area), effort).verdict else return 0
+  steps = List.filled_by(area.cell_count(), index => defense.pairing.step(area.cell_at(index)))
+  steps.count(step => max(step.dx.abs(), step.dy.abs()) > 1) / 2
+}
+
+test "on the square boards up to 19 by 19, few pairs for a line have cells that don't touch" {
+  var distant = 0
+  for length in 5..=9 {
+    for side in length..=19 { distant += count_distant_pairs(length, side, 10_000_000_000) }
+  }
+
+  expect distant <= 361
+}
+
+test "for nine in a row on 19 by 19, all partners touch, whatever the effort" {
+  effort = each(1_000_000, 7_000_000, 10_000_000_000)
+  expect solve(shapes_of("9-in-a-row"), :exactly(board(19, 19)), effort).verdict is :defended(_)
+  expect count_distant_pairs(9, 19, effort) == 0
+}
