@@ -2,6 +2,7 @@
 // Defense is ever drawn or played, so nothing here relies on the search or its masks.
 import ./grid { Area, Cell }
 import ./shape { Shape }
+import ./stones { Player }
 
 // The way from a cell to its partner.
 pub data Step { dx: i16, dy: i16 }
@@ -43,6 +44,18 @@ pub spec fn fits(area: Area, shape: Shape, x: Int, y: Int) -> Bool {
   is_inside(area, x, y) and is_inside(area, x + shape.width - 1, y + shape.height - 1)
 }
 
+pub spec fn has_stone(area: Area, owner: Player, x: Int, y: Int) -> Bool {
+  if area.kind == :board { return area.stones.has(owner, x, y) }
+  area.stones.has(owner, x.floor_mod(area.width), y.floor_mod(area.height))
+}
+
+// Says whether the shape, placed with its corner at x,y, is a winning placement. One that has a
+// defender's stone isn't.
+pub spec fn wins(area: Area, shape: Shape, x: Int, y: Int) -> Bool {
+  fits(area, shape, x, y)
+    and every cell in shape.cells { not has_stone(area, :defender, x + cell.x, y + cell.y) }
+}
+
 pub spec fn step_at(pairing: Pairing, x: Int, y: Int) -> Step {
   (area, tile) = (pairing.area, pairing.tile)
   if not is_inside(area, x, y) { return unpaired }
@@ -65,6 +78,19 @@ pub spec fn is_spoiled(pairing: Pairing, shape: Shape, x: Int, y: Int) -> Bool {
       second != first and second.x == first.x + step.dx and second.y == first.y + step.dy
     }
   }
+}
+
+pub inline fn has_room(area: Area, shape: Shape, corner: Cell) -> Bool {
+  claim result == fits(area, shape, corner.x, corner.y)
+
+  area.has(corner) and area.has(corner.plus(Cell { x: shape.width - 1, y: shape.height - 1 }))
+}
+
+pub inline fn is_winning(area: Area, shape: Shape, corner: Cell) -> Bool {
+  claim result == wins(area, shape, corner.x, corner.y)
+
+  if not has_room(area, shape, corner) { return false }
+  area.stones.is_empty() or shape.cells.all(cell => area.owner(corner.plus(cell)) != :defender)
 }
 
 // Returns the pairing in which no cell has a partner.

@@ -3,7 +3,7 @@ import random
 import ./candidates { Candidates }
 import ./defense { Pairing }
 import ./grid { Area, Cell }
-import ./model { Puzzle }
+import ./model { Mark, Puzzle, Setup }
 import ./pair_masks { PairMasks, Steps }
 import ./placements { Placements }
 import ./shape { Shape }
@@ -48,4 +48,17 @@ pub fn random_pairing(edit rng: random.Rng, tile: Area, reach: Int) -> Pairing {
   }
 
   pairing
+}
+
+// Scatters a shape's cells and some stones. Most boards are large enough for the shape.
+pub fn random_setup(seed: u64) -> Setup {
+  var rng = random.new(seed), gaps = [[true; 3]; 3], marks = [[Mark.free; 4]; 4]
+  for _ in 0..2 + rng.below(7) { gaps[rng.below(3)][rng.below(3)] = false }
+  sides = [1, 2, 3, 3, 4, 4, 4, 4]
+  (width, height) = (sides[rng.below(8)], sides[rng.below(8)])
+  for _ in 0..1 + rng.below([3, 6, 30][rng.below(3)]) {
+    marks[rng.below(height)][rng.below(width)] = [Mark.builder, :defender][rng.below(2)]
+  }
+
+  Setup { puzzle: Puzzle { gaps, width, height, repeats: false }, marks }
 }

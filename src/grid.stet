@@ -1,4 +1,5 @@
 // Cells, and the sizes of the rectangles that hold them.
+import ./stones { Player, Stones }
 
 // This keeps the number of every cell in a patch and its margin within 32 bits.
 pub const max_side = 32_767
@@ -11,6 +12,10 @@ pub data Cell { x: Int, y: Int }
 pub Cell is Shown {
   fn text(self) -> Text { "{@x},{@y}" }
 }
+
+pub inline fn Cell.plus(self, offset: Cell) -> Cell { Cell { x: @x + offset.x, y: @y + offset.y } }
+
+pub inline fn Cell.minus(self, offset: Cell) -> Cell { Cell { x: @x - offset.x, y: @y - offset.y } }
 
 // Counts the moves that a chess king would need.
 pub fn Cell.distance_to(self, other: Cell) -> Int {
@@ -38,7 +43,8 @@ fn read_side(digits: Str) -> Side? { Side.of(try digits.parse_digits(10)) }
 // A board ends at its edges. A patch is repeated in every direction, to cover an endless board.
 pub type Kind = board | patch
 
-pub data Area { kind: Kind, width: Side, height: Side }
+// A board that has stones is a position. A patch's stones are repeated along with it.
+pub data Area { kind: Kind, width: Side, height: Side, stones: Stones = Stones.new() }
 
 pub fn Area.of(kind: Kind, extent: Extent) -> Area {
   Area { kind, width: extent.width, height: extent.height }
@@ -52,6 +58,17 @@ pub fn Area.cell_count(self) -> Int { @width * @height }
 
 pub fn Area.has(self, cell: Cell) -> Bool {
   @kind == :patch or (0 <= cell.x < @width and 0 <= cell.y < @height)
+}
+
+// Returns the player who has a stone on the cell.
+pub inline fn Area.owner(self, cell: Cell) -> Player? {
+  if @stones.is_empty() { return none }
+  @stones.owner(if @kind == :board { cell } else { @home_of(cell) })
+}
+
+// Returns the cell's copy in the patch itself.
+pub fn Area.home_of(self, cell: Cell) -> Cell {
+  Cell { x: cell.x.floor_mod(@width), y: cell.y.floor_mod(@height) }
 }
 
 pub fn Area.is_multiple_of(self, tile: Area) -> Bool {

@@ -8,6 +8,7 @@ import ./defense { Defense }
 import ./game { Game }
 import ./grid { Area, Extent, Field }
 import ./placements { Placements }
+import ./position
 import ./report
 import ./shape { Shape }
 import ./solver { Verdict }
@@ -38,8 +39,12 @@ data SearchOptions {
 data ListOptions {
   board: Extent?,             // a finite board of this size
   patch: Extent?,             // a patch of this size, repeated over an endless board
+  builder: Text?,             // the builder's stones on the board, as in "1,1 2,0"
+  defender: Text?,            // the defender's stones on the board
   turns: shape.Turns = :all,  // which turned and flipped copies of a shape also win
-} where (board is none) != (patch is none), "give either --board or --patch"
+}
+  where (board is none) != (patch is none), "give either --board or --patch",
+    board is not none or not has_stones(builder, defender), "stones need --board"
 
 Command is cli.Cli
 
@@ -48,7 +53,11 @@ SearchOptions is cli.Cli {
 }
 
 ListOptions is cli.Cli {
-  board as "--board WxH", patch as "--patch WxH", turns as "--turns"
+  board as "--board WxH",
+  patch as "--patch WxH",
+  turns as "--turns",
+  builder as "--builder CELLS",
+  defender as "--defender CELLS"
 }
 
 table exit_code(verdict: Verdict) -> u8 {
@@ -61,8 +70,19 @@ fn read_shapes(drawings: [Text], turns: shape.Turns) -> List<Shape> {
   shape.orientations(drawings.flat_map(drawing => shape.parse(drawing)), turns)
 }
 
-fn chosen_area(board: Extent?, patch: Extent?) -> Area? {
-  board.map(extent => Area.of(:board, extent)) else patch.map(extent => Area.of(:patch, extent))
+fn has_stones(builder: Text?, defender: Text?) -> Bool {
+  not ((builder else "").is_blank() and (defender else "").is_blank())
+}
+
+fn chosen_area(
+  shapes: [Shape],
+  board: Extent?,
+  patch: Extent?,
+  builder: Text?,
+  defender: Text?,
+) -> Area? {
+  extent = board else return patch.map(size => Area.of(:patch, size))
+  position.read(shapes, extent, builder else "", defender else "")
 }
 
 fn print_lines(lines: [Text]) {
@@ -70,13 +90,10 @@ fn print_lines(lines: [Text]) {
 }
 
 fn find(drawings: [Text], options: SearchOptions) -> Verdict {
-  field: Field = if chosen_area(options.board, options.patch) is some(area) {
-    :exactly(area)
-  } else {
-    :endless
-  }
-
-  answer = solver.solve(read_shapes(drawings, options.turns), field, options.effort * million)
+  shapes = read_shapes(drawings, options.turns)
+  chosen = chosen_area(shapes, options.board, options.patch, none, none)
+  field: Field = if chosen is some(area) { :exactly(area) } else { :endless }
+  answer = solver.solve(shapes, field, options.effort * million)
   report.show(answer, field, bytes => Stdout.write(bytes))
   answer.verdict
 }
@@ -96,8 +113,9 @@ fn play(take defense: Defense) {
 }
 
 fn list(drawings: [Text], options: ListOptions) {
-  area = chosen_area(options.board, options.patch) else panic("ListOptions requires an area")
   shapes = read_shapes(drawings, options.turns)
+  area = chosen_area(shapes, options.board, options.patch, options.builder, options.defender)
+    else panic("ListOptions requires an area")
   winning = Placements.new(shapes, area)
   count = winning.count().with_noun("winning placement", "winning placements")
   Console.print("The {area} has {count}. The cell x,y is bit {winning.width}y + x.")
@@ -128,6 +146,8 @@ fn main() -> u8 {
   run(command) catch e {
     match e {
       shape.ShapeError(error) => io.report(2, "pairings: {system.unquoted_line(error.message)}")
+      position.PositionError(error) =>
+        io.report(2, "pairings: {system.unquoted_line(error.message())}")
       io.Error(error) => io.report(2, "pairings: {error}")
     }
   }

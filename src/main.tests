@@ -1,6 +1,7 @@
 // These tests run the real main on a simulated machine.
 import server/scenarios { CommandResult, becomes_true, run_command, start_command }
-import ./model { Copies, Puzzle }
+import ./fixtures { random_setup }
+import ./model { Copies, Point, Puzzle, Setup }
 import ./reader { Listing, Picture }
 
 fn with_tool(scene: fn()) { scenarios.run(main, autostart: false, scene) }
@@ -280,5 +281,78 @@ test "a large board is drawn in part, and the picture follows the game to its fa
 
     columns = transcript("xx/xx --board 60x60", "59,59\n").lines()[1]
     expect columns.trim().starts_with("10 ") and columns.ends_with(" 59")
+  })
+}
+
+test "list leaves out the placements that the defender has blocked" with scenarios {
+  with_tool(() => {
+    expect run_command("list 3-in-a-row --board 3x3 --builder '0,0 2,1' --defender '1,1 0,2'")
+      == CommandResult {
+        stdout: """
+          The 3x3 board has 2 winning placements. The cell x,y is bit 3y + x.
+          0x007  0,0 1,0 2,0
+          0x124  2,0 2,1 2,2
+
+          """,
+      }
+  })
+}
+
+const commands: List<Text> = ["list"]
+
+test "a bad position is refused, and the message says what's wrong with it" with scenarios {
+  (options, named) = each(
+    ("--board 3x3 --builder '0,0 2,1' --defender 2,1", "2,1 is given twice"),
+    ("--board 3x3 --defender '1,2 0,0 1,2'", "1,2 is given twice"),
+    ("--board 3x4 --builder '0,3 3,0'", "3,0 is off the board"),
+    ("--board 3x3 --defender -1,0", "-1,0 is off the board"),
+    ("--board 3x3 --builder '0,0 1,1,2'", "not as 1,1,2"),
+    ("--board 3x3 --builder '1, 1'", "not as 1,"),
+    ("--board 3x3 --defender b2", "not as b2"),
+    ("--board 3x3 --defender 0,99999999999999999999", "0,99999999999999999999"),
+    ("--board 4x4 --builder '3,1 2,2 1,3'", "already"),
+    ("--patch 3x3 --builder 0,0", "stones need --board"),
+    ("--patch 3x3 --defender 0,0", "stones need --board"),
+    ("--builder 0,0", "--board"),
+  )
+  with_tool(() => {
+    for command in commands {
+      result = run_command("{command} 3-in-a-row {options}", input: "quit\n")
+      expect result.exit_code == 2 and result.stdout == "" and result.stderr.contains(named)
+    }
+  })
+}
+
+test "empty lists of stones change nothing" with scenarios {
+  with_tool(() => {
+    for command in commands {
+      question = "{command} xx/xx {each("--board 3x3", "--patch 2x2")}"
+      expect run_command("{question} --builder '' --defender ' '") == run_command(question)
+    }
+  })
+}
+
+fn spelled(points: [Point]) -> Text { points.map(((x, y)) => "{x},{y}").join(" ") }
+
+fn question_for(setup: Setup) -> Text {
+  (builder, defender) = (spelled(setup.cells(:builder)), spelled(setup.cells(:defender)))
+  size = "{setup.puzzle.width}x{setup.puzzle.height}"
+  "{setup.puzzle.drawing()} --board {size} --builder '{builder}' --defender '{defender}'"
+}
+
+test "a position has the model's placements, or is refused if the builder holds one" (seed: u64)
+    with scenarios {
+  setup = random_setup(seed)
+  with_tool(() => {
+    result = run_command("list {question_for(setup)}")
+    expect result.exit_code == if setup.is_built() { 2 } else { 0 }
+    if setup.is_built() { return }
+
+    lines = result.stdout.lines()
+    expect lines[0].contains(" has {setup.placements().size} winning")
+    expect lines[1..].map(line => Text((line.cut(' ').1 else "").trim())).sorted()
+      == setup.placements()
+        .map(placement => spelled(placement.sorted_by(((x, y)) => (y, x))))
+        .sorted()
   })
 }

@@ -83,3 +83,26 @@ fn Puzzle.can_finish(self, placements: [List<Point>], steps: Map<Point, Point>) 
 
   false
 }
+
+pub type Mark = free | builder | defender
+
+// A board with stones on it. marks[y][x] says who has the cell x,y.
+pub data Setup { puzzle: Puzzle, marks: [[Mark; 4]; 4] } where not puzzle.repeats
+
+pub fn Setup.mark(self, point: Point) -> Mark { @marks[point.1][point.0] }
+
+// Lists the cells that have this mark, in reading order.
+pub fn Setup.cells(self, mark: Mark) -> List<Point> {
+  width = @puzzle.width
+  List
+    .filled_by(width * @puzzle.height, i => (i % width, i / width))
+    .filter(point => @mark(point) == mark)
+}
+
+pub fn Setup.placements(self) -> List<List<Point>> {
+  @puzzle.placements().filter(placement => placement.all(point => @mark(point) != :defender))
+}
+
+pub fn Setup.is_built(self) -> Bool {
+  @placements().any(placement => placement.all(point => @mark(point) == :builder))
+}

@@ -1,5 +1,5 @@
 // Every winning placement, as a bitmask of its cells.
-import ./defense { fits }
+import ./defense { has_room, is_winning, wins }
 import ./grid { Area, Cell }
 import ./masks { Word, bit_list }
 import ./shape { Shape }
@@ -18,12 +18,15 @@ pub type Placements {
   pub readonly height: Int,
 }
   claim @width > 0, @area.kind == :patch or (@width == @area.width and @height == @area.height)
+  claim @area.kind == :board or every shape in @shapes {
+    @width >= @area.width + shape.width - 1 and @height >= @area.height + shape.height - 1
+  }
 
 // Says whether these are the cells of a placement, in reading order.
 pub spec fn is_placement(cells: [Cell], shapes: [Shape], area: Area) -> Bool {
   any shape in shapes {
     any x in 0..area.width, y in 0..area.height {
-      fits(area, shape, x, y) and is_placed(cells, shape, x, y)
+      wins(area, shape, x, y) and is_placed(cells, shape, x, y)
     }
   }
 }
@@ -65,8 +68,25 @@ pub fn Placements.new(shapes: [Shape], area: Area) -> Placements {
   Placements { shapes, area, width, height }
 }
 
-pub fn Placements.count(self) -> Int { @shapes.sum(shape => @count_of(shape)) }
+pub fn Placements.count(self) -> Int {
+  @shapes.sum(shape => @count_of(shape) - @count_blocked(shape))
+}
 
+// Counts the shape's placements that have a defender's stone.
+fn Placements.count_blocked(self, shape: Shape) -> Int {
+  var corners = Set<Int>()
+  for stone in @area.stones.all {
+    if stone.owner != :defender { continue }
+    for cell in shape.cells {
+      corner = stone.cell.minus(cell)
+      if has_room(@area, shape, corner) { corners.add(@area.index_of(corner)) }
+    }
+  }
+
+  corners.size
+}
+
+// Counts the places where the shape fits, whatever stones are there.
 pub fn Placements.count_of(self, shape: Shape) -> Int {
   columns = (@width - shape.width + 1).clamp(0, @area.width)
   rows = (@height - shape.height + 1).clamp(0, @area.height)
@@ -80,7 +100,7 @@ pub fn Placements.each(self, visit: fn([Word])) {
   for y in 0..@area.height {
     for x in 0..@area.width {
       for shape in @shapes {
-        if x + shape.width > @width or y + shape.height > @height { continue }
+        if not is_winning(@area, shape, Cell { x, y }) { continue }
         @place(shape, x, y, edit mask)
         visit(mask)
       }
@@ -91,7 +111,7 @@ pub fn Placements.each(self, visit: fn([Word])) {
 // Sets the mask to the shape's cells, with its corner at x,y.
 inline fn Placements.place(self, shape: Shape, x: Int, y: Int, edit mask: List<Word>) {
   proved require @shapes.has(shape), 0 <= x < @area.width, 0 <= y < @area.height
-  proved require x + shape.width <= @width, y + shape.height <= @height
+  proved require x + shape.width <= @width, y + shape.height <= @height, wins(@area, shape, x, y)
   claim @is_listed(mask)
 
   mask.clear()

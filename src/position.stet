@@ -1,0 +1,69 @@
+// Reads the stones that a question starts with, and finds where the builder has made a shape.
+import ./defense { fits, has_stone }
+import ./grid { Area, Cell, Extent }
+import ./shape { Shape }
+import ./stones { Player }
+
+// A cell is named as it was typed.
+pub type PositionError =
+  | malformed(Text)
+  | off_board(Text)
+  | repeated(Text)
+  | already_built(first: Cell)
+
+pub fn PositionError.message(self) -> Text {
+  match self {
+    :malformed(word) => "write a stone's cell as COLUMN,ROW, and not as {word}"
+    :off_board(word) => "the cell {word} is off the board"
+    :repeated(word) => "the cell {word} is given twice"
+    :already_built(first) => "the builder already holds a whole placement, which starts at {first}"
+  }
+}
+
+// Says whether the builder has the whole shape, placed with its corner at x,y, once it has `move`.
+pub spec fn is_built(board: Area, move: Cell, shape: Shape, x: Int, y: Int) -> Bool {
+  fits(board, shape, x, y) and every cell in shape.cells {
+    (x + cell.x == move.x and y + cell.y == move.y)
+      or has_stone(board, :builder, x + cell.x, y + cell.y)
+  }
+}
+
+// Returns the board with each player's cells on it. They're written as in "1,1 2,0".
+pub fn read(shapes: [Shape], extent: Extent, builder: Str, defender: Str) -> Area {
+  var board = Area.of(:board, extent)
+  for word in builder.words() { place(edit board, :builder, word) }
+  for word in defender.words() { place(edit board, :defender, word) }
+  if find_built(shapes, board) is some(first) { fail PositionError.already_built(first) }
+  board
+}
+
+fn place(edit board: Area, owner: Player, word: Str) {
+  cell = read_cell(word) else fail PositionError.malformed(word)
+  if not board.has(cell) { fail PositionError.off_board(word) }
+  if board.owner(cell) is not none { fail PositionError.repeated(word) }
+  board.stones.place(owner, cell)
+}
+
+fn read_cell(word: Str) -> Cell? {
+  (column, row) = word.cut(',')
+  Cell { x: try column.to_int(), y: try (try row).to_int() }
+}
+
+// Returns the first cell of a placement that's all the builder's.
+fn find_built(shapes: [Shape], board: Area) -> Cell? {
+  for stone in board.stones.all {
+    if stone.owner != :builder { continue }
+    if shapes.any(shape => builds(board, stone.cell, shape, shape.cells[0])) { return stone.cell }
+  }
+
+  none
+}
+
+// Looks at the one placement in which the move stands for this cell of the shape.
+fn builds(board: Area, move: Cell, shape: Shape, anchor: Cell) -> Bool {
+  claim result == is_built(board, move, shape, move.x - anchor.x, move.y - anchor.y)
+
+  corner = move.minus(anchor)
+  defense.has_room(board, shape, corner)
+    and shape.cells.all(cell => cell == anchor or board.owner(corner.plus(cell)) == :builder)
+}
