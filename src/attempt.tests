@@ -32,3 +32,22 @@ test "a wide shape that only just fits is settled without an entry for every cel
   expect report.outcome is :impossible
   expect report.tests < area.cell_count() * Steps.new(shapes, area).per_cell()
 }
+
+test "on a position, each method gives the model's answer" (seed: u64) {
+  setup = fixtures.random_setup(seed)
+  (shapes, area) = (shapes_of(setup.puzzle.drawing()), fixtures.position_of(setup))
+  (table, has_pairing) = (table_for(setup.puzzle.drawing(), area), setup.has_pairing())
+  complete = [
+    search.run(fixtures.masks_for(shapes, area), 100_000_000),
+    plain_search.run(table, 100_000_000),
+    run(shapes, area, 100_000_000),
+  ]
+  for report in complete {
+    expect report.is_settled() and (report.outcome is :found(_)) == has_pairing
+    if report.outcome is :found(pairing) { expect Defense.check(shapes, pairing) is not none }
+  }
+
+  repaired = repair.run(table, 200_000, seed).outcome
+  expect (repaired is :found(pairing) and Defense.check(shapes, pairing) is not none) == has_pairing
+  expect not (has_pairing and pricing.run(table, 50_000).is_settled())
+}

@@ -53,7 +53,7 @@ pub spec fn is_needed(mask: [Word], pairs: [Candidate], shapes: [Shape], area: A
   }
 }
 
-// Takes every two cells that share a placement.
+// Takes every two free cells that share a placement.
 pub fn Candidates.new(winning: Placements) -> Candidates {
   claim result.shapes == winning.shapes, result.area == winning.area
 
@@ -129,12 +129,14 @@ fn number_pairs(
   for i, a in cells {
     invariant are_numbered(numbers, area), listed(old numbers).is_prefix_of(listed(numbers))
 
+    if area.owner(a) is not none { continue }
     for j in i + 1..cells.size {
       invariant are_numbered(numbers, area), listed(old numbers).is_prefix_of(listed(numbers))
       invariant has_pairs(contained, listed(numbers), area, cells, i, j)
 
       // A cell that was paired with its own copy would be in two pairs, one on each side.
       if indexes[i] == indexes[j] { continue }
+      if area.owner(cells[j]) is not none { continue }
       step = Step.between(a, cells[j])
       proof denial.shifting(area, a.x, a.y, step.dx, step.dy)
       pair = Candidate { first: indexes[i], second: indexes[j], step }

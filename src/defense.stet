@@ -22,11 +22,13 @@ pub type Defense { pub readonly shapes: List<Shape>, pub readonly pairing: Pairi
   claim is_tiled(@pairing)
   // No cell belongs to two pairs.
   claim every x: Int, y: Int { is_mutual(@pairing, x, y) }
+  // No pair uses a cell that has a stone.
+  claim avoids_stones(@pairing)
   // Every winning placement contains both cells of some pair. On a patch, that covers the whole of
   // the endless board.
   claim every shape in @shapes {
     every x: Int, y: Int {
-      if fits(@pairing.area, shape, x, y) { is_spoiled(@pairing, shape, x, y) }
+      if wins(@pairing.area, shape, x, y) { is_spoiled(@pairing, shape, x, y) }
     }
   }
 
@@ -49,6 +51,10 @@ pub spec fn has_stone(area: Area, owner: Player, x: Int, y: Int) -> Bool {
   area.stones.has(owner, x.floor_mod(area.width), y.floor_mod(area.height))
 }
 
+pub spec fn is_taken(area: Area, x: Int, y: Int) -> Bool {
+  has_stone(area, :builder, x, y) or has_stone(area, :defender, x, y)
+}
+
 // Says whether the shape, placed with its corner at x,y, is a winning placement. One that has a
 // defender's stone isn't.
 pub spec fn wins(area: Area, shape: Shape, x: Int, y: Int) -> Bool {
@@ -68,6 +74,12 @@ pub spec fn is_mutual(pairing: Pairing, x: Int, y: Int) -> Bool {
   there = step_at(pairing, x, y)
   back = step_at(pairing, x + there.dx, y + there.dy)
   back.dx == -there.dx and back.dy == -there.dy
+}
+
+pub spec fn avoids_stones(pairing: Pairing) -> Bool {
+  every x: Int, y: Int {
+    if is_taken(pairing.area, x, y) { step_at(pairing, x, y) == unpaired }
+  }
 }
 
 // Says whether the shape, placed with its corner at x,y, has two cells that are partners.
@@ -130,22 +142,34 @@ pub fn Defense.spread_over(take self, area: Area) -> Defense {
   Defense { shapes: @shapes, pairing: Pairing { ..@pairing, area } }
 }
 
-// Returns none unless the pairs are disjoint and spoil every placement of the shapes.
+// Returns none unless the pairs are disjoint, use no stone and spoil every winning placement.
 pub fn Defense.check(shapes: [Shape], take pairing: Pairing) -> Defense? {
   require pairing.tile == pairing.area
   claim (result is not none)
-    == (every x: Int, y: Int { is_mutual(old pairing, x, y) } and every shape in shapes {
-      every x: Int, y: Int { is_stopped(old pairing, shape, x, y) }
-    })
+    == (avoids_stones(old pairing)
+      and every x: Int, y: Int { is_mutual(old pairing, x, y) }
+      and every shape in shapes {
+        every x: Int, y: Int { is_stopped(old pairing, shape, x, y) }
+      })
 
   claim if result is some(defense) { defense.shapes == shapes and defense.pairing == old pairing }
 
-  if not is_disjoint(pairing) { return none }
+  if not is_disjoint(pairing) or uses_a_stone(pairing) { return none }
   for shape in shapes {
     if not spoils_everywhere(pairing, shape) { return none }
   }
 
   Defense { shapes: copy shapes, pairing }
+}
+
+fn uses_a_stone(pairing: Pairing) -> Bool {
+  require pairing.tile == pairing.area
+  claim result == not avoids_stones(pairing)
+
+  area = pairing.area
+  area.stones.all.any(
+    stone => area.owner(stone.cell) is not none and pairing.step(stone.cell) != unpaired
+  )
 }
 
 fn is_disjoint(pairing: Pairing) -> Bool {
@@ -191,8 +215,7 @@ fn spoils_everywhere(pairing: Pairing, shape: Shape) -> Bool {
 fn stops(pairing: Pairing, shape: Shape, corner: Cell) -> Bool {
   claim result == is_stopped(pairing, shape, corner.x, corner.y)
 
-  far_corner = Cell { x: corner.x + shape.width - 1, y: corner.y + shape.height - 1 }
-  if not pairing.area.has(corner) or not pairing.area.has(far_corner) { return true }
+  if not is_winning(pairing.area, shape, corner) { return true }
   for cell in shape.cells {
     step = pairing.step(Cell { x: corner.x + cell.x, y: corner.y + cell.y })
     if step != unpaired and shape.cells.has(Cell { x: cell.x + step.dx, y: cell.y + step.dy }) {
@@ -204,7 +227,7 @@ fn stops(pairing: Pairing, shape: Shape, corner: Cell) -> Bool {
 }
 
 pub spec fn is_stopped(pairing: Pairing, shape: Shape, x: Int, y: Int) -> Bool {
-  not fits(pairing.area, shape, x, y) or is_spoiled(pairing, shape, x, y)
+  not wins(pairing.area, shape, x, y) or is_spoiled(pairing, shape, x, y)
 }
 
 // The checks only visit one copy of a patch. These lemmas carry what they find to all the others.

@@ -1,4 +1,4 @@
-import ./fixtures { board, patch, shapes_of }
+import ./fixtures { board, patch, shapes_of, with_stones }
 
 // Each pair is written as [x, y, x, y].
 fn is_accepted(drawing: Str, area: Area, pairs: [[Int; 4]]) -> Bool {
@@ -46,4 +46,11 @@ test "a patch that's spread over a board passes the check when it's written out 
   spread = checked.spread_over(area).pairing
   steps = List.filled_by(area.cell_count(), index => spread.step(area.cell_at(index)))
   expect Defense.check(shapes_of("xx/xx"), Pairing { area, tile: area, steps }) is not none
+}
+
+test "only a defender's stone excuses a placement, and no pair may use a stone" {
+  expect is_accepted("xxx", with_stones(board(5, 1), [], [(4, 0)]), [[1, 0, 2, 0]])
+  expect not is_accepted("xxx", with_stones(board(5, 1), [(4, 0)], []), [[1, 0, 2, 0]])
+  expect not is_accepted("xxx", with_stones(board(4, 1), [(2, 0)], []), [[1, 0, 2, 0]])
+  expect not is_accepted("xxx", with_stones(board(4, 1), [], [(1, 0)]), [[1, 0, 2, 0]])
 }

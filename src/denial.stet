@@ -1,6 +1,7 @@
 // What "there's no pairing" means. Each method that can say so is proved to mean just this.
 import ./defense {
-  Defense, Pairing, Step, fits, is_inside, is_mutual, is_spoiled, is_stopped, step_at, unpaired,
+  Defense, Pairing, Step, avoids_stones, wins, fits, is_inside, is_mutual, is_spoiled, is_stopped,
+  step_at, unpaired,
 }
 import ./grid { Area, Cell, Field }
 import ./shape { Shape }
@@ -11,6 +12,7 @@ part proofs/denial
 pub spec fn defends(pairing: Pairing, shapes: [Shape], area: Area) -> Bool {
   pairing.area == area
     and pairing.tile == area
+    and avoids_stones(pairing)
     and (every x: Int, y: Int { is_mutual(pairing, x, y) })
     and every shape in shapes {
       every x: Int, y: Int { is_stopped(pairing, shape, x, y) }

@@ -3,7 +3,7 @@ import random
 import ./candidates { Candidates }
 import ./defense { Pairing }
 import ./grid { Area, Cell }
-import ./model { Mark, Puzzle, Setup }
+import ./model { Mark, Point, Puzzle, Setup }
 import ./pair_masks { PairMasks, Steps }
 import ./placements { Placements }
 import ./shape { Shape }
@@ -61,4 +61,14 @@ pub fn random_setup(seed: u64) -> Setup {
   }
 
   Setup { puzzle: Puzzle { gaps, width, height, repeats: false }, marks }
+}
+
+pub fn with_stones(take area: Area, builder: [Point], defender: [Point]) -> Area {
+  for (x, y) in builder { area.stones.place(:builder, Cell { x, y }) }
+  for (x, y) in defender { area.stones.place(:defender, Cell { x, y }) }
+  area
+}
+
+pub fn position_of(setup: Setup) -> Area {
+  with_stones(area_of(setup.puzzle), setup.cells(:builder), setup.cells(:defender))
 }

@@ -52,6 +52,7 @@ pub fn applies(shapes: [Shape], area: Area) -> Bool {
     every j in 0..shapes.size, i in 0..j { way_of(shapes[i]) != way_of(shapes[j]) }
   }
 
+  if not area.stones.is_empty() { return false }
   if area.kind == :patch or max(area.width, area.height) > max_length { return false }
   shapes.all(shape => {
     way = direction(shape)

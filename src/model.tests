@@ -106,3 +106,9 @@ pub fn Setup.placements(self) -> List<List<Point>> {
 pub fn Setup.is_built(self) -> Bool {
   @placements().any(placement => placement.all(point => @mark(point) == :builder))
 }
+
+pub fn Setup.has_pairing(self) -> Bool {
+  @puzzle.can_spoil(
+    @placements().map(placement => placement.filter(point => @mark(point) == :free))
+  )
+}

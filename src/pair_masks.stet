@@ -262,7 +262,7 @@ fn list_placements(shapes: [Shape], area: Area, steps: Steps) -> Masks {
   for y in 0..area.height {
     for x in 0..area.width {
       for number, shape in shapes {
-        if not area.has(Cell { x: x + shape.width - 1, y: y + shape.height - 1 }) { continue }
+        if not defense.is_winning(area, shape, Cell { x, y }) { continue }
         spec start = inside.words.size
         inside.push_words(pieces[number], piece => piece.placed(x, y, area, steps))
 

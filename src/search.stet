@@ -71,8 +71,19 @@ pub fn run(table: PairMasks, effort: Int) -> Report {
   }
 
   proof starting(search)
+  search.drop_pairs_on_stones()
   outcome = search.run(effort)
   Report { outcome, tests: search.tests }
+}
+
+fn Search.drop_pairs_on_stones(edit self) {
+  claim @loses_nothing(old self)
+
+  area = @table.area
+  for stone in area.stones.all {
+    remove_touching(edit @live, @table, u32(area.index_of(stone.cell)))
+    @tests += @table.steps.all.size
+  }
 }
 
 fn Search.run(edit self, effort: Int) -> Outcome {

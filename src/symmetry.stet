@@ -82,16 +82,19 @@ fn Symmetry.confirms(self, shape: Shape, other: Shape) -> Bool {
 
 pub spec fn is_symmetry(shapes: [Shape], area: Area, symmetry: Symmetry) -> Bool {
   is_kept(shapes, symmetry.turn())
+    and area.stones.all.is_empty()
     and (area.width == area.height or not symmetry.swaps)
     and 0 <= symmetry.shift.x < area.width
     and 0 <= symmetry.shift.y < area.height
     and (area.kind == :patch or symmetry.shift == Cell { x: 0, y: 0 })
 }
 
-// Returns them all, including the one that moves nothing. Only a patch can be shifted.
+// Returns them all, including the one that moves nothing. Only a patch can be shifted. Stones
+// seldom leave any others, so none is returned for an area that has some.
 pub fn all(shapes: [Shape], area: Area) -> List<Symmetry> {
   claim every symmetry in result { is_symmetry(shapes, area, symmetry) }
 
+  if not area.stones.is_empty() { return [] }
   shifts = if area.kind == :patch { area.cell_count() } else { 1 }
   var found = List<Symmetry>()
   for number in 0..8 {
