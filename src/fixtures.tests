@@ -72,3 +72,19 @@ pub fn with_stones(take area: Area, builder: [Point], defender: [Point]) -> Area
 pub fn position_of(setup: Setup) -> Area {
   with_stones(area_of(setup.puzzle), setup.cells(:builder), setup.cells(:defender))
 }
+
+// Gives each player up to this many cells.
+pub fn with_random_stones(
+  take area: Area,
+  edit rng: random.Rng,
+  builder: Int,
+  defender: Int,
+) -> Area {
+  for number in 0..builder + defender {
+    cell = area.cell_at(rng.below(area.cell_count()))
+    if area.owner(cell) is not none { continue }
+    area.stones.place(if number < builder { :builder } else { :defender }, cell)
+  }
+
+  area
+}

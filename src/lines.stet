@@ -1,9 +1,9 @@
 // When every shape is a straight run of cells, a pair can only spoil placements on its own row,
 // column or diagonal. So each of those lines can be defended by itself, and the cheapest way to do
-// that can be worked out exactly.
+// that can be worked out exactly. A defender's stone cuts a line in two.
 import ./defense { Pairing }
 import ./denial { defends, index_at, partner_of }
-import ./grid { Area }
+import ./grid { Area, Cell }
 import ./shape { Shape }
 
 part proofs/lines, proofs/planner
@@ -52,7 +52,6 @@ pub fn applies(shapes: [Shape], area: Area) -> Bool {
     every j in 0..shapes.size, i in 0..j { way_of(shapes[i]) != way_of(shapes[j]) }
   }
 
-  if not area.stones.is_empty() { return false }
   if area.kind == :patch or max(area.width, area.height) > max_length { return false }
   shapes.all(shape => {
     way = direction(shape)
@@ -146,15 +145,25 @@ fn add_lines(edit found: List<Line>, area: Area, dx: Int, dy: Int, run: Int) {
     for x in 0..area.width {
       invariant are_parallel(found[old found.size..], area, dx, dy, run, y * area.width + x)
 
-      // A line starts where there's no cell before it.
-      if 0 <= x - dx < area.width and y - dy >= 0 { continue }
-      across = if dx > 0 { area.width - x } else if dx < 0 { x + 1 } else { max_length }
-      length = min(across, if dy > 0 { area.height - y } else { max_length })
+      // A line starts at an edge, or after a defender's stone.
+      if can_cross(area, x - dx, y - dy) { continue }
+      length = measure(area, x, y, dx, dy)
       if length < run { continue }
       line = Line { first: y * area.width + x, stride: dy * area.width + dx, length, run }
       found.push(line)
     }
   }
+}
+
+inline fn can_cross(area: Area, x: Int, y: Int) -> Bool {
+  0 <= x < area.width and 0 <= y < area.height and area.owner(Cell { x, y }) != :defender
+}
+
+// Counts the cells from x,y up to an edge or a defender's stone.
+fn measure(area: Area, x: Int, y: Int, dx: Int, dy: Int) -> Size {
+  var length = 0
+  while can_cross(area, x + length * dx, y + length * dy) { length += 1 }
+  length
 }
 
 // The cells of the pairs that spoil a line's placements, and what they cost together.

@@ -33,6 +33,10 @@ type Reach = touching | anywhere
 const price_rise = unit * 3 / 10
 const price_fall = unit * 3 / 20
 
+// A cell that has a stone costs more than all the others do together, and its owner counts as a
+// rival for it.
+const stone_price = 1 << 23
+
 // A little noise in the costs breaks ties, and makes each turn different.
 const noise_bits = 9
 
@@ -73,6 +77,7 @@ pub fn run(all_lines: [Line], area: Area, effort: Int, seed: u64) -> Report {
     noise: seed,
   }
 
+  for stone in area.stones.all { negotiation.quotes[area.index_of(stone.cell)].price = 0.0 }
   outcome = negotiation.run(effort)
   Report { outcome, tests: negotiation.tests }
 }
@@ -103,13 +108,19 @@ fn Negotiation.run(edit self, effort: Int) -> Outcome {
 
 // Sets the prices from the quotes, and clears the demands.
 fn Negotiation.open_market(edit self) {
-  scale = F64(unit * @quotes.size) / @quotes.sum(quote => quote.price)
+  // The sum is only below 1 if every cell has a stone.
+  scale = F64(unit * @quotes.size) / max(1.0, @quotes.sum(quote => quote.price))
   for cell, edit quote in @quotes {
     quote.price *= scale
     @prices[cell] = u32(quote.price.to_int() else panic("it's at most the sum of the prices"))
   }
 
   @demands.fill(0)
+  for stone in @area.stones.all {
+    cell = @area.index_of(stone.cell)
+    (@prices[cell], @demands[cell]) = (stone_price, 1)
+  }
+
   @tests += @quotes.size
 }
 
@@ -132,20 +143,23 @@ fn Negotiation.is_overdrawn(edit self) -> Bool {
     line.each_cell(cover.mask, cell => { @demands[cell] += 1 })
   }
 
-  // No pairing's bill is more than all the cells cost.
+  // No pairing's bill is more than all the free cells cost.
+  for stone in @area.stones.all { @prices[@area.index_of(stone.cell)] = 0 }
   prove every pairing: Pairing { bill(pairing, @lines, prices) <= prices.sum() }
   spent > @prices.sum(price => Int(price))
 }
 
 // The steps shrink, so that the prices settle. Each is less than the average price, so some price
-// stays above zero. Averaging a cell with its mirror images settles them sooner.
+// stays above zero. Averaging a cell with its mirror images settles them sooner, unless there
+// are stones.
 fn Negotiation.adjust_quotes(edit self) {
   step = F64(unit) * 0.5 / (1.0 + 0.15 * F64(@price_steps))
-  (width, height) = (@area.width, @area.height)
+  (width, height, is_symmetric) = (@area.width, @area.height, @area.stones.is_empty())
   for y in 0..height {
     (row, opposite) = (@demands.chunk(y, width), @demands.chunk(height - 1 - y, width))
     for x, edit quote in @quotes.chunk(y, width) {
-      demand = row[x] + row[width - 1 - x] + opposite[x] + opposite[width - 1 - x]
+      images = row[width - 1 - x] + opposite[x] + opposite[width - 1 - x]
+      demand = if is_symmetric { row[x] + images } else { 4 * row[x] }
       quote.trend = 0.8 * quote.trend + 0.2 * (F64(demand) / 4.0 - 1.0)
       quote.price = max(0.0, quote.price + step * quote.trend)
     }

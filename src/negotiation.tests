@@ -92,3 +92,33 @@ test "the largest board keeps its prices in range, however long it bargains" {
   expect outcome_for("9-in-a-row", board(32, 32), 3_000_000, 1) is not :impossible
   expect outcome_for("32-in-a-row", board(32, 32), 3_000_000, 1) is :found(_)
 }
+
+test "it agrees with the complete search on positions" (seed: u64) {
+  var rng = random.new(seed)
+  (runs, empty) = (random_runs(edit rng, 3, 5), board(1 + rng.below(10), 1 + rng.below(10)))
+  (builder, defender) = (rng.below(6), rng.below(12))
+  area = fixtures.with_random_stones(empty, edit rng, builder, defender)
+  outcomes = [
+    run(lines.find(runs, area) else panic("they're runs"), area, 300_000, seed).outcome,
+    search.run(fixtures.masks_for(runs, area), 300_000).outcome,
+  ]
+  for outcome in outcomes {
+    :found(pairing) = outcome else continue
+    expect Defense.check(runs, pairing) is not none
+    expect not outcomes.has(:impossible)
+  }
+}
+
+test "a stone or two can tip a crowded board either way" {
+  helped = fixtures.with_stones(board(14, 15), [], [(7, 7)])
+  expect outcome_for("8-in-a-row", helped, 10_000_000, 1) is :found(_)
+  hindered = fixtures.with_stones(board(14, 14), [(6, 6), (7, 8)], [])
+  expect outcome_for("8-in-a-row", hindered, 10_000_000, 1) is :impossible
+}
+
+test "a full board is settled" {
+  expect outcome_for("xx", fixtures.with_stones(board(2, 1), [(0, 0)], [(1, 0)]), 1000, 1)
+    is :found(_)
+  expect outcome_for("xx", fixtures.with_stones(board(2, 1), [(0, 0), (1, 0)], []), 1000, 1)
+    is :impossible
+}
