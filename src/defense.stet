@@ -14,7 +14,8 @@ pub fn Step.between(from: Cell, to: Cell) -> Step {
 pub const unpaired = Step { dx: 0, dy: 0 }
 
 // It has a step for each cell of the tile, in reading order. The tile is either the area itself, or
-// a patch that's repeated over it, without the pairs that would cross a board's edge.
+// a patch that's repeated over it, without the pairs that would cross a board's edge or use one
+// of its stones.
 pub data Pairing { area: Area, tile: Area, steps: List<Step> }
   where steps.size == tile.width * tile.height
 
@@ -55,6 +56,10 @@ pub spec fn is_taken(area: Area, x: Int, y: Int) -> Bool {
   has_stone(area, :builder, x, y) or has_stone(area, :defender, x, y)
 }
 
+pub spec fn is_free(area: Area, x: Int, y: Int) -> Bool {
+  is_inside(area, x, y) and not is_taken(area, x, y)
+}
+
 // Says whether the shape, placed with its corner at x,y, is a winning placement. One that has a
 // defender's stone isn't.
 pub spec fn wins(area: Area, shape: Shape, x: Int, y: Int) -> Bool {
@@ -66,7 +71,8 @@ pub spec fn step_at(pairing: Pairing, x: Int, y: Int) -> Step {
   (area, tile) = (pairing.area, pairing.tile)
   if not is_inside(area, x, y) { return unpaired }
   step = pairing.steps[y.floor_mod(tile.height) * tile.width + x.floor_mod(tile.width)]
-  if tile.kind == :board or is_inside(area, x + step.dx, y + step.dy) { step } else { unpaired }
+  if tile.kind == :board or area.kind == :patch { return step }
+  if is_free(area, x, y) and is_free(area, x + step.dx, y + step.dy) { step } else { unpaired }
 }
 
 // Says whether the cell is its partner's partner. An unpaired cell counts as its own.
@@ -123,8 +129,9 @@ pub fn Pairing.step(self, cell: Cell) -> Step {
 
   if not @area.has(cell) { return unpaired }
   step = @steps[@tile.index_of(cell)]
+  if @tile.kind == :board or @area.kind == :patch { return step }
   partner = Cell { x: cell.x + step.dx, y: cell.y + step.dy }
-  if @tile.kind == :board or @area.has(partner) { step } else { unpaired }
+  if @area.has_free(cell) and @area.has_free(partner) { step } else { unpaired }
 }
 
 pub fn Pairing.partner(self, cell: Cell) -> Cell? {
@@ -132,14 +139,32 @@ pub fn Pairing.partner(self, cell: Cell) -> Cell? {
   if step == unpaired { none } else { Cell { x: cell.x + step.dx, y: cell.y + step.dy } }
 }
 
-// Lays a patch's pairing over another area. That needs no new check, however large the area is,
-// since each placement there is also one on the endless board.
-pub fn Defense.spread_over(take self, area: Area) -> Defense {
-  require @pairing.area.kind == :patch, @pairing.tile.kind == :patch
-  require area.kind == :board or area.is_multiple_of(@pairing.tile)
-  claim result.shapes == old @shapes, result.pairing.area == area
+// Lays a patch's pairing over another area. Each placement there is also one on the endless board,
+// and keeps its pair unless it has a stone. So however large the area is, only those through the
+// builder's stones are checked again. Returns none if one of them is left without a pair.
+pub fn Defense.spread_over(take self, area: Area) -> Defense? {
+  require @pairing.area.kind == :patch,
+    @pairing.tile.kind == :patch,
+    @pairing.area.stones.is_empty()
+  require area.kind == :board or (area.is_multiple_of(@pairing.tile) and area.stones.is_empty())
+  claim if area.stones.all.all(stone => stone.owner == :defender) { result is not none }
+  claim if result is some(spread) { spread.shapes == old @shapes and spread.pairing.area == area }
 
-  Defense { shapes: @shapes, pairing: Pairing { ..@pairing, area } }
+  pairing = Pairing { ..@pairing, area }
+  for stone in area.stones.all {
+    if stone.owner == :builder and not stops_through(pairing, @shapes, stone.cell) { return none }
+  }
+
+  Defense { shapes: @shapes, pairing }
+}
+
+// Says whether each winning placement that has this cell contains a pair.
+pub fn stops_through(pairing: Pairing, shapes: [Shape], through: Cell) -> Bool {
+  claim result == every shape in shapes, cell in shape.cells {
+    is_stopped(pairing, shape, through.x - cell.x, through.y - cell.y)
+  }
+
+  shapes.all(shape => shape.cells.all(cell => stops(pairing, shape, through.minus(cell))))
 }
 
 // Returns none unless the pairs are disjoint, use no stone and spoil every winning placement.

@@ -1,3 +1,4 @@
+import random
 import ./fixtures { board, patch, shapes_of, with_stones }
 
 // Each pair is written as [x, y, x, y].
@@ -37,13 +38,16 @@ test "a pair can't leave a board" {
   expect Defense.check([], Pairing { area: patch(2, 1), tile: patch(2, 1), steps }) is not none
 }
 
-test "a patch that's spread over a board passes the check when it's written out cell by cell" {
+fn brickwork() -> Defense {
   var bricks = Pairing.new(patch(2, 2))
   bricks.join(Cell { x: 0, y: 0 }, Cell { x: 1, y: 0 })
   bricks.join(Cell { x: 1, y: 1 }, Cell { x: 2, y: 1 })
+  Defense.check(shapes_of("xx/xx"), bricks) else panic("brickwork stops a square")
+}
+
+test "a patch that's spread over a board passes the check when it's written out cell by cell" {
   area = board(each(1..6), each(1..6))
-  checked = Defense.check(shapes_of("xx/xx"), bricks) else panic("brickwork stops a square")
-  spread = checked.spread_over(area).pairing
+  spread = brickwork().spread_over(area)?.pairing else panic("there are no stones")
   steps = List.filled_by(area.cell_count(), index => spread.step(area.cell_at(index)))
   expect Defense.check(shapes_of("xx/xx"), Pairing { area, tile: area, steps }) is not none
 }
@@ -53,4 +57,15 @@ test "only a defender's stone excuses a placement, and no pair may use a stone" 
   expect not is_accepted("xxx", with_stones(board(5, 1), [(4, 0)], []), [[1, 0, 2, 0]])
   expect not is_accepted("xxx", with_stones(board(4, 1), [(2, 0)], []), [[1, 0, 2, 0]])
   expect not is_accepted("xxx", with_stones(board(4, 1), [], [(1, 0)]), [[1, 0, 2, 0]])
+}
+
+test "a patch is spread over a position exactly when that passes the whole check" (seed: u64) {
+  var rng = random.new(seed)
+  (empty, builder, defender) =
+    (board(2 + rng.below(4), 2 + rng.below(4)), rng.below(3), rng.below(7))
+  area = fixtures.with_random_stones(empty, edit rng, builder, defender)
+  spread = Pairing { ..brickwork().pairing, area }
+  steps = List.filled_by(area.cell_count(), index => spread.step(area.cell_at(index)))
+  expect (brickwork().spread_over(area) is none)
+    == (Defense.check(shapes_of("xx/xx"), Pairing { area, tile: area, steps }) is none)
 }

@@ -66,6 +66,8 @@ pub inline fn Area.owner(self, cell: Cell) -> Player? {
   @stones.owner(if @kind == :board { cell } else { @home_of(cell) })
 }
 
+pub inline fn Area.has_free(self, cell: Cell) -> Bool { @has(cell) and @owner(cell) is none }
+
 // Returns the cell's copy in the patch itself.
 pub fn Area.home_of(self, cell: Cell) -> Cell {
   Cell { x: cell.x.floor_mod(@width), y: cell.y.floor_mod(@height) }

@@ -1,7 +1,7 @@
 // Lists a pairing's pairs. A large board has millions, so each is put together from four words.
 import ./defense { Pairing, Step, is_inside, is_tiled, step_at }
 import ./denial { is_forward }
-import ./grid { Area, Side }
+import ./grid { Area, Cell, Side }
 
 part proofs/pair_count, proofs/pair_list
 
@@ -60,12 +60,42 @@ spec fn wrapped(pairs: [List<u8>], used: Int) -> Page {
 
 inline fn is_first(step: Step) -> Bool { step.dy > 0 or (step.dy == 0 and step.dx > 0) }
 
-// Counts each of the tile's pairs by the number of copies of it that the area holds.
 pub fn count(pairing: Pairing) -> Int {
   claim result == range_list(0, pairing.area.height).sum(y => {
     range_list(0, pairing.area.width).count(x => starts_pair(pairing, x, y))
   })
 
+  var pairs = count_tiled(pairing)
+  for y in 0..pairing.area.height {
+    if may_lose_pairs(pairing, y) { pairs -= count_lost(pairing, y) }
+  }
+
+  pairs
+}
+
+// Says whether a stone is near enough to take one of the tile's pairs out of this row.
+inline fn may_lose_pairs(pairing: Pairing, y: Size) -> Bool {
+  (area, tile) = (pairing.area, pairing.tile)
+  if area.stones.is_empty() or tile.kind == :board or area.kind == :patch { return false }
+  var depth = 0
+  for step in pairing.steps.chunk(y % tile.height, tile.width) { depth = max(depth, step.dy) }
+  area.stones.all.any(stone => y <= stone.cell.y <= y + depth)
+}
+
+// Counts the copies of the tile's pairs that would start in this row, but for a stone.
+fn count_lost(pairing: Pairing, y: Size) -> Int {
+  var lost = 0
+  for x in 0..pairing.area.width {
+    step = pairing.steps[pairing.tile.index_of(Cell { x, y })]
+    is_copied = is_first(step) and pairing.area.has(Cell { x: x + step.dx, y: y + step.dy })
+    lost += Int(is_copied and pairing.step(Cell { x, y }) != step)
+  }
+
+  lost
+}
+
+// Counts each of the tile's pairs by the number of copies of it that the area has room for.
+fn count_tiled(pairing: Pairing) -> Int {
   (area, tile) = (pairing.area, pairing.tile)
   var pairs = 0
   for y in 0..tile.height {
@@ -156,23 +186,23 @@ pub fn add_all(pairing: Pairing, edit buffer: List<u8>, write: fn([u8])) -> Proo
   for step in pairing.steps { reach = max(reach, Int(step.dx).abs()) }
   prove reach <= 32_768 and every step in pairing.steps { -reach <= step.dx <= reach }
 
-  columns = List.filled_by(area.width + tile.width + 2 * reach, at => column_for(area, at - reach))
+  widest = if area.stones.is_empty() { tile.width } else { max(tile.width, area.width) }
+  columns = List.filled_by(area.width + widest + 2 * reach, at => column_for(area, at - reach))
   prove are_columns(columns, pairing, reach)
   var cursor = Cursor { at: buffer.size }, entries = List<Entry>()
   var written: ProofOnly<List<u8>> = proof_only([])
-  copies = area.width.ceil_div(tile.width)
   for y in 0..area.height {
     invariant cursor.at <= buffer.size,
       cursor.line_size == wrapped(all_pairs(pairing, y), 0).line_size
     invariant written + buffer[..cursor.at] == old buffer + wrapped(all_pairs(pairing, y), 0).text
 
-    find_entries(pairing, y, reach, edit entries)
-    buffer.grow_to(cursor.at + copies * entries.size * max_pair_size + 1, 0)
-    middle = empty.after(' ').after_number(y).after(',')
-    proof few_digits(y)
-    proof listing_a_row(pairing, y, reach, entries, middle, columns, copies)
     proof wrapping_more(all_pairs(pairing, y), row_of_pairs(pairing, y), 0)
-    cursor = put_row(edit buffer, cursor, entries, middle, columns, tile.width, copies)
+    cursor = if may_lose_pairs(pairing, y) {
+      add_row(written_out(pairing, y), y, reach, columns, edit entries, edit buffer, cursor)
+    } else {
+      add_row(pairing, y, reach, columns, edit entries, edit buffer, cursor)
+    }
+
     if cursor.at >= piece_size {
       write(buffer[..cursor.at])
       written = proof_only(written + buffer[..cursor.at])
@@ -183,6 +213,35 @@ pub fn add_all(pairing: Pairing, edit buffer: List<u8>, write: fn([u8])) -> Proo
   buffer[cursor.at] = '\n'
   buffer.truncate(cursor.at + 1)
   written
+}
+
+// Returns a pairing that has the same pairs in this row, and no stones. The row is its tile.
+fn written_out(pairing: Pairing, y: Size) -> Pairing {
+  (width, height) = (pairing.area.width, pairing.area.height)
+  Pairing {
+    area: Area { kind: :board, width, height },
+    tile: Area { kind: :patch, width, height: 1 },
+    steps: List.filled_by(width, x => pairing.step(Cell { x, y })),
+  }
+}
+
+// Lists the copies of the tile's pairs that start in one row. `entries` is only scratch space.
+fn add_row(
+  pairing: Pairing,
+  y: Size,
+  reach: Int,
+  columns: [Snippet],
+  edit entries: List<Entry>,
+  edit buffer: List<u8>,
+  cursor: Cursor,
+) -> Cursor {
+  copies = pairing.area.width.ceil_div(pairing.tile.width)
+  find_entries(pairing, y, reach, edit entries)
+  buffer.grow_to(cursor.at + copies * entries.size * max_pair_size + 1, 0)
+  middle = empty.after(' ').after_number(y).after(',')
+  proof few_digits(y)
+  proof listing_a_row(pairing, y, reach, entries, middle, columns, copies)
+  put_row(edit buffer, cursor, entries, middle, columns, pairing.tile.width, copies)
 }
 
 // A column beyond a board's edges is empty.

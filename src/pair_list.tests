@@ -44,3 +44,12 @@ test "a long list is cut into pieces, and has the widest numbers" {
   var rng = random.new(1)
   expect_plain_list(random_pairing(edit rng, each(patch(32_767, 1), patch(1, 32_767)), 32_766))
 }
+
+test "on a position, the list and its count are the plain ones" (seed: u64) {
+  var rng = random.new(seed)
+  (tile, bare) =
+    (patch(1 + rng.below(6), 1 + rng.below(6)), board(1 + rng.below(15), 1 + rng.below(15)))
+  (reach, builder, defender) = (1 + rng.below(4), rng.below(4), rng.below(4))
+  area = fixtures.with_random_stones(bare, edit rng, builder, defender)
+  expect_plain_list(Pairing { ..random_pairing(edit rng, tile, reach), area })
+}

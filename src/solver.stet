@@ -85,7 +85,13 @@ pub fn solve(shapes: [Shape], asked: Field, effort: Effort) -> Answer {
     some(:pairing(found)) => {
       area = if asked is :exactly(wanted) { wanted } else { Area { ..found.area, kind: :patch } }
       checked = Defense.check(shapes, found) else panic("the search's pairing failed its check")
-      :defended(if checked.pairing.area == area { checked } else { checked.spread_over(area) })
+      :defended(
+        if checked.pairing.area == area {
+          checked
+        } else {
+          checked.spread_over(area) else panic("the patch doesn't suit the stones")
+        }
+      )
     }
     some(:none_on(area)) => {
       prove is_ruled_out(shapes, asked) by {
