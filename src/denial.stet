@@ -1,10 +1,11 @@
 // What "there's no pairing" means. Each method that can say so is proved to mean just this.
 import ./defense {
-  Defense, Pairing, Step, avoids_stones, wins, fits, is_inside, is_mutual, is_spoiled, is_stopped,
-  step_at, unpaired,
+  Defense, Pairing, Step, avoids_stones, fits, has_stone, is_free, is_inside, is_mutual, is_spoiled,
+  is_stopped, step_at, unpaired, wins,
 }
 import ./grid { Area, Cell, Field }
 import ./shape { Shape }
+import ./stones { Player }
 
 part proofs/denial
 
@@ -28,28 +29,57 @@ pub spec fn is_ruled_out(shapes: [Shape], field: Field) -> Bool {
   match field {
     :exactly(area) => has_no_pairing(shapes, area)
     :endless => every patch: Area {
-      if patch.kind == :patch { has_no_pairing(shapes, patch) }
+      if patch.kind == :patch and patch.stones.all.is_empty() { has_no_pairing(shapes, patch) }
     }
   }
 }
 
-pub spec fn is_board_within(board: Area, field: Field) -> Bool {
-  board.kind == :board and match field {
-    :exactly(area) =>
-      area.kind == :patch or (board.width <= area.width and board.height <= area.height)
-    :endless => true
+// The board is the part of the field that has its top left cell at `corner`, with the same stones.
+pub spec fn is_board_within(board: Area, corner: Cell, field: Field) -> Bool {
+  :exactly(area) = field else return board.kind == :board and board.stones.all.is_empty()
+  lies_within(board, corner, area) and every player: Player, x: Int, y: Int {
+    if is_inside(board, x, y) {
+      has_stone(board, player, x, y) == has_stone(area, player, corner.x + x, corner.y + y)
+    }
   }
 }
 
-// A board that has no pairing rules out each larger board, each patch and the endless board.
-pub proof fn board_rules_out(shapes: [Shape], board: Area, field: Field) {
-  require has_no_pairing(shapes, board), is_board_within(board, field)
+pub spec fn lies_within(board: Area, corner: Cell, area: Area) -> Bool {
+  board.kind == :board
+    and is_inside(area, corner.x, corner.y)
+    and is_inside(area, corner.x + board.width - 1, corner.y + board.height - 1)
+}
+
+// The board is a part of the area, except that it may lack some of the builder's stones, and have
+// more of the defender's.
+pub spec fn is_no_harder(board: Area, corner: Cell, area: Area) -> Bool {
+  lies_within(board, corner, area) and every x in 0..board.width, y in 0..board.height {
+    (if has_stone(board, :builder, x, y) { has_stone(area, :builder, corner.x + x, corner.y + y) })
+      and if has_stone(area, :defender, corner.x + x, corner.y + y) {
+        has_stone(board, :defender, x, y)
+      }
+  }
+}
+
+// A board that has no pairing rules out each board or patch that it lies within, and the endless
+// board.
+pub proof fn board_rules_out(shapes: [Shape], board: Area, corner: Cell, field: Field) {
+  require has_no_pairing(shapes, board), is_board_within(board, corner, field)
   claim is_ruled_out(shapes, field)
 
-  prove every area: Area, pairing: Pairing {
-    if is_board_within(board, :exactly(area)) { not defends(pairing, shapes, area) }
+  prove every area: Area {
+    if is_no_harder(board, corner, area) { has_no_pairing(shapes, area) }
   } by {
-    if defends(pairing, shapes, area) { cropping_defends(pairing, shapes, board) }
+    easier_rules_out(shapes, board, corner, area)
+  }
+}
+
+pub proof fn easier_rules_out(shapes: [Shape], board: Area, corner: Cell, area: Area) {
+  require has_no_pairing(shapes, board), is_no_harder(board, corner, area)
+  claim has_no_pairing(shapes, area)
+
+  prove every pairing: Pairing { not defends(pairing, shapes, area) } by {
+    if defends(pairing, shapes, area) { cropping_defends(pairing, shapes, board, corner) }
   }
 }
 
@@ -67,7 +97,7 @@ pub proof fn defense_is_never_denied(found: Defense) {
   }
 
   prove every shape: Shape, x: Int, y: Int {
-    if found.shapes.has(shape) and fits(area, shape, x, y) { is_spoiled(whole, shape, x, y) }
+    if found.shapes.has(shape) and wins(area, shape, x, y) { is_spoiled(whole, shape, x, y) }
   } by {
     prove is_spoiled(pairing, shape, x, y)
     prove every cell in shape.cells {

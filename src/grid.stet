@@ -9,6 +9,8 @@ pub type Side = Int where 1 <= it <= max_side
 // Columns count rightward from 0, and rows count downward from 0.
 pub data Cell { x: Int, y: Int }
 
+pub const origin = Cell { x: 0, y: 0 }
+
 pub Cell is Shown {
   fn text(self) -> Text { "{@x},{@y}" }
 }
@@ -92,6 +94,8 @@ pub Field is Shown {
     if self is :exactly(area) { area.text() } else { "endless board" }
   }
 }
+
+pub fn Field.has_stones(self) -> Bool { self is :exactly(area) and not area.stones.is_empty() }
 
 // Returns none if the field has no edges.
 pub fn Field.board(self) -> Area? {

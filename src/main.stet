@@ -61,9 +61,9 @@ ListOptions is cli.Cli {
 }
 
 table exit_code(verdict: Verdict) -> u8 {
-  :defended(_)   => 0
-  :no_pairing(_) => 1
-  :undecided     => 3
+  :defended(_)      => 0
+  :no_pairing(_, _) => 1
+  :undecided        => 3
 }
 
 fn read_shapes(drawings: [Text], turns: shape.Turns) -> List<Shape> {

@@ -12,9 +12,10 @@ const crowded_side = 17
 
 // Returns a patch to try before the area itself. Hales and Jewett showed that 8x8 stops nine in a
 // row. On a crowded board, that's quicker to find than the board's own pairing, and its partners
-// all touch.
+// all touch. It has no cell to spare for a stone of the builder's.
 pub fn known_patch(shapes: [Shape], asked: Field) -> Area? {
   board = try asked.board()
+  if board.stones.all.any(stone => stone.owner == :builder) { return none }
   is_crowded = min(board.width, board.height) >= crowded_side
   is_nine = shapes.size == 4 and shapes.all(shape => shape.cells.size == 9)
   if not (is_crowded and is_nine and lines.applies(shapes, board)) { return none }
@@ -45,8 +46,9 @@ fn can_cover(patch: Area, asked: Field) -> Bool {
   patch.cell_count() < area.cell_count() and (area.kind == :board or area.is_multiple_of(patch))
 }
 
-// Returns boards that lie within the field, smallest first. A pairing for the field would serve for
-// each of them, so if one has none, neither does the field. Those that no shape fits are left out.
+// Returns empty boards that fit within the field, smallest first. A pairing for the field would
+// serve for any part of it, so if a part has none, neither does the field. Those that no shape fits
+// are left out.
 pub fn helper_boards(shapes: [Shape], asked: Field, longest: Side = grid.max_side) -> List<Area> {
   claim every board in result { board.kind == :board }
   claim if asked.board() is some(outer) {

@@ -20,23 +20,28 @@ pub fn summarize(answer: Answer, asked: Field) -> List<Text> {
   // Each verdict has its own opening words, so a search that gave up never reads as a denial.
   claim result.size > 0 and match answer.verdict {
     :defended(_) => result[0].starts_with("Found a pairing")
-    :no_pairing(_) => result[0].starts_with("There's no pairing")
+    :no_pairing(_, _) => result[0].starts_with("There's no pairing")
     :undecided => result[0].starts_with("Undecided")
   }
 
   tests = "{answer.tests.with_commas()} mask tests"
+  subject = if asked.has_stones() { "this position" } else { "the {asked}" }
   match answer.verdict {
-    :defended(_) => ["Found a pairing for the {asked}, after {tests}."]
-    :no_pairing(searched) if asked != :exactly(searched) => [
-      "There's no pairing for the {asked}, as {tests} show that the {searched} within it has none.",
+    :defended(_) => ["Found a pairing for {subject}, after {tests}."]
+    :no_pairing(searched, corner) if asked != :exactly(searched) and asked.has_stones() => [
+      "There's no pairing for {subject}, as {tests} show that the {searched} with its top left corner at {corner} has none.",
       caveat,
     ]
-    :no_pairing(_) => [
-      "There's no pairing for the {asked}. It took {tests} to rule them all out.",
+    :no_pairing(searched, _) if asked != :exactly(searched) => [
+      "There's no pairing for {subject}, as {tests} show that the {searched} within it has none.",
+      caveat,
+    ]
+    :no_pairing(_, _) => [
+      "There's no pairing for {subject}. It took {tests} to rule them all out.",
       caveat,
     ]
     :undecided => [
-      "Undecided: {tests} found no pairing for the {asked}, but there may be one. Try more --effort.",
+      "Undecided: {tests} found no pairing for {subject}, but there may be one. Try more --effort.",
       caveat,
     ]
   }

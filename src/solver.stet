@@ -9,11 +9,12 @@
 import ./attempt
 import ./defense { Defense, Pairing }
 import ./denial { has_no_pairing, is_board_within, is_ruled_out }
-import ./grid { Area, Field }
+import ./grid { Area, Cell, Field }
 import ./lines
 import ./placements { Placements }
 import ./plan
 import ./shape { Shape }
+import ./window
 
 // The opening takes the asked area if it's quick to set up, and helpers with sides up to these.
 const opening_records = 1000
@@ -29,8 +30,9 @@ const growth = 3
 // A number of mask tests.
 pub type Effort = Int where it >= 0
 
-// None of these says that the builder wins, since a defender can hold without a pairing.
-pub type Verdict = defended(Defense) | no_pairing(searched: Area) | undecided
+// None of these says that the builder wins, since a defender can hold without a pairing. The
+// corner is where the searched area has its top left cell.
+pub type Verdict = defended(Defense) | no_pairing(searched: Area, corner: Cell) | undecided
 
 pub data Answer { verdict: Verdict, tests: Int }
 
@@ -42,84 +44,60 @@ table Role       | parts: Int | can_defend: Bool | can_rule_out: Bool {
   helper_boards  | 2          | false            | true
 }
 
-type Finding = pairing(Pairing) | none_on(Area)
+// An area to search. A helper board lies with its top left cell at `corner`, and only gets the
+// stones that are there when its turn comes.
+data Site { area: Area, corner: Cell = grid.origin, is_settled: Bool = false }
 
-type Lane { role: Role, areas: List<Area> }
+type Lane { role: Role, sites: List<Site> }
 
-// A settled area is one whose own answer is known. It leaves its lane before the next round.
-type Solver {
-  shapes: [Shape],
-  asked: Field,
-  effort: Effort,
-  settled: List<Area> = [],
-  tests: Int = 0,
-}
+type Solver { shapes: [Shape], asked: Field, effort: Effort, tests: Int = 0 }
 
-spec fn settles(area: Area, asked: Field) -> Bool {
-  asked == :exactly(area) or is_board_within(area, asked)
-}
-
-spec fn is_fair(lane: Lane, asked: Field) -> Bool {
-  if lane.role.can_rule_out {
-    every area in lane.areas { settles(area, asked) }
+pub spec fn is_true(verdict: Verdict, shapes: [Shape], asked: Field) -> Bool {
+  match verdict {
+    :defended(defense) => {
+      area = defense.pairing.area
+      is_any_patch = area.kind == :patch and area.stones.all.is_empty()
+      defense.shapes == shapes and (asked == :exactly(area) or (asked == :endless and is_any_patch))
+    }
+    // There's no pairing. The area that's named as the reason has none either, and is the asked one
+    // or a board within it.
+    :no_pairing(searched, corner) => is_ruled_out(shapes, asked)
+      and has_no_pairing(shapes, searched)
+      and settles(searched, corner, asked)
+    :undecided => true
   }
+}
+
+pub spec fn settles(area: Area, corner: Cell, asked: Field) -> Bool {
+  (asked == :exactly(area) and corner == grid.origin) or is_board_within(area, corner, asked)
+}
+
+spec fn is_fair(role: Role, site: Site, asked: Field) -> Bool {
+  is_cut = role == :helper_boards and asked.has_stones()
+  is_cut or not role.can_rule_out or settles(site.area, site.corner, asked)
 }
 
 // Gives up before it has made much more than `effort` mask tests.
 pub fn solve(shapes: [Shape], asked: Field, effort: Effort) -> Answer {
-  claim if result.verdict is :defended(defense) {
-    area = defense.pairing.area
-    defense.shapes == shapes
-      and (asked == :exactly(area) or (asked == :endless and area.kind == :patch))
-  }
-
-  // It only says that there's no pairing if there is none. The area that it names as the reason has
-  // none either, and is the asked one or a board within it.
-  claim if result.verdict is :no_pairing(searched) {
-    is_ruled_out(shapes, asked) and has_no_pairing(shapes, searched) and settles(searched, asked)
-  }
+  claim is_true(result.verdict, shapes, asked)
 
   var solver = Solver { shapes, asked, effort }
-  finding = solver.open() else solver.run_rounds()
-  verdict: Verdict = match finding {
-    some(:pairing(found)) => {
-      area = if asked is :exactly(wanted) { wanted } else { Area { ..found.area, kind: :patch } }
-      checked = Defense.check(shapes, found) else panic("the search's pairing failed its check")
-      :defended(
-        if checked.pairing.area == area {
-          checked
-        } else {
-          checked.spread_over(area) else panic("the patch doesn't suit the stones")
-        }
-      )
-    }
-    some(:none_on(area)) => {
-      prove is_ruled_out(shapes, asked) by {
-        if asked != :exactly(area) { denial.board_rules_out(shapes, area, asked) }
-      }
-
-      :no_pairing(area)
-    }
-    none => :undecided
-  }
-
+  verdict = solver.open() else solver.run_rounds() else Verdict.undecided
   Answer { verdict, tests: solver.tests }
 }
 
-fn Solver.open(edit self) -> Finding? {
-  claim if result is some(:none_on(area)) {
-    settles(area, @asked) and has_no_pairing(@shapes, area)
-  }
+fn Solver.open(edit self) -> Verdict? {
+  claim if result is some(verdict) { is_true(verdict, @shapes, @asked) }
 
-  // If nothing fits on a board, a patch would give it needless pairs.
+  // If a board has no winning placement, a patch would give it needless pairs.
   if @asked.board() is some(board) and Placements.new(@shapes, board).count() == 0 {
-    return :pairing(Pairing.new(board))
+    return @defend_with(Pairing.new(board))
   }
 
   if plan.known_patch(@shapes, @asked) is some(patch) {
     report = attempt.run(@shapes, patch, min(opening_effort, @effort))
     @tests += report.tests
-    if take report.outcome is :found(pairing) { return :pairing(pairing) }
+    if take report.outcome is :found(pairing) { return @defend_with(pairing) }
   }
 
   // A small --effort leaves most of itself for the rounds.
@@ -131,7 +109,8 @@ fn Solver.open(edit self) -> Finding? {
       :helper_boards => plan.helper_boards(@shapes, @asked, opening_board_side)
     }
 
-    if @advance(Lane { role, areas }, share) is some(finding) { return finding }
+    var lane = @lane_of(role, areas)
+    if @advance(edit lane, share) is some(verdict) { return verdict }
   }
 
   none
@@ -141,32 +120,27 @@ fn Solver.is_quick(self, area: Area) -> Bool {
   attempt.count_records(@shapes, area) <= opening_records or lines.applies(@shapes, area)
 }
 
-fn Solver.run_rounds(edit self) -> Finding? {
-  claim if result is some(:none_on(area)) {
-    settles(area, @asked) and has_no_pairing(@shapes, area)
-  }
+fn Solver.run_rounds(edit self) -> Verdict? {
+  claim if result is some(verdict) { is_true(verdict, @shapes, @asked) }
 
   var lanes: List<Lane> = [
-    Lane { role: :asked, areas: if @asked is :exactly(area) { [area] } else { [] } },
-    Lane { role: :helper_patches, areas: plan.helper_patches(@shapes, @asked) },
-    Lane { role: :helper_boards, areas: plan.helper_boards(@shapes, @asked) },
+    @lane_of(:asked, if @asked is :exactly(area) { [area] } else { [] }),
+    @lane_of(:helper_patches, plan.helper_patches(@shapes, @asked)),
+    @lane_of(:helper_boards, plan.helper_boards(@shapes, @asked)),
   ]
   var round_effort = first_round_effort
   loop {
-    invariant every lane in lanes { is_fair(lane, @asked) }
-
-    for edit lane in lanes { lane.areas.retain(area => not @settled.has(area)) }
-    @settled.clear()
+    invariant every lane in lanes, site in lane.sites { is_fair(lane.role, site, @asked) }
 
     // A round starts each search afresh, so a last one that was smaller would be wasted.
     left = @effort - @tests
     is_last = left / (growth + 1) < round_effort
-    busy_lanes = lanes.count(lane => not lane.areas.is_empty())
+    busy_lanes = lanes.count(lane => not lane.sites.is_empty())
     if left <= 0 or busy_lanes == 0 { return none }
 
     share = (if is_last { left } else { round_effort }) / busy_lanes
-    for lane in lanes {
-      if @advance(lane, share) is some(finding) { return finding }
+    for edit lane in lanes {
+      if @advance(edit lane, share) is some(verdict) { return verdict }
     }
 
     if is_last { return none }
@@ -174,26 +148,76 @@ fn Solver.run_rounds(edit self) -> Finding? {
   }
 }
 
-fn Solver.advance(edit self, lane: Lane, effort: Int) -> Finding? {
-  proved require is_fair(lane, @asked)
-  claim if result is some(:none_on(area)) {
-    settles(area, @asked) and has_no_pairing(@shapes, area)
+fn Solver.lane_of(self, role: Role, take areas: List<Area>) -> Lane {
+  var sites = List<Site>()
+  for area in take areas {
+    if role == :helper_boards and @asked is :exactly(whole) and not whole.stones.is_empty() {
+      for corner in window.hardest_corners(whole, area.width, area.height) {
+        sites.push(Site { area, corner })
+      }
+    } else {
+      sites.push(Site { area })
+    }
   }
+
+  Lane { role, sites }
+}
+
+// A site leaves its lane once its own answer is known.
+fn Solver.advance(edit self, edit lane: Lane, effort: Int) -> Verdict? {
+  proved require every site in lane.sites { is_fair(lane.role, site, @asked) }
+  claim every site in lane.sites { is_fair(lane.role, site, @asked) }
+  claim if result is some(verdict) { is_true(verdict, @shapes, @asked) }
 
   end = @tests + effort
-  for area in lane.areas {
+  for edit site in lane.sites {
     // An attempt can overspend, and leave nothing for the rest of its lane.
     if @tests >= end { break }
+    area = @area_at(lane.role, site)
     report = attempt.run(@shapes, area, (end - @tests) / lane.role.parts)
     @tests += report.tests
+    site.is_settled = report.is_settled()
     match take report.outcome {
-      :found(pairing) => if lane.role.can_defend { return :pairing(pairing) }
-      :impossible => if lane.role.can_rule_out { return :none_on(area) }
-      :out_of_effort => continue
-    }
+      :found(pairing) => if lane.role.can_defend and @defend_with(pairing) is some(verdict) {
+        return verdict
+      }
+      :impossible => if lane.role.can_rule_out {
+        prove is_ruled_out(@shapes, @asked) by {
+          if @asked != :exactly(area) { denial.board_rules_out(@shapes, area, site.corner, @asked) }
+        }
 
-    @settled.push(area)
+        return :no_pairing(area, site.corner)
+      }
+      :out_of_effort => {}
+    }
   }
 
+  lane.sites.retain(site => not site.is_settled)
   none
+}
+
+fn Solver.area_at(self, role: Role, site: Site) -> Area {
+  proved require is_fair(role, site, @asked)
+  claim if role.can_rule_out { settles(result, site.corner, @asked) }
+
+  if role == :helper_boards and @asked is :exactly(whole) and not whole.stones.is_empty() {
+    window.cut(whole, site.corner, site.area.width, site.area.height)
+  } else {
+    site.area
+  }
+}
+
+// Checks a pairing, and spreads it over the field if it's a helper's. Returns none if the builder's
+// stones are in its way.
+fn Solver.defend_with(self, take found: Pairing) -> Verdict? {
+  claim if result is some(verdict) { is_true(verdict, @shapes, @asked) }
+
+  area = if @asked is :exactly(wanted) {
+    wanted
+  } else {
+    Area { kind: :patch, width: found.area.width, height: found.area.height }
+  }
+
+  checked = Defense.check(@shapes, found) else panic("the search's pairing failed its check")
+  :defended(if checked.pairing.area == area { checked } else { try checked.spread_over(area) })
 }

@@ -1,5 +1,5 @@
 import random
-import ./fixtures { area_of, board, patch, shapes_of }
+import ./fixtures { area_of, board, patch, shapes_of, with_stones }
 import ./model { Puzzle }
 
 fn verdict_on(drawing: Str, area: Area) -> Verdict {
@@ -10,7 +10,7 @@ test "the verdict is the model's" (puzzle: Puzzle) {
   if puzzle.points().is_empty() { return }
   match verdict_on(puzzle.drawing(), area_of(puzzle)) {
     :defended(_) => expect puzzle.has_pairing()
-    :no_pairing(_) => expect not puzzle.has_pairing()
+    :no_pairing(_, _) => expect not puzzle.has_pairing()
     :undecided => panic("the solver gave up")
   }
 }
@@ -24,16 +24,16 @@ test "a large board or patch is covered with copies of a small patch" {
 
 test "a large board or patch is ruled out by a small board" {
   area = each(board(1000, 1000), patch(1000, 1000))
-  expect verdict_on("4-in-a-row", area) == :no_pairing(board(4, 4))
+  expect verdict_on("4-in-a-row", area) == :no_pairing(board(4, 4), grid.origin)
 }
 
 test "a pairing for a smaller board settles nothing, and nor does a patch that has none" {
-  expect verdict_on("5-in-a-row", board(6, 6)) == :no_pairing(board(6, 6))
+  expect verdict_on("5-in-a-row", board(6, 6)) == :no_pairing(board(6, 6), grid.origin)
   expect verdict_on("5-in-a-row", board(5, 5)) is :defended(_)
 }
 
 test "a patch isn't covered by one that doesn't divide it" {
-  expect verdict_on("xx/xx", patch(3, 3)) == :no_pairing(patch(3, 3))
+  expect verdict_on("xx/xx", patch(3, 3)) == :no_pairing(patch(3, 3), grid.origin)
 }
 
 test "it keeps to its effort, and then says that it's undecided" {
@@ -71,7 +71,7 @@ test "with little effort, a line is undecided or has its known verdict" (seed: u
   expect if shapes[0].cells.size < 9 {
     verdict is not :defended(_)
   } else {
-    verdict is not :no_pairing(_)
+    verdict is not :no_pairing(_, _)
   }
 }
 
@@ -95,7 +95,7 @@ test "on the endless board, no winning polyomino has a pairing" {
     "xxxx/.x..",
     "xxx./..xx",
   )
-  expect endless_verdict(winner) is :no_pairing(searched) and searched.kind == :board
+  expect endless_verdict(winner) is :no_pairing(searched, _) and searched.kind == :board
 }
 
 test "on the endless board, the square and the nine losing pentominoes each have one" {
@@ -146,4 +146,27 @@ test "for nine in a row on 19 by 19, all partners touch, whatever the effort" {
   effort = each(1_000_000, 7_000_000, 10_000_000_000)
   expect solve(shapes_of("9-in-a-row"), :exactly(board(19, 19)), effort).verdict is :defended(_)
   expect count_distant_pairs(9, 19, effort) == 0
+}
+
+test "the verdict on a position is the model's" (seed: u64) {
+  setup = fixtures.random_setup(seed)
+  match verdict_on(setup.puzzle.drawing(), fixtures.position_of(setup)) {
+    :defended(_) => expect setup.has_pairing()
+    :no_pairing(_, _) => expect not setup.has_pairing()
+    :undecided => panic("the solver gave up")
+  }
+}
+
+test "the defender's stones don't stall the largest board" {
+  position = with_stones(board(32_767, 32_767), [], [(2, 2), (8, 3), (20_000, 5)])
+  expect verdict_on("9-in-a-row", position) is :defended(defense)
+    and defense.pairing.area == position
+  expect verdict_on("5-in-a-row", position) == :no_pairing(board(6, 6), Cell { x: 12, y: 0 })
+}
+
+test "a threat in the middle of a large board is found by a window around it" {
+  position = with_stones(board(3000, 3000), List.filled_by(7, i => (1500 + i, 700 + i)), [])
+  expect verdict_on("9-in-a-row", position) is :no_pairing(searched, corner)
+    and searched.width < 20
+    and searched.has(Cell { x: 1503, y: 703 }.minus(corner))
 }

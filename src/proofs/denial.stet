@@ -37,7 +37,7 @@ pub spec fn pair_in(
   x: Int,
   y: Int,
 ) -> (Cell, Cell) {
-  require defends(pairing, shapes, pairing.area), shapes.has(shape), fits(pairing.area, shape, x, y)
+  require defends(pairing, shapes, pairing.area), shapes.has(shape), wins(pairing.area, shape, x, y)
   claim shape.cells.has(result.0), shape.cells.has(result.1)
   claim (result.0.y, result.0.x) < (result.1.y, result.1.x)
   claim joins(pairing, x, y, result.0, result.1), joins(pairing, x, y, result.1, result.0)
@@ -157,28 +157,31 @@ pub spec fn tabulated(area: Area, step_for: fn(Int, Int) -> Step) -> Pairing {
   Pairing { area, tile: area, steps: indexes.map(i => step_for(i % area.width, i / area.width)) }
 }
 
-// Drops the pairs that leave the board.
-spec fn cropped_step(pairing: Pairing, board: Area, x: Int, y: Int) -> Step {
-  step = step_at(pairing, x, y)
-  if is_inside(board, x, y) and is_inside(board, x + step.dx, y + step.dy) {
-    step
-  } else {
-    unpaired
-  }
+// Drops the pairs that leave the board, or use one of its stones.
+spec fn cropped_step(pairing: Pairing, board: Area, corner: Cell, x: Int, y: Int) -> Step {
+  step = step_at(pairing, corner.x + x, corner.y + y)
+  if is_free(board, x, y) and is_free(board, x + step.dx, y + step.dy) { step } else { unpaired }
 }
 
-proof fn cropping_defends(pairing: Pairing, shapes: [Shape], board: Area) {
-  require defends(pairing, shapes, pairing.area), is_board_within(board, :exactly(pairing.area))
+proof fn cropping_defends(pairing: Pairing, shapes: [Shape], board: Area, corner: Cell) {
+  require defends(pairing, shapes, pairing.area), is_no_harder(board, corner, pairing.area)
   claim not has_no_pairing(shapes, board)
 
-  cropped = tabulated(board, (x, y) => cropped_step(pairing, board, x, y))
-  prove every x: Int, y: Int { step_at(cropped, x, y) == cropped_step(pairing, board, x, y) }
-  prove every x: Int, y: Int { is_mutual(cropped, x, y) } by { prove is_mutual(pairing, x, y) }
+  cropped = tabulated(board, (x, y) => cropped_step(pairing, board, corner, x, y))
+  prove every x: Int, y: Int {
+    step_at(cropped, x, y) == cropped_step(pairing, board, corner, x, y)
+  }
+
+  prove every x: Int, y: Int { is_mutual(cropped, x, y) } by {
+    prove is_mutual(pairing, corner.x + x, corner.y + y)
+  }
+
   prove every shape: Shape, x: Int, y: Int {
-    if shapes.has(shape) and fits(board, shape, x, y) { is_spoiled(cropped, shape, x, y) }
+    if shapes.has(shape) and wins(board, shape, x, y) { is_spoiled(cropped, shape, x, y) }
   } by {
-    (a, b) = pair_in(pairing, shapes, shape, x, y)
-    prove step_at(cropped, x + a.x, y + a.y) == step_at(pairing, x + a.x, y + a.y)
+    (a, b) = pair_in(pairing, shapes, shape, corner.x + x, corner.y + y)
+    prove step_at(cropped, x + a.x, y + a.y)
+      == step_at(pairing, corner.x + x + a.x, corner.y + y + a.y)
   }
 
   prove defends(cropped, shapes, board)
