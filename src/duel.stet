@@ -1,9 +1,12 @@
 // A game against a defender who follows a pairing.
-import ./defense { Defense, Pairing, fits, is_inside, is_mutual, is_spoiled, step_at, unpaired }
+import ./defense {
+  Defense, Pairing, fits, has_stone, is_inside, is_mutual, is_spoiled, step_at, unpaired, wins,
+}
 import ./grid { Area, Cell }
 import ./shape { Shape }
 
-// It's always the builder's turn, since the defender answers at once.
+// It's always the builder's turn, since the defender answers at once. Each player's cells include
+// the stones that it started with.
 pub type Duel {
   pub readonly defense: Defense,
   pub readonly builder: Set<Cell>,
@@ -13,6 +16,7 @@ pub type Duel {
   claim every cell in @builder { is_answered(@defense.pairing, @defender, cell) }
   claim every cell in @builder { is_inside(@defense.pairing.area, cell.x, cell.y) }
   claim every cell in @defender { is_inside(@defense.pairing.area, cell.x, cell.y) }
+  claim starts_from(@defense.pairing.area, @builder, @defender)
 
 pub type Reply = partner(Cell) | spare(Cell) | board_full
 
@@ -20,6 +24,13 @@ pub type Refusal = off_board | taken
 
 pub spec fn holds(cells: Set<Cell>, x: Int, y: Int) -> Bool {
   any cell in cells { cell.x == x and cell.y == y }
+}
+
+spec fn starts_from(area: Area, builder: Set<Cell>, defender: Set<Cell>) -> Bool {
+  every x: Int, y: Int {
+    (if has_stone(area, :builder, x, y) { holds(builder, x, y) })
+      and if has_stone(area, :defender, x, y) { holds(defender, x, y) }
+  }
 }
 
 pub spec fn are_partners(pairing: Pairing, a: Cell, b: Cell) -> Bool {
@@ -57,10 +68,33 @@ pub proof fn builder_never_wins(duel: Duel, shape: Shape, x: Int, y: Int) {
   require duel.defense.shapes.has(shape), fits(duel.defense.pairing.area, shape, x, y)
   claim any cell in shape.cells { not holds(duel.builder, x + cell.x, y + cell.y) }
 
-  prove is_spoiled(duel.defense.pairing, shape, x, y)
+  if wins(duel.defense.pairing.area, shape, x, y) {
+    prove is_spoiled(duel.defense.pairing, shape, x, y)
+  }
 }
 
-pub fn Duel.new(take defense: Defense) -> Duel { Duel { defense, builder: Set(), defender: Set() } }
+pub fn Duel.new(take defense: Defense) -> Duel {
+  require defense.pairing.area.kind == :board or defense.pairing.area.stones.is_empty()
+  require defense.pairing.area.stones.all.all(stone => defense.pairing.area.has(stone.cell))
+  claim result.defense == old defense
+
+  // Each player starts with just its stones.
+  claim every cell: Cell {
+    result.builder.has(cell) == has_stone(result.defense.pairing.area, :builder, cell.x, cell.y)
+      and result.defender.has(cell)
+        == has_stone(result.defense.pairing.area, :defender, cell.x, cell.y)
+  }
+
+  var builder = Set<Cell>(), defender = Set<Cell>()
+  for stone in defense.pairing.area.stones.all {
+    match stone.owner {
+      :builder => builder.add(stone.cell)
+      :defender => defender.add(stone.cell)
+    }
+  }
+
+  Duel { defense, builder, defender }
+}
 
 pub fn Duel.is_free(self, cell: Cell) -> Bool {
   claim result

@@ -72,3 +72,24 @@ test "a spare move passes over the cells that are taken, to one that's two away"
   expect duel.play(at(2, 0)) == :spare(at(1, 0))
   expect duel.play(at(0, 0)) is :spare(cell) and cell.distance_to(at(0, 0)) == 2
 }
+
+test "from a position, a builder who plays at random never fills a placement" (seed: u64) {
+  setup = fixtures.random_setup(seed)
+  shapes = shapes_of(setup.puzzle.drawing())
+  :found(pairing) = attempt.run(shapes, fixtures.position_of(setup), 1_000_000).outcome else return
+  var duel = Duel.new(Defense.check(shapes, pairing) else panic("it isn't a defense"))
+  for (x, y) in setup.cells(:builder) + setup.cells(:defender) {
+    expect duel.play(at(x, y)) fails :taken
+  }
+
+  var moves = setup.cells(:free), built = setup.cells(:builder), rng = random.new(seed)
+  rng.shuffle(edit moves)
+  for (x, y) in moves {
+    if not duel.is_free(at(x, y)) { continue }
+    _ = duel.play(at(x, y))
+    built.push((x, y))
+  }
+
+  expect setup.puzzle.placements().all(placement => not placement.all(point => built.has(point)))
+  expect duel.is_drawn()
+}

@@ -12,7 +12,7 @@ const bad_move = "Type a cell as COLUMN,ROW, such as 2,0, or type quit."
 
 const draw = "It's a draw: the defender has a cell in every winning placement."
 
-pub type Game { duel: Duel, view: View }
+pub type Game { duel: Duel, view: View, moves: Int = 0 }
 
 pub fn Game.new(take defense: Defense) -> Game {
   view = report.first_view(defense)
@@ -31,7 +31,7 @@ pub fn Game.farewell(self) -> Text {
   claim (result == draw) == is_draw(@duel)
 
   if @is_over() { return draw }
-  "The pairing held for {@duel.builder.size.with_noun("move", "moves")}."
+  "The pairing held for {@moves.with_noun("move", "moves")}."
 }
 
 // Plays the move on this line, and returns what to print. A bad move changes nothing.
@@ -44,6 +44,7 @@ pub fn Game.respond(edit self, line: Str) -> List<Text> {
     }
   }
 
+  @moves += 1
   if not @view.has(move) { @view = @view.centered_on(move, @duel.defense.pairing.area) }
   var drawn = List<u8>(), lines: List<Text> = [""]
   picture.draw(@duel.defense.pairing, @view, edit drawn, cell => @stone(cell))
