@@ -32,9 +32,13 @@ type Millions = Int where 1 <= it <= 1_000_000_000_000
 data SearchOptions {
   board: Extent?,             // a finite board of this size
   patch: Extent?,             // a patch of this size, repeated over an endless board
+  builder: Text?,             // the builder's stones on the board, as in "1,1 2,0"
+  defender: Text?,            // the defender's stones on the board
   turns: shape.Turns = :all,  // which turned and flipped copies of a shape also win
   effort: Millions = 10_000,  // give up after about N million mask tests
-} where board is none or patch is none, "give --board or --patch, but not both"
+}
+  where board is none or patch is none, "give --board or --patch, but not both",
+    board is not none or not has_stones(builder, defender), "stones need --board"
 
 data ListOptions {
   board: Extent?,             // a finite board of this size
@@ -49,7 +53,11 @@ data ListOptions {
 Command is cli.Cli
 
 SearchOptions is cli.Cli {
-  board as "--board WxH", patch as "--patch WxH", turns as "--turns"
+  board as "--board WxH",
+  patch as "--patch WxH",
+  turns as "--turns",
+  builder as "--builder CELLS",
+  defender as "--defender CELLS"
 }
 
 ListOptions is cli.Cli {
@@ -91,7 +99,7 @@ fn print_lines(lines: [Text]) {
 
 fn find(drawings: [Text], options: SearchOptions) -> Verdict {
   shapes = read_shapes(drawings, options.turns)
-  chosen = chosen_area(shapes, options.board, options.patch, none, none)
+  chosen = chosen_area(shapes, options.board, options.patch, options.builder, options.defender)
   field: Field = if chosen is some(area) { :exactly(area) } else { :endless }
   answer = solver.solve(shapes, field, options.effort * million)
   report.show(answer, field, bytes => Stdout.write(bytes))

@@ -298,7 +298,7 @@ test "list leaves out the placements that the defender has blocked" with scenari
   })
 }
 
-const commands: List<Text> = ["list"]
+const commands: List<Text> = ["list", "find", "play"]
 
 test "a bad position is refused, and the message says what's wrong with it" with scenarios {
   (options, named) = each(
@@ -354,5 +354,81 @@ test "a position has the model's placements, or is refused if the builder holds 
       == setup.placements()
         .map(placement => spelled(placement.sorted_by(((x, y)) => (y, x))))
         .sorted()
+  })
+}
+
+test "on a position, the answer is the model's, and shows the stones and a defense" (seed: u64)
+    with scenarios {
+  setup = random_setup(seed)
+  if setup.is_built() { return }
+  with_tool(() => {
+    result = run_command("find {question_for(setup)}")
+    expect result.exit_code == if setup.has_pairing() { 0 } else { 1 }
+    expect result.stdout.lines()[0].contains(" pairing for this position")
+    if result.exit_code != 0 or setup.placements().is_empty() { return }
+
+    var letters = Map<Point, Text>()
+    for point in setup.cells(:builder) { letters[point] = "X" }
+    for point in setup.cells(:defender) { letters[point] = "O" }
+    listing = Listing.read(result.stdout)
+    Picture.read(result.stdout).expect_listing(listing, letters)
+    for placement in setup.placements() {
+      expect placement.any(
+        cell => listing.partner(cell) is some(partner) and placement.has(partner)
+      )
+    }
+  })
+}
+
+test "a position needs no pairs if every placement is blocked, or none fits" with scenarios {
+  with_tool(() => {
+    expect run_command("find xxx --board 4x1 --defender 1,0") == CommandResult {
+      stdout: """
+        Found a pairing for this position, after 0 mask tests.
+        The defender's stones block every placement, so no pairs are needed.
+
+        """,
+    }
+
+    expect run_command("find xxx --board 2x2 --defender 1,0").stdout.contains("doesn't fit")
+    expect run_command("play xxx --board 4x1 --defender 1,0").stdout.contains("It's a draw")
+  })
+}
+
+test "a smaller board that rules a position out is named with its place" with scenarios {
+  with_tool(() => {
+    result = run_command("find 5-in-a-row --board 3000x3000 --defender 2,2")
+    expect result.exit_code == 1
+      and result.stdout.starts_with("There's no pairing for this position")
+    expect result.stdout.ends_with(
+      "the 6x6 board with its top left corner at 6,0 has none.\n{no_win}"
+    )
+  })
+}
+
+test "a position can be undecided" with scenarios {
+  with_tool(() => {
+    result = run_command("find xxxx./...xx --board 7x7 --defender 0,0 --effort 1")
+    expect result.exit_code == 3 and result.stdout.starts_with("Undecided: ")
+    expect result.stdout.contains("for this position") and result.stdout.ends_with(no_win)
+  })
+}
+
+test "a game starts from its position, whose stones are taken and aren't moves" with scenarios {
+  with_tool(() => {
+    expect transcript("xxx --board 7x1 --builder '0,0 6,0' --defender 3,0", "0,0\n3,0\n1,0\n")
+      == """
+        0,0 is taken.
+        3,0 is taken.
+
+             0   1   2   3   4   5   6
+
+        0    X   X───O   O   •───•   X
+
+        You take 1,0, and the defender takes its partner, 2,0.
+        No placement through that cell is open to you.
+        The pairing held for 1 move.
+
+        """
   })
 }

@@ -111,16 +111,18 @@ fn links_at(lines: [List<Char>], at: Int, pitch: Int) -> List<Point> {
   steps
 }
 
-// Expects that each cell in the picture is shown with just the partner that the list gives it.
-pub fn Picture.expect_listing(self, listing: Listing) {
+// Expects that each cell in the picture is shown with just the partner that the list gives it, or
+// with its stone's letter and no partner.
+pub fn Picture.expect_listing(self, listing: Listing, stones: Map<Point, Text> = Map()) {
   sharers = @symbols.keys().group_by(cell => @symbols[cell])
   for cell, symbol in @symbols {
     linked = @links[cell].map(((dx, dy)) => (cell.0 + dx, cell.1 + dy))
     partner = listing.partner(cell) else {
-      expect symbol == "." and linked.is_empty()
+      expect symbol == (stones.get(cell) else ".") and linked.is_empty()
       continue
     }
 
+    expect not stones.has(cell)
     if max((partner.0 - cell.0).abs(), (partner.1 - cell.1).abs()) == 1 {
       expect symbol == "•" and linked == [partner]
     } else {

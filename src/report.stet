@@ -66,13 +66,21 @@ fn add_pairing(defense: Defense, edit out: List<u8>, write: fn([u8])) {
   area = defense.pairing.area
   pair_count = pair_list.count(defense.pairing)
   if pair_count == 0 {
-    add_line(edit out, "The shape doesn't fit on the board, so no pairs are needed.")
+    has_room =
+      defense.shapes.any(shape => shape.width <= area.width and shape.height <= area.height)
+    reason = if has_room {
+      "The defender's stones block every placement"
+    } else {
+      "The shape doesn't fit on the board"
+    }
+
+    add_line(edit out, "{reason}, so no pairs are needed.")
     return
   }
 
   view = first_view(defense)
   add_line(edit out, "")
-  picture.draw(defense.pairing, view, edit out, _ => none)
+  picture.draw(defense.pairing, view, edit out, cell => area.owner(cell)?.letter)
   add_line(edit out, picture.legend)
   if view != full_view(defense) {
     add_line(edit out, "Only the top left corner is drawn, but every pair is listed.")
