@@ -97,6 +97,10 @@ pub Field is Shown {
 
 pub fn Field.has_stones(self) -> Bool { self is :exactly(area) and not area.stones.is_empty() }
 
+pub fn Field.has_builder_stones(self) -> Bool {
+  self is :exactly(area) and area.stones.all.any(stone => stone.owner == :builder)
+}
+
 // Returns none if the field has no edges.
 pub fn Field.board(self) -> Area? {
   if self is :exactly(area) and area.kind == :board { area } else { none }

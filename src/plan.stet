@@ -15,7 +15,7 @@ const crowded_side = 17
 // all touch. It has no cell to spare for a stone of the builder's.
 pub fn known_patch(shapes: [Shape], asked: Field) -> Area? {
   board = try asked.board()
-  if board.stones.all.any(stone => stone.owner == :builder) { return none }
+  if asked.has_builder_stones() { return none }
   is_crowded = min(board.width, board.height) >= crowded_side
   is_nine = shapes.size == 4 and shapes.all(shape => shape.cells.size == 9)
   if not (is_crowded and is_nine and lines.applies(shapes, board)) { return none }

@@ -9,8 +9,10 @@
 import ./attempt
 import ./defense { Defense, Pairing }
 import ./denial { has_no_pairing, is_board_within, is_ruled_out }
+import ./fitting
 import ./grid { Area, Cell, Field }
 import ./lines
+import ./outcome { Report }
 import ./placements { Placements }
 import ./plan
 import ./shape { Shape }
@@ -37,15 +39,17 @@ pub type Verdict = defended(Defense) | no_pairing(searched: Area, corner: Cell) 
 pub data Answer { verdict: Verdict, tests: Int }
 
 // Each attempt gets one of `parts` equal parts of the effort that its lane has left. The other
-// columns say which outcomes settle the question.
+// columns say which outcomes settle the question. A holed patch leaves out the cells that would
+// cover the builder's stones.
 table Role       | parts: Int | can_defend: Bool | can_rule_out: Bool {
   asked          | 1          | true             | true
   helper_patches | 8          | true             | false
+  holed_patches  | 8          | true             | false
   helper_boards  | 2          | false            | true
 }
 
-// An area to search. A helper board lies with its top left cell at `corner`, and only gets the
-// stones that are there when its turn comes.
+// An area to search. A helper board lies with its top left cell at `corner`. A helper only gets its
+// stones when its turn comes.
 data Site { area: Area, corner: Cell = grid.origin, is_settled: Bool = false }
 
 type Lane { role: Role, sites: List<Site> }
@@ -105,7 +109,8 @@ fn Solver.open(edit self) -> Verdict? {
   for role in Role.all {
     areas: List<Area> = match role {
       :asked => if @asked is :exactly(area) and @is_quick(area) { [area] } else { [] }
-      :helper_patches => plan.helper_patches(@shapes, @asked, opening_patch_side)
+      :holed_patches if not @asked.has_builder_stones() => []
+      :helper_patches | :holed_patches => plan.helper_patches(@shapes, @asked, opening_patch_side)
       :helper_boards => plan.helper_boards(@shapes, @asked, opening_board_side)
     }
 
@@ -123,9 +128,11 @@ fn Solver.is_quick(self, area: Area) -> Bool {
 fn Solver.run_rounds(edit self) -> Verdict? {
   claim if result is some(verdict) { is_true(verdict, @shapes, @asked) }
 
+  patches = plan.helper_patches(@shapes, @asked)
   var lanes: List<Lane> = [
     @lane_of(:asked, if @asked is :exactly(area) { [area] } else { [] }),
-    @lane_of(:helper_patches, plan.helper_patches(@shapes, @asked)),
+    @lane_of(:holed_patches, if @asked.has_builder_stones() { patches } else { [] }),
+    @lane_of(:helper_patches, patches),
     @lane_of(:helper_boards, plan.helper_boards(@shapes, @asked)),
   ]
   var round_effort = first_round_effort
@@ -174,13 +181,11 @@ fn Solver.advance(edit self, edit lane: Lane, effort: Int) -> Verdict? {
     // An attempt can overspend, and leave nothing for the rest of its lane.
     if @tests >= end { break }
     area = @area_at(lane.role, site)
-    report = attempt.run(@shapes, area, (end - @tests) / lane.role.parts)
+    report = @attempt(lane.role, area, (end - @tests) / lane.role.parts)
     @tests += report.tests
     site.is_settled = report.is_settled()
     match take report.outcome {
-      :found(pairing) => if lane.role.can_defend and @defend_with(pairing) is some(verdict) {
-        return verdict
-      }
+      :found(pairing) => if lane.role.can_defend { return @defend_with(pairing) }
       :impossible => if lane.role.can_rule_out {
         prove is_ruled_out(@shapes, @asked) by {
           if @asked != :exactly(area) { denial.board_rules_out(@shapes, area, site.corner, @asked) }
@@ -196,21 +201,36 @@ fn Solver.advance(edit self, edit lane: Lane, effort: Int) -> Verdict? {
   none
 }
 
+// A helper patch only counts as found once its pairing suits the builder's stones.
+fn Solver.attempt(self, role: Role, area: Area, effort: Int) -> Report {
+  proved require effort >= 0
+  claim if role.can_rule_out and result.outcome is :impossible { has_no_pairing(@shapes, area) }
+
+  var report = attempt.run(@shapes, area, effort)
+  if role.can_rule_out or not @asked.has_builder_stones() { return report }
+  if report.outcome is :found(pairing) and @asked is :exactly(board) {
+    report.add(fitting.run(@shapes, pairing, board, effort - report.tests))
+  }
+
+  report
+}
+
 fn Solver.area_at(self, role: Role, site: Site) -> Area {
   proved require is_fair(role, site, @asked)
   claim if role.can_rule_out { settles(result, site.corner, @asked) }
 
   if role == :helper_boards and @asked is :exactly(whole) and not whole.stones.is_empty() {
     window.cut(whole, site.corner, site.area.width, site.area.height)
+  } else if role == :holed_patches and @asked is :exactly(board) {
+    fitting.with_holes(site.area, board)
   } else {
     site.area
   }
 }
 
-// Checks a pairing, and spreads it over the field if it's a helper's. Returns none if the builder's
-// stones are in its way.
-fn Solver.defend_with(self, take found: Pairing) -> Verdict? {
-  claim if result is some(verdict) { is_true(verdict, @shapes, @asked) }
+// Checks a pairing, and spreads it over the field if it's a helper's.
+fn Solver.defend_with(self, take found: Pairing) -> Verdict {
+  claim is_true(result, @shapes, @asked)
 
   area = if @asked is :exactly(wanted) {
     wanted
@@ -219,5 +239,6 @@ fn Solver.defend_with(self, take found: Pairing) -> Verdict? {
   }
 
   checked = Defense.check(@shapes, found) else panic("the search's pairing failed its check")
-  :defended(if checked.pairing.area == area { checked } else { try checked.spread_over(area) })
+  if checked.pairing.area == area { return :defended(checked) }
+  :defended(checked.spread_over(area) else panic("the patch was fitted to the stones"))
 }

@@ -1,6 +1,7 @@
 import random
 import ./fixtures { area_of, board, patch, shapes_of, with_stones }
 import ./model { Puzzle }
+import ./search
 
 fn verdict_on(drawing: Str, area: Area) -> Verdict {
   solve(shapes_of(drawing), :exactly(area), 1_000_000_000).verdict
@@ -169,4 +170,33 @@ test "a threat in the middle of a large board is found by a window around it" {
   expect verdict_on("9-in-a-row", position) is :no_pairing(searched, corner)
     and searched.width < 20
     and searched.has(Cell { x: 1503, y: 703 }.minus(corner))
+}
+
+test "a patch with no cell to spare is moved until the defender's stones answer the builder's" {
+  drawing = each("9-in-a-row", "xx/xx", "xxxxx")
+  reply = each((1501, 1200), (1499, 1200), (1500, 1201), (1500, 1199))
+  expect verdict_on(drawing, with_stones(board(3000, 3000), [(1500, 1200)], [reply]))
+    is :defended(_)
+}
+
+test "a patch with cells to spare leaves them for the builder's stones" {
+  handicap = [(3, 3), (1500, 1200), (1501, 1203), (2000, 77), (40, 2950)]
+  drawing = each("11-in-a-row", "xxxxxxx", "xxx/xxx")
+  expect verdict_on(drawing, with_stones(board(3000, 3000), handicap, [])) is :defended(_)
+}
+
+test "on a position that's too large for the model, it agrees with the complete search" (
+  seed: u64,
+) {
+  var rng = random.new(seed)
+  shapes = shapes_of(fixtures.random_drawing(edit rng, 4 + rng.below(4)))
+  (bare, builder, defender) =
+    (board(5 + rng.below(6), 5 + rng.below(6)), rng.below(6), rng.below(6))
+  area = fixtures.with_random_stones(bare, edit rng, builder, defender)
+  outcome = search.run(fixtures.masks_for(shapes, area), 500_000).outcome
+  match solve(shapes, :exactly(area), 1_000_000).verdict {
+    :defended(_) => expect outcome is not :impossible
+    :no_pairing(_, _) => expect outcome is not :found(_)
+    :undecided => {}
+  }
 }
