@@ -18,10 +18,13 @@ const unit = 4096
 
 // Each turn adjusts the prices, and then bargains afresh from them, since bargaining can get stuck.
 // The first is short, as most boards are easy. The limit on sweeps keeps every price within a Cost.
-table plan_for(turn: Int) -> (Int, Int) {
-  0    => (6, 12)
-  1    => (36, 1000)
-  else => (20, 1500)
+// With stones, the prices take far longer to settle.
+table plan_for(turn: Int, has_stones: Bool) -> (Int, Int) {
+  0 | _     => (6, 12)
+  1 | false => (36, 1000)
+  _ | false => (20, 1500)
+  1 | true  => (36, 200)
+  _ | true  => (200, 1000)
 }
 
 const touching_sweeps = 24
@@ -88,7 +91,7 @@ fn Negotiation.run(edit self, effort: Int) -> Outcome {
 
   var turn = 0
   while @tests < effort {
-    (price_steps, sweeps) = plan_for(turn)
+    (price_steps, sweeps) = plan_for(turn, not @area.stones.is_empty())
     for _ in 0..price_steps {
       if @is_overdrawn() { return :impossible }
       @adjust_quotes()
@@ -153,8 +156,9 @@ fn Negotiation.is_overdrawn(edit self) -> Bool {
 // stays above zero. Averaging a cell with its mirror images settles them sooner, unless there
 // are stones.
 fn Negotiation.adjust_quotes(edit self) {
-  step = F64(unit) * 0.5 / (1.0 + 0.15 * F64(@price_steps))
   (width, height, is_symmetric) = (@area.width, @area.height, @area.stones.is_empty())
+  shrinking = if is_symmetric { 0.15 } else { 0.05 }
+  step = F64(unit) * 0.5 / (1.0 + shrinking * F64(@price_steps))
   for y in 0..height {
     (row, opposite) = (@demands.chunk(y, width), @demands.chunk(height - 1 - y, width))
     for x, edit quote in @quotes.chunk(y, width) {

@@ -122,3 +122,8 @@ test "a full board is settled" {
   expect outcome_for("xx", fixtures.with_stones(board(2, 1), [(0, 0), (1, 0)], []), 1000, 1)
     is :impossible
 }
+
+test "one stone in the middle is just too many for nine in a row" {
+  area = fixtures.with_stones(board(25, 25), [(12, 12)], [])
+  expect outcome_for("9-in-a-row", area, 20_000_000, 1) is :impossible
+}
