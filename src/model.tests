@@ -112,3 +112,9 @@ pub fn Setup.has_pairing(self) -> Bool {
     @placements().map(placement => placement.filter(point => @mark(point) == :free))
   )
 }
+
+pub fn Setup.with_mark(self, point: Point, mark: Mark) -> Setup {
+  var marks = @marks
+  marks[point.1][point.0] = mark
+  Setup { puzzle: @puzzle, marks }
+}

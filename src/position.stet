@@ -28,6 +28,13 @@ pub spec fn is_built(board: Area, move: Cell, shape: Shape, x: Int, y: Int) -> B
   }
 }
 
+// Says whether the move gives the builder the last cell of a placement.
+pub spec fn is_completed(shapes: [Shape], board: Area, move: Cell) -> Bool {
+  any shape in shapes, cell in shape.cells {
+    is_built(board, move, shape, move.x - cell.x, move.y - cell.y)
+  }
+}
+
 // Returns the board with each player's cells on it. They're written as in "1,1 2,0".
 pub fn read(shapes: [Shape], extent: Extent, builder: Str, defender: Str) -> Area {
   var board = Area.of(:board, extent)
@@ -57,6 +64,12 @@ fn find_built(shapes: [Shape], board: Area) -> Cell? {
   }
 
   none
+}
+
+pub fn completes(shapes: [Shape], board: Area, move: Cell) -> Bool {
+  claim result == is_completed(shapes, board, move)
+
+  shapes.any(shape => shape.cells.any(anchor => builds(board, move, shape, anchor)))
 }
 
 // Looks at the one placement in which the move stands for this cell of the shape.

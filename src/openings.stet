@@ -1,0 +1,211 @@
+// Tries each of the builder's next moves, and looks for a reply that leaves a pairing.
+//
+// There's a position for every move and reply, so most are settled without a search of their own. A
+// pairing for the position before the move still holds once the defender takes the move's partner.
+// And a smaller board that has no pairing rules out every reply that's outside it.
+import ./defense { has_stone, is_free }
+import ./denial { has_no_pairing }
+import ./grid { Area, Cell }
+import ./position { is_built }
+import ./shape { Shape }
+import ./solver { Effort, Verdict, is_true }
+import ./stones { Player }
+
+// The position before the move gets one of this many parts of the effort.
+const parts_before_move = 8
+
+// The moves share the effort evenly. But on a large board, that would be too little for any of
+// them, so each gets at least one of this many parts of what's left.
+const max_parts = 256
+
+// A search doesn't count the work of planning it, which takes about as long as this many mask
+// tests.
+const tests_per_search = 1000
+const tests_per_stone = 100
+
+pub type Answer = reply(Cell) | fills_board | no_reply | undecided
+
+pub data Tally { moves: Size = 0, without_reply: Size = 0, undecided: Size = 0 }
+
+pub fn Tally.unanswered(self) -> Int { @without_reply + @undecided }
+
+// `next` is the board once the builder has taken `move`, and the defender `reply`.
+spec fn is_after(next: Area, board: Area, move: Cell, reply: Cell) -> Bool {
+  (next.kind, next.width, next.height) == (board.kind, board.width, board.height)
+    and every player: Player, x: Int, y: Int {
+      taken = if player == :builder { move } else { reply }
+      has_stone(next, player, x, y)
+        == (has_stone(board, player, x, y) or (x == taken.x and y == taken.y))
+    }
+}
+
+spec fn is_legal(board: Area, move: Cell, reply: Cell) -> Bool {
+  reply != move and is_free(board, reply.x, reply.y)
+}
+
+spec fn leaves_pairing(shapes: [Shape], board: Area, move: Cell, reply: Cell) -> Bool {
+  opaque
+
+  is_legal(board, move, reply) and any next: Area {
+    is_after(next, board, move, reply) and not has_no_pairing(shapes, next)
+  }
+}
+
+spec fn is_right(answer: Answer, shapes: [Shape], board: Area, move: Cell) -> Bool {
+  match answer {
+    :reply(reply) => leaves_pairing(shapes, board, move, reply)
+    :fills_board => not position.is_completed(shapes, board, move)
+      and every reply: Cell { not is_legal(board, move, reply) }
+    :no_reply => every reply: Cell { not leaves_pairing(shapes, board, move, reply) }
+    :undecided => true
+  }
+}
+
+spec fn has_answer(shapes: [Shape], board: Area, move: Cell) -> Bool {
+  is_right(:fills_board, shapes, board, move)
+    or any reply: Cell { leaves_pairing(shapes, board, move, reply) }
+}
+
+// A rectangle of cells, without its right and bottom edges.
+data Region { left: Int, top: Int, right: Int, bottom: Int }
+
+fn Region.has(self, cell: Cell) -> Bool { @left <= cell.x < @right and @top <= cell.y < @bottom }
+
+// Returns the part that's on a smaller board, whose top left cell is at `corner`.
+fn Region.within(self, board: Area, corner: Cell) -> Region {
+  Region {
+    left: max(@left, corner.x),
+    top: max(@top, corner.y),
+    right: min(@right, corner.x + board.width),
+    bottom: min(@bottom, corner.y + board.height),
+  }
+}
+
+// The position before the move, and what's known about it.
+type Start { shapes: [Shape], board: Area, verdict: Verdict, last_free: Cell? }
+  claim @board.kind == :board, is_true(@verdict, @shapes, :exactly(@board))
+  claim if @last_free is some(last) {
+    every other: Cell { not is_legal(@board, last, other) }
+  }
+
+// Passes each free cell to `show` in reading order, with its answer. Gives up before it has made
+// much more than `effort` mask tests in all.
+pub fn run(shapes: [Shape], board: Area, effort: Effort, show: fn(Cell, Answer)) -> Tally {
+  require board.kind == :board
+
+  // The defender only holds if every free cell has an answer.
+  claim if result.unanswered() == 0 {
+    every move: Cell {
+      if is_free(board, move.x, move.y) { has_answer(shapes, board, move) }
+    }
+  }
+
+  before = solver.solve(shapes, :exactly(board), effort / parts_before_move)
+  var left = effort - before.tests, tally = Tally {}
+  start = Start { shapes, board, verdict: take before.verdict, last_free: last_free(board) }
+  move_count = board.cell_count() - board.stones.all.size
+  for y in 0..board.height {
+    for x in 0..board.width {
+      move = Cell { x, y }
+      if not board.has_free(move) { continue }
+      var budget = Budget { effort: left / min(move_count - tally.moves, max_parts) }
+      answer = start.answer(move, edit budget)
+      left -= budget.tests
+      tally.moves += 1
+      tally.without_reply += Int(answer == :no_reply)
+      tally.undecided += Int(answer == :undecided)
+      show(move, answer)
+    }
+  }
+
+  tally
+}
+
+// Returns none unless the board has just one free cell.
+fn last_free(board: Area) -> Cell? {
+  proved require board.kind == :board
+  claim if result is some(last) {
+    every other: Cell { not is_legal(board, last, other) }
+  }
+
+  var found: Cell? = none
+  for y in 0..board.height {
+    for x in 0..board.width {
+      if not board.has_free(Cell { x, y }) { continue }
+      if found is not none { return none }
+      found = Cell { x, y }
+    }
+  }
+
+  found
+}
+
+// One move's share of the effort, how much of it is spent, and how many replies it didn't settle.
+data Budget { effort: Int, tests: Int = 0, passed_over: Size = 0 }
+
+// Returns the effort for the next reply. It shrinks slowly, so that a run of hard replies leaves
+// some for an easy one.
+fn Budget.next_share(self) -> Int { (@effort - @tests) / (2 * @passed_over + 2) }
+
+fn Start.answer(self, move: Cell, edit budget: Budget) -> Answer {
+  proved require is_free(@board, move.x, move.y)
+  claim is_right(result, @shapes, @board, move)
+  claim if position.is_completed(@shapes, @board, move) { result == :no_reply }
+
+  if position.completes(@shapes, @board, move) { return :no_reply }
+  if @last_free == move { return :fills_board }
+  @find_reply(move, edit budget)
+}
+
+fn Start.find_reply(self, move: Cell, edit budget: Budget) -> Answer {
+  proved require is_free(@board, move.x, move.y)
+  claim is_right(result, @shapes, @board, move)
+
+  var hopeful = Region { left: 0, top: 0, right: @board.width, bottom: @board.height }
+  if @verdict is :no_pairing(searched, corner) { hopeful = hopeful.within(searched, corner) }
+  planning = tests_per_search + tests_per_stone * @board.stones.all.size
+  all = hopeful
+  for y in all.top..all.bottom {
+    if not hopeful.top <= y < hopeful.bottom { continue }
+    row = hopeful
+    for x in row.left..row.right {
+      reply = Cell { x, y }
+      if not hopeful.has(reply) or reply == move or not @board.has_free(reply) { continue }
+      if @keeps_pairing(move, reply) { return :reply(reply) }
+      share = budget.next_share() - planning
+      if share < 0 {
+        budget.passed_over += 1
+        return @give_up(move)
+      }
+
+      after = solver.solve(@shapes, :exactly(play(copy @board, move, reply)), share)
+      budget.tests += planning + after.tests
+      match after.verdict {
+        :defended(_) => return :reply(reply)
+        :no_pairing(searched, corner) => hopeful = hopeful.within(searched, corner)
+        :undecided => budget.passed_over += 1
+      }
+    }
+  }
+
+  if budget.passed_over == 0 { :no_reply } else { :undecided }
+}
+
+// Says whether the position has a pairing that still holds after the move and the reply.
+fn Start.keeps_pairing(self, move: Cell, reply: Cell) -> Bool {
+  @verdict is :defended(defense) and (defense.pairing.partner(move) else reply) == reply
+}
+
+// Passes over the replies that would need a search.
+fn Start.give_up(self, move: Cell) -> Answer {
+  :defended(defense) = @verdict else return :undecided
+  :reply(defense.pairing.partner(move) else panic("any reply would have kept the pairing"))
+}
+
+fn play(take board: Area, move: Cell, reply: Cell) -> Area {
+  claim is_after(result, old board, move, reply)
+
+  board.stones.place(:builder, move)
+  board.stones.place(:defender, reply)
+  board
+}
