@@ -1,4 +1,5 @@
 // pairings (find | play | list) SHAPE... [--board WxH | --patch WxH]
+// pairings openings SHAPE... --board WxH
 //
 // Reads the command line, and prints the answers.
 import cli
@@ -7,6 +8,7 @@ import system
 import ./defense { Defense }
 import ./game { Game }
 import ./grid { Area, Extent, Field }
+import ./openings
 import ./placements { Placements }
 import ./position
 import ./report
@@ -17,10 +19,12 @@ import ./solver { Verdict }
 // Draw a shape with x for a cell, a period for a gap and / between rows, as in xx./.xx.
 // A name such as 5-in-a-row means a line in any direction, diagonals included.
 // With neither --board nor --patch, find and play look for any patch that covers an endless board.
+// A board may start with stones, from --builder and --defender. The builder moves next.
 type Command =
-  | find(shapes: Drawings, SearchOptions)  // search for a pairing, and print it
-  | play(shapes: Drawings, SearchOptions)  // do the same, and then try to beat the pairing
-  | list(shapes: Drawings, ListOptions)    // print every winning placement as a bitmask
+  | find(shapes: Drawings, SearchOptions)       // search for a pairing, and print it
+  | play(shapes: Drawings, SearchOptions)       // do the same, and then try to beat the pairing
+  | list(shapes: Drawings, ListOptions)         // print every winning placement as a bitmask
+  | openings(shapes: Drawings, OpeningOptions)  // find a reply that leaves a pairing, for each move
 
 type Drawings = List<Text> where it.size > 0
 
@@ -50,6 +54,14 @@ data ListOptions {
   where (board is none) != (patch is none), "give either --board or --patch",
     board is not none or not has_stones(builder, defender), "stones need --board"
 
+data OpeningOptions {
+  board: Extent,              // a finite board of this size
+  builder: Text?,             // the builder's stones on the board, as in "1,1 2,0"
+  defender: Text?,            // the defender's stones on the board
+  turns: shape.Turns = :all,  // which turned and flipped copies of a shape also win
+  effort: Millions = 10_000,  // give up after about N million mask tests in all
+}
+
 Command is cli.Cli
 
 SearchOptions is cli.Cli {
@@ -63,6 +75,13 @@ SearchOptions is cli.Cli {
 ListOptions is cli.Cli {
   board as "--board WxH",
   patch as "--patch WxH",
+  turns as "--turns",
+  builder as "--builder CELLS",
+  defender as "--defender CELLS"
+}
+
+OpeningOptions is cli.Cli {
+  board as "--board WxH",
   turns as "--turns",
   builder as "--builder CELLS",
   defender as "--defender CELLS"
@@ -133,6 +152,17 @@ fn list(drawings: [Text], options: ListOptions) {
   })
 }
 
+fn answer_openings(drawings: [Text], options: OpeningOptions) -> u8 {
+  shapes = read_shapes(drawings, options.turns)
+  board = position.read(shapes, options.board, options.builder else "", options.defender else "")
+  tally = openings.run(shapes, board, options.effort * million, (move, answer) => {
+    Console.print(report.describe_opening(move, answer))
+  })
+
+  print_lines(report.summarize_openings(tally))
+  if tally.without_reply > 0 { 1 } else if tally.undecided > 0 { 3 } else { 0 }
+}
+
 fn run(command: Command) -> u8 {
   match command {
     :find(drawings, options) => exit_code(find(drawings, options))
@@ -146,6 +176,7 @@ fn run(command: Command) -> u8 {
       list(drawings, options)
       0
     }
+    :openings(drawings, options) => answer_openings(drawings, options)
   }
 }
 

@@ -1,6 +1,7 @@
 // Puts an answer into words.
 import ./defense { Defense }
-import ./grid { Field }
+import ./grid { Cell, Field }
+import ./openings { Tally }
 import ./pair_list
 import ./picture { View }
 import ./placements { Placements }
@@ -12,6 +13,8 @@ const max_view_side = 50
 const typical_answer_size = 8192
 
 const caveat = "That doesn't mean that the builder wins. The defender may have another way to hold."
+
+const holds = "Every move has an answer, so the defender holds."
 
 pub fn summarize(answer: Answer, asked: Field) -> List<Text> {
   // An answer that has no pairing always ends by saying that it's no win for the builder.
@@ -45,6 +48,25 @@ pub fn summarize(answer: Answer, asked: Field) -> List<Text> {
       caveat,
     ]
   }
+}
+
+pub fn describe_opening(move: Cell, answer: openings.Answer) -> Text {
+  match answer {
+    :reply(cell) => "{move}: reply {cell}"
+    :fills_board => "{move}: fills the board"
+    :no_reply => "{move}: no reply leaves a pairing"
+    :undecided => "{move}: undecided"
+  }
+}
+
+pub fn summarize_openings(tally: Tally) -> List<Text> {
+  // It says that the defender holds exactly when no move lacks an answer. Otherwise it ends by
+  // saying that this is no win for the builder.
+  claim result.has(holds) == (tally.without_reply == 0 and tally.undecided == 0)
+  claim result.has(holds) or result.last() == caveat
+
+  if tally.unanswered() == 0 { return [holds] }
+  ["Moves without an answer: {tally.unanswered()} of {tally.moves}.", caveat]
 }
 
 // Writes the summary, and any pairing. Most answers go in one piece, but a huge board's list is
