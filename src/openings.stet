@@ -23,6 +23,10 @@ const max_parts = 256
 const tests_per_search = 1000
 const tests_per_stone = 100
 
+// One that gives up has also been through every helper, and a larger board has more of those.
+const giving_up_tests_per_cell = 400
+const max_giving_up_tests = 100_000
+
 pub type Answer = reply(Cell) | fills_board | no_reply | undecided
 
 pub data Tally { moves: Size = 0, without_reply: Size = 0, undecided: Size = 0 }
@@ -147,6 +151,18 @@ data Budget { effort: Int, tests: Int = 0, passed_over: Size = 0 }
 // some for an easy one.
 fn Budget.next_share(self) -> Int { (@effort - @tests) / (2 * @passed_over + 2) }
 
+// Returns none if the share is too little to start a search.
+fn Budget.solve(edit self, shapes: [Shape], take board: Area, share: Int) -> Verdict? {
+  claim if result is some(verdict) { is_true(verdict, shapes, :exactly(old board)) }
+
+  planning = tests_per_search + tests_per_stone * board.stones.all.size
+  if share < planning { return none }
+  giving_up = min(giving_up_tests_per_cell * board.cell_count(), max_giving_up_tests)
+  answer = solver.solve(shapes, :exactly(board), share - planning)
+  @tests += planning + answer.tests + if answer.verdict is :undecided { giving_up } else { 0 }
+  take answer.verdict
+}
+
 fn Start.answer(self, move: Cell, edit budget: Budget) -> Answer {
   proved require is_free(@board, move.x, move.y)
   claim is_right(result, @shapes, @board, move)
@@ -163,7 +179,6 @@ fn Start.find_reply(self, move: Cell, edit budget: Budget) -> Answer {
 
   var hopeful = Region { left: 0, top: 0, right: @board.width, bottom: @board.height }
   if @verdict is :no_pairing(searched, corner) { hopeful = hopeful.within(searched, corner) }
-  planning = tests_per_search + tests_per_stone * @board.stones.all.size
   all = hopeful
   for y in all.top..all.bottom {
     if not hopeful.top <= y < hopeful.bottom { continue }
@@ -172,15 +187,12 @@ fn Start.find_reply(self, move: Cell, edit budget: Budget) -> Answer {
       reply = Cell { x, y }
       if not hopeful.has(reply) or reply == move or not @board.has_free(reply) { continue }
       if @keeps_pairing(move, reply) { return :reply(reply) }
-      share = budget.next_share() - planning
-      if share < 0 {
+      verdict = budget.solve(@shapes, play(copy @board, move, reply), budget.next_share()) else {
         budget.passed_over += 1
         return @give_up(move)
       }
 
-      after = solver.solve(@shapes, :exactly(play(copy @board, move, reply)), share)
-      budget.tests += planning + after.tests
-      match after.verdict {
+      match verdict {
         :defended(_) => return :reply(reply)
         :no_pairing(searched, corner) => hopeful = hopeful.within(searched, corner)
         :undecided => budget.passed_over += 1

@@ -69,7 +69,11 @@ fn find_built(shapes: [Shape], board: Area) -> Cell? {
 pub fn completes(shapes: [Shape], board: Area, move: Cell) -> Bool {
   claim result == is_completed(shapes, board, move)
 
-  shapes.any(shape => shape.cells.any(anchor => builds(board, move, shape, anchor)))
+  // A shape can have thousands of cells, so they're only visited if there are enough stones.
+  shapes.any(shape => {
+    shape.cells.size <= board.stones.all.size + 1
+      and shape.cells.any(anchor => builds(board, move, shape, anchor))
+  })
 }
 
 // Looks at the one placement in which the move stands for this cell of the shape.

@@ -155,9 +155,9 @@ fn Solver.run_rounds(edit self) -> Verdict? {
   }
 }
 
-fn Solver.lane_of(self, role: Role, take areas: List<Area>) -> Lane {
+fn Solver.lane_of(self, role: Role, areas: [Area]) -> Lane {
   var sites = List<Site>()
-  for area in take areas {
+  for area in areas {
     if role == :helper_boards and @asked is :exactly(whole) and not whole.stones.is_empty() {
       for corner in window.hardest_corners(whole, area.width, area.height) {
         sites.push(Site { area, corner })

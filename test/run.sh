@@ -2,12 +2,13 @@
 # Tests the output and exit codes of the built program, $PROGRAM. It runs in an empty folder.
 set -eu
 
-# Runs the program, saves what it prints in the file out, and checks its exit code.
+# Runs the program, saves what it prints in the file out, and checks its exit code. One that stalls
+# exits with 124.
 expect_exit() {
   expected_code=$1
   shift
   code=0
-  "$PROGRAM" "$@" > out 2>&1 || code=$?
+  timeout 30 "$PROGRAM" "$@" > out 2>&1 || code=$?
   if [ "$code" != "$expected_code" ]; then
     echo "$*: expected exit code $expected_code, but got $code: $(head out)"
     exit 1
@@ -50,3 +51,15 @@ expect_text '8,832 winning placements'
 timeout 30 "$PROGRAM" play 4000-in-a-row --board 3999x3999 < /dev/null > out \
   || { echo "a game with no placements failed, or took too long"; exit 1; }
 expect_text "It's a draw"
+
+# A few stones don't stall a large board.
+expect_exit 0 find 9-in-a-row --board 3000x3000 --defender 2,2
+expect_text 'Found a pairing for this position'
+expect_exit 1 find 5-in-a-row --board 3000x3000 --defender 2,2
+expect_exit 1 find 9-in-a-row --board 32767x32767 --builder 20000,20000
+
+# The effort covers all the openings, however many there are and however long the shape is.
+expect_exit 3 openings xxxx./...xx --board 100x100 --effort 100
+expect_exit 3 openings 1000-in-a-row --board 1000x1000 --effort 1
+expect_exit 0 openings 32767-in-a-row --board 1000x1000
+expect_text 'the defender holds'
