@@ -27,6 +27,11 @@ const tests_per_stone = 100
 const giving_up_tests_per_cell = 400
 const max_giving_up_tests = 100_000
 
+// Replies are tried in a group, which has one more for this many that have failed in a row. It's
+// only a shortcut, so it gets a small part of what a reply would.
+const failures_per_extra_reply = 4
+const parts_for_group = 4
+
 pub type Answer = reply(Cell) | fills_board | no_reply | undecided
 
 pub data Tally { moves: Size = 0, without_reply: Size = 0, undecided: Size = 0 }
@@ -179,14 +184,29 @@ fn Start.find_reply(self, move: Cell, edit budget: Budget) -> Answer {
 
   var hopeful = Region { left: 0, top: 0, right: @board.width, bottom: @board.height }
   if @verdict is :no_pairing(searched, corner) { hopeful = hopeful.within(searched, corner) }
+  var streak = 0
   all = hopeful
   for y in all.top..all.bottom {
     if not hopeful.top <= y < hopeful.bottom { continue }
     row = hopeful
+    var hopeless_end = 0
     for x in row.left..row.right {
       reply = Cell { x, y }
-      if not hopeful.has(reply) or reply == move or not @board.has_free(reply) { continue }
+      if x < hopeless_end or not hopeful.has(reply) { continue }
+      if reply == move or not @board.has_free(reply) { continue }
       if @keeps_pairing(move, reply) { return :reply(reply) }
+
+      // After several replies have failed in a row, the next few probably will too.
+      end = min(x + 1 + streak / failures_per_extra_reply, hopeful.right)
+      if end > x + 1 {
+        if @are_hopeless(move, y, x, end, edit budget) {
+          (hopeless_end, streak) = (end, streak + end - x)
+          continue
+        }
+
+        streak /= failures_per_extra_reply
+      }
+
       verdict = budget.solve(@shapes, play(copy @board, move, reply), budget.next_share()) else {
         budget.passed_over += 1
         return @give_up(move)
@@ -194,13 +214,40 @@ fn Start.find_reply(self, move: Cell, edit budget: Budget) -> Answer {
 
       match verdict {
         :defended(_) => return :reply(reply)
-        :no_pairing(searched, corner) => hopeful = hopeful.within(searched, corner)
-        :undecided => budget.passed_over += 1
+        :no_pairing(searched, corner) => {
+          hopeful = hopeful.within(searched, corner)
+          streak += 1
+        }
+        :undecided => {
+          budget.passed_over += 1
+          streak = 0
+        }
       }
     }
   }
 
   if budget.passed_over == 0 { :no_reply } else { :undecided }
+}
+
+// Gives the defender all of a row's free cells from `start` to `end`. If that leaves no pairing,
+// nor does any one of them. Returns false if it can't show that.
+fn Start.are_hopeless(self, move: Cell, y: Int, start: Int, end: Int, edit budget: Budget) -> Bool {
+  proved require is_free(@board, move.x, move.y)
+  claim if result {
+    every reply: Cell {
+      if reply.y == y and start <= reply.x < end {
+        not leaves_pairing(@shapes, @board, move, reply)
+      }
+    }
+  }
+
+  var easier = copy @board
+  easier.stones.place(:builder, move)
+  for x in start..end {
+    if easier.has_free(Cell { x, y }) { easier.stones.place(:defender, Cell { x, y }) }
+  }
+
+  budget.solve(@shapes, easier, budget.next_share() / parts_for_group) is some(:no_pairing(_, _))
 }
 
 // Says whether the position has a pairing that still holds after the move and the reply.

@@ -58,3 +58,27 @@ test "a few small boards rule out all the replies on a large one" {
   expect answers("4-in-a-row", board(40, 40), 1_000_000_000)
     .all(((_, answer)) => answer == :no_reply)
 }
+
+test "on a hopeless board, replies are ruled out several at a time" {
+  expect answers("5-in-a-row", board(13, 13), 100_000_000).all(((_, answer)) => answer == :no_reply)
+}
+
+test "on a board that's too large for the model, it agrees with a search for every reply" (
+  seed: u64,
+) {
+  var rng = random.new(seed)
+  drawing = ["4-in-a-row", "5-in-a-row", "xxx", "xxxx"][rng.below(4)]
+  (bare, builder, defender) =
+    (board(5 + rng.below(5), 2 + rng.below(5)), rng.below(3), rng.below(6))
+  (shapes, area) =
+    (shapes_of(drawing), fixtures.with_random_stones(bare, edit rng, builder, defender))
+  shown = answers(drawing, area, 1_000_000_000)
+  ((x, y), answer) = shown[rng.below(shown.size)]
+  first = shown.map((((column, row), _)) => Cell { x: column, y: row }).first_where(reply => {
+    reply != Cell { x, y }
+      and solver.solve(shapes, :exactly(play(copy area, Cell { x, y }, reply)), 100_000_000).verdict
+        is :defended(_)
+  })
+
+  expect answer == if first is some(reply) { Answer.reply(reply) } else { :no_reply }
+}

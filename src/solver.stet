@@ -108,7 +108,7 @@ fn Solver.open(edit self) -> Verdict? {
   share = min(opening_effort, @effort / 8)
   for role in Role.all {
     areas: List<Area> = match role {
-      :asked => if @asked is :exactly(area) and @is_quick(area) { [area] } else { [] }
+      :asked => if @asked is :exactly(area) and @is_quick(area) { [copy area] } else { [] }
       :holed_patches if not @asked.has_builder_stones() => []
       :helper_patches | :holed_patches => plan.helper_patches(@shapes, @asked, opening_patch_side)
       :helper_boards => plan.helper_boards(@shapes, @asked, opening_board_side)
