@@ -1,5 +1,6 @@
 // A pairing, and the check that it stops the builder. The search proposes a Pairing, but only a
 // Defense is ever drawn or played, so nothing here relies on the search or its masks.
+import ./denial { joins }
 import ./grid { Area, Cell }
 import ./shape { Shape }
 import ./stones { Player }
@@ -150,9 +151,22 @@ pub fn Defense.spread_over(take self, area: Area) -> Defense? {
   claim if area.stones.all.all(stone => stone.owner == :defender) { result is not none }
   claim if result is some(spread) { spread.shapes == old @shapes and spread.pairing.area == area }
 
+  spec patch = self
   pairing = Pairing { ..@pairing, area }
   for stone in area.stones.all {
     if stone.owner == :builder and not stops_through(pairing, @shapes, stone.cell) { return none }
+  }
+
+  prove every shape: Shape, x: Int, y: Int {
+    if patch.shapes.has(shape) and wins(area, shape, x, y) { is_spoiled(pairing, shape, x, y) }
+  } by {
+    if shape.cells.first_where(cell => has_stone(area, :builder, x + cell.x, y + cell.y))
+        is some(cell) {
+      stone = area.stones.stone_at(:builder, x + cell.x, y + cell.y)
+      prove is_stopped(pairing, shape, stone.cell.x - cell.x, stone.cell.y - cell.y)
+    } else {
+      spreading(patch, pairing, shape, x, y)
+    }
   }
 
   Defense { shapes: @shapes, pairing }
@@ -300,5 +314,41 @@ pub proof fn stopped_repeats(pairing: Pairing, shape: Shape, x: Int, y: Int) {
     } by {
       step_repeats(pairing, x, y, cell.x, cell.y)
     }
+
+    prove every cell in shape.cells {
+      has_stone(pairing.area, :defender, x + cell.x, y + cell.y)
+        == has_stone(pairing.area, :defender, home_x + cell.x, home_y + cell.y)
+    } by {
+      offset_repeats(x, cell.x, pairing.area.width)
+      offset_repeats(y, cell.y, pairing.area.height)
+    }
   }
+}
+
+// Returns two of the shape's cells that are partners, when its corner is at x,y.
+pub spec fn spoiler(pairing: Pairing, shape: Shape, x: Int, y: Int) -> (Cell, Cell) {
+  opaque
+
+  require is_spoiled(pairing, shape, x, y)
+  claim shape.cells.has(result.0), shape.cells.has(result.1)
+  claim joins(pairing, x, y, result.0, result.1)
+
+  a = shape.cells.first_where(a => shape.cells.any(b => joins(pairing, x, y, a, b))) else never
+  b = shape.cells.first_where(b => joins(pairing, x, y, a, b)) else never
+  (a, b)
+}
+
+// A placement that has no stone keeps the patch's pair.
+proof fn spreading(patch: Defense, spread: Pairing, shape: Shape, x: Int, y: Int) {
+  require patch.pairing.area.kind == :patch, patch.pairing.area.stones.all.is_empty()
+  require spread.tile == patch.pairing.tile, spread.steps == patch.pairing.steps
+  require patch.shapes.has(shape), wins(spread.area, shape, x, y)
+  require every cell in shape.cells { not has_stone(spread.area, :builder, x + cell.x, y + cell.y) }
+  claim is_spoiled(spread, shape, x, y)
+
+  prove wins(patch.pairing.area, shape, x, y)
+
+  (a, b) = spoiler(patch.pairing, shape, x, y)
+  prove is_free(spread.area, x + a.x, y + a.y) and is_free(spread.area, x + b.x, y + b.y)
+  prove step_at(spread, x + a.x, y + a.y) == step_at(patch.pairing, x + a.x, y + a.y)
 }

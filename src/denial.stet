@@ -36,7 +36,8 @@ pub spec fn is_ruled_out(shapes: [Shape], field: Field) -> Bool {
 
 // The board is the part of the field that has its top left cell at `corner`, with the same stones.
 pub spec fn is_board_within(board: Area, corner: Cell, field: Field) -> Bool {
-  :exactly(area) = field else return board.kind == :board and board.stones.all.is_empty()
+  :exactly(area) =
+    field else return board.kind == :board and board.stones.all.is_empty() and corner == grid.origin
   lies_within(board, corner, area) and every player: Player, x: Int, y: Int {
     if is_inside(board, x, y) {
       has_stone(board, player, x, y) == has_stone(area, player, corner.x + x, corner.y + y)
@@ -46,19 +47,9 @@ pub spec fn is_board_within(board: Area, corner: Cell, field: Field) -> Bool {
 
 pub spec fn lies_within(board: Area, corner: Cell, area: Area) -> Bool {
   board.kind == :board
-    and is_inside(area, corner.x, corner.y)
+    and 0 <= corner.x < area.width
+    and 0 <= corner.y < area.height
     and is_inside(area, corner.x + board.width - 1, corner.y + board.height - 1)
-}
-
-// The board is a part of the area, except that it may lack some of the builder's stones, and have
-// more of the defender's.
-pub spec fn is_no_harder(board: Area, corner: Cell, area: Area) -> Bool {
-  lies_within(board, corner, area) and every x in 0..board.width, y in 0..board.height {
-    (if has_stone(board, :builder, x, y) { has_stone(area, :builder, corner.x + x, corner.y + y) })
-      and if has_stone(area, :defender, corner.x + x, corner.y + y) {
-        has_stone(board, :defender, x, y)
-      }
-  }
 }
 
 // A board that has no pairing rules out each board or patch that it lies within, and the endless
@@ -67,19 +58,10 @@ pub proof fn board_rules_out(shapes: [Shape], board: Area, corner: Cell, field: 
   require has_no_pairing(shapes, board), is_board_within(board, corner, field)
   claim is_ruled_out(shapes, field)
 
-  prove every area: Area {
-    if is_no_harder(board, corner, area) { has_no_pairing(shapes, area) }
+  prove every area: Area, pairing: Pairing {
+    if is_board_within(board, corner, :exactly(area)) { not defends(pairing, shapes, area) }
   } by {
-    easier_rules_out(shapes, board, corner, area)
-  }
-}
-
-pub proof fn easier_rules_out(shapes: [Shape], board: Area, corner: Cell, area: Area) {
-  require has_no_pairing(shapes, board), is_no_harder(board, corner, area)
-  claim has_no_pairing(shapes, area)
-
-  prove every pairing: Pairing { not defends(pairing, shapes, area) } by {
-    if defends(pairing, shapes, area) { cropping_defends(pairing, shapes, board, corner) }
+    if defends(pairing, shapes, area) { defending_within(pairing, shapes, board, corner) }
   }
 }
 
@@ -106,4 +88,11 @@ pub proof fn defense_is_never_denied(found: Defense) {
       writing_out(pairing, whole, x + cell.x, y + cell.y)
     }
   }
+
+  prove every x: Int, y: Int { step_at(whole, x, y) == step_at(pairing, x, y) } by {
+    writing_out(pairing, whole, x, y)
+  }
+
+  prove avoids_stones(whole)
+  prove defends(whole, found.shapes, area)
 }

@@ -27,6 +27,8 @@ pub spec fn holds(cells: Set<Cell>, x: Int, y: Int) -> Bool {
 }
 
 spec fn starts_from(area: Area, builder: Set<Cell>, defender: Set<Cell>) -> Bool {
+  opaque
+
   every x: Int, y: Int {
     (if has_stone(area, :builder, x, y) { holds(builder, x, y) })
       and if has_stone(area, :defender, x, y) { holds(defender, x, y) }
@@ -200,6 +202,13 @@ fn Duel.nearest_free(self, move: Cell) -> Cell? {
       for (dx, dy) in [(along, -reach), (-reach, along), (reach, along), (along, reach)] {
         cell = Cell { x: move.x + dx, y: move.y + dy }
         if cell != move and @is_free(cell) { return cell }
+      }
+
+      prove every other: Cell {
+        (dx, dy) = (other.x - move.x, other.y - move.y)
+        if (dx == along and dy.abs() == reach) or (dx.abs() == reach and dy == along) {
+          not @is_free(other)
+        }
       }
     }
   }

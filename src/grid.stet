@@ -1,4 +1,6 @@
 // Cells, and the sizes of the rectangles that hold them.
+import ./defense { has_stone }
+import ./denial { is_occupied }
 import ./stones { Player, Stones }
 
 // This keeps the number of every cell in a patch and its margin within 32 bits.
@@ -64,6 +66,10 @@ pub fn Area.has(self, cell: Cell) -> Bool {
 
 // Returns the player who has a stone on the cell.
 pub inline fn Area.owner(self, cell: Cell) -> Player? {
+  claim every player: Player {
+    (result == player) == has_stone(self, player, cell.x, cell.y)
+  }
+
   if @stones.is_empty() { return none }
   @stones.owner(if @kind == :board { cell } else { @home_of(cell) })
 }
@@ -82,6 +88,20 @@ pub fn Area.is_multiple_of(self, tile: Area) -> Bool {
 // Numbers the cells in reading order. On a patch, all of a cell's copies have the same number.
 pub fn Area.index_of(self, cell: Cell) -> Int {
   cell.y.floor_mod(@height) * @width + cell.x.floor_mod(@width)
+}
+
+// Returns the numbers of the cells that have stones.
+pub fn Area.occupied(self) -> List<Int> {
+  require every stone in @stones.all { 0 <= stone.cell.x < @width and 0 <= stone.cell.y < @height }
+  claim every index in result { is_occupied(self, index) }
+
+  prove every stone in @stones.all {
+    is_occupied(self, denial.index_at(self, stone.cell.x, stone.cell.y))
+  } by {
+    prove has_stone(self, stone.owner, stone.cell.x, stone.cell.y)
+  }
+
+  @stones.all.map(stone => @index_of(stone.cell))
 }
 
 pub fn Area.cell_at(self, index: Int) -> Cell { Cell { x: index % @width, y: index / @width } }

@@ -161,6 +161,8 @@ inline fn can_cross(area: Area, x: Int, y: Int) -> Bool {
 
 // Counts the cells from x,y up to an edge or a defender's stone.
 fn measure(area: Area, x: Int, y: Int, dx: Int, dy: Int) -> Size {
+  claim every i in 0..result { is_clear(area, x + i * dx, y + i * dy) }
+
   var length = 0
   while can_cross(area, x + length * dx, y + length * dy) { length += 1 }
   length

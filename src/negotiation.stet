@@ -80,7 +80,7 @@ pub fn run(all_lines: [Line], area: Area, effort: Int, seed: u64) -> Report {
     noise: seed,
   }
 
-  for stone in area.stones.all { negotiation.quotes[area.index_of(stone.cell)].price = 0.0 }
+  for cell in area.occupied() { negotiation.quotes[cell].price = 0.0 }
   outcome = negotiation.run(effort)
   Report { outcome, tests: negotiation.tests }
 }
@@ -119,11 +119,7 @@ fn Negotiation.open_market(edit self) {
   }
 
   @demands.fill(0)
-  for stone in @area.stones.all {
-    cell = @area.index_of(stone.cell)
-    (@prices[cell], @demands[cell]) = (stone_price, 1)
-  }
-
+  for cell in @area.occupied() { (@prices[cell], @demands[cell]) = (stone_price, 1) }
   @tests += @quotes.size
 }
 
@@ -147,9 +143,24 @@ fn Negotiation.is_overdrawn(edit self) -> Bool {
   }
 
   // No pairing's bill is more than all the free cells cost.
-  for stone in @area.stones.all { @prices[@area.index_of(stone.cell)] = 0 }
-  prove every pairing: Pairing { bill(pairing, @lines, prices) <= prices.sum() }
+  @clear_stone_prices()
+  spec free_prices = @prices.map(price => Int(price))
+  prove every shapes: List<Shape>, pairing: Pairing {
+    if defends(pairing, shapes, @area) { bill(pairing, @lines, prices) <= free_prices.sum() }
+  } by {
+    buying_no_stone(pairing, shapes, @lines, prices, free_prices)
+  }
+
   spent > @prices.sum(price => Int(price))
+}
+
+fn Negotiation.clear_stone_prices(edit self) {
+  claim @prices.size == old @prices.size
+  claim every cell, price in @prices {
+    price == (old @prices)[cell] or denial.is_occupied(@area, cell)
+  }
+
+  for cell in @area.occupied() { @prices[cell] = 0 }
 }
 
 // The steps shrink, so that the prices settle. Each is less than the average price, so some price

@@ -3,13 +3,17 @@
 // There's a position for every move and reply, so most are settled without a search of their own. A
 // pairing for the position before the move still holds once the defender takes the move's partner.
 // And a smaller board that has no pairing rules out every reply that's outside it.
-import ./defense { has_stone, is_free }
+import ./defense {
+  Defense, Pairing, has_stone, is_free, is_mutual, is_spoiled, step_at, unpaired, wins,
+}
 import ./denial { has_no_pairing }
 import ./grid { Area, Cell }
 import ./position { is_built }
-import ./shape { Shape }
+import ./shape { Shape, has_cell }
 import ./solver { Effort, Verdict, is_true }
 import ./stones { Player }
+
+part proofs/openings
 
 // The position before the move gets one of this many parts of the effort.
 const parts_before_move = 8
@@ -38,14 +42,31 @@ pub data Tally { moves: Size = 0, without_reply: Size = 0, undecided: Size = 0 }
 
 pub fn Tally.unanswered(self) -> Int { @without_reply + @undecided }
 
-// `next` is the board once the builder has taken `move`, and the defender `reply`.
-spec fn is_after(next: Area, board: Area, move: Cell, reply: Cell) -> Bool {
-  (next.kind, next.width, next.height) == (board.kind, board.width, board.height)
-    and every player: Player, x: Int, y: Int {
-      taken = if player == :builder { move } else { reply }
-      has_stone(next, player, x, y)
-        == (has_stone(board, player, x, y) or (x == taken.x and y == taken.y))
+// The pairing is a defense once the builder has taken `move`, and the defender `reply`.
+spec fn defends_after(
+  pairing: Pairing,
+  shapes: [Shape],
+  board: Area,
+  move: Cell,
+  reply: Cell,
+) -> Bool {
+  opaque
+
+  (every x: Int, y: Int { is_mutual(pairing, x, y) })
+    and (every x: Int, y: Int {
+      stays_free(board, move, reply, x, y) or step_at(pairing, x, y) == unpaired
+    })
+    and every shape: Shape, x: Int, y: Int {
+      if shapes.has(shape)
+          and wins(board, shape, x, y)
+          and not has_cell(shape.cells, reply.x - x, reply.y - y) {
+        is_spoiled(pairing, shape, x, y)
+      }
     }
+}
+
+spec fn stays_free(board: Area, move: Cell, reply: Cell, x: Int, y: Int) -> Bool {
+  is_free(board, x, y) and (x, y) != (move.x, move.y) and (x, y) != (reply.x, reply.y)
 }
 
 spec fn is_legal(board: Area, move: Cell, reply: Cell) -> Bool {
@@ -55,9 +76,10 @@ spec fn is_legal(board: Area, move: Cell, reply: Cell) -> Bool {
 spec fn leaves_pairing(shapes: [Shape], board: Area, move: Cell, reply: Cell) -> Bool {
   opaque
 
-  is_legal(board, move, reply) and any next: Area {
-    is_after(next, board, move, reply) and not has_no_pairing(shapes, next)
-  }
+  claim if result { is_legal(board, move, reply) }
+
+  is_legal(board, move, reply)
+    and any pairing: Pairing { defends_after(pairing, shapes, board, move, reply) }
 }
 
 spec fn is_right(answer: Answer, shapes: [Shape], board: Area, move: Cell) -> Bool {
@@ -114,7 +136,11 @@ pub fn run(shapes: [Shape], board: Area, effort: Effort, show: fn(Cell, Answer))
   start = Start { shapes, board, verdict: take before.verdict, last_free: last_free(board) }
   move_count = board.cell_count() - board.stones.all.size
   for y in 0..board.height {
+    invariant if tally.unanswered() == 0 { are_answered(shapes, board, 0, y) }
+
     for x in 0..board.width {
+      invariant if tally.unanswered() == 0 { are_answered(shapes, board, x, y) }
+
       move = Cell { x, y }
       if not board.has_free(move) { continue }
       var budget = Budget { effort: left / min(move_count - tally.moves, max_parts) }
@@ -140,6 +166,10 @@ fn last_free(board: Area) -> Cell? {
   var found: Cell? = none
   for y in 0..board.height {
     for x in 0..board.width {
+      invariant every cell: Cell {
+        if is_free(board, cell.x, cell.y) and (cell.y, cell.x) < (y, x) { found == cell }
+      }
+
       if not board.has_free(Cell { x, y }) { continue }
       if found is not none { return none }
       found = Cell { x, y }
@@ -173,7 +203,11 @@ fn Start.answer(self, move: Cell, edit budget: Budget) -> Answer {
   claim is_right(result, @shapes, @board, move)
   claim if position.is_completed(@shapes, @board, move) { result == :no_reply }
 
-  if position.completes(@shapes, @board, move) { return :no_reply }
+  if position.completes(@shapes, @board, move) {
+    proof completing(@shapes, @board, move)
+    return :no_reply
+  }
+
   if @last_free == move { return :fills_board }
   @find_reply(move, edit budget)
 }
@@ -182,15 +216,32 @@ fn Start.find_reply(self, move: Cell, edit budget: Budget) -> Answer {
   proved require is_free(@board, move.x, move.y)
   claim is_right(result, @shapes, @board, move)
 
+  // The reply is the first in reading order, unless some were passed over.
+  claim if result is :reply(reply) and budget.passed_over == 0 {
+    every other: Cell {
+      if (other.y, other.x) < (reply.y, reply.x) {
+        not leaves_pairing(@shapes, @board, move, other)
+      }
+    }
+  }
+
   var hopeful = Region { left: 0, top: 0, right: @board.width, bottom: @board.height }
-  if @verdict is :no_pairing(searched, corner) { hopeful = hopeful.within(searched, corner) }
+  if @verdict is :no_pairing(searched, corner) {
+    proof ruling_out(@shapes, @board, move, searched, corner)
+    hopeful = hopeful.within(searched, corner)
+  }
+
   var streak = 0
   all = hopeful
   for y in all.top..all.bottom {
+    invariant @has_tried(move, hopeful, budget, all.left, y), all.contains(hopeful)
+
     if not hopeful.top <= y < hopeful.bottom { continue }
     row = hopeful
     var hopeless_end = 0
     for x in row.left..row.right {
+      invariant @has_tried(move, hopeful, budget, max(x, hopeless_end), y), row.contains(hopeful)
+
       reply = Cell { x, y }
       if x < hopeless_end or not hopeful.has(reply) { continue }
       if reply == move or not @board.has_free(reply) { continue }
@@ -207,14 +258,19 @@ fn Start.find_reply(self, move: Cell, edit budget: Budget) -> Answer {
         streak /= failures_per_extra_reply
       }
 
-      verdict = budget.solve(@shapes, play(copy @board, move, reply), budget.next_share()) else {
+      next = play(copy @board, move, reply)
+      verdict = budget.solve(@shapes, next, budget.next_share()) else {
         budget.passed_over += 1
         return @give_up(move)
       }
 
       match verdict {
-        :defended(_) => return :reply(reply)
+        :defended(defense) => {
+          proof finding(defense, @board, move, reply)
+          return :reply(reply)
+        }
         :no_pairing(searched, corner) => {
+          proof ruling_out(@shapes, @board, move, searched, corner)
           hopeful = hopeful.within(searched, corner)
           streak += 1
         }
@@ -244,7 +300,16 @@ fn Start.are_hopeless(self, move: Cell, y: Int, start: Int, end: Int, edit budge
   var easier = copy @board
   easier.stones.place(:builder, move)
   for x in start..end {
+    invariant easier.kind == :board, is_part_after(easier, grid.origin, @board, move)
+    invariant every column in start..x {
+      if is_legal(@board, move, Cell { x: column, y }) { has_stone(easier, :defender, column, y) }
+    }
+
     if easier.has_free(Cell { x, y }) { easier.stones.place(:defender, Cell { x, y }) }
+  }
+
+  proof if has_no_pairing(@shapes, easier) {
+    ruling_out(@shapes, @board, move, easier, grid.origin)
   }
 
   budget.solve(@shapes, easier, budget.next_share() / parts_for_group) is some(:no_pairing(_, _))
@@ -252,16 +317,29 @@ fn Start.are_hopeless(self, move: Cell, y: Int, start: Int, end: Int, edit budge
 
 // Says whether the position has a pairing that still holds after the move and the reply.
 fn Start.keeps_pairing(self, move: Cell, reply: Cell) -> Bool {
+  proved require is_free(@board, move.x, move.y), is_legal(@board, move, reply)
+  claim if result { leaves_pairing(@shapes, @board, move, reply) }
+
+  proof if @verdict is :defended(defense) and is_due(defense, move, reply) {
+    answering(defense, move, reply)
+  }
+
   @verdict is :defended(defense) and (defense.pairing.partner(move) else reply) == reply
 }
 
 // Passes over the replies that would need a search.
 fn Start.give_up(self, move: Cell) -> Answer {
+  proved require is_free(@board, move.x, move.y)
+  claim is_right(result, @shapes, @board, move)
+
   :defended(defense) = @verdict else return :undecided
-  :reply(defense.pairing.partner(move) else panic("any reply would have kept the pairing"))
+  partner = defense.pairing.partner(move) else panic("any reply would have kept the pairing")
+  proof answering(defense, move, partner)
+  :reply(partner)
 }
 
 fn play(take board: Area, move: Cell, reply: Cell) -> Area {
+  proved require board.kind == :board
   claim is_after(result, old board, move, reply)
 
   board.stones.place(:builder, move)

@@ -66,8 +66,16 @@ pub fn count(pairing: Pairing) -> Int {
   })
 
   var pairs = count_tiled(pairing)
+  spec tiled = pairs
   for y in 0..pairing.area.height {
+    invariant pairs + range_list(0, y).sum(row => pairs_in_row(pairing, row))
+      == tiled + range_list(0, y)
+        .sum(row => range_list(0, pairing.area.width).count(x => starts_pair(pairing, x, row)))
+
+    spec before = pairs
     if may_lose_pairs(pairing, y) { pairs -= count_lost(pairing, y) }
+    prove pairs + pairs_in_row(pairing, y)
+      == before + range_list(0, pairing.area.width).count(x => starts_pair(pairing, x, y))
   }
 
   pairs
@@ -75,17 +83,34 @@ pub fn count(pairing: Pairing) -> Int {
 
 // Says whether a stone is near enough to take one of the tile's pairs out of this row.
 inline fn may_lose_pairs(pairing: Pairing, y: Size) -> Bool {
+  claim result or is_whole(pairing, y)
+
   (area, tile) = (pairing.area, pairing.tile)
   if area.stones.is_empty() or tile.kind == :board or area.kind == :patch { return false }
   var depth = 0
   for step in pairing.steps.chunk(y % tile.height, tile.width) { depth = max(depth, step.dy) }
+  prove every x in 0..tile.width { tile_step(pairing, x, y % tile.height).dy <= depth } by {
+    prove tile_step(pairing, x, y % tile.height)
+      == pairing.steps.chunk(y % tile.height, tile.width)[x]
+  }
+
+  prove every x: Int, row: Int {
+    if defense.is_taken(area, x, row) { area.stones.all.any(stone => stone.cell.y == row) }
+  }
+
   area.stones.all.any(stone => y <= stone.cell.y <= y + depth)
 }
 
 // Counts the copies of the tile's pairs that would start in this row, but for a stone.
 fn count_lost(pairing: Pairing, y: Size) -> Int {
+  claim result + range_list(0, pairing.area.width).count(x => starts_pair(pairing, x, y))
+    == pairs_in_row(pairing, y)
+
   var lost = 0
   for x in 0..pairing.area.width {
+    invariant lost + range_list(0, x).count(column => starts_pair(pairing, column, y))
+      == range_list(0, x).count(column => starts_copy(pairing, column, y))
+
     step = pairing.steps[pairing.tile.index_of(Cell { x, y })]
     is_copied = is_first(step) and pairing.area.has(Cell { x: x + step.dx, y: y + step.dy })
     lost += Int(is_copied and pairing.step(Cell { x, y }) != step)
@@ -96,6 +121,8 @@ fn count_lost(pairing: Pairing, y: Size) -> Int {
 
 // Counts each of the tile's pairs by the number of copies of it that the area has room for.
 fn count_tiled(pairing: Pairing) -> Int {
+  claim result == range_list(0, pairing.area.height).sum(row => pairs_in_row(pairing, row))
+
   (area, tile) = (pairing.area, pairing.tile)
   var pairs = 0
   for y in 0..tile.height {
@@ -217,6 +244,9 @@ pub fn add_all(pairing: Pairing, edit buffer: List<u8>, write: fn([u8])) -> Proo
 
 // Returns a pairing that has the same pairs in this row, and no stones. The row is its tile.
 fn written_out(pairing: Pairing, y: Size) -> Pairing {
+  proved require pairing.area.kind == :board
+  claim row_of_pairs(result, y) == row_of_pairs(pairing, y), is_whole(result, y)
+
   (width, height) = (pairing.area.width, pairing.area.height)
   Pairing {
     area: Area { kind: :board, width, height },
@@ -235,6 +265,14 @@ fn add_row(
   edit buffer: List<u8>,
   cursor: Cursor,
 ) -> Cursor {
+  proved require is_tiled(pairing),
+    is_whole(pairing, y),
+    y < pairing.area.height,
+    cursor.at <= buffer.size
+  proved require 0 <= reach <= 32_768, are_columns(columns, pairing, reach)
+  proved require every step in pairing.steps { -reach <= step.dx <= reach }
+  claim has_put(old buffer, cursor, buffer, result, row_of_pairs(pairing, y))
+
   copies = pairing.area.width.ceil_div(pairing.tile.width)
   find_entries(pairing, y, reach, edit entries)
   buffer.grow_to(cursor.at + copies * entries.size * max_pair_size + 1, 0)

@@ -50,7 +50,7 @@ fn can_cover(patch: Area, asked: Field) -> Bool {
 // serve for any part of it, so if a part has none, neither does the field. Those that no shape fits
 // are left out.
 pub fn helper_boards(shapes: [Shape], asked: Field, longest: Side = grid.max_side) -> List<Area> {
-  claim every board in result { board.kind == :board }
+  claim every board in result { board.kind == :board and board.stones.is_empty() }
   claim if asked.board() is some(outer) {
     every board in result { board.width <= outer.width and board.height <= outer.height }
   }

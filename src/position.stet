@@ -67,7 +67,14 @@ fn find_built(shapes: [Shape], board: Area) -> Cell? {
 }
 
 pub fn completes(shapes: [Shape], board: Area, move: Cell) -> Bool {
+  proved require board.kind == :board
   claim result == is_completed(shapes, board, move)
+
+  prove every shape: Shape, x: Int, y: Int {
+    if is_built(board, move, shape, x, y) { shape.cells.size <= board.stones.all.size + 1 }
+  } by {
+    needing_stones(board, move, shape, x, y)
+  }
 
   // A shape can have thousands of cells, so they're only visited if there are enough stones.
   shapes.any(shape => {
@@ -83,4 +90,18 @@ fn builds(board: Area, move: Cell, shape: Shape, anchor: Cell) -> Bool {
   corner = move.minus(anchor)
   defense.has_room(board, shape, corner)
     and shape.cells.all(cell => cell == anchor or board.owner(corner.plus(cell)) == :builder)
+}
+
+proof fn needing_stones(board: Area, move: Cell, shape: Shape, x: Int, y: Int) {
+  require board.kind == :board, is_built(board, move, shape, x, y)
+  claim shape.cells.size <= board.stones.all.size + 1
+
+  taken = board.stones.all.map(stone => stone.cell) + [move]
+  prove every cell in shape.cells { taken.has(Cell { x: x + cell.x, y: y + cell.y }) } by {
+    if has_stone(board, :builder, x + cell.x, y + cell.y) {
+      _ = board.stones.stone_at(:builder, x + cell.x, y + cell.y)
+    }
+  }
+
+  pigeonhole(shape.cells.map(cell => Cell { x: x + cell.x, y: y + cell.y }), cell => cell, taken)
 }

@@ -79,10 +79,21 @@ pub fn run(table: PairMasks, effort: Int) -> Report {
 fn Search.drop_pairs_on_stones(edit self) {
   claim @loses_nothing(old self)
 
-  area = @table.area
-  for stone in area.stones.all {
-    remove_touching(edit @live, @table, u32(area.index_of(stone.cell)))
+  for cell in @table.area.occupied() {
+    invariant @loses_nothing(old self)
+
+    spec before = self
+    remove_touching(edit @live, @table, u32(cell))
     @tests += @table.steps.all.size
+    prove every pairing: Pairing, pair: Pair {
+      if defends(pairing, @table.shapes, @table.area)
+          and @table.steps.is_used(pair, pairing)
+          and before.can_use(pair) {
+        @can_use(pair)
+      }
+    } by {
+      pair_masks.used_pair_is_free(@table.steps, pairing, @table.shapes, pair, cell)
+    }
   }
 }
 

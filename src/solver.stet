@@ -156,6 +156,9 @@ fn Solver.run_rounds(edit self) -> Verdict? {
 }
 
 fn Solver.lane_of(self, role: Role, areas: [Area]) -> Lane {
+  proved require every area in areas { is_fair(role, Site { area }, @asked) }
+  claim result.role == role, every site in result.sites { is_fair(role, site, @asked) }
+
   var sites = List<Site>()
   for area in areas {
     if role == :helper_boards and @asked is :exactly(whole) and not whole.stones.is_empty() {

@@ -21,9 +21,25 @@ spec fn are_in_order(all: [Stone]) -> Bool {
 }
 
 pub spec fn Stones.has(self, owner: Player, x: Int, y: Int) -> Bool {
+  opaque
+
+  claim if result { not @all.is_empty() }
+
   any stone in @all {
     stone.owner == owner and stone.cell.x == x and stone.cell.y == y
   }
+}
+
+pub spec fn Stones.stone_at(self, owner: Player, x: Int, y: Int) -> Stone {
+  require @has(owner, x, y)
+  claim @all.has(result), result.owner == owner, result.cell.x == x, result.cell.y == y
+
+  @all.first_where(stone => stone.owner == owner and stone.cell.x == x and stone.cell.y == y)
+    else never
+}
+
+pub proof fn one_owner(placed: Stones, x: Int, y: Int) {
+  claim not (placed.has(:builder, x, y) and placed.has(:defender, x, y))
 }
 
 pub fn Stones.new() -> Stones {

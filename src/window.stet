@@ -1,7 +1,7 @@
 // The smaller boards that lie within a position, and where to look for one that has no pairing.
 import ./denial { is_board_within }
 import ./grid { Area, Cell, Side }
-import ./stones { Stones }
+import ./stones { Player, Stones }
 
 // Windows around the builder's stones are at least this part of their size apart.
 const offsets_per_side = 4
@@ -15,7 +15,14 @@ pub fn cut(area: Area, corner: Cell, width: Side, height: Side) -> Area {
   claim is_board_within(result, corner, :exactly(area))
 
   var inside = Stones.new()
-  for stone in area.stones.all {
+  for at, stone in area.stones.all {
+    invariant every player: Player, x: Int, y: Int {
+      inside.has(player, x, y)
+        == (0 <= x < width and 0 <= y < height and any done in area.stones.all[..at] {
+          done.owner == player and done.cell.x == corner.x + x and done.cell.y == corner.y + y
+        })
+    }
+
     cell = stone.cell.minus(corner)
     if 0 <= cell.x < width and 0 <= cell.y < height { inside.place(stone.owner, cell) }
   }

@@ -16,12 +16,15 @@ spec fn are_recorded(inside: Masks, numbers: Map<Candidate, Size>, winning: Plac
 }
 
 spec fn has_pair(contained: [Size], pairs: [Candidate], area: Area, a: Cell, b: Cell) -> Bool {
-  index_at(area, a.x, a.y) == index_at(area, b.x, b.y) or any number in contained {
-    pairs.get(number) is some(pair)
-      and pair.first == index_at(area, a.x, a.y)
-      and pair.step.dx == b.x - a.x
-      and pair.step.dy == b.y - a.y
-  }
+  defense.is_taken(area, a.x, a.y)
+    or defense.is_taken(area, b.x, b.y)
+    or index_at(area, a.x, a.y) == index_at(area, b.x, b.y)
+    or any number in contained {
+      pairs.get(number) is some(pair)
+        and pair.first == index_at(area, a.x, a.y)
+        and pair.step.dx == b.x - a.x
+        and pair.step.dy == b.y - a.y
+    }
 }
 
 // The list has each pair of the cells that comes before the pair of cells `first` and `second`.
@@ -63,7 +66,7 @@ proof fn placing(
 
   prove every shape: Shape, x: Int, y: Int, pairing: Pairing {
     if shapes.has(shape)
-        and defense.fits(area, shape, x, y)
+        and defense.wins(area, shape, x, y)
         and is_placed(cells, shape, x, y)
         and defends(pairing, shapes, area) {
       any number: Int { is_used(pairs, number, pairing) and is_in(mask, number) }

@@ -22,14 +22,19 @@ spec fn way_along(line: Line, area: Area) -> (Int, Int) {
 
 spec fn is_on(area: Area, x: Int, y: Int) -> Bool { 0 <= x < area.width and 0 <= y < area.height }
 
-// The line starts at an edge of the board, at x,y, and stays on it.
+spec fn is_clear(area: Area, x: Int, y: Int) -> Bool {
+  is_on(area, x, y) and not defense.has_stone(area, :defender, x, y)
+}
+
+// The line starts at x,y, after an edge or a defender's stone, and crosses neither.
 spec fn runs_from(line: Line, area: Area, x: Int, y: Int, dx: Int, dy: Int) -> Bool {
   is_way(dx, dy)
     and line.first == y * area.width + x
     and line.stride == dy * area.width + dx
     and is_on(area, x, y)
-    and not is_on(area, x - dx, y - dy)
+    and not is_clear(area, x - dx, y - dy)
     and is_on(area, x + (line.length - 1) * dx, y + (line.length - 1) * dy)
+    and every i in 0..line.length { is_clear(area, x + i * dx, y + i * dy) }
 }
 
 spec fn is_straight(line: Line, area: Area) -> Bool {
@@ -64,7 +69,8 @@ spec fn differ(a: Line, b: Line, area: Area) -> Bool {
 // Returns the column and the row of one of the line's cells.
 spec fn point_on(line: Line, area: Area, position: Int) -> (Int, Int) {
   require is_straight(line, area), 0 <= position < line.length
-  claim is_on(area, result.0, result.1), line.place(position) == index_at(area, result.0, result.1)
+  claim is_clear(area, result.0, result.1),
+    line.place(position) == index_at(area, result.0, result.1)
 
   (dx, dy) = way_along(line, area)
   (line.first % area.width + position * dx, line.first / area.width + position * dy)
@@ -113,6 +119,8 @@ proof fn lines_cross_once(one: Line, other: Line, area: Area) {
       prove point_on(one, area, a) == point_on(other, area, c)
       prove point_on(one, area, b) == point_on(other, area, d)
       prove way_along(one, area) == way_along(other, area)
+      if c > a { _ = point_on(other, area, c - a - 1) }
+      if a > c { _ = point_on(one, area, a - c - 1) }
       prove c == a
     }
   }

@@ -125,3 +125,26 @@ proof fn one_more_line(
     bills_add_up(pairing, all_lines[..at], line, prices)
   }
 }
+
+proof fn buying_no_stone(
+  pairing: Pairing,
+  shapes: [Shape],
+  buyers: [Line],
+  prices: [Int],
+  free_prices: [Int],
+) {
+  require defends(pairing, shapes, pairing.area), free_prices.size == prices.size
+  require every cell, price in free_prices {
+    price >= 0 and (price == prices[cell] or denial.is_occupied(pairing.area, cell))
+  }
+
+  claim bill(pairing, buyers, prices) <= free_prices.sum()
+
+  prove every cell in 0..prices.size {
+    free_prices[cell] == prices[cell] or partner_of(pairing, cell) == cell
+  } by {
+    if denial.is_occupied(pairing.area, cell) { denial.stone_is_unpaired(pairing, cell) }
+  }
+
+  prove bill(pairing, buyers, prices) == bill(pairing, buyers, free_prices)
+}

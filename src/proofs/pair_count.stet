@@ -5,6 +5,21 @@ spec fn tile_step(pairing: Pairing, x: Int, y: Int) -> Step {
   pairing.steps.get(y * pairing.tile.width + x) else defense.unpaired
 }
 
+// Says whether a pair would start at the cell, if the area had no stones.
+spec fn starts_copy(pairing: Pairing, x: Int, y: Int) -> Bool {
+  step = tile_step(pairing, x.floor_mod(pairing.tile.width), y.floor_mod(pairing.tile.height))
+  is_inside(pairing.area, x, y)
+    and is_forward(step)
+    and is_inside(pairing.area, x + step.dx, y + step.dy)
+}
+
+// The row loses no pair to a stone.
+spec fn is_whole(pairing: Pairing, y: Int) -> Bool {
+  opaque
+
+  every x: Int { starts_pair(pairing, x, y) == starts_copy(pairing, x, y) }
+}
+
 spec fn is_copy(at: Int, offset: Int, period: Int, size: Int, other: Int) -> Bool {
   period > 0 and other % period == at and 0 <= other + offset < size
 }
@@ -78,7 +93,7 @@ proof fn summing_by_remainder(terms: [Int], period: Int) {
 }
 
 spec fn pairs_in_row(pairing: Pairing, row: Int) -> Int {
-  range_list(0, pairing.area.width).count(x => starts_pair(pairing, x, row))
+  range_list(0, pairing.area.width).count(x => starts_copy(pairing, x, row))
 }
 
 proof fn counting_a_row(pairing: Pairing, row: Int) {
@@ -90,7 +105,7 @@ proof fn counting_a_row(pairing: Pairing, row: Int) {
   prove every x in 0..tile.width {
     copies_at(pairing, x, y, row)
       == range_list(0, area.width).sum(column => if column % tile.width == x {
-        Int(starts_pair(pairing, column, row))
+        Int(starts_copy(pairing, column, row))
       } else {
         0
       })
@@ -98,12 +113,12 @@ proof fn counting_a_row(pairing: Pairing, row: Int) {
     (dx, dy) = overhang(pairing, x, y)
     is_here = is_forward(tile_step(pairing, x, y)) and is_copy(y, dy, tile.height, area.height, row)
     prove every column in 0..area.width {
-      (column % tile.width == x and starts_pair(pairing, column, row))
+      (column % tile.width == x and starts_copy(pairing, column, row))
         == (is_here and is_copy(x, dx, tile.width, area.width, column))
     }
   }
 
-  terms = range_list(0, area.width).map(column => Int(starts_pair(pairing, column, row)))
+  terms = range_list(0, area.width).map(column => Int(starts_copy(pairing, column, row)))
   prove every x in 0..tile.width {
     copies_at(pairing, x, y, row) == sum_at(terms, tile.width, x)
   }

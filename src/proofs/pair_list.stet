@@ -67,7 +67,8 @@ spec fn is_column(snippet: Snippet, area: Area, x: Int) -> Bool {
 }
 
 spec fn are_columns(columns: [Snippet], pairing: Pairing, reach: Int) -> Bool {
-  columns.size == pairing.area.width + pairing.tile.width + 2 * reach
+  columns.size >= pairing.area.width + pairing.tile.width + 2 * reach
+    and columns.size <= 2 * (grid.max_side + reach)
     and every at, column in columns { is_column(column, pairing.area, at - reach) }
 }
 
@@ -130,6 +131,7 @@ spec fn are_short(entries: [Entry], columns: [Snippet]) -> Bool {
 
 spec fn is_row(pairing: Pairing, y: Int, reach: Int, middle: Snippet, columns: [Snippet]) -> Bool {
   0 <= y < pairing.area.height
+    and is_whole(pairing, y)
     and 0 <= reach <= 32_768
     and (every step in pairing.steps { -reach <= step.dx <= reach })
     and are_columns(columns, pairing, reach)
@@ -180,6 +182,7 @@ proof fn listing_a_cell(
     == parts_at(pairing, x, y, reach).flat_map(parts => spelled(parts, middle, columns, shift))
 
   step = tile_step(pairing, x, y % pairing.tile.height)
+  prove starts_pair(pairing, shift + x, y) == starts_copy(pairing, shift + x, y)
   prove is_column(columns[shift + reach + x], pairing.area, shift + x)
   prove is_column(columns[shift + reach + x + step.dx], pairing.area, shift + x + step.dx)
 }

@@ -52,7 +52,7 @@ proof fn placing(
   y: Int,
 ) {
   require shapes.has(shape),
-    defense.fits(area, shape, x, y),
+    defense.wins(area, shape, x, y),
     0 <= x < area.width,
     0 <= y < area.height
   require has_steps(steps.all, area, shape, shape.cells.size),
@@ -272,6 +272,22 @@ pub proof fn used_pairs_are_apart(
   denial.step_back(pairing, shapes, b.first)
   denial.partners_are_mutual(pairing, shapes, a.first)
   denial.partners_are_mutual(pairing, shapes, b.first)
+}
+
+pub proof fn used_pair_is_free(
+  steps: Steps,
+  pairing: Pairing,
+  shapes: [Shape],
+  pair: Pair,
+  cell: Int,
+) {
+  require defends(pairing, shapes, pairing.area),
+    steps.is_used(pair, pairing),
+    denial.is_occupied(pairing.area, cell)
+  claim pair.first != cell, steps.second_of(pair, pairing.area) != cell
+
+  denial.stone_is_unpaired(pairing, cell)
+  denial.step_back(pairing, shapes, pair.first)
 }
 
 pub proof fn second_at(table: PairMasks, pair: Pair, slot: Int) {
