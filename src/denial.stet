@@ -89,10 +89,7 @@ pub proof fn defense_is_never_denied(found: Defense) {
     }
   }
 
-  prove every x: Int, y: Int { step_at(whole, x, y) == step_at(pairing, x, y) } by {
-    writing_out(pairing, whole, x, y)
-  }
+  prove every x: Int, y: Int { step_at(whole, x, y) == step_at(pairing, x, y) }
 
-  prove avoids_stones(whole)
   prove defends(whole, found.shapes, area)
 }

@@ -95,12 +95,6 @@ pub fn Area.occupied(self) -> List<Int> {
   require every stone in @stones.all { 0 <= stone.cell.x < @width and 0 <= stone.cell.y < @height }
   claim every index in result { is_occupied(self, index) }
 
-  prove every stone in @stones.all {
-    is_occupied(self, denial.index_at(self, stone.cell.x, stone.cell.y))
-  } by {
-    prove has_stone(self, stone.owner, stone.cell.x, stone.cell.y)
-  }
-
   @stones.all.map(stone => @index_of(stone.cell))
 }
 

@@ -136,8 +136,6 @@ pub fn run(shapes: [Shape], board: Area, effort: Effort, show: fn(Cell, Answer))
   start = Start { shapes, board, verdict: take before.verdict, last_free: last_free(board) }
   move_count = board.cell_count() - board.stones.all.size
   for y in 0..board.height {
-    invariant if tally.unanswered() == 0 { are_answered(shapes, board, 0, y) }
-
     for x in 0..board.width {
       invariant if tally.unanswered() == 0 { are_answered(shapes, board, x, y) }
 
@@ -234,6 +232,7 @@ fn Start.find_reply(self, move: Cell, edit budget: Budget) -> Answer {
   var streak = 0
   all = hopeful
   for y in all.top..all.bottom {
+    // A reply that leaves a pairing is still ahead in the region, unless it was passed over.
     invariant @has_tried(move, hopeful, budget, all.left, y), all.contains(hopeful)
 
     if not hopeful.top <= y < hopeful.bottom { continue }

@@ -97,11 +97,6 @@ proof fn needing_stones(board: Area, move: Cell, shape: Shape, x: Int, y: Int) {
   claim shape.cells.size <= board.stones.all.size + 1
 
   taken = board.stones.all.map(stone => stone.cell) + [move]
-  prove every cell in shape.cells { taken.has(Cell { x: x + cell.x, y: y + cell.y }) } by {
-    if has_stone(board, :builder, x + cell.x, y + cell.y) {
-      _ = board.stones.stone_at(:builder, x + cell.x, y + cell.y)
-    }
-  }
 
   pigeonhole(shape.cells.map(cell => Cell { x: x + cell.x, y: y + cell.y }), cell => cell, taken)
 }

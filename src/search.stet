@@ -80,8 +80,6 @@ fn Search.drop_pairs_on_stones(edit self) {
   claim @loses_nothing(old self)
 
   for cell in @table.area.occupied() {
-    invariant @loses_nothing(old self)
-
     spec before = self
     remove_touching(edit @live, @table, u32(cell))
     @tests += @table.steps.all.size

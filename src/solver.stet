@@ -186,6 +186,9 @@ fn Solver.advance(edit self, edit lane: Lane, effort: Int) -> Verdict? {
     area = @area_at(lane.role, site)
     report = @attempt(lane.role, area, (end - @tests) / lane.role.parts)
     @tests += report.tests
+
+    // Giving a site its stones takes a look at each of the position's.
+    if @asked is :exactly(whole) { @tests += whole.stones.all.size }
     site.is_settled = report.is_settled()
     match take report.outcome {
       :found(pairing) => if lane.role.can_defend { return @defend_with(pairing) }

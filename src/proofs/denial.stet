@@ -156,14 +156,6 @@ pub spec fn is_occupied(area: Area, index: Int) -> Bool {
     and defense.is_taken(area, index % area.width, index / area.width)
 }
 
-pub proof fn stone_is_unpaired(pairing: Pairing, index: Int) {
-  require avoids_stones(pairing), is_occupied(pairing.area, index)
-  claim step_of(pairing, index) == unpaired, partner_of(pairing, index) == index
-
-  (x, y) = (index % pairing.area.width, index / pairing.area.width)
-  prove step_at(pairing, x, y) == unpaired and index_at(pairing.area, x, y) == index
-}
-
 // Returns the pairing that has these steps in the area itself.
 pub spec fn tabulated(area: Area, step_for: fn(Int, Int) -> Step) -> Pairing {
   claim result.area == area, result.tile == area
@@ -208,7 +200,6 @@ pub proof fn cropping_defends(pairing: Pairing, shapes: [Shape], board: Area, co
     if shapes.has(shape) and wins(board, shape, x, y) { is_spoiled(cropped, shape, x, y) }
   } by {
     (a, b) = defense.spoiler(pairing, shape, corner.x + x, corner.y + y)
-    prove is_mutual(pairing, corner.x + x + a.x, corner.y + y + a.y)
     prove is_free(board, x + a.x, y + a.y)
     prove is_free(board, x + b.x, y + b.y)
     prove step_at(cropped, x + a.x, y + a.y)
@@ -216,7 +207,6 @@ pub proof fn cropping_defends(pairing: Pairing, shapes: [Shape], board: Area, co
   }
 
   prove avoids_stones(cropped)
-  prove defends(cropped, shapes, board)
 }
 
 proof fn defending_within(pairing: Pairing, shapes: [Shape], board: Area, corner: Cell) {
@@ -224,23 +214,11 @@ proof fn defending_within(pairing: Pairing, shapes: [Shape], board: Area, corner
     is_board_within(board, corner, :exactly(pairing.area))
   claim not has_no_pairing(shapes, board)
 
-  prove every x in 0..board.width, y in 0..board.height {
-    if has_stone(board, :builder, x, y) { step_at(pairing, corner.x + x, corner.y + y) == unpaired }
-  } by {
-    prove has_stone(pairing.area, :builder, corner.x + x, corner.y + y)
-  }
-
   prove every shape: Shape, x: Int, y: Int {
     if shapes.has(shape) and wins(board, shape, x, y) {
       is_spoiled(pairing, shape, corner.x + x, corner.y + y)
     }
   } by {
-    prove every cell in shape.cells {
-      not has_stone(pairing.area, :defender, corner.x + x + cell.x, corner.y + y + cell.y)
-    } by {
-      prove not has_stone(board, :defender, x + cell.x, y + cell.y)
-    }
-
     _ = pair_in(pairing, shapes, shape, corner.x + x, corner.y + y)
   }
 

@@ -142,9 +142,5 @@ proof fn buying_no_stone(
 
   prove every cell in 0..prices.size {
     free_prices[cell] == prices[cell] or partner_of(pairing, cell) == cell
-  } by {
-    if denial.is_occupied(pairing.area, cell) { denial.stone_is_unpaired(pairing, cell) }
   }
-
-  prove bill(pairing, buyers, prices) == bill(pairing, buyers, free_prices)
 }

@@ -131,8 +131,6 @@ proof fn defending_a_part(
   } by {
     prove every cell in shape.cells {
       not has_stone(board, :defender, corner.x + x + cell.x, corner.y + y + cell.y)
-    } by {
-      prove not has_stone(part, :defender, x + cell.x, y + cell.y)
     }
 
     prove wins(board, shape, corner.x + x, corner.y + y)
@@ -166,12 +164,6 @@ proof fn finding(found: Defense, board: Area, move: Cell, reply: Cell) {
       is_spoiled(found.pairing, shape, x, y)
     }
   } by {
-    prove every cell in shape.cells {
-      not has_stone(found.pairing.area, :defender, x + cell.x, y + cell.y)
-    } by {
-      prove not has_stone(board, :defender, x + cell.x, y + cell.y)
-    }
-
     prove wins(found.pairing.area, shape, x, y)
   }
 
@@ -203,8 +195,6 @@ proof fn answering(found: Defense, move: Cell, reply: Cell) {
     (a, _) = defense.spoiler(pairing, shape, x, y)
     prove step_at(kept, x + a.x, y + a.y) == step_at(pairing, x + a.x, y + a.y)
   }
-
-  prove defends_after(kept, found.shapes, board, move, reply)
 }
 
 // Drops the pair that has the reply.

@@ -286,7 +286,6 @@ pub proof fn used_pair_is_free(
     denial.is_occupied(pairing.area, cell)
   claim pair.first != cell, steps.second_of(pair, pairing.area) != cell
 
-  denial.stone_is_unpaired(pairing, cell)
   denial.step_back(pairing, shapes, pair.first)
 }
 
