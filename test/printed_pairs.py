@@ -3,11 +3,12 @@
 import os
 import random
 import re
+import shlex
 import subprocess
 
 
 def run(arguments, moves=""):
-    command = [os.environ["PROGRAM"], *arguments.split()]
+    command = [os.environ["PROGRAM"], *shlex.split(arguments)]
     return subprocess.run(command, input=moves, capture_output=True, encoding="utf-8", check=True).stdout
 
 
@@ -39,28 +40,33 @@ def read_partners(output):
     return partners
 
 
-def check(drawing, options, width, height):
+def check(drawing, options, width, height, builder=(), defender=()):
     """Checks every placement within a rectangle, which is the whole board if there is one."""
+    builder, defender = set(builder), set(defender)
+    for player, stones in ("builder", builder), ("defender", defender):
+        if stones:
+            options += f" --{player} '" + " ".join(f"{x},{y}" for x, y in stones) + "'"
     cells = [(x, y) for x in range(width) for y in range(height)]
     inside = set(cells)
     placed = ({(x + dx, y + dy) for dx, dy in shape}
               for shape in orientations(drawing) for x in range(-9, width + 9) for y in range(-9, height + 9))
-    placements = [placement for placement in placed if placement <= inside]
+    placements = [placement for placement in placed if placement <= inside and not placement & defender]
     partners = read_partners(run(f"find {drawing} {options}"))
     assert placements and ("--board" not in options or set(partners) <= inside)
+    assert not set(partners) & (builder | defender)
     for placement in placements:
         assert any(partners.get(cell) in placement for cell in placement), f"{placement} has no pair"
 
     random.Random(1).shuffle(cells)
     game = run(f"play {drawing} {options}", "".join(f"{x},{y}\n" for x, y in cells))
-    builder, defender = set(), set()
+    handicap = len(builder)
     for turn in re.findall(r"^You take .*", game, re.MULTILINE):
         move, *reply = [(int(x), int(y)) for x, y in re.findall(r"(-?\d+),(-?\d+)", turn)]
         if move in partners and partners[move] not in defender:
             assert reply == [partners[move]], turn
         builder.add(move)
         defender.update(reply)
-    assert builder and not builder & defender
+    assert len(builder) > handicap and not builder & defender
     assert not any(placement <= builder for placement in placements)
 
 
@@ -75,3 +81,6 @@ check("9-in-a-row", "--patch 8x8", 20, 20)
 check("x.x.x.x.x", "", 20, 20)
 check("xxxxx./....xx", "", 20, 20)
 check(".x./xxx/.x.", "--patch 6x4", 20, 20)
+check("8-in-a-row", "--board 14x15", 14, 15, defender=[(7, 7)])
+check("9-in-a-row", "--board 35x41", 35, 41, builder=[(20, 20)], defender=[(2, 2), (21, 21), (34, 40)])
+check("xxx/xxx", "--board 30x30", 30, 30, builder=[(4, 4), (15, 16), (22, 9)], defender=[(9, 9)])
