@@ -251,7 +251,7 @@ fn spoils_everywhere(pairing: Pairing, shape: Shape) -> Bool {
   true
 }
 
-fn stops(pairing: Pairing, shape: Shape, corner: Cell) -> Bool {
+inline fn stops(pairing: Pairing, shape: Shape, corner: Cell) -> Bool {
   claim result == is_stopped(pairing, shape, corner.x, corner.y)
 
   if not is_winning(pairing.area, shape, corner) { return true }

@@ -50,11 +50,24 @@ table Role       | parts: Int | can_defend: Bool | can_rule_out: Bool {
 
 // An area to search. A helper board lies with its top left cell at `corner`. A helper only gets its
 // stones when its turn comes.
-data Site { area: Area, corner: Cell = grid.origin, is_settled: Bool = false }
+data Site { area: Area, corner: Cell = grid.origin }
 
 type Lane { role: Role, sites: List<Site> }
 
-type Solver { shapes: [Shape], asked: Field, effort: Effort, tests: Int = 0 }
+data SiteKey { role: Role, width: Int, height: Int, corner: Cell }
+
+fn Site.key(self, role: Role) -> SiteKey {
+  SiteKey { role, width: @area.width, height: @area.height, corner: @corner }
+}
+
+// A settled site is one whose own answer is known. It leaves its lane before the next round.
+type Solver {
+  shapes: [Shape],
+  asked: Field,
+  effort: Effort,
+  settled: Set<SiteKey> = Set(),
+  tests: Int = 0,
+}
 
 pub spec fn is_true(verdict: Verdict, shapes: [Shape], asked: Field) -> Bool {
   match verdict {
@@ -114,8 +127,7 @@ fn Solver.open(edit self) -> Verdict? {
       :helper_boards => plan.helper_boards(@shapes, @asked, opening_board_side)
     }
 
-    var lane = @lane_of(role, areas)
-    if @advance(edit lane, share) is some(verdict) { return verdict }
+    if @advance(@lane_of(role, areas), share) is some(verdict) { return verdict }
   }
 
   none
@@ -139,6 +151,13 @@ fn Solver.run_rounds(edit self) -> Verdict? {
   loop {
     invariant every lane in lanes, site in lane.sites { is_fair(lane.role, site, @asked) }
 
+    for edit lane in lanes {
+      role = lane.role
+      lane.sites.retain(site => not @settled.has(site.key(role)))
+    }
+
+    @settled.clear()
+
     // A round starts each search afresh, so a last one that was smaller would be wasted.
     left = @effort - @tests
     is_last = left / (growth + 1) < round_effort
@@ -146,8 +165,8 @@ fn Solver.run_rounds(edit self) -> Verdict? {
     if left <= 0 or busy_lanes == 0 { return none }
 
     share = (if is_last { left } else { round_effort }) / busy_lanes
-    for edit lane in lanes {
-      if @advance(edit lane, share) is some(verdict) { return verdict }
+    for lane in lanes {
+      if @advance(lane, share) is some(verdict) { return verdict }
     }
 
     if is_last { return none }
@@ -173,14 +192,12 @@ fn Solver.lane_of(self, role: Role, areas: [Area]) -> Lane {
   Lane { role, sites }
 }
 
-// A site leaves its lane once its own answer is known.
-fn Solver.advance(edit self, edit lane: Lane, effort: Int) -> Verdict? {
+fn Solver.advance(edit self, lane: Lane, effort: Int) -> Verdict? {
   proved require every site in lane.sites { is_fair(lane.role, site, @asked) }
-  claim every site in lane.sites { is_fair(lane.role, site, @asked) }
   claim if result is some(verdict) { is_true(verdict, @shapes, @asked) }
 
   end = @tests + effort
-  for edit site in lane.sites {
+  for site in lane.sites {
     // An attempt can overspend, and leave nothing for the rest of its lane.
     if @tests >= end { break }
     area = @area_at(lane.role, site)
@@ -189,7 +206,7 @@ fn Solver.advance(edit self, edit lane: Lane, effort: Int) -> Verdict? {
 
     // Giving a site its stones takes a look at each of the position's.
     if @asked is :exactly(whole) { @tests += whole.stones.all.size }
-    site.is_settled = report.is_settled()
+    if report.is_settled() { @settled.add(site.key(lane.role)) }
     match take report.outcome {
       :found(pairing) => if lane.role.can_defend { return @defend_with(pairing) }
       :impossible => if lane.role.can_rule_out {
@@ -203,7 +220,6 @@ fn Solver.advance(edit self, edit lane: Lane, effort: Int) -> Verdict? {
     }
   }
 
-  lane.sites.retain(site => not site.is_settled)
   none
 }
 
