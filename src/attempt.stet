@@ -40,13 +40,13 @@ pub fn count_records(shapes: [Shape], area: Area) -> i128 {
 // Each method gets a share of the effort that the earlier ones have left. The complete search goes
 // before the local one, because its pairs tend to be shorter and easier to check. An attempt that's
 // repeated with more effort has another seed, and so takes a different path.
-pub fn run(shapes: [Shape], area: Area, effort: Int) -> Report {
+pub fn run(shapes: [Shape], area: Area, effort: Int, is_shown: Bool = true) -> Report {
   proved require effort >= 0
   claim if result.outcome is :impossible { has_no_pairing(shapes, area) }
 
   var report = Report { outcome: :out_of_effort, tests: 0 }
   if lines.find(shapes, area) is some(found) {
-    report.add(negotiation.run(found, area, effort / 2, seed: u64(effort)))
+    report.add(negotiation.run(found, area, effort / 2, seed: u64(effort), is_shown: is_shown))
     if report.is_settled() { return report }
   }
 

@@ -66,8 +66,9 @@ spec fn rule_out(all_lines: [Line], area: Area) -> Bool {
   }
 }
 
-// Gives up at the first sweep after it has made `effort` mask tests.
-pub fn run(all_lines: [Line], area: Area, effort: Int, seed: u64) -> Report {
+// Gives up at the first sweep after it has made `effort` mask tests. A pairing that won't be shown
+// needn't be easy to check.
+pub fn run(all_lines: [Line], area: Area, effort: Int, seed: u64, is_shown: Bool = true) -> Report {
   claim if result.outcome is :impossible { rule_out(all_lines, area) }
 
   var negotiation = Negotiation {
@@ -81,11 +82,11 @@ pub fn run(all_lines: [Line], area: Area, effort: Int, seed: u64) -> Report {
   }
 
   for cell in area.occupied() { negotiation.quotes[cell].price = 0.0 }
-  outcome = negotiation.run(effort)
+  outcome = negotiation.run(effort, is_shown)
   Report { outcome, tests: negotiation.tests }
 }
 
-fn Negotiation.run(edit self, effort: Int) -> Outcome {
+fn Negotiation.run(edit self, effort: Int, is_shown: Bool) -> Outcome {
   proved require @prices.size == @area.width * @area.height
   claim if result is :impossible { rule_out(@lines, @area) }
 
@@ -98,6 +99,8 @@ fn Negotiation.run(edit self, effort: Int) -> Outcome {
     }
 
     if @bargain(:anywhere, sweeps, effort) is some(pairing) {
+      if not is_shown { return :found(pairing) }
+
       // Partners that touch are easier to check by eye, and most boards have room for them. Trying
       // for them last takes no effort from the verdict.
       return :found(@bargain(:touching, touching_sweeps, effort) else pairing)

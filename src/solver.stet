@@ -228,7 +228,7 @@ fn Solver.attempt(self, role: Role, area: Area, effort: Int) -> Report {
   proved require effort >= 0
   claim if role.can_rule_out and result.outcome is :impossible { has_no_pairing(@shapes, area) }
 
-  var report = attempt.run(@shapes, area, effort)
+  var report = attempt.run(@shapes, area, effort, is_shown: role.can_defend)
   if role.can_rule_out or not @asked.has_builder_stones() { return report }
   if report.outcome is :found(pairing) and @asked is :exactly(board) {
     report.add(fitting.run(@shapes, pairing, board, effort - report.tests))
