@@ -2,6 +2,7 @@
 
 ## Open questions about the spec
 - **Is it a position if both `--builder` and `--defender` are empty?** It's taken to be a question without stones, so it has the usual wording, and doesn't need `--board`.
+- **Should a large position give up early if no patch or smaller board settles it?** It doesn't, and uses all of its `--effort`. That happens when a builder's stone breaks a pattern that has no cell to spare, as in `xx/xx --board 3000x3000 --builder 1500,1500`, which is undecided after two minutes.
 
 ## Rules that must always hold
 1. Every winning placement contains both cells of some pair in the pairing that I'm shown. A placement with a defender's stone doesn't win.
@@ -31,3 +32,6 @@
 - A position's stones don't count as moves in a game.
 - In `openings`, a move that completes the shape has no reply, even if it fills the board or the effort has run out. A reply that the effort couldn't settle may be passed over.
 - For 5- to 9-in-a-row on the square boards up to 19x19, at most 361 pairs in all have cells that don't touch, and none does for 9-in-a-row on 19x19.
+- A smaller board that rules a position out is placed by its top left cell.
+- On a board of more than 50 cells each way, `find` draws only the stones in the top left corner.
+- A game from a position whose placements are all blocked is drawn at once.

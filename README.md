@@ -11,6 +11,7 @@ pair. The defender then only has to answer each move by taking its partner.
     ./pairings find xx/xx xxxxx --board 19x19  # on a finite board, against both shapes at once
     ./pairings play 5-in-a-row --board 5x5     # prints the pairing, and lets you try to beat it
     ./pairings list 3-in-a-row --board 3x3     # prints each winning placement as a bitmask
+    ./pairings openings 4-in-a-row --board 4x4 # finds a reply to each first move
 
 The first of those stops five cells in a row or a column. Its picture begins like this, and is followed by a
 list of the pairs:
@@ -30,10 +31,17 @@ and reflections win too, unless you pass `--turns rotations` or `--turns fixed`.
 `5-in-a-row` always means a row, a column or either diagonal. A cell is written `COLUMN,ROW`, counting
 from 0. In a game, type one on each line, or `quit`.
 
+Every command takes the stones that are already on a `--board`, as in `--builder "1,1 2,0" --defender 0,0`.
+The builder moves next. A placement that has a defender's stone no longer wins, and a pairing uses only
+free cells. The picture shows the stones as X and O.
+
+`openings` tries each free cell as the builder's next move, and prints the first reply in reading order
+that leaves a pairing. Its `--effort` covers all the moves, and a reply that it can't settle is passed over.
+
 | Exit code | Meaning |
 |-|-|
-| 0 | A pairing was found |
-| 1 | There is no pairing. The defender may still have another way to hold, as in tic-tac-toe |
+| 0 | A pairing was found, or every opening has an answer |
+| 1 | There is no pairing, or some opening has no reply that leaves one. The defender may still have another way to hold, as in tic-tac-toe |
 | 2 | The command line is wrong, or the moves couldn't be read |
 | 3 | Undecided. `--effort N` allows N million mask tests. The default is 10,000, or about half a minute |
 
@@ -45,10 +53,15 @@ can rule one out. Then it tries larger ones and the area itself, in rounds of gr
 (src/solver.stet). On each area, these methods take turns:
 
 - If the shapes are straight runs and the board is at most 32 cells each way, its rows, columns and
-  diagonals compete for the cells (src/negotiation.stet).
+  diagonals compete for the cells (src/negotiation.stet). Once they have a pairing, they try for one in which
+  all partners touch.
 - A complete search (src/search.stet, or src/plain_search.stet where its tables would be too large).
 - A bound on how many placements the cells can serve (src/pricing.stet).
 - A local search (src/repair.stet).
+
+For a position, the small boards lie around the builder's stones, or away from the defender's
+(src/window.stet). A patch loses the pairs that would use a stone, so it's turned and shifted until that
+does no harm, or searched with holes for the builder's stones (src/fitting.stet).
 
 It uses one core. These times include reading the whole answer through a pipe:
 
@@ -58,28 +71,39 @@ It uses one core. These times include reading the whole answer through a pipe:
 | `8-in-a-row --board 14x14`, which has a pairing | 0.4 ms | 1 MB |
 | `xxxx./...xx`, a hexomino that has none | 2 ms | 1 MB |
 | `9-in-a-row --board 3000x3000`, which prints 98 MB | 25 ms | 1 MB |
+| The same with `--defender 2,2` | 0.1 s | under 20 MB |
+| The same with `--builder 1500,1500`, which has no pairing | 0.2 s | under 20 MB |
 | `9-in-a-row --board 32767x32767`, which prints 14 GB | 5 s | 2 MB |
 | `10-in-a-row --patch 11x11`, which stays undecided | 20 s | 45 MB |
 
 A shape that has thousands of cells, or is thousands of cells wide, can take gigabytes. So can an area
 of a million cells that no small patch or board settles, and there the default effort takes up to two
 minutes. For example, `xx/xx --patch 3001x3001` stays undecided after 90 s and 4.4 GB. More effort can
-take more memory.
+take more memory. A builder's stone can also make a large board that hard, if the shape's patches have no
+cell to spare: `xx/xx --board 3000x3000 --builder 1500,1500` stays undecided after two minutes and 4.2 GB.
 
 ## What's proved, and what isn't
 **Checked on every run.** A pairing is only printed or played after it passes a check that uses
 neither the search nor its masks (src/defense.stet). If it's made of copies of a patch, that patch is
-what's checked.
+what's checked, along with each placement through a builder's stone.
 
 **Proved:**
-- That check accepts a pairing exactly when no cell belongs to two pairs and every placement contains
-  both cells of some pair. For a patch, that holds across the whole endless board.
-- Both rules still hold when a checked patch is copied over a board or a larger patch.
-- If the verdict is that there's no pairing, there is none: nothing for that board or patch would pass
-  the check. On the endless board, that goes for every patch up to 32,767 cells each way. It holds
-  for all four methods that can say so, whatever the shapes, the size and the effort
+- That check accepts a pairing exactly when no cell belongs to two pairs, no pair uses a stone, and
+  every winning placement contains both cells of some pair. For a patch, that holds across the whole
+  endless board.
+- Those rules still hold when a checked patch is copied over a board, a position or a larger patch.
+- If the verdict is that there's no pairing, there is none: nothing for that board, position or patch
+  would pass the check. On the endless board, that goes for every patch up to 32,767 cells each way. It
+  holds for all four methods that can say so, whatever the shapes, the size and the effort
   (src/denial.stet says what it means, and src/proofs/ why).
 - The area that's named as the reason has no pairing, and is the asked one or a board within it.
+  In a position, it has just the stones that are at its place.
+- Each reply that `openings` finds is a free cell, and leaves a pairing. If it finds that no reply does,
+  none does, and it always finds that for a move that completes the shape. A move only fills the board
+  if it takes the last free cell without completing the shape.
+- The reply is the first in reading order that leaves a pairing, unless one for that move was passed over.
+- `openings` only concludes that the defender holds if every free cell has an answer. Otherwise it ends
+  by saying that this doesn't mean that the builder wins.
 - The summary opens with "There's no pairing" for that verdict alone. When no pairing is found, it
   ends by saying that this doesn't mean that the builder wins.
 - A drawing that's accepted gives just the cells that it shows, and a name gives the line in all four
@@ -90,7 +114,8 @@ what's checked.
 - In a game, any free cell can be played, and no other can. The defender takes the partner whenever
   it's free, and otherwise the nearest free cell, if there is one. It never takes more than one cell or
   a cell of the builder's.
-- However the builder plays, it never holds all the cells of a placement.
+- A game starts with just the position's stones. However the builder plays on, it
+  never holds all the cells of a placement.
 - A game's last line announces a draw exactly when it's on a board, and the defender has a cell in
   every placement.
 
@@ -100,10 +125,17 @@ The proofs are about calls that return. They don't rule out a panic, or running 
 - A question gets settled. A search that always said "undecided" would meet every claim. The verdicts
   are compared with a plain model on areas up to 4x4, also for two shapes, each `--turns`, wide shapes
   and shapes with many steps. On larger areas the methods are compared with each other, and with known
-  results for lines and polyominoes.
-- A search stops at about its `--effort`. It looks between steps, so it can go a little over.
+  results for lines and polyominoes. Positions and openings are compared in the first two ways.
+- A search stops at about its `--effort`, and so does `openings` as a whole. It looks between steps, so
+  it can go a little over.
 - The command line leads to the right question, a bad one is refused, and each verdict has its exit code.
-- The picture shows the pairing. It's compared with a plain version, and read back against the list.
+  That includes reading the stones, and refusing a position that the builder has already won.
+- `openings` prints each move's answer once, in order and in the right words, and counts them correctly.
+- A smaller board's size and place are printed correctly.
+- For 5- to 9-in-a-row on the square boards up to 19x19, at most 361 pairs have cells that don't touch.
+  Today 169 do.
+- The picture shows the pairing and the stones.
+  It's compared with a plain version, and read back against the list.
 - The list and its heading are written out in order, and name the right area.
 - `list` prints each placement once, with the right mask.
 - A typed move is read correctly, the messages describe the move and its reply, and a game stops at
