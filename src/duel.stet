@@ -18,9 +18,9 @@ pub type Duel {
   claim every cell in @defender { is_inside(@defense.pairing.area, cell.x, cell.y) }
   claim starts_from(@defense.pairing.area, @builder, @defender)
 
-pub type Reply = partner(Cell) | spare(Cell) | board_full
+pub type Reply = as_asked(Cell) | partner(Cell) | spare(Cell) | board_full
 
-pub type Refusal = off_board | taken
+pub type Refusal = off_board(Cell) | taken(Cell) | needs_partner(Cell)
 
 pub spec fn holds(cells: Set<Cell>, x: Int, y: Int) -> Bool {
   any cell in cells { cell.x == x and cell.y == y }
@@ -107,9 +107,17 @@ pub fn Duel.is_free(self, cell: Cell) -> Bool {
   @defense.pairing.area.has(cell) and not @builder.has(cell) and not @defender.has(cell)
 }
 
-// Gives the cell to the builder, and makes the defender's reply.
-pub fn Duel.play(edit self, cell: Cell) -> Reply {
-  claim succeeds == (old self).is_free(cell)
+// The builder may ask for any other free cell, so long as the move has no free partner elsewhere.
+spec fn may_ask(duel: Duel, move: Cell, asked: Cell) -> Bool {
+  asked != move and duel.is_free(asked) and every other: Cell {
+    if are_partners(duel.defense.pairing, move, other) and duel.is_free(other) { other == asked }
+  }
+}
+
+// Gives the cell to the builder, and makes the defender's reply, which the builder may ask for.
+pub fn Duel.play(edit self, cell: Cell, asked: Cell? = none) -> Reply {
+  claim succeeds
+    == ((old self).is_free(cell) and if asked is some(wanted) { may_ask(old self, cell, wanted) })
   claim if fails { identical(self, old self) }
   claim @defense == old @defense
   claim if succeeds {
@@ -118,18 +126,36 @@ pub fn Duel.play(edit self, cell: Cell) -> Reply {
     }
   }
 
-  // The defender takes the one cell that the reply names, and that's the partner if it's free.
+  // The defender takes the one cell that the reply names.
   claim if succeeds {
     every other: Cell {
       @defender.has(other)
-        == (result == :partner(other) or result == :spare(other) or (old @defender).has(other))
+        == (result == :as_asked(other)
+          or result == :partner(other)
+          or result == :spare(other)
+          or (old @defender).has(other))
+    }
+  }
+
+  claim if succeeds {
+    every other: Cell { (result == :as_asked(other)) == (asked == other) }
+  }
+
+  // That's the partner if it's free, whatever was asked.
+  claim if succeeds {
+    every other: Cell {
+      if are_partners(@defense.pairing, cell, other) and (old self).is_free(other) {
+        @defender.has(other)
+      }
     }
   }
 
   claim if succeeds {
     every other: Cell {
       (result == :partner(other))
-        == (are_partners(@defense.pairing, cell, other) and (old self).is_free(other))
+        == (asked is none
+          and are_partners(@defense.pairing, cell, other)
+          and (old self).is_free(other))
     }
   }
 
@@ -139,10 +165,11 @@ pub fn Duel.play(edit self, cell: Cell) -> Reply {
     every other: Cell { other == cell or not (old self).is_free(other) }
   }
 
-  if not @defense.pairing.area.has(cell) { fail Refusal.off_board }
-  if not @is_free(cell) { fail Refusal.taken }
-
-  reply: Reply = if @defense.pairing.partner(cell) is some(partner) and @is_free(partner) {
+  @check_free(cell)
+  reply: Reply = if asked is some(wanted) {
+    @check_reply(cell, wanted)
+    :as_asked(wanted)
+  } else if @free_partner(cell) is some(partner) {
     :partner(partner)
   } else if @nearest_free(cell) is some(spare) {
     :spare(spare)
@@ -151,12 +178,32 @@ pub fn Duel.play(edit self, cell: Cell) -> Reply {
   }
 
   @builder.add(cell)
-  if reply is :partner(taken) | :spare(taken) { @defender.add(taken) }
+  if reply is :as_asked(taken) | :partner(taken) | :spare(taken) { @defender.add(taken) }
 
   // The builder can't have had the partner already, or the defender would have had this cell.
   prove is_answered(@defense.pairing, @defender, cell)
   prove every earlier in old @builder { is_answered(@defense.pairing, @defender, earlier) }
   reply
+}
+
+fn Duel.check_free(self, cell: Cell) {
+  if not @defense.pairing.area.has(cell) { fail Refusal.off_board(cell) }
+  if not @is_free(cell) { fail Refusal.taken(cell) }
+}
+
+fn Duel.check_reply(self, move: Cell, asked: Cell) {
+  @check_free(asked)
+  if asked == move { fail Refusal.taken(asked) }
+
+  // If the partner were left free, the builder could take the whole pair, and go on to win.
+  if @free_partner(move) is some(partner) and partner != asked {
+    fail Refusal.needs_partner(partner)
+  }
+}
+
+fn Duel.free_partner(self, move: Cell) -> Cell? {
+  partner = try @defense.pairing.partner(move)
+  if @is_free(partner) { partner } else { none }
 }
 
 spec fn is_nearest_free(duel: Duel, move: Cell, cell: Cell) -> Bool {

@@ -33,8 +33,30 @@ test "with no free partner, it takes the nearest free cell until the board is fu
 test "a cell that's taken or off the board is refused" {
   var duel = duel_with("xxx", board(4, 1), [[1, 0, 2, 0]])
   _ = duel.play(at(1, 0))
-  expect duel.play(each(at(1, 0), at(2, 0))) fails :taken
-  expect duel.play(each(at(4, 0), at(-1, 0), at(0, 1))) fails :off_board
+  expect duel.play(each(at(1, 0), at(2, 0))) fails :taken(_)
+  expect duel.play(each(at(4, 0), at(-1, 0), at(0, 1))) fails :off_board(_)
+}
+
+test "the defender takes the cell that's asked for, if the move's partner is missing or taken" {
+  var duel = duel_with("xxxx", board(8, 1), [[1, 0, 2, 0], [4, 0, 5, 0]])
+  expect duel.play(at(0, 0), at(5, 0)) == :as_asked(at(5, 0))
+  expect duel.play(at(4, 0), at(7, 0)) == :as_asked(at(7, 0))
+  expect duel.builder.keys() == [at(0, 0), at(4, 0)]
+  expect duel.defender.keys() == [at(5, 0), at(7, 0)]
+}
+
+test "a free partner is the only reply that can be asked for, and no copy of it will do" {
+  var duel = duel_with("xx/xx", patch(2, 2), [[0, 0, 1, 0], [1, 1, 2, 1]])
+  expect duel.play(at(0, 0), each(at(0, 1), at(3, 0))) fails :needs_partner(Cell { x: 1, y: 0 })
+  expect duel.builder.is_empty() and duel.defender.is_empty()
+  expect duel.play(at(0, 0), at(1, 0)) == :as_asked(at(1, 0))
+}
+
+test "the last free cell can only be played without a reply" {
+  var duel = duel_with("xxx", board(3, 1), [[0, 0, 1, 0]])
+  _ = duel.play(at(0, 0))
+  expect duel.play(at(2, 0), at(each(0..3), 0)) fails :taken(_)
+  expect duel.play(at(2, 0)) == :board_full
 }
 
 test "progress only counts placements that aren't blocked" {
@@ -79,7 +101,7 @@ test "from a position, a builder who plays at random never fills a placement" (s
   :found(pairing) = attempt.run(shapes, fixtures.position_of(setup), 1_000_000).outcome else return
   var duel = Duel.new(Defense.check(shapes, pairing) else panic("it isn't a defense"))
   for (x, y) in setup.cells(:builder) + setup.cells(:defender) {
-    expect duel.play(at(x, y)) fails :taken
+    expect duel.play(at(x, y)) fails :taken(_)
   }
 
   var moves = setup.cells(:free), built = setup.cells(:builder), rng = random.new(seed)

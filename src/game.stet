@@ -39,8 +39,9 @@ pub fn Game.respond(edit self, line: Str) -> List<Text> {
   move = parse_move(line) else return [bad_move]
   reply = @duel.play(move) catch refusal {
     return match refusal {
-      :off_board => ["{move} is off the board."]
-      :taken => ["{move} is taken."]
+      :off_board(cell) => ["{cell} is off the board."]
+      :taken(cell) => ["{cell} is taken."]
+      :needs_partner(partner) => ["The defender must answer {move} with its partner, {partner}."]
     }
   }
 
@@ -68,6 +69,7 @@ fn Game.stone(self, cell: Cell) -> u8? {
 
 fn Game.describe(self, move: Cell, reply: Reply) -> Text {
   match reply {
+    :as_asked(cell) => "You take {move}, and the defender takes {cell}, as you asked."
     :partner(cell) => "You take {move}, and the defender takes its partner, {cell}."
     :spare(cell) if @duel.defense.pairing.partner(move) is none =>
       "You take {move}, which has no partner. The defender takes {cell}."
