@@ -14,6 +14,9 @@ const draw = "It's a draw: the defender has a cell in every winning placement."
 
 pub type Game { duel: Duel, view: View, moves: Int = 0 }
 
+// What a line says: the builder's move, and any reply that it asks for.
+data Turn { move: Cell, asked: Cell? }
+
 pub fn Game.new(take defense: Defense) -> Game {
   view = report.first_view(defense)
   Game { duel: Duel.new(defense), view }
@@ -34,10 +37,10 @@ pub fn Game.farewell(self) -> Text {
   "The pairing held for {@moves.with_noun("move", "moves")}."
 }
 
-// Plays the move on this line, and returns what to print. A bad move changes nothing.
+// Plays the move on this line, and returns what to print. A refused line changes nothing.
 pub fn Game.respond(edit self, line: Str) -> List<Text> {
-  move = parse_move(line) else return [bad_move]
-  reply = @duel.play(move) catch refusal {
+  Turn { move, asked } = parse_turn(line) else return [bad_move]
+  reply = @duel.play(move, asked) catch refusal {
     return match refusal {
       :off_board(cell) => ["{cell} is off the board."]
       :taken(cell) => ["{cell} is taken."]
@@ -52,6 +55,17 @@ pub fn Game.respond(edit self, line: Str) -> List<Text> {
   for row in drawn.utf8_lossy().lines() { lines.push(row) }
   lines.append([@describe(move, reply), describe_progress(@duel.fewest_missing(move))])
   lines
+}
+
+// Reads a line such as "0,0" or "0,0 reply 3,0".
+fn parse_turn(line: Str) -> Turn? {
+  words = line.words().list()
+  parts = words.split_where(word => word.equals_no_case_ascii("reply"))
+  match parts.map(part => parse_move(part.join(" "))) {
+    [some(move)] => Turn { move, asked: none }
+    [some(move), some(asked)] => Turn { move, asked }
+    else => none
+  }
 }
 
 // The column and the row are separated by a comma or by spaces.

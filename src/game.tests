@@ -6,6 +6,32 @@ test "a move is two numbers" {
   expect parse_move(each("3", "3,4,5", "a,1", "1.5,2", "0,2147483648")) is none
 }
 
+test "a reply follows its word, in any case, and each cell is written as a move is" {
+  line = each("3,-4", "3 -4", " 3 , -4 ")
+    + each(" reply ", " REPLY ", "\tRePly  ")
+    + each("-1,2", "-1 2", " -1 , 2 ")
+  expect parse_turn(line) == Turn { move: Cell { x: 3, y: -4 }, asked: Cell { x: -1, y: 2 } }
+}
+
+test "the word needs a space and one whole cell on each side" {
+  expect parse_turn(
+    each(
+      "0,0reply 3,0",
+      "0,0 reply3,0",
+      "0,0,reply 3,0",
+      "0,0 reply,3,0",
+      "0,0 replying 3,0",
+      "0,0 reply reply 3,0",
+      "0 reply 0 3,0",
+      "0,0 reply 3,0,1",
+      "0,0 reply 3,0 reply",
+      "0,0 reply 0,2147483648",
+      "0,0 reply quit",
+      "reply",
+    )
+  ) is none
+}
+
 test "each kind of reply is described, and a draw only once every placement is blocked" {
   var pairing = Pairing.new(board(7, 1))
   pairing.join(Cell { x: 1, y: 0 }, Cell { x: 3, y: 0 })

@@ -433,6 +433,197 @@ test "a game starts from its position, whose stones are taken and aren't moves" 
   })
 }
 
+test "a reply that's asked for can end the game in a draw" with scenarios {
+  with_tool(() => {
+    input = "0,0 reply 3,0\n1,0\n"
+    expect transcript("xxxxx --board 7x1", input) == """
+
+           0   1   2   3   4   5   6
+
+      0    X   .   .   O───•   .   .
+
+      You take 0,0, and the defender takes 3,0, as you asked.
+      No placement through that cell is open to you.
+      It's a draw: the defender has a cell in every winning placement.
+
+      """
+  })
+}
+
+test "a reply can take a paired cell, and a line without one plays as usual" with scenarios {
+  with_tool(() => {
+    input = "3,0 reply 1,1\n1 0 REPLY 4 4\n3,2\n"
+    expect transcript("6-in-a-row --board 6x6", input) == """
+
+           0   1   2   3   4   5
+
+      0    •   •   •   X   •───•
+           │   │   │
+      1    •   O   •   •───•   •
+                               │
+      2    .   •───•   •   •   •
+                     \u{2571}     │
+      3    •───•   •   .   •   .
+
+      4    •───•   .   •   •   .
+                       │     \u{2572}
+      5    •───•   .   •   .   •
+
+      You take 3,0, and the defender takes 1,1, as you asked.
+      Your best placement through that cell needs 5 more cells.
+
+           0   1   2   3   4   5
+
+      0    •   X   •   X   •───•
+           │   │   │
+      1    •   O   •   •───•   •
+                               │
+      2    .   •───•   •   •   •
+                     \u{2571}     │
+      3    •───•   •   .   •   .
+
+      4    •───•   .   •   O   .
+                       │     \u{2572}
+      5    •───•   .   •   .   •
+
+      You take 1,0, and the defender takes 4,4, as you asked.
+      Your best placement through that cell needs 4 more cells.
+
+           0   1   2   3   4   5
+
+      0    •   X   •   X   •───•
+           │   │   │
+      1    •   O   •   •───•   •
+                               │
+      2    .   •───•   X   •   •
+                     \u{2571}     │
+      3    •───•   O   .   •   .
+
+      4    •───•   .   •   O   .
+                       │     \u{2572}
+      5    •───•   .   •   .   •
+
+      You take 3,2, and the defender takes its partner, 2,3.
+      Your best placement through that cell needs 4 more cells.
+      The pairing held for 3 moves.
+
+      """
+  })
+}
+
+test "a bad move is named before a bad reply, and neither cell is played" with scenarios {
+  with_tool(() => {
+    input = "0,0 reply 8,0\n0,0 reply 0,0\n9,0 reply 8,0\n0,0 reply 7,0\n7,0 reply 8,0\n3,0 reply 7,0\n3,0 reply 0,0\n"
+    expect transcript("xxxx --board 8x1", input) == """
+      8,0 is off the board.
+      0,0 is taken.
+      9,0 is off the board.
+
+           0   1   2   3   4   5   6   7
+
+      0    X   •───•   .   •───•   .   O
+
+      You take 0,0, and the defender takes 7,0, as you asked.
+      Your best placement through that cell needs 3 more cells.
+      7,0 is taken.
+      7,0 is taken.
+      0,0 is taken.
+      The pairing held for 1 move.
+
+      """
+  })
+}
+
+test "a line that can't be read is refused before its cells are looked at" with scenarios {
+  with_tool(() => {
+    input = "0,0 reply\nreply 3,0\n9,0 reply 3\n0,0 3,0\n0,0 reply 3,0 reply 6,0\n"
+    expect transcript("xxxx --board 8x1", input) == """
+      Type a cell as COLUMN,ROW, such as 2,0, or type quit.
+      Type a cell as COLUMN,ROW, such as 2,0, or type quit.
+      Type a cell as COLUMN,ROW, such as 2,0, or type quit.
+      Type a cell as COLUMN,ROW, such as 2,0, or type quit.
+      Type a cell as COLUMN,ROW, such as 2,0, or type quit.
+      The pairing held for 0 moves.
+
+      """
+  })
+}
+
+test "a reply can't take a position's stone" with scenarios {
+  with_tool(() => {
+    input = "1,0 reply 0,0\n1,0 reply 7,0\n1,0 reply 4,0\n2,0\n"
+    expect transcript("xxxx --board 8x1 --builder 0,0 --defender 7,0", input) == """
+      0,0 is taken.
+      7,0 is taken.
+
+           0   1   2   3   4   5   6   7
+
+      0    X   X   •───•   O   •───•   O
+
+      You take 1,0, and the defender takes 4,0, as you asked.
+      Your best placement through that cell needs 2 more cells.
+
+           0   1   2   3   4   5   6   7
+
+      0    X   X   X───O   O   •───•   O
+
+      You take 2,0, and the defender takes its partner, 3,0.
+      No placement through that cell is open to you.
+      It's a draw: the defender has a cell in every winning placement.
+
+      """
+  })
+}
+
+test "on an endless board, the picture doesn't follow a reply" with scenarios {
+  with_tool(() => {
+    input = "2,0 reply -1,0\n-1,0\n5,0 reply 3,0\n"
+    expect transcript("xxxx --turns fixed --patch 3x1", input) == """
+
+           0   1   2   3   4   5
+
+      0    •───•   X   •───•   .
+
+      1    •───•   .   •───•   .
+
+      You take 2,0, and the defender takes -1,0, as you asked.
+      Your best placement through that cell needs 3 more cells.
+      -1,0 is taken.
+
+           0   1   2   3   4   5
+
+      0    •───•   X   O───•   X
+
+      1    •───•   .   •───•   .
+
+      You take 5,0, and the defender takes 3,0, as you asked.
+      Your best placement through that cell needs 3 more cells.
+      The pairing held for 2 moves.
+
+      """
+  })
+}
+
+test "a reply can't draw the defender away from a free partner" with scenarios {
+  with_tool(() => {
+    input = "1,0 reply 4,0\n1,0 reply 1,0\n1,0 reply 3,0\n1,0 reply 2,0\n"
+    expect transcript("xxx --board 4x1", input) == """
+      4,0 is off the board.
+      1,0 is taken.
+      The defender must answer 1,0 with its partner, 2,0.
+
+           0   1   2   3
+
+      0    .   X───O   .
+
+      You take 1,0, and the defender takes 2,0, as you asked.
+      No placement through that cell is open to you.
+      It's a draw: the defender has a cell in every winning placement.
+
+      """
+  })
+}
+
 test "4-in-a-row on 4x4 has no pairing, but a reply to every move leaves one" with scenarios {
   with_tool(() => {
     expect run_command("openings 4-in-a-row --board 4x4") == CommandResult {
