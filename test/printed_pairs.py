@@ -40,6 +40,46 @@ def read_partners(output):
     return partners
 
 
+def spell(cell):
+    return f"{cell[0]},{cell[1]}"
+
+
+def check_replies(question, cells, placements, partners, builder, defender):
+    """Asks for a reply on every line, good or bad, and works out what each line should be told."""
+    rng, inside = random.Random(1), set(cells)
+    is_board = "--board" in question
+    choices = cells + [(-1, y) for _, y in cells[:5]]
+    lines, expected = [], []
+    for _ in range(2 * len(cells)):
+        move = rng.choice(choices)
+        partner = partners.get(move)
+        reply = rng.choice([move, partner or move, rng.choice(choices), rng.choice(choices)])
+        lines.append(f"{spell(move)} reply {spell(reply)}\n")
+        if is_board and move not in inside:
+            expected.append(f"{spell(move)} is off the board.")
+        elif move in builder or move in defender:
+            expected.append(f"{spell(move)} is taken.")
+        elif is_board and reply not in inside:
+            expected.append(f"{spell(reply)} is off the board.")
+        elif reply in builder or reply in defender or reply == move:
+            expected.append(f"{spell(reply)} is taken.")
+        elif partner and partner not in defender and reply != partner:
+            expected.append(f"The defender must answer {spell(move)} with its partner, {spell(partner)}.")
+        else:
+            expected.append(f"You take {spell(move)}, and the defender takes {spell(reply)}, as you asked.")
+            builder, defender = builder | {move}, defender | {reply}
+            placements = [placement for placement in placements if reply not in placement]
+            if is_board and not placements:
+                expected.append("It's a draw: the defender has a cell in every winning placement.")
+                break
+    else:
+        expected.append(f"The pairing held for {sum(line.startswith('You') for line in expected)} moves.")
+
+    game = run(f"play {question}", "".join(lines)).split("or quit.\n")[1]
+    assert re.findall(r"^(?:You take|The|It's|\S+ is) .*", game, re.MULTILINE) == expected, question
+    assert not any(placement <= builder for placement in placements)
+
+
 def check(drawing, options, width, height, builder=(), defender=()):
     """Checks every placement within a rectangle, which is the whole board if there is one."""
     builder, defender = set(builder), set(defender)
@@ -57,6 +97,7 @@ def check(drawing, options, width, height, builder=(), defender=()):
     for placement in placements:
         assert any(partners.get(cell) in placement for cell in placement), f"{placement} has no pair"
 
+    check_replies(f"{drawing} {options}", cells, placements, partners, builder, defender)
     random.Random(1).shuffle(cells)
     game = run(f"play {drawing} {options}", "".join(f"{x},{y}\n" for x, y in cells))
     handicap = len(builder)
