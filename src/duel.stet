@@ -108,7 +108,7 @@ pub fn Duel.is_free(self, cell: Cell) -> Bool {
 }
 
 // The builder may ask for any other free cell, so long as the move has no free partner elsewhere.
-spec fn may_ask(duel: Duel, move: Cell, asked: Cell) -> Bool {
+pub spec fn may_ask(duel: Duel, move: Cell, asked: Cell) -> Bool {
   asked != move and duel.is_free(asked) and every other: Cell {
     if are_partners(duel.defense.pairing, move, other) and duel.is_free(other) { other == asked }
   }

@@ -1,6 +1,6 @@
 // Turns the lines that the inventor types into moves, and the defender's replies into text.
 import ./defense { Defense }
-import ./duel { Duel, Reply, is_draw }
+import ./duel { Duel, Reply, is_draw, may_ask }
 import ./grid { Cell }
 import ./picture { View }
 import ./report
@@ -37,8 +37,31 @@ pub fn Game.farewell(self) -> Text {
   "The pairing held for {@moves.with_noun("move", "moves")}."
 }
 
-// Plays the move on this line, and returns what to print. A refused line changes nothing.
+spec fn is_playable(duel: Duel, turn: Turn) -> Bool {
+  duel.is_free(turn.move) and if turn.asked is some(asked) { may_ask(duel, turn.move, asked) }
+}
+
+// Plays the move on this line, and returns what to print.
 pub fn Game.respond(edit self, line: Str) -> List<Text> {
+  // A refused line is only told why, and changes nothing. Any other counts as one move.
+  claim if parse_turn(line) is some(turn) and is_playable(old @duel, turn) {
+    result.size > 1 and @moves == old @moves + 1
+  } else {
+    result.size == 1 and identical(self, old self)
+  }
+
+  // A move's description only says "as you asked" if the line asked for a reply.
+  claim if result is [.., told, _] and told.ends_with("as you asked.") {
+    parse_turn(line) is some(turn) and turn.asked is not none
+  }
+
+  // It then names that cell, which is the only one that the defender takes.
+  claim if result is [.., told, _] and parse_turn(line) is some(Turn { move, asked: some(asked) }) {
+    told == "You take {move}, and the defender takes {asked}, as you asked." and every cell: Cell {
+      @duel.defender.has(cell) == (cell == asked or (old @duel).defender.has(cell))
+    }
+  }
+
   Turn { move, asked } = parse_turn(line) else return [bad_move]
   reply = @duel.play(move, asked) catch refusal {
     return match refusal {
