@@ -127,8 +127,6 @@ fn number_pairs(
   contained.clear()
   indexes = cells.map(cell => u32(area.index_of(cell)))
   for i, a in cells {
-    invariant are_numbered(numbers, area), listed(old numbers).is_prefix_of(listed(numbers))
-
     if area.owner(a) is not none { continue }
     for j in i + 1..cells.size {
       invariant are_numbered(numbers, area), listed(old numbers).is_prefix_of(listed(numbers))

@@ -233,6 +233,7 @@ fn Duel.nearest_free(self, move: Cell) -> Cell? {
 
   var reach = 0
   loop {
+    // No square so far had a free cell, so the next one that's found is the nearest.
     invariant every other: Cell {
       if other != move and @is_free(other) { distance(move, other) > reach }
     }

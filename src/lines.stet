@@ -140,8 +140,6 @@ fn add_lines(edit found: List<Line>, area: Area, dx: Int, dy: Int, run: Int) {
   claim are_parallel(found[old found.size..], area, dx, dy, run, area.width * area.height)
 
   for y in 0..area.height {
-    invariant are_parallel(found[old found.size..], area, dx, dy, run, y * area.width)
-
     for x in 0..area.width {
       invariant are_parallel(found[old found.size..], area, dx, dy, run, y * area.width + x)
 

@@ -133,7 +133,6 @@ fn count_tiled(pairing: Pairing) -> Int {
         == range_list(0, y).sum(row => copies_in_row(pairing, row, tile.width))
           + copies_in_row(pairing, y, x)
 
-      prove step == tile_step(pairing, x, y)
       if not is_first(step) { continue }
       (dx, dy) = if area.kind == :board { (Int(step.dx), Int(step.dy)) } else { (0, 0) }
       pairs += count_copies(x, dx, tile.width, area.width)

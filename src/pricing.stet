@@ -170,7 +170,6 @@ proof fn earning_every_reward(table: Candidates, pairing: Pairing, rewards: [u32
   } by {
     spoiled = bit_list(table.spoiled.rows()[number])
     counting.listed_cost(spoiled, rewards.size, placement => reward_at(rewards, placement))
-    prove every placement in all { table.holds(placement, number) == spoiled.has(placement) }
   }
 
   candidates.affording(

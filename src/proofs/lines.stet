@@ -121,7 +121,6 @@ proof fn lines_cross_once(one: Line, other: Line, area: Area) {
       prove way_along(one, area) == way_along(other, area)
       if c > a { _ = point_on(other, area, c - a - 1) }
       if a > c { _ = point_on(one, area, a - c - 1) }
-      prove c == a
     }
   }
 }

@@ -136,13 +136,4 @@ proof fn forcing(search: Search, mask: [Word], last: Pair) {
   claim every pairing: Pairing {
     if search.admits(pairing) { search.table.steps.is_used(last, pairing) }
   }
-
-  steps = search.table.steps
-  prove every pair: Pair {
-    if steps.is_pair(pair, search.table.area)
-        and is_in(mask, steps.bit(pair))
-        and search.live.has(steps.bit(pair)) {
-      pair == last
-    }
-  }
 }

@@ -155,7 +155,6 @@ proof fn offering(before: Search, after: Search, pairing: Pairing, open: Open, p
   claim after.can_use(pair), any offer in after.offers { offer.pair == pair }
 
   (table, bit, is_even) = (before.table, before.table.steps.bit(pair), before.is_tight != false)
-  prove before.live.has(bit)
   prove before.placements[..before.open_count].sum(other => if is_in(row(table, other), bit) {
     weight_of(other, is_even)
   } else {
