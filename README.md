@@ -31,6 +31,18 @@ and reflections win too, unless you pass `--turns rotations` or `--turns fixed`.
 `5-in-a-row` always means a row, a column or either diagonal. A cell is written `COLUMN,ROW`, counting
 from 0. In a game, type one on each line, or `quit`.
 
+To suggest the defender's reply, name it after your move. In `./pairings play xxxxx --board 7x1`, the line
+`0,0 reply 3,0` gives:
+
+    You take 0,0, and the defender takes 3,0, as you asked.
+
+The reply can be any other free cell, unless your move has a free partner. Then it has to be that partner,
+or you could take the whole pair and go on to win. So in a new game, `3,0 reply 0,0` is refused:
+
+    The defender must answer 3,0 with its partner, 4,0.
+
+A refused line costs no turn, and neither cell is played.
+
 Every command takes the stones that are already on a `--board`, as in `--builder "1,1 2,0" --defender 0,0`.
 The builder moves next. A placement that has a defender's stone no longer wins, and a pairing uses only
 free cells. The picture shows the stones as X and O.
@@ -112,10 +124,15 @@ what's checked, along with each placement through a builder's stone.
 - The text of the list of pairs is, byte for byte, each pair under its first cell in reading order.
   The count of pairs is the number of those.
 - In a game, any free cell can be played, and no other can. The defender takes the partner whenever
-  it's free, and otherwise the nearest free cell, if there is one. It never takes more than one cell or
-  a cell of the builder's.
-- A game starts with just the position's stones. However the builder plays on, it
-  never holds all the cells of a placement.
+  it's free. Otherwise it takes the reply that you named, or else the nearest free cell, if there is one.
+  It never takes more than one cell or a cell of the builder's.
+- A move with a reply is accepted exactly when they're two different free cells, and the move has no
+  free partner other than the reply. It counts as one move.
+- When a move's description says that the defender took a cell as you asked, that's the reply that was
+  read from your line, and it took that cell and no other.
+- A refused line changes nothing in the game, including the count of moves and where the picture lies.
+- A game starts with just the position's stones. However the builder plays on, and whatever replies it
+  names, it never holds all the cells of a placement.
 - A game's last line announces a draw exactly when it's on a board, and the defender has a cell in
   every placement.
 
@@ -138,5 +155,7 @@ The proofs are about calls that return. They don't rule out a panic, or running 
   It's compared with a plain version, and read back against the list.
 - The list and its heading are written out in order, and name the right area.
 - `list` prints each placement once, with the right mask.
-- A typed move is read correctly, the messages describe the move and its reply, and a game stops at
-  its draw.
+- A typed move and any reply are read correctly, the other messages describe the move and its reply,
+  and a game stops at its draw.
+- A refused line gets the first reason that applies, and it names the right cell.
+- The picture follows the move, and not the reply.
