@@ -99,41 +99,41 @@ cell to spare: `xx/xx --board 3000x3000 --builder 1500,1500` stays undecided aft
 neither the search nor its masks (src/defense.stet). If it's made of copies of a patch, that patch is
 what's checked, along with each placement through a builder's stone.
 
-**Proved:**
-- That check accepts a pairing exactly when no cell belongs to two pairs, no pair uses a stone, and
+**Proved about shapes and pairings:**
+- A drawing that's accepted gives just the cells that it shows, and a name gives the line in all four
+  directions. Every turned or flipped copy that `--turns` allows wins, and no other does.
+- The check above accepts a pairing exactly when no cell belongs to two pairs, no pair uses a stone, and
   every winning placement contains both cells of some pair. For a patch, that holds across the whole
   endless board.
 - Those rules still hold when a checked patch is copied over a board, a position or a larger patch.
-- If the verdict is that there's no pairing, there is none: nothing for that board, position or patch
-  would pass the check. On the endless board, that goes for every patch up to 32,767 cells each way. It
-  holds for all four methods that can say so, whatever the shapes, the size and the effort
-  (src/denial.stet says what it means, and src/proofs/ why).
-- The area that's named as the reason has no pairing, and is the asked one or a board within it.
-  In a position, it has just the stones that are at its place.
-- Each reply that `openings` finds is a free cell, and leaves a pairing. If it finds that no reply does,
-  none does, and it always finds that for a move that completes the shape. A move only fills the board
-  if it takes the last free cell without completing the shape.
-- The reply is the first in reading order that leaves a pairing, unless one for that move was passed over.
-- `openings` only concludes that the defender holds if every free cell has an answer. Otherwise it ends
-  by saying that this doesn't mean that the builder wins.
-- The summary opens with "There's no pairing" for that verdict alone. When no pairing is found, it
-  ends by saying that this doesn't mean that the builder wins.
-- A drawing that's accepted gives just the cells that it shows, and a name gives the line in all four
-  directions. A shape's width and height fit its cells tightly. The list of turned shapes has every
-  copy that `--turns` allows, and no other.
-- The text of the list of pairs is, byte for byte, each pair under its first cell in reading order.
-  The count of pairs is the number of those.
-- In a game, any free cell can be played, and no other can. The defender takes the partner whenever
-  it's free. Otherwise it takes the reply that you named, or else the nearest free cell, if there is one.
-  It never takes more than one cell or a cell of the builder's.
-- A move with a reply is accepted exactly when they're two different free cells, and the move has no
-  free partner other than the reply. It counts as one move.
-- When a move's description says that the defender took a cell as you asked, that's the reply that was
-  read from your line, and it took that cell and no other.
+- The list of pairs has each pair once, in the reading order of their first cells, and their count is right.
+- If you're told "There's no pairing", there is none for that board, position or patch, whatever the
+  shapes, the size and the effort. On the endless board, there's none for any patch up to 32,767 cells
+  each way. A search that gave up says "Undecided" instead.
+- A smaller board that's given as the reason lies within yours, has just the stones that are at its
+  place, and has no pairing either.
+- When no pairing is found, the answer ends by saying that this doesn't mean that the builder wins.
+
+**Proved about `openings`:**
+- Each reply that it finds is a free cell, and leaves a pairing. If it finds that no reply does, none does.
+- A move that completes the shape never gets a reply. A move only "fills the board" if it takes the last
+  free cell without completing the shape.
+- The reply is the first in reading order that leaves a pairing, unless a reply to that move was passed
+  over. The output doesn't say when that has happened, and it can happen at the default effort.
+- It only concludes that the defender holds if every free cell has an answer. Otherwise it ends by
+  saying that this doesn't mean that the builder wins.
+
+**Proved about a game.** These rules are about a move once it has been read. Reading your line, passing
+its move on, and writing a cell as `COLUMN,ROW` in a message are only tested.
+- A game starts with just the position's stones. However you play on, and whatever replies you name, you
+  never hold all the cells of a placement.
+- You can play any free cell, and no other. If you name a reply, the move is accepted exactly when the
+  reply is another free cell, and is your move's partner if that's free. Together they count as one move.
+- The defender takes the partner whenever it's free. Otherwise it takes the reply that you named, or else
+  the nearest free cell, if there is one. It never takes more than one cell, or one of yours.
+- When you're told that the defender took a cell as you asked, it took that cell and no other.
 - A refused line changes nothing in the game, including the count of moves and where the picture lies.
-- A game starts with just the position's stones. However the builder plays on, and whatever replies it
-  names, it never holds all the cells of a placement.
-- A game's last line announces a draw exactly when it's on a board, and the defender has a cell in
+- A game's last line announces a draw exactly when the board is finite, and the defender has a cell in
   every placement.
 
 The proofs are about calls that return. They don't rule out a panic, or running out of time or memory.
@@ -153,9 +153,8 @@ The proofs are about calls that return. They don't rule out a panic, or running 
   Today 169 do.
 - The picture shows the pairing and the stones.
   It's compared with a plain version, and read back against the list.
-- The list and its heading are written out in order, and name the right area.
+- The list of pairs is printed just as it was made, under a heading that names the right area.
 - `list` prints each placement once, with the right mask.
-- A typed move and any reply are read correctly, the other messages describe the move and its reply,
-  and a game stops at its draw.
+- A game's other messages describe the move, its reply and your best placement, and it stops at its draw.
 - A refused line gets the first reason that applies, and it names the right cell.
 - The picture follows the move, and not the reply.
