@@ -59,3 +59,52 @@ README.md or NOTES.md names each of the first four gaps.
   `find 32767-in-a-row --board 32767x1` reports 0 mask tests, though any one pair would do.
 - **Should a game's picture keep a taken cell's label?** In `play 5-in-a-row --board 5x5`, `1,0 reply 0,0`
   leaves a lone `a` at 4,0. NOTES.md says that its partner is then outside the picture, but it's under the O.
+
+## 2027-01-08, a second review, at cf23f2e
+The code hasn't changed, so the bugs above still stand. Commands and times are as above.
+
+### What I tried
+I saw no wrong verdict and no panic. Both bugs are about time.
+- Questions with a known answer: 192 positions made by playing a pairing's own pairs, and 4,299 replies from
+  `openings`, each given back to `find`. It found a pairing for every one.
+- One argument changed: 5- to 9-in-a-row on every board up to 34x34, both ways round, and 12 questions at 13
+  efforts each. The verdicts agreed, and more effort never lost one. Adding a needless shape gave bug 2.
+- 3,120 questions on small shapes with each `--turns`, to see whether they get settled. Whole families of up to
+  4,655 shapes at once gave bug 1.
+- Long thin boards, patches with a prime side, thousands of the defender's stones, and the largest `--effort`.
+- A live game through a terminal, pipes and non-blocking pipes. Moves with a byte order mark and CRLF, a file
+  cut short, a closed input, a folder as input, and an interrupted `openings`.
+
+### Bugs, worst first
+1. **`openings` ignores its half minute when it's given many shapes.** This needs no stones, large shape or
+   large board, unlike bug 3 above. The braces make 256 shapes, each 4 cells across:
+
+       ./pairings openings xxxx/{x,.}{x,.}{x,.}{x,.}/{x,.}{x,.}{x,.}{x,.}/xxx --board 19x19
+
+   - Right: stop after about half a minute. README.md gives that for the default effort, and says that the
+     effort covers all the moves. `find` gives up on the same shapes and board after 46 s.
+   - Seen: still running after 25 minutes, when I stopped it. So was a run with the 369 octominoes. The 108
+     heptominoes take 2 minutes.
+   - To see it sooner, add `--effort 100`, which should take a third of a second. It takes 21 to 26 s, and
+     leaves all 361 moves undecided.
+
+2. **A shape that can't affect the game turns an instant answer into "Undecided".**
+
+       ./pairings find 8-in-a-row 15-in-a-row --board 14x14
+
+   - Right: a pairing at once. 15-in-a-row doesn't fit, and NOTES.md says that such a shape counts as defended,
+     with no pairs. Asked alone, each of the two shapes gets its pairing within 2 ms.
+   - Seen: "Undecided" and "Try more --effort" after 57 s, and again after 5 min 30 s with `--effort 50000`.
+     `openings` answers none of the 196 moves, though without the second shape the defender holds, in 3 s.
+   - Likewise, `find xxxxx 1001-in-a-row --board 1000x1000` is undecided after 96 s. `xxxxx` alone takes 20 ms.
+   - It also happens with shapes that fit. `find xxxxxxx 9-in-a-row --board 14x14` is the short way to ask for 7
+     in a row or column, or 9 on a diagonal. It's undecided after 46 s. The same game gets a pairing in 3 ms if
+     `9-in-a-row` is replaced by `x/.x/..x/...x/....x/.....x/......x/.......x/........x`.
+
+### For the owner to decide
+- **Should "Undecided" on the endless board also suggest `--patch`?** NOTES.md says that the search only chooses
+  patches of up to 256 cells, but the answer just says "Try more --effort".
+  `find x.......x.......x.......x.......x` is undecided after 81 s, and after 3 minutes with twice the effort.
+  With `--patch 32x32`, it finds a pairing in under 0.1 s.
+- **Should `openings` write each answer at once to a file, as it does to a terminal?** Stopped after 25 s,
+  `openings xxxx./...xx --board 8x8` had shown 21 answers on a terminal. With `> answers`, the file was empty.
