@@ -314,6 +314,9 @@ test "a bad position is refused, and the message says what's wrong with it" with
     ("--patch 3x3 --builder 0,0", "stones need --board"),
     ("--patch 3x3 --defender 0,0", "stones need --board"),
     ("--builder 0,0", "--board"),
+    ("--board 3x1 --builder 1,0 --builder 1,0", "1,0 is given twice"),
+    ("--board 3x1 --builder '0,0 1,0' --builder 2,0", "already"),
+    ("--builder 0,0 --builder ''", "--board"),
   )
   with_tool(() => {
     for command in commands + if options.contains("--board") { ["openings"] } else { [] } {
@@ -328,6 +331,48 @@ test "empty lists of stones change nothing" with scenarios {
     for command in commands {
       question = "{command} xx/xx {each("--board 3x3", "--patch 2x2")}"
       expect run_command("{question} --builder '' --defender ' '") == run_command(question)
+    }
+  })
+}
+
+test "a second list of stones adds to the first" with scenarios {
+  with_tool(() => {
+    position = "--builder '0,0 1,0 2,0' --defender '1,1 2,2 3,3'"
+    expect run_command("openings 5-in-a-row --board 5x5 {position} --builder 3,0 --defender 4,4")
+      == CommandResult {
+        exit_code: 1,
+        stdout: """
+          4,0: no reply leaves a pairing
+          0,1: reply 4,0
+          2,1: reply 4,0
+          3,1: reply 4,0
+          4,1: reply 4,0
+          0,2: reply 4,0
+          1,2: reply 4,0
+          3,2: reply 4,0
+          4,2: reply 4,0
+          0,3: reply 4,0
+          1,3: reply 4,0
+          2,3: reply 4,0
+          4,3: reply 4,0
+          0,4: reply 4,0
+          1,4: reply 4,0
+          2,4: reply 4,0
+          3,4: reply 4,0
+          Moves without an answer: 1 of 17.
+          That doesn't mean that the builder wins. The defender may have another way to hold.
+
+          """,
+      }
+
+    lists = "--defender 1,1 --builder 0,0 --defender 2,2 --defender ''"
+    expect run_command("list 3-in-a-row --board 3x3 {lists}") == CommandResult {
+      stdout: """
+        The 3x3 board has 2 winning placements. The cell x,y is bit 3y + x.
+        0x007  0,0 1,0 2,0
+        0x049  0,0 0,1 0,2
+
+        """,
     }
   })
 }
