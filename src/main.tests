@@ -1,4 +1,5 @@
 // These tests run the real main on a simulated machine.
+import random
 import server/scenarios { CommandResult, becomes_true, run_command, start_command }
 import ./fixtures { random_setup }
 import ./model { Copies, Point, Puzzle, Setup }
@@ -399,6 +400,49 @@ test "a position has the model's placements, or is refused if the builder holds 
       == setup.placements()
         .map(placement => spelled(placement.sorted_by(((x, y)) => (y, x))))
         .sorted()
+  })
+}
+
+test "each command treats a player's lists as one, wherever they're cut" (seed: u64)
+    with scenarios {
+  setup = random_setup(seed)
+  var rng = random.new(~seed), lists = List<(Str, Text)>()
+  for mark in [model.Mark.builder, :defender] {
+    var cells = setup.cells(mark)
+
+    // This cell may be off the board, or be given twice.
+    if rng.below(4) == 0 { cells.push((rng.below(4), rng.below(4))) }
+    rng.shuffle(edit cells)
+    for _ in 0..rng.below(4) {
+      lists.push((mark.name, spelled(cells.split_off(rng.below(cells.size + 1)))))
+    }
+
+    lists.push((mark.name, spelled(cells)))
+  }
+
+  rng.shuffle(edit lists)
+  apart = lists.map(((player, cells)) => "--{player} '{cells}'").join(" ")
+  joined = ["builder", "defender"].map(player => {
+    cells = lists.filter(list => list.0 == player).map(list => list.1).join(" ")
+    "--{player} '{cells}'"
+  })
+
+  question = "{setup.puzzle.drawing()} --board {setup.puzzle.width}x{setup.puzzle.height}"
+  with_tool(() => {
+    for command in commands + ["openings"] {
+      expect run_command("{command} {question} {apart}", input: "0,0\n")
+        == run_command("{command} {question} {joined.join(" ")}", input: "0,0\n")
+    }
+  })
+}
+
+test "for any other repeated option, the last wins" with scenarios {
+  with_tool(() => {
+    options = "--board 3x2 --turns fixed"
+    for command in commands + ["openings"] {
+      expect run_command("{command} xx --board 9x9 --turns all {options}")
+        == run_command("{command} xx {options}")
+    }
   })
 }
 
