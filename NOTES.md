@@ -1,7 +1,7 @@
 # Notes
 
 ## Open questions about the spec
-- **Should a suggested reply be allowed to draw the defender away from a free partner?** The request for replies makes no exception, but that would break rules 3, 4 and 7: I could then take both cells of a pair, and go on to complete the shape. So the rules are kept, and the line is refused, as in "The defender must answer 1,0 with its partner, 2,0." A game in which the defender left the pairing can't be replayed past that move. Allowing it would mean changing those rules, and giving a game a way to be won.
+None.
 
 ## Rules that must always hold
 1. Every winning placement contains both cells of some pair in the pairing that I'm shown. A placement with a defender's stone doesn't win.
@@ -15,6 +15,7 @@
 9. Every reply that I'm given leaves a pairing, and I'm told that the defender holds only if every free cell has an answer.
 10. When I'm told that the defender took a cell as I asked, it took that cell and no other.
 11. A refused line changes nothing in the game.
+12. Every stone that I give is in the position, or the command is refused.
 
 ## Other rules that a user would notice
 - A patch is a rectangle of pairs that tiles an endless board, and not a board whose edges wrap around. So a pair may reach into the next copy of the patch, and a placement has to hold the pair itself, and not just a copy of each of its cells.
@@ -32,7 +33,8 @@
 - A refused line gets only the first of these reasons: it can't be read; my move is off the board or taken; the reply is off the board or taken, as my own move is; my move has a free partner, and the reply is another cell.
 - A game on a board ends in a draw once the defender has a cell in every placement. Any game ends at `quit`, `q` or the end of the input.
 - Stones are separated by spaces, and each is two whole numbers with a comma between them. A cell that's malformed, off the board or given twice is refused by name, and so is a position where the builder already holds a placement.
-- Two empty lists of stones are no position, so the question has the usual wording, and doesn't need `--board`.
+- A player's lists of stones count as one, joined in the order given, and an empty one adds nothing. For any other repeated option, the last wins.
+- Lists of stones that are all empty are no position, so the question has the usual wording, and doesn't need `--board`.
 - A position's stones don't count as moves in a game.
 - In `openings`, a move that completes the shape has no reply, even if it fills the board or the effort has run out. A reply that the effort couldn't settle may be passed over.
 - For 5- to 9-in-a-row on the square boards up to 19x19, at most 361 pairs in all have cells that don't touch, and none does for 9-in-a-row on 19x19.

@@ -44,8 +44,8 @@ or you could take the whole pair and go on to win. So in a new game, `3,0 reply 
 A refused line costs no turn, and neither cell is played.
 
 Every command takes the stones that are already on a `--board`, as in `--builder "1,1 2,0" --defender 0,0`.
-The builder moves next. A placement that has a defender's stone no longer wins, and a pairing uses only
-free cells. The picture shows the stones as X and O.
+Repeat either option to add more. The builder moves next. A placement that has a defender's stone no
+longer wins, and a pairing uses only free cells. The picture shows the stones as X and O.
 
 `openings` tries each free cell as the builder's next move, and prints the first reply in reading order
 that leaves a pairing. Its `--effort` covers all the moves, and a reply that it can't settle is passed over.

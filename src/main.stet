@@ -20,6 +20,7 @@ import ./solver { Verdict }
 // A name such as 5-in-a-row means a line in any direction, diagonals included.
 // With neither --board nor --patch, find and play look for any patch that covers an endless board.
 // A board may start with stones, from --builder and --defender. The builder moves next.
+// Either option can be repeated, to add more stones.
 type Command =
   | find(shapes: Drawings, SearchOptions)       // search for a pairing, and print it
   | play(shapes: Drawings, SearchOptions)       // do the same, and then try to beat the pairing
@@ -36,8 +37,8 @@ type Millions = Int where 1 <= it <= 1_000_000_000_000
 data SearchOptions {
   board: Extent?,             // a finite board of this size
   patch: Extent?,             // a patch of this size, repeated over an endless board
-  builder: Text?,             // the builder's stones on the board, as in "1,1 2,0"
-  defender: Text?,            // the defender's stones on the board
+  builder: List<Text>,        // the builder's stones on the board, as in "1,1 2,0"
+  defender: List<Text>,       // the defender's stones on the board
   turns: shape.Turns = :all,  // which turned and flipped copies of a shape also win
   effort: Millions = 10_000,  // give up after about N million mask tests
 }
@@ -47,8 +48,8 @@ data SearchOptions {
 data ListOptions {
   board: Extent?,             // a finite board of this size
   patch: Extent?,             // a patch of this size, repeated over an endless board
-  builder: Text?,             // the builder's stones on the board, as in "1,1 2,0"
-  defender: Text?,            // the defender's stones on the board
+  builder: List<Text>,        // the builder's stones on the board, as in "1,1 2,0"
+  defender: List<Text>,       // the defender's stones on the board
   turns: shape.Turns = :all,  // which turned and flipped copies of a shape also win
 }
   where (board is none) != (patch is none), "give either --board or --patch",
@@ -56,8 +57,8 @@ data ListOptions {
 
 data OpeningOptions {
   board: Extent,              // a finite board of this size
-  builder: Text?,             // the builder's stones on the board, as in "1,1 2,0"
-  defender: Text?,            // the defender's stones on the board
+  builder: List<Text>,        // the builder's stones on the board, as in "1,1 2,0"
+  defender: List<Text>,       // the defender's stones on the board
   turns: shape.Turns = :all,  // which turned and flipped copies of a shape also win
   effort: Millions = 10_000,  // give up after about N million mask tests in all
 }
@@ -97,19 +98,19 @@ fn read_shapes(drawings: [Text], turns: shape.Turns) -> List<Shape> {
   shape.orientations(drawings.flat_map(drawing => shape.parse(drawing)), turns)
 }
 
-fn has_stones(builder: Text?, defender: Text?) -> Bool {
-  not ((builder else "").is_blank() and (defender else "").is_blank())
+fn has_stones(builder: [Text], defender: [Text]) -> Bool {
+  not (builder.all(cells => cells.is_blank()) and defender.all(cells => cells.is_blank()))
 }
 
 fn chosen_area(
   shapes: [Shape],
   board: Extent?,
   patch: Extent?,
-  builder: Text?,
-  defender: Text?,
+  builder: [Text],
+  defender: [Text],
 ) -> Area? {
   extent = board else return patch.map(size => Area.of(:patch, size))
-  position.read(shapes, extent, builder else "", defender else "")
+  position.read(shapes, extent, builder, defender)
 }
 
 fn print_lines(lines: [Text]) {
@@ -154,7 +155,7 @@ fn list(drawings: [Text], options: ListOptions) {
 
 fn answer_openings(drawings: [Text], options: OpeningOptions) -> u8 {
   shapes = read_shapes(drawings, options.turns)
-  board = position.read(shapes, options.board, options.builder else "", options.defender else "")
+  board = position.read(shapes, options.board, options.builder, options.defender)
   tally = openings.run(shapes, board, options.effort * million, (move, answer) => {
     Console.print(report.describe_opening(move, answer))
   })

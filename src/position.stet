@@ -35,20 +35,52 @@ pub spec fn is_completed(shapes: [Shape], board: Area, move: Cell) -> Bool {
   }
 }
 
-// Returns the board with each player's cells on it. They're written as in "1,1 2,0".
-pub fn read(shapes: [Shape], extent: Extent, builder: Str, defender: Str) -> Area {
+spec fn is_named(words: [Text], cell: Cell) -> Bool {
+  any word in words { read_cell(word) == cell }
+}
+
+// Returns the board with each player's cells on it. Each list is written as in "1,1 2,0".
+pub fn read(shapes: [Shape], extent: Extent, builder: [Text], defender: [Text]) -> Area {
+  // Every stone that's given is on the board, and no other is.
+  claim if succeeds {
+    every cell: Cell {
+      has_stone(result, :builder, cell.x, cell.y) == is_named(words_of(builder), cell)
+        and has_stone(result, :defender, cell.x, cell.y) == is_named(words_of(defender), cell)
+    }
+  }
+
   var board = Area.of(:board, extent)
-  for word in builder.words() { place(edit board, :builder, word) }
-  for word in defender.words() { place(edit board, :defender, word) }
+  place(edit board, :builder, words_of(builder))
+  place(edit board, :defender, words_of(defender))
   if find_built(shapes, board) is some(first) { fail PositionError.already_built(first) }
   board
 }
 
-fn place(edit board: Area, owner: Player, word: Str) {
-  cell = read_cell(word) else fail PositionError.malformed(word)
-  if not board.has(cell) { fail PositionError.off_board(word) }
-  if board.owner(cell) is not none { fail PositionError.repeated(word) }
-  board.stones.place(owner, cell)
+fn words_of(lists: [Text]) -> List<Text> {
+  lists.flat_map(list => list.words().map(word => Text(word)))
+}
+
+fn place(edit board: Area, owner: Player, words: [Text]) {
+  claim if succeeds {
+    every player: Player, cell: Cell {
+      board.stones.has(player, cell.x, cell.y)
+        == ((old board).stones.has(player, cell.x, cell.y)
+          or (player == owner and is_named(words, cell)))
+    }
+  }
+
+  for at, word in words {
+    invariant every player: Player, cell: Cell {
+      board.stones.has(player, cell.x, cell.y)
+        == ((old board).stones.has(player, cell.x, cell.y)
+          or (player == owner and is_named(words[..at], cell)))
+    }
+
+    cell = read_cell(word) else fail PositionError.malformed(word)
+    if not board.has(cell) { fail PositionError.off_board(word) }
+    if board.owner(cell) is not none { fail PositionError.repeated(word) }
+    board.stones.place(owner, cell)
+  }
 }
 
 fn read_cell(word: Str) -> Cell? {
