@@ -1,0 +1,41 @@
+#!/usr/bin/env python3
+"""Checks that the built program, $PROGRAM, stops at about its effort.
+
+Work that the program fails to count only shows on a clock, so this goes by processor time.
+"""
+import itertools
+import os
+import re
+import resource
+import subprocess
+
+
+def processor_seconds():
+    usage = resource.getrusage(resource.RUSAGE_CHILDREN)
+    return usage.ru_utime + usage.ru_stime
+
+
+def check(arguments, effort, seconds):
+    """Expects an answer within the time, and within twice the mask tests that are allowed."""
+    label = f"{' '.join(word[:30] for word in arguments[:2] + arguments[2:][-6:])} --effort {effort}"
+    command = [os.environ["PROGRAM"], *arguments, "--effort", str(effort)]
+    start = processor_seconds()
+    try:
+        result = subprocess.run(command, capture_output=True, timeout=10 + 4 * seconds)
+    except subprocess.TimeoutExpired:
+        raise SystemExit(f"{label}: was stopped, long after its {seconds:.1f} s") from None
+    taken = processor_seconds() - start
+    assert result.returncode in (0, 1, 3), f"{label}: {result.stderr}"
+    assert taken <= seconds, f"{label}: took {taken:.1f} s, and not {seconds:.1f} s"
+    if arguments[0] == "find":
+        tests = int(re.search(rb"([\d,]+) mask tests", result.stdout)[1].replace(b",", b""))
+        assert tests <= 2 * effort * 1_000_000, f"{label}: made {tests:,} mask tests"
+
+
+def family(pattern):
+    """Returns every drawing that has a cell or a gap in place of each question mark."""
+    choices = itertools.product("x.", repeat=pattern.count("?"))
+    return [pattern.replace("?", "{}").format(*choice) for choice in choices]
+
+
+check(["openings", *family("xxxx/????/????/xxx"), "--board", "19x19"], effort=100, seconds=5)
