@@ -5,6 +5,7 @@ Work that the program fails to count only shows on a clock, so this goes by proc
 """
 import itertools
 import os
+import random
 import re
 import resource
 import subprocess
@@ -38,4 +39,24 @@ def family(pattern):
     return [pattern.replace("?", "{}").format(*choice) for choice in choices]
 
 
+def random_shapes(rng, count):
+    """They have equally many cells, so none contains another."""
+    side = rng.choice([5, 6, 9, 14])
+    size = rng.choice([6, 9, side * side // 2, side * side - 5])
+    drawings = []
+    for _ in range(count):
+        cells = "".join(rng.sample("x" * size + "." * (side * side - size), side * side))
+        drawings.append("/".join(re.findall("." * side, cells)))
+    return drawings[:500_000 // len(drawings[0])]  # The system limits a command's length.
+
+
+def check_many_shapes(rng):
+    for command, count in itertools.product(["find", "openings"], [10, 100, 300, 1000, 4000, 16_000]):
+        side = rng.choice([14, 19, 60, 300])
+        areas = [f"--board {side}x{side}"] + ([f"--patch {side}x{side}", ""] if command == "find" else [])
+        options = f"{rng.choice(areas)} --turns {rng.choice(['all', 'all', 'rotations', 'fixed'])}"
+        check([command, *random_shapes(rng, count), *options.split()], effort=100, seconds=5)
+
+
 check(["openings", *family("xxxx/????/????/xxx"), "--board", "19x19"], effort=100, seconds=5)
+check_many_shapes(random.Random(1))
