@@ -24,6 +24,7 @@ None.
 - A board, a patch or a shape can be from 1 to 32,767 cells each way. A shape needn't be connected, and `X` or `#` also draws a cell.
 - A shape that doesn't fit on the board counts as defended, with no pairs.
 - When the search chooses a patch itself, it tries those of up to 256 cells. `--patch` can ask for a larger one.
+- The effort also pays for setting searches up, which isn't part of the count of mask tests that I'm shown. So that count can be far below the effort when a search gives up.
 - An area isn't searched if building its masks would take more than its share of the effort, so a search can be undecided before the effort is used up. `1000-in-a-row` and a solid block of 100x100 are undecided by default, though `--effort 100000` finds a pairing for each.
 - The same command always prints the same answer. Which pairing that is, and the count of mask tests, can change from one version to the next.
 - A picture shows at most 50 cells each way, but the list of pairs is always complete. A label that appears once has its partner outside the picture.

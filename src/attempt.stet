@@ -1,5 +1,6 @@
 // Tries each method on one area, until one of them settles it.
 import ./candidates { Candidates }
+import ./defense
 import ./denial { has_no_pairing }
 import ./grid { Area }
 import ./lines
@@ -14,12 +15,19 @@ import ./search
 import ./shape { Shape }
 
 // Recording a cell, or a pair that a placement contains, takes about as long as this many mask
-// tests.
-const tests_per_record = 32
+// tests. The records may have one of this many parts of the effort.
+const tests_per_record = 8
+const parts_for_records = 4
 
 // The complete search's tables are quicker to build, and smaller.
 const search_tests_per_record = 4
 const tests_per_entry = 16
+
+// Each shape is looked at to measure an area. If the area is searched, the shape is also tried at
+// each cell. If it fits, it gets masks, for which the step between each two cells is looked up.
+const measuring_tests_per_shape = 2
+const search_tests_per_shape = 20
+const tests_per_step = 4
 
 // Tables with more entries than this are only built if enough of the entries would be used.
 const few_entries = 1 << 16
@@ -44,30 +52,54 @@ pub fn run(shapes: [Shape], area: Area, effort: Int, is_shown: Bool = true) -> R
   proved require effort >= 0
   claim if result.outcome is :impossible { has_no_pairing(shapes, area) }
 
-  var report = Report { outcome: :out_of_effort, tests: 0 }
+  var report = Report {
+    outcome: :out_of_effort,
+    tests: 0,
+    overhead: measuring_tests_per_shape * shapes.size,
+  }
+
   if lines.find(shapes, area) is some(found) {
     report.add(negotiation.run(found, area, effort / 2, seed: u64(effort), is_shown: is_shown))
     if report.is_settled() { return report }
   }
 
   records = count_records(shapes, area)
-  fast = search_fast(shapes, area, records, (effort - report.tests) / 2)
-  has_searched = fast is not none
-  if take fast is some(searched) { report.add(searched) }
-  if report.is_settled() or records * tests_per_record > effort { return report }
+  var has_searched = false
+  share = (effort - report.spent()) / 2
+  if records * search_tests_per_record <= share {
+    report.overhead += search_overhead(shapes, area)
+    if search_fast(shapes, area, records, share) is some(searched) {
+      report.add(searched)
+      has_searched = true
+    }
+  }
+
+  if report.is_settled() or records * tests_per_record > effort / parts_for_records {
+    return report
+  }
 
   table = Candidates.new(Placements.new(shapes, area))
+  report.overhead += Int(records) * tests_per_record
   if not has_searched {
-    report.add(plain_search.run(table, (effort - report.tests) / 2))
+    report.add(plain_search.run(table, (effort - report.spent()) / 2))
   }
 
   if report.is_settled() { return report }
 
-  report.add(pricing.run(table, (effort - report.tests) / 5 * 2))
+  report.add(pricing.run(table, (effort - report.spent()) / 5 * 2))
   if report.is_settled() { return report }
 
-  report.add(repair.run(table, effort - report.tests, seed: u64(effort)))
+  report.add(repair.run(table, effort - report.spent(), seed: u64(effort)))
   report
+}
+
+// Measures the work that each shape adds to a search, however few placements it has.
+fn search_overhead(shapes: [Shape], area: Area) -> Int {
+  shapes.sum(shape => {
+    if not defense.has_room(area, shape, grid.origin) { return area.cell_count() }
+    steps = shape.cells.size * (shape.cells.size - 1) / 2
+    area.cell_count() + search_tests_per_shape + tests_per_step * steps
+  })
 }
 
 // Returns none if the tables would cost too much. They have an entry for every cell and step, and
@@ -75,14 +107,12 @@ pub fn run(shapes: [Shape], area: Area, effort: Int, is_shown: Bool = true) -> R
 fn search_fast(shapes: [Shape], area: Area, records: i128, effort: Int) -> Report? {
   claim if result is some(report) and report.outcome is :impossible { has_no_pairing(shapes, area) }
 
-  if records * search_tests_per_record > effort { return none }
-
   steps = Steps.new(shapes, area)
   entries = i128(area.cell_count()) * i128(steps.per_cell())
   is_wasteful = entries > max(few_entries, (records - area.cell_count()) * max_entries_per_record)
   if is_wasteful or entries > min(effort / tests_per_entry, pair_masks.max_entries) { return none }
 
   var report = Report { outcome: :out_of_effort, tests: Int(records + entries) }
-  report.add(search.run(PairMasks.new(shapes, area, steps), effort - report.tests))
+  report.add(search.run(PairMasks.new(shapes, area, steps), effort - report.spent()))
   report
 }

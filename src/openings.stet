@@ -8,7 +8,7 @@ import ./defense {
 }
 import ./denial { has_no_pairing }
 import ./grid { Area, Cell }
-import ./position { is_built }
+import ./position { Threats, is_built }
 import ./shape { Shape, has_cell }
 import ./solver { Effort, Verdict, is_true }
 import ./stones { Player }
@@ -22,14 +22,9 @@ const parts_before_move = 8
 // them, so each gets at least one of this many parts of what's left.
 const max_parts = 256
 
-// A search doesn't count the work of planning it, which takes about as long as this many mask
-// tests.
+// Setting up a position and starting its search takes about as long as this many mask tests.
 const tests_per_search = 1000
 const tests_per_stone = 100
-
-// One that gives up has also been through every helper, and a larger board has more of those.
-const giving_up_tests_per_cell = 400
-const max_giving_up_tests = 100_000
 
 // Replies are tried in a group, which has one more for this many that have failed in a row. It's
 // only a shortcut, so it gets a small part of what a reply would.
@@ -113,8 +108,9 @@ fn Region.within(self, board: Area, corner: Cell) -> Region {
 }
 
 // The position before the move, and what's known about it.
-type Start { shapes: [Shape], board: Area, verdict: Verdict, last_free: Cell? }
+type Start { shapes: [Shape], board: Area, verdict: Verdict, threats: Threats, last_free: Cell? }
   claim @board.kind == :board, is_true(@verdict, @shapes, :exactly(@board))
+  claim @threats.are_for(@shapes, @board)
   claim if @last_free is some(last) {
     every other: Cell { not is_legal(@board, last, other) }
   }
@@ -132,8 +128,15 @@ pub fn run(shapes: [Shape], board: Area, effort: Effort, show: fn(Cell, Answer))
   }
 
   before = solver.solve(shapes, :exactly(board), effort / parts_before_move)
-  var left = effort - before.tests, tally = Tally {}
-  start = Start { shapes, board, verdict: take before.verdict, last_free: last_free(board) }
+  var left = effort - before.tests - before.overhead, tally = Tally {}
+  start = Start {
+    shapes,
+    board,
+    verdict: take before.verdict,
+    threats: Threats.new(shapes, board),
+    last_free: last_free(board),
+  }
+
   move_count = board.cell_count() - board.stones.all.size
   for y in 0..board.height {
     for x in 0..board.width {
@@ -190,9 +193,8 @@ fn Budget.solve(edit self, shapes: [Shape], take board: Area, share: Int) -> Ver
 
   planning = tests_per_search + tests_per_stone * board.stones.all.size
   if share < planning { return none }
-  giving_up = min(giving_up_tests_per_cell * board.cell_count(), max_giving_up_tests)
   answer = solver.solve(shapes, :exactly(board), share - planning)
-  @tests += planning + answer.tests + if answer.verdict is :undecided { giving_up } else { 0 }
+  @tests += planning + answer.tests + answer.overhead
   take answer.verdict
 }
 
@@ -201,7 +203,7 @@ fn Start.answer(self, move: Cell, edit budget: Budget) -> Answer {
   claim is_right(result, @shapes, @board, move)
   claim if position.is_completed(@shapes, @board, move) { result == :no_reply }
 
-  if position.completes(@shapes, @board, move) {
+  if @threats.has(move) {
     proof completing(@shapes, @board, move)
     return :no_reply
   }

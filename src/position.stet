@@ -1,5 +1,5 @@
 // Reads the stones that a question starts with, and finds where the builder has made a shape.
-import ./defense { fits, has_stone }
+import ./defense { fits, has_stone, is_free }
 import ./grid { Area, Cell, Extent }
 import ./shape { Shape }
 import ./stones { Player }
@@ -98,21 +98,48 @@ fn find_built(shapes: [Shape], board: Area) -> Cell? {
   none
 }
 
-pub fn completes(shapes: [Shape], board: Area, move: Cell) -> Bool {
-  proved require board.kind == :board
-  claim result == is_completed(shapes, board, move)
+// The free cells that would complete a shape. They're found from the stones, since trying every
+// shape on every cell could take longer than the whole search. A shape of one cell threatens
+// everywhere.
+pub type Threats { cells: Set<Cell>, are_everywhere: Bool }
 
-  prove every shape: Shape, x: Int, y: Int {
-    if is_built(board, move, shape, x, y) { shape.cells.size <= board.stones.all.size + 1 }
-  } by {
-    needing_stones(board, move, shape, x, y)
+pub fn Threats.has(self, move: Cell) -> Bool { @are_everywhere or @cells.has(move) }
+
+pub spec fn Threats.are_for(self, shapes: [Shape], board: Area) -> Bool {
+  every move: Cell {
+    if is_free(board, move.x, move.y) { @has(move) == is_completed(shapes, board, move) }
+  }
+}
+
+pub fn Threats.new(shapes: [Shape], board: Area) -> Threats {
+  proved require board.kind == :board
+  claim result.are_for(shapes, board)
+
+  var cells = Set<Cell>()
+  for stone in board.stones.all {
+    if stone.owner != :builder { continue }
+    for shape in shapes {
+      // If a placement lacks just one cell, it has a stone on its first or its second.
+      for anchor in shape.cells.first_items(2) {
+        if only_gap(board, shape, stone.cell.minus(anchor)) is some(gap) { cells.add(gap) }
+      }
+    }
   }
 
-  // A shape can have thousands of cells, so they're only visited if there are enough stones.
-  shapes.any(shape => {
-    shape.cells.size <= board.stones.all.size + 1
-      and shape.cells.any(anchor => builds(board, move, shape, anchor))
-  })
+  Threats { cells, are_everywhere: shapes.any(shape => shape.cells.size == 1) }
+}
+
+// Returns the cell that the builder lacks in a placement, if it lacks just one.
+fn only_gap(board: Area, shape: Shape, corner: Cell) -> Cell? {
+  if not defense.has_room(board, shape, corner) { return none }
+  var gap: Cell? = none
+  for cell in shape.cells {
+    if board.owner(corner.plus(cell)) == :builder { continue }
+    if gap is not none { return none }
+    gap = corner.plus(cell)
+  }
+
+  gap
 }
 
 // Looks at the one placement in which the move stands for this cell of the shape.
@@ -122,13 +149,4 @@ fn builds(board: Area, move: Cell, shape: Shape, anchor: Cell) -> Bool {
   corner = move.minus(anchor)
   defense.has_room(board, shape, corner)
     and shape.cells.all(cell => cell == anchor or board.owner(corner.plus(cell)) == :builder)
-}
-
-proof fn needing_stones(board: Area, move: Cell, shape: Shape, x: Int, y: Int) {
-  require board.kind == :board, is_built(board, move, shape, x, y)
-  claim shape.cells.size <= board.stones.all.size + 1
-
-  taken = board.stones.all.map(stone => stone.cell) + [move]
-
-  pigeonhole(shape.cells.map(cell => Cell { x: x + cell.x, y: y + cell.y }), cell => cell, taken)
 }

@@ -271,10 +271,10 @@ pub fn orientations(shapes: [Shape], turns: Turns) -> List<Shape> {
     any shape in shapes { is_copy(shape, turns, other) }
   }
 
-  var found = List<Shape>()
+  var found = Set<Shape>()
   for shape in shapes {
     match turns {
-      :fixed => found.push_unique(shape)
+      :fixed => found.add(shape)
       :rotations => add_rotations(edit found, shape)
       :all => {
         add_rotations(edit found, shape)
@@ -282,33 +282,35 @@ pub fn orientations(shapes: [Shape], turns: Turns) -> List<Shape> {
       }
     }
 
-    prove has_copies(found, shape, turns) by {
+    prove has_copies(found.keys(), shape, turns) by {
       if turns == :fixed {
         prove is_turned(shape, no_turn(), shape)
       } else {
-        closed_has_rotations(found, shape)
+        closed_has_rotations(found.keys(), shape)
       }
 
-      if turns == :all { closed_has_reflections(found, shape, shape.transposed()) }
+      if turns == :all {
+        closed_has_reflections(found.keys(), shape, shape.transposed())
+      }
     }
   }
 
-  found
+  found.into_list()
 }
 
 // The rotations are always added together, so the first that's there already ends them.
-fn add_rotations(edit found: List<Shape>, take shape: Shape) {
-  proved require is_closed(found)
-  claim is_closed(found), found.has(old shape)
+fn add_rotations(edit found: Set<Shape>, take shape: Shape) {
+  proved require is_closed(found.keys())
+  claim is_closed(found.keys()), found.has(old shape)
   claim every other in old found { found.has(other) }
   claim every other in found {
     (old found).has(other) or is_copy(old shape, :rotations, other)
   }
 
   var turned = shape
-  while not found.any(other => other.outline == turned.outline and other == turned) {
+  while not found.has(turned) {
     invariant every other in found {
-      has_rotation(found, other) or is_turned(other, quarter_turn(), turned)
+      has_rotation(found.keys(), other) or is_turned(other, quarter_turn(), turned)
     }
 
     invariant found.has(old shape) or turned == old shape
@@ -316,7 +318,7 @@ fn add_rotations(edit found: List<Shape>, take shape: Shape) {
 
     next = turned.rotated()
     proof rotation_of_copy(old shape, turned, next)
-    found.push(replace(edit turned, next))
+    found.put(replace(edit turned, next))
   }
 }
 

@@ -29,6 +29,11 @@ const opening_effort = 4_000_000
 const first_round_effort = 12_000_000
 const growth = 3
 
+// Listing a site, and looking at a shape's cell to plan the sites, take about as long as this many
+// mask tests.
+const tests_per_site = 20
+const tests_per_shape_cell = 4
+
 // A number of mask tests.
 pub type Effort = Int where it >= 0
 
@@ -36,7 +41,8 @@ pub type Effort = Int where it >= 0
 // corner is where the searched area has its top left cell.
 pub type Verdict = defended(Defense) | no_pairing(searched: Area, corner: Cell) | undecided
 
-pub data Answer { verdict: Verdict, tests: Int }
+// The tests and the overhead are as in a Report.
+pub data Answer { verdict: Verdict, tests: Int, overhead: Int }
 
 // Each attempt gets one of `parts` equal parts of the effort that its lane has left. The other
 // columns say which outcomes settle the question. A holed patch leaves out the cells that would
@@ -67,6 +73,14 @@ type Solver {
   effort: Effort,
   settled: Set<SiteKey> = Set(),
   tests: Int = 0,
+  overhead: Int = 0,
+}
+
+fn Solver.spent(self) -> Int { @tests + @overhead }
+
+fn Solver.charge(edit self, report: Report) {
+  @tests += report.tests
+  @overhead += report.overhead
 }
 
 pub spec fn is_true(verdict: Verdict, shapes: [Shape], asked: Field) -> Bool {
@@ -94,13 +108,14 @@ spec fn is_fair(role: Role, site: Site, asked: Field) -> Bool {
   is_cut or not role.can_rule_out or settles(site.area, site.corner, asked)
 }
 
-// Gives up before it has made much more than `effort` mask tests.
+// Gives up before it has spent much more than `effort`.
 pub fn solve(shapes: [Shape], asked: Field, effort: Effort) -> Answer {
   claim is_true(result.verdict, shapes, asked)
 
-  var solver = Solver { shapes, asked, effort }
+  overhead = tests_per_shape_cell * shapes.sum(shape => shape.cells.size)
+  var solver = Solver { shapes, asked, effort, overhead }
   verdict = solver.open() else solver.run_rounds() else Verdict.undecided
-  Answer { verdict, tests: solver.tests }
+  Answer { verdict, tests: solver.tests, overhead: solver.overhead }
 }
 
 fn Solver.open(edit self) -> Verdict? {
@@ -113,7 +128,7 @@ fn Solver.open(edit self) -> Verdict? {
 
   if plan.known_patch(@shapes, @asked) is some(patch) {
     report = attempt.run(@shapes, patch, min(opening_effort, @effort))
-    @tests += report.tests
+    @charge(report)
     if take report.outcome is :found(pairing) { return @defend_with(pairing) }
   }
 
@@ -147,6 +162,7 @@ fn Solver.run_rounds(edit self) -> Verdict? {
     @lane_of(:helper_patches, patches),
     @lane_of(:helper_boards, plan.helper_boards(@shapes, @asked)),
   ]
+  @overhead += tests_per_site * lanes.sum(lane => lane.sites.size)
   var round_effort = first_round_effort
   loop {
     invariant every lane in lanes, site in lane.sites { is_fair(lane.role, site, @asked) }
@@ -159,7 +175,7 @@ fn Solver.run_rounds(edit self) -> Verdict? {
     @settled.clear()
 
     // A round starts each search afresh, so a last one that was smaller would be wasted.
-    left = @effort - @tests
+    left = @effort - @spent()
     is_last = left / (growth + 1) < round_effort
     busy_lanes = lanes.count(lane => not lane.sites.is_empty())
     if left <= 0 or busy_lanes == 0 { return none }
@@ -196,13 +212,13 @@ fn Solver.advance(edit self, lane: Lane, effort: Int) -> Verdict? {
   proved require every site in lane.sites { is_fair(lane.role, site, @asked) }
   claim if result is some(verdict) { is_true(verdict, @shapes, @asked) }
 
-  end = @tests + effort
+  end = @spent() + effort
   for site in lane.sites {
     // An attempt can overspend, and leave nothing for the rest of its lane.
-    if @tests >= end { break }
+    if @spent() >= end { break }
     area = @area_at(lane.role, site)
-    report = @attempt(lane.role, area, (end - @tests) / lane.role.parts)
-    @tests += report.tests
+    report = @attempt(lane.role, area, (end - @spent()) / lane.role.parts)
+    @charge(report)
 
     // Giving a site its stones takes a look at each of the position's.
     if @asked is :exactly(whole) { @tests += whole.stones.all.size }

@@ -31,15 +31,26 @@ pub spec fn is_kept(shapes: [Shape], turn: Turn) -> Bool {
   }
 }
 
+// A shape's eight copies are listed together, so its image is looked for there first, and then a
+// little further. Looking through thousands of shapes would cost more than a symmetry saves.
+const image_reaches = [7, 256]
+
 // Says whether it carries each of the shapes to one of them.
 pub fn Symmetry.keeps(self, shapes: [Shape]) -> Bool {
   proved require @shift == Cell { x: 0, y: 0 }
   claim if result { is_kept(shapes, @turn()) }
 
-  shapes.all(shape => {
+  for at, shape in shapes {
     outline = outline_of(shape.cells, cell => @move(cell, shape.width, shape.height))
-    shapes.any(other => other.outline == outline and @confirms(shape, other))
-  })
+    has_image = image_reaches.any(reach => {
+      near = shapes[max(0, at - reach)..min(at + reach + 1, shapes.size)]
+      near.any(other => other.outline == outline and @confirms(shape, other))
+    })
+
+    if not has_image { return false }
+  }
+
+  true
 }
 
 spec fn Symmetry.moved(self, shape: Shape) -> [Cell] {
