@@ -39,6 +39,10 @@ def family(pattern):
     return [pattern.replace("?", "{}").format(*choice) for choice in choices]
 
 
+def block(side):
+    return "/".join(["x" * side] * side)
+
+
 def random_shapes(rng, count):
     """They have equally many cells, so none contains another."""
     side = rng.choice([5, 6, 9, 14])
@@ -60,3 +64,7 @@ def check_many_shapes(rng):
 
 check(["openings", *family("xxxx/????/????/xxx"), "--board", "19x19"], effort=100, seconds=5)
 check_many_shapes(random.Random(1))
+
+lattice = " ".join(f"{x},{y}" for x in range(0, 991, 11) for y in range(0, 991, 11))
+check(["find", "100-in-a-row", "--board", "1000x1000", "--builder", lattice], effort=300, seconds=5)
+check(["find", block(20), "--board", "1000x1000", "--builder", lattice], effort=100, seconds=5)
