@@ -62,9 +62,37 @@ def check_many_shapes(rng):
         check([command, *random_shapes(rng, count), *options.split()], effort=100, seconds=5)
 
 
+def random_stones(rng, side, layout, builder_share):
+    """Returns the options that place thousands of stones. The builder's are too sparse to win."""
+    if layout == "scattered":
+        cells = [divmod(cell, side) for cell in rng.sample(range(side * side), rng.choice([3000, 20_000]))]
+    else:
+        cells = list(itertools.product(range(0, side, side // 90), repeat=2))
+    owners = {cell: "--builder" if rng.random() < builder_share else "--defender" for cell in cells}
+    if layout == "filled top":
+        owners.update(dict.fromkeys(itertools.product(range(side), range(20)), "--defender"))
+    options = []
+    for player in ("--builder", "--defender"):
+        words = [f"{x},{y}" for (x, y), owner in owners.items() if owner == player]
+        for start in range(0, len(words), 5000):
+            options += [player, " ".join(words[start:start + 5000])]
+    return options
+
+
+def check_many_stones(rng):
+    layouts = ["scattered", "lattice", "filled top"]
+    for command, layout, share in itertools.product(["find", "openings"], layouts, [0, 0.5, 1]):
+        for shapes in ([f"{rng.choice([12, 100, 250])}-in-a-row"], [block(rng.choice([4, 20, 60]))],
+                       random_shapes(rng, 20)):
+            side = rng.choice([400, 1000])
+            stones = random_stones(rng, side, layout, share)
+            check([command, *shapes, "--board", f"{side}x{side}", *stones], effort=100, seconds=5)
+
+
 check(["openings", *family("xxxx/????/????/xxx"), "--board", "19x19"], effort=100, seconds=5)
 check_many_shapes(random.Random(1))
 
 lattice = " ".join(f"{x},{y}" for x in range(0, 991, 11) for y in range(0, 991, 11))
 check(["find", "100-in-a-row", "--board", "1000x1000", "--builder", lattice], effort=300, seconds=5)
 check(["find", block(20), "--board", "1000x1000", "--builder", lattice], effort=100, seconds=5)
+check_many_stones(random.Random(1))
