@@ -74,12 +74,11 @@ pub fn run(shapes: [Shape], area: Area, effort: Int, is_shown: Bool = true) -> R
     }
   }
 
-  if report.is_settled() or records * tests_per_record > effort / parts_for_records {
-    return report
-  }
+  per_record = tests_per_record + area.stones.lookup_tests()
+  if report.is_settled() or records * per_record > effort / parts_for_records { return report }
 
   table = Candidates.new(Placements.new(shapes, area))
-  report.overhead += Int(records) * tests_per_record
+  report.overhead += Int(records) * per_record
   if not has_searched {
     report.add(plain_search.run(table, (effort - report.spent()) / 2))
   }
@@ -93,12 +92,15 @@ pub fn run(shapes: [Shape], area: Area, effort: Int, is_shown: Bool = true) -> R
   report
 }
 
-// Measures the work that each shape adds to a search, however few placements it has.
+// Measures the work that each shape adds to a search, however few placements it has, and that of
+// looking for stones in those placements.
 fn search_overhead(shapes: [Shape], area: Area) -> Int {
+  winning = Placements.new(shapes, area)
   shapes.sum(shape => {
     if not defense.has_room(area, shape, grid.origin) { return area.cell_count() }
     steps = shape.cells.size * (shape.cells.size - 1) / 2
-    area.cell_count() + search_tests_per_shape + tests_per_step * steps
+    lookups = winning.count_of(shape) * shape.cells.size * area.stones.lookup_tests()
+    area.cell_count() + search_tests_per_shape + tests_per_step * steps + lookups
   })
 }
 

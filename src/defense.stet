@@ -173,7 +173,7 @@ pub fn Defense.spread_over(take self, area: Area) -> Defense? {
 }
 
 // Says whether each winning placement that has this cell contains a pair.
-pub fn stops_through(pairing: Pairing, shapes: [Shape], through: Cell) -> Bool {
+fn stops_through(pairing: Pairing, shapes: [Shape], through: Cell) -> Bool {
   claim result == every shape in shapes, cell in shape.cells {
     is_stopped(pairing, shape, through.x - cell.x, through.y - cell.y)
   }
@@ -199,6 +199,44 @@ pub fn Defense.check(shapes: [Shape], take pairing: Pairing) -> Defense? {
   }
 
   Defense { shapes: copy shapes, pairing }
+}
+
+// Returns none if the board has a winning placement. It takes no longer on a large board.
+pub fn Defense.without_pairs(shapes: [Shape], board: Area) -> Defense? {
+  require board.kind == :board
+  claim (result is not none) == every shape in shapes { never_wins(board, shape) }
+  claim if result is some(defense) { defense.shapes == shapes and defense.pairing.area == board }
+
+  if not shapes.all(shape => is_shut_out(board, shape)) { return none }
+  pairing = Pairing {
+    area: board,
+    tile: Area { kind: :patch, width: 1, height: 1 },
+    steps: [unpaired],
+  }
+
+  Defense { shapes: copy shapes, pairing }
+}
+
+pub spec fn never_wins(area: Area, shape: Shape) -> Bool {
+  every x: Int, y: Int { not wins(area, shape, x, y) }
+}
+
+fn is_shut_out(board: Area, shape: Shape) -> Bool {
+  proved require board.kind == :board
+  claim result == never_wins(board, shape)
+
+  if not has_room(board, shape, grid.origin) { return true }
+  (columns, rows) = (board.width - shape.width + 1, board.height - shape.height + 1)
+  var is_blocked = List.filled(rows, List.filled(columns, false))
+  for stone in board.stones.all {
+    if stone.owner != :defender { continue }
+    for cell in shape.cells {
+      corner = stone.cell.minus(cell)
+      if has_room(board, shape, corner) { is_blocked[corner.y][corner.x] = true }
+    }
+  }
+
+  not is_blocked.any(row => row.has(false))
 }
 
 fn uses_a_stone(pairing: Pairing) -> Bool {
@@ -254,15 +292,23 @@ fn spoils_everywhere(pairing: Pairing, shape: Shape) -> Bool {
 inline fn stops(pairing: Pairing, shape: Shape, corner: Cell) -> Bool {
   claim result == is_stopped(pairing, shape, corner.x, corner.y)
 
-  if not is_winning(pairing.area, shape, corner) { return true }
-  for cell in shape.cells {
+  // A pair usually turns up early, but it takes every cell to show that no stone is in the way.
+  if not has_room(pairing.area, shape, corner) { return true }
+  find_pair(pairing, shape, corner) is not none or not is_winning(pairing.area, shape, corner)
+}
+
+// Returns the number of the placement's first cell that has its partner in it too.
+pub inline fn find_pair(pairing: Pairing, shape: Shape, corner: Cell) -> Size? {
+  claim (result is not none) == is_spoiled(pairing, shape, corner.x, corner.y)
+
+  for at, cell in shape.cells {
     step = pairing.step(Cell { x: corner.x + cell.x, y: corner.y + cell.y })
-    if step != unpaired and shape.cells.has(Cell { x: cell.x + step.dx, y: cell.y + step.dy }) {
-      return true
+    if step != unpaired and shape.has(Cell { x: cell.x + step.dx, y: cell.y + step.dy }) {
+      return at
     }
   }
 
-  false
+  none
 }
 
 pub spec fn is_stopped(pairing: Pairing, shape: Shape, x: Int, y: Int) -> Bool {

@@ -107,10 +107,48 @@ fn Region.within(self, board: Area, corner: Cell) -> Region {
   }
 }
 
-// The position before the move, and what's known about it.
-type Start { shapes: [Shape], board: Area, verdict: Verdict, threats: Threats, last_free: Cell? }
+// Returns where a reply has to be, whatever the move.
+fn hopeful_region(board: Area, verdict: Verdict) -> Region {
+  whole = Region { left: 0, top: 0, right: board.width, bottom: board.height }
+  if verdict is :no_pairing(searched, corner) { whole.within(searched, corner) } else { whole }
+}
+
+// Returns the region's first free cell in reading order, or a cell below it if it has none.
+fn Region.first_free(self, board: Area) -> Cell {
+  claim @is_taken_before(board, result.x, result.y)
+
+  for y in @top..@bottom {
+    invariant @is_taken_before(board, @left, y)
+
+    for x in @left..@right {
+      invariant @is_taken_before(board, x, y)
+
+      if board.has_free(Cell { x, y }) { return Cell { x, y } }
+    }
+  }
+
+  Cell { x: @left, y: @bottom }
+}
+
+spec fn Region.is_taken_before(self, board: Area, x: Int, y: Int) -> Bool {
+  every cell: Cell {
+    if @has(cell) and is_free(board, cell.x, cell.y) { (cell.y, cell.x) >= (y, x) }
+  }
+}
+
+// The position before the move, and what's known about it. The replies to each move start at
+// `first_hopeful`, as thousands of stones may come before that.
+type Start {
+  shapes: [Shape],
+  board: Area,
+  verdict: Verdict,
+  threats: Threats,
+  first_hopeful: Cell,
+  last_free: Cell?,
+}
   claim @board.kind == :board, is_true(@verdict, @shapes, :exactly(@board))
   claim @threats.are_for(@shapes, @board)
+  claim hopeful_region(@board, @verdict).is_taken_before(@board, @first_hopeful.x, @first_hopeful.y)
   claim if @last_free is some(last) {
     every other: Cell { not is_legal(@board, last, other) }
   }
@@ -132,6 +170,7 @@ pub fn run(shapes: [Shape], board: Area, effort: Effort, show: fn(Cell, Answer))
   start = Start {
     shapes,
     board,
+    first_hopeful: hopeful_region(board, before.verdict).first_free(board),
     verdict: take before.verdict,
     threats: Threats.new(shapes, board),
     last_free: last_free(board),
@@ -187,12 +226,13 @@ data Budget { effort: Int, tests: Int = 0, passed_over: Size = 0 }
 // some for an easy one.
 fn Budget.next_share(self) -> Int { (@effort - @tests) / (2 * @passed_over + 2) }
 
-// Returns none if the share is too little to start a search.
-fn Budget.solve(edit self, shapes: [Shape], take board: Area, share: Int) -> Verdict? {
-  claim if result is some(verdict) { is_true(verdict, shapes, :exactly(old board)) }
+fn planning_tests(stone_count: Int) -> Int { tests_per_search + tests_per_stone * stone_count }
 
-  planning = tests_per_search + tests_per_stone * board.stones.all.size
-  if share < planning { return none }
+fn Budget.solve(edit self, shapes: [Shape], take board: Area, share: Int) -> Verdict {
+  claim is_true(result, shapes, :exactly(old board))
+
+  planning = planning_tests(board.stones.all.size)
+  if share < planning { return :undecided }
   answer = solver.solve(shapes, :exactly(board), share - planning)
   @tests += planning + answer.tests + answer.overhead
   take answer.verdict
@@ -225,22 +265,21 @@ fn Start.find_reply(self, move: Cell, edit budget: Budget) -> Answer {
     }
   }
 
-  var hopeful = Region { left: 0, top: 0, right: @board.width, bottom: @board.height }
-  if @verdict is :no_pairing(searched, corner) {
-    proof ruling_out(@shapes, @board, move, searched, corner)
-    hopeful = hopeful.within(searched, corner)
+  proof if @verdict is :no_pairing(searched, corner) {
+    ruling_out(@shapes, @board, move, searched, corner)
   }
 
-  var streak = 0
-  all = hopeful
-  for y in all.top..all.bottom {
+  all = hopeful_region(@board, @verdict)
+  var hopeful = all, streak = 0
+  for y in @first_hopeful.y..all.bottom {
     // A reply that leaves a pairing is still ahead in the region, unless it was passed over.
     invariant @has_tried(move, hopeful, budget, all.left, y), all.contains(hopeful)
 
     if not hopeful.top <= y < hopeful.bottom { continue }
     row = hopeful
     var hopeless_end = 0
-    for x in row.left..row.right {
+    left = if y == @first_hopeful.y { max(row.left, @first_hopeful.x) } else { row.left }
+    for x in left..row.right {
       invariant @has_tried(move, hopeful, budget, max(x, hopeless_end), y), row.contains(hopeful)
 
       reply = Cell { x, y }
@@ -259,13 +298,14 @@ fn Start.find_reply(self, move: Cell, edit budget: Budget) -> Answer {
         streak /= failures_per_extra_reply
       }
 
-      next = play(copy @board, move, reply)
-      verdict = budget.solve(@shapes, next, budget.next_share()) else {
+      // This comes first, since even copying the board takes time if it has many stones.
+      if budget.next_share() < planning_tests(@board.stones.all.size + 2) {
         budget.passed_over += 1
         return @give_up(move)
       }
 
-      match verdict {
+      next = play(copy @board, move, reply)
+      match budget.solve(@shapes, next, budget.next_share()) {
         :defended(defense) => {
           proof finding(defense, @board, move, reply)
           return :reply(reply)
@@ -313,7 +353,7 @@ fn Start.are_hopeless(self, move: Cell, y: Int, start: Int, end: Int, edit budge
     ruling_out(@shapes, @board, move, easier, grid.origin)
   }
 
-  budget.solve(@shapes, easier, budget.next_share() / parts_for_group) is some(:no_pairing(_, _))
+  budget.solve(@shapes, easier, budget.next_share() / parts_for_group) is :no_pairing(_, _)
 }
 
 // Says whether the position has a pairing that still holds after the move and the reply.

@@ -49,9 +49,22 @@ pub fn read(shapes: [Shape], extent: Extent, builder: [Text], defender: [Text]) 
     }
   }
 
-  var board = Area.of(:board, extent)
-  place(edit board, :builder, words_of(builder))
-  place(edit board, :defender, words_of(defender))
+  var board = Area.of(:board, extent), owners = Map<Cell, Player>()
+  assign(edit owners, board, :builder, words_of(builder))
+  assign(edit owners, board, :defender, words_of(defender))
+
+  // In reading order, each stone goes at the end of the board's list, and moves no other.
+  cells = owners.keys().sorted_by(cell => (cell.y, cell.x))
+  for at, cell in cells {
+    invariant board.kind == :board,
+      every player: Player, other: Cell {
+        board.stones.has(player, other.x, other.y)
+          == (cells[..at].has(other) and owners.get(other) == player)
+      }
+
+    board.stones.place(owners[cell], cell)
+  }
+
   if find_built(shapes, board) is some(first) { fail PositionError.already_built(first) }
   board
 }
@@ -60,26 +73,25 @@ fn words_of(lists: [Text]) -> List<Text> {
   lists.flat_map(list => list.words().map(word => Text(word)))
 }
 
-fn place(edit board: Area, owner: Player, words: [Text]) {
+fn assign(edit owners: Map<Cell, Player>, board: Area, owner: Player, words: [Text]) {
   claim if succeeds {
-    every player: Player, cell: Cell {
-      board.stones.has(player, cell.x, cell.y)
-        == ((old board).stones.has(player, cell.x, cell.y)
-          or (player == owner and is_named(words, cell)))
+    every cell: Cell {
+      (owners.get(cell) == if is_named(words, cell) { some(owner) } else { (old owners).get(cell) })
+        and not (is_named(words, cell) and (old owners).has(cell))
     }
   }
 
   for at, word in words {
-    invariant every player: Player, cell: Cell {
-      board.stones.has(player, cell.x, cell.y)
-        == ((old board).stones.has(player, cell.x, cell.y)
-          or (player == owner and is_named(words[..at], cell)))
+    invariant every cell: Cell {
+      (owners.get(cell)
+          == if is_named(words[..at], cell) { some(owner) } else { (old owners).get(cell) })
+        and not (is_named(words[..at], cell) and (old owners).has(cell))
     }
 
     cell = read_cell(word) else fail PositionError.malformed(word)
     if not board.has(cell) { fail PositionError.off_board(word) }
-    if board.owner(cell) is not none { fail PositionError.repeated(word) }
-    board.stones.place(owner, cell)
+    if owners.has(cell) { fail PositionError.repeated(word) }
+    owners[cell] = owner
   }
 }
 
@@ -88,11 +100,29 @@ fn read_cell(word: Str) -> Cell? {
   Cell { x: try column.to_int(), y: try (try row).to_int() }
 }
 
+// Every shape is tried on each of these, and a set is quicker to look in than the board is.
+fn builder_cells(board: Area) -> Set<Cell> {
+  claim every cell: Cell {
+    result.has(cell) == board.stones.has(:builder, cell.x, cell.y)
+  }
+
+  var held = Set<Cell>()
+  for stone in board.stones.all {
+    if stone.owner == :builder { held.add(stone.cell) }
+  }
+
+  held
+}
+
 // Returns the first cell of a placement that's all the builder's.
 fn find_built(shapes: [Shape], board: Area) -> Cell? {
-  for stone in board.stones.all {
-    if stone.owner != :builder { continue }
-    if shapes.any(shape => builds(board, stone.cell, shape, shape.cells[0])) { return stone.cell }
+  held = builder_cells(board)
+  for first in held {
+    for shape in shapes {
+      corner = first.minus(shape.cells[0])
+      if shape.cells.size > held.size or not defense.has_room(board, shape, corner) { continue }
+      if shape.cells[1..].all(cell => held.has(corner.plus(cell))) { return first }
+    }
   }
 
   none
@@ -115,13 +145,15 @@ pub fn Threats.new(shapes: [Shape], board: Area) -> Threats {
   proved require board.kind == :board
   claim result.are_for(shapes, board)
 
+  held = builder_cells(board)
   var cells = Set<Cell>()
-  for stone in board.stones.all {
-    if stone.owner != :builder { continue }
-    for shape in shapes {
+  for shape in shapes {
+    // A shape can have thousands of cells, so they're only visited if there are enough stones.
+    if shape.cells.size > held.size + 1 { continue }
+    for stone in held {
       // If a placement lacks just one cell, it has a stone on its first or its second.
       for anchor in shape.cells.first_items(2) {
-        if only_gap(board, shape, stone.cell.minus(anchor)) is some(gap) { cells.add(gap) }
+        if only_gap(board, held, shape, stone.minus(anchor)) is some(gap) { cells.add(gap) }
       }
     }
   }
@@ -130,23 +162,14 @@ pub fn Threats.new(shapes: [Shape], board: Area) -> Threats {
 }
 
 // Returns the cell that the builder lacks in a placement, if it lacks just one.
-fn only_gap(board: Area, shape: Shape, corner: Cell) -> Cell? {
+fn only_gap(board: Area, held: Set<Cell>, shape: Shape, corner: Cell) -> Cell? {
   if not defense.has_room(board, shape, corner) { return none }
   var gap: Cell? = none
   for cell in shape.cells {
-    if board.owner(corner.plus(cell)) == :builder { continue }
+    if held.has(corner.plus(cell)) { continue }
     if gap is not none { return none }
     gap = corner.plus(cell)
   }
 
   gap
-}
-
-// Looks at the one placement in which the move stands for this cell of the shape.
-fn builds(board: Area, move: Cell, shape: Shape, anchor: Cell) -> Bool {
-  claim result == is_built(board, move, shape, move.x - anchor.x, move.y - anchor.y)
-
-  corner = move.minus(anchor)
-  defense.has_room(board, shape, corner)
-    and shape.cells.all(cell => cell == anchor or board.owner(corner.plus(cell)) == :builder)
 }

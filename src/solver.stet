@@ -16,6 +16,7 @@ import ./outcome { Report }
 import ./placements { Placements }
 import ./plan
 import ./shape { Shape }
+import ./symmetry
 import ./window
 
 // The opening takes the asked area if it's quick to set up, and helpers with sides up to these.
@@ -29,10 +30,10 @@ const opening_effort = 4_000_000
 const first_round_effort = 12_000_000
 const growth = 3
 
-// Listing a site, and looking at a shape's cell to plan the sites, take about as long as this many
-// mask tests.
-const tests_per_site = 20
-const tests_per_shape_cell = 4
+// Each of these jobs takes about as long as this many mask tests.
+const tests_per_site = 20    // listing a site
+const tests_per_stone = 4    // putting a stone on a site that has few
+const tests_per_window = 12  // noting the window that a stone is in
 
 // A number of mask tests.
 pub type Effort = Int where it >= 0
@@ -112,7 +113,8 @@ spec fn is_fair(role: Role, site: Site, asked: Field) -> Bool {
 pub fn solve(shapes: [Shape], asked: Field, effort: Effort) -> Answer {
   claim is_true(result.verdict, shapes, asked)
 
-  overhead = tests_per_shape_cell * shapes.sum(shape => shape.cells.size)
+  // The helper patches are planned twice, and depend on whether the shapes are symmetric.
+  overhead = 2 * symmetry.keeping_overhead(shapes)
   var solver = Solver { shapes, asked, effort, overhead }
   verdict = solver.open() else solver.run_rounds() else Verdict.undecided
   Answer { verdict, tests: solver.tests, overhead: solver.overhead }
@@ -122,8 +124,8 @@ fn Solver.open(edit self) -> Verdict? {
   claim if result is some(verdict) { is_true(verdict, @shapes, @asked) }
 
   // If a board has no winning placement, a patch would give it needless pairs.
-  if @asked.board() is some(board) and Placements.new(@shapes, board).count() == 0 {
-    return @defend_with(Pairing.new(board))
+  if @asked.board() is some(board) and @defend_without_pairs(board) is some(defense) {
+    return :defended(defense)
   }
 
   if plan.known_patch(@shapes, @asked) is some(patch) {
@@ -148,6 +150,24 @@ fn Solver.open(edit self) -> Verdict? {
   none
 }
 
+// Returns none if some placement wins, or if finding out would take over half of the effort.
+fn Solver.defend_without_pairs(edit self, board: Area) -> Defense? {
+  claim if result is some(defense) { defense.shapes == @shapes and defense.pairing.area == board }
+
+  defenders = board.stones.all.count(stone => stone.owner == :defender)
+  winning = Placements.new(@shapes, board)
+  var work = 0
+  for shape in @shapes {
+    (places, most_blocked) = (winning.count_of(shape), defenders * shape.cells.size)
+    if places > most_blocked { return none }
+    if places > 0 { work += most_blocked }
+  }
+
+  if work > @effort / 2 { return none }
+  @overhead += work
+  Defense.without_pairs(@shapes, board)
+}
+
 fn Solver.is_quick(self, area: Area) -> Bool {
   attempt.count_records(@shapes, area) <= opening_records or lines.applies(@shapes, area)
 }
@@ -156,11 +176,12 @@ fn Solver.run_rounds(edit self) -> Verdict? {
   claim if result is some(verdict) { is_true(verdict, @shapes, @asked) }
 
   patches = plan.helper_patches(@shapes, @asked)
+  boards = @afford_windows(plan.helper_boards(@shapes, @asked))
   var lanes: List<Lane> = [
     @lane_of(:asked, if @asked is :exactly(area) { [area] } else { [] }),
     @lane_of(:holed_patches, if @asked.has_builder_stones() { patches } else { [] }),
     @lane_of(:helper_patches, patches),
-    @lane_of(:helper_boards, plan.helper_boards(@shapes, @asked)),
+    @lane_of(:helper_boards, boards),
   ]
   @overhead += tests_per_site * lanes.sum(lane => lane.sites.size)
   var round_effort = first_round_effort
@@ -190,6 +211,20 @@ fn Solver.run_rounds(edit self) -> Verdict? {
   }
 }
 
+// Choosing where a helper board lies takes a look at every stone. Keeps the first boards, as far
+// as half of the effort that's left will pay for that.
+fn Solver.afford_windows(edit self, take boards: List<Area>) -> List<Area> {
+  claim every board in result { (old boards).has(board) }
+
+  if @asked is :exactly(whole) and not whole.stones.is_empty() {
+    per_board = tests_per_window * whole.stones.all.size
+    boards.truncate(max(0, @effort - @spent()) / 2 / per_board)
+    @overhead += per_board * boards.size
+  }
+
+  boards
+}
+
 fn Solver.lane_of(self, role: Role, areas: [Area]) -> Lane {
   proved require every area in areas { is_fair(role, Site { area }, @asked) }
   claim result.role == role, every site in result.sites { is_fair(role, site, @asked) }
@@ -212,7 +247,7 @@ fn Solver.advance(edit self, lane: Lane, effort: Int) -> Verdict? {
   proved require every site in lane.sites { is_fair(lane.role, site, @asked) }
   claim if result is some(verdict) { is_true(verdict, @shapes, @asked) }
 
-  end = @spent() + effort
+  end = min(@spent() + effort, @effort)
   for site in lane.sites {
     // An attempt can overspend, and leave nothing for the rest of its lane.
     if @spent() >= end { break }
@@ -221,7 +256,17 @@ fn Solver.advance(edit self, lane: Lane, effort: Int) -> Verdict? {
     @charge(report)
 
     // Giving a site its stones takes a look at each of the position's.
-    if @asked is :exactly(whole) { @tests += whole.stones.all.size }
+    if @asked is :exactly(whole) {
+      @tests += whole.stones.all.size
+      placed = if lane.role == :holed_patches {
+        whole.stones.all.size
+      } else {
+        area.stones.all.size
+      }
+
+      @overhead += placed * (tests_per_stone + area.stones.lookup_tests())
+    }
+
     if report.is_settled() { @settled.add(site.key(lane.role)) }
     match take report.outcome {
       :found(pairing) => if lane.role.can_defend { return @defend_with(pairing) }
@@ -247,7 +292,8 @@ fn Solver.attempt(self, role: Role, area: Area, effort: Int) -> Report {
   var report = attempt.run(@shapes, area, effort, is_shown: role.can_defend)
   if role.can_rule_out or not @asked.has_builder_stones() { return report }
   if report.outcome is :found(pairing) and @asked is :exactly(board) {
-    report.add(fitting.run(@shapes, pairing, board, effort - report.tests))
+    (share, left) = (effort - report.spent(), @effort - @spent() - report.spent())
+    report.add(fitting.run(@shapes, pairing, board, share, limit: left))
   }
 
   report

@@ -61,6 +61,17 @@ test "it keeps to its effort on a large board or patch" (seed: u64) {
   expect answer.tests < effort * 5 / 4
 }
 
+test "it keeps to its effort, however many stones there are" (seed: u64) {
+  var rng = random.new(seed)
+  (length, side) = ([7, 9, 12, 30, 100][rng.below(5)], [19, 32, 120, 300][rng.below(4)])
+  most = side * side / [10, 50, 300][rng.below(3)] + 1
+  (builder, defender) = (rng.below(most), rng.below(2) * rng.below(most))
+  area = fixtures.with_random_stones(board(side, side), edit rng, builder, defender)
+  effort = 1_000_000 + rng.below(3_000_000)
+  answer = solve(shapes_of("{length}-in-a-row"), :exactly(area), effort)
+  expect answer.tests + answer.overhead < 2 * effort
+}
+
 // A method only looks at its effort between steps, so with this little it often overspends. On
 // boards this large, the shortest line that has a pairing is nine.
 test "with little effort, a line is undecided or has its known verdict" (seed: u64) {
@@ -122,7 +133,9 @@ test "a huge board isn't set up just because nothing fits on it" {
 
 test "a large board that the shape doesn't fit needs no search and no pairs" {
   answer = solve(shapes_of("xx/xx"), :exactly(board(1, 20_000)), 1_000_000)
-  expect answer.verdict is :defended(defense) and defense.pairing == Pairing.new(board(1, 20_000))
+  expect answer.verdict is :defended(defense)
+    and defense.pairing.area == board(1, 20_000)
+    and defense.pairing.steps.all(step => step.dx == 0 and step.dy == 0)
   expect answer.tests == 0
 }
 

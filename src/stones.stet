@@ -50,6 +50,10 @@ pub fn Stones.new() -> Stones {
 
 pub inline fn Stones.is_empty(self) -> Bool { @all.is_empty() }
 
+// Says how much longer it takes to look a cell up among these stones than among a few, in mask
+// tests.
+pub fn Stones.lookup_tests(self) -> Int { 64 - u64(@all.size / 4).leading_zeros() }
+
 fn Stones.count_before(self, cell: Cell) -> Size {
   claim result <= @all.size
   claim every i, stone in @all {

@@ -53,6 +53,12 @@ pub fn Symmetry.keeps(self, shapes: [Shape]) -> Bool {
   true
 }
 
+// Says how many mask tests would take as long as `keeps` does. Small shapes are only compared by
+// their outlines.
+pub fn keeping_overhead(shapes: [Shape]) -> Int {
+  shapes.sum(shape => shape.cells.size * if shape.is_small() { 2 } else { 32 })
+}
+
 spec fn Symmetry.moved(self, shape: Shape) -> [Cell] {
   shape.cells.map(cell => @move(cell, shape.width, shape.height))
 }

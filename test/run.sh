@@ -58,6 +58,11 @@ expect_text 'Found a pairing for this position'
 expect_exit 1 find 5-in-a-row --board 3000x3000 --defender 2,2
 expect_exit 1 find 9-in-a-row --board 32767x32767 --builder 20000,20000
 
+# A patch is fitted to thousands of the builder's stones, if the effort as a whole allows.
+lattice=$(for x in $(seq 0 11 990); do seq -f "$x,%g" 0 11 990; done)
+block=$(for _ in $(seq 20); do printf 'xxxxxxxxxxxxxxxxxxxx/'; done)
+expect_exit 0 find "$block" --board 1000x1000 --effort 500 --builder "$lattice"
+
 # The effort covers all the openings, however many there are and however long the shape is.
 expect_exit 3 openings xxxx./...xx --board 100x100 --effort 100
 expect_exit 3 openings 1000-in-a-row --board 1000x1000 --effort 1
