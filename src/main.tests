@@ -833,3 +833,45 @@ test "openings needs a board, and takes --turns" with scenarios {
     expect run_command("openings xx --board 2x2 --turns fixed").exit_code == 0
   })
 }
+
+test "a shape that doesn't fit, or that contains another, leaves a question easy" with scenarios {
+  question = each(
+    "8-in-a-row 15-in-a-row --board 14x14",
+    "xxxxx 101-in-a-row --board 100x100",
+    "8-in-a-row 9-in-a-row --board 14x14",
+    "xxxxxxx 9-in-a-row --board 14x14",
+  )
+  with_tool(() => {
+    expect run_command("find {question} --effort 100").exit_code == 0
+  })
+}
+
+test "such a shape leaves every opening its first reply" with scenarios {
+  var expected = "0,0: reply 1,0\n"
+  for index in 1..13 * 13 { expected.add("{index % 13},{index / 13}: reply 0,0\n") }
+  with_tool(() => {
+    expect run_command("openings 8-in-a-row {each(15, 9)}-in-a-row --board 13x13")
+      == CommandResult { stdout: "{expected}Every move has an answer, so the defender holds.\n" }
+  })
+}
+
+test "list and a game still count such a shape's placements" with scenarios {
+  with_tool(() => {
+    expect run_command("list xx xxx 4-in-a-row --board 3x1") == CommandResult {
+      stdout: """
+        The 3x1 board has 3 winning placements. The cell x,y is bit 3y + x.
+        0x3  0,0 1,0
+        0x7  0,0 1,0 2,0
+        0x6  1,0 2,0
+
+        """,
+    }
+
+    // Only the larger shape has a placement through 0,1.
+    game = run_command(
+      "play xxx xxx/x.. --board 3x2 --turns fixed --defender 2,1",
+      input: "0,1 reply 1,1\n",
+    )
+    expect game.stdout.contains("Your best placement through that cell needs 3 more cells.")
+  })
+}

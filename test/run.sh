@@ -52,6 +52,9 @@ timeout 30 "$PROGRAM" play 4000-in-a-row --board 3999x3999 < /dev/null > out \
   || { echo "a game with no placements failed, or took too long"; exit 1; }
 expect_text "It's a draw"
 
+# Nor does a shape that doesn't fit slow the search for one that does.
+expect_exit 0 find xxxxx 1001-in-a-row --board 1000x1000 --effort 100
+
 # A few stones don't stall a large board.
 expect_exit 0 find 9-in-a-row --board 3000x3000 --defender 2,2
 expect_text 'Found a pairing for this position'
