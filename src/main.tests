@@ -855,6 +855,32 @@ test "such a shape leaves every opening its first reply" with scenarios {
   })
 }
 
+// The efforts are small, so that any work that's spent on the needless shape will show.
+test "such a shape changes nothing that find or openings prints for a board" (seed: u64)
+    with scenarios {
+  var rng = random.new(seed)
+  (width, height, length) = (4 + rng.below(9), 4 + rng.below(9), 4 + rng.below(5))
+  drawing = fixtures.random_drawing(edit rng, 3 + rng.below(5))
+  (base, larger) = [
+    ("{length}-in-a-row", "{length + 1 + rng.below(3)}-in-a-row"),
+    ("x".repeat(length), "x".repeat(length) + ".x"),
+    (drawing, "{fixtures.random_drawing(edit rng, 1 + rng.below(3))}/{drawing}"),
+  ][rng.below(3)]
+  too_long = max(width, height) + 1 + rng.below(3)
+  needless = [larger, "{too_long}-in-a-row", "x{".".repeat(too_long)}x"][rng.below(3)]
+  both = ["{base} {needless}", "{needless} {base}"][rng.below(2)]
+
+  stones = ["", "--builder 2,3", "--builder 1,1 --defender '3,2 0,1'"][rng.below(3)]
+  turns = ["all", "rotations", "fixed"][rng.below(3)]
+  options = "--board {width}x{height} {stones} --turns {turns} --effort {1 + rng.below(3)}"
+  with_tool(() => {
+    for command in ["find", "openings"] {
+      alone = run_command("{command} {base} {options}")
+      expect alone.stderr == "" and run_command("{command} {both} {options}") == alone
+    }
+  })
+}
+
 test "list and a game still count such a shape's placements" with scenarios {
   with_tool(() => {
     expect run_command("list xx xxx 4-in-a-row --board 3x1") == CommandResult {
