@@ -17,6 +17,7 @@ None.
 11. A refused line changes nothing in the game.
 12. Every stone that I give is in the position, or the command is refused.
 13. `find` and `openings` stop at about the effort that I allow, whatever the shapes and stones.
+14. Adding a shape that doesn't fit on the board changes no verdict, and no line of `openings`.
 
 ## Other rules that a user would notice
 - A patch is a rectangle of pairs that tiles an endless board, and not a board whose edges wrap around. So a pair may reach into the next copy of the patch, and a placement has to hold the pair itself, and not just a copy of each of its cells.
@@ -24,6 +25,7 @@ None.
 - Only `--effort` limits a search's time and memory. A large position that no patch or smaller board settles uses all of it, and may stay undecided.
 - A board, a patch or a shape can be from 1 to 32,767 cells each way. A shape needn't be connected, and `X` or `#` also draws a cell.
 - A shape that doesn't fit on the board counts as defended, with no pairs. So does one whose placements the defender's stones all block, unless checking that would take over half of the effort.
+- A shape that contains another changes no answer either, unless comparing the shapes takes more than an eighth of the effort. That eighth is on top of the search's effort. `list` and a game still count every placement of every shape.
 - When the search chooses a patch itself, it tries those of up to 256 cells. `--patch` can ask for a larger one.
 - The effort also pays for setting searches up, which isn't part of the count of mask tests that I'm shown. So that count can be far below the effort when a search gives up.
 - An area isn't searched if building its masks would take more than its share of the effort, so a search can be undecided before the effort is used up. `1000-in-a-row` and a solid block of 100x100 are undecided by default, though `--effort 100000` finds a pairing for each.

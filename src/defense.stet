@@ -2,6 +2,7 @@
 // Defense is ever drawn or played, so nothing here relies on the search or its masks.
 import ./denial { joins }
 import ./grid { Area, Cell }
+import ./needless { lies_at, stand_for }
 import ./shape { Shape }
 import ./stones { Player }
 
@@ -170,6 +171,24 @@ pub fn Defense.spread_over(take self, area: Area) -> Defense? {
   }
 
   Defense { shapes: @shapes, pairing }
+}
+
+// A pairing that stops the needed shapes stops the needless ones too.
+pub fn Defense.against_all(take self, shapes: [Shape]) -> Defense {
+  proved require stand_for(@shapes, shapes, :exactly(@pairing.area))
+  claim result.shapes == shapes, result.pairing == old @pairing
+
+  prove every shape: Shape, x: Int, y: Int {
+    if shapes.has(shape) and wins(@pairing.area, shape, x, y) { is_spoiled(@pairing, shape, x, y) }
+  } by {
+    prove every part: Shape, offset: Cell {
+      if @shapes.has(part) and lies_at(part, offset, shape) { is_spoiled(@pairing, shape, x, y) }
+    } by {
+      needless.placing_a_part(@pairing, @pairing.area, part, offset, shape, x, y)
+    }
+  }
+
+  Defense { shapes: copy shapes, pairing: @pairing }
 }
 
 // Says whether each winning placement that has this cell contains a pair.

@@ -8,6 +8,7 @@ import ./defense {
 }
 import ./denial { has_no_pairing }
 import ./grid { Area, Cell }
+import ./needless { lies_at, stand_for }
 import ./position { Threats, is_built }
 import ./shape { Shape, has_cell }
 import ./solver { Effort, Verdict, is_true }
@@ -139,7 +140,8 @@ spec fn Region.is_taken_before(self, board: Area, x: Int, y: Int) -> Bool {
 // The position before the move, and what's known about it. The replies to each move start at
 // `first_hopeful`, as thousands of stones may come before that.
 type Start {
-  shapes: [Shape],
+  all_shapes: [Shape],
+  shapes: [Shape],  // those that the searches need
   board: Area,
   verdict: Verdict,
   threats: Threats,
@@ -147,7 +149,7 @@ type Start {
   last_free: Cell?,
 }
   claim @board.kind == :board, is_true(@verdict, @shapes, :exactly(@board))
-  claim @threats.are_for(@shapes, @board)
+  claim stand_for(@shapes, @all_shapes, :exactly(@board)), @threats.are_for(@all_shapes, @board)
   claim hopeful_region(@board, @verdict).is_taken_before(@board, @first_hopeful.x, @first_hopeful.y)
   claim if @last_free is some(last) {
     every other: Cell { not is_legal(@board, last, other) }
@@ -165,10 +167,12 @@ pub fn run(shapes: [Shape], board: Area, effort: Effort, show: fn(Cell, Answer))
     }
   }
 
-  before = solver.solve(shapes, :exactly(board), effort / parts_before_move)
+  needed = needless.leave_out(shapes, :exactly(board), effort)
+  before = solver.solve_as_given(needed, :exactly(board), effort / parts_before_move)
   var left = effort - before.tests - before.overhead, tally = Tally {}
   start = Start {
-    shapes,
+    all_shapes: shapes,
+    shapes: needed,
     board,
     first_hopeful: hopeful_region(board, before.verdict).first_free(board),
     verdict: take before.verdict,
@@ -233,28 +237,29 @@ fn Budget.solve(edit self, shapes: [Shape], take board: Area, share: Int) -> Ver
 
   planning = planning_tests(board.stones.all.size)
   if share < planning { return :undecided }
-  answer = solver.solve(shapes, :exactly(board), share - planning)
+  answer = solver.solve_as_given(shapes, :exactly(board), share - planning)
   @tests += planning + answer.tests + answer.overhead
   take answer.verdict
 }
 
 fn Start.answer(self, move: Cell, edit budget: Budget) -> Answer {
   proved require is_free(@board, move.x, move.y)
-  claim is_right(result, @shapes, @board, move)
-  claim if position.is_completed(@shapes, @board, move) { result == :no_reply }
+  claim is_right(result, @all_shapes, @board, move)
+  claim if position.is_completed(@all_shapes, @board, move) { result == :no_reply }
 
   if @threats.has(move) {
-    proof completing(@shapes, @board, move)
+    proof completing(@all_shapes, @board, move)
     return :no_reply
   }
 
   if @last_free == move { return :fills_board }
+  proof same_replies(@shapes, @all_shapes, @board, move)
   @find_reply(move, edit budget)
 }
 
 fn Start.find_reply(self, move: Cell, edit budget: Budget) -> Answer {
   proved require is_free(@board, move.x, move.y)
-  claim is_right(result, @shapes, @board, move)
+  claim is_right(result, @shapes, @board, move), result != :fills_board
 
   // The reply is the first in reading order, unless some were passed over.
   claim if result is :reply(reply) and budget.passed_over == 0 {

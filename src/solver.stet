@@ -12,6 +12,7 @@ import ./denial { has_no_pairing, is_board_within, is_ruled_out }
 import ./fitting
 import ./grid { Area, Cell, Field }
 import ./lines
+import ./needless
 import ./outcome { Report }
 import ./placements { Placements }
 import ./plan
@@ -111,6 +112,21 @@ spec fn is_fair(role: Role, site: Site, asked: Field) -> Bool {
 
 // Gives up before it has spent much more than `effort`.
 pub fn solve(shapes: [Shape], asked: Field, effort: Effort) -> Answer {
+  claim is_true(result.verdict, shapes, asked)
+
+  needed = needless.leave_out(shapes, asked, effort)
+  Answer { verdict, tests, overhead } = solve_as_given(needed, asked, effort)
+  for_all: Verdict = match take verdict {
+    :defended(defense) => :defended(defense.against_all(shapes))
+    :no_pairing(searched, corner) => :no_pairing(searched, corner)
+    :undecided => :undecided
+  }
+
+  Answer { verdict: for_all, tests, overhead }
+}
+
+// Does the same for a caller that has left the needless shapes out already.
+pub fn solve_as_given(shapes: [Shape], asked: Field, effort: Effort) -> Answer {
   claim is_true(result.verdict, shapes, asked)
 
   // The helper patches are planned twice, and depend on whether the shapes are symmetric.

@@ -45,6 +45,60 @@ spec fn pair_after(
   defense.spoiler(pairing, shape, x, y)
 }
 
+// The needless shapes make no difference to which replies leave a pairing.
+proof fn same_replies(needed: [Shape], shapes: [Shape], board: Area, move: Cell) {
+  require board.kind == :board, stand_for(needed, shapes, :exactly(board))
+  claim every reply: Cell {
+    leaves_pairing(needed, board, move, reply) == leaves_pairing(shapes, board, move, reply)
+  }
+
+  prove every reply: Cell, pairing: Pairing {
+    if defends_after(pairing, shapes, board, move, reply) {
+      defends_after(pairing, needed, board, move, reply)
+    }
+  }
+
+  prove every reply: Cell, pairing: Pairing {
+    if defends_after(pairing, needed, board, move, reply) {
+      defends_after(pairing, shapes, board, move, reply)
+    }
+  } by {
+    defending_against_all(pairing, needed, shapes, board, move, reply)
+  }
+}
+
+proof fn defending_against_all(
+  pairing: Pairing,
+  needed: [Shape],
+  shapes: [Shape],
+  board: Area,
+  move: Cell,
+  reply: Cell,
+) {
+  require board.kind == :board, stand_for(needed, shapes, :exactly(board))
+  require defends_after(pairing, needed, board, move, reply)
+  claim defends_after(pairing, shapes, board, move, reply)
+
+  prove every shape: Shape, x: Int, y: Int {
+    if shapes.has(shape)
+        and wins(board, shape, x, y)
+        and not has_cell(shape.cells, reply.x - x, reply.y - y) {
+      is_spoiled(pairing, shape, x, y)
+    }
+  } by {
+    prove every part: Shape, offset: Cell {
+      if needed.has(part) and lies_at(part, offset, shape) { is_spoiled(pairing, shape, x, y) }
+    } by {
+      needless.placing_a_part(pairing, board, part, offset, shape, x, y)
+      _ = pair_after(pairing, needed, board, move, reply, part, x + offset.x, y + offset.y)
+    }
+
+    if needed.has(shape) {
+      _ = pair_after(pairing, needed, board, move, reply, shape, x, y)
+    }
+  }
+}
+
 // A placement that's all the builder's has no room for a reply or a pair.
 proof fn completing(shapes: [Shape], board: Area, move: Cell) {
   require board.kind == :board,
