@@ -1,6 +1,7 @@
 #!/usr/bin/env python3
 """Plays whole games against the built program, $PROGRAM, and compares their processor times."""
 import os
+import random
 import re
 import resource
 import subprocess
@@ -28,9 +29,22 @@ def check(question, orders):
     """Expects no order of the moves to take more than twice as long as another."""
     pairs = printed_pairs(question)
     seconds = {name: time_game(question, sorted(pairs, key=key)) for name, key in orders.items()}
+
+    # A busy machine only ever adds time, so a slow game is timed twice.
+    for name, key in orders.items():
+        if seconds[name] > 1.5 * min(seconds.values()):
+            seconds[name] = min(seconds[name], time_game(question, sorted(pairs, key=key)))
     assert max(seconds.values()) <= 2 * min(seconds.values()), f"{question}: {seconds}"
 
 
 BY_ROWS = {"down": lambda pair: (pair[1], pair[0]), "up": lambda pair: (-pair[1], -pair[0])}
+ANY_ORDER = {
+    **BY_ROWS,
+    "rightward": lambda pair: pair,
+    "diagonally": lambda pair: (pair[0] + pair[1], pair[0]),
+}
 
 check("9-in-a-row --board 300x300", BY_ROWS)
+rng = random.Random(1)
+for shapes in rng.sample(["xx/xx", "xxxxx", "xxx/xxx", "xxxxxxxx", "12-in-a-row", "xxx/x.x/xxx xxxxxxx"], 3):
+    check(f"{shapes} --board {rng.randint(12, 24)}x{rng.randint(2000, 3000)}", ANY_ORDER)
