@@ -11,12 +11,27 @@ pub type Duel {
   pub readonly defense: Defense,
   pub readonly builder: Set<Cell>,
   pub readonly defender: Set<Cell>,
+  blocked_until: Place,
 }
   claim every cell in @builder { not @defender.has(cell) }
   claim every cell in @builder { is_answered(@defense.pairing, @defender, cell) }
   claim every cell in @builder { is_inside(@defense.pairing.area, cell.x, cell.y) }
   claim every cell in @defender { is_inside(@defense.pairing.area, cell.x, cell.y) }
   claim starts_from(@defense.pairing.area, @builder, @defender)
+  // A placement that's blocked stays so. The look for a draw can then go on from where it stopped.
+  claim are_blocked_before(@defense, @defender, @blocked_until)
+
+// A shape's number, and where its corner is. Placements are ordered by these, in turn.
+data Place { shape: Size = 0, y: Size = 0, x: Size = 0 }
+
+spec fn are_blocked_before(defense: Defense, defender: Set<Cell>, end: Place) -> Bool {
+  every number in 0..defense.shapes.size, x: Int, y: Int {
+    shape = defense.shapes[number]
+    if (number, y, x) < (end.shape, end.y, end.x) and fits(defense.pairing.area, shape, x, y) {
+      any cell in shape.cells { holds(defender, x + cell.x, y + cell.y) }
+    }
+  }
+}
 
 pub type Reply = as_asked(Cell) | partner(Cell) | spare(Cell) | board_full
 
@@ -95,7 +110,9 @@ pub fn Duel.new(take defense: Defense) -> Duel {
     }
   }
 
-  Duel { defense, builder, defender }
+  var duel = Duel { defense, builder, defender, blocked_until: Place {} }
+  duel.blocked_until = duel.first_open()
+  duel
 }
 
 pub fn Duel.is_free(self, cell: Cell) -> Bool {
@@ -183,6 +200,7 @@ pub fn Duel.play(edit self, cell: Cell, asked: Cell? = none) -> Reply {
   // The builder can't have had the partner already, or the defender would have had this cell.
   prove is_answered(@defense.pairing, @defender, cell)
   prove every earlier in old @builder { is_answered(@defense.pairing, @defender, earlier) }
+  @blocked_until = @first_open()
   reply
 }
 
@@ -307,29 +325,56 @@ pub fn Duel.fewest_missing(self, cell: Cell) -> Int? {
 pub fn Duel.is_drawn(self) -> Bool {
   claim result == is_draw(self)
 
-  if @defense.pairing.area.kind == :patch { return false }
-  for shape in @defense.shapes {
-    if not @is_blocked_everywhere(shape) { return false }
-  }
-
-  true
+  @defense.pairing.area.kind == :board and @first_open().shape == @defense.shapes.size
 }
 
-fn Duel.is_blocked_everywhere(self, shape: Shape) -> Bool {
+// Returns a board's first open placement, or the place after the last shape if it has none.
+fn Duel.first_open(self) -> Place {
+  claim are_blocked_before(@defense, @defender, result)
+  claim @defense.pairing.area.kind == :patch
+    or result.shape == @defense.shapes.size
+    or (@defense.shapes.get(result.shape) is some(shape)
+      and is_open(self, shape, result.x, result.y))
+
+  if @defense.pairing.area.kind == :patch { return @blocked_until }
+  var start = @blocked_until
+  while start.shape < @defense.shapes.size {
+    invariant are_blocked_before(@defense, @defender, start)
+
+    if @find_open(@defense.shapes[start.shape], start) is some(place) { return place }
+    start = Place { shape: start.shape + 1 }
+  }
+
+  Place { shape: @defense.shapes.size }
+}
+
+// Returns the shape's first open placement from `start` on.
+fn Duel.find_open(self, shape: Shape, start: Place) -> Place? {
   proved require @defense.pairing.area.kind == :board
-  claim result == every x: Int, y: Int { not is_open(self, shape, x, y) }
+  claim if result is some(found) {
+    found.shape == start.shape and is_open(self, shape, found.x, found.y)
+  }
 
-  board = @defense.pairing.area
-  (columns, rows) = (board.width - shape.width + 1, board.height - shape.height + 1)
-  for y in 0..rows {
-    invariant every row in 0..y, column in 0..columns { not is_open(self, shape, column, row) }
-
-    for x in 0..columns {
-      invariant every column in 0..x { not is_open(self, shape, column, y) }
-
-      if @missing(shape, Cell { x, y }) is not none { return false }
+  claim every x: Int, y: Int {
+    if (y, x) >= (start.y, start.x) and is_open(self, shape, x, y) {
+      result is some(found) and (found.y, found.x) <= (y, x)
     }
   }
 
-  true
+  board = @defense.pairing.area
+  (columns, rows) = (board.width - shape.width + 1, board.height - shape.height + 1)
+  for y in start.y..rows {
+    invariant every row in start.y..y, column in 0..columns {
+      (row == start.y and column < start.x) or not is_open(self, shape, column, row)
+    }
+
+    left = if y == start.y { start.x } else { 0 }
+    for x in left..columns {
+      invariant every column in left..x { not is_open(self, shape, column, y) }
+
+      if @missing(shape, Cell { x, y }) is not none { return Place { shape: start.shape, y, x } }
+    }
+  }
+
+  none
 }

@@ -110,6 +110,9 @@ test "from a position, a builder who plays at random never fills a placement" (s
     if not duel.is_free(at(x, y)) { continue }
     _ = duel.play(at(x, y))
     built.push((x, y))
+    expect duel.is_drawn() == setup.puzzle.placements().all(placement => {
+      placement.any(((column, row)) => duel.defender.has(at(column, row)))
+    })
   }
 
   expect setup.puzzle.placements().all(placement => not placement.all(point => built.has(point)))

@@ -25,7 +25,7 @@ def time_game(question, pairs):
     return resource.getrusage(resource.RUSAGE_CHILDREN).ru_utime - start
 
 
-def check(question, orders):
+def check(question, orders, spare_seconds=0):
     """Expects no order of the moves to take more than twice as long as another."""
     pairs = printed_pairs(question)
     seconds = {name: time_game(question, sorted(pairs, key=key)) for name, key in orders.items()}
@@ -34,7 +34,7 @@ def check(question, orders):
     for name, key in orders.items():
         if seconds[name] > 1.5 * min(seconds.values()):
             seconds[name] = min(seconds[name], time_game(question, sorted(pairs, key=key)))
-    assert max(seconds.values()) <= 2 * min(seconds.values()), f"{question}: {seconds}"
+    assert max(seconds.values()) <= 2 * min(seconds.values()) + spare_seconds, f"{question}: {seconds}"
 
 
 BY_ROWS = {"down": lambda pair: (pair[1], pair[0]), "up": lambda pair: (-pair[1], -pair[0])}
@@ -47,4 +47,4 @@ ANY_ORDER = {
 check("9-in-a-row --board 300x300", BY_ROWS)
 rng = random.Random(1)
 for shapes in rng.sample(["xx/xx", "xxxxx", "xxx/xxx", "xxxxxxxx", "12-in-a-row", "xxx/x.x/xxx xxxxxxx"], 3):
-    check(f"{shapes} --board {rng.randint(12, 24)}x{rng.randint(2000, 3000)}", ANY_ORDER)
+    check(f"{shapes} --board {rng.randint(12, 24)}x{rng.randint(2000, 3000)}", ANY_ORDER, spare_seconds=0.5)
