@@ -2,9 +2,9 @@
 // Defense is ever drawn or played, so nothing here relies on the search or its masks.
 import ./denial { joins }
 import ./grid { Area, Cell }
-import ./needless { lies_at, stand_for }
-import ./shape { Shape }
-import ./stones { Player }
+import ./needless { stand_for }
+import ./shape { Shape, has_cell }
+import ./stones { Player, Stone }
 
 // The way from a cell to its partner.
 pub data Step { dx: i16, dy: i16 }
@@ -181,11 +181,7 @@ pub fn Defense.against_all(take self, shapes: [Shape]) -> Defense {
   prove every shape: Shape, x: Int, y: Int {
     if shapes.has(shape) and wins(@pairing.area, shape, x, y) { is_spoiled(@pairing, shape, x, y) }
   } by {
-    prove every part: Shape, offset: Cell {
-      if @shapes.has(part) and lies_at(part, offset, shape) { is_spoiled(@pairing, shape, x, y) }
-    } by {
-      needless.placing_a_part(@pairing, @pairing.area, part, offset, shape, x, y)
-    }
+    needless.spoiling_all(@pairing, @shapes, shapes, shape, x, y)
   }
 
   Defense { shapes: copy shapes, pairing: @pairing }
@@ -247,15 +243,51 @@ fn is_shut_out(board: Area, shape: Shape) -> Bool {
   if not has_room(board, shape, grid.origin) { return true }
   (columns, rows) = (board.width - shape.width + 1, board.height - shape.height + 1)
   var is_blocked = List.filled(rows, List.filled(columns, false))
-  for stone in board.stones.all {
+  for number, stone in board.stones.all {
+    invariant is_blocked.size == rows, every row in is_blocked { row.size == columns }
+    invariant every y in 0..rows, x in 0..columns {
+      is_blocked[y][x] == any done in board.stones.all[..number] { blocks(done, shape.cells, x, y) }
+    }
+
     if stone.owner != :defender { continue }
-    for cell in shape.cells {
+    spec before = is_blocked
+    for at, cell in shape.cells {
+      invariant is_blocked.size == rows, every row in is_blocked { row.size == columns }
+      invariant every y in 0..rows, x in 0..columns {
+        is_blocked[y][x] == (before[y][x] or blocks(stone, shape.cells[..at], x, y))
+      }
+
       corner = stone.cell.minus(cell)
       if has_room(board, shape, corner) { is_blocked[corner.y][corner.x] = true }
     }
   }
 
+  prove every y in 0..rows, x in 0..columns {
+    is_blocked[y][x] == not wins(board, shape, x, y)
+  } by {
+    blocking(board, shape, x, y)
+  }
+
   not is_blocked.any(row => row.has(false))
+}
+
+spec fn blocks(stone: Stone, cells: [Cell], x: Int, y: Int) -> Bool {
+  stone.owner == :defender and has_cell(cells, stone.cell.x - x, stone.cell.y - y)
+}
+
+proof fn blocking(board: Area, shape: Shape, x: Int, y: Int) {
+  require board.kind == :board, fits(board, shape, x, y)
+  claim wins(board, shape, x, y)
+    == not any stone in board.stones.all { blocks(stone, shape.cells, x, y) }
+
+  if shape.cells.first_where(cell => has_stone(board, :defender, x + cell.x, y + cell.y))
+      is some(cell) {
+    prove blocks(board.stones.stone_at(:defender, x + cell.x, y + cell.y), shape.cells, x, y)
+  } else {
+    prove every stone in board.stones.all {
+      board.stones.has(stone.owner, stone.cell.x, stone.cell.y)
+    }
+  }
 }
 
 fn uses_a_stone(pairing: Pairing) -> Bool {

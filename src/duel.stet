@@ -4,6 +4,7 @@ import ./defense {
 }
 import ./grid { Area, Cell }
 import ./shape { Shape }
+import ./stones { Stone }
 
 // It's always the builder's turn, since the defender answers at once. Each player's cells include
 // the stones that it started with.
@@ -25,11 +26,22 @@ pub type Duel {
 data Place { shape: Size = 0, y: Size = 0, x: Size = 0 }
 
 spec fn are_blocked_before(defense: Defense, defender: Set<Cell>, end: Place) -> Bool {
-  every number in 0..defense.shapes.size, x: Int, y: Int {
+  opaque
+
+  defense.pairing.area.kind == :patch or every number in 0..defense.shapes.size, x: Int, y: Int {
     shape = defense.shapes[number]
     if (number, y, x) < (end.shape, end.y, end.x) and fits(defense.pairing.area, shape, x, y) {
       any cell in shape.cells { holds(defender, x + cell.x, y + cell.y) }
     }
+  }
+}
+
+proof fn staying_blocked(defense: Defense, earlier: Set<Cell>, later: Set<Cell>, end: Place) {
+  require are_blocked_before(defense, earlier, end), every cell in earlier { later.has(cell) }
+  claim are_blocked_before(defense, later, end)
+
+  prove every x: Int, y: Int {
+    if holds(earlier, x, y) { holds(later, x, y) }
   }
 }
 
@@ -47,6 +59,20 @@ spec fn starts_from(area: Area, builder: Set<Cell>, defender: Set<Cell>) -> Bool
   every x: Int, y: Int {
     (if has_stone(area, :builder, x, y) { holds(builder, x, y) })
       and if has_stone(area, :defender, x, y) { holds(defender, x, y) }
+  }
+}
+
+proof fn starting(area: Area, builder: Set<Cell>, defender: Set<Cell>) {
+  require every cell: Cell {
+    builder.has(cell) == has_stone(area, :builder, cell.x, cell.y)
+      and defender.has(cell) == has_stone(area, :defender, cell.x, cell.y)
+  }
+
+  claim starts_from(area, builder, defender)
+
+  prove every x: Int, y: Int {
+    (if has_stone(area, :builder, x, y) { builder.has(Cell { x, y }) })
+      and if has_stone(area, :defender, x, y) { defender.has(Cell { x, y }) }
   }
 }
 
@@ -103,13 +129,25 @@ pub fn Duel.new(take defense: Defense) -> Duel {
   }
 
   var builder = Set<Cell>(), defender = Set<Cell>()
-  for stone in defense.pairing.area.stones.all {
+  for at, stone in defense.pairing.area.stones.all {
+    invariant every cell: Cell {
+      done = defense.pairing.area.stones.all[..at]
+      builder.has(cell) == done.has(Stone { cell, owner: :builder })
+        and defender.has(cell) == done.has(Stone { cell, owner: :defender })
+    }
+
     match stone.owner {
       :builder => builder.add(stone.cell)
       :defender => defender.add(stone.cell)
     }
   }
 
+  prove every cell: Cell {
+    builder.has(cell) == has_stone(defense.pairing.area, :builder, cell.x, cell.y)
+      and defender.has(cell) == has_stone(defense.pairing.area, :defender, cell.x, cell.y)
+  }
+
+  proof starting(defense.pairing.area, builder, defender)
   var duel = Duel { defense, builder, defender, blocked_until: Place {} }
   duel.blocked_until = duel.first_open()
   duel
@@ -200,6 +238,7 @@ pub fn Duel.play(edit self, cell: Cell, asked: Cell? = none) -> Reply {
   // The builder can't have had the partner already, or the defender would have had this cell.
   prove is_answered(@defense.pairing, @defender, cell)
   prove every earlier in old @builder { is_answered(@defense.pairing, @defender, earlier) }
+  proof staying_blocked(@defense, old @defender, @defender, @blocked_until)
   @blocked_until = @first_open()
   reply
 }

@@ -1,8 +1,11 @@
 // Spares the search the shapes that can't change its answer. Each of them would only give it more
 // to do, and one that doesn't fit on the board would still have to be stopped on a helper patch.
 import ./defense { Pairing, has_room, has_stone, is_spoiled, wins }
+import ./denial
 import ./grid { Area, Cell, Field }
 import ./shape { Shape, has_cell }
+
+part proofs/needless
 
 // Comparing the shapes may take one of this many parts of the effort. That's on top of the search's
 // own, so that a needless shape doesn't change the search's path.
@@ -84,31 +87,4 @@ fn contains(shape: Shape, part: Shape, edit tests_left: Int) -> Bool {
   }
 
   false
-}
-
-// A placement of the shape holds one of its part, and so also that one's pair.
-pub proof fn placing_a_part(
-  pairing: Pairing,
-  area: Area,
-  part: Shape,
-  offset: Cell,
-  shape: Shape,
-  x: Int,
-  y: Int,
-) {
-  require lies_at(part, offset, shape)
-  claim if wins(area, shape, x, y) { wins(area, part, x + offset.x, y + offset.y) }
-  claim if is_spoiled(pairing, part, x + offset.x, y + offset.y) {
-    is_spoiled(pairing, shape, x, y)
-  }
-
-  if wins(area, shape, x, y) {
-    prove every cell in part.cells {
-      not has_stone(area, :defender, x + offset.x + cell.x, y + offset.y + cell.y)
-    }
-  }
-
-  if is_spoiled(pairing, part, x + offset.x, y + offset.y) {
-    _ = defense.spoiler(pairing, part, x + offset.x, y + offset.y)
-  }
 }

@@ -88,6 +88,13 @@ spec fn is_right(answer: Answer, shapes: [Shape], board: Area, move: Cell) -> Bo
   }
 }
 
+// No reply that comes earlier in reading order leaves a pairing.
+spec fn is_first(shapes: [Shape], board: Area, move: Cell, reply: Cell) -> Bool {
+  every other: Cell {
+    if (other.y, other.x) < (reply.y, reply.x) { not leaves_pairing(shapes, board, move, other) }
+  }
+}
+
 spec fn has_answer(shapes: [Shape], board: Area, move: Cell) -> Bool {
   is_right(:fills_board, shapes, board, move)
     or any reply: Cell { leaves_pairing(shapes, board, move, reply) }
@@ -247,6 +254,11 @@ fn Start.answer(self, move: Cell, edit budget: Budget) -> Answer {
   claim is_right(result, @all_shapes, @board, move)
   claim if position.is_completed(@all_shapes, @board, move) { result == :no_reply }
 
+  // The reply is the first in reading order, unless some were passed over.
+  claim if result is :reply(reply) and budget.passed_over == 0 {
+    is_first(@all_shapes, @board, move, reply)
+  }
+
   if @threats.has(move) {
     proof completing(@all_shapes, @board, move)
     return :no_reply
@@ -260,14 +272,8 @@ fn Start.answer(self, move: Cell, edit budget: Budget) -> Answer {
 fn Start.find_reply(self, move: Cell, edit budget: Budget) -> Answer {
   proved require is_free(@board, move.x, move.y)
   claim is_right(result, @shapes, @board, move), result != :fills_board
-
-  // The reply is the first in reading order, unless some were passed over.
   claim if result is :reply(reply) and budget.passed_over == 0 {
-    every other: Cell {
-      if (other.y, other.x) < (reply.y, reply.x) {
-        not leaves_pairing(@shapes, @board, move, other)
-      }
-    }
+    is_first(@shapes, @board, move, reply)
   }
 
   proof if @verdict is :no_pairing(searched, corner) {

@@ -1,8 +1,10 @@
 // Reads the stones that a question starts with, and finds where the builder has made a shape.
 import ./defense { fits, has_stone, is_free }
 import ./grid { Area, Cell, Extent }
-import ./shape { Shape }
+import ./shape { Shape, has_cell }
 import ./stones { Player }
+
+part proofs/position
 
 // A cell is named as it was typed.
 pub type PositionError =
@@ -30,7 +32,11 @@ pub spec fn is_built(board: Area, move: Cell, shape: Shape, x: Int, y: Int) -> B
 
 // Says whether the move gives the builder the last cell of a placement.
 pub spec fn is_completed(shapes: [Shape], board: Area, move: Cell) -> Bool {
-  any shape in shapes, cell in shape.cells {
+  any shape in shapes { completes(board, move, shape) }
+}
+
+spec fn completes(board: Area, move: Cell, shape: Shape) -> Bool {
+  any cell in shape.cells {
     is_built(board, move, shape, move.x - cell.x, move.y - cell.y)
   }
 }
@@ -120,7 +126,7 @@ fn find_built(shapes: [Shape], board: Area) -> Cell? {
   for first in held {
     for shape in shapes {
       corner = first.minus(shape.cells[0])
-      if shape.cells.size > held.size or not defense.has_room(board, shape, corner) { continue }
+      if not defense.has_room(board, shape, corner) { continue }
       if shape.cells[1..].all(cell => held.has(corner.plus(cell))) { return first }
     }
   }
@@ -147,29 +153,65 @@ pub fn Threats.new(shapes: [Shape], board: Area) -> Threats {
 
   held = builder_cells(board)
   var cells = Set<Cell>()
-  for shape in shapes {
-    // A shape can have thousands of cells, so they're only visited if there are enough stones.
-    if shape.cells.size > held.size + 1 { continue }
-    for stone in held {
-      // If a placement lacks just one cell, it has a stone on its first or its second.
-      for anchor in shape.cells.first_items(2) {
-        if only_gap(board, held, shape, stone.minus(anchor)) is some(gap) { cells.add(gap) }
-      }
+  for at, shape in shapes {
+    invariant every move: Cell {
+      cells.has(move) == any done in shapes[..at] { is_near_gap(board, held.keys(), done, move) }
     }
+
+    add_gaps(edit cells, board, held, shape)
+  }
+
+  prove every shape: Shape, move: Cell {
+    if is_free(board, move.x, move.y) {
+      (shape.cells.size == 1 or is_near_gap(board, held.keys(), shape, move))
+        == completes(board, move, shape)
+    }
+  } by {
+    finding_gaps(board, held.keys(), shape, move)
   }
 
   Threats { cells, are_everywhere: shapes.any(shape => shape.cells.size == 1) }
 }
 
-// Returns the cell that the builder lacks in a placement, if it lacks just one.
-fn only_gap(board: Area, held: Set<Cell>, shape: Shape, corner: Cell) -> Cell? {
-  if not defense.has_room(board, shape, corner) { return none }
-  var gap: Cell? = none
-  for cell in shape.cells {
-    if held.has(corner.plus(cell)) { continue }
-    if gap is not none { return none }
-    gap = corner.plus(cell)
+// If a placement lacks just one cell, it has a stone on its first or its second.
+fn add_gaps(edit gaps: Set<Cell>, board: Area, held: Set<Cell>, shape: Shape) {
+  proved require are_held(held, board)
+  claim every move: Cell {
+    gaps.has(move) == ((old gaps).has(move) or is_near_gap(board, held.keys(), shape, move))
   }
 
-  gap
+  for number in 0..min(2, shape.cells.size) {
+    invariant every move: Cell {
+      gaps.has(move)
+        == ((old gaps).has(move)
+          or any done in 0..number, stone in held { is_gap_from(board, shape, done, stone, move) })
+    }
+
+    spec before = gaps
+    for stone in held {
+      invariant every move: Cell {
+        gaps.has(move)
+          == (before.has(move) or any done in held {
+            not _rest.has(done) and is_gap_from(board, shape, number, done, move)
+          })
+      }
+
+      if only_gap(board, held, shape, stone.minus(shape.cells[number])) is some(gap) {
+        gaps.add(gap)
+      }
+    }
+  }
+}
+
+// Returns the cell that the builder lacks in a placement, if it lacks just one.
+fn only_gap(board: Area, held: Set<Cell>, shape: Shape, corner: Cell) -> Cell? {
+  proved require are_held(held, board)
+  claim every move: Cell {
+    (result == move) == is_gap(board, shape, corner.x, corner.y, move)
+  }
+
+  if not defense.has_room(board, shape, corner) { return none }
+  at = try shape.cells.find_where(cell => not held.has(corner.plus(cell)))
+  is_alone = shape.cells[at + 1..].all(cell => held.has(corner.plus(cell)))
+  if is_alone { corner.plus(shape.cells[at]) } else { none }
 }

@@ -271,46 +271,49 @@ pub fn orientations(shapes: [Shape], turns: Turns) -> List<Shape> {
     any shape in shapes { is_copy(shape, turns, other) }
   }
 
-  var found = Set<Shape>()
+  // There can be thousands of shapes, so they're looked for in a set.
+  var found = List<Shape>(), seen = Set<Shape>()
   for shape in shapes {
+    invariant every other: Shape { seen.has(other) == found.has(other) }
+
     match turns {
-      :fixed => found.add(shape)
-      :rotations => add_rotations(edit found, shape)
+      :fixed => if seen.add(shape) { found.push(shape) }
+      :rotations => add_rotations(edit found, edit seen, shape)
       :all => {
-        add_rotations(edit found, shape)
-        add_rotations(edit found, shape.transposed())
+        add_rotations(edit found, edit seen, shape)
+        add_rotations(edit found, edit seen, shape.transposed())
       }
     }
 
-    prove has_copies(found.keys(), shape, turns) by {
+    prove has_copies(found, shape, turns) by {
       if turns == :fixed {
         prove is_turned(shape, no_turn(), shape)
       } else {
-        closed_has_rotations(found.keys(), shape)
+        closed_has_rotations(found, shape)
       }
 
-      if turns == :all {
-        closed_has_reflections(found.keys(), shape, shape.transposed())
-      }
+      if turns == :all { closed_has_reflections(found, shape, shape.transposed()) }
     }
   }
 
-  found.into_list()
+  found
 }
 
 // The rotations are always added together, so the first that's there already ends them.
-fn add_rotations(edit found: Set<Shape>, take shape: Shape) {
-  proved require is_closed(found.keys())
-  claim is_closed(found.keys()), found.has(old shape)
+fn add_rotations(edit found: List<Shape>, edit seen: Set<Shape>, take shape: Shape) {
+  proved require is_closed(found), every other: Shape { seen.has(other) == found.has(other) }
+  claim every other: Shape { seen.has(other) == found.has(other) }
+  claim is_closed(found), found.has(old shape)
   claim every other in old found { found.has(other) }
   claim every other in found {
     (old found).has(other) or is_copy(old shape, :rotations, other)
   }
 
   var turned = shape
-  while not found.has(turned) {
+  while not seen.has(turned) {
+    invariant every other: Shape { seen.has(other) == found.has(other) }
     invariant every other in found {
-      has_rotation(found.keys(), other) or is_turned(other, quarter_turn(), turned)
+      has_rotation(found, other) or is_turned(other, quarter_turn(), turned)
     }
 
     invariant found.has(old shape) or turned == old shape
@@ -318,7 +321,8 @@ fn add_rotations(edit found: Set<Shape>, take shape: Shape) {
 
     next = turned.rotated()
     proof rotation_of_copy(old shape, turned, next)
-    found.put(replace(edit turned, next))
+    seen.add(turned)
+    found.push(replace(edit turned, next))
   }
 }
 

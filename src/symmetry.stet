@@ -33,24 +33,41 @@ pub spec fn is_kept(shapes: [Shape], turn: Turn) -> Bool {
 
 // A shape's eight copies are listed together, so its image is looked for there first, and then a
 // little further. Looking through thousands of shapes would cost more than a symmetry saves.
-const image_reaches = [7, 256]
+const near_reach = 7
+const far_reach = 256
 
 // Says whether it carries each of the shapes to one of them.
 pub fn Symmetry.keeps(self, shapes: [Shape]) -> Bool {
   proved require @shift == Cell { x: 0, y: 0 }
   claim if result { is_kept(shapes, @turn()) }
 
-  for at, shape in shapes {
-    outline = outline_of(shape.cells, cell => @move(cell, shape.width, shape.height))
-    has_image = image_reaches.any(reach => {
-      near = shapes[max(0, at - reach)..min(at + reach + 1, shapes.size)]
-      near.any(other => other.outline == outline and @confirms(shape, other))
-    })
+  for at in 0..shapes.size {
+    invariant every done in shapes[..at] {
+      any other in shapes { is_turned(done, @turn(), other) }
+    }
 
-    if not has_image { return false }
+    if not (@has_image(shapes, at, near_reach) or @has_image(shapes, at, far_reach)) {
+      return false
+    }
   }
 
   true
+}
+
+fn Symmetry.has_image(self, shapes: [Shape], at: Size, reach: Size) -> Bool {
+  proved require @shift == Cell { x: 0, y: 0 }, at < shapes.size
+  claim if result {
+    any other in shapes { is_turned(shapes[at], @turn(), other) }
+  }
+
+  shape = shapes[at]
+  outline = outline_of(shape.cells, cell => @move(cell, shape.width, shape.height))
+  for number in max(0, at - reach)..min(at + reach + 1, shapes.size) {
+    other = shapes[number]
+    if other.outline == outline and @confirms(shape, other) { return true }
+  }
+
+  false
 }
 
 // Says how many mask tests would take as long as `keeps` does. Small shapes are only compared by

@@ -18,6 +18,44 @@ proof fn writing_out(pairing: Pairing, whole: Pairing, x: Int, y: Int) {
   }
 }
 
+// Carries a placement's pair to each of its copies, on a patch that may be made of smaller ones.
+pub proof fn tiled_repeats(pairing: Pairing, shape: Shape, x: Int, y: Int) {
+  require defense.is_tiled(pairing), pairing.area.kind == :patch
+  require is_stopped(
+    pairing,
+    shape,
+    x.floor_mod(pairing.area.width),
+    y.floor_mod(pairing.area.height),
+  )
+  claim is_stopped(pairing, shape, x, y)
+
+  whole = tabulated(pairing.area, (column, row) => step_at(pairing, column, row))
+  spoiling_alike(
+    pairing,
+    whole,
+    shape,
+    x.floor_mod(pairing.area.width),
+    y.floor_mod(pairing.area.height),
+  )
+  defense.stopped_repeats(whole, shape, x, y)
+  spoiling_alike(pairing, whole, shape, x, y)
+}
+
+proof fn spoiling_alike(pairing: Pairing, whole: Pairing, shape: Shape, x: Int, y: Int) {
+  require defense.is_tiled(pairing), whole.area == pairing.area, whole.tile == pairing.area
+  require every column in 0..whole.area.width, row in 0..whole.area.height {
+    step_at(whole, column, row) == step_at(pairing, column, row)
+  }
+
+  claim is_spoiled(whole, shape, x, y) == is_spoiled(pairing, shape, x, y)
+
+  prove every cell in shape.cells {
+    step_at(whole, x + cell.x, y + cell.y) == step_at(pairing, x + cell.x, y + cell.y)
+  } by {
+    writing_out(pairing, whole, x + cell.x, y + cell.y)
+  }
+}
+
 proof fn multiple_repeats(at: Int, multiple: Int, period: Int) {
   require period > 0, multiple > 0, multiple % period == 0
   claim at.floor_mod(multiple).floor_mod(period) == at.floor_mod(period)
