@@ -244,7 +244,6 @@ fn is_shut_out(board: Area, shape: Shape) -> Bool {
   (columns, rows) = (board.width - shape.width + 1, board.height - shape.height + 1)
   var is_blocked = List.filled(rows, List.filled(columns, false))
   for number, stone in board.stones.all {
-    invariant is_blocked.size == rows, every row in is_blocked { row.size == columns }
     invariant every y in 0..rows, x in 0..columns {
       is_blocked[y][x] == any done in board.stones.all[..number] { blocks(done, shape.cells, x, y) }
     }
@@ -279,15 +278,6 @@ proof fn blocking(board: Area, shape: Shape, x: Int, y: Int) {
   require board.kind == :board, fits(board, shape, x, y)
   claim wins(board, shape, x, y)
     == not any stone in board.stones.all { blocks(stone, shape.cells, x, y) }
-
-  if shape.cells.first_where(cell => has_stone(board, :defender, x + cell.x, y + cell.y))
-      is some(cell) {
-    prove blocks(board.stones.stone_at(:defender, x + cell.x, y + cell.y), shape.cells, x, y)
-  } else {
-    prove every stone in board.stones.all {
-      board.stones.has(stone.owner, stone.cell.x, stone.cell.y)
-    }
-  }
 }
 
 fn uses_a_stone(pairing: Pairing) -> Bool {

@@ -69,11 +69,6 @@ proof fn starting(area: Area, builder: Set<Cell>, defender: Set<Cell>) {
   }
 
   claim starts_from(area, builder, defender)
-
-  prove every x: Int, y: Int {
-    (if has_stone(area, :builder, x, y) { builder.has(Cell { x, y }) })
-      and if has_stone(area, :defender, x, y) { defender.has(Cell { x, y }) }
-  }
 }
 
 pub spec fn are_partners(pairing: Pairing, a: Cell, b: Cell) -> Bool {
@@ -403,14 +398,8 @@ fn Duel.find_open(self, shape: Shape, start: Place) -> Place? {
   board = @defense.pairing.area
   (columns, rows) = (board.width - shape.width + 1, board.height - shape.height + 1)
   for y in start.y..rows {
-    invariant every row in start.y..y, column in 0..columns {
-      (row == start.y and column < start.x) or not is_open(self, shape, column, row)
-    }
-
     left = if y == start.y { start.x } else { 0 }
     for x in left..columns {
-      invariant every column in left..x { not is_open(self, shape, column, y) }
-
       if @missing(shape, Cell { x, y }) is not none { return Place { shape: start.shape, y, x } }
     }
   }

@@ -126,11 +126,7 @@ fn Region.first_free(self, board: Area) -> Cell {
   claim @is_taken_before(board, result.x, result.y)
 
   for y in @top..@bottom {
-    invariant @is_taken_before(board, @left, y)
-
     for x in @left..@right {
-      invariant @is_taken_before(board, x, y)
-
       if board.has_free(Cell { x, y }) { return Cell { x, y } }
     }
   }

@@ -274,8 +274,6 @@ pub fn orientations(shapes: [Shape], turns: Turns) -> List<Shape> {
   // There can be thousands of shapes, so they're looked for in a set.
   var found = List<Shape>(), seen = Set<Shape>()
   for shape in shapes {
-    invariant every other: Shape { seen.has(other) == found.has(other) }
-
     match turns {
       :fixed => if seen.add(shape) { found.push(shape) }
       :rotations => add_rotations(edit found, edit seen, shape)

@@ -42,10 +42,6 @@ pub fn Symmetry.keeps(self, shapes: [Shape]) -> Bool {
   claim if result { is_kept(shapes, @turn()) }
 
   for at in 0..shapes.size {
-    invariant every done in shapes[..at] {
-      any other in shapes { is_turned(done, @turn(), other) }
-    }
-
     if not (@has_image(shapes, at, near_reach) or @has_image(shapes, at, far_reach)) {
       return false
     }

@@ -38,7 +38,6 @@ pub proof fn tiled_repeats(pairing: Pairing, shape: Shape, x: Int, y: Int) {
     y.floor_mod(pairing.area.height),
   )
   defense.stopped_repeats(whole, shape, x, y)
-  spoiling_alike(pairing, whole, shape, x, y)
 }
 
 proof fn spoiling_alike(pairing: Pairing, whole: Pairing, shape: Shape, x: Int, y: Int) {

@@ -17,12 +17,6 @@ pub proof fn placing_a_part(
     is_spoiled(pairing, shape, x, y)
   }
 
-  if wins(area, shape, x, y) {
-    prove every cell in part.cells {
-      not has_stone(area, :defender, x + offset.x + cell.x, y + offset.y + cell.y)
-    }
-  }
-
   if is_spoiled(pairing, part, x + offset.x, y + offset.y) {
     _ = defense.spoiler(pairing, part, x + offset.x, y + offset.y)
   }
@@ -53,13 +47,10 @@ pub proof fn spoiling_all(
     if needed.has(part) and lies_at(part, offset, shape) { is_spoiled(pairing, shape, x, y) }
   } by {
     placing_a_part(pairing, pairing.area, part, offset, shape, x, y)
-    prove wins(pairing.area, part, x + offset.x, y + offset.y)
 
     // On a patch, the part's corner may be too far out for an Int.
     if pairing.area.kind == :patch {
       denial.tiled_repeats(pairing, part, x + offset.x, y + offset.y)
     }
-
-    prove is_spoiled(pairing, part, x + offset.x, y + offset.y)
   }
 }

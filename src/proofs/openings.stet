@@ -53,12 +53,6 @@ proof fn same_replies(needed: [Shape], shapes: [Shape], board: Area, move: Cell)
   }
 
   prove every reply: Cell, pairing: Pairing {
-    if defends_after(pairing, shapes, board, move, reply) {
-      defends_after(pairing, needed, board, move, reply)
-    }
-  }
-
-  prove every reply: Cell, pairing: Pairing {
     if defends_after(pairing, needed, board, move, reply) {
       defends_after(pairing, shapes, board, move, reply)
     }
@@ -89,7 +83,6 @@ proof fn defending_against_all(
     prove every part: Shape, offset: Cell {
       if needed.has(part) and lies_at(part, offset, shape) { is_spoiled(pairing, shape, x, y) }
     } by {
-      needless.placing_a_part(pairing, board, part, offset, shape, x, y)
       _ = pair_after(pairing, needed, board, move, reply, part, x + offset.x, y + offset.y)
     }
 

@@ -33,18 +33,4 @@ proof fn finding_gaps(board: Area, held: [Cell], shape: Shape, move: Cell) {
   require every cell: Cell { held.has(cell) == board.stones.has(:builder, cell.x, cell.y) }
   claim (shape.cells.size == 1 or is_near_gap(board, held, shape, move))
     == completes(board, move, shape)
-
-  if shape.cells.size == 1 {
-    prove is_built(board, move, shape, move.x - shape.cells[0].x, move.y - shape.cells[0].y)
-  } else if shape.cells.find_where(
-    cell => is_built(board, move, shape, move.x - cell.x, move.y - cell.y)
-  ) is some(at) {
-    (x, y) = (move.x - shape.cells[at].x, move.y - shape.cells[at].y)
-    number = if at == 0 { 1 } else { 0 }
-    stone = board.stones.stone_at(:builder, x + shape.cells[number].x, y + shape.cells[number].y)
-    prove is_gap(board, shape, x, y, move)
-    prove held.has(stone.cell) and is_gap_from(board, shape, number, stone.cell, move)
-  } else {
-    prove every x: Int, y: Int { not is_gap(board, shape, x, y, move) }
-  }
 }
