@@ -55,11 +55,14 @@ that leaves a pairing. Its `--effort` covers all the moves, and a reply that it 
 | 0 | A pairing was found, or every opening has an answer |
 | 1 | There is no pairing, or some opening has no reply that leaves one. The defender may still have another way to hold, as in tic-tac-toe |
 | 2 | The command line is wrong, or the moves couldn't be read |
-| 3 | Undecided. `--effort N` allows N million mask tests. The default is 10,000, or about half a minute |
+| 3 | Undecided. `--effort N` allows the work of N million mask tests. The default is 10,000, or about half a minute |
 
 If the answer can't be written, as on a full disk, exit code 0 becomes 101. The others stay as they are.
 
 ## How it searches
+The search leaves out each shape that doesn't fit on the board, or that contains another
+(src/needless.stet). A pairing that stops the rest stops those too.
+
 It starts with small patches, whose pairings can be copied over a large area, and small boards, which
 can rule one out. Then it tries larger ones and the area itself, in rounds of growing effort
 (src/solver.stet). On each area, these methods take turns:
@@ -88,6 +91,10 @@ It uses one core. These times include reading the whole answer through a pipe:
 | `9-in-a-row --board 32767x32767`, which prints 14 GB | 5 s | 2 MB |
 | `10-in-a-row --patch 11x11`, which stays undecided | 20 s | 45 MB |
 
+The effort pays for setting searches up, as well as for their mask tests. It doesn't cover printing the
+answer, or reading the question. That tries every shape on each of the builder's stones, and takes about a
+second for a thousand shapes and a few thousand stones.
+
 A shape that has thousands of cells, or is thousands of cells wide, can take gigabytes. So can an area
 of a million cells that no small patch or board settles, and there the default effort takes up to two
 minutes. For example, `xx/xx --patch 3001x3001` stays undecided after 90 s and 4.4 GB. More effort can
@@ -97,11 +104,14 @@ cell to spare: `xx/xx --board 3000x3000 --builder 1500,1500` stays undecided aft
 ## What's proved, and what isn't
 **Checked on every run.** A pairing is only printed or played after it passes a check that uses
 neither the search nor its masks (src/defense.stet). If it's made of copies of a patch, that patch is
-what's checked, along with each placement through a builder's stone.
+what's checked, along with each placement through a builder's stone. The shapes that the search left out
+aren't checked, since it's proved that they're stopped too.
 
 **Proved about shapes and pairings:**
 - A drawing that's accepted gives just the cells that it shows, and a name gives the line in all four
   directions. Every turned or flipped copy that `--turns` allows wins, and no other does.
+- A position has every stone that you give, and no other, or it's refused. Collecting the lists, splitting
+  them into words, and reading a word as a cell are only tested.
 - The check above accepts a pairing exactly when no cell belongs to two pairs, no pair uses a stone, and
   every winning placement contains both cells of some pair. For a patch, that holds across the whole
   endless board.
@@ -144,7 +154,10 @@ The proofs are about calls that return. They don't rule out a panic, or running 
   and shapes with many steps. On larger areas the methods are compared with each other, and with known
   results for lines and polyominoes. Positions and openings are compared in the first two ways.
 - A search stops at about its `--effort`, and so does `openings` as a whole. It looks between steps, so
-  it can go a little over.
+  it can go a little over. Both are timed with thousands of shapes, and of stones.
+- Adding a shape that doesn't fit on the board, or that contains another, changes nothing that `find` or
+  `openings` prints for that board.
+- A long game takes about as long in whatever order it's played.
 - The command line leads to the right question, a bad one is refused, and each verdict has its exit code.
   That includes reading the stones, and refusing a position that the builder has already won.
 - `openings` prints each move's answer once, in order and in the right words, and counts them correctly.
