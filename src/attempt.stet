@@ -97,7 +97,7 @@ pub fn run(shapes: [Shape], area: Area, effort: Int, is_shown: Bool = true) -> R
 fn search_overhead(shapes: [Shape], area: Area) -> Int {
   winning = Placements.new(shapes, area)
   shapes.sum(shape => {
-    if not defense.has_room(area, shape, grid.origin) { return area.cell_count() }
+    if not defense.has_any_room(area, shape) { return area.cell_count() }
     steps = shape.cells.size * (shape.cells.size - 1) / 2
     lookups = winning.count_of(shape) * shape.cells.size * area.stones.lookup_tests()
     area.cell_count() + search_tests_per_shape + tests_per_step * steps + lookups

@@ -18,11 +18,7 @@ test "no method rules out a pairing that another finds" (seed: u64) {
     pricing.run(table, effort),
     repair.run(table, effort, seed),
   ]
-  for report in reports {
-    :found(pairing) = report.outcome else continue
-    expect Defense.check(shapes_of(drawing), pairing) is not none
-    expect reports.all(other => other.outcome is not :impossible)
-  }
+  fixtures.expect_agreement(shapes_of(drawing), reports.map(report => report.outcome))
 }
 
 test "a wide shape that only just fits is settled without an entry for every cell and step" {

@@ -106,6 +106,9 @@ pub inline fn has_room(area: Area, shape: Shape, corner: Cell) -> Bool {
   area.has(corner) and area.has(corner.plus(Cell { x: shape.width - 1, y: shape.height - 1 }))
 }
 
+// Says whether the shape can be placed at all.
+pub inline fn has_any_room(area: Area, shape: Shape) -> Bool { has_room(area, shape, grid.origin) }
+
 pub inline fn is_winning(area: Area, shape: Shape, corner: Cell) -> Bool {
   claim result == wins(area, shape, corner.x, corner.y)
 
@@ -240,7 +243,7 @@ fn is_shut_out(board: Area, shape: Shape) -> Bool {
   proved require board.kind == :board
   claim result == never_wins(board, shape)
 
-  if not has_room(board, shape, grid.origin) { return true }
+  if not has_any_room(board, shape) { return true }
   (columns, rows) = (board.width - shape.width + 1, board.height - shape.height + 1)
   var is_blocked = List.filled(rows, List.filled(columns, false))
   for number, stone in board.stones.all {

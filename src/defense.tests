@@ -1,11 +1,8 @@
 import random
-import ./fixtures { board, patch, shapes_of, with_stones }
+import ./fixtures { board, pairing_of, patch, shapes_of, with_stones }
 
-// Each pair is written as [x, y, x, y].
 fn is_accepted(drawing: Str, area: Area, pairs: [[Int; 4]]) -> Bool {
-  var pairing = Pairing.new(area)
-  for [x1, y1, x2, y2] in pairs { pairing.join(Cell { x: x1, y: y1 }, Cell { x: x2, y: y2 }) }
-  Defense.check(shapes_of(drawing), pairing) is not none
+  Defense.check(shapes_of(drawing), pairing_of(area, pairs)) is not none
 }
 
 test "brickwork stops a square, and stacked bricks don't" {
@@ -39,9 +36,7 @@ test "a pair can't leave a board" {
 }
 
 fn brickwork() -> Defense {
-  var bricks = Pairing.new(patch(2, 2))
-  bricks.join(Cell { x: 0, y: 0 }, Cell { x: 1, y: 0 })
-  bricks.join(Cell { x: 1, y: 1 }, Cell { x: 2, y: 1 })
+  bricks = pairing_of(patch(2, 2), [[0, 0, 1, 0], [1, 1, 2, 1]])
   Defense.check(shapes_of("xx/xx"), bricks) else panic("brickwork stops a square")
 }
 

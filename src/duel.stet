@@ -1,10 +1,11 @@
 // A game against a defender who follows a pairing.
 import ./defense {
-  Defense, Pairing, fits, has_stone, is_inside, is_mutual, is_spoiled, step_at, unpaired, wins,
+  Defense, Pairing, fits, has_room, has_stone, is_inside, is_mutual, is_spoiled, step_at, unpaired,
+  wins,
 }
 import ./grid { Area, Cell }
 import ./shape { Shape }
-import ./stones { Stone }
+import ./stones { Player, Stone }
 
 // It's always the builder's turn, since the defender answers at once. Each player's cells include
 // the stones that it started with.
@@ -146,6 +147,10 @@ pub fn Duel.new(take defense: Defense) -> Duel {
   var duel = Duel { defense, builder, defender, blocked_until: Place {} }
   duel.blocked_until = duel.first_open()
   duel
+}
+
+pub fn Duel.owner(self, cell: Cell) -> Player? {
+  if @builder.has(cell) { :builder } else if @defender.has(cell) { :defender } else { none }
 }
 
 pub fn Duel.is_free(self, cell: Cell) -> Bool {
@@ -347,9 +352,8 @@ pub fn Duel.fewest_missing(self, cell: Cell) -> Int? {
   @defense.shapes
     .flat_map(shape => {
       shape.cells.filter_map(offset => {
-        corner = Cell { x: cell.x - offset.x, y: cell.y - offset.y }
-        far_corner = Cell { x: corner.x + shape.width - 1, y: corner.y + shape.height - 1 }
-        if area.has(corner) and area.has(far_corner) { @missing(shape, corner) } else { none }
+        corner = cell.minus(offset)
+        if has_room(area, shape, corner) { @missing(shape, corner) } else { none }
       })
     })
     .min()

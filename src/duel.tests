@@ -1,15 +1,13 @@
 import random
-import ./fixtures { board, patch, shapes_of }
+import ./fixtures { board, pairing_of, patch, shapes_of }
 import ./grid { Area }
 import ./model { Puzzle }
 import ./attempt
 
 fn at(x: Int, y: Int) -> Cell { Cell { x, y } }
 
-// Each pair is written as [x, y, x, y].
 fn duel_with(drawing: Str, area: Area, pairs: [[Int; 4]]) -> Duel {
-  var pairing = Pairing.new(area)
-  for [x1, y1, x2, y2] in pairs { pairing.join(at(x1, y1), at(x2, y2)) }
+  pairing = pairing_of(area, pairs)
   Duel.new(Defense.check(shapes_of(drawing), pairing) else panic("it isn't a defense"))
 }
 

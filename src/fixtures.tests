@@ -1,9 +1,10 @@
-// Short ways for tests to set up a problem.
+// Short ways for tests to set up a problem, and to check its answers.
 import random
 import ./candidates { Candidates }
-import ./defense { Pairing }
+import ./defense { Defense, Pairing }
 import ./grid { Area, Cell }
 import ./model { Mark, Point, Puzzle, Setup }
+import ./outcome { Outcome }
 import ./pair_masks { PairMasks, Steps }
 import ./placements { Placements }
 import ./shape { Shape }
@@ -28,6 +29,23 @@ pub fn table_for(drawing: Str, area: Area) -> Candidates {
 
 pub fn masks_for(shapes: [Shape], area: Area) -> PairMasks {
   PairMasks.new(shapes, area, Steps.new(shapes, area))
+}
+
+// Each pair is written as [x, y, x, y].
+pub fn pairing_of(area: Area, pairs: [[Int; 4]]) -> Pairing {
+  var pairing = Pairing.new(area)
+  for [x1, y1, x2, y2] in pairs { pairing.join(Cell { x: x1, y: y1 }, Cell { x: x2, y: y2 }) }
+  pairing
+}
+
+// Compares several methods' outcomes for one area. A wrong pairing fails its check, and a wrong
+// denial meets another method's pairing.
+pub fn expect_agreement(shapes: [Shape], outcomes: [Outcome]) {
+  for outcome in outcomes {
+    :found(pairing) = outcome else continue
+    expect Defense.check(shapes, pairing) is not none
+    expect not outcomes.has(:impossible)
+  }
 }
 
 // Scatters the cells over a rectangle that's 4 wide and 3 high.

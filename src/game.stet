@@ -74,7 +74,7 @@ pub fn Game.respond(edit self, line: Str) -> List<Text> {
   @moves += 1
   if not @view.has(move) { @view = @view.centered_on(move, @duel.defense.pairing.area) }
   var drawn = List<u8>(), lines: List<Text> = [""]
-  picture.draw(@duel.defense.pairing, @view, edit drawn, cell => @stone(cell))
+  picture.draw(@duel.defense.pairing, @view, edit drawn, cell => @duel.owner(cell)?.letter)
   for row in drawn.utf8_lossy().lines() { lines.push(row) }
   lines.append([@describe(move, reply), describe_progress(@duel.fewest_missing(move))])
   lines
@@ -99,10 +99,6 @@ fn parse_move(line: Str) -> Cell? {
 }
 
 fn parse_coordinate(text: Str) -> Int? { Int(try i32.of(try text.to_int())) }
-
-fn Game.stone(self, cell: Cell) -> u8? {
-  if @duel.builder.has(cell) { 'X' } else if @duel.defender.has(cell) { 'O' } else { none }
-}
 
 fn Game.describe(self, move: Cell, reply: Reply) -> Text {
   match reply {

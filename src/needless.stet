@@ -1,6 +1,6 @@
 // Spares the search the shapes that can't change its answer. Each of them would only give it more
 // to do, and one that doesn't fit on the board would still have to be stopped on a helper patch.
-import ./defense { Pairing, has_room, has_stone, is_spoiled, wins }
+import ./defense { Pairing, has_any_room, has_stone, is_spoiled, wins }
 import ./denial
 import ./grid { Area, Cell, Field }
 import ./shape { Shape, has_cell }
@@ -33,7 +33,7 @@ pub spec fn stand_for(needed: [Shape], shapes: [Shape], field: Field) -> Bool {
 }
 
 pub fn is_too_large(shape: Shape, field: Field) -> Bool {
-  field is :exactly(area) and not has_room(area, shape, grid.origin)
+  field is :exactly(area) and not has_any_room(area, shape)
 }
 
 // Returns the shapes that are needed, smallest first. Once its part of the effort is spent, it

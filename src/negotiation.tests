@@ -42,7 +42,13 @@ fn random_runs(edit rng: random.Rng, shortest: Int, spread: Int) -> List<Shape> 
   runs
 }
 
-// A wrong pairing fails its check, and a wrong denial meets the other's pairing.
+fn compare_with_search(runs: [Shape], area: Area, seed: u64) {
+  fixtures.expect_agreement(runs, [
+    run(lines.find(runs, area) else panic("they're runs"), area, 300_000, seed).outcome,
+    search.run(fixtures.masks_for(runs, area), 300_000).outcome,
+  ])
+}
+
 test "it agrees with the complete search on runs of any lengths, on boards of any size" (
   seed: u64,
 ) {
@@ -50,15 +56,7 @@ test "it agrees with the complete search on runs of any lengths, on boards of an
   runs = if rng.below(3) == 0 { random_runs(edit rng, 2, 31) } else { random_runs(edit rng, 3, 6) }
   longest = [8, 16, 32][rng.below(3)]
   area = board(1 + rng.below(longest), 1 + rng.below(longest))
-  outcomes = [
-    run(lines.find(runs, area) else panic("they're runs"), area, 300_000, seed).outcome,
-    search.run(fixtures.masks_for(runs, area), 300_000).outcome,
-  ]
-  for outcome in outcomes {
-    :found(pairing) = outcome else continue
-    expect Defense.check(runs, pairing) is not none
-    expect not outcomes.has(:impossible)
-  }
+  compare_with_search(runs, area, seed)
 }
 
 fn outcome_on_largest(across: Int, down: Int) -> Outcome {
@@ -98,15 +96,7 @@ test "it agrees with the complete search on positions" (seed: u64) {
   (runs, empty) = (random_runs(edit rng, 3, 5), board(1 + rng.below(10), 1 + rng.below(10)))
   (builder, defender) = (rng.below(6), rng.below(12))
   area = fixtures.with_random_stones(empty, edit rng, builder, defender)
-  outcomes = [
-    run(lines.find(runs, area) else panic("they're runs"), area, 300_000, seed).outcome,
-    search.run(fixtures.masks_for(runs, area), 300_000).outcome,
-  ]
-  for outcome in outcomes {
-    :found(pairing) = outcome else continue
-    expect Defense.check(runs, pairing) is not none
-    expect not outcomes.has(:impossible)
-  }
+  compare_with_search(runs, area, seed)
 }
 
 test "a stone or two can tip a crowded board either way" {

@@ -3,7 +3,7 @@
 // A pair is its first cell in reading order, and a step from there. Each cell has a word with a bit
 // for each step, or several words if there are more than 64 steps. So all the placements of a shape
 // have the same few words, at different cells, and nothing has to be looked up to list them.
-import ./defense { Pairing, Step }
+import ./defense { Pairing, Step, has_any_room }
 import ./denial { defends, index_at, is_forward, shifted, step_of }
 import ./grid { Area, Cell }
 import ./masks { Masks, Word, has_bit, is_in, is_set }
@@ -72,7 +72,7 @@ spec fn has_steps(all: [Step], area: Area, shape: Shape, count: Int) -> Bool {
 
 pub spec fn Steps.serve(self, shapes: [Shape], area: Area) -> Bool {
   every shape in shapes {
-    if fits(shape, area) { has_steps(@all, area, shape, shape.cells.size) }
+    if has_any_room(area, shape) { has_steps(@all, area, shape, shape.cells.size) }
   }
 }
 
@@ -103,10 +103,6 @@ pub spec fn Steps.is_needed(self, mask: [Word], shapes: [Shape], area: Area) -> 
   }
 }
 
-fn fits(shape: Shape, area: Area) -> Bool {
-  area.kind == :patch or (shape.width <= area.width and shape.height <= area.height)
-}
-
 // A cell that was paired with its own copy would be in two pairs, one on each side.
 fn joins_copies(step: Step, area: Area) -> Bool {
   Int(step.dx) % area.width == 0 and Int(step.dy) % area.height == 0
@@ -118,10 +114,10 @@ pub fn Steps.new(shapes: [Shape], area: Area) -> Steps {
   var all = List<Step>(), numbers = StepNumbers {}
   for at, shape in shapes {
     invariant every done in shapes[..at] {
-      if fits(done, area) { has_steps(all, area, done, done.cells.size) }
+      if has_any_room(area, done) { has_steps(all, area, done, done.cells.size) }
     }
 
-    if not fits(shape, area) { continue }
+    if not has_any_room(area, shape) { continue }
     spec before = all
     for i, a in shape.cells {
       invariant are_numbered(all, numbers), before.is_prefix_of(all), has_steps(all, area, shape, i)
@@ -156,10 +152,10 @@ data Piece { offset: Cell, part: Size, bits: u64 }
 
 // On a patch, the cells of a shape that are copies of each other share their pieces.
 fn pieces_of(shape: Shape, steps: Steps, area: Area) -> List<Piece> {
-  claim if fits(shape, area) { has_pieces(result, steps, area, shape, shape.cells.size) }
+  claim if has_any_room(area, shape) { has_pieces(result, steps, area, shape, shape.cells.size) }
 
   var offsets = List<Cell>(), pieces = List<Piece>()
-  if not fits(shape, area) { return pieces }
+  if not has_any_room(area, shape) { return pieces }
   for i, a in shape.cells {
     invariant are_in_rows(pieces, offsets, steps.words_per_cell),
       has_pieces(pieces, steps, area, shape, i)

@@ -1,12 +1,10 @@
 import random
-import ./fixtures { board, patch, random_pairing }
+import ./fixtures { board, pairing_of, patch, random_pairing }
 import ./grid { Area }
 import ./plain_picture
 
-// Each pair is written as [x, y, x, y].
 fn drawn(area: Area, pairs: [[Int; 4]], view: View) -> Text {
-  var pairing = Pairing.new(area)
-  for [x1, y1, x2, y2] in pairs { pairing.join(Cell { x: x1, y: y1 }, Cell { x: x2, y: y2 }) }
+  pairing = pairing_of(area, pairs)
   var out = List<u8>()
   draw(pairing, view, edit out, cell => if cell == Cell { x: 4, y: 2 } { u8('X') } else { none })
   expect out.pop() == '\n'

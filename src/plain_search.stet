@@ -9,7 +9,7 @@ import ./defense { Pairing }
 import ./denial { defends, has_no_pairing }
 import ./masks { is_in }
 import ./outcome { Outcome, Report }
-import ./plain_set { UndoSet }
+import ./plain_set { PlainSet }
 
 part proofs/plain_search
 
@@ -20,8 +20,8 @@ type Position = solved | dead_end | forced(placement: Size) | branch(placement: 
 
 type Search {
   table: read Candidates,
-  open: UndoSet,          // the placements that no chosen pair spoils
-  live: UndoSet,          // the pairs that can still be chosen
+  open: PlainSet,         // the placements that no chosen pair spoils
+  live: PlainSet,         // the pairs that can still be chosen
   gains: List<u32>,       // for each live pair, how many open placements it spoils
   best_gains: List<u32>,  // for each cell, the largest gain of a live pair that uses it
   blame: List<Int>,       // for each placement, one more than the dead ends that it has caused
@@ -35,8 +35,8 @@ pub fn run(table: Candidates, effort: Int) -> Report {
 
   var search = Search {
     table,
-    open: UndoSet.full(table.inside.size()),
-    live: UndoSet.full(table.pairs.size),
+    open: PlainSet.full(table.inside.size()),
+    live: PlainSet.full(table.pairs.size),
     gains: List.filled(table.pairs.size, u32(0)),
     blame: List.filled(table.inside.size(), 1),
     best_gains: List.filled(table.area.cell_count(), u32(0)),

@@ -1,24 +1,25 @@
-// The plain search's set of numbers, which only shrinks until it's restored.
+// The plain search's set of numbers, which only shrinks until it's restored. Keep it apart from
+// FastSet: the plain search checks the fast one, and a slip in a shared set would mislead both.
 import ./masks { Word, has_bit, is_in, is_set, ones_of }
 
 // The trail holds the bits that have been removed, oldest first.
-pub type UndoSet { words: List<u64>, trail: List<Word> }
+pub type PlainSet { words: List<u64>, trail: List<Word> }
 
-pub spec fn UndoSet.has(self, number: Int) -> Bool { is_set(@words, number) }
+pub spec fn PlainSet.has(self, number: Int) -> Bool { is_set(@words, number) }
 
 // Says whether the number was in the set when the mark was taken.
-pub spec fn UndoSet.had(self, mark: Int, number: Int) -> Bool {
+pub spec fn PlainSet.had(self, mark: Int, number: Int) -> Bool {
   @has(number) or any at, word in @trail { at >= mark and word.has(number) }
 }
 
 // Restoring one of the earlier set's marks would give the same numbers as it would have then.
-pub spec fn UndoSet.remembers(self, earlier: UndoSet) -> Bool {
+pub spec fn PlainSet.remembers(self, earlier: PlainSet) -> Bool {
   earlier.mark() <= @mark() and every mark: Size, number: Int {
     if mark <= earlier.mark() { @had(mark, number) == earlier.had(mark, number) }
   }
 }
 
-pub spec fn UndoSet.members(self) -> List<Int> { members_of(@words) }
+pub spec fn PlainSet.members(self) -> List<Int> { members_of(@words) }
 
 spec fn members_of(words: [u64]) -> List<Int> {
   claim result.size == words.sum(bits => bits.count_ones()), result.all_distinct(number => number)
@@ -39,40 +40,40 @@ spec fn members_of(words: [u64]) -> List<Int> {
 }
 
 // Returns the set of all the numbers below `count`.
-pub fn UndoSet.full(count: Size) -> UndoSet {
+pub fn PlainSet.full(count: Size) -> PlainSet {
   claim every number: Int { result.has(number) == (0 <= number < count) }
 
   var words = List.filled(count / 64, u64.max_value())
   if count % 64 != 0 { words.push((u64(1) << (count % 64)) - 1) }
-  UndoSet { words, trail: [] }
+  PlainSet { words, trail: [] }
 }
 
-pub inline fn UndoSet.count(self) -> Int {
+pub inline fn PlainSet.count(self) -> Int {
   claim result == @members().size
 
   @words.sum(bits => bits.count_ones())
 }
 
-pub inline fn UndoSet.word_count(self) -> Size { @words.size }
+pub inline fn PlainSet.word_count(self) -> Size { @words.size }
 
-pub inline fn UndoSet.word(self, at: Size) -> Word {
+pub inline fn PlainSet.word(self, at: Size) -> Word {
   claim result.at == at,
     every number: Int { result.has(number) == (@has(number) and number / 64 == at) }
 
   Word { at: u32(at), bits: @words[at] }
 }
 
-pub inline fn UndoSet.each(self, visit: fn(Size)) {
+pub inline fn PlainSet.each(self, visit: fn(Size)) {
   for at in 0..@words.size { @word(at).each_bit(visit) }
 }
 
-pub inline fn UndoSet.each_in(self, mask: [Word], visit: fn(Size)) {
+pub inline fn PlainSet.each_in(self, mask: [Word], visit: fn(Size)) {
   for word in mask {
     Word { at: word.at, bits: word.bits & @words[word.at] }.each_bit(visit)
   }
 }
 
-pub inline fn UndoSet.count_in(self, mask: [Word]) -> Int {
+pub inline fn PlainSet.count_in(self, mask: [Word]) -> Int {
   claim result >= @members().count(number => is_in(mask, number))
 
   var count = 0
@@ -89,7 +90,7 @@ pub inline fn UndoSet.count_in(self, mask: [Word]) -> Int {
   count
 }
 
-proof fn counting_a_word(set: UndoSet, word: Word) {
+proof fn counting_a_word(set: PlainSet, word: Word) {
   require word.at < set.words.size
   claim set.members().count(number => word.has(number))
     <= (word.bits & set.words[word.at]).count_ones()
@@ -103,9 +104,9 @@ proof fn counting_a_word(set: UndoSet, word: Word) {
   pigeonhole(counted, number => number, ones_of(word.at, shared))
 }
 
-pub inline fn UndoSet.remove(edit self, number: Size) { @remove_all([masks.word_of(number)]) }
+pub inline fn PlainSet.remove(edit self, number: Size) { @remove_all([masks.word_of(number)]) }
 
-pub inline fn UndoSet.remove_all(edit self, mask: [Word]) {
+pub inline fn PlainSet.remove_all(edit self, mask: [Word]) {
   claim every number: Int {
     @has(number) == ((old self).has(number) and not is_in(mask, number))
   }
@@ -120,7 +121,7 @@ pub inline fn UndoSet.remove_all(edit self, mask: [Word]) {
   }
 }
 
-pub inline fn UndoSet.retain(edit self, keep: fn(Size) -> Bool) {
+pub inline fn PlainSet.retain(edit self, keep: fn(Size) -> Bool) {
   claim @remembers(old self)
   claim every number: Size {
     if (old self).has(number) { @has(number) or not keep(number) }
@@ -151,10 +152,10 @@ pub inline fn UndoSet.retain(edit self, keep: fn(Size) -> Bool) {
   }
 }
 
-pub fn UndoSet.mark(self) -> Size { @trail.size }
+pub fn PlainSet.mark(self) -> Size { @trail.size }
 
 // Puts back all that has been removed since the mark was taken.
-pub fn UndoSet.restore(edit self, mark: Size) {
+pub fn PlainSet.restore(edit self, mark: Size) {
   claim @mark() == mark
   claim every earlier: Size, number: Int {
     if earlier <= mark { @had(earlier, number) == (old self).had(earlier, number) }

@@ -1,4 +1,5 @@
 // Chooses smaller areas whose answers would settle the question, since they're often far quicker.
+import ./defense { has_any_room }
 import ./grid { Area, Field, Side }
 import ./lines
 import ./shape { Shape }
@@ -58,11 +59,13 @@ pub fn helper_boards(shapes: [Shape], asked: Field, longest: Side = grid.max_sid
   largest = asked.board() else Area { kind: :board, width: grid.max_side, height: grid.max_side }
   var boards = List<Area>(), side = 1
   while side < max(largest.width, largest.height) and side <= longest {
-    (width, height) = (min(side, largest.width), min(side, largest.height))
-    if shapes.any(shape => shape.width <= width and shape.height <= height) {
-      boards.push(Area { kind: :board, width, height })
+    board = Area {
+      kind: :board,
+      width: min(side, largest.width),
+      height: min(side, largest.height),
     }
 
+    if shapes.any(shape => has_any_room(board, shape)) { boards.push(board) }
     side += 1 + side / 8
   }
 

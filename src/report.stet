@@ -1,5 +1,5 @@
 // Puts an answer into words.
-import ./defense { Defense }
+import ./defense { Defense, has_any_room }
 import ./grid { Cell, Field }
 import ./openings { Tally }
 import ./pair_list
@@ -88,9 +88,7 @@ fn add_pairing(defense: Defense, edit out: List<u8>, write: fn([u8])) {
   area = defense.pairing.area
   pair_count = pair_list.count(defense.pairing)
   if pair_count == 0 {
-    has_room =
-      defense.shapes.any(shape => shape.width <= area.width and shape.height <= area.height)
-    reason = if has_room {
+    reason = if defense.shapes.any(shape => has_any_room(area, shape)) {
       "The defender's stones block every placement"
     } else {
       "The shape doesn't fit on the board"

@@ -10,7 +10,7 @@ import ./masks { Word, is_in, is_set }
 import ./outcome { Outcome, Report }
 import ./pair_masks { Pair, PairMasks }
 import ./symmetry { Symmetry, is_symmetry, mirror_defends }
-import ./undo_set { UndoSet }
+import ./fast_set { FastSet }
 
 part proofs/search, proofs/search_choices, proofs/search_prices
 
@@ -36,7 +36,7 @@ type Search {
   table: read PairMasks,
   placements: List<Open>,  // the first `open_count` are those that no taken pair spoils
   open_count: Size,
-  live: UndoSet,  // the pairs that can still be taken
+  live: FastSet,  // the pairs that can still be taken
   taken: List<Pair> = [],
   taken_bits: List<u64>,  // the same, as a mask
   choices: List<Choice> = [],
@@ -64,7 +64,7 @@ pub fn run(table: PairMasks, effort: Int) -> Report {
     table,
     placements: List.filled_by(count, placement => Open { placement: u32(placement), options: 0 }),
     open_count: count,
-    live: UndoSet.of(table.useful),
+    live: FastSet.of(table.useful),
     taken_bits: List.filled(table.useful.size, u64(0)),
     gains: List.filled(table.seconds.size, 0),
     lots: List.filled(table.area.cell_count(), Lot {}),
@@ -545,7 +545,7 @@ fn Search.take_pair(edit self, pair: Pair) {
   }
 }
 
-inline fn remove_touching(edit live: UndoSet, table: PairMasks, cell: u32) {
+inline fn remove_touching(edit live: FastSet, table: PairMasks, cell: u32) {
   claim live.remembers(old live), only_lost_touching(old live, live, table, cell)
 
   table.each_touching(cell, word => { live.remove_word(word) })

@@ -146,11 +146,7 @@ test "it agrees with the plain search on boards, for wide shapes with more than 
       run(masks_for(shapes, area), 500_000).outcome,
       plain_search.run(table, 500_000).outcome,
     ]
-    for outcome in outcomes {
-      :found(pairing) = outcome else continue
-      expect Defense.check(shapes, pairing) is not none and not outcomes.has(:impossible)
-    }
-
+    fixtures.expect_agreement(shapes, outcomes)
     found += Int(outcomes.all(outcome => outcome is :found(_)))
     denied += Int(outcomes.all(outcome => outcome is :impossible))
   }

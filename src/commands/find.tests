@@ -36,6 +36,80 @@ test "find prints a pairing that can be checked by eye" with scenarios {
 }
 
 // Between them, these have diagonals, long labels, copies of a patch and a picture that's cut off.
+test "five in a row or a column has a small patch on the endless board" with scenarios {
+  with_tool(() => {
+    expect run_command("find xxxxx") == CommandResult {
+      stdout: """
+        Found a pairing for the endless board, after 5,423 mask tests.
+
+             0   1   2   3   4   5   6   7
+                     │   │           │   │
+        0    •───•   •   •   •───•   •   •
+
+        1    •   •   •───•   •   •   •───•
+             │   │           │   │
+        2    •   •   •───•   •   •   •───•
+
+        3    •───•   •   •   •───•   •   •
+                     │   │           │   │
+        4    •───•   •   •   •───•   •   •
+
+        5    •   •   •───•   •   •   •───•
+             │   │           │   │
+        6    •   •   •───•   •   •   •───•
+
+        7    •───•   •   •   •───•   •   •
+                     │   │           │   │
+        A line joins partners that touch, and others share a label. A period has no partner.
+
+        Each 4x4 patch has 8 pairs:
+          (0,0 1,0)  (0,1 0,2)  (1,1 1,2)  (2,1 3,1)  (2,2 3,2)  (0,3 1,3)  (2,3 2,4)
+          (3,3 3,4)
+
+        Every winning placement contains both cells of a pair, and no cell is in two pairs.
+
+        """,
+    }
+  })
+}
+
+test "a patch is fitted to the stones of a position" with scenarios {
+  with_tool(() => {
+    expect run_command("find xxx/xxx --board 9x7 --builder 4,3 --builder 1,5 --defender 7,1")
+      == CommandResult {
+        stdout: """
+          Found a pairing for this position, after 5,575 mask tests.
+
+               0   1   2   3   4   5   6   7   8
+
+          0    .   .   •   .   .   •   .   .   •
+                       │           │           │
+          1    •   .   •   •   .   •   •   O   •
+               │           │           │
+          2    •   .   •   •   .   •   •   .   •
+                       │           │           │
+          3    •   .   •   •   X   •   •   .   •
+               │           │           │
+          4    •   .   •   •   .   •   •   .   •
+                       │           │           │
+          5    •   X   •   •   .   •   •   .   •
+               │           │           │
+          6    •   .   .   •   .   .   •   .   .
+
+          A line joins partners that touch, and others share a label. A period has no partner.
+
+          It has 18 pairs:
+            (2,0 2,1)  (5,0 5,1)  (8,0 8,1)  (0,1 0,2)  (3,1 3,2)  (6,1 6,2)  (2,2 2,3)
+            (5,2 5,3)  (8,2 8,3)  (0,3 0,4)  (3,3 3,4)  (6,3 6,4)  (2,4 2,5)  (5,4 5,5)
+            (8,4 8,5)  (0,5 0,6)  (3,5 3,6)  (6,5 6,6)
+
+          Every winning placement contains both cells of a pair, and no cell is in two pairs.
+
+          """,
+      }
+  })
+}
+
 test "the picture of a found pairing reads back as its list" with scenarios {
   (question, cell_count) = each(
     ("5-in-a-row --board 5x5", 5 * 5),
@@ -115,6 +189,19 @@ test "having no pairing isn't presented as a win for the builder" with scenarios
   })
 }
 
+test "a denial says how many mask tests it took" with scenarios {
+  with_tool(() => {
+    expect run_command("find 3-in-a-row --board 3x3") == CommandResult {
+      exit_code: 1,
+      stdout: """
+        There's no pairing for the 3x3 board. It took 81 mask tests to rule them all out.
+        That doesn't mean that the builder wins. The defender may have another way to hold.
+
+        """,
+    }
+  })
+}
+
 test "a smaller board that rules a position out is named with its place" with scenarios {
   with_tool(() => {
     result = run_command("find 5-in-a-row --board 3000x3000 --defender 2,2")
@@ -123,6 +210,19 @@ test "a smaller board that rules a position out is named with its place" with sc
     expect result.stdout.ends_with(
       "the 6x6 board with its top left corner at 6,0 has none.\n{no_win}"
     )
+  })
+}
+
+test "a smaller board is tried away from the defender's stones" with scenarios {
+  with_tool(() => {
+    expect run_command("find xxx --board 40x40 --defender 1,1") == CommandResult {
+      exit_code: 1,
+      stdout: """
+        There's no pairing for this position, as 2,128 mask tests show that the 3x3 board with its top left corner at 3,0 has none.
+        That doesn't mean that the builder wins. The defender may have another way to hold.
+
+        """,
+    }
   })
 }
 
@@ -140,6 +240,20 @@ test "a line is answered even if one small board uses up the effort for all of t
     result = run_command("find 8-in-a-row --effort 1")
     expect result.stderr == "" and result.exit_code == 3
     expect result.stdout.starts_with("Undecided: ")
+  })
+}
+
+test "an undecided position says how many mask tests were made" with scenarios {
+  with_tool(() => {
+    expect run_command("find xxxx./...xx --board 7x7 --builder 0,1 --defender 0,0 --effort 1")
+      == CommandResult {
+        exit_code: 3,
+        stdout: """
+          Undecided: 546,942 mask tests found no pairing for this position, but there may be one. Try more --effort.
+          That doesn't mean that the builder wins. The defender may have another way to hold.
+
+          """,
+      }
   })
 }
 

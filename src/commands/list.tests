@@ -26,6 +26,21 @@ test "list prints each placement's mask and cells" with scenarios {
   })
 }
 
+test "on a patch, list prints one copy of each placement, with a margin" with scenarios {
+  with_tool(() => {
+    expect run_command("list xx./.xx --patch 2x1 --turns rotations") == CommandResult {
+      stdout: """
+        The 2x1 patch has 4 winning placements. The cell x,y is bit 4y + x.
+        0x063  0,0 1,0 1,1 2,1
+        0x132  1,0 0,1 1,1 0,2
+        0x0c6  1,0 2,0 2,1 3,1
+        0x264  2,0 1,1 2,1 1,2
+
+        """,
+    }
+  })
+}
+
 test "list leaves out the placements that the defender has blocked" with scenarios {
   with_tool(() => {
     expect run_command("list 3-in-a-row --board 3x3 --builder '0,0 2,1' --defender '1,1 0,2'")

@@ -118,6 +118,49 @@ test "the defender holds a full board" with scenarios {
   })
 }
 
+test "with little effort, some moves get a reply and others stay undecided" with scenarios {
+  with_tool(() => {
+    expect run_command("openings 5-in-a-row --board 6x5 --effort 1") == CommandResult {
+      exit_code: 3,
+      stdout: """
+        0,0: reply 1,0
+        1,0: undecided
+        2,0: reply 1,0
+        3,0: undecided
+        4,0: reply 1,0
+        5,0: reply 1,0
+        0,1: reply 1,0
+        1,1: undecided
+        2,1: reply 1,0
+        3,1: undecided
+        4,1: undecided
+        5,1: undecided
+        0,2: undecided
+        1,2: undecided
+        2,2: undecided
+        3,2: reply 3,0
+        4,2: reply 1,0
+        5,2: undecided
+        0,3: reply 1,0
+        1,3: reply 4,0
+        2,3: undecided
+        3,3: reply 1,0
+        4,3: reply 1,0
+        5,3: reply 1,0
+        0,4: reply 1,0
+        1,4: reply 1,0
+        2,4: reply 1,0
+        3,4: reply 1,0
+        4,4: reply 1,0
+        5,4: reply 1,0
+        Moves without an answer: 11 of 30.
+        That doesn't mean that the builder wins. The defender may have another way to hold.
+
+        """,
+    }
+  })
+}
+
 test "undecided moves have no answer, and exit with 3 unless some move has no reply"
     with scenarios {
   with_tool(() => {

@@ -1,4 +1,4 @@
-import server/scenarios { becomes_true, run_command, start_command }
+import server/scenarios { CommandResult, becomes_true, run_command, start_command }
 import /src/game
 import /src/main { with_tool }
 
@@ -50,6 +50,71 @@ test "a game on a patch follows the builder anywhere, until quit" with scenarios
       The pairing held for 1 move.
 
       """
+  })
+}
+
+test "a label outlasts its partner, a blank line is skipped, and q ends the game" with scenarios {
+  with_tool(() => {
+    expect run_command("play 5-in-a-row --board 5x5", input: "1,0\n\n4,0\nq\n2,2\n")
+      == CommandResult {
+        stdout: """
+          Found a pairing for the 5x5 board, after 5,825 mask tests.
+
+               0   1   2   3   4
+
+          0    a   .   •   b   a
+                       │
+          1    c   d   •   •   c
+                         \u{2571}
+          2    •───•   •   b   e
+
+          3    •   •   f   d   f
+               │   │
+          4    •   •   •───•   e
+
+          A line joins partners that touch, and others share a label. A period has no partner.
+
+          It has 12 pairs:
+            (0,0 4,0)  (2,0 2,1)  (3,0 3,2)  (0,1 4,1)  (1,1 3,3)  (3,1 2,2)  (0,2 1,2)
+            (4,2 4,4)  (0,3 0,4)  (1,3 1,4)  (2,3 4,3)  (2,4 3,4)
+
+          Every winning placement contains both cells of a pair, and no cell is in two pairs.
+
+          Try to beat it. You're X, and the defender is O. Type a cell as COLUMN,ROW, or quit.
+
+               0   1   2   3   4
+
+          0    a   X   •   b   a
+                       │
+          1    O   d   •   •   c
+                         \u{2571}
+          2    •───•   •   b   e
+
+          3    •   •   f   d   f
+               │   │
+          4    •   •   •───•   e
+
+          You take 1,0, which has no partner. The defender takes 0,1.
+          Your best placement through that cell needs 4 more cells.
+
+               0   1   2   3   4
+
+          0    O   X   •   b   X
+                       │
+          1    O   d   •   •   c
+                         \u{2571}
+          2    •───•   •   b   e
+
+          3    •   •   f   d   f
+               │   │
+          4    •   •   •───•   e
+
+          You take 4,0, and the defender takes its partner, 0,0.
+          Your best placement through that cell needs 4 more cells.
+          The pairing held for 2 moves.
+
+          """,
+      }
   })
 }
 

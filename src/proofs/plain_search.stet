@@ -28,8 +28,8 @@ spec fn Search.admits_followers(self) -> Bool {
 spec fn can_undo(
   table: Candidates,
   choices: [Choice],
-  open: UndoSet,
-  live: UndoSet,
+  open: PlainSet,
+  live: PlainSet,
   depth: Int,
 ) -> Bool {
   opaque
@@ -158,7 +158,7 @@ proof fn restoring(before: Search, after: Search) {
   }
 }
 
-spec fn is_restored(before: UndoSet, after: UndoSet, mark: Int) -> Bool {
+spec fn is_restored(before: PlainSet, after: PlainSet, mark: Int) -> Bool {
   after.mark() == mark and every earlier: Size, number: Int {
     if earlier <= mark { after.had(earlier, number) == before.had(earlier, number) }
   }

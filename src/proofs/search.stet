@@ -59,13 +59,13 @@ spec fn Search.is_surveyed(self) -> Bool {
   }
 }
 
-spec fn has_one_at_most(live: UndoSet, mask: [Word]) -> Bool {
+spec fn has_one_at_most(live: FastSet, mask: [Word]) -> Bool {
   every a: Int, b: Int {
     if is_in(mask, a) and live.has(a) and is_in(mask, b) and live.has(b) { a == b }
   }
 }
 
-spec fn only_lost_touching(before: UndoSet, after: UndoSet, table: PairMasks, cell: Int) -> Bool {
+spec fn only_lost_touching(before: FastSet, after: FastSet, table: PairMasks, cell: Int) -> Bool {
   every pair: Pair {
     if table.steps.is_pair(pair, table.area) and before.has(table.steps.bit(pair)) {
       after.has(table.steps.bit(pair))

@@ -29,7 +29,7 @@ spec fn can_undo(
   table: PairMasks,
   choices: [Choice],
   placements: [Open],
-  live: UndoSet,
+  live: FastSet,
   depth: Int,
 ) -> Bool {
   opaque

@@ -27,7 +27,7 @@ spec fn have_gained(before: [Int], after: [Int], mask: [Word], per_word: Int, we
   }
 }
 
-spec fn Search.keeps_useful(self, before: UndoSet) -> Bool {
+spec fn Search.keeps_useful(self, before: FastSet) -> Bool {
   every bit: Int {
     @live.has(bit) or not before.has(bit) or gain_at(@gains, @table.steps.per_word, bit) == 0
   }
@@ -42,7 +42,7 @@ spec fn is_offer(table: PairMasks, gains: [Int], offer: Offer) -> Bool {
 }
 
 // There's one offer for each pair before `end` that was live, and has a gain.
-spec fn Search.has_offered(self, before: UndoSet, end: Int) -> Bool {
+spec fn Search.has_offered(self, before: FastSet, end: Int) -> Bool {
   steps = @table.steps
   (every offer in @offers {
     is_offer(@table, @gains, offer) and steps.bit(offer.pair) < end
@@ -121,7 +121,7 @@ spec fn is_paid_for(lots: [Lot], offer: Offer, next: Int) -> Bool {
 
 spec fn Offer.touches(self, cell: Int) -> Bool { @pair.first == cell or @second == cell }
 
-spec fn Search.keeps_thrifty(self, before: UndoSet, offers: [Offer], spare: Int) -> Bool {
+spec fn Search.keeps_thrifty(self, before: FastSet, offers: [Offer], spare: Int) -> Bool {
   every bit: Int {
     @live.has(bit) or not before.has(bit) or any offer in offers {
       @table.steps.bit(offer.pair) == bit and waste(@lots, offer) > spare

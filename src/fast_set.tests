@@ -1,4 +1,4 @@
-fn UndoSet.list(self) -> List<Size> {
+fn FastSet.list(self) -> List<Size> {
   var numbers = List<Size>()
   for at, bits in @words {
     Word { at: u32(at), bits }.each_bit(number => numbers.push(number))
@@ -8,7 +8,7 @@ fn UndoSet.list(self) -> List<Size> {
 }
 
 test "restoring undoes just the removals since the mark" (before: List<u8>, after: List<u8>) {
-  var set = UndoSet.of([u64.max_value(); 5])
+  var set = FastSet.of([u64.max_value(); 5])
   for number in before { set.remove_word(masks.word_of(number)) }
   mark = set.mark()
   for number in after { set.remove_word(masks.word_of(number)) }
