@@ -34,59 +34,43 @@ const million = 1_000_000
 // The upper limit keeps the count of tests within an Int.
 type Millions = Int where 1 <= it <= 1_000_000_000_000
 
-data SearchOptions {
-  board: Extent?,             // a finite board of this size
-  patch: Extent?,             // a patch of this size, repeated over an endless board
+data AreaOptions {
+  board: Extent?,  // a finite board of this size
+  patch: Extent?,  // a patch of this size, repeated over an endless board
+}
+
+data GameOptions {
   builder: List<Text>,        // the builder's stones on the board, as in "1,1 2,0"
   defender: List<Text>,       // the defender's stones on the board
   turns: shape.Turns = :all,  // which turned and flipped copies of a shape also win
+}
+
+data SearchOptions {
+  area: AreaOptions,
+  game: GameOptions,
   effort: Millions = 10_000,  // give up after about N million mask tests
 }
-  where board is none or patch is none, "give --board or --patch, but not both",
-    board is not none or not has_stones(builder, defender), "stones need --board"
+  where area.board is none or area.patch is none, "give --board or --patch, but not both",
+    area.suits(game), "stones need --board"
 
-data ListOptions {
-  board: Extent?,             // a finite board of this size
-  patch: Extent?,             // a patch of this size, repeated over an endless board
-  builder: List<Text>,        // the builder's stones on the board, as in "1,1 2,0"
-  defender: List<Text>,       // the defender's stones on the board
-  turns: shape.Turns = :all,  // which turned and flipped copies of a shape also win
-}
-  where (board is none) != (patch is none), "give either --board or --patch",
-    board is not none or not has_stones(builder, defender), "stones need --board"
+data ListOptions { area: AreaOptions, game: GameOptions }
+  where (area.board is none) != (area.patch is none), "give either --board or --patch",
+    area.suits(game), "stones need --board"
 
 data OpeningOptions {
-  board: Extent,              // a finite board of this size
-  builder: List<Text>,        // the builder's stones on the board, as in "1,1 2,0"
-  defender: List<Text>,       // the defender's stones on the board
-  turns: shape.Turns = :all,  // which turned and flipped copies of a shape also win
+  board: Extent,  // a finite board of this size
+  game: GameOptions,
   effort: Millions = 10_000,  // give up after about N million mask tests in all
 }
 
 Command is cli.Cli
+AreaOptions is cli.Cli { board as "--board WxH", patch as "--patch WxH" }
 
-SearchOptions is cli.Cli {
-  board as "--board WxH",
-  patch as "--patch WxH",
-  turns as "--turns",
-  builder as "--builder CELLS",
-  defender as "--defender CELLS"
+GameOptions is cli.Cli {
+  builder as "--builder CELLS", defender as "--defender CELLS", turns as "--turns"
 }
 
-ListOptions is cli.Cli {
-  board as "--board WxH",
-  patch as "--patch WxH",
-  turns as "--turns",
-  builder as "--builder CELLS",
-  defender as "--defender CELLS"
-}
-
-OpeningOptions is cli.Cli {
-  board as "--board WxH",
-  turns as "--turns",
-  builder as "--builder CELLS",
-  defender as "--defender CELLS"
-}
+OpeningOptions is cli.Cli { board as "--board WxH" }
 
 table exit_code(verdict: Verdict) -> u8 {
   :defended(_)      => 0
@@ -94,23 +78,25 @@ table exit_code(verdict: Verdict) -> u8 {
   :undecided        => 3
 }
 
-fn read_shapes(drawings: [Text], turns: shape.Turns) -> List<Shape> {
-  shape.orientations(drawings.flat_map(drawing => shape.parse(drawing)), turns)
+fn GameOptions.read_shapes(self, drawings: [Text]) -> List<Shape> {
+  shape.orientations(drawings.flat_map(drawing => shape.parse(drawing)), @turns)
 }
 
-fn has_stones(builder: [Text], defender: [Text]) -> Bool {
-  not (builder.all(cells => cells.is_blank()) and defender.all(cells => cells.is_blank()))
+fn GameOptions.has_stones(self) -> Bool {
+  not (@builder.all(cells => cells.is_blank()) and @defender.all(cells => cells.is_blank()))
 }
 
-fn chosen_area(
-  shapes: [Shape],
-  board: Extent?,
-  patch: Extent?,
-  builder: [Text],
-  defender: [Text],
-) -> Area? {
-  extent = board else return patch.map(size => Area.of(:patch, size))
-  position.read(shapes, extent, builder, defender)
+fn GameOptions.read_board(self, shapes: [Shape], extent: Extent) -> Area {
+  position.read(shapes, extent, @builder, @defender)
+}
+
+fn AreaOptions.suits(self, options: GameOptions) -> Bool {
+  @board is not none or not options.has_stones()
+}
+
+fn AreaOptions.read(self, shapes: [Shape], options: GameOptions) -> Field {
+  if @board is some(extent) { return :exactly(options.read_board(shapes, extent)) }
+  if @patch is some(extent) { :exactly(Area.of(:patch, extent)) } else { :endless }
 }
 
 fn print_lines(lines: [Text]) {
@@ -118,9 +104,8 @@ fn print_lines(lines: [Text]) {
 }
 
 fn find(drawings: [Text], options: SearchOptions) -> Verdict {
-  shapes = read_shapes(drawings, options.turns)
-  chosen = chosen_area(shapes, options.board, options.patch, options.builder, options.defender)
-  field: Field = if chosen is some(area) { :exactly(area) } else { :endless }
+  shapes = options.game.read_shapes(drawings)
+  field = options.area.read(shapes, options.game)
   answer = solver.solve(shapes, field, options.effort * million)
   report.show(answer, field, bytes => Stdout.write(bytes))
   answer.verdict
@@ -141,9 +126,9 @@ fn play(take defense: Defense) {
 }
 
 fn list(drawings: [Text], options: ListOptions) {
-  shapes = read_shapes(drawings, options.turns)
-  area = chosen_area(shapes, options.board, options.patch, options.builder, options.defender)
-    else panic("ListOptions requires an area")
+  shapes = options.game.read_shapes(drawings)
+  :exactly(area) =
+    options.area.read(shapes, options.game) else panic("ListOptions requires an area")
   winning = Placements.new(shapes, area)
   count = winning.count().with_noun("winning placement", "winning placements")
   Console.print("The {area} has {count}. The cell x,y is bit {winning.width}y + x.")
@@ -154,8 +139,8 @@ fn list(drawings: [Text], options: ListOptions) {
 }
 
 fn answer_openings(drawings: [Text], options: OpeningOptions) -> u8 {
-  shapes = read_shapes(drawings, options.turns)
-  board = position.read(shapes, options.board, options.builder, options.defender)
+  shapes = options.game.read_shapes(drawings)
+  board = options.game.read_board(shapes, options.board)
   tally = openings.run(shapes, board, options.effort * million, (move, answer) => {
     Console.print(report.describe_opening(move, answer))
   })
