@@ -13,6 +13,7 @@ import ./pricing
 import ./repair
 import ./search
 import ./shape { Shape }
+import ./work { Work }
 
 // Recording a cell, or a pair that a placement contains, takes about as long as this many mask
 // tests. The records may have one of this many parts of the effort.
@@ -54,8 +55,7 @@ pub fn run(shapes: [Shape], area: Area, effort: Int, is_shown: Bool = true) -> R
 
   var report = Report {
     outcome: :out_of_effort,
-    tests: 0,
-    overhead: measuring_tests_per_shape * shapes.size,
+    spent: Work { overhead: measuring_tests_per_shape * shapes.size },
   }
 
   if lines.find(shapes, area) is some(found) {
@@ -65,9 +65,9 @@ pub fn run(shapes: [Shape], area: Area, effort: Int, is_shown: Bool = true) -> R
 
   records = count_records(shapes, area)
   var has_searched = false
-  share = (effort - report.spent()) / 2
+  share = (effort - report.spent.total()) / 2
   if records * search_tests_per_record <= share {
-    report.overhead += search_overhead(shapes, area)
+    report.spent.overhead += search_overhead(shapes, area)
     if search_fast(shapes, area, records, share) is some(searched) {
       report.add(searched)
       has_searched = true
@@ -78,17 +78,17 @@ pub fn run(shapes: [Shape], area: Area, effort: Int, is_shown: Bool = true) -> R
   if report.is_settled() or records * per_record > effort / parts_for_records { return report }
 
   table = Candidates.new(Placements.new(shapes, area))
-  report.overhead += Int(records) * per_record
+  report.spent.overhead += Int(records) * per_record
   if not has_searched {
-    report.add(plain_search.run(table, (effort - report.spent()) / 2))
+    report.add(plain_search.run(table, (effort - report.spent.total()) / 2))
   }
 
   if report.is_settled() { return report }
 
-  report.add(pricing.run(table, (effort - report.spent()) / 5 * 2))
+  report.add(pricing.run(table, (effort - report.spent.total()) / 5 * 2))
   if report.is_settled() { return report }
 
-  report.add(repair.run(table, effort - report.spent(), seed: u64(effort)))
+  report.add(repair.run(table, effort - report.spent.total(), seed: u64(effort)))
   report
 }
 
@@ -114,7 +114,7 @@ fn search_fast(shapes: [Shape], area: Area, records: i128, effort: Int) -> Repor
   is_wasteful = entries > max(few_entries, (records - area.cell_count()) * max_entries_per_record)
   if is_wasteful or entries > min(effort / tests_per_entry, pair_masks.max_entries) { return none }
 
-  var report = Report { outcome: :out_of_effort, tests: Int(records + entries) }
-  report.add(search.run(PairMasks.new(shapes, area, steps), effort - report.spent()))
+  var report = Report { outcome: :out_of_effort, spent: Work { tests: Int(records + entries) } }
+  report.add(search.run(PairMasks.new(shapes, area, steps), effort - report.spent.total()))
   report
 }

@@ -26,7 +26,7 @@ test "a wide shape that only just fits is settled without an entry for every cel
   (shapes, area) = (shapes_of("x{gap}x{gap}x{"/".repeat(100)}x"), board(201, 201))
   report = run(shapes, area, 1_000_000_000)
   expect report.outcome is :impossible
-  expect report.tests < area.cell_count() * Steps.new(shapes, area).per_cell()
+  expect report.spent.tests < area.cell_count() * Steps.new(shapes, area).per_cell()
 }
 
 test "on a position, each method gives the model's answer" (seed: u64) {

@@ -7,9 +7,10 @@ import ./grid { Area }
 import ./outcome { Report }
 import ./shape { Shape }
 import ./symmetry { Symmetry }
+import ./work { Work }
 
 // Looking up a cell's partner takes about as long as this many mask tests, if there are few stones.
-const tests_per_cell = 4
+const tests_per_partner = 4
 
 const turn_count = 8
 
@@ -23,25 +24,30 @@ pub fn run(shapes: [Shape], found: Pairing, board: Area, effort: Int, limit: Int
   overhead = turn_count * symmetry.keeping_overhead(shapes)
   for way in symmetry.all(shapes, patch) {
     spread.steps = image(found, way, patch).steps
-    tests += tests_per_cell * patch.cell_count()
+    tests += tests_per_partner * patch.cell_count()
     before = tests
     if suits(spread, shapes, edit tests, limit) {
       // Spreading it over the board will check the same placements again.
       fitted = Pairing { ..spread, area: patch }
-      return Report { outcome: :found(fitted), tests, overhead: overhead + tests - before }
+      return Report {
+        outcome: :found(fitted),
+        spent: Work { tests, overhead: overhead + tests - before },
+      }
     }
 
-    if tests >= min(effort, limit) { return Report { outcome: :out_of_effort, tests, overhead } }
+    if tests >= min(effort, limit) {
+      return Report { outcome: :out_of_effort, spent: Work { tests, overhead } }
+    }
   }
 
-  Report { outcome: :impossible, tests, overhead }
+  Report { outcome: :impossible, spent: Work { tests, overhead } }
 }
 
 // Says whether each winning placement through a builder's stone contains a pair. Returns false if
 // the tests reach the limit first.
 fn suits(spread: Pairing, shapes: [Shape], edit tests: Int, limit: Int) -> Bool {
   board = spread.area
-  per_cell = tests_per_cell + 2 * board.stones.lookup_tests()
+  per_cell = tests_per_partner + 2 * board.stones.lookup_tests()
   for stone in board.stones.all {
     tests += 1
     if stone.owner != :builder { continue }

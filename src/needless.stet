@@ -12,7 +12,7 @@ part proofs/needless
 const parts_for_comparing = 8
 
 // Looking for a cell in a shape takes about as long as this many mask tests.
-const tests_per_cell = 8
+const tests_per_compared_cell = 8
 
 // Says whether the part lies within the shape, with its corner at this offset.
 pub spec fn lies_at(part: Shape, offset: Cell, shape: Shape) -> Bool {
@@ -83,7 +83,7 @@ fn contains(shape: Shape, part: Shape, edit tests_left: Int) -> Bool {
       return true
     }
 
-    tests_left -= tests_per_cell * outside
+    tests_left -= tests_per_compared_cell * outside
   }
 
   false

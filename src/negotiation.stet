@@ -10,6 +10,7 @@ import ./grid { Area }
 import ./lines { Cost, Line, Planner, compete }
 import ./outcome { Outcome, Report }
 import ./shape { Shape }
+import ./work { Work }
 
 part proofs/negotiation
 
@@ -83,7 +84,7 @@ pub fn run(all_lines: [Line], area: Area, effort: Int, seed: u64, is_shown: Bool
 
   for cell in area.occupied() { negotiation.quotes[cell].price = 0.0 }
   outcome = negotiation.run(effort, is_shown)
-  Report { outcome, tests: negotiation.tests }
+  Report { outcome, spent: Work { tests: negotiation.tests } }
 }
 
 fn Negotiation.run(edit self, effort: Int, is_shown: Bool) -> Outcome {

@@ -11,8 +11,9 @@ import ./grid { Area, Cell }
 import ./needless { lies_at, stand_for }
 import ./position { Threats, is_built }
 import ./shape { Shape, has_cell }
-import ./solver { Effort, Verdict, is_true }
+import ./solver { Verdict, is_true }
 import ./stones { Player }
+import ./work { Effort, Work }
 
 part proofs/openings
 
@@ -24,8 +25,8 @@ const parts_before_move = 8
 const max_parts = 256
 
 // Setting up a position and starting its search takes about as long as this many mask tests.
-const tests_per_search = 1000
-const tests_per_stone = 100
+const planning_tests_per_search = 1000
+const planning_tests_per_stone = 100
 
 // Replies are tried in a group, which has one more for this many that have failed in a row. It's
 // only a shortcut, so it gets a small part of what a reply would.
@@ -158,8 +159,8 @@ type Start {
     every other: Cell { not is_legal(@board, last, other) }
   }
 
-// Passes each free cell to `show` in reading order, with its answer. Gives up before it has made
-// much more than `effort` mask tests in all.
+// Passes each free cell to `show` in reading order, with its answer. Gives up before it has spent
+// much more than `effort` in all, on mask tests and overhead together.
 pub fn run(shapes: [Shape], board: Area, effort: Effort, show: fn(Cell, Answer)) -> Tally {
   require board.kind == :board
 
@@ -172,7 +173,7 @@ pub fn run(shapes: [Shape], board: Area, effort: Effort, show: fn(Cell, Answer))
 
   needed = needless.leave_out(shapes, :exactly(board), effort)
   before = solver.solve_as_given(needed, :exactly(board), effort / parts_before_move)
-  var left = effort - before.tests - before.overhead, tally = Tally {}
+  var left = effort - before.spent.total(), tally = Tally {}
   start = Start {
     all_shapes: shapes,
     shapes: needed,
@@ -192,7 +193,7 @@ pub fn run(shapes: [Shape], board: Area, effort: Effort, show: fn(Cell, Answer))
       if not board.has_free(move) { continue }
       var budget = Budget { effort: left / min(move_count - tally.moves, max_parts) }
       answer = start.answer(move, edit budget)
-      left -= budget.tests
+      left -= budget.spent.total()
       tally.moves += 1
       tally.without_reply += Int(answer == :no_reply)
       tally.undecided += Int(answer == :undecided)
@@ -227,21 +228,24 @@ fn last_free(board: Area) -> Cell? {
 }
 
 // One move's share of the effort, how much of it is spent, and how many replies it didn't settle.
-data Budget { effort: Int, tests: Int = 0, passed_over: Size = 0 }
+data Budget { effort: Int, spent: Work = Work {}, passed_over: Size = 0 }
 
 // Returns the effort for the next reply. It shrinks slowly, so that a run of hard replies leaves
 // some for an easy one.
-fn Budget.next_share(self) -> Int { (@effort - @tests) / (2 * @passed_over + 2) }
+fn Budget.next_share(self) -> Int { (@effort - @spent.total()) / (2 * @passed_over + 2) }
 
-fn planning_tests(stone_count: Int) -> Int { tests_per_search + tests_per_stone * stone_count }
+fn planning_overhead(stone_count: Int) -> Int {
+  planning_tests_per_search + planning_tests_per_stone * stone_count
+}
 
 fn Budget.solve(edit self, shapes: [Shape], take board: Area, share: Int) -> Verdict {
   claim is_true(result, shapes, :exactly(old board))
 
-  planning = planning_tests(board.stones.all.size)
+  planning = planning_overhead(board.stones.all.size)
   if share < planning { return :undecided }
   answer = solver.solve_as_given(shapes, :exactly(board), share - planning)
-  @tests += planning + answer.tests + answer.overhead
+  @spent.overhead += planning
+  @spent.add(answer.spent)
   take answer.verdict
 }
 
@@ -306,7 +310,7 @@ fn Start.find_reply(self, move: Cell, edit budget: Budget) -> Answer {
       }
 
       // This comes first, since even copying the board takes time if it has many stones.
-      if budget.next_share() < planning_tests(@board.stones.all.size + 2) {
+      if budget.next_share() < planning_overhead(@board.stones.all.size + 2) {
         budget.passed_over += 1
         return @give_up(move)
       }

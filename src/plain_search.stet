@@ -10,6 +10,7 @@ import ./denial { defends, has_no_pairing }
 import ./masks { is_in }
 import ./outcome { Outcome, Report }
 import ./plain_set { PlainSet }
+import ./work { Work }
 
 part proofs/plain_search
 
@@ -43,7 +44,7 @@ pub fn run(table: Candidates, effort: Int) -> Report {
   }
 
   outcome = search.run(effort)
-  Report { outcome, tests: search.tests }
+  Report { outcome, spent: Work { tests: search.tests } }
 }
 
 fn Search.run(edit self, effort: Int) -> Outcome {

@@ -11,6 +11,7 @@ import ./defense { Pairing }
 import ./denial { defends, has_no_pairing }
 import ./masks { Masks, Word, bit_list }
 import ./outcome { Report }
+import ./work { Work }
 
 const steps_per_check = 8
 
@@ -43,10 +44,12 @@ pub fn run(table: Candidates, effort: Int) -> Report {
 
   while market.tests < effort {
     for _ in 0..steps_per_check { market.step() }
-    if market.is_refuted() { return Report { outcome: :impossible, tests: market.tests } }
+    if market.is_refuted() {
+      return Report { outcome: :impossible, spent: Work { tests: market.tests } }
+    }
   }
 
-  Report { outcome: :out_of_effort, tests: market.tests }
+  Report { outcome: :out_of_effort, spent: Work { tests: market.tests } }
 }
 
 // A reward rises while its placement is short of pairs, and a price while its cell is overused.

@@ -8,6 +8,7 @@ import random
 import ./candidates { Candidates }
 import ./masks
 import ./outcome { Report }
+import ./work { Work }
 
 // A score is only an estimate, so the best-looking moves can go round in circles. A random move
 // breaks out of them.
@@ -46,7 +47,7 @@ pub fn run(table: Candidates, effort: Int, seed: u64) -> Report {
 
   while not repair.open.is_empty() {
     if repair.tests >= effort {
-      return Report { outcome: :out_of_effort, tests: repair.tests }
+      return Report { outcome: :out_of_effort, spent: Work { tests: repair.tests } }
     }
 
     repair.move()
@@ -54,7 +55,7 @@ pub fn run(table: Candidates, effort: Int, seed: u64) -> Report {
 
   repair.drop_needless_pairs()
   chosen = repair.holders.filter_map(holder => holder.map(pair => Size(pair)))
-  Report { outcome: :found(table.pairing(chosen)), tests: repair.tests }
+  Report { outcome: :found(table.pairing(chosen)), spent: Work { tests: repair.tests } }
 }
 
 simd fn Repair.move(edit self) {

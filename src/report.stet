@@ -27,7 +27,7 @@ pub fn summarize(answer: Answer, asked: Field) -> List<Text> {
     :undecided => result[0].starts_with("Undecided")
   }
 
-  tests = "{answer.tests.with_commas()} mask tests"
+  tests = "{answer.spent.tests.with_commas()} mask tests"
   subject = if asked.has_stones() { "this position" } else { "the {asked}" }
   match answer.verdict {
     :defended(_) => ["Found a pairing for {subject}, after {tests}."]

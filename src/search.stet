@@ -11,6 +11,7 @@ import ./outcome { Outcome, Report }
 import ./pair_masks { Pair, PairMasks }
 import ./symmetry { Symmetry, is_symmetry, mirror_defends }
 import ./fast_set { FastSet }
+import ./work { Work }
 
 part proofs/search, proofs/search_choices, proofs/search_prices
 
@@ -73,7 +74,7 @@ pub fn run(table: PairMasks, effort: Int) -> Report {
   proof starting(search)
   search.drop_pairs_on_stones()
   outcome = search.run(effort)
-  Report { outcome, tests: search.tests }
+  Report { outcome, spent: Work { tests: search.tests } }
 }
 
 fn Search.drop_pairs_on_stones(edit self) {

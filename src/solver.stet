@@ -2,8 +2,7 @@
 //
 // Most questions are settled by a tiny patch or board, so the solver opens with those. After that,
 // there's no telling which area will settle it soonest. So it works in rounds of growing effort,
-// and each round tries the area itself, some patches and some boards. Effort is counted and not
-// timed, so the answer is the same on every run.
+// and each round tries the area itself, some patches and some boards.
 //
 // It uses one core. Just linking in threads would double the time that most questions take.
 import ./attempt
@@ -19,6 +18,7 @@ import ./plan
 import ./shape { Shape }
 import ./symmetry
 import ./window
+import ./work { Effort, Work }
 
 // The opening takes the asked area if it's quick to set up, and helpers with sides up to these.
 const opening_records = 1000
@@ -32,19 +32,15 @@ const first_round_effort = 12_000_000
 const growth = 3
 
 // Each of these jobs takes about as long as this many mask tests.
-const tests_per_site = 20    // listing a site
-const tests_per_stone = 4    // putting a stone on a site that has few
-const tests_per_window = 12  // noting the window that a stone is in
-
-// A number of mask tests.
-pub type Effort = Int where it >= 0
+const tests_per_site = 20         // listing a site
+const tests_per_placed_stone = 4  // putting a stone on a site that has few
+const tests_per_window = 12       // noting the window that a stone is in
 
 // None of these says that the builder wins, since a defender can hold without a pairing. The
 // corner is where the searched area has its top left cell.
 pub type Verdict = defended(Defense) | no_pairing(searched: Area, corner: Cell) | undecided
 
-// The tests and the overhead are as in a Report.
-pub data Answer { verdict: Verdict, tests: Int, overhead: Int }
+pub data Answer { verdict: Verdict, spent: Work }
 
 // Each attempt gets one of `parts` equal parts of the effort that its lane has left. The other
 // columns say which outcomes settle the question. A holed patch leaves out the cells that would
@@ -74,16 +70,10 @@ type Solver {
   asked: Field,
   effort: Effort,
   settled: Set<SiteKey> = Set(),
-  tests: Int = 0,
-  overhead: Int = 0,
+  spent: Work = Work {},
 }
 
-fn Solver.spent(self) -> Int { @tests + @overhead }
-
-fn Solver.charge(edit self, report: Report) {
-  @tests += report.tests
-  @overhead += report.overhead
-}
+fn Solver.effort_left(self) -> Int { @effort - @spent.total() }
 
 pub spec fn is_true(verdict: Verdict, shapes: [Shape], asked: Field) -> Bool {
   match verdict {
@@ -115,14 +105,14 @@ pub fn solve(shapes: [Shape], asked: Field, effort: Effort) -> Answer {
   claim is_true(result.verdict, shapes, asked)
 
   needed = needless.leave_out(shapes, asked, effort)
-  Answer { verdict, tests, overhead } = solve_as_given(needed, asked, effort)
+  Answer { verdict, spent } = solve_as_given(needed, asked, effort)
   for_all: Verdict = match take verdict {
     :defended(defense) => :defended(defense.against_all(shapes))
     :no_pairing(searched, corner) => :no_pairing(searched, corner)
     :undecided => :undecided
   }
 
-  Answer { verdict: for_all, tests, overhead }
+  Answer { verdict: for_all, spent }
 }
 
 // Does the same for a caller that has left the needless shapes out already.
@@ -130,10 +120,10 @@ pub fn solve_as_given(shapes: [Shape], asked: Field, effort: Effort) -> Answer {
   claim is_true(result.verdict, shapes, asked)
 
   // The helper patches are planned twice, and depend on whether the shapes are symmetric.
-  overhead = 2 * symmetry.keeping_overhead(shapes)
-  var solver = Solver { shapes, asked, effort, overhead }
+  spent = Work { overhead: 2 * symmetry.keeping_overhead(shapes) }
+  var solver = Solver { shapes, asked, effort, spent }
   verdict = solver.open() else solver.run_rounds() else Verdict.undecided
-  Answer { verdict, tests: solver.tests, overhead: solver.overhead }
+  Answer { verdict, spent: solver.spent }
 }
 
 fn Solver.open(edit self) -> Verdict? {
@@ -146,7 +136,7 @@ fn Solver.open(edit self) -> Verdict? {
 
   if plan.known_patch(@shapes, @asked) is some(patch) {
     report = attempt.run(@shapes, patch, min(opening_effort, @effort))
-    @charge(report)
+    @spent.add(report.spent)
     if take report.outcome is :found(pairing) { return @defend_with(pairing) }
   }
 
@@ -180,7 +170,7 @@ fn Solver.defend_without_pairs(edit self, board: Area) -> Defense? {
   }
 
   if work > @effort / 2 { return none }
-  @overhead += work
+  @spent.overhead += work
   Defense.without_pairs(@shapes, board)
 }
 
@@ -199,7 +189,7 @@ fn Solver.run_rounds(edit self) -> Verdict? {
     @lane_of(:helper_patches, patches),
     @lane_of(:helper_boards, boards),
   ]
-  @overhead += tests_per_site * lanes.sum(lane => lane.sites.size)
+  @spent.overhead += tests_per_site * lanes.sum(lane => lane.sites.size)
   var round_effort = first_round_effort
   loop {
     invariant every lane in lanes, site in lane.sites { is_fair(lane.role, site, @asked) }
@@ -212,7 +202,7 @@ fn Solver.run_rounds(edit self) -> Verdict? {
     @settled.clear()
 
     // A round starts each search afresh, so a last one that was smaller would be wasted.
-    left = @effort - @spent()
+    left = @effort_left()
     is_last = left / (growth + 1) < round_effort
     busy_lanes = lanes.count(lane => not lane.sites.is_empty())
     if left <= 0 or busy_lanes == 0 { return none }
@@ -234,8 +224,8 @@ fn Solver.afford_windows(edit self, take boards: List<Area>) -> List<Area> {
 
   if @asked is :exactly(whole) and not whole.stones.is_empty() {
     per_board = tests_per_window * whole.stones.all.size
-    boards.truncate(max(0, @effort - @spent()) / 2 / per_board)
-    @overhead += per_board * boards.size
+    boards.truncate(max(0, @effort_left()) / 2 / per_board)
+    @spent.overhead += per_board * boards.size
   }
 
   boards
@@ -263,24 +253,24 @@ fn Solver.advance(edit self, lane: Lane, effort: Int) -> Verdict? {
   proved require every site in lane.sites { is_fair(lane.role, site, @asked) }
   claim if result is some(verdict) { is_true(verdict, @shapes, @asked) }
 
-  end = min(@spent() + effort, @effort)
+  end = min(@spent.total() + effort, @effort)
   for site in lane.sites {
     // An attempt can overspend, and leave nothing for the rest of its lane.
-    if @spent() >= end { break }
+    if @spent.total() >= end { break }
     area = @area_at(lane.role, site)
-    report = @attempt(lane.role, area, (end - @spent()) / lane.role.parts)
-    @charge(report)
+    report = @attempt(lane.role, area, (end - @spent.total()) / lane.role.parts)
+    @spent.add(report.spent)
 
     // Giving a site its stones takes a look at each of the position's.
     if @asked is :exactly(whole) {
-      @tests += whole.stones.all.size
+      @spent.tests += whole.stones.all.size
       placed = if lane.role == :holed_patches {
         whole.stones.all.size
       } else {
         area.stones.all.size
       }
 
-      @overhead += placed * (tests_per_stone + area.stones.lookup_tests())
+      @spent.overhead += placed * (tests_per_placed_stone + area.stones.lookup_tests())
     }
 
     if report.is_settled() { @settled.add(site.key(lane.role)) }
@@ -308,7 +298,7 @@ fn Solver.attempt(self, role: Role, area: Area, effort: Int) -> Report {
   var report = attempt.run(@shapes, area, effort, is_shown: role.can_defend)
   if role.can_rule_out or not @asked.has_builder_stones() { return report }
   if report.outcome is :found(pairing) and @asked is :exactly(board) {
-    (share, left) = (effort - report.spent(), @effort - @spent() - report.spent())
+    (share, left) = (effort - report.spent.total(), @effort_left() - report.spent.total())
     report.add(fitting.run(@shapes, pairing, board, share, limit: left))
   }
 

@@ -20,7 +20,7 @@ test "a large board or patch is covered with copies of a small patch" {
   area = each(board(101, 99), patch(100, 100))
   answer = solve(shapes_of("xx/xx"), :exactly(area), 1_000_000_000)
   expect answer.verdict is :defended(defense) and defense.pairing.area == area
-  expect answer.tests < 1_000_000
+  expect answer.spent.tests < 1_000_000
 }
 
 test "a large board or patch is ruled out by a small board" {
@@ -40,12 +40,12 @@ test "a patch isn't covered by one that doesn't divide it" {
 test "it keeps to its effort, and then says that it's undecided" {
   effort = each(1_000_000, 3_000_000)
   answer = solve(shapes_of("xxxx./...xx"), :exactly(board(7, 7)), effort)
-  expect answer.verdict == :undecided and effort / 2 < answer.tests < effort * 5 / 4
+  expect answer.verdict == :undecided and effort / 2 < answer.spent.tests < effort * 5 / 4
 }
 
 test "it keeps to its effort when one choice forces moves right across a large patch" {
   answer = solve(shapes_of("xx/xx"), :exactly(patch(80, 215)), 10_000_000)
-  expect answer.verdict == :undecided and answer.tests < 12_500_000
+  expect answer.verdict == :undecided and answer.spent.tests < 12_500_000
 }
 
 // The effort is about enough to search the area itself, so a step that costs more than a few passes
@@ -58,7 +58,7 @@ test "it keeps to its effort on a large board or patch" (seed: u64) {
   area = if rng.below(4) == 0 { board(width, height) } else { patch(width, height) }
   effort = area.cell_count() * (300 + rng.below(700))
   answer = solve(shape.orientations(shape.parse(drawing), turns), :exactly(area), effort)
-  expect answer.tests < effort * 5 / 4
+  expect answer.spent.tests < effort * 5 / 4
 }
 
 test "it keeps to its effort, however many stones there are" (seed: u64) {
@@ -69,7 +69,7 @@ test "it keeps to its effort, however many stones there are" (seed: u64) {
   area = fixtures.with_random_stones(board(side, side), edit rng, builder, defender)
   effort = 1_000_000 + rng.below(3_000_000)
   answer = solve(shapes_of("{length}-in-a-row"), :exactly(area), effort)
-  expect answer.tests + answer.overhead < 2 * effort
+  expect answer.spent.total() < 2 * effort
 }
 
 // A method only looks at its effort between steps, so with this little it often overspends. On
@@ -136,7 +136,7 @@ test "a large board that the shape doesn't fit needs no search and no pairs" {
   expect answer.verdict is :defended(defense)
     and defense.pairing.area == board(1, 20_000)
     and defense.pairing.steps.all(step => step.dx == 0 and step.dy == 0)
-  expect answer.tests == 0
+  expect answer.spent.tests == 0
 }
 
 fn count_distant_pairs(length: Int, side: Int, effort: Int) -> Int {
@@ -221,5 +221,5 @@ test "a helper that the opening has settled isn't searched again" {
 
   var direct = Solver { shapes, asked: :endless, effort: 1_000_000_000 }
   expect direct.run_rounds() is some(:defended(_))
-  expect opened.tests == direct.tests
+  expect opened.spent.tests == direct.spent.tests
 }
