@@ -219,7 +219,8 @@ pub fn Defense.check(shapes: [Shape], take pairing: Pairing) -> Defense? {
   Defense { shapes: copy shapes, pairing }
 }
 
-// Returns none if the board has a winning placement. It takes no longer on a large board.
+// Returns none if the board has a winning placement. It fills a table with an entry for each place
+// where a shape fits, so the caller should first see that there are few of those.
 pub fn Defense.without_pairs(shapes: [Shape], board: Area) -> Defense? {
   require board.kind == :board
   claim (result is not none) == every shape in shapes { never_wins(board, shape) }

@@ -54,6 +54,8 @@ pub fn Area.of(kind: Kind, extent: Extent) -> Area {
   Area { kind, width: extent.width, height: extent.height }
 }
 
+pub fn Area.extent(self) -> Extent { Extent { width: @width, height: @height } }
+
 pub Area is Shown {
   fn text(self) -> Text { "{@width}x{@height} {@kind.name}" }
 }

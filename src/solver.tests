@@ -214,12 +214,12 @@ test "on a position that's too large for the model, it agrees with the complete 
   }
 }
 
-test "a helper that the opening has settled isn't searched again" {
+test "a helper that the warm-up has settled isn't searched again" {
   shapes = shapes_of("9-in-a-row")
-  var opened = Solver { shapes, asked: :endless, effort: 1_000_000_000 }
-  expect opened.open() is none and opened.run_rounds() is some(:defended(_))
+  var warmed = Solver { shapes, asked: :endless, effort: 1_000_000_000 }
+  expect warmed.warm_up() is none and warmed.run_rounds() is some(:defended(_))
 
   var direct = Solver { shapes, asked: :endless, effort: 1_000_000_000 }
   expect direct.run_rounds() is some(:defended(_))
-  expect opened.spent.tests == direct.spent.tests
+  expect warmed.spent.tests == direct.spent.tests
 }
