@@ -9,10 +9,10 @@ import ./defense {
 import ./denial { has_no_pairing }
 import ./grid { Area, Cell }
 import ./needless { lies_at, stand_for }
-import ./position { Threats, is_built }
 import ./shape { Shape, has_cell }
 import ./solver { Verdict, is_true }
 import ./stones { Player }
+import ./threats { Threats, is_built, is_completed }
 import ./work { Effort, Work }
 
 part proofs/openings
@@ -82,7 +82,7 @@ spec fn leaves_pairing(shapes: [Shape], board: Area, move: Cell, reply: Cell) ->
 spec fn is_right(answer: Answer, shapes: [Shape], board: Area, move: Cell) -> Bool {
   match answer {
     :reply(reply) => leaves_pairing(shapes, board, move, reply)
-    :fills_board => not position.is_completed(shapes, board, move)
+    :fills_board => not is_completed(shapes, board, move)
       and every reply: Cell { not is_legal(board, move, reply) }
     :no_reply => every reply: Cell { not leaves_pairing(shapes, board, move, reply) }
     :undecided => true
@@ -252,7 +252,7 @@ fn Budget.solve(edit self, shapes: [Shape], take board: Area, share: Int) -> Ver
 fn Start.answer(self, move: Cell, edit budget: Budget) -> Answer {
   proved require is_free(@board, move.x, move.y)
   claim is_right(result, @all_shapes, @board, move)
-  claim if position.is_completed(@all_shapes, @board, move) { result == :no_reply }
+  claim if is_completed(@all_shapes, @board, move) { result == :no_reply }
 
   // The reply is the first in reading order, unless some were passed over.
   claim if result is :reply(reply) and budget.passed_over == 0 {

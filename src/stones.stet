@@ -70,6 +70,18 @@ pub fn Stones.owner(self, cell: Cell) -> Player? {
   if stone.cell == cell { stone.owner } else { none }
 }
 
+// For a caller that tries every shape on each of these. A set is quicker to look in than the list.
+pub fn Stones.builder_cells(self) -> Set<Cell> {
+  claim every cell: Cell { result.has(cell) == @has(:builder, cell.x, cell.y) }
+
+  var held = Set<Cell>()
+  for stone in @all {
+    if stone.owner == :builder { held.add(stone.cell) }
+  }
+
+  held
+}
+
 pub fn Stones.place(edit self, owner: Player, cell: Cell) {
   require @owner(cell) is none
   claim every player: Player, x: Int, y: Int {

@@ -94,9 +94,7 @@ proof fn defending_against_all(
 
 // A placement that's all the builder's has no room for a reply or a pair.
 proof fn completing(shapes: [Shape], board: Area, move: Cell) {
-  require board.kind == :board,
-    is_free(board, move.x, move.y),
-    position.is_completed(shapes, board, move)
+  require board.kind == :board, is_free(board, move.x, move.y), is_completed(shapes, board, move)
   claim every reply: Cell { not leaves_pairing(shapes, board, move, reply) }
 
   shape = shapes.first_where(

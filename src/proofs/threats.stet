@@ -1,5 +1,5 @@
 // Why the builder's stones lead to every move that would complete a shape.
-part of position
+part of threats
 
 spec fn are_held(held: Set<Cell>, board: Area) -> Bool {
   every x: Int, y: Int {
