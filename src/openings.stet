@@ -9,6 +9,7 @@ import ./defense {
 import ./denial { has_no_pairing }
 import ./grid { Area, Cell }
 import ./needless { lies_at, stand_for }
+import ./replies { Replies }
 import ./shape { Shape, has_cell }
 import ./solver { Verdict, is_true }
 import ./stones { Player }
@@ -101,60 +102,19 @@ spec fn has_answer(shapes: [Shape], board: Area, move: Cell) -> Bool {
     or any reply: Cell { leaves_pairing(shapes, board, move, reply) }
 }
 
-// A rectangle of cells, without its right and bottom edges.
-data Region { left: Int, top: Int, right: Int, bottom: Int }
-
-fn Region.has(self, cell: Cell) -> Bool { @left <= cell.x < @right and @top <= cell.y < @bottom }
-
-// Returns the part that's on a smaller board, whose top left cell is at `corner`.
-fn Region.within(self, board: Area, corner: Cell) -> Region {
-  Region {
-    left: max(@left, corner.x),
-    top: max(@top, corner.y),
-    right: min(@right, corner.x + board.width),
-    bottom: min(@bottom, corner.y + board.height),
-  }
-}
-
-// Returns where a reply has to be, whatever the move.
-fn hopeful_region(board: Area, verdict: Verdict) -> Region {
-  whole = Region { left: 0, top: 0, right: board.width, bottom: board.height }
-  if verdict is :no_pairing(searched, corner) { whole.within(searched, corner) } else { whole }
-}
-
-// Returns the region's first free cell in reading order, or a cell below it if it has none.
-fn Region.first_free(self, board: Area) -> Cell {
-  claim @is_taken_before(board, result.x, result.y)
-
-  for y in @top..@bottom {
-    for x in @left..@right {
-      if board.has_free(Cell { x, y }) { return Cell { x, y } }
-    }
-  }
-
-  Cell { x: @left, y: @bottom }
-}
-
-spec fn Region.is_taken_before(self, board: Area, x: Int, y: Int) -> Bool {
-  every cell: Cell {
-    if @has(cell) and is_free(board, cell.x, cell.y) { (cell.y, cell.x) >= (y, x) }
-  }
-}
-
-// The position before the move, and what's known about it. The replies to each move start at
-// `first_hopeful`, as thousands of stones may come before that.
+// The position before the move, and what's known about it.
 type Start {
   all_shapes: [Shape],
   shapes: [Shape],  // those that the searches need
   board: Area,
   verdict: Verdict,
   threats: Threats,
-  first_hopeful: Cell,
+  replies: Replies,  // where a reply has to be, whatever the move
   last_free: Cell?,
 }
   claim @board.kind == :board, is_true(@verdict, @shapes, :exactly(@board))
   claim stand_for(@shapes, @all_shapes, :exactly(@board)), @threats.are_for(@all_shapes, @board)
-  claim hopeful_region(@board, @verdict).is_taken_before(@board, @first_hopeful.x, @first_hopeful.y)
+  claim suit_every_move(@replies, @shapes, @board)
   claim if @last_free is some(last) {
     every other: Cell { not is_legal(@board, last, other) }
   }
@@ -178,7 +138,7 @@ pub fn run(shapes: [Shape], board: Area, effort: Effort, show: fn(Cell, Answer))
     all_shapes: shapes,
     shapes: needed,
     board,
-    first_hopeful: hopeful_region(board, before.verdict).first_free(board),
+    replies: hopeful_replies(needed, board, before.verdict),
     verdict: take before.verdict,
     threats: Threats.new(shapes, board),
     last_free: last_free(board),
@@ -202,6 +162,23 @@ pub fn run(shapes: [Shape], board: Area, effort: Effort, show: fn(Cell, Answer))
   }
 
   tally
+}
+
+// Thousands of stones may come before the first reply, so they're skipped once for all the moves.
+fn hopeful_replies(shapes: [Shape], board: Area, verdict: Verdict) -> Replies {
+  proved require board.kind == :board, is_true(verdict, shapes, :exactly(board))
+  claim suit_every_move(result, shapes, board)
+
+  var hopeful = Replies.all(board)
+  if verdict is :no_pairing(searched, corner) {
+    hopeful.keep_within(searched, corner)
+    prove every move: Cell { miss_none(hopeful, shapes, board, move) } by {
+      ruling_out(shapes, board, move, searched, corner)
+    }
+  }
+
+  hopeful.skip_stones(board)
+  hopeful
 }
 
 // Returns none unless the board has just one free cell.
@@ -249,6 +226,9 @@ fn Budget.solve(edit self, shapes: [Shape], take board: Area, share: Int) -> Ver
   take answer.verdict
 }
 
+// How far one move has got: the replies that are left, and how many have failed in a row.
+data Progress { replies: Replies, streak: Int = 0 }
+
 fn Start.answer(self, move: Cell, edit budget: Budget) -> Answer {
   proved require is_free(@board, move.x, move.y)
   claim is_right(result, @all_shapes, @board, move)
@@ -276,65 +256,83 @@ fn Start.find_reply(self, move: Cell, edit budget: Budget) -> Answer {
     is_first(@shapes, @board, move, reply)
   }
 
-  proof if @verdict is :no_pairing(searched, corner) {
-    ruling_out(@shapes, @board, move, searched, corner)
-  }
+  var progress = Progress { replies: @replies }
+  while progress.replies.first_free(@board, move) is some(reply) {
+    // A reply that leaves a pairing is still ahead, unless some were passed over.
+    invariant @is_on_track(move, progress.replies, budget)
 
-  all = hopeful_region(@board, @verdict)
-  var hopeful = all, streak = 0
-  for y in @first_hopeful.y..all.bottom {
-    // A reply that leaves a pairing is still ahead in the region, unless it was passed over.
-    invariant @has_tried(move, hopeful, budget, all.left, y), all.contains(hopeful)
+    if @keeps_pairing(move, reply) { return :reply(reply) }
+    if @rule_out_group(move, reply, edit progress, edit budget) { continue }
 
-    if not hopeful.top <= y < hopeful.bottom { continue }
-    row = hopeful
-    var hopeless_end = 0
-    left = if y == @first_hopeful.y { max(row.left, @first_hopeful.x) } else { row.left }
-    for x in left..row.right {
-      invariant @has_tried(move, hopeful, budget, max(x, hopeless_end), y), row.contains(hopeful)
-
-      reply = Cell { x, y }
-      if x < hopeless_end or not hopeful.has(reply) { continue }
-      if reply == move or not @board.has_free(reply) { continue }
-      if @keeps_pairing(move, reply) { return :reply(reply) }
-
-      // After several replies have failed in a row, the next few probably will too.
-      end = min(x + 1 + streak / failures_per_extra_reply, hopeful.right)
-      if end > x + 1 {
-        if @are_hopeless(move, y, x, end, edit budget) {
-          (hopeless_end, streak) = (end, streak + end - x)
-          continue
-        }
-
-        streak /= failures_per_extra_reply
-      }
-
-      // This comes first, since even copying the board takes time if it has many stones.
-      if budget.next_share() < planning_overhead(@board.stones.all.size + 2) {
-        budget.passed_over += 1
-        return @give_up(move)
-      }
-
-      next = play(copy @board, move, reply)
-      match budget.solve(@shapes, next, budget.next_share()) {
-        :defended(defense) => {
-          proof finding(defense, @board, move, reply)
-          return :reply(reply)
-        }
-        :no_pairing(searched, corner) => {
-          proof ruling_out(@shapes, @board, move, searched, corner)
-          hopeful = hopeful.within(searched, corner)
-          streak += 1
-        }
-        :undecided => {
-          budget.passed_over += 1
-          streak = 0
-        }
-      }
+    // This comes before the search, since even copying the board takes time if it has many stones.
+    if budget.next_share() < planning_overhead(@board.stones.all.size + 2) {
+      return @give_up(move, edit budget)
     }
+
+    if @try_reply(move, reply, edit progress, edit budget) { return :reply(reply) }
   }
 
   if budget.passed_over == 0 { :no_reply } else { :undecided }
+}
+
+// Searches the position after the reply. Returns false, and drops the reply, if it finds no
+// pairing.
+fn Start.try_reply(
+  self,
+  move: Cell,
+  reply: Cell,
+  edit progress: Progress,
+  edit budget: Budget,
+) -> Bool {
+  proved require is_legal(@board, move, reply), @is_next(move, reply, progress.replies, budget)
+  claim if result {
+    leaves_pairing(@shapes, @board, move, reply) and budget.passed_over == old budget.passed_over
+  } else {
+    @is_on_track(move, progress.replies, budget)
+  }
+
+  match budget.solve(@shapes, play(copy @board, move, reply), budget.next_share()) {
+    :defended(defense) => {
+      proof finding(defense, @board, move, reply)
+      return true
+    }
+    :no_pairing(searched, corner) => {
+      proof ruling_out(@shapes, @board, move, searched, corner)
+      progress.replies.keep_within(searched, corner)
+      progress.streak += 1
+    }
+    :undecided => {
+      budget.passed_over += 1
+      progress.streak = 0
+    }
+  }
+
+  progress.replies.drop_through(reply)
+  false
+}
+
+// After several replies have failed in a row, the next few probably will too. Returns true if one
+// search has ruled out `first` and some that follow it in its row.
+fn Start.rule_out_group(
+  self,
+  move: Cell,
+  first: Cell,
+  edit progress: Progress,
+  edit budget: Budget,
+) -> Bool {
+  proved require is_free(@board, move.x, move.y), @is_next(move, first, progress.replies, budget)
+  claim @is_on_track(move, progress.replies, budget), budget.passed_over == old budget.passed_over
+
+  end = min(first.x + 1 + progress.streak / failures_per_extra_reply, progress.replies.right)
+  if end <= first.x + 1 { return false }
+  if not @are_hopeless(move, first.y, first.x, end, edit budget) {
+    progress.streak /= failures_per_extra_reply
+    return false
+  }
+
+  progress.replies.drop_through(Cell { x: end - 1, y: first.y })
+  progress.streak += end - first.x
+  true
 }
 
 // Gives the defender all of a row's free cells from `start` to `end`. If that leaves no pairing,
@@ -380,10 +378,11 @@ fn Start.keeps_pairing(self, move: Cell, reply: Cell) -> Bool {
 }
 
 // Passes over the replies that would need a search.
-fn Start.give_up(self, move: Cell) -> Answer {
+fn Start.give_up(self, move: Cell, edit budget: Budget) -> Answer {
   proved require is_free(@board, move.x, move.y)
   claim is_right(result, @shapes, @board, move)
 
+  budget.passed_over += 1
   :defended(defense) = @verdict else return :undecided
   partner = defense.pairing.partner(move) else panic("any reply would have kept the pairing")
   proof answering(defense, move, partner)

@@ -10,18 +10,25 @@ spec fn are_answered(shapes: [Shape], board: Area, x: Int, y: Int) -> Bool {
   }
 }
 
-spec fn Region.contains(self, other: Region) -> Bool {
-  @left <= other.left and @top <= other.top and other.right <= @right and other.bottom <= @bottom
+// Each reply that leaves a pairing is among the hopeful ones.
+spec fn miss_none(hopeful: Replies, shapes: [Shape], board: Area, move: Cell) -> Bool {
+  every reply: Cell {
+    if leaves_pairing(shapes, board, move, reply) { hopeful.has(reply) }
+  }
 }
 
-// Any reply that leaves a pairing is in the region. It's not before x,y, unless some were passed
-// over.
-spec fn Start.has_tried(self, move: Cell, hopeful: Region, budget: Budget, x: Int, y: Int) -> Bool {
-  every reply: Cell {
-    if leaves_pairing(@shapes, @board, move, reply) {
-      hopeful.has(reply) and (budget.passed_over > 0 or (reply.y, reply.x) >= (y, x))
-    }
-  }
+spec fn suit_every_move(hopeful: Replies, shapes: [Shape], board: Area) -> Bool {
+  every move: Cell { miss_none(hopeful, shapes, board, move) }
+}
+
+spec fn Start.is_on_track(self, move: Cell, hopeful: Replies, budget: Budget) -> Bool {
+  budget.passed_over > 0 or miss_none(hopeful, @shapes, @board, move)
+}
+
+// The same, and no reply before this one is left to try.
+spec fn Start.is_next(self, move: Cell, reply: Cell, hopeful: Replies, budget: Budget) -> Bool {
+  @is_on_track(move, hopeful, budget)
+    and (budget.passed_over > 0 or is_first(@shapes, @board, move, reply))
 }
 
 // Returns the pair in a placement that still wins after the reply.
