@@ -9,7 +9,8 @@ import ./denial { defends, has_no_pairing }
 import ./masks { Word, is_in, is_set }
 import ./outcome { Outcome, Report }
 import ./pair_masks { Pair, PairMasks }
-import ./symmetry { Symmetry, is_symmetry, mirror_defends }
+import ./search_mirrors { Mirrors, fixes, tests_per_image }
+import ./symmetry { Symmetry, mirror_defends }
 import ./fast_set { FastSet }
 import ./work { Work }
 
@@ -18,10 +19,8 @@ part proofs/search, proofs/search_choices, proofs/search_prices
 // A placement's weight is this, divided by the square of its number of live pairs.
 const weight_scale = 1 << 20
 
-const tests_per_image = 16
-
 // A pair that was taken by choice, and the marks that undo it and all that followed.
-type Choice { pair: Pair, taken_count: Size, open_count: Size, live_mark: Size }
+pub type Choice { pub readonly pair: Pair, taken_count: Size, open_count: Size, live_mark: Size }
 
 // A placement, and how many live pairs it had at the last survey.
 data Open { placement: u32, options: u32 }
@@ -44,11 +43,7 @@ type Search {
   gains: List<Int>,  // for each pair's slot, the weight of the open placements that it spoils
   offers: List<Offer> = [],
   lots: List<Lot>,  // for each cell
-
-  // The first symmetry_counts[n] of these leave each of the first n choices where it is. Both lists
-  // are only filled in as the search backs up.
-  symmetries: List<Symmetry> = [],
-  symmetry_counts: List<Size> = [],
+  mirrors: Mirrors = Mirrors.new(),
 
   // An area is tight if a plain count shows that some cell can't be left out. Placements then keep
   // equal weights, as others would loosen that count.
@@ -571,11 +566,11 @@ fn Search.back_up(edit self) -> Bool {
 
   // These symmetries keep the choices, and so also the pairs that earlier failures ruled out. If an
   // image of the pair led to a pairing, the pair itself would have.
-  count = @count_symmetries()
+  count = @mirrors.sort_out(@table, @choices, edit @tests)
   if count > 1 {
     for at in 0..count {
-      image = @table.image(choice.pair, @symmetries[at])
-      proof mirroring(@table, @choices, @symmetries[at], choice.pair, image)
+      image = @table.image(choice.pair, @mirrors.symmetries[at])
+      proof mirroring(@table, @choices, @mirrors.symmetries[at], choice.pair, image)
       @rule_out(image)
     }
 
@@ -592,41 +587,4 @@ inline fn Search.rule_out(edit self, pair: Pair) {
 
   @live.remove_word(@table.bit_of(pair))
   proof excluding(old self, self, pair)
-}
-
-// Moves the symmetries that keep every choice to the front, and returns how many there are.
-fn Search.count_symmetries(edit self) -> Size {
-  proved require are_sorted_out(@table, @symmetries, @symmetry_counts, @choices)
-  claim @has_symmetries()
-  claim if result > 1 {
-    result <= @symmetries.size
-      and every i in 0..result { fixes(@table, @symmetries[i], @choices, @choices.size) }
-  }
-
-  if @symmetry_counts.is_empty() {
-    @symmetries = symmetry.all(@table.shapes, @table.area)
-    @symmetry_counts.push(@symmetries.size)
-  }
-
-  @symmetry_counts.truncate(@choices.size + 1)
-  for depth in @symmetry_counts.size - 1..@choices.size {
-    invariant @has_symmetries(), @symmetry_counts.size == depth + 1
-
-    (pair, before) = (@choices[depth].pair, @symmetry_counts[depth])
-    if before == 1 { return 1 }
-    var count = 0
-    for at in 0..before {
-      invariant @has_symmetries(), count <= at
-      invariant every i in 0..count { fixes(@table, @symmetries[i], @choices, depth + 1) }
-
-      if @table.image(pair, @symmetries[at]) != pair { continue }
-      @symmetries.swap(count, at)
-      count += 1
-    }
-
-    @symmetry_counts.push(count)
-    @tests += before * tests_per_image
-  }
-
-  @symmetry_counts[@choices.size]
 }

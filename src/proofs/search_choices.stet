@@ -61,32 +61,7 @@ spec fn Search.has_marks(self) -> Bool {
     }
 }
 
-// The symmetry leaves each of the first `depth` choices where it is.
-spec fn fixes(table: PairMasks, symmetry: Symmetry, choices: [Choice], depth: Int) -> Bool {
-  is_symmetry(table.shapes, table.area, symmetry) and every i, choice in choices {
-    if i < depth { table.is_image(choice.pair, symmetry, choice.pair) }
-  }
-}
-
-spec fn are_sorted_out(
-  table: PairMasks,
-  symmetries: [Symmetry],
-  counts: [Size],
-  choices: [Choice],
-) -> Bool {
-  (every j in 0..counts.size, i in 0..j { counts[i] >= counts[j] })
-    and every depth, count in counts {
-      count <= symmetries.size
-        and every i in 0..count { fixes(table, symmetries[i], choices, depth) }
-    }
-}
-
-spec fn Search.has_symmetries(self) -> Bool {
-  @symmetry_counts.size <= @choices.size + 1
-    and are_sorted_out(@table, @symmetries, @symmetry_counts, @choices)
-}
-
-spec fn Search.can_back_up(self) -> Bool { @has_marks() and @has_symmetries() }
+spec fn Search.can_back_up(self) -> Bool { @has_marks() and @mirrors.are_current(@table, @choices) }
 
 // This holds before each step of the search.
 spec fn Search.is_sound(self) -> Bool { @can_back_up() and @admits_followers() }
@@ -178,7 +153,7 @@ proof fn restoring(before: Search, after: Search) {
 
   claim after.has_marks(), after.admits_followers()
   claim is_excluded(after.table, after.choices, before.choices[after.choices.size].pair)
-  claim are_sorted_out(after.table, before.symmetries, before.symmetry_counts, after.choices)
+  claim before.mirrors.are_sorted_out(after.table, after.choices)
 
   prove every depth in 0..after.choices.size {
     can_undo(after.table, after.choices, after.placements, after.live, depth)
