@@ -1,8 +1,9 @@
 // A complete search for disjoint pairs that spoil every placement in one area.
 //
 // It takes the pair that does the most for the placements that have the fewest pairs left. If that
-// leads nowhere, it backs up and rules the pair out, along with its mirror images. A bound on what
-// the free cells could still spoil ends most hopeless lines early.
+// leads nowhere, it backs up and rules the pair out, along with its mirror images
+// (search_mirrors.stet). A bound on what the free cells could still spoil ends most hopeless lines
+// early (search_prices.stet).
 import ./proofs/counting
 import ./defense { Pairing }
 import ./denial { defends, has_no_pairing }
@@ -10,27 +11,23 @@ import ./masks { Word, is_in, is_set }
 import ./outcome { Outcome, Report }
 import ./pair_masks { Pair, PairMasks }
 import ./search_mirrors { Mirrors, fixes, tests_per_image }
+import ./search_prices { Open, Prices, is_within_reach, row }
 import ./symmetry { Symmetry, mirror_defends }
 import ./fast_set { FastSet }
 import ./work { Work }
 
-part proofs/search, proofs/search_choices, proofs/search_prices
-
-// A placement's weight is this, divided by the square of its number of live pairs.
-const weight_scale = 1 << 20
+part proofs/search, proofs/search_choices
 
 // A pair that was taken by choice, and the marks that undo it and all that followed.
 pub type Choice { pub readonly pair: Pair, taken_count: Size, open_count: Size, live_mark: Size }
 
-// A placement, and how many live pairs it had at the last survey.
-data Open { placement: u32, options: u32 }
-
-// A live pair, and twice the weight of the open placements that it spoils.
-data Offer { pair: Pair, second: u32, worth: Int }
-
-// The two cells of every live pair cost at least its worth. `floor` is what that asks of a cell
-// while the prices are lowered, and its offers end at `offers_end`.
-data Lot { price: Int = 0, floor: Int = 0, offers_end: Size = 0 }
+// An area is tight if the first pricing, which is a plain count, shows that some cell can't be left
+// out. Placements then keep equal weights, as others would loosen that count.
+table Tightness | weighs_evenly: Bool | branches_on_scarcest: Bool {
+  unknown       | true                | false
+  tight         | true                | true
+  loose         | false               | false
+}
 
 type Search {
   table: read PairMasks,
@@ -40,14 +37,9 @@ type Search {
   taken: List<Pair> = [],
   taken_bits: List<u64>,  // the same, as a mask
   choices: List<Choice> = [],
-  gains: List<Int>,  // for each pair's slot, the weight of the open placements that it spoils
-  offers: List<Offer> = [],
-  lots: List<Lot>,  // for each cell
+  prices: Prices,
   mirrors: Mirrors = Mirrors.new(),
-
-  // An area is tight if a plain count shows that some cell can't be left out. Placements then keep
-  // equal weights, as others would loosen that count.
-  is_tight: Bool? = none,
+  tightness: Tightness = :unknown,
   tests: Int = 0,
 }
 
@@ -62,8 +54,7 @@ pub fn run(table: PairMasks, effort: Int) -> Report {
     open_count: count,
     live: FastSet.of(table.useful),
     taken_bits: List.filled(table.useful.size, u64(0)),
-    gains: List.filled(table.seconds.size, 0),
-    lots: List.filled(table.area.cell_count(), Lot {}),
+    prices: Prices.new(table),
   }
 
   proof starting(search)
@@ -203,9 +194,8 @@ fn Search.first_live_pair(self, mask: [Word]) -> Pair? {
   none
 }
 
-// Taken pairs share no cell, so together they're worth at most the sum of the cells' prices.
-// Returns false if that's too little. Otherwise it rules out each pair that would waste more than
-// there is to spare, and then takes a pair.
+// Returns false if the cells' prices come to too little. Otherwise it rules out each pair that
+// would waste more than there is to spare, and then takes a pair.
 fn Search.prune_and_choose(edit self) -> Bool {
   proved require @is_sound(), @is_surveyed()
   claim if result { @is_sound() } else { @can_back_up() and is_refuted(@table, @choices) }
@@ -213,10 +203,12 @@ fn Search.prune_and_choose(edit self) -> Bool {
   spare = @price_cells()
   proof continuing(old self, self)
   if spare < 0 { return false }
-  if @is_tight is none { @is_tight = @lots.any(lot => lot.price > spare) }
+  if @tightness == :unknown {
+    @tightness = if @prices.has_dear_cell(spare) { :tight } else { :loose }
+  }
 
   spec priced = self
-  has_dropped = @drop_wasteful_offers(spare)
+  has_dropped = @prices.drop_wasteful_offers(@table, spare, edit @live)
   proof dropping(priced, self, spare)
   if has_dropped {
     before = @taken.size
@@ -225,10 +217,10 @@ fn Search.prune_and_choose(edit self) -> Bool {
     if @taken.size != before { return true }
   }
 
-  pair = if @is_tight == true {
+  pair = if @tightness.branches_on_scarcest {
     @scarcest_pair(spare) else return false
   } else {
-    @best_pair(_ => true)
+    @prices.best_pair(_ => true)
   }
 
   @choose(pair)
@@ -252,266 +244,38 @@ inline fn Search.choose(edit self, pair: Pair) {
   proof continuing(chosen, self)
 }
 
-// Returns how far the prices come to more than the open placements need.
+// Returns how much the prices leave to spare.
 inline fn Search.price_cells(edit self) -> Int {
-  proved require @is_surveyed(), @lots.size == @table.area.cell_count()
-  claim @continues(old self), @loses_nothing(old self), @lots.size == old @lots.size
+  proved require @is_surveyed(), @open_count <= @placements.size, @prices.are_for(@table)
+  claim @continues(old self), @loses_nothing(old self), @prices.are_for(@table)
   claim every pairing: Pairing {
-    if (old self).admits(pairing) { @is_bounded(pairing, result) }
+    if (old self).admits(pairing) { @prices.bound(@table, pairing, result) }
   }
 
-  needed = @weigh_placements()
-  @collect_offers()
-  spare = @lower_prices() - 2 * needed
-  prove every pairing: Pairing {
-    if (old self).admits(pairing) { @admits(pairing) and @is_bounded(pairing, spare) }
-  } by {
-    pricing(old self, self, pairing, needed)
-  }
-
+  opens = @placements[..@open_count]
+  spare = @prices.update(@table, opens, @tightness.weighs_evenly, edit @live, edit @tests)
+  proof reaching(old self)
+  proof reaching(self)
   spare
-}
-
-// Returns the total weight. Dead pairs get gains too, which is quicker than skipping them.
-simd fn Search.weigh_placements(edit self) -> Int {
-  require @open_count <= @placements.size
-  claim result == @placements[..@open_count].sum(open => weight_of(open, @is_tight != false))
-  claim are_weighed(@gains, @table, @placements[..@open_count], @is_tight != false)
-
-  edit gains = @gains[..]
-  gains.fill(0)
-  (per_word, is_even) = (@table.steps.per_word, @is_tight != false)
-  var total = 0, tests = gains.size / 8
-  spec opens = @placements[..@open_count]
-  for at, open in @placements[..@open_count] {
-    invariant are_weighed(gains, @table, opens[..at], is_even)
-
-    weight = if is_even { 1 } else { 1 + Int(weight_scale / open.options / open.options) }
-    total += weight
-    tests += add_weight(edit gains, @table.inside.mask(open.placement), per_word, weight)
-  }
-
-  @tests += tests
-  total
-}
-
-// Adds to the gain of each pair in the mask, and returns how many there are.
-inline fn add_weight(edit gains: [Int], mask: [Word], per_word: Size, weight: Int) -> Int {
-  proved require weight >= 0
-  claim have_gained(old gains, gains, mask, per_word, weight)
-
-  var count = 0
-  for at, word in mask {
-    invariant have_gained(old gains, gains, mask[..at], per_word, weight)
-
-    spec before = gains
-    var remaining = word.bits
-    start = Int(word.at) * per_word
-    count += remaining.count_ones()
-    while remaining != 0 {
-      invariant every slot, gain in gains { gain >= before[slot] }
-      invariant every bit in 0..64 {
-        if masks.has_bit(word.bits, bit) and not masks.has_bit(remaining, bit) {
-          start + bit < gains.size and gains[start + bit] >= before[start + bit] + weight
-        }
-      }
-
-      proof masks.lowest_bit(remaining)
-      gains[start + remaining.trailing_zeros()] += weight
-      remaining &= remaining - 1
-    }
-  }
-
-  count
-}
-
-// Lists the live pairs that spoil something, and prices each cell at its best pair's gain.
-simd fn Search.collect_offers(edit self) {
-  claim @has_collected(old self, @lots.size)
-  claim @has_offered(old @live, 64 * (@lots.size * @table.steps.words_per_cell))
-  claim every offer in @offers { offer.pair.first < @lots.size }
-
-  @offers.clear()
-  @lots.fill(Lot {})
-  steps = @table.steps
-  for first in 0..@lots.size {
-    var price = @lots[first].price
-    for part in 0..steps.words_per_cell {
-      invariant @has_offered(old @live, 64 * (first * steps.words_per_cell + part))
-
-      at = u32(first * steps.words_per_cell + part)
-      var remaining = @live.within(Word { at, bits: u64.max_value() }), useless: u64 = 0
-      spec var next = 0
-
-      while remaining != 0 {
-        invariant @has_collected(old self, first), @has_offered(old @live, 64 * at + next)
-        invariant @is_live_from(at, next, remaining), @are_useless(at, useless)
-
-        proof masks.lowest_bit(remaining)
-        bit = remaining.trailing_zeros()
-        remaining &= remaining - 1
-        slot = Int(at) * steps.per_word + bit
-        (gain, second) = (@gains[slot], @table.seconds[slot])
-        prove gain == gain_at(@gains, steps.per_word, 64 * at + bit)
-        prove @has_offered(old @live, 64 * at + bit)
-        spec next = bit + 1
-        if gain == 0 {
-          useless |= u64(1) << bit
-          continue
-        }
-
-        price = max(price, gain)
-        @lots[second].price = max(@lots[second].price, gain)
-        pair = Pair { first: u32(first), step: u32(64 * part + bit) }
-        prove steps.bit(pair) == 64 * at + bit
-        proof pair_masks.second_at(@table, pair, slot)
-        @offers.push(Offer { pair, second, worth: 2 * gain })
-      }
-
-      @live.remove_word(Word { at, bits: useless })
-    }
-
-    @lots[first].price = price
-    @lots[first].offers_end = @offers.size
-  }
-
-  @tests += @offers.size + @lots.size
-}
-
-// Lowers each price in turn, as far as its pairs allow, and returns their sum.
-fn Search.lower_prices(edit self) -> Int {
-  proved require are_grouped(@offers, @lots, @lots.size), every lot in @lots { lot.floor == 0 }
-  proved require every offer in @offers { offer.pair.first < @lots.size }
-  claim result == @lots.sum(lot => lot.price), every lot in @lots { lot.price >= 0 }
-  claim @lots.size == old @lots.size
-
-  // No pair is worth more than its two cells cost.
-  claim every offer in @offers {
-    offer.second == offer.pair.first or (offer.second < @lots.size and waste(@lots, offer) >= 0)
-  }
-
-  edit lots = @lots[..]
-  if @table.area.kind == :patch {
-    // A pair that wraps around has its second cell's turn first.
-    for offer in @offers {
-      if offer.second > offer.pair.first { continue }
-      asked = offer.worth - lots[offer.pair.first].price
-      lots[offer.second].floor = max(lots[offer.second].floor, asked)
-    }
-  }
-
-  var total = 0, start = 0
-  for cell in 0..lots.size {
-    invariant every i, lot in lots {
-      lot.offers_end == (old @lots)[i].offers_end and lot.floor >= 0
-    }
-
-    invariant start == start_of(old @lots, cell), total == lots[..cell].sum(lot => lot.price)
-    invariant every i in 0..cell { lots[i].price >= 0 }
-    invariant every offer in @offers {
-      if offer.pair.first < cell { is_paid_for(lots, offer, cell) }
-    }
-
-    offers = @offers[start..lots[cell].offers_end]
-
-    start = lots[cell].offers_end
-    var price = lots[cell].floor
-    for at, offer in offers {
-      invariant price >= lots[cell].floor
-      invariant every done in offers[..at] {
-        done.second < lots.size and price >= done.worth - lots[done.second].price
-      }
-
-      price = max(price, offer.worth - lots[offer.second].price)
-    }
-
-    spec before = lots
-    for at, offer in offers {
-      invariant only_floors_rose(before, lots)
-      invariant every done in offers[..at] { lots[done.second].floor >= done.worth - price }
-
-      lots[offer.second].floor = max(lots[offer.second].floor, offer.worth - price)
-    }
-
-    lots[cell].price = price
-    prove lots[..cell].sum(lot => lot.price) == before[..cell].sum(lot => lot.price)
-    total += price
-  }
-
-  @tests += @offers.size
-  total
-}
-
-// Returns false if there were none.
-fn Search.drop_wasteful_offers(edit self, spare: Int) -> Bool {
-  claim @live.remembers(old @live), @keeps_thrifty(old @live, old @offers, spare)
-  claim every offer in old @offers { waste(@lots, offer) > spare or @offers.has(offer) }
-
-  var kept = 0
-  for at in 0..@offers.size {
-    invariant kept <= at,
-      @offers.size == old @offers.size,
-      every i in at..@offers.size { @offers[i] == (old @offers)[i] }
-
-    offer = @offers[at]
-    if @lots[offer.pair.first].price + @lots[offer.second].price - offer.worth > spare {
-      @live.remove_word(@table.bit_of(offer.pair))
-    } else {
-      @offers[kept] = offer
-      kept += 1
-    }
-  }
-
-  has_dropped = kept < @offers.size
-  @offers.truncate(kept)
-  has_dropped
 }
 
 // Returns the best pair for the placement that has the fewest, or for a cell that has fewer still
 // and costs too much to leave out. Returns none if such a cell has no pair.
 fn Search.scarcest_pair(self, spare: Int) -> Pair? {
   proved require @is_surveyed()
-  claim if result is none {
-    any cell, lot in @lots {
-      lot.price > spare and not @offers.any(offer => offer.touches(cell))
-    }
-  }
-
-  var counts = List.filled(@lots.size, u32(0))
-  for at, offer in @offers {
-    invariant every cell, count in counts {
-      count > 0 or not @offers[..at].any(done => done.touches(cell))
-    }
-
-    counts[offer.pair.first] += 1
-    counts[offer.second] += 1
-  }
+  claim if result is none { not @prices.serve_dear_cells(spare) }
 
   open = @placements[..@open_count].min_by(open => open.options) else panic("one is open")
-  var scarcest: Size? = none, fewest = open.options
-  for cell, count in counts {
-    if count < fewest and @lots[cell].price > spare { (scarcest, fewest) = (cell, count) }
-  }
-
-  if fewest == 0 { return none }
-  if scarcest is some(cell) {
-    return @best_pair(offer => offer.pair.first == cell or offer.second == cell)
+  if @prices.scarcest_dear_cell(spare, fewer_than: open.options) is some((cell, count)) {
+    if count == 0 { return none }
+    return @prices.best_pair(offer => offer.pair.first == cell or offer.second == cell)
   }
 
   mask = @table.inside.mask(open.placement)
-  @best_pair(offer => {
+  @prices.best_pair(offer => {
     bit = @table.bit_of(offer.pair)
     mask.any(word => word.at == bit.at and word.bits & bit.bits != 0)
   })
-}
-
-inline fn Search.best_pair(self, is_wanted: fn(Offer) -> Bool) -> Pair {
-  var best: Pair? = none, most = 0
-  for offer in @offers {
-    if offer.worth > most and is_wanted(offer) { (best, most) = (offer.pair, offer.worth) }
-  }
-
-  best else panic("what's branched on has a live pair")
 }
 
 fn Search.take_pair(edit self, pair: Pair) {

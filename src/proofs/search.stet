@@ -1,10 +1,6 @@
 // Why the complete search never loses sight of a pairing.
 part of search
 
-spec fn row(table: PairMasks, open: Open) -> [Word] {
-  table.inside.rows().get(open.placement) else []
-}
-
 // Says whether one of the first `count` placements contains the pair.
 spec fn is_wanted(table: PairMasks, placements: [Open], count: Int, pair: Pair) -> Bool {
   any i, open in placements { i < count and is_in(row(table, open), table.steps.bit(pair)) }
@@ -56,6 +52,15 @@ spec fn Search.is_unspoiled(self, open: Open) -> Bool {
 spec fn Search.is_surveyed(self) -> Bool {
   every i, open in @placements {
     if i < @open_count { @is_unspoiled(open) }
+  }
+}
+
+// After a survey, no open placement has a taken pair, so only the live ones count.
+proof fn reaching(search: Search) {
+  require search.is_surveyed(), search.open_count <= search.placements.size
+  claim every pairing: Pairing {
+    search.admits(pairing)
+      == is_within_reach(pairing, search.table, search.placements[..search.open_count], search.live)
   }
 }
 

@@ -48,7 +48,7 @@ spec fn can_undo(
 
 spec fn Search.has_marks(self) -> Bool {
   @open_count <= @placements.size
-    and @lots.size == @table.area.width * @table.area.height
+    and @prices.are_for(@table)
     and (every j in 0..@choices.size, i in 0..j {
       @choices[i].live_mark <= @choices[j].live_mark
         and @choices[i].open_count >= @choices[j].open_count
@@ -77,7 +77,7 @@ proof fn starting(search: Search) {
 
 proof fn continuing(before: Search, after: Search) {
   require before.has_marks(), after.continues(before), identical(after.table, before.table)
-  require after.choices == before.choices, after.lots.size == before.lots.size
+  require after.choices == before.choices, after.prices.are_for(after.table)
   claim after.has_marks()
 
   prove every depth, choice in after.choices {
@@ -95,22 +95,16 @@ proof fn continuing(before: Search, after: Search) {
 proof fn dropping(before: Search, after: Search, spare: Int) {
   require before.has_marks(),
     after.live.remembers(before.live),
-    after.keeps_thrifty(before.live, before.offers, spare)
-  require identical(after, Search { ..before, live: after.live, offers: after.offers })
-  require every offer in before.offers {
-    waste(before.lots, offer) > spare or after.offers.has(offer)
-  }
-
+    after.prices.keep_thrifty(before.prices, before.table, before.live, after.live, spare)
+  require identical(after, Search { ..before, live: after.live, prices: after.prices })
   require every pairing: Pairing {
     if follows(pairing, before.table, before.choices) {
-      before.admits(pairing) and before.is_bounded(pairing, spare)
+      before.admits(pairing) and before.prices.bound(before.table, pairing, spare)
     }
   }
 
   claim after.has_marks(), after.admits_followers()
-  claim is_refuted(after.table, after.choices) or every cell, lot in after.lots {
-    lot.price <= spare or after.offers.any(offer => offer.touches(cell))
-  }
+  claim is_refuted(after.table, after.choices) or after.prices.serve_dear_cells(spare)
 
   continuing(before, after)
 }
@@ -139,7 +133,7 @@ proof fn restoring(before: Search, after: Search) {
   require before.can_back_up(), is_refuted(before.table, before.choices), before.choices.size > 0
   require identical(after.table, before.table),
     after.placements == before.placements,
-    after.lots == before.lots
+    after.prices == before.prices
   require after.choices == before.choices[..before.choices.size - 1]
   require after.open_count == before.choices[after.choices.size].open_count
   require after.live.mark() == before.choices[after.choices.size].live_mark

@@ -1,6 +1,6 @@
 // Why the complete search's prices only end lines that are hopeless, and only drop pairs that no
 // pairing uses.
-part of search
+part of search_prices
 
 spec fn weight_of(open: Open, is_even: Bool) -> Int {
   claim result > 0
@@ -27,9 +27,9 @@ spec fn have_gained(before: [Int], after: [Int], mask: [Word], per_word: Int, we
   }
 }
 
-spec fn Search.keeps_useful(self, before: FastSet) -> Bool {
+spec fn Prices.keeps_useful(self, table: PairMasks, before: FastSet, live: FastSet) -> Bool {
   every bit: Int {
-    @live.has(bit) or not before.has(bit) or gain_at(@gains, @table.steps.per_word, bit) == 0
+    live.has(bit) or not before.has(bit) or gain_at(@gains, table.steps.per_word, bit) == 0
   }
 }
 
@@ -42,10 +42,10 @@ spec fn is_offer(table: PairMasks, gains: [Int], offer: Offer) -> Bool {
 }
 
 // There's one offer for each pair before `end` that was live, and has a gain.
-spec fn Search.has_offered(self, before: FastSet, end: Int) -> Bool {
-  steps = @table.steps
+spec fn Prices.has_offered(self, table: PairMasks, before: FastSet, end: Int) -> Bool {
+  steps = table.steps
   (every offer in @offers {
-    is_offer(@table, @gains, offer) and steps.bit(offer.pair) < end
+    is_offer(table, @gains, offer) and steps.bit(offer.pair) < end
   })
     and @offers.all_distinct(offer => offer.pair)
     and every bit: Int {
@@ -69,10 +69,16 @@ spec fn are_grouped(offers: [Offer], lots: [Lot], count: Int) -> Bool {
 }
 
 // The offers of the cells before `first` are in place, and any others are its own.
-spec fn Search.has_collected(self, start: Search, first: Int) -> Bool {
-  @live.remembers(start.live)
-    and @keeps_useful(start.live)
-    and @lots.size == start.lots.size
+spec fn Prices.has_collected(
+  self,
+  table: PairMasks,
+  before: FastSet,
+  live: FastSet,
+  first: Int,
+) -> Bool {
+  live.remembers(before)
+    and @keeps_useful(table, before, live)
+    and @are_for(table)
     and (every lot in @lots { lot.floor == 0 })
     and are_grouped(@offers, @lots, first)
     and @offers.size >= start_of(@lots, first)
@@ -82,15 +88,15 @@ spec fn Search.has_collected(self, start: Search, first: Int) -> Bool {
 }
 
 // These are the live bits of one word, from `next` on.
-spec fn Search.is_live_from(self, at: Int, next: Int, bits: u64) -> Bool {
+spec fn is_live_from(live: FastSet, at: Int, next: Int, bits: u64) -> Bool {
   0 <= next <= 64 and every bit in 0..64 {
-    masks.has_bit(bits, bit) == (bit >= next and @live.has(64 * at + bit))
+    masks.has_bit(bits, bit) == (bit >= next and live.has(64 * at + bit))
   }
 }
 
-spec fn Search.are_useless(self, at: Int, bits: u64) -> Bool {
+spec fn Prices.are_useless(self, table: PairMasks, at: Int, bits: u64) -> Bool {
   every bit in 0..64 {
-    if masks.has_bit(bits, bit) { gain_at(@gains, @table.steps.per_word, 64 * at + bit) == 0 }
+    if masks.has_bit(bits, bit) { gain_at(@gains, table.steps.per_word, 64 * at + bit) == 0 }
   }
 }
 
@@ -121,99 +127,105 @@ spec fn is_paid_for(lots: [Lot], offer: Offer, next: Int) -> Bool {
 
 spec fn Offer.touches(self, cell: Int) -> Bool { @pair.first == cell or @second == cell }
 
-spec fn Search.keeps_thrifty(self, before: FastSet, offers: [Offer], spare: Int) -> Bool {
-  every bit: Int {
-    @live.has(bit) or not before.has(bit) or any offer in offers {
-      @table.steps.bit(offer.pair) == bit and waste(@lots, offer) > spare
-    }
+// The gains and the offers are those of the open placements, and of the pairs that were live.
+spec fn Prices.are_fresh(
+  self,
+  table: PairMasks,
+  opens: [Open],
+  is_even: Bool,
+  before: FastSet,
+  live: FastSet,
+) -> Bool {
+  @are_for(table)
+    and (every open in opens { open.placement < table.inside.rows().size })
+    and are_weighed(@gains, table, opens, is_even)
+    and @keeps_useful(table, before, live)
+    and @has_offered(table, before, 64 * (@lots.size * table.steps.words_per_cell))
+}
+
+// No price is negative, and no pair is worth more than its two cells cost.
+spec fn Prices.cover_offers(self) -> Bool {
+  (every lot in @lots { lot.price >= 0 }) and every offer in @offers {
+    offer.second == offer.pair.first or (offer.second < @lots.size and waste(@lots, offer) >= 0)
   }
 }
 
-// None of the pairing's pairs wastes more than there is to spare, and nor does a cell that's left
-// out.
-spec fn Search.is_bounded(self, pairing: Pairing, spare: Int) -> Bool {
-  steps = @table.steps
-  spare >= 0
-    and (every offer in @offers {
-      waste(@lots, offer) <= spare or not any pair: Pair {
-        steps.is_used(pair, pairing) and steps.bit(pair) == steps.bit(offer.pair)
-      }
-    })
-    and every cell, lot in @lots {
-      lot.price <= spare
-        or any offer in @offers { offer.touches(cell) and waste(@lots, offer) <= spare }
-    }
+spec fn Prices.spare_over(self, opens: [Open], is_even: Bool) -> Int {
+  @lots.sum(lot => lot.price) - 2 * opens.sum(open => weight_of(open, is_even))
 }
 
 // Each pair that the pairing has in an open placement has a gain, so it's still live, and on offer.
-proof fn offering(before: Search, after: Search, pairing: Pairing, open: Open, pair: Pair) {
-  require is_priced(before, after),
-    before.admits(pairing),
-    before.placements[..before.open_count].has(open)
-  require before.table.steps.is_used(pair, pairing),
-    is_in(row(before.table, open), before.table.steps.bit(pair))
-  claim after.can_use(pair), any offer in after.offers { offer.pair == pair }
+proof fn offering(
+  prices: Prices,
+  table: PairMasks,
+  opens: [Open],
+  is_even: Bool,
+  before: FastSet,
+  live: FastSet,
+  open: Open,
+  pair: Pair,
+) {
+  require prices.are_fresh(table, opens, is_even, before, live), opens.has(open)
+  require table.steps.is_pair(pair, table.area), before.has(table.steps.bit(pair))
+  require is_in(row(table, open), table.steps.bit(pair))
+  claim live.has(table.steps.bit(pair)), any offer in prices.offers { offer.pair == pair }
 
-  (table, bit, is_even) = (before.table, before.table.steps.bit(pair), before.is_tight != false)
-  prove before.placements[..before.open_count].sum(other => if is_in(row(table, other), bit) {
+  bit = table.steps.bit(pair)
+  prove opens.sum(other => if is_in(row(table, other), bit) {
     weight_of(other, is_even)
   } else {
     0
   }) > 0
 
-  offer = after.offers.first_where(offer => table.steps.bit(offer.pair) == bit) else never
+  offer = prices.offers.first_where(offer => table.steps.bit(offer.pair) == bit) else never
   pair_masks.bits_differ(table.steps, offer.pair, pair)
 }
 
-spec fn is_priced(before: Search, after: Search) -> Bool {
-  table = before.table
-  identical(after, Search {
-    ..before,
-    live: after.live,
-    gains: after.gains,
-    offers: after.offers,
-    lots: after.lots,
-    tests: after.tests,
-  })
-    and before.open_count <= before.placements.size
-    and before.is_surveyed()
-    and after.lots.size == table.area.width * table.area.height
-    and are_weighed(
-      after.gains,
-      table,
-      before.placements[..before.open_count],
-      before.is_tight != false,
-    )
-    and after.keeps_useful(before.live)
-    and after.has_offered(before.live, 64 * (after.lots.size * table.steps.words_per_cell))
+proof fn bounding_all(
+  prices: Prices,
+  table: PairMasks,
+  opens: [Open],
+  is_even: Bool,
+  before: FastSet,
+  live: FastSet,
+) {
+  require prices.are_fresh(table, opens, is_even, before, live), prices.cover_offers()
+  claim every pairing: Pairing {
+    if is_within_reach(pairing, table, opens, before) {
+      is_within_reach(pairing, table, opens, live)
+        and prices.bound(table, pairing, prices.spare_over(opens, is_even))
+    }
+  } by {
+    bounding(prices, table, opens, is_even, before, live, pairing)
+  }
 }
 
-proof fn pricing(before: Search, after: Search, pairing: Pairing, needed: Int) {
-  require is_priced(before, after), before.admits(pairing)
-  require needed
-    == before.placements[..before.open_count].sum(open => weight_of(open, before.is_tight != false))
-  require every lot in after.lots { lot.price >= 0 }
-  require every offer in after.offers {
-    offer.second == offer.pair.first or waste(after.lots, offer) >= 0
-  }
+proof fn bounding(
+  prices: Prices,
+  table: PairMasks,
+  opens: [Open],
+  is_even: Bool,
+  before: FastSet,
+  live: FastSet,
+  pairing: Pairing,
+) {
+  require prices.are_fresh(table, opens, is_even, before, live), prices.cover_offers()
+  require is_within_reach(pairing, table, opens, before)
+  claim is_within_reach(pairing, table, opens, live)
+  claim prices.bound(table, pairing, prices.spare_over(opens, is_even))
 
-  claim after.admits(pairing),
-    after.is_bounded(pairing, after.lots.sum(lot => lot.price) - 2 * needed)
-
-  (table, steps, opens) = (before.table, before.table.steps, before.placements[..before.open_count])
+  (steps, needed) = (table.steps, opens.sum(open => weight_of(open, is_even)))
   prove every open: Open, pair: Pair {
     if opens.has(open)
         and steps.is_used(pair, pairing)
         and is_in(row(table, open), steps.bit(pair)) {
-      after.can_use(pair) and any offer in after.offers { offer.pair == pair }
+      live.has(steps.bit(pair)) and any offer in prices.offers { offer.pair == pair }
     }
   } by {
-    offering(before, after, pairing, open, pair)
+    offering(prices, table, opens, is_even, before, live, open, pair)
   }
 
-  prove after.admits(pairing)
-
-  used = after.offers.filter(offer => steps.is_used(offer.pair, pairing))
+  used = prices.offers.filter(offer => steps.is_used(offer.pair, pairing))
   prove every open in opens {
     used.any(offer => is_in(row(table, open), steps.bit(offer.pair)))
   } by {
@@ -224,11 +236,11 @@ proof fn pricing(before: Search, after: Search, pairing: Pairing, needed: Int) {
     used,
     opens,
     (open, offer) => is_in(row(table, open), steps.bit(offer.pair)),
-    open => weight_of(open, before.is_tight != false),
-    offer => gain_at(after.gains, steps.per_word, steps.bit(offer.pair)),
+    open => weight_of(open, is_even),
+    offer => gain_at(prices.gains, steps.per_word, steps.bit(offer.pair)),
   )
   prove used.sum(offer => offer.worth)
-    == 2 * used.sum(offer => gain_at(after.gains, steps.per_word, steps.bit(offer.pair)))
+    == 2 * used.sum(offer => gain_at(prices.gains, steps.per_word, steps.bit(offer.pair)))
   prove used.all_distinct(offer => offer.pair)
   prove every a in used, b in used {
     a.pair.first != b.second
@@ -242,11 +254,11 @@ proof fn pricing(before: Search, after: Search, pairing: Pairing, needed: Int) {
     offer => offer.pair.first,
     offer => offer.second,
     offer => offer.worth,
-    after.lots.map(lot => lot.price),
+    prices.lots.map(lot => lot.price),
     2 * needed,
   )
   prove every offer: Offer, pair: Pair {
-    if after.offers.has(offer)
+    if prices.offers.has(offer)
         and steps.is_used(pair, pairing)
         and steps.bit(pair) == steps.bit(offer.pair) {
       used.has(offer)
