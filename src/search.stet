@@ -70,15 +70,7 @@ fn Search.drop_pairs_on_stones(edit self) {
     spec before = self
     remove_touching(edit @live, @table, u32(cell))
     @tests += @table.steps.all.size
-    prove every pairing: Pairing, pair: Pair {
-      if defends(pairing, @table.shapes, @table.area)
-          and @table.steps.is_used(pair, pairing)
-          and before.can_use(pair) {
-        @can_use(pair)
-      }
-    } by {
-      pair_masks.used_pair_is_free(@table.steps, pairing, @table.shapes, pair, cell)
-    }
+    proof avoiding_a_stone(before, self, cell)
   }
 }
 
@@ -147,32 +139,15 @@ simd fn Search.survey(edit self) -> Bool {
 
 // Returns the number of live pairs in the mask, and a word that's 0 if it has no taken pair.
 inline fn Search.count_options(self, mask: [Word]) -> (Int, u64) {
-  claim if result.0 <= 1 { has_one_at_most(@live, mask) }
-  claim if result.1 == 0 {
-    every bit: Int { not (is_in(mask, bit) and is_set(@taken_bits, bit)) }
-  }
+  claim @has_counted(mask, result.0, result.1)
 
   var options = 0, spoilers: u64 = 0
   for at, word in mask {
-    invariant options >= 0, if options <= 1 { has_one_at_most(@live, mask[..at]) }
-    invariant if options == 0 {
-      every bit: Int { not (is_in(mask[..at], bit) and @live.has(bit)) }
-    }
+    invariant @has_counted(mask[..at], options, spoilers)
 
-    invariant if spoilers == 0 {
-      every bit: Int { not (is_in(mask[..at], bit) and is_set(@taken_bits, bit)) }
-    }
-
-    bits = @live.within(word)
-    options += bits.count_ones()
+    options += @live.within(word).count_ones()
     spoilers |= word.bits & @taken_bits[word.at]
-    proof masks.combining(word.bits, @taken_bits[word.at])
-    prove if bits != 0 { bits.count_ones() > 0 }
-    prove if bits.count_ones() == 1 {
-      every bit in 0..64 {
-        if masks.has_bit(bits, bit) { bit == bits.trailing_zeros() }
-      }
-    }
+    proof counting_a_word(@live.within(word), word.bits, @taken_bits[word.at])
   }
 
   (options, spoilers)
@@ -286,23 +261,13 @@ fn Search.take_pair(edit self, pair: Pair) {
 
   @taken.push(pair)
   bit = @table.bit_of(pair)
-  proof masks.combining(@taken_bits.get(bit.at) else 0, bit.bits)
   @taken_bits[bit.at] |= bit.bits
 
   second = @table.seconds[@table.slot(pair)]
   remove_touching(edit @live, @table, pair.first)
   remove_touching(edit @live, @table, second)
   @tests += 2 * @table.steps.all.size
-  prove every pairing: Pairing, other: Pair {
-    if defends(pairing, @table.shapes, @table.area)
-        and @table.steps.is_used(pair, pairing)
-        and @table.steps.is_used(other, pairing)
-        and (old self).can_use(other) {
-      @can_use(other)
-    }
-  } by {
-    pair_masks.used_pairs_are_apart(@table.steps, pairing, @table.shapes, pair, other)
-  }
+  proof taking(old self, self, pair, second)
 }
 
 inline fn remove_touching(edit live: FastSet, table: PairMasks, cell: u32) {

@@ -173,12 +173,7 @@ inline fn add_weight(edit gains: [Int], mask: [Word], per_word: Size, weight: In
     start = Int(word.at) * per_word
     count += remaining.count_ones()
     while remaining != 0 {
-      invariant every slot, gain in gains { gain >= before[slot] }
-      invariant every bit in 0..64 {
-        if masks.has_bit(word.bits, bit) and not masks.has_bit(remaining, bit) {
-          start + bit < gains.size and gains[start + bit] >= before[start + bit] + weight
-        }
-      }
+      invariant have_gained_so_far(before, gains, start, word.bits, remaining, weight)
 
       proof masks.lowest_bit(remaining)
       gains[start + remaining.trailing_zeros()] += weight
@@ -192,49 +187,18 @@ inline fn add_weight(edit gains: [Int], mask: [Word], per_word: Size, weight: In
 // Lists the live pairs that spoil something, and prices each cell at its best pair's gain.
 simd fn Prices.collect_offers(edit self, table: PairMasks, edit live: FastSet) {
   proved require @are_for(table)
-  claim @has_collected(table, old live, live, @lots.size)
-  claim @has_offered(table, old live, 64 * (@lots.size * table.steps.words_per_cell))
-  claim every offer in @offers { offer.pair.first < @lots.size }
+  claim @has_collected(table, live, @lots.size, 0), @keeps_useful(table, old live, live)
 
   @offers.clear()
   @lots.fill(Lot {})
-  steps = table.steps
   for first in 0..@lots.size {
+    invariant @has_collected(table, live, first, 0), @keeps_useful(table, old live, live)
+
     var price = @lots[first].price
-    for part in 0..steps.words_per_cell {
-      invariant @has_offered(table, old live, 64 * (first * steps.words_per_cell + part))
+    for part in 0..table.steps.words_per_cell {
+      invariant @has_collected(table, live, first, 64 * part), @keeps_useful(table, old live, live)
 
-      at = u32(first * steps.words_per_cell + part)
-      var remaining = live.within(Word { at, bits: u64.max_value() }), useless: u64 = 0
-      spec var next = 0
-
-      while remaining != 0 {
-        invariant @has_collected(table, old live, live, first),
-          @has_offered(table, old live, 64 * at + next)
-        invariant is_live_from(live, at, next, remaining), @are_useless(table, at, useless)
-
-        proof masks.lowest_bit(remaining)
-        bit = remaining.trailing_zeros()
-        remaining &= remaining - 1
-        slot = Int(at) * steps.per_word + bit
-        (gain, second) = (@gains[slot], table.seconds[slot])
-        prove gain == gain_at(@gains, steps.per_word, 64 * at + bit)
-        prove @has_offered(table, old live, 64 * at + bit)
-        spec next = bit + 1
-        if gain == 0 {
-          useless |= u64(1) << bit
-          continue
-        }
-
-        price = max(price, gain)
-        @lots[second].price = max(@lots[second].price, gain)
-        pair = Pair { first: u32(first), step: u32(64 * part + bit) }
-        prove steps.bit(pair) == 64 * at + bit
-        proof pair_masks.second_at(table, pair, slot)
-        @offers.push(Offer { pair, second, worth: 2 * gain })
-      }
-
-      live.remove_word(Word { at, bits: useless })
+      @offer_word(table, first, part, edit price, edit live)
     }
 
     @lots[first].price = price
@@ -242,17 +206,48 @@ simd fn Prices.collect_offers(edit self, table: PairMasks, edit live: FastSet) {
   }
 }
 
+// Does that for one word of a cell's pairs. `price` is that cell's.
+inline fn Prices.offer_word(
+  edit self,
+  table: PairMasks,
+  first: Size,
+  part: Size,
+  edit price: Int,
+  edit live: FastSet,
+) {
+  proved require part < table.steps.words_per_cell, @has_collected(table, live, first, 64 * part)
+  claim @has_collected(table, live, first, 64 * part + 64), @keeps_useful(table, old live, live)
+
+  at = u32(first * table.steps.words_per_cell + part)
+  var remaining = live.within(Word { at, bits: u64.max_value() }), useless: u64 = 0
+  while remaining != 0 {
+    invariant @has_collected(table, live, first, 64 * part + remaining.trailing_zeros())
+    invariant is_rest_of_word(live, at, remaining), @are_useless(table, at, useless)
+
+    proof visiting(self, table, live, first, part, remaining)
+    bit = remaining.trailing_zeros()
+    remaining &= remaining - 1
+    slot = Int(at) * table.steps.per_word + bit
+    (gain, second) = (@gains[slot], table.seconds[slot])
+    if gain == 0 {
+      useless |= u64(1) << bit
+      continue
+    }
+
+    price = max(price, gain)
+    @lots[second].price = max(@lots[second].price, gain)
+    pair = Pair { first: u32(first), step: u32(64 * part + bit) }
+    @offers.push(Offer { pair, second, worth: 2 * gain })
+  }
+
+  live.remove_word(Word { at, bits: useless })
+}
+
 // Lowers each price in turn, as far as its pairs allow, and returns their sum.
 fn Prices.lower_prices(edit self, table: PairMasks) -> Int {
   proved require are_grouped(@offers, @lots, @lots.size), every lot in @lots { lot.floor == 0 }
   proved require every offer in @offers { offer.pair.first < @lots.size }
-  claim result == @lots.sum(lot => lot.price), every lot in @lots { lot.price >= 0 }
-  claim @lots.size == old @lots.size
-
-  // No pair is worth more than its two cells cost.
-  claim every offer in @offers {
-    offer.second == offer.pair.first or (offer.second < @lots.size and waste(@lots, offer) >= 0)
-  }
+  claim result == @lots.sum(lot => lot.price), @lots.size == old @lots.size, @cover_offers()
 
   edit lots = @lots[..]
   if table.area.kind == :patch {
@@ -266,43 +261,46 @@ fn Prices.lower_prices(edit self, table: PairMasks) -> Int {
 
   var total = 0, start = 0
   for cell in 0..lots.size {
-    invariant every i, lot in lots {
-      lot.offers_end == (old @lots)[i].offers_end and lot.floor >= 0
-    }
-
-    invariant start == start_of(old @lots, cell), total == lots[..cell].sum(lot => lot.price)
-    invariant every i in 0..cell { lots[i].price >= 0 }
-    invariant every offer in @offers {
-      if offer.pair.first < cell { is_paid_for(lots, offer, cell) }
-    }
+    invariant are_lowered_before(old @lots, lots, @offers, cell)
+    invariant start == start_of(old @lots, cell), total == price_before(lots, cell)
 
     offers = @offers[start..lots[cell].offers_end]
-
     start = lots[cell].offers_end
-    var price = lots[cell].floor
-    for at, offer in offers {
-      invariant price >= lots[cell].floor
-      invariant every done in offers[..at] {
-        done.second < lots.size and price >= done.worth - lots[done.second].price
-      }
-
-      price = max(price, offer.worth - lots[offer.second].price)
-    }
-
-    spec before = lots
-    for at, offer in offers {
-      invariant only_floors_rose(before, lots)
-      invariant every done in offers[..at] { lots[done.second].floor >= done.worth - price }
-
-      lots[offer.second].floor = max(lots[offer.second].floor, offer.worth - price)
-    }
-
-    lots[cell].price = price
-    prove lots[..cell].sum(lot => lot.price) == before[..cell].sum(lot => lot.price)
+    price = lowest_price(lots, cell, offers)
+    set_price(edit lots, cell, offers, price)
     total += price
   }
 
   total
+}
+
+// Returns the least that a cell can cost, and still cover its offers.
+inline fn lowest_price(lots: [Lot], cell: Size, offers: [Offer]) -> Int {
+  proved require cell < lots.size
+  claim is_enough(result, lots, cell, offers)
+
+  var price = lots[cell].floor
+  for at, offer in offers {
+    invariant is_enough(price, lots, cell, offers[..at])
+
+    price = max(price, offer.worth - lots[offer.second].price)
+  }
+
+  price
+}
+
+// Leaves the rest of each offer's worth for its second cell to cover.
+inline fn set_price(edit lots: [Lot], cell: Size, offers: [Offer], price: Int) {
+  proved require cell < lots.size
+  claim has_set_price(old lots, lots, cell, offers, price)
+  claim price_before(lots, cell) == price_before(old lots, cell)
+
+  lots[cell].price = price
+  for at, offer in offers {
+    invariant has_set_price(old lots, lots, cell, offers[..at], price)
+
+    lots[offer.second].floor = max(lots[offer.second].floor, offer.worth - price)
+  }
 }
 
 // Rules out each pair that would waste more than there is to spare. Returns false if there were

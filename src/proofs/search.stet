@@ -70,6 +70,31 @@ spec fn has_one_at_most(live: FastSet, mask: [Word]) -> Bool {
   }
 }
 
+// `options` counts the mask's live pairs, as far as two, and `spoilers` shows any taken one.
+spec fn Search.has_counted(self, mask: [Word], options: Int, spoilers: u64) -> Bool {
+  options >= 0
+    and (if options <= 1 { has_one_at_most(@live, mask) })
+    and (if options == 0 {
+      every bit: Int { not (is_in(mask, bit) and @live.has(bit)) }
+    })
+    and if spoilers == 0 {
+      every bit: Int { not (is_in(mask, bit) and is_set(@taken_bits, bit)) }
+    }
+}
+
+proof fn counting_a_word(live: u64, inside: u64, taken: u64) {
+  claim if live != 0 { live.count_ones() > 0 }
+  claim every bit in 0..64 {
+    if live.count_ones() == 1 and masks.has_bit(live, bit) { bit == live.trailing_zeros() }
+  }
+
+  claim every bit in 0..64 {
+    masks.has_bit(inside & taken, bit) == (masks.has_bit(inside, bit) and masks.has_bit(taken, bit))
+  }
+
+  masks.combining(inside, taken)
+}
+
 spec fn only_lost_touching(before: FastSet, after: FastSet, table: PairMasks, cell: Int) -> Bool {
   every pair: Pair {
     if table.steps.is_pair(pair, table.area) and before.has(table.steps.bit(pair)) {
@@ -77,6 +102,68 @@ spec fn only_lost_touching(before: FastSet, after: FastSet, table: PairMasks, ce
         or pair.first == cell
         or table.steps.second_of(pair, table.area) == cell
     }
+  }
+}
+
+// Any pair that could be used earlier still can, unless it has one of the two cells.
+spec fn Search.only_lost_at(self, earlier: Search, a: Int, b: Int) -> Bool {
+  identical(@table, earlier.table) and every pair: Pair {
+    if @table.steps.is_pair(pair, @table.area) and earlier.can_use(pair) {
+      second = @table.steps.second_of(pair, @table.area)
+      @can_use(pair) or pair.first == a or pair.first == b or second == a or second == b
+    }
+  }
+}
+
+spec fn Search.keeps_pairs_of(self, earlier: Search, pairing: Pairing) -> Bool {
+  every pair: Pair {
+    if @table.steps.is_used(pair, pairing) and earlier.can_use(pair) { @can_use(pair) }
+  }
+}
+
+proof fn avoiding_a_stone(before: Search, after: Search, cell: Int) {
+  require denial.is_occupied(before.table.area, cell), after.only_lost_at(before, cell, cell)
+  claim every pairing: Pairing {
+    if defends(pairing, before.table.shapes, before.table.area) {
+      after.keeps_pairs_of(before, pairing)
+    }
+  }
+
+  table = before.table
+  prove every pairing: Pairing, pair: Pair {
+    if defends(pairing, table.shapes, table.area)
+        and table.steps.is_used(pair, pairing)
+        and before.can_use(pair) {
+      after.can_use(pair)
+    }
+  } by {
+    pair_masks.used_pair_is_free(table.steps, pairing, table.shapes, pair, cell)
+  }
+}
+
+// A pairing that has the pair has no other that shares a cell with it.
+proof fn taking(before: Search, after: Search, pair: Pair, second: Int) {
+  require after.can_use(pair), after.only_lost_at(before, pair.first, second)
+  require if before.table.steps.is_pair(pair, before.table.area) {
+    second == before.table.steps.second_of(pair, before.table.area)
+  }
+
+  claim every pairing: Pairing {
+    if before.admits(pairing) and before.table.steps.is_used(pair, pairing) {
+      after.keeps_pairs_of(before, pairing)
+    }
+  }
+
+  table = before.table
+  prove every pairing: Pairing, other: Pair {
+    if defends(pairing, table.shapes, table.area)
+        and table.steps.is_used(pair, pairing)
+        and table.steps.is_used(other, pairing)
+        and before.can_use(other) {
+      after.can_use(other)
+    }
+  } by {
+    pair_masks.used_pairs_are_apart(table.steps, pairing, table.shapes, pair, other)
   }
 }
 

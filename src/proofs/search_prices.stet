@@ -27,8 +27,27 @@ spec fn have_gained(before: [Int], after: [Int], mask: [Word], per_word: Int, we
   }
 }
 
+// The word's slots begin at `start`, and the bits that no longer remain have had their turn.
+spec fn have_gained_so_far(
+  before: [Int],
+  after: [Int],
+  start: Int,
+  bits: u64,
+  remaining: u64,
+  weight: Int,
+) -> Bool {
+  start >= 0
+    and after.size == before.size
+    and (every slot, gain in after { gain >= before[slot] })
+    and every bit in 0..64 {
+      if masks.has_bit(bits, bit) and not masks.has_bit(remaining, bit) {
+        start + bit < after.size and after[start + bit] >= before[start + bit] + weight
+      }
+    }
+}
+
 spec fn Prices.keeps_useful(self, table: PairMasks, before: FastSet, live: FastSet) -> Bool {
-  every bit: Int {
+  live.remembers(before) and every bit: Int {
     live.has(bit) or not before.has(bit) or gain_at(@gains, table.steps.per_word, bit) == 0
   }
 }
@@ -41,15 +60,15 @@ spec fn is_offer(table: PairMasks, gains: [Int], offer: Offer) -> Bool {
     }
 }
 
-// There's one offer for each pair before `end` that was live, and has a gain.
-spec fn Prices.has_offered(self, table: PairMasks, before: FastSet, end: Int) -> Bool {
+// There's one offer for each pair before `end` that's live, and has a gain.
+spec fn Prices.has_offered(self, table: PairMasks, live: FastSet, end: Int) -> Bool {
   steps = table.steps
   (every offer in @offers {
     is_offer(table, @gains, offer) and steps.bit(offer.pair) < end
   })
     and @offers.all_distinct(offer => offer.pair)
     and every bit: Int {
-      if bit < end and before.has(bit) and gain_at(@gains, steps.per_word, bit) != 0 {
+      if bit < end and live.has(bit) and gain_at(@gains, steps.per_word, bit) != 0 {
         any offer in @offers { steps.bit(offer.pair) == bit }
       }
     }
@@ -68,17 +87,11 @@ spec fn are_grouped(offers: [Offer], lots: [Lot], count: Int) -> Bool {
   }
 }
 
-// The offers of the cells before `first` are in place, and any others are its own.
-spec fn Prices.has_collected(
-  self,
-  table: PairMasks,
-  before: FastSet,
-  live: FastSet,
-  first: Int,
-) -> Bool {
-  live.remembers(before)
-    and @keeps_useful(table, before, live)
-    and @are_for(table)
+// The offers of the cells before `first` are in place. Any others are its own, for the steps before
+// this one.
+spec fn Prices.has_collected(self, table: PairMasks, live: FastSet, first: Int, step: Int) -> Bool {
+  @are_for(table)
+    and @has_offered(table, live, 64 * (first * table.steps.words_per_cell) + step)
     and (every lot in @lots { lot.floor == 0 })
     and are_grouped(@offers, @lots, first)
     and @offers.size >= start_of(@lots, first)
@@ -87,11 +100,47 @@ spec fn Prices.has_collected(
     }
 }
 
-// These are the live bits of one word, from `next` on.
-spec fn is_live_from(live: FastSet, at: Int, next: Int, bits: u64) -> Bool {
-  0 <= next <= 64 and every bit in 0..64 {
-    masks.has_bit(bits, bit) == (bit >= next and live.has(64 * at + bit))
+// These are all the live bits of one word, from their lowest on.
+spec fn is_rest_of_word(live: FastSet, at: Int, bits: u64) -> Bool {
+  every bit in 0..64 {
+    masks.has_bit(bits, bit) == (bit >= bits.trailing_zeros() and live.has(64 * at + bit))
   }
+}
+
+// The lowest of the bits is the only live pair before the next of them, and its slot has its gain
+// and its second cell.
+proof fn visiting(
+  prices: Prices,
+  table: PairMasks,
+  live: FastSet,
+  first: Size,
+  part: Size,
+  bits: u64,
+) {
+  spec steps = table.steps
+  spec at = first * steps.words_per_cell + part
+
+  require bits != 0, part < steps.words_per_cell, is_rest_of_word(live, at, bits)
+
+  spec bit = bits.trailing_zeros()
+  spec rest = bits & (bits - 1)
+  spec slot = at * steps.per_word + bit
+  claim bit < rest.trailing_zeros(), is_rest_of_word(live, at, rest)
+  claim every other: Int {
+    if 64 * at + bit < other < 64 * at + rest.trailing_zeros() { not live.has(other) }
+  }
+
+  claim gain_at(prices.gains, steps.per_word, 64 * at + bit) == (prices.gains.get(slot) else 0)
+  claim every pair: Pair {
+    if pair.first == first and pair.step == 64 * part + bit and steps.is_pair(pair, table.area) {
+      (table.seconds.get(slot) else 0) == steps.second_of(pair, table.area)
+    }
+  } by {
+    pair_masks.second_at(table, pair, slot)
+  }
+
+  masks.lowest_bit(bits)
+  if rest != 0 { masks.lowest_bit(rest) }
 }
 
 spec fn Prices.are_useless(self, table: PairMasks, at: Int, bits: u64) -> Bool {
@@ -108,12 +157,29 @@ spec fn waste(lots: [Lot], offer: Offer) -> Int {
   price_of(lots, offer.pair.first) + price_of(lots, offer.second) - offer.worth
 }
 
-spec fn only_floors_rose(before: [Lot], after: [Lot]) -> Bool {
-  after.size == before.size and every i, lot in after {
-    lot.floor >= before[i].floor
-      and lot.price == before[i].price
-      and lot.offers_end == before[i].offers_end
+spec fn price_before(lots: [Lot], cell: Int) -> Int {
+  require 0 <= cell <= lots.size
+
+  lots[..cell].sum(lot => lot.price)
+}
+
+spec fn is_enough(price: Int, lots: [Lot], cell: Int, offers: [Offer]) -> Bool {
+  lots.get(cell) is some(lot) and price >= lot.floor and every offer in offers {
+    offer.second < lots.size and price >= offer.worth - lots[offer.second].price
   }
+}
+
+// Apart from the cell's price, only floors have changed. They've risen enough to cover the offers.
+spec fn has_set_price(before: [Lot], after: [Lot], cell: Int, offers: [Offer], price: Int) -> Bool {
+  after.size == before.size
+    and (every i, lot in after {
+      lot.floor >= before[i].floor
+        and lot.offers_end == before[i].offers_end
+        and lot.price == if i == cell { price } else { before[i].price }
+    })
+    and every offer in offers {
+      offer.second < after.size and after[offer.second].floor >= offer.worth - price
+    }
 }
 
 // The cells before `next` have their final prices, and the others will cost at least their floors.
@@ -123,6 +189,16 @@ spec fn is_paid_for(lots: [Lot], offer: Offer, next: Int) -> Bool {
       and offer.worth
         <= price_of(lots, offer.pair.first)
           + if offer.second < next { lot.price } else { lot.floor })
+}
+
+spec fn are_lowered_before(start: [Lot], lots: [Lot], offers: [Offer], cell: Int) -> Bool {
+  cell <= lots.size
+    and lots.size == start.size
+    and (every i, lot in lots { lot.offers_end == start[i].offers_end and lot.floor >= 0 })
+    and (every i in 0..cell { lots[i].price >= 0 })
+    and every offer in offers {
+      if offer.pair.first < cell { is_paid_for(lots, offer, cell) }
+    }
 }
 
 spec fn Offer.touches(self, cell: Int) -> Bool { @pair.first == cell or @second == cell }
@@ -140,7 +216,7 @@ spec fn Prices.are_fresh(
     and (every open in opens { open.placement < table.inside.rows().size })
     and are_weighed(@gains, table, opens, is_even)
     and @keeps_useful(table, before, live)
-    and @has_offered(table, before, 64 * (@lots.size * table.steps.words_per_cell))
+    and @has_offered(table, live, 64 * (@lots.size * table.steps.words_per_cell))
 }
 
 // No price is negative, and no pair is worth more than its two cells cost.
