@@ -4,16 +4,15 @@
 // leads nowhere, it backs up and rules the pair out, along with its mirror images
 // (search_mirrors.stet). A bound on what the free cells could still spoil ends most hopeless lines
 // early (search_prices.stet).
-import ./proofs/counting
 import ./defense { Pairing }
 import ./denial { defends, has_no_pairing }
+import ./fast_set { FastSet }
 import ./masks { Word, is_in, is_set }
 import ./outcome { Outcome, Report }
 import ./pair_masks { Pair, PairMasks }
 import ./search_mirrors { Mirrors, fixes, tests_per_image }
 import ./search_prices { Open, Prices, is_within_reach, row }
 import ./symmetry { Symmetry, mirror_defends }
-import ./fast_set { FastSet }
 import ./work { Work }
 
 part proofs/search, proofs/search_choices
