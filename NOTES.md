@@ -29,7 +29,6 @@ The question:
 The search:
 - The same command always prints the same answer. Which pairing that is, and the count of mask tests, can change from one version to the next.
 - Only `--effort` limits a search's time and memory.
-- When the search chooses a patch itself, it tries those of up to 256 cells. `--patch` can ask for a larger one.
 - The count of mask tests that I'm shown includes some of a search's setup, such as the complete search's tables. The rest of the setup uses up effort without being shown, so the count can be far below the effort when a search gives up.
 - An area isn't searched if building its masks would take more than its share of the effort, so a search can be undecided before the effort is used up. `1000-in-a-row` and a solid block of 100x100 are undecided by default, though `--effort 100000` finds a pairing for each.
 - A shape that doesn't fit on the board counts as defended, with no pairs. So does one whose placements the defender's stones all block, unless checking that would take over half of the effort.

@@ -1,38 +1,93 @@
 # pairings
 
-One player tries to claim cells that form a shape, and the other tries to prevent it. This command
-searches for a *pairing*: disjoint pairs of cells, such that every winning placement contains a whole
-pair. The defender then only has to answer each move by taking its partner.
+This command is for the inventor of a game in which two players take turns to claim the cells of a
+grid. The *builder* tries to claim cells that form a given shape, and the *defender* tries to prevent it.
+The command says whether the defender has a mechanical way to hold, and if so, prints it in a form that
+anyone can check by eye.
+
+A *placement* is one way to lay the shape on the board, and the builder wins by claiming all of its
+cells. A *pairing* is a set of pairs of cells, such that no cell is in two pairs, and every placement
+contains both cells of some pair. The defender then only has to answer each move by taking its partner.
+The builder never gets a whole pair, and so never gets a whole placement.
+
+## Finding a pairing
+Build the program, and ask it about four cells in a row or a column, on a board of 4 by 4:
 
     stet build -o pairings
+    ./pairings find xxxx --board 4x4
 
-    ./pairings find xxxxx                      # on an endless board, with a patch of any size
-    ./pairings find 9-in-a-row --patch 8x8     # with this patch, repeated in every direction
-    ./pairings find xx/xx xxxxx --board 19x19  # on a finite board, against both shapes at once
-    ./pairings play 5-in-a-row --board 5x5     # prints the pairing, and lets you try to beat it
-    ./pairings list 3-in-a-row --board 3x3     # prints each winning placement as a bitmask
-    ./pairings openings 4-in-a-row --board 4x4 # finds a reply to each first move
+It prints:
 
-The first of those stops five cells in a row or a column. Its picture begins like this, and is followed by a
-list of the pairs:
+    Found a pairing for the 4x4 board, after 1,424 mask tests.
 
-         0   1   2   3   4   5   6   7
-                 │   │           │   │
-    0    •───•   •   •   •───•   •   •
+         0   1   2   3
 
-    1    •   •   •───•   •   •   •───•
-         │   │           │   │
-    2    •   •   •───•   •   •   •───•
+    0    •───•   •   •
+                 │   │
+    1    •───•   •   •
 
-    3    •───•   •   •   •───•   •   •
+    2    •   •   •───•
+         │   │
+    3    •   •   •───•
 
+    A line joins partners that touch, and others share a label. A period has no partner.
+
+    It has 8 pairs:
+      (0,0 1,0)  (2,0 2,1)  (3,0 3,1)  (0,1 1,1)  (0,2 0,3)  (1,2 1,3)  (2,2 3,2)
+      (2,3 3,3)
+
+    Every winning placement contains both cells of a pair, and no cell is in two pairs.
+
+The picture has a symbol for each cell, with the columns numbered along the top and the rows down the
+side. Two dots with a line between them are partners. Partners that don't touch are both drawn with the
+same letters instead, and a cell with no partner is drawn as a period. The list gives the same pairs, and
+writes each cell as `COLUMN,ROW`. The count of *mask tests* measures the search's work, since it keeps
+each placement as a bitmask.
+
+To check the answer, see that no cell has two partners. Then slide the shape over the picture, in each
+direction, and see that it always covers a whole pair. Here the placements are the four rows and the four
+columns. Each row has a line across, and each column has a line down, so the defender holds.
+
+If there's no pairing, that doesn't mean that the builder wins. Tic-tac-toe has none, and is still a draw.
+
+### Shapes
 Draw a shape with `x` for a cell, `.` for a gap and `/` between rows, as in `xx./.xx`. Its rotations
 and reflections win too, unless you pass `--turns rotations` or `--turns fixed`. A name such as
-`5-in-a-row` always means a row, a column or either diagonal. A cell is written `COLUMN,ROW`, counting
-from 0. In a game, type one on each line, or `quit`.
+`5-in-a-row` always means a row, a column or either diagonal. If you give several shapes, the pairing
+stops them all.
 
-To suggest the defender's reply, name it after your move. In `./pairings play xxxxx --board 7x1`, the line
-`0,0 reply 3,0` gives:
+### Boards and patches
+Without `--board`, the board is endless. A pairing for it is given as a *patch*, which is a rectangle of
+pairs that repeats in every direction, like a tile. A pair may reach into the next copy of the patch. The
+picture shows enough copies to hold one of every placement, so you can check it in the same way.
+
+    ./pairings find xxxxx                      # on the endless board, with a patch that the search chooses
+    ./pairings find 9-in-a-row --patch 8x8     # on the endless board, with a patch of this size
+    ./pairings find xx/xx xxxxx --board 19x19  # on a finite board, against both shapes at once
+
+### Positions
+A *position* is a board that already has some *stones*, which are cells that the players have claimed.
+Every command takes them along with `--board`, as in `--builder "1,1 2,0" --defender 0,0`. Repeat either
+option to add more. The builder moves next. A placement that has a defender's stone no longer wins, and a
+pairing uses only free cells. The picture shows the builder's stones as X, and the defender's as O.
+
+## Playing against it
+`play` prints the pairing, and then lets you try to beat it as the builder. Type a cell on each line, or
+`quit`. In `./pairings play xxxxx --board 7x1`, the line `3,0` gives:
+
+         0   1   2   3   4   5   6
+
+    0    .   .   .   X───O   .   .
+
+    You take 3,0, and the defender takes its partner, 4,0.
+    No placement through that cell is open to you.
+    It's a draw: the defender has a cell in every winning placement.
+
+If your cell has no free partner, the defender takes the nearest free cell. A game on a finite board ends
+in a draw once the defender has a cell in every placement.
+
+You can also suggest the defender's reply, by naming it after your move. In a new game on that board, the
+line `0,0 reply 3,0` gives:
 
     You take 0,0, and the defender takes 3,0, as you asked.
 
@@ -43,42 +98,43 @@ or you could take the whole pair and go on to win. So in a new game, `3,0 reply 
 
 A refused line costs no turn, and neither cell is played.
 
-Every command takes the stones that are already on a `--board`, as in `--builder "1,1 2,0" --defender 0,0`.
-Repeat either option to add more. The builder moves next. A placement that has a defender's stone no
-longer wins, and a pairing uses only free cells. The picture shows the stones as X and O.
+## The other commands
+`./pairings list 3-in-a-row --board 3x3` prints each winning placement, as a bitmask and as its cells.
 
-`openings` tries each free cell as the builder's next move, and prints the first reply in reading order
-that leaves a pairing. Its `--effort` covers all the moves, and a reply that it can't settle is passed over.
+`./pairings openings 4-in-a-row --board 4x4` tries each free cell as the builder's next move, and prints
+the first reply in reading order that leaves a pairing. Its `--effort` covers all the moves, and a reply
+that it can't settle is passed over.
 
+## Exit codes
 | Exit code | Meaning |
 |-|-|
-| 0 | A pairing was found, or every opening has an answer |
-| 1 | There is no pairing, or some opening has no reply that leaves one. The defender may still have another way to hold, as in tic-tac-toe |
-| 2 | The command line is wrong, or the moves couldn't be read |
-| 3 | Undecided. `--effort N` allows the work of N million mask tests. The default is 10,000, or about half a minute |
+| 0 | A pairing was found, or every opening has an answer. |
+| 1 | There is no pairing, or some opening has no reply that leaves one. |
+| 2 | The command line is wrong, or the moves couldn't be read. |
+| 3 | The search gave up, so the question is undecided. |
 
 If the answer can't be written, as on a full disk, exit code 0 becomes 101. The others stay as they are.
 
-## How it searches
-The search leaves out each shape that doesn't fit on the board, or that contains another
-(src/needless.stet). A pairing that stops the rest stops those too.
+## Limits
+A search that runs out of effort says "Undecided". `--effort N` allows the work of N million mask tests.
+The default is 10,000, which takes about half a minute, and up to two minutes on a hard question. More
+effort can take more memory. The effort pays for setting searches up, as well as for their mask tests. It
+doesn't cover printing the answer, or reading the question. That tries every shape on each of the builder's
+stones, and takes about a second for a thousand shapes and a few thousand stones.
 
-It starts with small patches, whose pairings can be copied over a large area, and small boards, which
-can rule one out. Then it tries larger ones and the area itself, in rounds of growing effort
-(src/solver.stet). On each area, these methods take turns:
+These questions are hard:
+- **The endless board may need a large patch.** By itself, the search only tries patches of up to 256
+  cells, so try `--patch` if it's undecided. `find x.......x.......x.......x.......x` is undecided after
+  40 seconds, and with `--patch 32x32` it finds a pairing at once.
+- **One stone of the builder's can make a modest board hard,** if the shape's patches have no cell to
+  spare. `find xx/xx --board 200x200 --builder 100,100` is undecided after 47 seconds and 1.5 GB. On
+  3000x3000, such a position takes two minutes and 4.2 GB.
+- **A large area that no small patch or board settles can take gigabytes.** `find xx/xx --patch 3001x3001`
+  is undecided after 90 seconds and 4.4 GB.
+- **A shape that has thousands of cells,** or is thousands of cells wide, can take gigabytes too.
 
-- If the shapes are straight runs and the board is at most 32 cells each way, its rows, columns and
-  diagonals compete for the cells (src/negotiation.stet). Once they have a pairing, they try for one in which
-  all partners touch.
-- A complete search (src/search.stet, or src/plain_search.stet where its tables would be too large).
-- A bound on how many placements the cells can serve (src/pricing.stet).
-- A local search (src/repair.stet).
-
-For a position, the small boards lie around the builder's stones, or away from the defender's
-(src/window.stet). A patch loses the pairs that would use a stone, so it's turned and shifted until that
-does no harm, or searched with holes for the builder's stones (src/fitting.stet).
-
-It uses one core. These times include reading the whole answer through a pipe:
+Most questions are far quicker. The program uses one core, and these times for `find` include reading the
+whole answer through a pipe:
 
 | Question | Time | Memory |
 |-|-|-|
@@ -91,17 +147,29 @@ It uses one core. These times include reading the whole answer through a pipe:
 | `9-in-a-row --board 32767x32767`, which prints 14 GB | 5 s | 2 MB |
 | `10-in-a-row --patch 11x11`, which stays undecided | 20 s | 45 MB |
 
-The effort pays for setting searches up, as well as for their mask tests. It doesn't cover printing the
-answer, or reading the question. That tries every shape on each of the builder's stones, and takes about a
-second for a thousand shapes and a few thousand stones.
+## How it searches
+The search leaves out each shape that doesn't fit on the board, or that contains another
+(src/needless.stet). A pairing that stops the rest stops those too.
 
-A shape that has thousands of cells, or is thousands of cells wide, can take gigabytes. So can an area
-of a million cells that no small patch or board settles, and there the default effort takes up to two
-minutes. For example, `xx/xx --patch 3001x3001` stays undecided after 90 s and 4.4 GB. More effort can
-take more memory. A builder's stone can also make a large board that hard, if the shape's patches have no
-cell to spare: `xx/xx --board 3000x3000 --builder 1500,1500` stays undecided after two minutes and 4.2 GB.
+It starts with small patches, whose pairings can be copied over a large area, and small boards, which
+can rule one out. Then it tries larger ones and the area itself, in rounds of growing effort
+(src/solver.stet and src/sites.stet). On each area, these methods take turns:
 
-## What's proved, and what isn't
+- If the shapes are straight runs and the board is at most 32 cells each way, its rows, columns and
+  diagonals compete for the cells (src/negotiation.stet). Once they have a pairing, they try for one in which
+  all partners touch.
+- A complete search (src/search.stet, or src/plain_search.stet where its tables would be too large).
+- A bound on how many placements the cells can serve (src/pricing.stet).
+- A local search (src/repair.stet).
+
+For a position, the small boards lie around the builder's stones, or away from the defender's
+(src/window.stet). A patch loses the pairs that would use a stone, so it's turned and shifted until that
+does no harm, or searched with holes for the builder's stones (src/fitting.stet).
+
+## What's proved, and what's only tested
+The compiler proves some rules for every input, by `stet prove`. Others are only tried on examples, by
+`stet test --scripts`.
+
 **Checked on every run.** A pairing is only printed or played after it passes a check that uses
 neither the search nor its masks (src/defense.stet). If it's made of copies of a patch, that patch is
 what's checked, along with each placement through a builder's stone. The shapes that the search left out
@@ -156,16 +224,16 @@ The proofs are about calls that return. They don't rule out a panic, or running 
 - A search stops at about its `--effort`, and so does `openings` as a whole. It looks between steps, so
   it can go a little over. Both are timed with thousands of shapes, and of stones.
 - Adding a shape that doesn't fit on the board, or that contains another, changes nothing that `find` or
-  `openings` prints for that board.
+  `openings` prints for that board. `list` and a game count the placements of every shape.
 - A long game takes about as long in whatever order it's played.
 - The command line leads to the right question, a bad one is refused, and each verdict has its exit code.
   That includes reading the stones, and refusing a position that the builder has already won.
 - `openings` prints each move's answer once, in order and in the right words, and counts them correctly.
 - A smaller board's size and place are printed correctly.
 - For 5- to 9-in-a-row on the square boards up to 19x19, at most 361 pairs have cells that don't touch.
-  Today 169 do.
-- The picture shows the pairing and the stones.
-  It's compared with a plain version, and read back against the list.
+  Today 169 do, and none does for 9-in-a-row on 19x19.
+- The picture shows the pairing and the stones. It's compared with a plain version, and read back against
+  the list.
 - The list of pairs is printed just as it was made, under a heading that names the right area.
 - `list` prints each placement once, with the right mask.
 - A game's other messages describe the move, its reply and your best placement, and it stops at its draw.
