@@ -50,12 +50,13 @@ pub fn summarize(answer: Answer, asked: Field) -> List<Text> {
   }
 }
 
+// There may be millions of these lines, and Cell.text would allocate a Text for each cell.
 pub fn describe_opening(move: Cell, answer: openings.Answer) -> Text {
   match answer {
-    :reply(cell) => "{move}: reply {cell}"
-    :fills_board => "{move}: fills the board"
-    :no_reply => "{move}: no reply leaves a pairing"
-    :undecided => "{move}: undecided"
+    :reply(cell) => "{move.x},{move.y}: reply {cell.x},{cell.y}"
+    :fills_board => "{move.x},{move.y}: fills the board"
+    :no_reply => "{move.x},{move.y}: no reply leaves a pairing"
+    :undecided => "{move.x},{move.y}: undecided"
   }
 }
 
