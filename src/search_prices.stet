@@ -165,9 +165,7 @@ inline fn add_weight(edit gains: [Int], mask: [Word], per_word: Size, weight: In
   claim have_gained(old gains, gains, mask, per_word, weight)
 
   var count = 0
-  for at, word in mask {
-    invariant have_gained(old gains, gains, mask[..at], per_word, weight)
-
+  for word in mask {
     spec before = gains
     var remaining = word.bits
     start = Int(word.at) * per_word
@@ -192,8 +190,6 @@ simd fn Prices.collect_offers(edit self, table: PairMasks, edit live: FastSet) {
   @offers.clear()
   @lots.fill(Lot {})
   for first in 0..@lots.size {
-    invariant @has_collected(table, live, first, 0), @keeps_useful(table, old live, live)
-
     var price = @lots[first].price
     for part in 0..table.steps.words_per_cell {
       invariant @has_collected(table, live, first, 64 * part), @keeps_useful(table, old live, live)
@@ -340,11 +336,7 @@ pub fn Prices.scarcest_dear_cell(self, spare: Int, fewer_than: u32) -> (Size, u3
   claim if result is some((_, 0)) { not @serve_dear_cells(spare) }
 
   var counts = List.filled(@lots.size, u32(0))
-  for at, offer in @offers {
-    invariant every cell, count in counts {
-      count > 0 or not @offers[..at].any(done => done.touches(cell))
-    }
-
+  for offer in @offers {
     counts[offer.pair.first] += 1
     counts[offer.second] += 1
   }

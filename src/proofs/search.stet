@@ -91,8 +91,6 @@ proof fn counting_a_word(live: u64, inside: u64, taken: u64) {
   claim every bit in 0..64 {
     masks.has_bit(inside & taken, bit) == (masks.has_bit(inside, bit) and masks.has_bit(taken, bit))
   }
-
-  masks.combining(inside, taken)
 }
 
 spec fn only_lost_touching(before: FastSet, after: FastSet, table: PairMasks, cell: Int) -> Bool {

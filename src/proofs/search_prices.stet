@@ -252,9 +252,6 @@ proof fn offering(
   } else {
     0
   }) > 0
-
-  offer = prices.offers.first_where(offer => table.steps.bit(offer.pair) == bit) else never
-  pair_masks.bits_differ(table.steps, offer.pair, pair)
 }
 
 proof fn bounding_all(
