@@ -71,6 +71,7 @@ pub fn Game.respond(edit self, line: Str) -> List<Text> {
     }
   }
 
+  prove if reply is :as_asked(_) { asked is not none }  // This shortens the proof's search.
   @moves += 1
   if not @view.has(move) { @view = @view.centered_on(move, @duel.defense.pairing.area) }
   var drawn = List<u8>(), lines: List<Text> = [""]
@@ -101,6 +102,8 @@ fn parse_move(line: Str) -> Cell? {
 fn parse_coordinate(text: Str) -> Int? { Int(try i32.of(try text.to_int())) }
 
 fn Game.describe(self, move: Cell, reply: Reply) -> Text {
+  claim if result.ends_with("as you asked.") { reply is :as_asked(_) }
+
   match reply {
     :as_asked(cell) => "You take {move}, and the defender takes {cell}, as you asked."
     :partner(cell) => "You take {move}, and the defender takes its partner, {cell}."
